@@ -1,0 +1,32 @@
+fn gray(level: u8) -> Rgb { Rgb { red: level, green: level, blue: level } }
+
+fn grays(levels: [u8]) -> Palette {
+  Palette { colors: levels.map(level => gray(level)), doubt_margin: 25, tolerance: 80 }
+}
+
+test "a color is read as the nearest one in the table" {
+  expect grays([0, 180]).classify(gray(30)) == :sure(0)
+  expect grays([0, 180]).classify(gray(200)) == :sure(1)
+}
+
+test "doubt begins where the rival is exactly the margin farther away" {
+  palette = grays([0, 180])
+  expect palette.classify(gray(79)) == :sure(0)
+  expect palette.classify(gray(80)) == :doubtful(0, 1)
+  expect palette.classify(gray(90)) == :doubtful(0, 1)
+  expect palette.classify(gray(100)) == :doubtful(1, 0)
+  expect palette.classify(gray(101)) == :sure(1)
+}
+
+test "the closest of several rivals is named" {
+  expect grays([148, 145, 60]).classify(gray(100)) == :doubtful(2, 1)
+}
+
+test "a color that's twice in the table is always doubtful" {
+  expect grays([50, 50]).classify(gray(50)) == :doubtful(0, 1)
+}
+
+test "a color that's far from the whole table is unmatched" {
+  expect grays([0]).classify(gray(80)) == :sure(0)
+  expect grays([0]).classify(gray(81)) == :unmatched(0)
+}
