@@ -1,0 +1,56 @@
+// The patterns, as functions of a place on the plate. They know nothing of areas, which is why
+// separate areas line up.
+
+// The way that lines run. A bend falls from the top left, and a bend sinister from the top right.
+pub type Direction = upright | level | bend | bend_sinister
+
+// How a color is shown in print.
+pub type Pattern = blank | solid | dots | lines(Direction) | crossed(Direction, Direction)
+
+// A pattern's step in pixels, along a row or a column. So sloping lines are closer together than
+// upright ones, but they're thinner too, and the tone is the same.
+pub type Spacing = Int where 1 <= it <= 65_535
+
+// The thickness of a line in pixels.
+pub type Weight = Int where 1 <= it <= 255
+
+// Whether the pattern has marks that repeat, and so needs room to be recognized.
+pub table needs_spacing(pattern: Pattern) -> Bool {
+  :blank or :solid                     => false
+  :dots or :lines(_) or :crossed(_, _) => true
+}
+
+// A dot is a little wider than a line, so that it isn't taken for dust.
+fn dot_width(weight: Weight) -> Int { weight + 1 }
+
+// Returns the smallest spacing at which no pattern has more ink than paper along its step.
+pub fn tightest_spacing(weight: Weight) -> Int { 2 * dot_width(weight) }
+
+// Whether the pattern has ink at a pixel of the plate.
+pub fn Pattern.inks(self, spacing: Spacing, weight: Weight, x: Size, y: Size) -> Bool {
+  match self {
+    :blank => false
+    :solid => true
+    :dots => is_on_dot(spacing, weight, x, y)
+    :lines(direction) => is_on_line(direction, spacing, weight, x, y)
+    :crossed(first, second) =>
+      is_on_line(first, spacing, weight, x, y) or is_on_line(second, spacing, weight, x, y)
+  }
+}
+
+fn is_on_line(direction: Direction, spacing: Spacing, weight: Weight, x: Size, y: Size) -> Bool {
+  across = match direction {
+    :upright => x
+    :level => y
+    :bend => x - y
+    :bend_sinister => x + y
+  }
+
+  across.floor_mod(spacing) < weight
+}
+
+// Every other row is moved by half a step, so that the dots don't look like broken lines.
+fn is_on_dot(spacing: Spacing, weight: Weight, x: Size, y: Size) -> Bool {
+  stagger = if y / spacing % 2 == 1 { spacing / 2 } else { 0 }
+  y % spacing < dot_width(weight) and (x + stagger) % spacing < dot_width(weight)
+}
