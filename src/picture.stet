@@ -1,0 +1,26 @@
+// A picture, and how its pixels are laid out: row by row from the top left.
+
+import ./color { Rgb }
+
+pub type Side = Int where 1 <= it <= 65_535
+
+pub data Frame { width: Side, height: Side }
+
+pub fn Frame.size(self) -> Size { @width * @height }
+
+// Returns the position of a pixel, or none if it's outside the frame.
+pub fn Frame.locate(self, x: Int, y: Int) -> Size? {
+  if 0 <= x < @width and 0 <= y < @height { y * @width + x } else { none }
+}
+
+// Visits each other pixel that's at most `reach` rows and `reach` columns away.
+pub inline fn Frame.visit_around(self, at: Size, reach: u8, visit: fn(Size)) {
+  (x, y) = (at % @width, at / @width)
+  for row in max(y - reach, 0)..min(y + reach + 1, @height) {
+    for column in max(x - reach, 0)..min(x + reach + 1, @width) {
+      if column != x or row != y { visit(row * @width + column) }
+    }
+  }
+}
+
+pub data Picture { frame: Frame, colors: List<Rgb> } where colors.size == frame.size()
