@@ -23,4 +23,13 @@ pub inline fn Frame.visit_around(self, at: Size, reach: u8, visit: fn(Size)) {
   }
 }
 
+// Visits each pixel that shares a side with this one.
+pub inline fn Frame.visit_sides(self, at: Size, visit: fn(Size)) {
+  x = at % @width
+  if at >= @width { visit(at - @width) }
+  if x > 0 { visit(at - 1) }
+  if x + 1 < @width { visit(at + 1) }
+  if at + @width < @size() { visit(at + @width) }
+}
+
 pub data Picture { frame: Frame, colors: List<Rgb> } where colors.size == frame.size()

@@ -4,7 +4,7 @@ import ./color { Rgb }
 import ./picture { Frame, Picture }
 
 // The sum of some pixels' colors.
-pub type Paint { red: Int = 0, green: Int = 0, blue: Int = 0, count: Int = 0 }
+pub data Paint { red: Int = 0, green: Int = 0, blue: Int = 0, count: Int = 0 }
 
 fn Paint.add(edit self, color: Rgb) {
   @red += color.red

@@ -1,0 +1,44 @@
+import ./areas { find_areas }
+import ./picture { Frame }
+import ./regions { Paint }
+import ./sketches { five_colors, sketch }
+
+fn rooms_of(text: Str) -> List<Size> {
+  largest_squares(find_areas(sketch(text), five_colors()), _ => true)
+}
+
+test rooms_of {
+  "r"                           => [1]
+  "rrrbb rrrbb rrrbb"           => [3, 2]
+  "rrrrrr rrbbrr rrbbrr rrrrrr" => [2, 2]
+}
+
+test choose_spacing {
+  [4, 12, 8], 24 => 12
+  [4, 12, 8], 23 => 8
+  [4, 12, 8], 8  => 4
+  [4, 12, 8], 7  => none
+}
+
+type Cell = Int where 0 <= it < 36
+
+// Starts from one region with every pixel free, so that large squares are common.
+test "the largest squares are those found by trying them all" (
+  others: List<Cell>,
+  taken: List<Cell>,
+) {
+  map = List.filled_by(36, at => u32(others.has(at)))
+  regions = Regions { frame: Frame { width: 6, height: 6 }, map, paints: [Paint {}, Paint {}] }
+  var expected: List<Size> = [0, 0]
+  for side in 1..=6 {
+    for top in 0..=6 - side {
+      for left in 0..=6 - side {
+        square = List.filled_by(side * side, i => (top + i / side) * 6 + left + i % side)
+        region = map[square[0]]
+        if square.all(at => map[at] == region and not taken.has(at)) { expected[region] = side }
+      }
+    }
+  }
+
+  expect largest_squares(regions, at => not taken.has(at)) == expected
+}
