@@ -1,7 +1,7 @@
 fn gray(level: u8) -> Rgb { Rgb { red: level, green: level, blue: level } }
 
 fn grays(levels: [u8]) -> Palette {
-  Palette { colors: levels.map(level => gray(level)), doubt_margin: 25, tolerance: 80 }
+  Palette { colors: levels.map(level => gray(level)), doubt_margin: 25, tolerance: 100 }
 }
 
 test "a color is read as the nearest one in the table" {
@@ -10,12 +10,12 @@ test "a color is read as the nearest one in the table" {
 }
 
 test "doubt begins where the rival is exactly the margin farther away" {
-  palette = grays([0, 180])
-  expect palette.classify(gray(79)) == :sure(0)
-  expect palette.classify(gray(80)) == :doubtful(0, 1)
-  expect palette.classify(gray(90)) == :doubtful(0, 1)
-  expect palette.classify(gray(100)) == :doubtful(1, 0)
-  expect palette.classify(gray(101)) == :sure(1)
+  palette = grays([0, 90])
+  expect palette.classify(gray(39)) == :sure(0)
+  expect palette.classify(gray(40)) == :doubtful(0, 1)
+  expect palette.classify(gray(45)) == :doubtful(0, 1)
+  expect palette.classify(gray(50)) == :doubtful(1, 0)
+  expect palette.classify(gray(51)) == :sure(1)
 }
 
 test "the closest of several rivals is named" {
@@ -27,6 +27,6 @@ test "a color that's twice in the table is always doubtful" {
 }
 
 test "a color that's far from the whole table is unmatched" {
-  expect grays([0]).classify(gray(80)) == :sure(0)
-  expect grays([0]).classify(gray(81)) == :unmatched(0)
+  expect grays([0]).classify(Rgb { red: 100, green: 0, blue: 0 }) == :sure(0)
+  expect grays([0]).classify(Rgb { red: 100, green: 1, blue: 0 }) == :unmatched(0)
 }

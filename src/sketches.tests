@@ -19,7 +19,7 @@ pub table ink(letter: u8) -> Rgb {
 
 // The rows are white, yellow, red, blue and black.
 pub fn five_colors() -> Palette {
-  Palette { colors: ".yrbk".bytes.map(letter => ink(letter)), doubt_margin: 25, tolerance: 80 }
+  Palette { colors: ".yrbk".bytes.map(letter => ink(letter)), doubt_margin: 25, tolerance: 100 }
 }
 
 pub fn sketch(text: Str) -> Picture {
