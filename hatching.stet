@@ -1,1 +1,81 @@
 // Turns a color scan of a coat of arms into a black-and-white plate, with a pattern for each color.
+
+import ./src/areas { find_areas }
+import ./src/color { Rgb }
+import ./src/outline { OutlineWidth }
+import ./src/palette { Palette }
+import ./src/pattern { Pattern, Spacing, Weight, tightest_spacing }
+import ./src/picture { Frame, Picture, Side }
+import ./src/plate { Plate, Tools, engrave }
+
+// One row of the caller's table: a color as it looks when it's fresh, and how to print it.
+pub data Tincture { color: Rgb, pattern: Pattern }
+
+// Lengths are in pixels. The defaults suit a shield that's some 300 to 1,000 pixels wide.
+pub data Options {
+  // The spacings to choose from, in any order. Each area gets the widest that it can hold.
+  spacings: List<Spacing> = [8, 6, 4],
+  // The thickness of a pattern's lines. Its dots are one pixel wider.
+  line_weight: Weight = 1,
+  outline_width: OutlineWidth = 2,
+  // An area is doubtful if a second color is at most this many percent farther than the nearest.
+  doubt_margin: u8 = 25,
+  // An area is unmatched if every color is farther than this. Black is 441 from white.
+  tolerance: u16 = 100,
+}
+
+// Why a scan was refused.
+pub type Problem =
+  // The scan doesn't have three bytes for each pixel.
+  | wrong_size(expected: Size, found: Size)
+  | no_tinctures
+  | no_spacings
+  // The lines or dots would run together at this spacing, and two colors could look the same.
+  | spacing_too_tight(spacing: Int, tightest: Int)
+
+Problem is Shown {
+  fn text(self) -> Text {
+    match self {
+      :wrong_size(expected, found) => "the scan should have {expected} bytes, but has {found}"
+      :no_tinctures => "the table has no colors"
+      :no_spacings => "there are no spacings to choose from"
+      :spacing_too_tight(spacing, tightest) =>
+        "a spacing of {spacing} is too tight for the line weight, which needs at least {tightest}"
+    }
+  }
+}
+
+// Hatches a scan. `rgb` has a red, a green and a blue byte for each pixel, row by row from the top
+// left, with no padding.
+export fn hatch(
+  width: Side,
+  height: Side,
+  rgb: [u8],
+  tinctures: [Tincture],
+  options: Options,
+) -> Plate fails Problem {
+  frame = Frame { width, height }
+  if rgb.size != 3 * frame.size() { fail :wrong_size(3 * frame.size(), rgb.size) }
+  if tinctures.is_empty() { fail :no_tinctures }
+  if options.spacings.is_empty() { fail :no_spacings }
+  tightest = tightest_spacing(options.line_weight)
+  if options.spacings.first_where(spacing => spacing < tightest) is some(spacing) {
+    fail :spacing_too_tight(spacing, tightest)
+  }
+
+  picture = Picture.from_rgb(frame, rgb)
+  palette = Palette {
+    colors: tinctures.map(tincture => tincture.color),
+    doubt_margin: options.doubt_margin,
+    tolerance: options.tolerance,
+  }
+
+  tools = Tools {
+    patterns: tinctures.map(tincture => tincture.pattern),
+    spacings: options.spacings,
+    line_weight: options.line_weight,
+    outline_width: options.outline_width,
+  }
+
+  engrave(find_areas(picture, palette), palette, tools)
+}

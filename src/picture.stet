@@ -33,3 +33,13 @@ pub inline fn Frame.visit_sides(self, at: Size, visit: fn(Size)) {
 }
 
 pub data Picture { frame: Frame, colors: List<Rgb> } where colors.size == frame.size()
+
+pub fn Picture.from_rgb(frame: Frame, rgb: [u8]) -> Picture {
+  require rgb.size == 3 * frame.size()
+
+  colors = List.filled_by(frame.size(), at => {
+    Rgb { red: rgb[3 * at], green: rgb[3 * at + 1], blue: rgb[3 * at + 2] }
+  })
+
+  Picture { frame, colors }
+}

@@ -1,0 +1,120 @@
+import ./src/plate { Bounds, Treatment }
+import ./src/sketches { ink, written }
+
+const tinctures: List<Tincture> = [
+  Tincture { color: ink('.'), pattern: :blank },
+  Tincture { color: ink('y'), pattern: :dots },
+  Tincture { color: ink('r'), pattern: :lines(:upright) },
+  Tincture { color: ink('b'), pattern: :lines(:level) },
+  Tincture { color: ink('k'), pattern: :solid },
+]
+
+// A square of one color, named by its letter in a sketch.
+data Charge { letter: u8, left: Int, top: Int, side: Int }
+
+fn Charge.covers(self, x: Int, y: Int) -> Bool {
+  @left <= x < @left + @side and @top <= y < @top + @side
+}
+
+// Hatches a square field. Later charges lie over earlier ones.
+fn hatched(side: Side, field: u8, charges: [Charge], options: Options = Options {}) -> Plate {
+  var rgb = List<u8>()
+  for at in 0..side * side {
+    color =
+      ink(charges.last_where(charge => charge.covers(at % side, at / side))?.letter else field)
+    rgb.extend([color.red, color.green, color.blue])
+  }
+
+  hatch(side, side, rgb, tinctures, options)
+}
+
+fn treatments(plate: Plate) -> List<Treatment> { plate.areas.map(area => area.treatment) }
+
+fn printed(plate: Plate) -> List<Text> {
+  frame = Frame { width: plate.width, height: plate.height }
+  text = written(frame, at => if plate.pixels[at] == 0 { '#' } else { '.' })
+  text.words().map(row => copy row)
+}
+
+test "a small charge is outlined, left blank and listed" {
+  plate = hatched(14, 'r', [Charge { letter: 'y', left: 9, top: 9, side: 4 }], Options {
+    outline_width: 1,
+  })
+
+  expect printed(plate)[6..] == [
+    "#...#...#...#.",
+    "#...#...#...#.",
+    "#...#...######",
+    "#...#...#....#",
+    "#...#...#....#",
+    "#...#...#....#",
+    "#...#...#....#",
+    "#...#...######",
+  ]
+
+  expect treatments(plate) == [:hatched(2, 4), :too_small(1)]
+  expect plate.flagged == [1]
+  expect plate.areas[1].bounds == Bounds { left: 9, top: 9, right: 12, bottom: 12 }
+  expect plate.areas[1].pixel_count == 16
+}
+
+test "a smaller area gets a tighter spacing" {
+  plate = hatched(60, 'r', [
+    Charge { letter: 'b', left: 1, top: 1, side: 16 },
+    Charge { letter: 'b', left: 21, top: 1, side: 15 },
+    Charge { letter: 'b', left: 41, top: 1, side: 8 },
+    Charge { letter: 'b', left: 52, top: 1, side: 7 },
+  ])
+
+  expect treatments(plate)
+    == [:hatched(2, 8), :hatched(3, 8), :hatched(3, 6), :hatched(3, 4), :too_small(3)]
+}
+
+test "blank and solid areas are never too small" {
+  plate = hatched(30, 'r', [
+    Charge { letter: '.', left: 1, top: 1, side: 4 },
+    Charge { letter: 'k', left: 10, top: 1, side: 7 },
+  ])
+
+  expect treatments(plate) == [:hatched(2, 8), :plain(0), :plain(4)]
+  expect plate.flagged.is_empty()
+}
+
+test "an area between two colors is listed and left white" {
+  (letter, rows) = each((u8('o'), [1, 2]), (u8('p'), [2, 3]))
+  charge = Charge { letter, left: 2, top: 2, side: 16 }
+  plate = hatched(44, each('r', 'b', 'y', '.'), [charge])
+  :doubtful(nearest, rival) = plate.areas[1].treatment else panic("the charge isn't doubtful")
+  expect [min(nearest, rival), max(nearest, rival)] == rows
+  expect plate.flagged == [1]
+  for at, pixel in plate.pixels {
+    if charge.covers(at % 44, at / 44) { expect pixel == 255 }
+  }
+}
+
+test "an area that's far from every color is listed" {
+  plate = hatch(1, 1, [0, 255, 0], [tinctures[2]], Options {})
+  expect treatments(plate) == [:unmatched(0)]
+  expect plate.flagged == [0]
+}
+
+test "separate areas of one color line up" {
+  plate = hatched(60, '.', [
+    Charge { letter: 'r', left: 1, top: 1, side: 17 },
+    Charge { letter: 'r', left: 4, top: 30, side: 19 },
+  ])
+
+  rows = printed(plate)
+  expect rows[10][4..18] == "....#.......#."
+  expect rows[40][4..18] == "....#.......#."
+}
+
+test "bad input is refused" {
+  expect hatch(2, 1, [0, 0, 0], tinctures, Options {}) fails :wrong_size(6, 3)
+  expect hatch(1, 1, [0, 0, 0], [], Options {}) fails :no_tinctures
+  expect hatch(1, 1, [0, 0, 0], tinctures, Options { spacings: [] }) fails :no_spacings
+  expect hatch(1, 1, [0, 0, 0], tinctures, Options { line_weight: 2 }) fails :spacing_too_tight(
+    4,
+    6,
+  )
+}

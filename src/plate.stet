@@ -1,0 +1,149 @@
+// Decides how each area is printed, and prints it.
+
+import ./color { Rgb }
+import ./outline { OutlineWidth, trace_outlines }
+import ./palette { Palette, Reading }
+import ./pattern { Pattern, Spacing, Weight, needs_spacing }
+import ./regions { Regions }
+import ./room { choose_spacing, largest_squares }
+
+pub const black: u8 = 0
+pub const white: u8 = 255
+
+// How an area was printed. The numbers other than a spacing are rows of the table, counted from 0.
+pub type Treatment =
+  // It has its tincture's pattern, at this spacing.
+  | hatched(tincture: Size, spacing: Spacing)
+  // Its tincture's pattern is blank or solid, which fits any area.
+  | plain(tincture: Size)
+  // It was left blank, because it can't hold its tincture's pattern at any of the spacings.
+  | too_small(tincture: Size)
+  // It was left blank, because it's about equally close to two colors.
+  | doubtful(nearest: Size, rival: Size)
+  // It was left blank, because it's far from every color.
+  | unmatched(nearest: Size)
+
+pub table needs_review(treatment: Treatment) -> Bool {
+  :hatched(_, _) or :plain(_)                       => false
+  :too_small(_) or :doubtful(_, _) or :unmatched(_) => true
+}
+
+// The first and last columns and rows that an area has pixels in.
+pub data Bounds { left: Size, top: Size, right: Size, bottom: Size }
+
+// A connected patch of one color.
+pub data Area {
+  treatment: Treatment,
+  // The mean color of its paint in the scan.
+  color: Rgb,
+  bounds: Bounds,
+  pixel_count: Size,
+  // The side of the largest square that fits in it, clear of the outlines.
+  room: Size,
+}
+
+// A hatched picture, of the same size as its scan. Pixels go row by row from the top left.
+pub data Plate {
+  width: Size,
+  height: Size,
+  // A byte for each pixel, which is 0 for black or 255 for white.
+  pixels: List<u8>,
+  // Every area, including the paper around the shield.
+  areas: List<Area>,
+  // The positions in `areas` of those that are too small, doubtful or unmatched.
+  flagged: List<Size>,
+  // For each pixel, the position of its area in `areas`.
+  area_map: List<u32>,
+  // For each pixel, whether it's part of an outline.
+  outline: List<Bool>,
+}
+
+// What to print with. `patterns` has one for each row of the table.
+pub data Tools {
+  patterns: List<Pattern>,
+  spacings: List<Spacing>,
+  line_weight: Weight,
+  outline_width: OutlineWidth,
+}
+
+pub fn engrave(take regions: Regions, palette: Palette, tools: Tools) -> Plate {
+  colors = regions.paints.map(paint => paint.mean())
+  readings = colors.map(color => palette.classify(color))
+  is_solid = readings.map(reading => reading is :sure(row) and tools.patterns[row] == :solid)
+  outline = trace_outlines(regions, is_solid, tools.outline_width)
+  rooms = largest_squares(regions, at => not outline[at])
+  extents = measure_extents(regions)
+  areas = List.filled_by(colors.size, i => Area {
+    treatment: tools.treat(readings[i], rooms[i]),
+    color: colors[i],
+    bounds: extents[i].bounds,
+    pixel_count: extents[i].pixel_count,
+    room: rooms[i],
+  })
+
+  var flagged = List<Size>()
+  for i, area in areas {
+    if needs_review(area.treatment) { flagged.push(i) }
+  }
+
+  frame = regions.frame
+  pixels = List.filled_by(frame.size(), at => {
+    treatment = areas[regions.map[at]].treatment
+    if outline[at] or tools.inks(treatment, at % frame.width, at / frame.width) {
+      black
+    } else {
+      white
+    }
+  })
+
+  Plate {
+    width: frame.width,
+    height: frame.height,
+    pixels,
+    areas,
+    flagged,
+    area_map: regions.map,
+    outline,
+  }
+}
+
+fn Tools.treat(self, reading: Reading, room: Size) -> Treatment {
+  match reading {
+    :doubtful(nearest, rival) => :doubtful(nearest, rival)
+    :unmatched(nearest) => :unmatched(nearest)
+    :sure(row) if not needs_spacing(@patterns[row]) => :plain(row)
+    :sure(row) => {
+      spacing = choose_spacing(@spacings, room) else return :too_small(row)
+      :hatched(row, spacing)
+    }
+  }
+}
+
+fn Tools.inks(self, treatment: Treatment, x: Size, y: Size) -> Bool {
+  match treatment {
+    :hatched(row, spacing) => @patterns[row].inks(spacing, @line_weight, x, y)
+    :plain(row) => @patterns[row] == :solid
+    :too_small(_) | :doubtful(_, _) | :unmatched(_) => false
+  }
+}
+
+data Extent { bounds: Bounds, pixel_count: Size }
+
+fn measure_extents(regions: Regions) -> List<Extent> {
+  frame = regions.frame
+  nothing = Bounds { left: frame.width, top: frame.height, right: 0, bottom: 0 }
+  var extents = List.filled(regions.paints.size, Extent { bounds: nothing, pixel_count: 0 })
+  for at, region in regions.map {
+    (x, y) = (at % frame.width, at / frame.width)
+    edit extent = extents[region]
+    extent.pixel_count += 1
+    extent.bounds = Bounds {
+      left: min(extent.bounds.left, x),
+      top: min(extent.bounds.top, y),
+      right: max(extent.bounds.right, x),
+      bottom: y,
+    }
+  }
+
+  extents
+}
