@@ -1,0 +1,4 @@
+//! The parts of a small catalog tool. It keeps the files, and the library does the hatching.
+
+pub mod netpbm;
+pub mod table;

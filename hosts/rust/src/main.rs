@@ -1,0 +1,41 @@
+//! Hatches one scanned shield, writes its plate, and lists the areas that somebody should look at.
+
+use catalog::{netpbm, table::Table};
+use std::{env, fmt::Display, fs, process::ExitCode};
+use stet_hatching::{hatch, Options};
+
+fn main() -> ExitCode {
+    let arguments: Vec<String> = env::args().skip(1).collect();
+    let [scan, table, plate] = arguments.as_slice() else {
+        eprintln!("usage: catalog SCAN.ppm TABLE.txt PLATE.pbm");
+        return ExitCode::from(2);
+    };
+    match run(scan, table, plate) {
+        Ok(()) => ExitCode::SUCCESS,
+        Err(message) => {
+            eprintln!("catalog: {message}");
+            ExitCode::FAILURE
+        }
+    }
+}
+
+fn run(scan_path: &str, table_path: &str, plate_path: &str) -> Result<(), String> {
+    let scan = netpbm::read_ppm(&fs::read(scan_path).map_err(about(scan_path))?).map_err(about(scan_path))?;
+    let table = Table::parse(&fs::read_to_string(table_path).map_err(about(table_path))?)
+        .map_err(about(table_path))?;
+
+    let plate =
+        hatch(scan.width.into(), scan.height.into(), &scan.rgb, &table.tinctures, &Options::default())
+            .map_err(|error| error.to_string())?;
+
+    fs::write(plate_path, netpbm::write_pbm(&plate)).map_err(about(plate_path))?;
+    println!("{} of {} areas flagged", plate.flagged.len(), plate.areas.len());
+    for &index in &plate.flagged {
+        println!("{}", table.describe(&plate.areas[index]));
+    }
+    Ok(())
+}
+
+fn about<E: Display>(path: &str) -> impl Fn(E) -> String + '_ {
+    move |error| format!("{path}: {error}")
+}

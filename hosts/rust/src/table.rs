@@ -1,0 +1,75 @@
+//! The office's table of colors and patterns, in the format of tinctures.txt.
+
+use stet_hatching::{Area, Bounds, Direction, Pattern, Rgb, Tincture, Treatment};
+
+#[derive(Default)]
+pub struct Table {
+    pub names: Vec<String>,
+    pub tinctures: Vec<Tincture>,
+}
+
+impl Table {
+    pub fn parse(text: &str) -> Result<Table, String> {
+        let mut table = Table::default();
+        for (index, line) in text.lines().enumerate() {
+            let words: Vec<&str> = line.split_whitespace().collect();
+            let Some((name, rest)) = words.split_first().filter(|(name, _)| !name.starts_with('#')) else {
+                continue;
+            };
+            let tincture = parse_tincture(rest)
+                .ok_or(format!("line {} isn't a name, a color and a pattern", index + 1))?;
+            table.names.push(name.to_string());
+            table.tinctures.push(tincture);
+        }
+        Ok(table)
+    }
+
+    /// Says where an area is and what became of it.
+    pub fn describe(&self, area: &Area) -> String {
+        let names = &self.names;
+        let outcome = match area.treatment {
+            Treatment::Hatched { tincture, spacing } => {
+                format!("{} at a spacing of {spacing}", names[tincture])
+            }
+            Treatment::Plain { tincture } => names[tincture].clone(),
+            Treatment::TooSmall { tincture } => format!("too small to hatch as {}", names[tincture]),
+            Treatment::Doubtful { nearest, rival } => {
+                format!("doubtful, between {} and {}", names[nearest], names[rival])
+            }
+            Treatment::Unmatched { nearest } => format!("like no color, but nearest to {}", names[nearest]),
+        };
+        let Bounds { left, top, right, bottom } = area.bounds;
+        format!("({left}, {top}) to ({right}, {bottom}): {outcome}")
+    }
+}
+
+fn parse_tincture(words: &[&str]) -> Option<Tincture> {
+    let (color, pattern) = words.split_first()?;
+    let pattern = match *pattern {
+        ["blank"] => Pattern::Blank,
+        ["solid"] => Pattern::Solid,
+        ["dots"] => Pattern::Dots,
+        [only] => Pattern::Lines(parse_direction(only)?),
+        [first, second] => Pattern::Crossed(parse_direction(first)?, parse_direction(second)?),
+        _ => return None,
+    };
+    Some(Tincture { color: parse_color(color)?, pattern })
+}
+
+fn parse_color(hex: &str) -> Option<Rgb> {
+    if hex.len() != 6 || !hex.bytes().all(|digit| digit.is_ascii_hexdigit()) {
+        return None;
+    }
+    let [_, red, green, blue] = u32::from_str_radix(hex, 16).ok()?.to_be_bytes();
+    Some(Rgb { red, green, blue })
+}
+
+fn parse_direction(word: &str) -> Option<Direction> {
+    match word {
+        "upright" => Some(Direction::Upright),
+        "level" => Some(Direction::Level),
+        "bend" => Some(Direction::Bend),
+        "bend-sinister" => Some(Direction::BendSinister),
+        _ => None,
+    }
+}

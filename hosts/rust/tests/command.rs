@@ -1,0 +1,57 @@
+//! Runs the built tool on files.
+
+use std::{fs, path::Path, process::Command};
+
+const TABLE: &str = include_str!("../tinctures.txt");
+
+/// Returns what the tool printed and the plate that it wrote, or else its complaint.
+fn run(test: &str, scan: &[u8], table: &str) -> Result<(String, Vec<u8>), String> {
+    let folder = Path::new(env!("CARGO_TARGET_TMPDIR")).join(test);
+    fs::create_dir_all(&folder).unwrap();
+    fs::write(folder.join("scan.ppm"), scan).unwrap();
+    fs::write(folder.join("table.txt"), table).unwrap();
+    let output = Command::new(env!("CARGO_BIN_EXE_catalog"))
+        .args(["scan.ppm", "table.txt", "plate.pbm"])
+        .current_dir(&folder)
+        .output()
+        .unwrap();
+    match output.status.code() {
+        Some(0) => {
+            Ok((String::from_utf8(output.stdout).unwrap(), fs::read(folder.join("plate.pbm")).unwrap()))
+        }
+        Some(1) => Err(String::from_utf8(output.stderr).unwrap()),
+        _ => panic!("the tool crashed: {output:?}"),
+    }
+}
+
+fn ten_by_ten(color: [u8; 3]) -> Vec<u8> {
+    [b"P6\n# a comment\n10 10\n255\n".to_vec(), color.repeat(100)].concat()
+}
+
+#[test]
+fn red_becomes_upright_lines() {
+    let (printed, plate) = run("red", &ten_by_ten([200, 30, 40]), TABLE).unwrap();
+    assert_eq!(printed, "0 of 1 areas flagged\n");
+    assert_eq!(plate, [b"P4\n10 10\n".to_vec(), [0b1000_1000, 0b1000_0000].repeat(10)].concat());
+}
+
+#[test]
+fn orange_is_listed_and_left_white() {
+    let (printed, plate) = run("orange", &ten_by_ten([220, 115, 40]), TABLE).unwrap();
+    assert_eq!(printed, "1 of 1 areas flagged\n(0, 0) to (9, 9): doubtful, between or and gules\n");
+    assert_eq!(plate, [b"P4\n10 10\n".to_vec(), vec![0; 20]].concat());
+}
+
+#[test]
+fn bad_files_are_explained() {
+    let complaint = |scan: &[u8], table| run("bad", scan, table).unwrap_err();
+    let scan = ten_by_ten([0; 3]);
+    assert_eq!(complaint(b"GIF89a", TABLE), "catalog: scan.ppm: it isn't a binary PPM file\n");
+    assert_eq!(complaint(b"P6 2 1 255 abc", TABLE), "catalog: the scan should have 6 bytes, but has 3\n");
+    assert!(complaint(b"P6 0 1 255 ", TABLE).contains("width"));
+    assert_eq!(complaint(&scan, ""), "catalog: the table has no colors\n");
+    assert_eq!(
+        complaint(&scan, "or ffff00 wavy"),
+        "catalog: table.txt: line 1 isn't a name, a color and a pattern\n"
+    );
+}
