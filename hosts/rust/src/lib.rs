@@ -1,4 +1,5 @@
 //! The parts of a small catalog tool. It keeps the files, and the library does the hatching.
 
 pub mod netpbm;
+pub mod sample;
 pub mod table;

@@ -1,0 +1,59 @@
+//! Hatches the sample shield in various states of wear, and compares the plate with the design.
+
+use catalog::sample::{paint_at, scan, Wear};
+use catalog::table::Table;
+use stet_hatching::{hatch, Options, Plate, Treatment};
+
+struct Hatched {
+    plate: Plate,
+    table: Table,
+    scale: f32,
+}
+
+impl Hatched {
+    fn new(scale: f32, wear: Wear) -> Hatched {
+        let table = Table::parse(include_str!("../tinctures.txt")).unwrap();
+        let scan = scan(scale, wear);
+        let plate =
+            hatch(scan.width.into(), scan.height.into(), &scan.rgb, &table.tinctures, &Options::default());
+        Hatched { plate: plate.unwrap(), table, scale }
+    }
+
+    /// Returns the paint that a pixel's area was taken for. Only orange lies between or and gules.
+    fn reading(&self, at: usize) -> &str {
+        match self.plate.areas[self.plate.area_map[at] as usize].treatment {
+            Treatment::Hatched { tincture, .. }
+            | Treatment::Plain { tincture }
+            | Treatment::TooSmall { tincture } => &self.table.names[tincture],
+            Treatment::Doubtful { nearest: 1, rival: 2 } | Treatment::Doubtful { nearest: 2, rival: 1 } => {
+                "orange"
+            }
+            _ => "something else",
+        }
+    }
+
+    /// Checks each pixel that's at least `margin` pixels from every edge in the design.
+    fn assert_read_as_painted(&self, margin: f32) {
+        for at in 0..self.plate.pixels.len() {
+            let (x, y) = ((at % self.plate.width) as f32 + 0.5, (at / self.plate.width) as f32 + 0.5);
+            let paint = |right: f32, down: f32| paint_at((x + right) / self.scale, (y + down) / self.scale);
+            if self.reading(at) != paint(0.0, 0.0) {
+                let steps = [-1.0, -0.5, 0.0, 0.5, 1.0].map(|step| step * margin);
+                let is_near_edge = steps
+                    .iter()
+                    .any(|&right| steps.iter().any(|&down| paint(right, down) != paint(0.0, 0.0)));
+                assert!(
+                    is_near_edge,
+                    "({x}, {y}) is {}, but was read as {}",
+                    paint(0.0, 0.0),
+                    self.reading(at)
+                );
+            }
+        }
+    }
+}
+
+#[test]
+fn a_fresh_shield_is_read_as_painted() {
+    Hatched::new(1.0, Wear::default()).assert_read_as_painted(1.0);
+}
