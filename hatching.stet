@@ -1,9 +1,10 @@
 // Turns a color scan of a coat of arms into a black-and-white plate, with a pattern for each color.
 
+import ./src/aging { Aging, estimate_aging }
 import ./src/areas { find_areas }
 import ./src/color { Rgb }
 import ./src/outline { OutlineWidth }
-import ./src/palette { Palette }
+import ./src/palette { Palette, Swatch }
 import ./src/pattern { Pattern, Spacing, Weight, tightest_spacing }
 import ./src/picture { Frame, Picture, Side }
 import ./src/plate { Plate, Tools, engrave }
@@ -22,6 +23,8 @@ pub data Options {
   doubt_margin: u8 = 25,
   // An area is unmatched if every color is farther than this. Black is 441 from white.
   tolerance: u16 = 100,
+  // Whether to estimate how the scan has faded and yellowed, and age the table to match.
+  allow_for_age: Bool = true,
 }
 
 // Why a scan was refused.
@@ -64,8 +67,10 @@ export fn hatch(
   }
 
   picture = Picture.from_rgb(frame, rgb)
+  colors = tinctures.map(tincture => tincture.color)
+  aging = if options.allow_for_age { estimate_aging(picture, colors) } else { Aging {} }
   palette = Palette {
-    colors: tinctures.map(tincture => tincture.color),
+    swatches: colors.map(color => Swatch(color, aging)),
     doubt_margin: options.doubt_margin,
     tolerance: options.tolerance,
   }
@@ -77,5 +82,5 @@ export fn hatch(
     outline_width: options.outline_width,
   }
 
-  engrave(find_areas(picture, palette), palette, tools)
+  engrave(find_areas(picture, palette), palette, tools, aging)
 }

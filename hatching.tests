@@ -118,3 +118,22 @@ test "bad input is refused" {
     6,
   )
 }
+
+test "faded paint is known by the color that it had" {
+  faded_black = List<u8>.filled(3, 100)
+  plate = hatch(1, 1, faded_black, tinctures, Options {})
+  expect treatments(plate) == [:plain(4)]
+  expect plate.aging == Aging { fade: 35 }
+
+  as_it_is = hatch(1, 1, faded_black, tinctures, Options { allow_for_age: false })
+  expect treatments(as_it_is) == [:unmatched(3)]
+}
+
+test "the color halfway between any two is doubtful, even with nothing else to judge age by" {
+  first = each(1..5)
+  pair = [tinctures[first], tinctures[each(0..first)]]
+  (a, b) = (pair[0].color, pair[1].color)
+  rgb = [(a.red, b.red), (a.green, b.green), (a.blue, b.blue)].map(((x, y)) => u8((Int(x) + y) / 2))
+  expect hatch(1, 1, rgb, pair, Options {}).areas[0].treatment is :doubtful(_, _)
+  expect hatch(1, 1, rgb, tinctures, Options {}).flagged == [0]
+}

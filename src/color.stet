@@ -29,3 +29,12 @@ pub fn gap(a: Rgb, b: Rgb) -> Int {
 
 // Returns the gap between colors that are `distance` apart.
 pub fn gap_of(distance: u16) -> Int { Int(distance) * Int(distance) }
+
+// Whether `middle` could be a mixture of the other two: going from one to the other by way of it,
+// the path turns by less than about 37 degrees, whose cosine is 4/5.
+pub fn lies_between(middle: Rgb, from: Rgb, to: Rgb) -> Bool {
+  first = shift(from, middle)
+  second = shift(middle, to)
+  along = first.dot(second)
+  along > 0 and 25 * along * along >= 16 * first.dot(first) * second.dot(second)
+}

@@ -1,35 +1,59 @@
 // Decides which color of the caller's table a painted color stands for.
 
-import ./color { Rgb, gap, gap_of }
+import ./aging { Aging }
+import ./color { Rgb, gap, gap_of, lies_between }
 
 // What a painted color was taken for. The numbers are rows of the table, counted from 0.
 pub type Reading = sure(Size) | doubtful(nearest: Size, rival: Size) | unmatched(nearest: Size)
 
-pub data Palette { colors: List<Rgb>, doubt_margin: u8, tolerance: u16 } where colors.size > 0
+// How one color of the table can look in a picture. Paint fades unevenly, so it may have faded as
+// much as the picture has in general, or less.
+pub data Swatch { unfaded: Rgb, half_faded: Rgb, faded: Rgb }
 
-// Whether the rival is at most `margin` percent farther away than the nearest color.
-fn is_about_as_close(rival_gap: Int, nearest_gap: Int, margin: u8) -> Bool {
-  stretch = 100 + Int(margin)
-  rival_gap * 100 * 100 <= nearest_gap * stretch * stretch
+pub fn Swatch.new(color: Rgb, aging: Aging) -> Swatch {
+  Swatch {
+    unfaded: Aging { ..aging, fade: 0 }.apply(color),
+    half_faded: Aging { ..aging, fade: aging.fade / 2 }.apply(color),
+    faded: aging.apply(color),
+  }
 }
 
+fn Swatch.gap_to(self, paint: Rgb) -> Int {
+  min(gap(paint, @unfaded), min(gap(paint, @half_faded), gap(paint, @faded)))
+}
+
+pub data Palette { swatches: List<Swatch>, doubt_margin: u8, tolerance: u16 }
+  where swatches.size > 0
+
 pub fn Palette.classify(self, paint: Rgb) -> Reading {
-  var nearest = 0
-  for row, color in @colors {
-    if gap(paint, color) < gap(paint, @colors[nearest]) { nearest = row }
+  var nearest = 0, nearest_gap = @swatches[0].gap_to(paint)
+  for row, swatch in @swatches {
+    row_gap = swatch.gap_to(paint)
+    if row_gap < nearest_gap { (nearest, nearest_gap) = (row, row_gap) }
   }
 
-  nearest_gap = gap(paint, @colors[nearest])
   var rival: Size? = none
-  for row, color in @colors {
-    if row == nearest or not is_about_as_close(gap(paint, color), nearest_gap, @doubt_margin) {
-      continue
-    }
-
-    if rival is some(other) and gap(paint, @colors[other]) <= gap(paint, color) { continue }
+  for row, swatch in @swatches {
+    if row == nearest or not @is_rival(swatch, @swatches[nearest], paint) { continue }
+    if rival is some(other) and @swatches[other].gap_to(paint) <= swatch.gap_to(paint) { continue }
     rival = row
   }
 
   if rival is some(row) { return :doubtful(nearest, row) }
   if nearest_gap > gap_of(@tolerance) { :unmatched(nearest) } else { :sure(nearest) }
+}
+
+// Fading mustn't explain away a paint that's halfway between two colors. A middle gray could be a
+// faded black, but it could as well be a dirty white.
+fn Palette.is_rival(self, other: Swatch, nearest: Swatch, paint: Rgb) -> Bool {
+  if @is_about_as_close(other.gap_to(paint), nearest.gap_to(paint)) { return true }
+
+  @is_about_as_close(gap(paint, other.unfaded), gap(paint, nearest.unfaded))
+    and lies_between(paint, nearest.unfaded, other.unfaded)
+}
+
+// Whether the rival is at most the margin farther away than the nearest color.
+fn Palette.is_about_as_close(self, rival_gap: Int, nearest_gap: Int) -> Bool {
+  stretch = 100 + Int(@doubt_margin)
+  rival_gap * 100 * 100 <= nearest_gap * stretch * stretch
 }

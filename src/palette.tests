@@ -1,7 +1,8 @@
 fn gray(level: u8) -> Rgb { Rgb { red: level, green: level, blue: level } }
 
-fn grays(levels: [u8]) -> Palette {
-  Palette { colors: levels.map(level => gray(level)), doubt_margin: 25, tolerance: 100 }
+fn grays(levels: [u8], aging: Aging = Aging {}) -> Palette {
+  swatches = levels.map(level => Swatch(gray(level), aging))
+  Palette { swatches, doubt_margin: 25, tolerance: 100 }
 }
 
 test "a color is read as the nearest one in the table" {
@@ -29,4 +30,13 @@ test "a color that's twice in the table is always doubtful" {
 test "a color that's far from the whole table is unmatched" {
   expect grays([0]).classify(Rgb { red: 100, green: 0, blue: 0 }) == :sure(0)
   expect grays([0]).classify(Rgb { red: 100, green: 1, blue: 0 }) == :unmatched(0)
+}
+
+test "a color is known at any stage of the picture's fading" {
+  palette = grays([0, 255], Aging { fade: 40 })
+  expect palette.classify(gray(each(0, 25, 51, 80, 102))) == :sure(0)
+}
+
+test "fading doesn't settle a tie between a color and white" {
+  expect grays([0, 255], Aging { fade: 50 }).classify(gray(each(120, 128, 150))) == :doubtful(0, 1)
 }

@@ -1,5 +1,6 @@
 // Decides how each area is printed, and prints it.
 
+import ./aging { Aging }
 import ./color { Rgb }
 import ./outline { OutlineWidth, trace_outlines }
 import ./palette { Palette, Reading }
@@ -56,6 +57,8 @@ pub data Plate {
   area_map: List<u32>,
   // For each pixel, whether it's part of an outline.
   outline: List<Bool>,
+  // The aging that was allowed for.
+  aging: Aging,
 }
 
 // What to print with. `patterns` has one for each row of the table.
@@ -66,7 +69,7 @@ pub data Tools {
   outline_width: OutlineWidth,
 }
 
-pub fn engrave(take regions: Regions, palette: Palette, tools: Tools) -> Plate {
+pub fn engrave(take regions: Regions, palette: Palette, tools: Tools, aging: Aging) -> Plate {
   colors = regions.paints.map(paint => paint.mean())
   readings = colors.map(color => palette.classify(color))
   is_solid = readings.map(reading => reading is :sure(row) and tools.patterns[row] == :solid)
@@ -104,6 +107,7 @@ pub fn engrave(take regions: Regions, palette: Palette, tools: Tools) -> Plate {
     flagged,
     area_map: regions.map,
     outline,
+    aging,
   }
 }
 

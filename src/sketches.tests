@@ -1,7 +1,8 @@
 // Small pictures for tests, written as text with a letter for each pixel and a word for each row.
 
+import ./aging { Aging }
 import ./color { Rgb }
-import ./palette { Palette }
+import ./palette { Palette, Swatch }
 import ./picture { Frame, Picture }
 
 pub table ink(letter: u8) -> Rgb {
@@ -19,7 +20,8 @@ pub table ink(letter: u8) -> Rgb {
 
 // The rows are white, yellow, red, blue and black.
 pub fn five_colors() -> Palette {
-  Palette { colors: ".yrbk".bytes.map(letter => ink(letter)), doubt_margin: 25, tolerance: 100 }
+  swatches = ".yrbk".bytes.map(letter => Swatch(ink(letter), Aging {}))
+  Palette { swatches, doubt_margin: 25, tolerance: 100 }
 }
 
 pub fn sketch(text: Str) -> Picture {

@@ -57,3 +57,12 @@ impl Hatched {
 fn a_fresh_shield_is_read_as_painted() {
     Hatched::new(1.0, Wear::default()).assert_read_as_painted(1.0);
 }
+
+#[test]
+fn a_faded_and_yellowed_shield_is_read_as_painted() {
+    for (fade, yellowing) in [(0.2, 0.0), (0.4, 0.0), (0.0, 1.0), (0.3, 0.5), (0.35, 1.0)] {
+        let hatched = Hatched::new(1.0, Wear { fade, yellowing, ..Wear::default() });
+        hatched.assert_read_as_painted(1.0);
+        assert!((hatched.plate.aging.fade as f32 - 100.0 * fade).abs() <= 5.5, "{:?}", hatched.plate.aging);
+    }
+}

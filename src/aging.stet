@@ -1,0 +1,88 @@
+// Works out how much a picture has aged, from the picture as a whole.
+
+import ./color { Rgb, gap, gap_of }
+import ./picture { Picture }
+
+pub type Percent = Int where 0 <= it <= 100
+
+// How far the paint has faded toward white, and the paper has yellowed toward old parchment.
+pub data Aging { fade: Percent = 0, yellowing: Percent = 0 }
+
+// Yellowed paper shows through all of the paint, and takes more blue out of it than red.
+pub fn Aging.apply(self, color: Rgb) -> Rgb {
+  Rgb {
+    red: @age_channel(color.red, 10),
+    green: @age_channel(color.green, 18),
+    blue: @age_channel(color.blue, 36),
+  }
+}
+
+fn Aging.age_channel(self, level: u8, parchment_loss: Percent) -> u8 {
+  faded = Int(level) + (255 - Int(level)) * @fade / 100
+  u8(faded - faded * parchment_loss * @yellowing / (100 * 100))
+}
+
+// Paint that has faded further is nearer to white than to its own color.
+const most_fade = 50
+
+// How near a pixel has to be to an aged color to count as evidence. Paper is held to less, so that
+// pale yellow paint isn't taken for it.
+const paper_reach: u16 = 25
+const paint_reach: u16 = 40
+
+// Returns the aging that best turns `colors` into those of the picture. Yellowing is judged from
+// the bare paper alone, since with two numbers to choose, any dull paint could be explained.
+pub fn estimate_aging(picture: Picture, colors: [Rgb]) -> Aging {
+  samples = sample(picture)
+  paper = paper_of(colors)
+  yellowing = best_percent(100, percent => {
+    misfit(samples, [Aging { yellowing: percent }.apply(paper)], paper_reach)
+  })
+
+  fade = best_percent(most_fade, percent => {
+    misfit(
+      samples,
+      colors.map(color => Aging { fade: percent, yellowing }.apply(color)),
+      paint_reach,
+    )
+  })
+
+  Aging { fade, yellowing }
+}
+
+// Returns the table's own white, if it has one.
+fn paper_of(colors: [Rgb]) -> Rgb {
+  whites = colors.filter(color => min(color.red, min(color.green, color.blue)) >= 200)
+  whites.max_by(color => Int(color.red) + color.green + color.blue)
+    else Rgb { red: 255, green: 255, blue: 255 }
+}
+
+// A tie goes to the least, so a picture is taken to be fresh unless something shows otherwise.
+fn best_percent(most: Percent, cost_of: fn(Percent) -> Int) -> Percent {
+  var best: Percent = 0, least_cost = cost_of(0)
+  for percent in 5..=most by 5 {
+    cost = cost_of(percent)
+    if cost < least_cost { (best, least_cost) = (percent, cost) }
+  }
+
+  best
+}
+
+// All samples that are out of reach cost the same, so a strange color can't pull the table its way.
+fn misfit(samples: [Rgb], colors: [Rgb], reach: u16) -> Int {
+  samples.sum(sample => {
+    var least = gap_of(reach)
+    for color in colors { least = min(least, gap(sample, color)) }
+    least
+  })
+}
+
+const sample_count = 4096
+
+// A large prime stride scatters the samples, where a grid could fall in step with stripes.
+const sample_stride = 2_654_435_761
+
+fn sample(picture: Picture) -> List<Rgb> {
+  size = picture.colors.size
+  List.filled_by(min(size, sample_count), i => picture.colors[i * sample_stride % size])
+}

@@ -1,0 +1,19 @@
+import ./sketches { ink, sketch }
+
+const colors: List<Rgb> = [ink('.'), ink('y'), ink('r'), ink('b'), ink('k')]
+
+test "no aging leaves a color as it is" (color: Rgb) { expect Aging {}.apply(color) == color }
+
+expect Aging { fade: 40 }.apply(ink('r')) == Rgb { red: 222, green: 120, blue: 126 }
+expect Aging { yellowing: 100 }.apply(ink('.')) == Rgb { red: 230, green: 210, blue: 164 }
+
+test "a picture's aging is found again" {
+  aging = Aging { fade: each(0, 15, 40), yellowing: each(0, 35, 100) }
+  var picture = sketch("..yrb ..rrk")
+  for edit color in picture.colors { color = aging.apply(color) }
+  expect estimate_aging(picture, colors) == aging
+}
+
+test "a strange color is no evidence of age" {
+  expect estimate_aging(sketch(each("o", "p", "c", ".oooo")), colors) == Aging {}
+}
