@@ -25,6 +25,8 @@ pub data Options {
   tolerance: u16 = 100,
   // Whether to estimate how the scan has faded and yellowed, and age the table to match.
   allow_for_age: Bool = true,
+  // A band up to this wide is absorbed if its color is a mixture of those on each side of it.
+  fringe_width: u8 = 3,
 }
 
 // Why a scan was refused.
@@ -82,5 +84,5 @@ export fn hatch(
     outline_width: options.outline_width,
   }
 
-  engrave(find_areas(picture, palette), palette, tools, aging)
+  engrave(find_areas(picture, palette, options.fringe_width), palette, tools, aging)
 }
