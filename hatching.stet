@@ -1,7 +1,7 @@
 // Turns a color scan of a coat of arms into a black-and-white plate, with a pattern for each color.
 
 import ./src/aging { Aging, estimate_aging }
-import ./src/areas { find_areas }
+import ./src/areas { Flaws, find_areas }
 import ./src/color { Rgb }
 import ./src/outline { OutlineWidth }
 import ./src/palette { Palette, Swatch }
@@ -27,6 +27,8 @@ pub data Options {
   allow_for_age: Bool = true,
   // A band up to this wide is absorbed if its color is a mixture of those on each side of it.
   fringe_width: u8 = 3,
+  // An area of at most this many pixels is taken for dust, and absorbed.
+  speck_size: Size = 8,
 }
 
 // Why a scan was refused.
@@ -84,5 +86,6 @@ export fn hatch(
     outline_width: options.outline_width,
   }
 
-  engrave(find_areas(picture, palette, options.fringe_width), palette, tools, aging)
+  flaws = Flaws { fringe_width: options.fringe_width, speck_size: options.speck_size }
+  engrave(find_areas(picture, palette, flaws), palette, tools, aging)
 }

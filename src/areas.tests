@@ -1,8 +1,8 @@
 import ./sketches { five_colors, ink, sketch, written }
 
 // Returns the sketch with each pixel's area in place of its color.
-fn areas_of(text: Str) -> Text {
-  regions = find_areas(sketch(text), five_colors(), 2)
+fn areas_of(text: Str, speck_size: Size = 0) -> Text {
+  regions = find_areas(sketch(text), five_colors(), Flaws { fringe_width: 2, speck_size })
   written(regions.frame, at => Char(u8(regions.map[at]) + '0'))
 }
 
@@ -27,7 +27,7 @@ test "a fringe is shared between the areas on each side" {
 }
 
 test "a fringe doesn't tint the areas that absorb it" {
-  regions = find_areas(sketch("rrrooyyy rrrooyyy"), five_colors(), 2)
+  regions = find_areas(sketch("rrrooyyy rrrooyyy"), five_colors(), Flaws { fringe_width: 2 })
   expect regions.paints.map(paint => paint.mean()) == [ink('r'), ink('y')]
 }
 
@@ -38,4 +38,29 @@ test "a thin stripe isn't a fringe" {
 
 test "a wide band of mixed color isn't a fringe" {
   expect areas_of("rrrppppppbbb rrrppppppbbb") == "000111111222 000111111222"
+}
+
+test "a speck is absorbed, and anything larger is kept" {
+  expect areas_of("rrrrrr ryyrrr rrrrrr", 2) == "000000 000000 000000"
+  expect areas_of("rrrrrr ryyyrr rrrrrr", 2) == "000000 011100 000000"
+}
+
+test "areas of one color are joined once the speck between them is gone" {
+  expect areas_of("rrrybrrr", 1) == "00000000"
+}
+
+test "a picture of nothing but specks keeps them" { expect areas_of("ry yr", 2) == "01 10" }
+
+test "grain doesn't split a doubtful area, or leak it into a field" {
+  // The area is barely doubtful, and each stripe of it is lighter or darker than the last.
+  var picture = sketch("rrrrooooooooooooorrrr rrrrooooooooooooorrrr")
+  for at, edit color in picture.colors {
+    if color == ink('o') {
+      color.green = if at % 21 / 3 % 2 == 1 { 102 } else { 114 }
+    }
+  }
+
+  regions = find_areas(picture, five_colors())
+  expect regions.map[..21] == [0, 0, 0, 0, 1, 1, 1, 1, 1, 1, 1, 1, 1, 1, 1, 1, 1, 2, 2, 2, 2]
+  expect five_colors().classify(regions.paints[1].mean()) == :doubtful(2, 1)
 }

@@ -1,6 +1,7 @@
 // Finds the pixels whose color comes from the scanning, and not from any one paint.
 
 import ./color { Rgb, gap, gap_of, lies_between }
+import ./grain { grain }
 import ./picture { Picture }
 
 // A step across, down and along each diagonal.
@@ -27,16 +28,13 @@ inline fn any_facing_pair(
   false
 }
 
-// A smaller difference than this is taken for grain.
-const least_contrast: u16 = 20
-
 // Whether a pixel is a mixture of the colors on each side of it. A thin stripe isn't, since it has
 // either the same color on both sides, or a color of its own that's no mixture of theirs.
 pub fn is_fringe(picture: Picture, at: Size, reach: u8) -> Bool {
   color = picture.colors[at]
   any_facing_pair(picture, at, reach, (before, after) => {
-    gap(color, before) > gap_of(least_contrast)
-      and gap(color, after) > gap_of(least_contrast)
+    gap(color, before) > gap_of(grain)
+      and gap(color, after) > gap_of(grain)
       and lies_between(color, before, after)
   })
 }

@@ -1,5 +1,5 @@
 import ./areas { find_areas }
-import ./regions { Paint }
+import ./paint { Paint }
 import ./sketches { five_colors, ink, sketch, written }
 
 // Black areas are the solid ones.

@@ -1,23 +1,9 @@
 // Divides a picture into connected regions, and keeps track of the color of each.
 
+import graph { UnionFind }
 import ./color { Rgb, gap }
+import ./paint { Paint }
 import ./picture { Frame, Picture }
-
-// The sum of some pixels' colors.
-pub data Paint { red: Int = 0, green: Int = 0, blue: Int = 0, count: Int = 0 }
-
-fn Paint.add(edit self, color: Rgb) {
-  @red += color.red
-  @green += color.green
-  @blue += color.blue
-  @count += 1
-}
-
-pub fn Paint.mean(self) -> Rgb {
-  Rgb { red: @average(@red), green: @average(@green), blue: @average(@blue) }
-}
-
-fn Paint.average(self, sum: Int) -> u8 { u8((sum + @count / 2) / @count) }
 
 // `map` has a region's number for each pixel, which is its position in `paints`.
 pub data Regions { frame: Frame, map: List<u32>, paints: List<Paint> }
@@ -103,4 +89,56 @@ fn Regions.best_neighbor(self, at: Size, color: Rgb, colors: [Rgb]) -> u32? {
   })
 
   best
+}
+
+// Joins touching regions wherever `should_join` says so. It's asked about the paints as they are
+// after the joins so far, so that a chain of small steps can't link two different colors.
+pub fn Regions.join_touching(edit self, should_join: fn(Paint, Paint) -> Bool) {
+  var sets = UnionFind()
+  for at, region in @map {
+    @frame.visit_around(at, 1, next => {
+      if next > at or @map[next] == region { return }
+
+      (a, b) = (sets.find(region), sets.find(@map[next]))
+      if a != b and should_join(@paints[a], @paints[b]) {
+        var paint = @paints[a]
+        paint.mix_in(@paints[b])
+        _ = sets.union(a, b)
+        @paints[sets.find(a)] = paint
+      }
+    })
+  }
+
+  @renumber(sets.labels(@paints.size))
+}
+
+// Gives the pixels of each region of at most `size` pixels to the regions around it, unless there
+// are no others.
+pub fn Regions.dissolve_specks(edit self, picture: Picture, size: Size) {
+  var counts = List.filled(@paints.size, 0)
+  for region in @map { counts[region] += 1 }
+  if counts.all(count => count <= size) { return }
+
+  for edit region in @map {
+    if counts[region] <= size { region = unassigned }
+  }
+
+  @fill_gaps(picture)
+  @renumber(List.filled_by(@paints.size, region => region))
+}
+
+// Replaces each region by its owner, and numbers those that are left by their first pixels.
+fn Regions.renumber(edit self, owners: [Size]) {
+  var numbers = List.filled(@paints.size, unassigned), paints = List<Paint>()
+  for edit region in @map {
+    owner = owners[region]
+    if numbers[owner] == unassigned {
+      numbers[owner] = u32(paints.size)
+      paints.push(@paints[owner])
+    }
+
+    region = numbers[owner]
+  }
+
+  @paints = paints
 }

@@ -1,6 +1,6 @@
 import ./areas { find_areas }
 import ./picture { Frame }
-import ./regions { Paint }
+import ./paint { Paint }
 import ./sketches { five_colors, sketch }
 
 fn rooms_of(text: Str) -> List<Size> {

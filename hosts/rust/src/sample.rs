@@ -28,7 +28,7 @@ pub fn paint_at(x: f32, y: f32) -> &'static str {
     let from = |center_x: f32, center_y: f32| (x - center_x).hypot(y - center_y);
     let in_star = |center_x: f32, center_y: f32, radius: f32| {
         let height =
-            |side: f32| (x - center_x) * (side * TAU / 5.0).sin() + (y - center_y) * (side * TAU / 5.0).cos();
+            |side: f32| (x - center_x) * (side * TAU / 5.0).sin() - (y - center_y) * (side * TAU / 5.0).cos();
         from(center_x, center_y) < radius
             && (0..5).filter(|&side| height(side as f32) > 0.33 * radius).count() < 2
     };

@@ -4,6 +4,9 @@ use catalog::sample::{paint_at, scan, Wear};
 use catalog::table::Table;
 use stet_hatching::{hatch, Options, Plate, Treatment};
 
+/// Five parts of the field, ten charges on them, and the paper.
+const PAINTED_AREAS: usize = 16;
+
 struct Hatched {
     plate: Plate,
     table: Table,
@@ -64,5 +67,19 @@ fn a_faded_and_yellowed_shield_is_read_as_painted() {
         let hatched = Hatched::new(1.0, Wear { fade, yellowing, ..Wear::default() });
         hatched.assert_read_as_painted(1.0);
         assert!((hatched.plate.aging.fade as f32 - 100.0 * fade).abs() <= 5.5, "{:?}", hatched.plate.aging);
+    }
+}
+
+#[test]
+fn blur_and_noise_add_no_areas_and_lose_none() {
+    for (scale, wear) in [
+        (1.0, Wear { blur_passes: 2, ..Wear::default() }),
+        (1.0, Wear { fade: 0.4, yellowing: 0.5, blur_passes: 2, noise: 15.0, ..Wear::default() }),
+        (0.5, Wear { fade: 0.3, yellowing: 0.5, blur_passes: 1, noise: 8.0, ..Wear::default() }),
+        (2.0, Wear { fade: 0.3, yellowing: 1.0, blur_passes: 4, noise: 10.0, ..Wear::default() }),
+    ] {
+        let hatched = Hatched::new(scale, wear);
+        hatched.assert_read_as_painted(2.0 + wear.blur_passes as f32 / 2.0);
+        assert_eq!(hatched.plate.areas.len(), PAINTED_AREAS, "{wear:?}");
     }
 }
