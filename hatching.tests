@@ -37,33 +37,33 @@ fn printed(plate: Plate) -> List<Text> {
 }
 
 test "a small charge is outlined, left blank and listed" {
-  plate = hatched(14, 'r', [Charge { letter: 'y', left: 9, top: 9, side: 4 }], Options {
+  plate = hatched(18, 'r', [Charge { letter: 'y', left: 13, top: 13, side: 4 }], Options {
     outline_width: 1,
   })
 
-  expect printed(plate)[6..] == [
-    "#...#...#...#.",
-    "#...#...#...#.",
-    "#...#...######",
-    "#...#...#....#",
-    "#...#...#....#",
-    "#...#...#....#",
-    "#...#...#....#",
-    "#...#...######",
+  expect printed(plate)[10..] == [
+    "#...#...#...#...#.",
+    "#...#...#...#...#.",
+    "#...#...#...######",
+    "#...#...#...#....#",
+    "#...#...#...#....#",
+    "#...#...#...#....#",
+    "#...#...#...#....#",
+    "#...#...#...######",
   ]
 
   expect treatments(plate) == [:hatched(2, 4), :too_small(1)]
   expect plate.flagged == [1]
-  expect plate.areas[1].bounds == Bounds { left: 9, top: 9, right: 12, bottom: 12 }
+  expect plate.areas[1].bounds == Bounds { left: 13, top: 13, right: 16, bottom: 16 }
   expect plate.areas[1].pixel_count == 16
 }
 
 test "a smaller area gets a tighter spacing" {
-  plate = hatched(60, 'r', [
-    Charge { letter: 'b', left: 1, top: 1, side: 16 },
-    Charge { letter: 'b', left: 21, top: 1, side: 15 },
-    Charge { letter: 'b', left: 41, top: 1, side: 8 },
-    Charge { letter: 'b', left: 52, top: 1, side: 7 },
+  plate = hatched(84, 'r', [
+    Charge { letter: 'b', left: 1, top: 1, side: 24 },
+    Charge { letter: 'b', left: 28, top: 1, side: 23 },
+    Charge { letter: 'b', left: 54, top: 1, side: 12 },
+    Charge { letter: 'b', left: 69, top: 1, side: 11 },
   ])
 
   expect treatments(plate)
@@ -71,7 +71,7 @@ test "a smaller area gets a tighter spacing" {
 }
 
 test "blank and solid areas are never too small" {
-  plate = hatched(30, 'r', [
+  plate = hatched(40, 'r', [
     Charge { letter: '.', left: 1, top: 1, side: 4 },
     Charge { letter: 'k', left: 10, top: 1, side: 7 },
   ])
@@ -99,9 +99,9 @@ test "an area that's far from every color is listed" {
 }
 
 test "separate areas of one color line up" {
-  plate = hatched(60, '.', [
-    Charge { letter: 'r', left: 1, top: 1, side: 17 },
-    Charge { letter: 'r', left: 4, top: 30, side: 19 },
+  plate = hatched(70, '.', [
+    Charge { letter: 'r', left: 1, top: 1, side: 25 },
+    Charge { letter: 'r', left: 4, top: 30, side: 27 },
   ])
 
   rows = printed(plate)

@@ -36,16 +36,16 @@ pub fn largest_squares(regions: Regions, is_free: fn(Size) -> Bool) -> List<Size
   largest
 }
 
-// One line by itself could be a stripe or an edge, so an area has to show a pattern's step twice.
-pub fn holds(room: Size, spacing: Spacing) -> Bool { room >= 2 * spacing }
+// An area has to show a pattern's step three times. With fewer, the marks only blur its shape.
+pub fn holds(room: Size, spacing: Spacing) -> Bool { room >= 3 * spacing }
 
 // Returns the widest of the spacings that a square of side `room` holds.
 pub fn choose_spacing(spacings: [Spacing], room: Size) -> Spacing? {
-  claim (result is none) == every spacing in spacings { room < 2 * spacing }
+  claim (result is none) == every spacing in spacings { room < 3 * spacing }
   claim if result is some(chosen) {
     spacings.has(chosen)
-      and room >= 2 * chosen
-      and every spacing in spacings { spacing <= chosen or room < 2 * spacing }
+      and room >= 3 * chosen
+      and every spacing in spacings { spacing <= chosen or room < 3 * spacing }
   }
 
   spacings.filter(spacing => holds(room, spacing)).max()

@@ -14,10 +14,10 @@ test rooms_of {
 }
 
 test choose_spacing {
-  [4, 12, 8], 24 => 12
-  [4, 12, 8], 23 => 8
-  [4, 12, 8], 8  => 4
-  [4, 12, 8], 7  => none
+  [4, 12, 8], 36 => 12
+  [4, 12, 8], 35 => 8
+  [4, 12, 8], 12 => 4
+  [4, 12, 8], 11 => none
 }
 
 type Cell = Int where 0 <= it < 36

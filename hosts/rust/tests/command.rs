@@ -24,28 +24,28 @@ fn run(test: &str, scan: &[u8], table: &str) -> Result<(String, Vec<u8>), String
     }
 }
 
-fn ten_by_ten(color: [u8; 3]) -> Vec<u8> {
-    [b"P6\n# a comment\n10 10\n255\n".to_vec(), color.repeat(100)].concat()
+fn square(color: [u8; 3]) -> Vec<u8> {
+    [b"P6\n# a comment\n14 14\n255\n".to_vec(), color.repeat(14 * 14)].concat()
 }
 
 #[test]
 fn red_becomes_upright_lines() {
-    let (printed, plate) = run("red", &ten_by_ten([200, 30, 40]), TABLE).unwrap();
+    let (printed, plate) = run("red", &square([200, 30, 40]), TABLE).unwrap();
     assert_eq!(printed, "0 of 1 areas flagged\n");
-    assert_eq!(plate, [b"P4\n10 10\n".to_vec(), [0b1000_1000, 0b1000_0000].repeat(10)].concat());
+    assert_eq!(plate, [b"P4\n14 14\n".to_vec(), [0b1000_1000, 0b1000_1000].repeat(14)].concat());
 }
 
 #[test]
 fn orange_is_listed_and_left_white() {
-    let (printed, plate) = run("orange", &ten_by_ten([220, 115, 40]), TABLE).unwrap();
-    assert_eq!(printed, "1 of 1 areas flagged\n(0, 0) to (9, 9): doubtful, between or and gules\n");
-    assert_eq!(plate, [b"P4\n10 10\n".to_vec(), vec![0; 20]].concat());
+    let (printed, plate) = run("orange", &square([220, 115, 40]), TABLE).unwrap();
+    assert_eq!(printed, "1 of 1 areas flagged\n(0, 0) to (13, 13): doubtful, between or and gules\n");
+    assert_eq!(plate, [b"P4\n14 14\n".to_vec(), vec![0; 2 * 14]].concat());
 }
 
 #[test]
 fn bad_files_are_explained() {
     let complaint = |scan: &[u8], table| run("bad", scan, table).unwrap_err();
-    let scan = ten_by_ten([0; 3]);
+    let scan = square([0; 3]);
     assert_eq!(complaint(b"GIF89a", TABLE), "catalog: scan.ppm: it isn't a binary PPM file\n");
     assert_eq!(complaint(b"P6 2 1 255 abc", TABLE), "catalog: the scan should have 6 bytes, but has 3\n");
     assert!(complaint(b"P6 0 1 255 ", TABLE).contains("width"));
