@@ -29,6 +29,8 @@ pub data Options {
   fringe_width: u8 = 3,
   // An area of at most this many pixels is taken for dust, and absorbed.
   speck_size: Size = 8,
+  // A black line up to this wide is printed as a line, and not hatched. With 0, none is.
+  pen_width: u8 = 4,
 }
 
 // Why a scan was refused.
@@ -75,6 +77,7 @@ export fn hatch(
   aging = if options.allow_for_age { estimate_aging(picture, colors) } else { Aging {} }
   palette = Palette {
     swatches: colors.map(color => Swatch(color, aging)),
+    aging,
     doubt_margin: options.doubt_margin,
     tolerance: options.tolerance,
   }
@@ -86,6 +89,11 @@ export fn hatch(
     outline_width: options.outline_width,
   }
 
-  flaws = Flaws { fringe_width: options.fringe_width, speck_size: options.speck_size }
-  engrave(find_areas(picture, palette, flaws), palette, tools, aging)
+  flaws = Flaws {
+    fringe_width: options.fringe_width,
+    speck_size: options.speck_size,
+    pen_width: options.pen_width,
+  }
+
+  engrave(find_areas(picture, palette, flaws), palette, tools)
 }

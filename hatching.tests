@@ -137,3 +137,13 @@ test "the color halfway between any two is doubtful, even with nothing else to j
   expect hatch(1, 1, rgb, pair, Options {}).areas[0].treatment is :doubtful(_, _)
   expect hatch(1, 1, rgb, tinctures, Options {}).flagged == [0]
 }
+
+test "a thin black line is printed as it was drawn, with no outline of its own" {
+  plate = hatched(40, '.', [
+    Charge { letter: 'k', left: 2, top: 2, side: 12 },
+    Charge { letter: 'y', left: 4, top: 4, side: 8 },
+  ])
+
+  expect treatments(plate) == [:plain(0), :linework, :too_small(1)]
+  expect printed(plate)[8][..16] == "..##........##.."
+}

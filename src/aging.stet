@@ -1,6 +1,6 @@
 // Works out how much a picture has aged, from the picture as a whole.
 
-import ./color { Rgb, gap, gap_of }
+import ./color { Rgb, gap, gap_of, lightness }
 import ./picture { Picture }
 
 pub type Percent = Int where 0 <= it <= 100
@@ -53,8 +53,7 @@ pub fn estimate_aging(picture: Picture, colors: [Rgb]) -> Aging {
 // Returns the table's own white, if it has one.
 fn paper_of(colors: [Rgb]) -> Rgb {
   whites = colors.filter(color => min(color.red, min(color.green, color.blue)) >= 200)
-  whites.max_by(color => Int(color.red) + color.green + color.blue)
-    else Rgb { red: 255, green: 255, blue: 255 }
+  whites.max_by(color => lightness(color)) else Rgb { red: 255, green: 255, blue: 255 }
 }
 
 // A tie goes to the least, so a picture is taken to be fresh unless something shows otherwise.

@@ -3,13 +3,15 @@
 import ./color { gap, gap_of }
 import ./edges { is_fringe }
 import ./grain { grain, smooth }
+import ./linework { find_linework }
 import ./paint { Paint }
 import ./palette { Palette }
 import ./picture { Picture }
 import ./regions { Regions }
+import ./slivers { find_slivers }
 
-// The sizes of the flaws to remove, in pixels. The defaults remove none.
-pub data Flaws { fringe_width: u8 = 0, speck_size: Size = 0 }
+// The sizes in pixels of what isn't a painted area. The defaults find none of it.
+pub data Flaws { fringe_width: u8 = 0, speck_size: Size = 0, pen_width: u8 = 0 }
 
 pub fn find_areas(scan: Picture, palette: Palette, flaws: Flaws = Flaws {}) -> Regions {
   picture = smooth(scan)
@@ -21,36 +23,42 @@ pub fn find_areas(scan: Picture, palette: Palette, flaws: Flaws = Flaws {}) -> R
   regions.join_touching((a, b) => is_one_paint(palette, a, b))
   regions.join_touching((a, b) => is_one_tincture(palette, a, b))
 
-  // A speck may have been all that kept two regions apart.
-  regions.dissolve_specks(picture, flaws.speck_size)
+  sliver_width = max(flaws.fringe_width, flaws.pen_width)
+  regions.dissolve(picture, find_slivers(regions, sliver_width, palette.aging))
+  regions.dissolve(picture, regions.pixel_counts().map(count => count <= flaws.speck_size))
+
+  // What was dissolved may have been all that kept two regions apart.
   regions.join_touching((a, b) => is_one_tincture(palette, a, b))
   regions
 }
 
 // What one pixel seems to be, by itself.
-type Kind = tincture(u32) | unsure | fringe
+type Kind = tincture(u32) | unsure | fringe | linework
 
 // Connects the pixels that plainly belong together. A corner pixel is never a fringe, so there's
 // always at least one patch.
 fn find_patches(picture: Picture, palette: Palette, flaws: Flaws) -> Regions {
-  kinds = List.filled_by(picture.frame.size(), at => kind_at(picture, palette, flaws, at))
+  is_linework = find_linework(picture, flaws.pen_width, palette.aging)
+  kinds = List.filled_by(picture.frame.size(), at => {
+    if is_fringe(picture, at, flaws.fringe_width) { return Kind.fringe }
+    if is_linework[at] { return Kind.linework }
+    if palette.classify(picture.colors[at]) is :sure(row) { :tincture(u32(row)) } else { :unsure }
+  })
+
   Regions.connect(
     picture,
+    is_linework,
     at => kinds[at] == :fringe,
     (a, b) => {
-      kinds[a] == kinds[b] and gap(picture.colors[a], picture.colors[b]) <= gap_of(grain)
+      kinds[a] == kinds[b]
+        and (is_linework[a] or gap(picture.colors[a], picture.colors[b]) <= gap_of(grain))
     },
   )
 }
 
-fn kind_at(picture: Picture, palette: Palette, flaws: Flaws, at: Size) -> Kind {
-  if is_fringe(picture, at, flaws.fringe_width) { return :fringe }
-  if palette.classify(picture.colors[at]) is :sure(row) { :tincture(u32(row)) } else { :unsure }
-}
-
 // A table may have two colors that are very close, and those are kept apart.
 fn is_one_paint(palette: Palette, a: Paint, b: Paint) -> Bool {
-  if gap(a.mean(), b.mean()) > gap_of(grain) { return false }
+  if a.is_linework or b.is_linework or gap(a.mean(), b.mean()) > gap_of(grain) { return false }
 
   not (palette.classify(a.mean()) is :sure(first)
     and palette.classify(b.mean()) is :sure(second)
@@ -58,5 +66,7 @@ fn is_one_paint(palette: Palette, a: Paint, b: Paint) -> Bool {
 }
 
 fn is_one_tincture(palette: Palette, a: Paint, b: Paint) -> Bool {
+  if a.is_linework or b.is_linework { return a.is_linework and b.is_linework }
+
   palette.classify(a.mean()) is :sure(row) and palette.classify(b.mean()) == :sure(row)
 }

@@ -3,6 +3,9 @@
 // A color as a scanner gives it, in sRGB.
 pub data Rgb { red: u8, green: u8, blue: u8 }
 
+// Goes from 0 for black to 765 for white.
+pub fn lightness(color: Rgb) -> Int { Int(color.red) + color.green + color.blue }
+
 data Shift { red: Int, green: Int, blue: Int }
 
 fn shift(from: Rgb, to: Rgb) -> Shift {
@@ -37,4 +40,28 @@ pub fn lies_between(middle: Rgb, from: Rgb, to: Rgb) -> Bool {
   second = shift(middle, to)
   along = first.dot(second)
   along > 0 and 25 * along * along >= 16 * first.dot(first) * second.dot(second)
+}
+
+// Whether `color` is within `distance` of some mixture of two other colors.
+pub fn is_near_mixture(color: Rgb, from: Rgb, to: Rgb, distance: u16) -> Bool {
+  along = shift(from, color).dot(shift(from, to))
+  if along <= 0 { return gap(color, from) <= gap_of(distance) }
+  if along >= gap(from, to) { return gap(color, to) <= gap_of(distance) }
+
+  (gap(from, color) - gap_of(distance)) * gap(from, to) <= along * along
+}
+
+pub type Eighths = Int where 0 <= it <= 8
+
+// Returns the color that's so many eighths of the way from one color to another.
+pub fn mix(from: Rgb, to: Rgb, eighths: Eighths) -> Rgb {
+  Rgb {
+    red: mix_levels(from.red, to.red, eighths),
+    green: mix_levels(from.green, to.green, eighths),
+    blue: mix_levels(from.blue, to.blue, eighths),
+  }
+}
+
+fn mix_levels(from: u8, to: u8, eighths: Eighths) -> u8 {
+  u8((Int(from) * (8 - eighths) + Int(to) * eighths) / 8)
 }

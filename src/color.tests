@@ -11,3 +11,12 @@ test lies_between {
 }
 
 fn gray(level: u8) -> Rgb { Rgb { red: level, green: level, blue: level } }
+
+test is_near_mixture {
+  gray(100), gray(0), gray(200), 0                               => true
+  gray(210), gray(0), gray(200), 17                              => false
+  gray(210), gray(0), gray(200), 18                              => true
+  gray(100), gray(50), gray(50), 25                              => false
+  Rgb { red: 110, green: 100, blue: 90 }, gray(0), gray(200), 14 => false
+  Rgb { red: 110, green: 100, blue: 90 }, gray(0), gray(200), 15 => true
+}

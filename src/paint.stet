@@ -2,7 +2,14 @@
 
 import ./color { Rgb }
 
-pub data Paint { red: Int = 0, green: Int = 0, blue: Int = 0, count: Int = 0 }
+pub data Paint {
+  red: Int = 0,
+  green: Int = 0,
+  blue: Int = 0,
+  count: Int = 0,
+  // Whether the pixels are those of a drawn line.
+  is_linework: Bool = false,
+}
 
 pub fn Paint.add(edit self, color: Rgb) {
   @mix_in(Paint { red: color.red, green: color.green, blue: color.blue, count: 1 })

@@ -22,7 +22,7 @@ fn Swatch.gap_to(self, paint: Rgb) -> Int {
   min(gap(paint, @unfaded), min(gap(paint, @half_faded), gap(paint, @faded)))
 }
 
-pub data Palette { swatches: List<Swatch>, doubt_margin: u8, tolerance: u16 }
+pub data Palette { swatches: List<Swatch>, aging: Aging, doubt_margin: u8, tolerance: u16 }
   where swatches.size > 0
 
 pub fn Palette.classify(self, paint: Rgb) -> Reading {

@@ -2,7 +2,7 @@ fn gray(level: u8) -> Rgb { Rgb { red: level, green: level, blue: level } }
 
 fn grays(levels: [u8], aging: Aging = Aging {}) -> Palette {
   swatches = levels.map(level => Swatch(gray(level), aging))
-  Palette { swatches, doubt_margin: 25, tolerance: 100 }
+  Palette { swatches, aging, doubt_margin: 25, tolerance: 100 }
 }
 
 test "a color is read as the nearest one in the table" {

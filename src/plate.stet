@@ -17,6 +17,8 @@ pub type Treatment =
   | hatched(tincture: Size, spacing: Spacing)
   // Its tincture's pattern is blank or solid, which fits any area.
   | plain(tincture: Size)
+  // It's a thin line that the painter drew, and was printed in black.
+  | linework
   // It was left blank, because it can't hold its tincture's pattern at any of the spacings.
   | too_small(tincture: Size)
   // It was left blank, because it's about equally close to two colors.
@@ -25,7 +27,7 @@ pub type Treatment =
   | unmatched(nearest: Size)
 
 pub table needs_review(treatment: Treatment) -> Bool {
-  :hatched(_, _) or :plain(_)                       => false
+  :hatched(_, _) or :plain(_) or :linework          => false
   :too_small(_) or :doubtful(_, _) or :unmatched(_) => true
 }
 
@@ -69,15 +71,22 @@ pub data Tools {
   outline_width: OutlineWidth,
 }
 
-pub fn engrave(take regions: Regions, palette: Palette, tools: Tools, aging: Aging) -> Plate {
+pub fn engrave(take regions: Regions, palette: Palette, tools: Tools) -> Plate {
   colors = regions.paints.map(paint => paint.mean())
   readings = colors.map(color => palette.classify(color))
-  is_solid = readings.map(reading => reading is :sure(row) and tools.patterns[row] == :solid)
+  is_solid = List.filled_by(colors.size, i => {
+    regions.paints[i].is_linework or (readings[i] is :sure(row) and tools.patterns[row] == :solid)
+  })
+
   outline = trace_outlines(regions, is_solid, tools.outline_width)
   rooms = largest_squares(regions, at => not outline[at])
   extents = measure_extents(regions)
   areas = List.filled_by(colors.size, i => Area {
-    treatment: tools.treat(readings[i], rooms[i]),
+    treatment: if regions.paints[i].is_linework {
+      :linework
+    } else {
+      tools.treat(readings[i], rooms[i])
+    },
     color: colors[i],
     bounds: extents[i].bounds,
     pixel_count: extents[i].pixel_count,
@@ -107,7 +116,7 @@ pub fn engrave(take regions: Regions, palette: Palette, tools: Tools, aging: Agi
     flagged,
     area_map: regions.map,
     outline,
-    aging,
+    aging: palette.aging,
   }
 }
 
@@ -127,6 +136,7 @@ fn Tools.inks(self, treatment: Treatment, x: Size, y: Size) -> Bool {
   match treatment {
     :hatched(row, spacing) => @patterns[row].inks(spacing, @line_weight, x, y)
     :plain(row) => @patterns[row] == :solid
+    :linework => true
     :too_small(_) | :doubtful(_, _) | :unmatched(_) => false
   }
 }

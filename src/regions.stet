@@ -13,9 +13,10 @@ const unassigned: u32 = 0xFFFF_FFFF
 
 // Puts neighboring pixels in one region wherever `belong_together` says so. Pixels that only meet
 // at a corner are neighbors too, or a thin sloping stroke would fall to pieces. Those that are left
-// out have no region until `fill_gaps` is called.
+// out have no region until `fill_gaps` is called. A region is linework if its first pixel is.
 pub fn Regions.connect(
   picture: Picture,
+  is_linework: [Bool],
   is_left_out: fn(Size) -> Bool,
   belong_together: fn(Size, Size) -> Bool,
 ) -> Regions {
@@ -25,7 +26,7 @@ pub fn Regions.connect(
     if map[start] != unassigned or is_left_out(start) { continue }
 
     region = u32(paints.size)
-    var paint = Paint {}
+    var paint = Paint { is_linework: is_linework[start] }
     map[start] = region
     queue.push_back(start)
     while queue.pop_front() is some(at) {
@@ -112,15 +113,18 @@ pub fn Regions.join_touching(edit self, should_join: fn(Paint, Paint) -> Bool) {
   @renumber(sets.labels(@paints.size))
 }
 
-// Gives the pixels of each region of at most `size` pixels to the regions around it, unless there
-// are no others.
-pub fn Regions.dissolve_specks(edit self, picture: Picture, size: Size) {
+pub fn Regions.pixel_counts(self) -> List<Int> {
   var counts = List.filled(@paints.size, 0)
   for region in @map { counts[region] += 1 }
-  if counts.all(count => count <= size) { return }
+  counts
+}
+
+// Gives the pixels of the unwanted regions to those around them, unless there are no others.
+pub fn Regions.dissolve(edit self, picture: Picture, is_unwanted: [Bool]) {
+  if not is_unwanted.has(false) { return }
 
   for edit region in @map {
-    if counts[region] <= size { region = unassigned }
+    if is_unwanted[region] { region = unassigned }
   }
 
   @fill_gaps(picture)

@@ -21,7 +21,7 @@ pub table ink(letter: u8) -> Rgb {
 // The rows are white, yellow, red, blue and black.
 pub fn five_colors() -> Palette {
   swatches = ".yrbk".bytes.map(letter => Swatch(ink(letter), Aging {}))
-  Palette { swatches, doubt_margin: 25, tolerance: 100 }
+  Palette { swatches, aging: Aging {}, doubt_margin: 25, tolerance: 100 }
 }
 
 pub fn sketch(text: Str) -> Picture {

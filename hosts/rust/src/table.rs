@@ -32,6 +32,7 @@ impl Table {
                 format!("{} at a spacing of {spacing}", names[tincture])
             }
             Treatment::Plain { tincture } => names[tincture].clone(),
+            Treatment::Linework => "a drawn line".to_string(),
             Treatment::TooSmall { tincture } => format!("too small to hatch as {}", names[tincture]),
             Treatment::Doubtful { nearest, rival } => {
                 format!("doubtful, between {} and {}", names[nearest], names[rival])

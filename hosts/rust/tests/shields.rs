@@ -83,3 +83,28 @@ fn blur_and_noise_add_no_areas_and_lose_none() {
         assert_eq!(hatched.plate.areas.len(), PAINTED_AREAS, "{wear:?}");
     }
 }
+
+#[test]
+fn drawn_lines_add_nothing_to_the_list() {
+    for (scale, wear) in [
+        (1.0, Wear { pen_width: 1.0, ..Wear::default() }),
+        (1.0, Wear { pen_width: 2.0, blur_passes: 1, ..Wear::default() }),
+        (1.5, Wear { fade: 0.3, yellowing: 0.5, blur_passes: 1, noise: 8.0, pen_width: 1.5 }),
+    ] {
+        let hatched = Hatched::new(scale, wear);
+        hatched.assert_read_as_painted(4.0);
+        let areas = &hatched.plate.areas;
+        assert_eq!(areas.iter().filter(|area| area.treatment != Treatment::Linework).count(), PAINTED_AREAS);
+
+        // These are the smallest star, the orange roundel and the smallest gold one.
+        let flagged: Vec<_> = hatched.plate.flagged.iter().map(|&index| &areas[index].treatment).collect();
+        assert!(matches!(
+            flagged[..],
+            [
+                Treatment::TooSmall { tincture: 1 },
+                Treatment::Doubtful { .. },
+                Treatment::TooSmall { tincture: 1 }
+            ]
+        ));
+    }
+}

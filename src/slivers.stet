@@ -1,0 +1,45 @@
+// Finds the scraps that a border can leave behind. Noise hides some pixels of a fringe, and a drawn
+// line can be too faint to be found, so what's left is judged a region at a time.
+
+import ./aging { Aging }
+import ./color { Rgb, gap, gap_of, mix }
+import ./grain { grain }
+import ./linework { is_inked }
+import ./regions { Regions }
+import ./room { largest_squares }
+
+// Returns, for each region, whether it's at most `width` wide and could be a mixture of two
+// different colors that it touches, with or without ink.
+pub fn find_slivers(regions: Regions, width: u8, aging: Aging) -> List<Bool> {
+  colors = regions.paints.map(paint => paint.mean())
+  rooms = largest_squares(regions, _ => true)
+  is_thin = List.filled_by(rooms.size, i => rooms[i] <= width and not regions.paints[i].is_linework)
+
+  // Thin regions don't count as neighbors, or the pieces of a real stripe would explain each other.
+  var neighbors = List.filled(colors.size, List<Rgb>())
+  for at, region in regions.map {
+    if not is_thin[region] { continue }
+
+    regions.frame.visit_around(at, 2, next => {
+      other = regions.map[next]
+      if is_thin[other] { return }
+      if neighbors[region].all(known => gap(known, colors[other]) > gap_of(grain)) {
+        neighbors[region].push(colors[other])
+      }
+    })
+  }
+
+  List.filled_by(colors.size, i => is_mixed_from(colors[i], neighbors[i], aging))
+}
+
+fn is_mixed_from(color: Rgb, sources: [Rgb], aging: Aging) -> Bool {
+  for i, first in sources {
+    for second in sources[..i] {
+      for eighths in 0..=8 {
+        if is_inked(color, mix(first, second, eighths), aging) { return true }
+      }
+    }
+  }
+
+  false
+}
