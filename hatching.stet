@@ -8,6 +8,7 @@ import ./src/palette { Palette, Swatch }
 import ./src/pattern { Pattern, Spacing, Weight, tightest_spacing }
 import ./src/picture { Frame, Picture, Side }
 import ./src/plate { Plate, Tools, engrave }
+import ./src/rules
 
 // One row of the caller's table: a color as it looks when it's fresh, and how to print it.
 pub data Tincture { color: Rgb, pattern: Pattern }
@@ -63,6 +64,49 @@ export fn hatch(
   tinctures: [Tincture],
   options: Options,
 ) -> Plate fails Problem {
+  claim fails
+    == (rgb.size != 3 * width * height
+      or tinctures.is_empty()
+      or options.spacings.is_empty()
+      or any spacing in options.spacings { spacing < 2 * (options.line_weight + 1) })
+
+  claim if succeeds { result.width == width and result.height == height }
+  claim if succeeds {
+    every pixel in result.pixels { pixel == 0 or pixel == 255 }
+  }
+
+  // No pattern spills, areas line up, and a flagged area has no ink but its outline.
+  claim if succeeds {
+    rules.prints_own_patterns(
+      result,
+      tinctures.map(tincture => tincture.pattern),
+      options.line_weight,
+    )
+  }
+
+  claim if succeeds { rules.lists_what_it_left(result) }
+  claim if succeeds {
+    every area in result.areas { rules.has_fitting_spacing(area, options.spacings) }
+  }
+
+  // No area is given a tincture while another is about as close.
+  claim if succeeds {
+    every area in result.areas {
+      if rules.tincture_of(area.treatment) is some(row) {
+        row < tinctures.size and every other in 0..tinctures.size {
+          other == row
+            or rules.is_clearly_longer(
+              aged_gap(area.color, tinctures[other], result.aging),
+              aged_gap(area.color, tinctures[row], result.aging),
+              options.doubt_margin,
+            )
+        }
+      }
+    }
+  }
+
+  claim if succeeds and not options.allow_for_age { result.aging == Aging {} }
+
   frame = Frame { width, height }
   if rgb.size != 3 * frame.size() { fail :wrong_size(3 * frame.size(), rgb.size) }
   if tinctures.is_empty() { fail :no_tinctures }
@@ -96,4 +140,11 @@ export fn hatch(
   }
 
   engrave(find_areas(picture, palette, flaws), palette, tools)
+}
+
+spec fn aged_gap(color: Rgb, tincture: Tincture, aging: Aging) -> Int {
+  // With no aging, it's the plain distance to the caller's own color.
+  claim if aging == (Aging {}) { result == rules.squared_distance(color, tincture.color) }
+
+  Swatch(tincture.color, aging).gap_to(color)
 }

@@ -2,6 +2,7 @@
 
 import ./aging { Aging }
 import ./color { Rgb, gap, gap_of, lies_between }
+import ./rules { is_clearly_longer }
 
 // What a painted color was taken for. The numbers are rows of the table, counted from 0.
 pub type Reading = sure(Size) | doubtful(nearest: Size, rival: Size) | unmatched(nearest: Size)
@@ -18,14 +19,28 @@ pub fn Swatch.new(color: Rgb, aging: Aging) -> Swatch {
   }
 }
 
-fn Swatch.gap_to(self, paint: Rgb) -> Int {
+pub fn Swatch.gap_to(self, paint: Rgb) -> Int {
   min(gap(paint, @unfaded), min(gap(paint, @half_faded), gap(paint, @faded)))
 }
 
 pub data Palette { swatches: List<Swatch>, aging: Aging, doubt_margin: u8, tolerance: u16 }
   where swatches.size > 0
 
+// Whether every other row is more than the margin farther from the paint than this one.
+pub spec fn Palette.is_clearly(self, paint: Rgb, row: Int) -> Bool {
+  0 <= row < @swatches.size and every other in 0..@swatches.size {
+    other == row
+      or is_clearly_longer(
+        @swatches[other].gap_to(paint),
+        @swatches[row].gap_to(paint),
+        @doubt_margin,
+      )
+  }
+}
+
 pub fn Palette.classify(self, paint: Rgb) -> Reading {
+  claim if result is :sure(row) { @is_clearly(paint, row) }
+
   var nearest = 0, nearest_gap = @swatches[0].gap_to(paint)
   for row, swatch in @swatches {
     row_gap = swatch.gap_to(paint)
@@ -34,6 +49,12 @@ pub fn Palette.classify(self, paint: Rgb) -> Reading {
 
   var rival: Size? = none
   for row, swatch in @swatches {
+    invariant if rival is none {
+      every other in 0..row {
+        other == nearest or not @is_rival(@swatches[other], @swatches[nearest], paint)
+      }
+    }
+
     if row == nearest or not @is_rival(swatch, @swatches[nearest], paint) { continue }
     if rival is some(other) and @swatches[other].gap_to(paint) <= swatch.gap_to(paint) { continue }
     rival = row

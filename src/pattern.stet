@@ -54,3 +54,29 @@ fn is_on_dot(spacing: Spacing, weight: Weight, x: Size, y: Size) -> Bool {
   stagger = if y / spacing % 2 == 1 { spacing / 2 } else { 0 }
   y % spacing < dot_width(weight) and (x + stagger) % spacing < dot_width(weight)
 }
+
+// A pattern is one endless grid: it's the same a step to the right, and two steps down.
+pub proof fn patterns_repeat(pattern: Pattern, spacing: Spacing, weight: Weight, x: u32, y: u32) {
+  claim pattern.inks(spacing, weight, Int(x) + spacing, y) == pattern.inks(spacing, weight, x, y)
+  claim pattern.inks(spacing, weight, x, Int(y) + 2 * spacing)
+    == pattern.inks(spacing, weight, x, y)
+
+  step_keeps_remainder(x, spacing)
+  step_keeps_remainder(x - y, spacing)
+  step_keeps_remainder(x + y, spacing)
+  step_keeps_remainder(x + spacing / 2, spacing)
+  step_keeps_remainder(y, spacing)
+  step_keeps_remainder(y + spacing, spacing)
+  step_keeps_remainder(x - y - spacing, spacing)
+  step_keeps_remainder(x - y - 2 * spacing, spacing)
+  step_keeps_remainder(x + y + spacing, spacing)
+}
+
+proof fn step_keeps_remainder(n: Int, spacing: Int) {
+  require spacing >= 1
+
+  claim (n + spacing).floor_mod(spacing) == n.floor_mod(spacing)
+  claim if n >= 0 {
+    (n + spacing) % spacing == n % spacing and (n + spacing) / spacing == n / spacing + 1
+  }
+}

@@ -7,6 +7,7 @@ import ./palette { Palette, Reading }
 import ./pattern { Pattern, Spacing, Weight, needs_spacing }
 import ./regions { Regions }
 import ./room { choose_spacing, largest_squares }
+import ./rules
 
 pub const black: u8 = 0
 pub const white: u8 = 255
@@ -72,6 +73,17 @@ pub data Tools {
 }
 
 pub fn engrave(take regions: Regions, palette: Palette, tools: Tools) -> Plate {
+  claim result.width == regions.frame.width and result.height == regions.frame.height
+  claim result.aging == palette.aging
+  claim rules.has_shape(result)
+  claim every pixel in result.pixels { pixel == 0 or pixel == 255 }
+  claim rules.prints_own_patterns(result, tools.patterns, tools.line_weight)
+  claim rules.lists_what_it_left(result)
+  claim every area in result.areas { rules.has_fitting_spacing(area, tools.spacings) }
+  claim every area in result.areas {
+    if rules.tincture_of(area.treatment) is some(row) { palette.is_clearly(area.color, row) }
+  }
+
   colors = regions.paints.map(paint => paint.mean())
   readings = colors.map(color => palette.classify(color))
   is_solid = List.filled_by(colors.size, i => {

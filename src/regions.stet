@@ -7,6 +7,7 @@ import ./picture { Frame, Picture }
 
 // `map` has a region's number for each pixel, which is its position in `paints`.
 pub data Regions { frame: Frame, map: List<u32>, paints: List<Paint> }
+  where map.size == frame.size()
 
 // Stands in the map for a pixel that has no region yet. No frame has this many pixels.
 const unassigned: u32 = 0xFFFF_FFFF
@@ -95,9 +96,11 @@ fn Regions.best_neighbor(self, at: Size, color: Rgb, colors: [Rgb]) -> u32? {
 // Joins touching regions wherever `should_join` says so. It's asked about the paints as they are
 // after the joins so far, so that a chain of small steps can't link two different colors.
 pub fn Regions.join_touching(edit self, should_join: fn(Paint, Paint) -> Bool) {
+  frame = @frame
   var sets = UnionFind()
-  for at, region in @map {
-    @frame.visit_around(at, 1, next => {
+  for at in 0..@map.size {
+    region = @map[at]
+    frame.visit_around(at, 1, next => {
       if next > at or @map[next] == region { return }
 
       (a, b) = (sets.find(region), sets.find(@map[next]))

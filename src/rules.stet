@@ -1,0 +1,64 @@
+// The terms that the claims about a plate use. None of this is built into the library.
+
+import ./color { Rgb }
+import ./pattern { Pattern, Spacing, Weight }
+import ./plate { Area, Plate, Treatment }
+
+// Every pixel has a value, and belongs to one of the areas.
+pub spec fn has_shape(plate: Plate) -> Bool {
+  plate.pixels.size == plate.width * plate.height
+    and plate.area_map.size == plate.pixels.size
+    and plate.outline.size == plate.pixels.size
+    and every area in plate.area_map { area < plate.areas.size }
+}
+
+// A pixel is black exactly where it's on an outline, or its own area has ink. That depends on the
+// area's tincture and spacing and on the place on the plate, and on nothing else about the area.
+pub spec fn prints_own_patterns(plate: Plate, patterns: [Pattern], weight: Weight) -> Bool {
+  has_shape(plate) and every at in 0..plate.pixels.size {
+    (x, y) = (at % plate.width, at / plate.width)
+    has_ink = match plate.areas[plate.area_map[at]].treatment {
+      :hatched(row, spacing) => row < patterns.size and patterns[row].inks(spacing, weight, x, y)
+      :plain(row) => row < patterns.size and patterns[row] == :solid
+      :linework => true
+      :too_small(_) | :doubtful(_, _) | :unmatched(_) => false
+    }
+
+    (plate.pixels[at] == 0) == (plate.outline[at] or has_ink)
+  }
+}
+
+pub spec fn lists_what_it_left(plate: Plate) -> Bool {
+  every i, area in plate.areas {
+    plate.flagged.has(i) == (area.treatment is :too_small(_) | :doubtful(_, _) | :unmatched(_))
+  }
+}
+
+// A hatched area has the widest spacing that fits three times, and one that's too small has none.
+pub spec fn has_fitting_spacing(area: Area, spacings: [Spacing]) -> Bool {
+  match area.treatment {
+    :hatched(_, chosen) => spacings.has(chosen)
+      and area.room >= 3 * chosen
+      and every spacing in spacings { spacing <= chosen or area.room < 3 * spacing }
+    :too_small(_) => every spacing in spacings { area.room < 3 * spacing }
+    :plain(_) | :linework | :doubtful(_, _) | :unmatched(_) => true
+  }
+}
+
+// The row of the table that an area was taken for, if any.
+pub spec fn tincture_of(treatment: Treatment) -> Int? {
+  match treatment {
+    :hatched(row, _) | :plain(row) | :too_small(row) => row
+    :linework | :doubtful(_, _) | :unmatched(_) => none
+  }
+}
+
+pub spec fn squared_distance(a: Rgb, b: Rgb) -> Int {
+  (red, green, blue) = (Int(a.red) - b.red, Int(a.green) - b.green, Int(a.blue) - b.blue)
+  red * red + green * green + blue * blue
+}
+
+// Whether one distance is more than `margin` percent longer than another, given their squares.
+pub spec fn is_clearly_longer(long: Int, short: Int, margin: Int) -> Bool {
+  long * 100 * 100 > short * (100 + margin) * (100 + margin)
+}
