@@ -1,3 +1,4 @@
+import ./src/color { Rgb }
 import ./src/plate { Bounds, Treatment }
 import ./src/sketches { ink, written }
 
@@ -146,4 +147,90 @@ test "a thin black line is printed as it was drawn, with no outline of its own" 
 
   expect treatments(plate) == [:plain(0), :linework, :too_small(1)]
   expect printed(plate)[8][..16] == "..##........##.."
+}
+
+type Letter = Int where 0 <= it < 9
+type Place = Int where 0 <= it < 24
+type Stroke { letter: Letter, left: Place, top: Place, side: Place }
+type Strokes = List<Stroke> where it.size <= 8
+type Reach = u8 where it <= 5
+
+// Returns the pixels that can be reached from the first of an area without leaving it.
+fn reachable(plate: Plate, area: u32) -> Set<Int> {
+  var found = Set<Int>(), waiting: List<Int> = [plate.area_map.find(area) else panic("it's empty")]
+  while waiting.pop() is some(at) {
+    if plate.area_map[at] != area or found.has(at) { continue }
+
+    found.add(at)
+    for y in max(at / 24 - 1, 0)..min(at / 24 + 2, 24) {
+      for x in max(at % 24 - 1, 0)..min(at % 24 + 2, 24) { waiting.push(y * 24 + x) }
+    }
+  }
+
+  found
+}
+
+test "any picture's areas are connected, measured right and divided by ink" (
+  strokes: Strokes,
+  fringe_width: Reach,
+  pen_width: Reach,
+  speck_size: Reach,
+) {
+  charges = strokes.map(stroke => {
+    Charge {
+      letter: ".yrbkopRc"[stroke.letter],
+      left: stroke.left,
+      top: stroke.top,
+      side: stroke.side,
+    }
+  })
+
+  plate = hatched(24, 'r', charges, Options { fringe_width, pen_width, speck_size })
+  for i, area in plate.areas {
+    pixels = reachable(plate, u32(i)).keys()
+    expect pixels.size == plate.area_map.count(number => number == i)
+    expect pixels.size == area.pixel_count
+    (columns, rows) = (pixels.map(at => at % 24).sorted(), pixels.map(at => at / 24).sorted())
+    last = pixels.size - 1
+    expect area.bounds
+      == Bounds { left: columns[0], top: rows[0], right: columns[last], bottom: rows[last] }
+  }
+
+  for at in 0..24 * 24 {
+    for next in [if at % 24 > 0 { at - 1 } else { at }, if at >= 24 { at - 24 } else { at }] {
+      expect plate.area_map[at] == plate.area_map[next]
+        or plate.pixels[at] == 0
+        or plate.pixels[next] == 0
+    }
+  }
+}
+
+test "any noise can be hatched against any table" (
+  colors: List<Rgb>,
+  width: Reach,
+  first: Tincture,
+  others: List<Tincture>,
+  outline_width: OutlineWidth,
+  fringe_width: u8,
+  pen_width: u8,
+  speck_size: Size,
+  doubt_margin: u8,
+  tolerance: u16,
+) {
+  height = colors.size / (width + 1)
+  if height == 0 { return }
+
+  rgb = colors[..height * (width + 1)].flat_map(color => [color.red, color.green, color.blue])
+  options = Options { outline_width, fringe_width, pen_width, speck_size, doubt_margin, tolerance }
+  plate = hatch(width + 1, height, rgb, [first] + others, options)
+  expect plate.areas.sum(area => area.pixel_count) == plate.pixels.size
+}
+
+test "a charge of three pixels by three keeps them all, and gets a closed outline" {
+  (field, letter) = (".yrb"[each(0..4)], ".yrb"[each(0..4)])
+  if field == letter { return }
+
+  plate = hatched(20, field, [Charge { letter, left: 9, top: 9, side: 3 }])
+  expect printed(plate)[8..13].map(row => copy row[8..13])
+    == ["#####", "#...#", "#...#", "#...#", "#####"]
 }
