@@ -23,9 +23,12 @@ pub fn find_areas(scan: Picture, palette: Palette, flaws: Flaws = Flaws {}) -> R
   regions.join_touching((a, b) => is_one_paint(palette, a, b))
   regions.join_touching((a, b) => is_one_tincture(palette, a, b))
 
+  // Scraps hide each other's neighbors, so a second round finds some that the first can't.
   sliver_width = max(flaws.fringe_width, flaws.pen_width)
-  regions.dissolve(picture, find_slivers(regions, sliver_width, palette.aging))
-  regions.dissolve(picture, regions.pixel_counts().map(count => count <= flaws.speck_size))
+  for _ in 0..2 {
+    regions.dissolve(picture, find_slivers(regions, sliver_width, palette.aging))
+    regions.dissolve(picture, regions.pixel_counts().map(count => count <= flaws.speck_size))
+  }
 
   // What was dissolved may have been all that kept two regions apart.
   regions.join_touching((a, b) => is_one_tincture(palette, a, b))

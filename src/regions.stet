@@ -124,7 +124,7 @@ pub fn Regions.pixel_counts(self) -> List<Int> {
 
 // Gives the pixels of the unwanted regions to those around them, unless there are no others.
 pub fn Regions.dissolve(edit self, picture: Picture, is_unwanted: [Bool]) {
-  if not is_unwanted.has(false) { return }
+  if not is_unwanted.has(true) or not is_unwanted.has(false) { return }
 
   for edit region in @map {
     if is_unwanted[region] { region = unassigned }

@@ -9,27 +9,41 @@ import ./regions { Regions }
 import ./room { largest_squares }
 
 // Returns, for each region, whether it's at most `width` wide and could be a mixture of two
-// different colors that it touches, with or without ink.
+// different colors that flank it, with or without ink.
 pub fn find_slivers(regions: Regions, width: u8, aging: Aging) -> List<Bool> {
   colors = regions.paints.map(paint => paint.mean())
   rooms = largest_squares(regions, _ => true)
   is_thin = List.filled_by(rooms.size, i => rooms[i] <= width and not regions.paints[i].is_linework)
 
   // Thin regions don't count as neighbors, or the pieces of a real stripe would explain each other.
-  var neighbors = List.filled(colors.size, List<Rgb>())
+  var contacts = List.filled(colors.size, List<Contact>())
   for at, region in regions.map {
     if not is_thin[region] { continue }
 
-    regions.frame.visit_around(at, 2, next => {
+    regions.frame.visit_around(at, 1, next => {
       other = regions.map[next]
-      if is_thin[other] { return }
-      if neighbors[region].all(known => gap(known, colors[other]) > gap_of(grain)) {
-        neighbors[region].push(colors[other])
-      }
+      if not is_thin[other] { add_contact(edit contacts[region], colors[other]) }
     })
   }
 
-  List.filled_by(colors.size, i => is_mixed_from(colors[i], neighbors[i], aging))
+  List.filled_by(colors.size, i => is_mixed_from(colors[i], flanking_colors(contacts[i]), aging))
+}
+
+// How often a region touches others of about this color.
+data Contact { color: Rgb, count: Int }
+
+fn add_contact(edit contacts: List<Contact>, color: Rgb) {
+  if contacts.find_where(contact => gap(contact.color, color) <= gap_of(grain)) is some(i) {
+    contacts[i].count += 1
+  } else {
+    contacts.push(Contact { color, count: 1 })
+  }
+}
+
+// Leaves out the colors that are barely touched, as the paper is by the end of a real stripe.
+fn flanking_colors(contacts: [Contact]) -> List<Rgb> {
+  total = contacts.sum(contact => contact.count)
+  contacts.filter(contact => 10 * contact.count >= total).map(contact => contact.color)
 }
 
 fn is_mixed_from(color: Rgb, sources: [Rgb], aging: Aging) -> Bool {

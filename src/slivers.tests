@@ -14,3 +14,12 @@ test slivers_of {
   "yyy.bbb"   => [false, false, false]
   "rrrprrr"   => [false, false, false]
 }
+
+test "a thin stripe beside a band of its own color is kept" {
+  expect not slivers_of(each("rrryryyy", "rrryrryyy", "rrroryyy")).has(true)
+}
+
+test "a stripe isn't explained by a color that only its end touches" {
+  picture = sketch("yyyyyyy ".repeat(3) + "rrrorrr ".repeat(12))
+  expect not find_slivers(find_areas(picture, five_colors()), 2, Aging {}).has(true)
+}
