@@ -1,7 +1,7 @@
 //! Hatches one scanned shield, writes its plate, and lists the areas that somebody should look at.
 
 use catalog::{netpbm, table::Table};
-use std::{env, fmt::Display, fs, process::ExitCode};
+use std::{env, fmt::Display, fs, io, io::Write, process::ExitCode};
 use stet_hatching::{hatch, Options};
 
 fn main() -> ExitCode {
@@ -29,11 +29,9 @@ fn run(scan_path: &str, table_path: &str, plate_path: &str) -> Result<(), String
             .map_err(|error| error.to_string())?;
 
     fs::write(plate_path, netpbm::write_pbm(&plate)).map_err(about(plate_path))?;
-    println!("{} of {} areas flagged", plate.flagged.len(), plate.areas.len());
-    for &index in &plate.flagged {
-        println!("{}", table.describe(&plate.areas[index]));
-    }
-    Ok(())
+    let mut list = format!("{} of {} areas flagged\n", plate.flagged.len(), plate.areas.len());
+    list.extend(plate.flagged.iter().map(|&index| table.describe(&plate.areas[index]) + "\n"));
+    io::stdout().write_all(list.as_bytes()).map_err(about("standard output"))
 }
 
 fn about<E: Display>(path: &str) -> impl Fn(E) -> String + '_ {

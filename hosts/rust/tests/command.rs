@@ -55,3 +55,16 @@ fn bad_files_are_explained() {
         "catalog: table.txt: line 1 isn't a name, a color and a pattern\n"
     );
 }
+
+#[test]
+fn the_widest_and_the_tallest_scans_are_hatched() {
+    for (width, height) in [(65535, 24), (24, 65535)] {
+        let scan = [format!("P6 {width} {height} 255\n").into_bytes(), [30, 70, 170].repeat(width * height)]
+            .concat();
+        let (printed, plate) = run("long", &scan, TABLE).unwrap();
+        assert_eq!(printed, "0 of 1 areas flagged\n");
+        let pixels = &plate[format!("P4\n{width} {height}\n").len()..];
+        let black: usize = pixels.iter().map(|byte| byte.count_ones() as usize).sum();
+        assert_eq!(black, width * height.div_ceil(8));
+    }
+}
