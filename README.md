@@ -1,2 +1,80 @@
 # Hatching
-A library for Rust programs that turns a color scan of a coat of arms into a black-and-white plate.
+A library for Rust programs that turns a color scan of a coat of arms into a black-and-white plate, with dots for gold, upright lines for red, and so on. You give it the pixels and your own table of colors and patterns. It allows for faded paint and yellowed paper, absorbs blurred fringes, outlines the areas, and hatches each at the widest spacing that it can hold. It lists those that are too small or doubtful. It never touches a file.
+
+## Try it
+hosts/rust is a small catalog tool, which reads a PPM scan and a table, and writes a PBM plate. The second command paints a worn shield for it to work on.
+
+```sh
+stet build --lib rust hatching.stet -o dist/rust
+cargo run -q --manifest-path hosts/rust/Cargo.toml --example sample > dist/scan.ppm
+cargo run -q --manifest-path hosts/rust/Cargo.toml -- dist/scan.ppm hosts/rust/tinctures.txt dist/plate.pbm
+```
+```
+3 of 56 areas flagged
+(463, 111) to (481, 128): too small to hatch as or
+(72, 252) to (152, 332): doubtful, between or and gules
+(460, 256) to (470, 268): too small to hatch as or
+```
+
+## Call it
+Build the crate as above, or with `stet release` in place of `stet build` to ship it. Add `stet_hatching = { path = "dist/rust" }` to your dependencies.
+
+```rust
+use stet_hatching::{hatch, Direction, Options, Pattern, Rgb, Tincture};
+
+fn main() -> Result<(), Box<dyn std::error::Error>> {
+    let table = [
+        Tincture { color: Rgb { red: 255, green: 255, blue: 255 }, pattern: Pattern::Blank },
+        Tincture { color: Rgb { red: 240, green: 200, blue: 40 }, pattern: Pattern::Dots },
+        Tincture { color: Rgb { red: 200, green: 30, blue: 40 }, pattern: Pattern::Lines(Direction::Upright) },
+    ];
+
+    // A scan of 40 by 60 pixels, which is faded red above and orange below.
+    let rgb = [[216, 97, 104].repeat(40 * 30), [225, 150, 95].repeat(40 * 30)].concat();
+    let plate = hatch(40, 60, &rgb, &table, &Options::default())?;
+
+    // plate.pixels has a byte for each pixel, which is 0 for black or 255 for white.
+    for &index in &plate.flagged {
+        let area = &plate.areas[index];
+        println!("{:?} in {:?}", area.treatment, area.bounds);
+    }
+    Ok(())
+}
+```
+
+The paper around the shield is an area like any other, so the table should have a white. A pattern is blank, solid, dots, or lines in one or two of four directions.
+
+Lengths are in pixels, and the defaults suit a shield that's some 300 to 1,000 pixels wide. Scale them up for a finer scan.
+
+| Option | Default | Meaning |
+|-|-|-|
+| `spacings` | 8, 6, 4 | The steps that a pattern may have. Each has to be at least twice `line_weight + 1`. |
+| `line_weight` | 1 | The thickness of a pattern's lines. Dots are one pixel wider. |
+| `outline_width` | 2 | The thickness of the outlines. |
+| `fringe_width` | 3 | A band this wide is absorbed if it's a mixture of the colors on each side. |
+| `pen_width` | 4 | A black line up to this wide is printed as a line, and not hatched. |
+| `speck_size` | 8 | An area of at most this many pixels is absorbed as dust. |
+| `doubt_margin` | 25 | An area is doubtful if a second color is at most this many percent farther than the nearest. |
+| `tolerance` | 100 | An area is unmatched if every color is farther than this. Black is 441 from white. |
+| `allow_for_age` | true | Whether to estimate the scan's fading and yellowing, and age the table to match. |
+
+A side can be up to 65,535 pixels. A shield of 600 by 720 takes 0.2 s, and one of 32 megapixels about 17 s and 600 MB. Pure noise takes some five times as much of each.
+
+## What's proved
+For every call of `hatch` that returns a plate:
+- Every pixel is pure black or pure white.
+- A pixel is black exactly when it's on an outline or its own area has ink there, so no pattern spills.
+- That ink depends only on the area's color, its spacing and the place on the plate, and each pattern repeats evenly. So areas of the same color and spacing line up.
+- No area is given a color while its mean is about as close to another, as the table stands after aging. A doubtful, unmatched or too small area is listed and has no ink but outlines, and no other area is listed. Drawn lines are printed black without being compared with the table.
+- A hatched area has the widest spacing that fits three times in its measured room, and an area is too small only if none does.
+
+It's also proved that `hatch` reports a `Problem` only for a wrong number of bytes, an empty table, or spacings that are missing or too tight.
+
+## What's only tested
+- Finding the areas and their mean colors: fringes, grain, specks, drawn lines and small charges.
+- Estimating the age, aging the table, and that clear colors aren't flagged.
+- Where the outlines go, measuring an area's room, and what each pattern looks like.
+- That no input makes the library panic. Indexes and sums are checked at run time, and a panic reaches Rust as an error.
+- The catalog tool.
+
+The test scans are painted by a program. No real scan has been tried.
