@@ -1,5 +1,6 @@
 import ./src/color { Rgb }
 import ./src/plate { Bounds, Treatment }
+import ./src/scans { blurred, painted, rgb_of }
 import ./src/sketches { ink, written }
 
 const tinctures: List<Tincture> = [
@@ -233,4 +234,80 @@ test "a charge of three pixels by three keeps them all, and gets a closed outlin
   plate = hatched(20, field, [Charge { letter, left: 9, top: 9, side: 3 }])
   expect printed(plate)[8..13].map(row => copy row[8..13])
     == ["#####", "#...#", "#...#", "#...#", "#####"]
+}
+
+// The catalog tool's table.
+const heraldic: List<Tincture> = [
+  Tincture { color: rgb_of(255, 255, 255), pattern: :blank },
+  Tincture { color: rgb_of(240, 200, 40), pattern: :dots },
+  Tincture { color: rgb_of(200, 30, 40), pattern: :lines(:upright) },
+  Tincture { color: rgb_of(30, 70, 170), pattern: :lines(:level) },
+  Tincture { color: rgb_of(30, 130, 60), pattern: :lines(:bend) },
+  Tincture { color: rgb_of(130, 50, 140), pattern: :lines(:bend_sinister) },
+  Tincture { color: rgb_of(20, 20, 20), pattern: :crossed(:upright, :level) },
+]
+
+const argent = 0
+const gules = 2
+const azure = 3
+const vert = 4
+const purpure = 5
+
+const white_paper = rgb_of(255, 255, 255)
+const yellowed_paper = rgb_of(230, 209, 163)
+
+fn hatched_scan(scan: Picture, rows: [Tincture] = heraldic) -> Plate {
+  bytes = scan.colors.flat_map(color => [color.red, color.green, color.blue])
+  hatch(scan.frame.width, scan.frame.height, bytes, rows, Options {})
+}
+
+fn Bounds.covers(self, x: Int, y: Int) -> Bool { @left <= x <= @right and @top <= y <= @bottom }
+
+const block_place = Bounds { left: 10, top: 10, right: 49, bottom: 49 }
+const square_place = Bounds { left: 65, top: 15, right: 89, bottom: 39 }
+
+// A soft scan whose areas are the paper, a large block and a charge, in that order.
+fn block_and_charge(paper: Rgb, block: Rgb, charge: Rgb, place: Bounds) -> Picture {
+  blurred(painted(Frame { width: 100, height: 60 }, (x, y) => {
+    if block_place.covers(x, y) { block } else if place.covers(x, y) { charge } else { paper }
+  }))
+}
+
+// Whether the charge is white inside, and outlined on each side. Blur may round off its corners.
+fn is_blank_and_outlined(plate: Plate, place: Bounds) -> Bool {
+  (x, y) = ((place.left + place.right) / 2, (place.top + place.bottom) / 2)
+  around = [(place.left - 1, y), (place.right + 1, y), (x, place.top - 1), (x, place.bottom + 1)]
+  area = plate.area_map[y * plate.width + x]
+  plate.areas[area].bounds == place
+    and around.all(((column, row)) => plate.pixels[row * plate.width + column] == 0)
+    and every at, pixel in plate.pixels { plate.area_map[at] != area or pixel == 255 }
+}
+
+test "a gray charge is left blank and listed" {
+  (paper, block, charge, nearest) = each(
+    (white_paper, rgb_of(200, 30, 40), rgb_of(138, 138, 138), purpure),
+    (white_paper, rgb_of(200, 30, 40), rgb_of(110, 110, 115), purpure),
+    (white_paper, rgb_of(200, 30, 40), rgb_of(73, 73, 73), vert),
+    (yellowed_paper, rgb_of(180, 25, 26), rgb_of(124, 113, 88), purpure),
+  )
+
+  plate = hatched_scan(block_and_charge(paper, block, charge, square_place))
+  expect treatments(plate) == [:plain(argent), :hatched(gules, 8), :unmatched(nearest)]
+  expect plate.flagged == [2]
+  expect is_blank_and_outlined(plate, square_place)
+}
+
+test "faded blue on yellowed paper isn't taken for gray" {
+  blue = rgb_of(108, 118, 131)
+  plate = hatched_scan(block_and_charge(yellowed_paper, blue, blue, square_place))
+  expect treatments(plate) == [:plain(argent), :hatched(azure, 8), :hatched(azure, 6)]
+  expect plate.flagged.is_empty()
+}
+
+test "gray is hatched as a gray row of the table" {
+  ash = Tincture { color: rgb_of(128, 128, 128), pattern: :crossed(:bend, :bend_sinister) }
+  scan = block_and_charge(white_paper, rgb_of(200, 30, 40), rgb_of(138, 138, 138), square_place)
+  plate = hatched_scan(scan, heraldic + [ash])
+  expect treatments(plate) == [:plain(argent), :hatched(gules, 8), :hatched(7, 6)]
+  expect plate.flagged.is_empty()
 }
