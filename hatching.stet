@@ -2,7 +2,7 @@
 
 import ./src/aging { Aging, estimate_aging }
 import ./src/areas { Flaws, find_areas }
-import ./src/color { Rgb }
+import ./src/color { Rgb, has_hue }
 import ./src/outline { OutlineWidth }
 import ./src/palette { Palette, Swatch }
 import ./src/pattern { Pattern, Spacing, Weight, tightest_spacing }
@@ -101,6 +101,15 @@ export fn hatch(
               options.doubt_margin,
             )
         }
+      }
+    }
+  }
+
+  // A gray area is never given a tincture that has a hue.
+  claim if succeeds {
+    every area in result.areas {
+      if rules.tincture_of(area.treatment) is some(row) and result.aging.is_gray(area.color) {
+        row < tinctures.size and not has_hue(tinctures[row].color)
       }
     }
   }

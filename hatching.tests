@@ -1,6 +1,6 @@
 import ./src/color { Rgb }
 import ./src/plate { Bounds, Treatment }
-import ./src/scans { blurred, painted, rgb_of }
+import ./src/scans { Wear, blurred, painted, rgb_of }
 import ./src/sketches { ink, written }
 
 const tinctures: List<Tincture> = [
@@ -252,6 +252,7 @@ const gules = 2
 const azure = 3
 const vert = 4
 const purpure = 5
+const sable = 6
 
 const white_paper = rgb_of(255, 255, 255)
 const yellowed_paper = rgb_of(230, 209, 163)
@@ -310,4 +311,31 @@ test "gray is hatched as a gray row of the table" {
   plate = hatched_scan(scan, heraldic + [ash])
   expect treatments(plate) == [:plain(argent), :hatched(gules, 8), :hatched(7, 6)]
   expect plate.flagged.is_empty()
+}
+
+// A row of the heraldic table from or to purpure.
+type HuedRow = Int where 1 <= it <= 5
+
+fn treatment_at(plate: Plate, x: Int, y: Int) -> Treatment {
+  plate.areas[plate.area_map[y * plate.width + x]].treatment
+}
+
+// The claim on `hatch` is about the areas and the yellowing as they were found. This is about
+// what was painted.
+test "on any worn scan, a field keeps its color and a gray charge on it gets no hue" (
+  field: HuedRow,
+  level: u8,
+  wear: Wear,
+) {
+  shield = Bounds { left: 4, top: 4, right: 43, bottom: 43 }
+  charge = Bounds { left: 8, top: 8, right: 21, bottom: 21 }
+  plate = hatched_scan(wear.scan(Frame { width: 48, height: 48 }, (x, y) => {
+    if charge.covers(x, y) { return rgb_of(level, level, level) }
+    if shield.covers(x, y) { heraldic[field].color } else { white_paper }
+  }))
+
+  expect treatment_at(plate, 32, 32) is :hatched(row, _) and row == field
+  if treatment_at(plate, 14, 14) is :hatched(given, _) | :plain(given) | :too_small(given) {
+    expect given == argent or given == sable
+  }
 }

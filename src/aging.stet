@@ -1,6 +1,6 @@
 // Works out how much a picture has aged, from the picture as a whole.
 
-import ./color { Rgb, gap, gap_of, lightness }
+import ./color { Rgb, chroma, gap, gap_of, has_hue, lightness }
 import ./picture { Picture }
 
 pub type Percent = Int where 0 <= it <= 100
@@ -20,6 +20,26 @@ pub fn Aging.apply(self, color: Rgb) -> Rgb {
 fn Aging.age_channel(self, level: u8, parchment_loss: Percent) -> u8 {
   faded = Int(level) + (255 - Int(level)) * @fade / 100
   u8(faded - faded * parchment_loss * @yellowing / (100 * 100))
+}
+
+const white = Rgb { red: 255, green: 255, blue: 255 }
+
+// Whether a color of the picture is gray, once the yellowing is taken out of it.
+pub fn Aging.is_gray(self, color: Rgb) -> Bool {
+  paper = @apply(white)
+  chroma(
+    Int(color.red) * 255 / paper.red,
+    Int(color.green) * 255 / paper.green,
+    Int(color.blue) * 255 / paper.blue,
+  ) <= 20
+}
+
+pub proof fn gray_stays_gray(level: u8, aging: Aging) {
+  claim aging.is_gray(aging.apply(Rgb { red: level, green: level, blue: level }))
+}
+
+pub proof fn a_hue_outlasts_fading(color: Rgb, aging: Aging) {
+  claim if has_hue(color) and aging.fade <= 40 { not aging.is_gray(aging.apply(color)) }
 }
 
 // Paint that has faded further is nearer to white than to its own color.
@@ -53,7 +73,7 @@ pub fn estimate_aging(picture: Picture, colors: [Rgb]) -> Aging {
 // Returns the table's own white, if it has one.
 fn paper_of(colors: [Rgb]) -> Rgb {
   whites = colors.filter(color => min(color.red, min(color.green, color.blue)) >= 200)
-  whites.max_by(color => lightness(color)) else Rgb { red: 255, green: 255, blue: 255 }
+  whites.max_by(color => lightness(color)) else white
 }
 
 // A tie goes to the least, so a picture is taken to be fresh unless something shows otherwise.

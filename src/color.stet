@@ -6,6 +6,15 @@ pub data Rgb { red: u8, green: u8, blue: u8 }
 // Goes from 0 for black to 765 for white.
 pub fn lightness(color: Rgb) -> Int { Int(color.red) + color.green + color.blue }
 
+// How far apart three levels of red, green and blue are. It's 0 for a neutral gray.
+pub fn chroma(red: Int, green: Int, blue: Int) -> Int {
+  max(red, max(green, blue)) - min(red, min(green, blue))
+}
+
+// Whether a fresh color has a hue. An off-white or a blue-black has none. The limit is far enough
+// above that of `Aging.is_gray` for a hue to outlast fading by 40%.
+pub fn has_hue(color: Rgb) -> Bool { chroma(color.red, color.green, color.blue) >= 40 }
+
 data Shift { red: Int, green: Int, blue: Int }
 
 fn shift(from: Rgb, to: Rgb) -> Shift {

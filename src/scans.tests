@@ -1,5 +1,8 @@
 // Larger pictures for tests, and what a scanner does to them.
 
+import arrays
+import random
+import ./aging { Aging, Percent }
 import ./color { Rgb }
 import ./picture { Frame, Picture }
 
@@ -29,3 +32,32 @@ fn smeared(picture: Picture, right: Int, down: Int) -> Picture {
 }
 
 fn smeared_level(before: Int, level: Int, after: Int) -> u8 { u8((before + 2 * level + after) / 4) }
+
+// Adds up to `amount` to each channel of each pixel, or takes as much from it.
+pub fn grainy(picture: Picture, amount: u8) -> Picture {
+  var rng = random.new(1)
+  colors = picture.colors.map(color => {
+    [red, green, blue] = arrays.map([color.red, color.green, color.blue], level => {
+      u8((Int(level) + rng.between(-Int(amount), amount)).clamp(0, 255))
+    })
+
+    Rgb { red, green, blue }
+  })
+
+  Picture { frame: picture.frame, colors }
+}
+
+pub type Fade = Int where 0 <= it <= 40
+pub type BlurPasses = Int where 0 <= it <= 2
+pub type GrainAmount = u8 where it <= 12
+
+// All that can have happened to a picture whose colors should still be read.
+pub data Wear { fade: Fade, yellowing: Percent, blur_passes: BlurPasses, grain: GrainAmount }
+
+// Returns the scan of a picture that was painted in fresh colors.
+pub fn Wear.scan(self, frame: Frame, color_at: fn(Int, Int) -> Rgb) -> Picture {
+  aging = Aging { fade: @fade, yellowing: @yellowing }
+  var picture = painted(frame, (x, y) => aging.apply(color_at(x, y)))
+  for _ in 0..@blur_passes { picture = blurred(picture) }
+  grainy(picture, @grain)
+}
