@@ -1,14 +1,9 @@
 # Notes
 
 ## Open questions
-- **How close is "about equally close"?** The spec gives no number. An area is doubtful if a second
-  color is at most 25% farther from it than the nearest one, by straight distance in RGB. The caller
-  can change the percentage.
-- **When is a pale color faded, and when is it doubtful?** Paint that has faded by up to about 40%
-  is read as its color. From about 45% it's as close to white as to that color, so it's doubtful.
-- **Should a painter's black lines be hatched as black paint?** The spec doesn't mention them. They
-  are printed solid and never listed, even where blur has made them gray. So is a black charge
-  that's no wider than `pen_width`.
+- **Does a very dull row of the table have a hue?** One whose channels are less than 40 apart is taken
+  to have none, so a gray area can be given it. Otherwise that paint would count as gray once it had
+  faded by 40%, and rules 8 and 9 couldn't both hold. The catalog tool's table has no such color.
 
 ## Rules that must always hold
 1. A pattern never spills outside its own area.
@@ -18,8 +13,13 @@
 5. An area is only hatched at a spacing that it can hold. If it can hold none, it's listed.
 6. A charge that's larger than a speck isn't lost: it keeps its shape and gets an outline.
 7. A blurred edge, up to the caller's fringe width, doesn't become an area of its own.
+8. A gray area is never given a tincture that has a hue.
+9. Paint that has faded by up to 40%, on white or yellowed paper, is read as its own color.
 
 ## Other rules
+- Paint that has faded by about 45% or more is as close to white as to its color, and may be doubtful.
+- The painter's thin black lines are printed solid and never listed, even where they have faded or
+  blurred to gray. So is a black charge that's no wider than `pen_width`.
 - An area holds a spacing if a square of three steps fits in it somewhere, clear of the outlines.
 - An area that's too small is left blank. A blank or solid one is never too small.
 - An area that's far from every color is listed as unmatched, and left blank.

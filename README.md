@@ -60,19 +60,25 @@ Lengths are in pixels, and the defaults suit a shield that's some 300 to 1,000 p
 
 A side can be up to 65,535 pixels. A shield of 600 by 720 takes 0.2 s, and one of 32 megapixels about 17 s and 600 MB. Pure noise takes some five times as much of each.
 
+## Gray
+A scan can't say what a gray once was, so a gray area is never given a tincture that has a hue. If such a tincture is the nearest, the area is left blank and listed, as unmatched or doubtful. It can still be read as white, black or a gray row of your table.
+
+An area is gray if its red, green and blue are within 20 of each other once the yellowing is taken out. The yellowing is judged from the bare paper, so leave some in the scan. A row of the table has a hue if its red, green and blue span 40 or more, so an off-white or a blue-black has none.
+
 ## What's proved
 For every call of `hatch` that returns a plate:
 - Every pixel is pure black or pure white.
 - A pixel is black exactly when it's on an outline or its own area has ink there, so no pattern spills.
 - That ink depends only on the area's color, its spacing and the place on the plate, and each pattern repeats evenly. So areas of the same color and spacing line up.
 - No area is given a color while its mean is about as close to another, as the table stands after aging. A doubtful, unmatched or too small area is listed and has no ink but outlines, and no other area is listed. Drawn lines are printed black without being compared with the table.
+- An area whose mean is gray, by the yellowing that was estimated, is never given a tincture that has a hue.
 - A hatched area has the widest spacing that fits three times in its measured room, and an area is too small only if none does.
 
-It's also proved that `hatch` reports a `Problem` only for a wrong number of bytes, an empty table, or spacings that are missing or too tight.
+It's also proved that `hatch` reports a `Problem` only for a wrong number of bytes, an empty table, or spacings that are missing or too tight. And if the yellowing is estimated exactly, a neutral gray counts as gray however it has aged, while a color with a hue that has faded by up to 40% never does.
 
 ## What's only tested
 - Finding the areas and their mean colors: fringes, grain, specks, drawn lines and small charges.
-- Estimating the age, aging the table, and that clear colors aren't flagged.
+- Estimating the age, aging the table, and that clear or faded colors are read as their own.
 - Where the outlines go, measuring an area's room, and what each pattern looks like.
 - That no input makes the library panic. Indexes and sums are checked at run time, and a panic reaches Rust as an error.
 - The catalog tool.

@@ -274,14 +274,24 @@ fn block_and_charge(paper: Rgb, block: Rgb, charge: Rgb, place: Bounds) -> Pictu
   }))
 }
 
-// Whether the charge is white inside, and outlined on each side. Blur may round off its corners.
+// Whether the charge is white inside, and outlined on each side. The outline lies in the charge if
+// that's roomier than the paper, and otherwise around it.
 fn is_blank_and_outlined(plate: Plate, place: Bounds) -> Bool {
-  (x, y) = ((place.left + place.right) / 2, (place.top + place.bottom) / 2)
-  around = [(place.left - 1, y), (place.right + 1, y), (x, place.top - 1), (x, place.bottom + 1)]
-  area = plate.area_map[y * plate.width + x]
+  (width, x, y) = (plate.width, (place.left + place.right) / 2, (place.top + place.bottom) / 2)
+  area = plate.area_map[y * width + x]
+  out = if plate.areas[area].room > plate.areas[0].room { 0 } else { 1 }
+  edges = [
+    (place.left - out, y),
+    (place.right + out, y),
+    (x, place.top - out),
+    (x, place.bottom + out),
+  ]
   plate.areas[area].bounds == place
-    and around.all(((column, row)) => plate.pixels[row * plate.width + column] == 0)
-    and every at, pixel in plate.pixels { plate.area_map[at] != area or pixel == 255 }
+    and edges.all(((column, row)) => plate.outline[row * width + column])
+    and every at, pixel in plate.pixels {
+      plate.area_map[at] != area or plate.outline[at] == (pixel == 0)
+    }
+    and not plate.outline[y * width + x]
 }
 
 test "a gray charge is left blank and listed" {

@@ -34,14 +34,6 @@ pub fn Aging.is_gray(self, color: Rgb) -> Bool {
   ) <= 20
 }
 
-pub proof fn gray_stays_gray(level: u8, aging: Aging) {
-  claim aging.is_gray(aging.apply(Rgb { red: level, green: level, blue: level }))
-}
-
-pub proof fn a_hue_outlasts_fading(color: Rgb, aging: Aging) {
-  claim if has_hue(color) and aging.fade <= 40 { not aging.is_gray(aging.apply(color)) }
-}
-
 // Paint that has faded further is nearer to white than to its own color.
 const most_fade = 50
 
@@ -104,4 +96,50 @@ const sample_stride = 2_654_435_761
 fn sample(picture: Picture) -> List<Rgb> {
   size = picture.colors.size
   List.filled_by(min(size, sample_count), i => picture.colors[i * sample_stride % size])
+}
+
+pub proof fn gray_stays_gray(level: u8, aging: Aging) {
+  claim aging.is_gray(aging.apply(Rgb { red: level, green: level, blue: level }))
+
+  only_fading_is_left(level, aging, 10)
+  only_fading_is_left(level, aging, 18)
+  only_fading_is_left(level, aging, 36)
+}
+
+pub proof fn a_hue_outlasts_fading(color: Rgb, aging: Aging) {
+  claim if has_hue(color) and aging.fade <= 40 { not aging.is_gray(aging.apply(color)) }
+
+  only_fading_is_left(color.red, aging, 10)
+  only_fading_is_left(color.green, aging, 18)
+  only_fading_is_left(color.blue, aging, 36)
+  prove if has_hue(color) and aging.fade <= 40 {
+    chroma(
+      after_fading(color.red, aging),
+      after_fading(color.green, aging),
+      after_fading(color.blue, aging),
+    ) >= 24
+  } by {
+    cases aging.fade
+  }
+}
+
+spec fn after_fading(level: Int, aging: Aging) -> Int { level + (255 - level) * aging.fade / 100 }
+
+// Taking the yellowing out of a level undoes it, apart from rounding.
+proof fn only_fading_is_left(level: u8, aging: Aging, loss: Percent) {
+  require loss <= 36
+  claim after_fading(level, aging) - 2
+    <= Int(aging.age_channel(level, loss)) * 255 / aging.age_channel(255, loss)
+    <= after_fading(level, aging) + 1
+
+  rounding(after_fading(level, aging), loss * aging.yellowing)
+}
+
+proof fn rounding(level: Int, loss: Int) {
+  require 0 <= level <= 255 and 0 <= loss <= 3600
+  claim level - 2
+      <= (level - level * loss / 10000) * 255 / (255 - 255 * loss / 10000)
+      <= level + 1 by {
+    cases level
+  }
 }

@@ -17,3 +17,10 @@ test "a picture's aging is found again" {
 test "a strange color is no evidence of age" {
   expect estimate_aging(sketch(each("o", "p", "c", ".oooo")), colors) == Aging {}
 }
+
+test "gray is judged with the yellowing taken out" {
+  expect Aging {}.is_gray(Rgb { red: 120, green: 130, blue: 140 })
+  expect not Aging {}.is_gray(Rgb { red: 120, green: 130, blue: 141 })
+  expect Aging { yellowing: 100 }.is_gray(Rgb { red: 124, green: 113, blue: 88 })
+  expect not Aging { yellowing: 100 }.is_gray(Rgb { red: 120, green: 120, blue: 120 })
+}

@@ -1,7 +1,7 @@
 // Decides which color of the caller's table a painted color stands for.
 
 import ./aging { Aging }
-import ./color { Rgb, gap, gap_of, lies_between }
+import ./color { Rgb, gap, gap_of, has_hue, lies_between }
 import ./rules { is_clearly_longer }
 
 // What a painted color was taken for. The numbers are rows of the table, counted from 0.
@@ -9,13 +9,14 @@ pub type Reading = sure(Size) | doubtful(nearest: Size, rival: Size) | unmatched
 
 // How one color of the table can look in a picture. Paint fades unevenly, so it may have faded as
 // much as the picture has in general, or less.
-pub data Swatch { unfaded: Rgb, half_faded: Rgb, faded: Rgb }
+pub data Swatch { unfaded: Rgb, half_faded: Rgb, faded: Rgb, has_hue: Bool }
 
 pub fn Swatch.new(color: Rgb, aging: Aging) -> Swatch {
   Swatch {
     unfaded: Aging { ..aging, fade: 0 }.apply(color),
     half_faded: Aging { ..aging, fade: aging.fade / 2 }.apply(color),
     faded: aging.apply(color),
+    has_hue: has_hue(color),
   }
 }
 
@@ -40,6 +41,7 @@ pub spec fn Palette.is_clearly(self, paint: Rgb, row: Int) -> Bool {
 
 pub fn Palette.classify(self, paint: Rgb) -> Reading {
   claim if result is :sure(row) { @is_clearly(paint, row) }
+  claim if result is :sure(row) and @aging.is_gray(paint) { not @swatches[row].has_hue }
 
   var nearest = 0, nearest_gap = @swatches[0].gap_to(paint)
   for row, swatch in @swatches {
@@ -61,6 +63,9 @@ pub fn Palette.classify(self, paint: Rgb) -> Reading {
   }
 
   if rival is some(row) { return :doubtful(nearest, row) }
+
+  // A dull purple or green is often the nearest color to a gray, but a gray has no hue to go by.
+  if @swatches[nearest].has_hue and @aging.is_gray(paint) { return :unmatched(nearest) }
   if nearest_gap > gap_of(@tolerance) { :unmatched(nearest) } else { :sure(nearest) }
 }
 

@@ -40,3 +40,14 @@ test "a color is known at any stage of the picture's fading" {
 test "fading doesn't settle a tie between a color and white" {
   expect grays([0, 255], Aging { fade: 50 }).classify(gray(each(120, 128, 150))) == :doubtful(0, 1)
 }
+
+test "gray is read as an off-white or a blue-black, but not as a dull color" {
+  (cream, blue_black) =
+    (Rgb { red: 250, green: 240, blue: 215 }, Rgb { red: 20, green: 20, blue: 50 })
+  dull_green = Rgb { red: 100, green: 140, blue: 110 }
+  swatches = [cream, blue_black, dull_green].map(color => Swatch(color, Aging {}))
+  palette = Palette { ..grays([0]), swatches }
+  expect palette.classify(gray(230)) == :sure(0)
+  expect palette.classify(gray(30)) == :sure(1)
+  expect palette.classify(gray(120)) == :unmatched(2)
+}

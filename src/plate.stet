@@ -24,7 +24,7 @@ pub type Treatment =
   | too_small(tincture: Size)
   // It was left blank, because it's about equally close to two colors.
   | doubtful(nearest: Size, rival: Size)
-  // It was left blank, because it's far from every color.
+  // It was left blank, because it's far from every color, or is gray and nearest to one with a hue.
   | unmatched(nearest: Size)
 
 pub table needs_review(treatment: Treatment) -> Bool {
@@ -82,6 +82,12 @@ pub fn engrave(take regions: Regions, palette: Palette, tools: Tools) -> Plate {
   claim every area in result.areas { rules.has_fitting_spacing(area, tools.spacings) }
   claim every area in result.areas {
     if rules.tincture_of(area.treatment) is some(row) { palette.is_clearly(area.color, row) }
+  }
+
+  claim every area in result.areas {
+    if rules.tincture_of(area.treatment) is some(row) and palette.aging.is_gray(area.color) {
+      not palette.swatches[row].has_hue
+    }
   }
 
   colors = regions.paints.map(paint => paint.mean())
