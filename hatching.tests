@@ -349,3 +349,29 @@ test "on any worn scan, a field keeps its color and a gray charge on it gets no 
     expect given == argent or given == sable
   }
 }
+
+test "a small faded charge on a soft scan is listed, and isn't a drawn line" {
+  stripe = Bounds { left: 70, top: 10, right: 74, bottom: 49 }
+  (paint, row, place) = each(
+    (rgb_of(98, 168, 118), vert, stripe),
+    (rgb_of(98, 168, 118), vert, Bounds { ..stripe, right: 75 }),
+    (rgb_of(168, 112, 174), purpure, Bounds { left: 70, top: 20, right: 75, bottom: 25 }),
+    (rgb_of(120, 144, 204), azure, stripe),
+  )
+
+  plate = hatched_scan(block_and_charge(white_paper, paint, paint, place))
+  expect treatments(plate) == [:plain(argent), :hatched(row, 8), :too_small(row)]
+  expect plate.flagged == [2]
+  expect is_blank_and_outlined(plate, place)
+}
+
+test "a black or faded line on a soft scan is printed solid, and isn't listed" {
+  line = Bounds { left: 70, top: 10, right: 71, bottom: 49 }
+  pen = each(rgb_of(20, 20, 20), rgb_of(90, 90, 90))
+  plate = hatched_scan(block_and_charge(white_paper, rgb_of(98, 126, 196), pen, line))
+  expect treatments(plate) == [:plain(argent), :hatched(azure, 8), :linework]
+  expect plate.flagged.is_empty()
+  expect every y in 10..=49 {
+    plate.pixels[y * 100 + 70] == 0 and plate.pixels[y * 100 + 71] == 0
+  }
+}
