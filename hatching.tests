@@ -375,3 +375,93 @@ test "a black or faded line on a soft scan is printed solid, and isn't listed" {
     plate.pixels[y * 100 + 70] == 0 and plate.pixels[y * 100 + 71] == 0
   }
 }
+
+type Shape = stripe | bend | square | roundel | star
+type ChargeSize = Int where 3 <= it <= 10
+
+// Whether a shape in the middle of a 48 by 48 scan covers a pixel. `size` is its width, except that
+// a star's points are twice that long.
+fn Shape.covers(self, size: Int, column: Int, row: Int) -> Bool {
+  middle = 24.0 + F64(size % 2) / 2.0
+  (x, y, half) = (F64(column) + 0.5 - middle, F64(row) + 0.5 - middle, F64(size) / 2.0)
+  match self {
+    :stripe => x.abs() < half and y.abs() < 16.0
+    :bend => (0.8 * x + 0.6 * y).abs() < half and (0.8 * y - 0.6 * x).abs() < 16.0
+    :square => x.abs() < half and y.abs() < half
+    :roundel => x * x + y * y < half * half + 0.5
+    :star => {
+      sides = [0.0, 72.0, 144.0, 216.0, 288.0].map(degrees => degrees.to_radians())
+      sides.count(angle => x * angle.sin() - y * angle.cos() > 1.2 * half) < 2
+    }
+  }
+}
+
+// Hatches a worn scan of a field on paper. `charge_at` gives the fresh color of what's on the
+// field.
+fn hatched_field(field: Int, wear: Wear, charge_at: fn(Int, Int) -> Rgb?) -> Plate {
+  shield = Bounds { left: 2, top: 2, right: 45, bottom: 45 }
+  hatched_scan(wear.scan(Frame { width: 48, height: 56 }, (x, y) => {
+    charge_at(x, y) else if shield.covers(x, y) { heraldic[field].color } else { white_paper }
+  }))
+}
+
+// The rows of the heraldic table that a charge can be darker than, and those that are darker.
+type MetalRow = Int where 0 <= it <= 1
+type ColorRow = Int where 2 <= it <= 5
+
+test "a scan that was painted without ink has no drawn lines" (
+  field: MetalRow,
+  row: ColorRow,
+  shape: Shape,
+  size: ChargeSize,
+  wear: Wear,
+) {
+  plate = hatched_field(field, wear, (x, y) => {
+    if shape.covers(size, x, y) { heraldic[row].color } else { none }
+  })
+
+  expect not treatments(plate).has(:linework)
+
+  // Blur can leave a smaller one too pale to be sure of.
+  if size >= 5 {
+    expect treatment_at(plate, 24, 24) is :too_small(given) | :hatched(given, _) and given == row
+  }
+}
+
+test "a paint that isn't in the table is listed, and isn't a drawn line" {
+  (paint, size) = (each(rgb_of(20, 110, 115), rgb_of(110, 100, 20)), each(4..=7))
+  wear = Wear { fade: 30, yellowing: 0, blur_passes: 1, grain: 0 }
+  plate = hatched_field(argent, wear, (x, y) => {
+    if Shape.stripe.covers(size, x, y) { paint } else { none }
+  })
+
+  expect plate.areas.size == 2 and plate.flagged == [1]
+}
+
+type PenWidth = Int where 2 <= it <= 4
+
+test "a black line on any worn scan is a drawn line, and nothing is listed" (
+  field: MetalRow,
+  is_sloping: Bool,
+  width: PenWidth,
+  wear: Wear,
+) {
+  shape: Shape = if is_sloping { :bend } else { :stripe }
+  plate = hatched_field(field, wear, (x, y) => {
+    if shape.covers(width, x, y) { heraldic[sable].color } else { none }
+  })
+
+  expect treatment_at(plate, 24, 24) == :linework
+  expect plate.flagged.is_empty()
+}
+
+test "a line that blur has tinted is still a drawn line, even inside a narrow charge" {
+  (row, charge_width) = (each(gules..=purpure), each(6, 8, 30))
+  wear = Wear { fade: 0, yellowing: 0, blur_passes: 1, grain: 0 }
+  plate = hatched_field(argent, wear, (x, y) => {
+    if Shape.stripe.covers(2, x, y) { return heraldic[sable].color }
+    if Shape.stripe.covers(charge_width, x, y) { heraldic[row].color } else { none }
+  })
+
+  expect treatment_at(plate, 24, 24) == :linework
+}
