@@ -15,6 +15,8 @@
 7. A blurred edge, up to the caller's fringe width, doesn't become an area of its own.
 8. A gray area is never given a tincture that has a hue.
 9. Paint that has faded by up to 40%, on white or yellowed paper, is read as its own color.
+10. A plainly colored charge that's larger than a speck is never printed as a drawn line. README.md
+    says where the scan can't tell.
 
 ## Other rules
 - Paint that has faded by about 45% or more is as close to white as to its color, and may be doubtful.

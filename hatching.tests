@@ -422,9 +422,13 @@ test "a scan that was painted without ink has no drawn lines" (
 
   expect not treatments(plate).has(:linework)
 
-  // Blur can leave a smaller one too pale to be sure of.
-  if size >= 5 {
-    expect treatment_at(plate, 24, 24) is :too_small(given) | :hatched(given, _) and given == row
+  // Blur pales a small charge as fading does, so the smallest may be lost in their field.
+  if size < 5 { return }
+
+  match treatment_at(plate, 24, 24) {
+    :too_small(given) | :hatched(given, _) => expect given == row
+    :doubtful(nearest, rival) => expect wear.blur_passes > 0 and (nearest == row or rival == row)
+    else => panic("the charge wasn't taken for paint")
   }
 }
 

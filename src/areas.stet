@@ -41,7 +41,7 @@ type Kind = tincture(u32) | unsure | fringe | linework
 // Connects the pixels that plainly belong together. A corner pixel is never a fringe, so there's
 // always at least one patch.
 fn find_patches(picture: Picture, palette: Palette, flaws: Flaws) -> Regions {
-  is_linework = find_linework(picture, flaws.pen_width, palette.aging)
+  is_linework = find_linework(picture, flaws.pen_width, flaws.fringe_width, palette)
   kinds = List.filled_by(picture.frame.size(), at => {
     if is_fringe(picture, at, flaws.fringe_width) { return Kind.fringe }
     if is_linework[at] { return Kind.linework }

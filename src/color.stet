@@ -51,13 +51,18 @@ pub fn lies_between(middle: Rgb, from: Rgb, to: Rgb) -> Bool {
   along > 0 and 25 * along * along >= 16 * first.dot(first) * second.dot(second)
 }
 
+// Returns the gap from `color` to the nearest mixture of two other colors, rounded up.
+pub fn gap_to_mixture(color: Rgb, from: Rgb, to: Rgb) -> Int {
+  along = shift(from, color).dot(shift(from, to))
+  if along <= 0 { return gap(color, from) }
+  if along >= gap(from, to) { return gap(color, to) }
+
+  gap(from, color) - along * along / gap(from, to)
+}
+
 // Whether `color` is within `distance` of some mixture of two other colors.
 pub fn is_near_mixture(color: Rgb, from: Rgb, to: Rgb, distance: u16) -> Bool {
-  along = shift(from, color).dot(shift(from, to))
-  if along <= 0 { return gap(color, from) <= gap_of(distance) }
-  if along >= gap(from, to) { return gap(color, to) <= gap_of(distance) }
-
-  (gap(from, color) - gap_of(distance)) * gap(from, to) <= along * along
+  gap_to_mixture(color, from, to) <= gap_of(distance)
 }
 
 pub type Eighths = Int where 0 <= it <= 8

@@ -1,8 +1,8 @@
-import ./sketches { sketch, written }
+import ./sketches { five_colors, sketch, written }
 
 fn lines_of(text: Str, pen_width: u8) -> Text {
   picture = sketch(text)
-  is_line = find_linework(picture, pen_width, Aging {})
+  is_line = find_linework(picture, pen_width, 0, five_colors())
   written(picture.frame, at => if is_line[at] { '#' } else { '.' })
 }
 
@@ -27,6 +27,6 @@ test "a blurred line is found, but not a blurred blue stripe" {
   var picture = sketch("...k...b...")
   picture.colors[3] = Rgb { red: 138, green: 138, blue: 138 }
   picture.colors[7] = Rgb { red: 142, green: 162, blue: 212 }
-  is_line = find_linework(picture, 2, Aging {})
+  is_line = find_linework(picture, 2, 0, five_colors())
   expect is_line[3] and not is_line[7]
 }
