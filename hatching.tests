@@ -469,3 +469,16 @@ test "a line that blur has tinted is still a drawn line, even inside a narrow ch
 
   expect treatment_at(plate, 24, 24) == :linework
 }
+
+test "a narrow charge with a black outline isn't swallowed by it" {
+  plate = hatched_field(
+    argent,
+    Wear { fade: 0, yellowing: 0, blur_passes: 1, grain: 0 },
+    (x, y) => {
+      if Shape.stripe.covers(6, x, y) { return heraldic[purpure].color }
+      if Shape.stripe.covers(8, x, y) { heraldic[sable].color } else { none }
+    },
+  )
+
+  expect treatment_at(plate, 24, 24) == :too_small(purpure)
+}
