@@ -482,3 +482,23 @@ test "a narrow charge with a black outline isn't swallowed by it" {
 
   expect treatment_at(plate, 24, 24) == :too_small(purpure)
 }
+
+type InkedSize = Int where 6 <= it <= 10
+
+test "a charge stays paint when the painter draws around it" (
+  field: MetalRow,
+  row: ColorRow,
+  is_sloping: Bool,
+  size: InkedSize,
+  has_wide_pen: Bool,
+  wear: Wear,
+) {
+  shape: Shape = if is_sloping { :bend } else { :stripe }
+  pen_width = if has_wide_pen { 2 } else { 1 }
+  plate = hatched_field(field, wear, (x, y) => {
+    if shape.covers(size, x, y) { return heraldic[row].color }
+    if shape.covers(size + 2 * pen_width, x, y) { heraldic[sable].color } else { none }
+  })
+
+  expect treatment_at(plate, 24, 24) is :hatched(_, _) | :too_small(_) | :doubtful(_, _)
+}
