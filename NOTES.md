@@ -33,6 +33,7 @@
   row of the table.
 - A strip that's no wider than `fringe_width` or `pen_width` is absorbed if it could be a mixture of
   the two colors that flank it and black. That includes a real thin purple between red and blue.
+  Beside a drawn line, one that's 3 pixels wide and within 30 of a tincture with a hue is kept.
 - Blur and dust that are absorbed aren't listed, and don't count toward an area's color.
 - One fade and one yellowing are estimated for the whole scan. A paint may have faded less than that.
 - Sloping lines are spaced along the rows, so they're closer and thinner than upright ones.

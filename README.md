@@ -63,7 +63,7 @@ A side can be up to 65,535 pixels. A shield of 600 by 720 takes 0.2 s, and one o
 ## Paint or ink
 A stroke that's up to `pen_width` wide, and darker than what's on both sides of it, may be one of the painter's lines. It's taken for ink if its color is within 25 of a mixture of black and what it lies on, unless it isn't gray and a tincture of the table on that ground is a closer match. Any other stroke is paint, and is hatched or listed.
 
-That's the limit for a stroke too thin to tell. One that blur has left gray, or so faint that it would be read as its ground, counts as ink. In the tests, a faded charge that's 3 pixels wide is always paint, but a blurred one of 1 or 2 pixels may not be. Blur also pales a small charge, which may then be listed as doubtful.
+That's the limit for a stroke too thin to tell. One that blur has left gray, or so faint that it would be read as its ground, counts as ink. In the tests, a faded charge that's 3 pixels wide is always paint, but a blurred one of 1 or 2 pixels may not be. Where the painter has drawn around a charge or along it, blur can merge some 5 pixels of paint with the line, and the tests keep every outlined stripe of 6. Blur also pales a small charge, which may then be listed as doubtful.
 
 ## Gray
 A scan can't say what a gray once was, so a gray area is never given a tincture that has a hue. If such a tincture is the nearest, the area is left blank and listed, as unmatched or doubtful. It can still be read as white, black or a gray row of your table.

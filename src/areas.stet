@@ -26,7 +26,7 @@ pub fn find_areas(scan: Picture, palette: Palette, flaws: Flaws = Flaws {}) -> R
   // Scraps hide each other's neighbors, so a second round finds some that the first can't.
   sliver_width = max(flaws.fringe_width, flaws.pen_width)
   for _ in 0..2 {
-    regions.dissolve(picture, find_slivers(regions, sliver_width, palette.aging))
+    regions.dissolve(picture, find_slivers(regions, sliver_width, palette))
     regions.dissolve(picture, regions.pixel_counts().map(count => count <= flaws.speck_size))
   }
 

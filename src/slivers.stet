@@ -2,31 +2,51 @@
 // line can be too faint to be found, so what's left is judged a region at a time.
 
 import ./aging { Aging }
-import ./color { Rgb, gap, gap_of, mix }
+import ./color { Rgb, gap, gap_of, is_near_mixture, mix }
 import ./grain { grain }
 import ./linework { is_inked }
+import ./palette { Palette }
 import ./regions { Regions }
 import ./room { largest_squares }
 
 // Returns, for each region, whether it's at most `width` wide and could be a mixture of two
-// different colors that flank it, with or without ink.
-pub fn find_slivers(regions: Regions, width: u8, aging: Aging) -> List<Bool> {
+// different colors that flank it, with or without ink. Plain paint beside a drawn line isn't one.
+pub fn find_slivers(regions: Regions, width: u8, palette: Palette) -> List<Bool> {
   colors = regions.paints.map(paint => paint.mean())
   rooms = largest_squares(regions, _ => true)
   is_thin = List.filled_by(rooms.size, i => rooms[i] <= width and not regions.paints[i].is_linework)
 
   // Thin regions don't count as neighbors, or the pieces of a real stripe would explain each other.
   var contacts = List.filled(colors.size, List<Contact>())
+  var touches_line = List.filled(colors.size, false)
   for at, region in regions.map {
     if not is_thin[region] { continue }
 
     regions.frame.visit_around(at, 1, next => {
       other = regions.map[next]
+      if regions.paints[other].is_linework { touches_line[region] = true }
       if not is_thin[other] { add_contact(edit contacts[region], colors[other]) }
     })
   }
 
-  List.filled_by(colors.size, i => is_mixed_from(colors[i], flanking_colors(contacts[i]), aging))
+  List.filled_by(colors.size, i => {
+    // Blur tints a line with the paint beside it, so that line is no evidence against the paint.
+    if touches_line[i] and is_plainly_paint(colors[i], rooms[i], palette) { return false }
+
+    is_mixed_from(colors[i], flanking_colors(contacts[i]), palette.aging)
+  })
+}
+
+// The scraps along a line are mostly thinner than this, or else duller than any tincture.
+const least_paint_room = 3
+const paint_reach: u16 = 30
+
+fn is_plainly_paint(color: Rgb, room: Size, palette: Palette) -> Bool {
+  room >= least_paint_room
+    and not palette.aging.is_gray(color)
+    and palette.swatches.any(
+      swatch => swatch.has_hue and is_near_mixture(color, swatch.unfaded, swatch.faded, paint_reach)
+    )
 }
 
 // How often a region touches others of about this color.

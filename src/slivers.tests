@@ -3,7 +3,7 @@ import ./sketches { five_colors, sketch }
 
 // Each sketch is one row, which is repeated to make stripes.
 fn slivers_of(row: Str) -> List<Bool> {
-  find_slivers(find_areas(sketch("{row} ".repeat(4)), five_colors()), 2, Aging {})
+  find_slivers(find_areas(sketch("{row} ".repeat(4)), five_colors()), 2, five_colors())
 }
 
 test slivers_of {
@@ -21,5 +21,5 @@ test "a thin stripe beside a band of its own color is kept" {
 
 test "a stripe isn't explained by a color that only its end touches" {
   picture = sketch("yyyyyyy ".repeat(3) + "rrrorrr ".repeat(12))
-  expect not find_slivers(find_areas(picture, five_colors()), 2, Aging {}).has(true)
+  expect not find_slivers(find_areas(picture, five_colors()), 2, five_colors()).has(true)
 }
