@@ -502,3 +502,18 @@ test "a charge stays paint when the painter draws around it" (
 
   expect treatment_at(plate, 24, 24) is :hatched(_, _) | :too_small(_) | :doubtful(_, _)
 }
+
+test "faded gold is still gold when its blurred edge is much of the bare paper" {
+  (shield, charge) = (
+    Bounds { left: 4, top: 4, right: 43, bottom: 43 },
+    Bounds { left: 8, top: 8, right: 21, bottom: 21 },
+  )
+  wear = Wear { fade: 40, yellowing: 78, blur_passes: 1, grain: 0 }
+  plate = hatched_scan(wear.scan(Frame { width: 48, height: 48 }, (x, y) => {
+    if charge.covers(x, y) { return rgb_of(150, 150, 150) }
+    if shield.covers(x, y) { heraldic[1].color } else { white_paper }
+  }))
+
+  expect plate.aging.yellowing == 80
+  expect treatment_at(plate, 32, 32) is :hatched(1, _)
+}
