@@ -48,15 +48,11 @@ pub fn estimate_aging(picture: Picture, colors: [Rgb]) -> Aging {
   samples = sample(picture)
   paper = paper_of(colors)
   yellowing = best_percent(100, percent => {
-    misfit(samples, [Aging { yellowing: percent }.apply(paper)], paper_reach)
+    paper_misfit(samples, Aging { yellowing: percent }.apply(paper))
   })
 
   fade = best_percent(most_fade, percent => {
-    misfit(
-      samples,
-      colors.map(color => Aging { fade: percent, yellowing }.apply(color)),
-      paint_reach,
-    )
+    misfit(samples, colors.map(color => Aging { fade: percent, yellowing }.apply(color)))
   })
 
   Aging { fade, yellowing }
@@ -80,12 +76,18 @@ fn best_percent(most: Percent, cost_of: fn(Percent) -> Int) -> Percent {
 }
 
 // All samples that are out of reach cost the same, so a strange color can't pull the table its way.
-fn misfit(samples: [Rgb], colors: [Rgb], reach: u16) -> Int {
+fn misfit(samples: [Rgb], colors: [Rgb]) -> Int {
   samples.sum(sample => {
-    var least = gap_of(reach)
+    var least = gap_of(paint_reach)
     for color in colors { least = min(least, gap(sample, color)) }
     least
   })
+}
+
+// This adds up distances, in hundredths, and not their squares. The blurred edge of gold paint
+// looks like yellower paper, and squared, a few such samples would outweigh the paper itself.
+fn paper_misfit(samples: [Rgb], paper: Rgb) -> Int {
+  samples.sum(sample => (100 * 100 * min(gap(sample, paper), gap_of(paper_reach))).isqrt())
 }
 
 const sample_count = 4096
