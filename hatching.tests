@@ -425,10 +425,10 @@ test "a scan that was painted without ink has no drawn lines" (
   // Blur pales a small charge as fading does, so the smallest may be lost in their field.
   if size < 5 { return }
 
-  match treatment_at(plate, 24, 24) {
-    :too_small(given) | :hatched(given, _) => expect given == row
-    :doubtful(nearest, rival) => expect wear.blur_passes > 0 and (nearest == row or rival == row)
-    else => panic("the charge wasn't taken for paint")
+  expect match treatment_at(plate, 24, 24) {
+    :too_small(given) | :hatched(given, _) => given == row
+    :doubtful(nearest, rival) => wear.blur_passes > 0 and (nearest == row or rival == row)
+    :plain(_) | :linework | :unmatched(_) => false
   }
 }
 
