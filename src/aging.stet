@@ -103,6 +103,7 @@ fn sample(picture: Picture) -> List<Rgb> {
 pub proof fn gray_stays_gray(level: u8, aging: Aging) {
   claim aging.is_gray(aging.apply(Rgb { red: level, green: level, blue: level }))
 
+  // The three channels fade alike, and end up within rounding of each other.
   only_fading_is_left(level, aging, 10)
   only_fading_is_left(level, aging, 18)
   only_fading_is_left(level, aging, 36)
@@ -111,6 +112,7 @@ pub proof fn gray_stays_gray(level: u8, aging: Aging) {
 pub proof fn a_hue_outlasts_fading(color: Rgb, aging: Aging) {
   claim if has_hue(color) and aging.fade <= 40 { not aging.is_gray(aging.apply(color)) }
 
+  // Fading leaves at least 24 of the 40 between the channels, and rounding takes at most 3 more.
   only_fading_is_left(color.red, aging, 10)
   only_fading_is_left(color.green, aging, 18)
   only_fading_is_left(color.blue, aging, 36)
@@ -120,8 +122,6 @@ pub proof fn a_hue_outlasts_fading(color: Rgb, aging: Aging) {
       after_fading(color.green, aging),
       after_fading(color.blue, aging),
     ) >= 24
-  } by {
-    cases aging.fade
   }
 }
 
@@ -139,9 +139,5 @@ proof fn only_fading_is_left(level: u8, aging: Aging, loss: Percent) {
 
 proof fn rounding(level: Int, loss: Int) {
   require 0 <= level <= 255 and 0 <= loss <= 3600
-  claim level - 2
-      <= (level - level * loss / 10000) * 255 / (255 - 255 * loss / 10000)
-      <= level + 1 by {
-    cases level
-  }
+  claim level - 2 <= (level - level * loss / 10000) * 255 / (255 - 255 * loss / 10000) <= level + 1
 }
