@@ -1,6 +1,5 @@
 // Larger pictures for tests, and what a scanner does to them.
 
-import arrays
 import random
 import ./aging { Aging, Percent }
 import ./color { Rgb }
@@ -37,14 +36,16 @@ fn smeared_level(before: Int, level: Int, after: Int) -> u8 { u8((before + 2 * l
 pub fn grainy(picture: Picture, amount: u8) -> Picture {
   var rng = random.new(1)
   colors = picture.colors.map(color => {
-    [red, green, blue] = arrays.map([color.red, color.green, color.blue], level => {
-      u8((Int(level) + rng.between(-Int(amount), amount)).clamp(0, 255))
-    })
-
-    Rgb { red, green, blue }
+    red = grainy_level(color.red, amount, edit rng)
+    green = grainy_level(color.green, amount, edit rng)
+    Rgb { red, green, blue: grainy_level(color.blue, amount, edit rng) }
   })
 
   Picture { frame: picture.frame, colors }
+}
+
+fn grainy_level(level: Int, amount: Int, edit rng: random.Rng) -> u8 {
+  u8((level + rng.between(-amount, amount)).clamp(0, 255))
 }
 
 pub type Fade = Int where 0 <= it <= 40
