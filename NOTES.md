@@ -25,6 +25,7 @@
 - An area holds a spacing if a square of three steps fits in it somewhere, clear of the outlines.
 - An area that's too small is left blank. A blank or solid one is never too small.
 - An area that's far from every color is listed as unmatched, and left blank.
+- The doubt margin is measured by straight distance in RGB.
 - Patches of one color that touch, even at a corner, are one area with one spacing.
 - An outline lies in the roomier of the two areas that it divides. There's none around a solid black
   area or a drawn line, and none along the edge of the picture.
@@ -33,7 +34,7 @@
   row of the table.
 - A strip that's no wider than `fringe_width` or `pen_width` is absorbed if it could be a mixture of
   the two colors that flank it and black. That includes a real thin purple between red and blue.
-  Beside a drawn line, one that's 3 pixels wide and within 30 of a tincture with a hue is kept.
+  Beside a drawn line, one is kept if it's at least 3 pixels wide and within 30 of a hue in the table.
 - Blur and dust that are absorbed aren't listed, and don't count toward an area's color.
 - One fade and one yellowing are estimated for the whole scan. A paint may have faded less than that.
 - Sloping lines are spaced along the rows, so they're closer and thinner than upright ones.

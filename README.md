@@ -58,12 +58,16 @@ Lengths are in pixels, and the defaults suit a shield that's some 300 to 1,000 p
 | `tolerance` | 100 | An area is unmatched if every color is farther than this. Black is 441 from white. |
 | `allow_for_age` | true | Whether to estimate the scan's fading and yellowing, and age the table to match. |
 
-A side can be up to 65,535 pixels. A shield of 600 by 720 takes 0.2 s, and one of 32 megapixels about 17 s and 600 MB. Pure noise takes some five times as much of each.
+A side can be up to 65,535 pixels. A shield of 600 by 720 takes 0.2 s, and one of 32 megapixels about 17 s and 750 MB. Pure noise takes some four or five times as much of each.
 
 ## Paint or ink
-A stroke that's up to `pen_width` wide, and darker than what's on both sides of it, may be one of the painter's lines. It's taken for ink if its color is within 25 of a mixture of black and what it lies on, unless it isn't gray and a tincture of the table on that ground is a closer match. Any other stroke is paint, and is hatched or listed.
+A stroke that's up to `pen_width` wide, and darker than what's on both sides of it, may be one of the painter's lines. It's taken for ink only if its color is within 25 of a mixture of black and the ground that it lies on. Even then it's paint if one of the table's hues on that ground is a closer match, unless the stroke is gray, or so faint that it would be read as its ground.
 
-That's the limit for a stroke too thin to tell. One that blur has left gray, or so faint that it would be read as its ground, counts as ink. In the tests, a faded charge that's 3 pixels wide is always paint, but a blurred one of 1 or 2 pixels may not be. Where the painter has drawn around a charge or along it, blur can merge some 5 pixels of paint with the line, and the tests keep every outlined stripe of 6. Blur also pales a small charge, which may then be listed as doubtful.
+That's the limit for a stroke that's too thin and blurred to tell. In practice, with the default options:
+- A colored charge that's 3 pixels wide is paint in every test, with up to 40% fading, any yellowing, blur and grain. A blurred one of 1 or 2 pixels may be taken for ink, or for its ground.
+- Where the painter has drawn around a charge or along it, blur can merge up to some 5 pixels of paint with the line. An outlined stripe of 6 is paint in every test.
+- A blurred gray or black stroke can count as ink when it's up to 2 pixels wider than `pen_width`.
+- Blur pales a small charge, which may then be listed as doubtful.
 
 ## Gray
 A scan can't say what a gray once was, so a gray area is never given a tincture that has a hue. If such a tincture is the nearest, the area is left blank and listed, as unmatched or doubtful. It can still be read as white, black or a gray row of your table.
@@ -82,7 +86,7 @@ For every call of `hatch` that returns a plate:
 It's also proved that `hatch` reports a `Problem` only for a wrong number of bytes, an empty table, or spacings that are missing or too tight. And if the yellowing is estimated exactly, a neutral gray counts as gray however it has aged, while a color with a hue that has faded by up to 40% never does.
 
 ## What's only tested
-- Finding the areas and their mean colors: fringes, grain, specks, drawn lines and small charges.
+- Finding the areas and their mean colors: fringes, grain, specks, small charges, and telling paint from drawn lines.
 - Estimating the age, aging the table, and that clear or faded colors are read as their own.
 - Where the outlines go, measuring an area's room, and what each pattern looks like.
 - That no input makes the library panic. Indexes and sums are checked at run time, and a panic reaches Rust as an error.
