@@ -1,6 +1,6 @@
 import ./src/color { Rgb }
 import ./src/plate { Bounds, Treatment }
-import ./src/scans { Wear, blurred, painted, rgb_of }
+import ./src/scans { Wear, blurred, painted, rgb_of, yellowed_paper }
 import ./src/sketches { ink, written }
 
 const tinctures: List<Tincture> = [
@@ -255,7 +255,6 @@ const purpure = 5
 const sable = 6
 
 const white_paper = rgb_of(255, 255, 255)
-const yellowed_paper = rgb_of(230, 209, 163)
 
 fn hatched_scan(scan: Picture, rows: [Tincture] = heraldic) -> Plate {
   bytes = scan.colors.flat_map(color => [color.red, color.green, color.blue])

@@ -1,3 +1,4 @@
+import ./scans { Wear }
 import ./sketches { ink, sketch }
 
 const colors: List<Rgb> = [ink('.'), ink('y'), ink('r'), ink('b'), ink('k')]
@@ -7,11 +8,19 @@ test "no aging leaves a color as it is" (color: Rgb) { expect Aging {}.apply(col
 expect Aging { fade: 40 }.apply(ink('r')) == Rgb { red: 222, green: 120, blue: 126 }
 expect Aging { yellowing: 100 }.apply(ink('.')) == Rgb { red: 230, green: 210, blue: 164 }
 
+test "a color ages as it does on a worn scan, apart from rounding" (color: Rgb, wear: Wear) {
+  aged = Aging { fade: wear.fade, yellowing: wear.yellowing }.apply(color)
+  worn = wear.aged(color)
+  for (a, b) in [(aged.red, worn.red), (aged.green, worn.green), (aged.blue, worn.blue)] {
+    expect (Int(a) - b).abs() <= 1
+  }
+}
+
 test "a picture's aging is found again" {
-  aging = Aging { fade: each(0, 15, 40), yellowing: each(0, 35, 100) }
+  wear = Wear { fade: each(0, 15, 40), yellowing: each(0, 35, 100), blur_passes: 0, grain: 0 }
   var picture = sketch("..yrb ..rrk")
-  for edit color in picture.colors { color = aging.apply(color) }
-  expect estimate_aging(picture, colors) == aging
+  for edit color in picture.colors { color = wear.aged(color) }
+  expect estimate_aging(picture, colors) == Aging { fade: wear.fade, yellowing: wear.yellowing }
 }
 
 test "a strange color is no evidence of age" {

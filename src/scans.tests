@@ -1,7 +1,7 @@
 // Larger pictures for tests, and what a scanner does to them.
 
 import random
-import ./aging { Aging, Percent }
+import ./aging { Percent }
 import ./color { Rgb }
 import ./picture { Frame, Picture }
 
@@ -57,8 +57,26 @@ pub data Wear { fade: Fade, yellowing: Percent, blur_passes: BlurPasses, grain: 
 
 // Returns the scan of a picture that was painted in fresh colors.
 pub fn Wear.scan(self, frame: Frame, color_at: fn(Int, Int) -> Rgb) -> Picture {
-  aging = Aging { fade: @fade, yellowing: @yellowing }
-  var picture = painted(frame, (x, y) => aging.apply(color_at(x, y)))
+  var picture = painted(frame, (x, y) => @aged(color_at(x, y)))
   for _ in 0..@blur_passes { picture = blurred(picture) }
   grainy(picture, @grain)
+}
+
+// Bare paper that has yellowed as far as it can.
+pub const yellowed_paper = rgb_of(230, 209, 163)
+
+// Paint is a filter that fading thins, and the paper is seen through it. This mustn't use the
+// library's `Aging`, or a slip there would change both a scan and its reading.
+pub fn Wear.aged(self, color: Rgb) -> Rgb {
+  Rgb {
+    red: @aged_level(color.red, yellowed_paper.red),
+    green: @aged_level(color.green, yellowed_paper.green),
+    blue: @aged_level(color.blue, yellowed_paper.blue),
+  }
+}
+
+fn Wear.aged_level(self, fresh: u8, yellowed: u8) -> u8 {
+  absorbed = (1.0 - F64(fresh) / 255.0) * F64(100 - @fade) / 100.0
+  paper = F64(255 * (100 - @yellowing) + Int(yellowed) * @yellowing) / 100.0
+  u8((paper * (1.0 - absorbed)).round().to_int_clamped(0, 255))
 }
