@@ -111,6 +111,52 @@ test "separate areas of one color line up" {
   expect rows[40][4..18] == "....#.......#."
 }
 
+test "a heavier line weight thickens lines and dots" {
+  (field, rows) = each(
+    (u8('r'), "##....##.. ##....##.. ##....##.. ##....##.. ##....##.. ##....##.. ##....##.."),
+    (u8('b'), "########## ########## .......... .......... .......... .......... ##########"),
+    (u8('y'), "###...###. ###...###. ###...###. .......... .......... .......... ...###...#"),
+  )
+
+  plate = hatched(18, field, [], Options { spacings: [6], line_weight: 2 })
+  expect printed(plate)[..7].map(row => copy row[..10]).join(" ") == rows
+}
+
+test "each step of a pattern has the ink that its line weight calls for" {
+  weight = each(1, 2, 3, 5)
+  step = 2 * (weight + 1) + each(0, 3)
+  (pattern, ink_per_step) = each(
+    (Pattern.dots, (weight + 1) * (weight + 1)),
+    (Pattern.lines(:upright), weight * step),
+    (Pattern.lines(:level), weight * step),
+    (Pattern.lines(:bend), weight * step),
+    (Pattern.lines(:bend_sinister), weight * step),
+    (Pattern.crossed(:upright, :level), 2 * weight * step - weight * weight),
+  )
+
+  side = 3 * step
+  row = Tincture { color: rgb_of(90, 90, 90), pattern }
+  options = Options { spacings: [step], line_weight: weight }
+  plate = hatch(side, side, List<u8>.filled(3 * side * side, 90), [row], options)
+  expect plate.pixels.count(pixel => pixel == 0) == 9 * ink_per_step
+}
+
+test "heavy lines stop at a charge, whose outline keeps its own width" {
+  options = Options { spacings: [8], line_weight: 3, outline_width: 1 }
+  plate = hatched(32, 'b', [Charge { letter: 'y', left: 2, top: 2, side: 4 }], options)
+  expect printed(plate)[..9].map(row => copy row[..9]) == [
+    "#########",
+    "#########",
+    "##....###",
+    ".#....#..",
+    ".#....#..",
+    ".#....#..",
+    ".######..",
+    ".........",
+    "#########",
+  ]
+}
+
 test "bad input is refused" {
   expect hatch(2, 1, [0, 0, 0], tinctures, Options {}) fails :wrong_size(6, 3)
   expect hatch(1, 1, [0, 0, 0], [], Options {}) fails :no_tinctures
