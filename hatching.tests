@@ -504,6 +504,35 @@ test "a black line on any worn scan is a drawn line, and nothing is listed" (
   expect plate.flagged.is_empty()
 }
 
+// Returns how many of the middle 20 rows of a painted line have a drawn line within a pixel of it.
+fn drawn_rows(plate: Plate, shape: Shape, width: Int) -> Int {
+  var count = 0
+  for y in 14..34 {
+    is_drawn = any x in 3..45 {
+      shape.covers(width, x, y)
+        and any near in x - 1..=x + 1 { treatment_at(plate, near, y) == :linework }
+    }
+
+    if is_drawn { count += 1 }
+  }
+
+  count
+}
+
+fn hatched_line(field: Int, wear: Wear, shape: Shape, width: Int) -> Plate {
+  hatched_field(field, wear, (x, y) => {
+    if shape.covers(width, x, y) { heraldic[sable].color } else { none }
+  })
+}
+
+test "grain doesn't break a sharp black line on red" {
+  (shape, width) = (each(Shape.stripe, Shape.bend), each(1, 2))
+  wear = Wear { fade: 0, yellowing: 0, blur_passes: 0, grain: 12 }
+  plate = hatched_line(gules, wear, shape, width)
+  expect drawn_rows(plate, shape, width) == 20
+  expect plate.flagged.is_empty()
+}
+
 test "a line that blur has tinted is still a drawn line, even inside a narrow charge" {
   (row, charge_width) = (each(gules..=purpure), each(6, 8, 30))
   wear = Wear { fade: 0, yellowing: 0, blur_passes: 1, grain: 0 }

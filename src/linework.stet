@@ -13,7 +13,9 @@ const least_depth = 60
 // How far a line's color may be from a mixture of ink and the paint beside it.
 const stray: u16 = 25
 
+// Even fresh ink seldom scans as pure black. It's somewhere between these two.
 const ink = Rgb { red: 0, green: 0, blue: 0 }
+const weak_ink = Rgb { red: 25, green: 25, blue: 25 }
 
 // Whether `color` could be `paint` with any amount of black ink blurred into it.
 pub fn is_inked(color: Rgb, paint: Rgb, aging: Aging) -> Bool {
@@ -22,7 +24,8 @@ pub fn is_inked(color: Rgb, paint: Rgb, aging: Aging) -> Bool {
 
 // Ink often outlasts paint, so it may or may not have faded.
 fn gap_to_inked(color: Rgb, paint: Rgb, aging: Aging) -> Int {
-  min(gap_to_mixture(color, ink, paint), gap_to_mixture(color, aging.apply(ink), paint))
+  blurred = min(gap_to_mixture(color, ink, paint), gap_to_mixture(color, aging.apply(ink), paint))
+  min(blurred, gap_to_mixture(color, ink, aging.apply(weak_ink)))
 }
 
 // Returns whether each pixel is on a black line that's at most `pen_width` wide.
