@@ -489,18 +489,19 @@ test "a paint that isn't in the table is listed, and isn't a drawn line" {
 
 type PenWidth = Int where 2 <= it <= 4
 
+// Any row of the heraldic table but sable, on which black doesn't show.
+type PaintRow = Int where 0 <= it <= 5
+
 test "a black line on any worn scan is a drawn line, and nothing is listed" (
-  field: MetalRow,
+  field: PaintRow,
   is_sloping: Bool,
   width: PenWidth,
   wear: Wear,
 ) {
   shape: Shape = if is_sloping { :bend } else { :stripe }
-  plate = hatched_field(field, wear, (x, y) => {
-    if shape.covers(width, x, y) { heraldic[sable].color } else { none }
-  })
-
+  plate = hatched_line(field, wear, shape, width)
   expect treatment_at(plate, 24, 24) == :linework
+  expect drawn_rows(plate, shape, width) == 20
   expect plate.flagged.is_empty()
 }
 
@@ -523,6 +524,39 @@ fn hatched_line(field: Int, wear: Wear, shape: Shape, width: Int) -> Plate {
   hatched_field(field, wear, (x, y) => {
     if shape.covers(width, x, y) { heraldic[sable].color } else { none }
   })
+}
+
+test "a thin line on a faded and blurred color is printed, and isn't listed" {
+  (width, blur_passes) = each((1, 1), (2, 2))
+  shape = each(Shape.stripe, Shape.bend)
+  wear = Wear { fade: 30, yellowing: 0, blur_passes, grain: 0 }
+  plate = hatched_line(each(gules..=purpure), wear, shape, width)
+  expect drawn_rows(plate, shape, width) == 20
+  expect plate.flagged.is_empty()
+}
+
+test "a line of one pixel is never listed, and is whole unless it's too faint to tell" (
+  field: PaintRow,
+  is_sloping: Bool,
+  wear: Wear,
+) {
+  shape: Shape = if is_sloping { :bend } else { :stripe }
+  plate = hatched_line(field, wear, shape, 1)
+  expect plate.flagged.is_empty()
+  if wear.blur_passes == 0 or (wear.blur_passes == 1 and wear.grain == 0) {
+    expect drawn_rows(plate, shape, 1) == 20
+  }
+}
+
+test "a streak of paint that has faded less than its field isn't a drawn line" {
+  (row, width) = (each(gules..=purpure), each(1, 3))
+  wear = Wear { fade: 30, yellowing: 0, blur_passes: 0, grain: 0 }
+  plate = hatched_scan(painted(Frame { width: 48, height: 48 }, (x, y) => {
+    fade = if Shape.stripe.covers(width, x, y) { 20 } else { 30 }
+    Wear { ..wear, fade }.aged(heraldic[row].color)
+  }))
+
+  expect treatments(plate) == [:hatched(row, 8)]
 }
 
 test "grain doesn't break a sharp black line on red" {
@@ -555,6 +589,16 @@ test "a narrow charge with a black outline isn't swallowed by it" {
   )
 
   expect treatment_at(plate, 24, 24) == :too_small(purpure)
+}
+
+test "a narrow charge isn't taken for the faint middle of its own outline" {
+  (field, row, yellowing) = each((gules, azure, 0), (1, purpure, 47))
+  plate = hatched_field(field, Wear { fade: 0, yellowing, blur_passes: 2, grain: 0 }, (x, y) => {
+    if Shape.stripe.covers(6, x, y) { return heraldic[row].color }
+    if Shape.stripe.covers(8, x, y) { heraldic[sable].color } else { none }
+  })
+
+  expect treatment_at(plate, 24, 24) == :too_small(row)
 }
 
 type InkedSize = Int where 6 <= it <= 10

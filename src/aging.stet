@@ -24,15 +24,17 @@ fn Aging.age_channel(self, level: u8, parchment_loss: Percent) -> u8 {
 
 const white = Rgb { red: 255, green: 255, blue: 255 }
 
-// Whether a color of the picture is gray, once the yellowing is taken out of it.
-pub fn Aging.is_gray(self, color: Rgb) -> Bool {
+// Returns the chroma of a color of the picture, once the yellowing is taken out of it.
+pub fn Aging.chroma_of(self, color: Rgb) -> Int {
   paper = @apply(white)
   chroma(
     Int(color.red) * 255 / paper.red,
     Int(color.green) * 255 / paper.green,
     Int(color.blue) * 255 / paper.blue,
-  ) <= 20
+  )
 }
+
+pub fn Aging.is_gray(self, color: Rgb) -> Bool { @chroma_of(color) <= 20 }
 
 // Paint that has faded further is nearer to white than to its own color.
 const most_fade = 50

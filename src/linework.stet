@@ -5,10 +5,12 @@ import ./aging { Aging }
 import ./color { Rgb, gap_of, gap_to_mixture, is_near_mixture, lightness }
 import ./grain { grain }
 import ./palette { Palette }
-import ./picture { Picture }
+import ./picture { Frame, Picture }
 
-// How much darker a line has to be than what's beside it, in the units of `lightness`.
+// How much darker a line has to be than what's beside it, in the units of `lightness`. A faint one
+// has more tests to pass.
 const least_depth = 60
+const least_faint_depth = 15
 
 // How far a line's color may be from a mixture of ink and the paint beside it.
 const stray: u16 = 25
@@ -48,12 +50,74 @@ pub fn find_linework(
   far_unlined = spread(far_lightest, long + blur, short + blur, color => -lightness(color))
 
   aging = palette.aging
-  List.filled_by(picture.colors.size, at => {
+  marks = List.filled_by(picture.colors.size, at => {
     (color, beside) = (picture.colors[at], unlined.colors[at])
-    lightness(beside) - lightness(color) >= least_depth
+    mark = mark_of(color, beside, aging)
+    is_ink = mark != :unmarked
       and (is_inked(color, beside, aging) or is_inked(color, lightest.colors[at], aging))
       and not is_paint(color, beside, far_unlined.colors[at], far_lightest.colors[at], palette)
+    if is_ink { mark } else { Mark.unmarked }
   })
+
+  keep_lines(picture.frame, marks, 3 * Int(pen_width))
+}
+
+// How well a pixel stands out from what's beside it.
+type Mark = unmarked | faint | bold
+
+fn mark_of(color: Rgb, beside: Rgb, aging: Aging) -> Mark {
+  depth = lightness(beside) - lightness(color)
+  if depth >= least_depth { return :bold }
+  if depth < least_faint_depth or aging.is_gray(beside) { return :unmarked }
+
+  // Blurred ink can't darken a red, blue or green by much, but it dulls it too. That tells it from
+  // the core of a blurred charge and from a streak that has faded less, which are more vivid.
+  if 7 * aging.chroma_of(color) <= 6 * aging.chroma_of(beside) { :faint } else { :unmarked }
+}
+
+// Returns whether each pixel is bold, or is part of a stroke that spans at least `least_length`. A
+// short, faint one could as well be grain, or a small charge that has blurred into its field.
+fn keep_lines(frame: Frame, take marks: List<Mark>, least_length: Int) -> List<Bool> {
+  var is_line = marks.map(mark => mark == :bold)
+  for start in 0..marks.size {
+    if marks[start] != :faint { continue }
+
+    stroke = take_stroke(frame, edit marks, start)
+    if span(frame, stroke) >= least_length {
+      for at in stroke { is_line[at] = true }
+    }
+  }
+
+  is_line
+}
+
+// Unmarks the pixels that are connected to `start`, and returns them.
+fn take_stroke(frame: Frame, edit marks: List<Mark>, start: Size) -> List<Size> {
+  var stroke: List<Size> = [start], visited = 0
+  marks[start] = :unmarked
+  while visited < stroke.size {
+    frame.visit_around(stroke[visited], 1, next => {
+      if marks[next] != :unmarked {
+        marks[next] = :unmarked
+        stroke.push(next)
+      }
+    })
+
+    visited += 1
+  }
+
+  stroke
+}
+
+// Returns the longer side of the rectangle around some pixels.
+fn span(frame: Frame, pixels: [Size]) -> Int {
+  var left: Int = frame.width, top: Int = frame.height, right = 0, bottom = 0
+  for at in pixels {
+    (x, y) = (at % frame.width, at / frame.width)
+    (left, top, right, bottom) = (min(left, x), min(top, y), max(right, x), max(bottom, y))
+  }
+
+  max(right - left, bottom - top) + 1
 }
 
 // Whether a dark stroke has a color of its own, which ink couldn't have picked up from around it.

@@ -1,3 +1,4 @@
+import ./scans { painted, rgb_of }
 import ./sketches { five_colors, sketch, written }
 
 fn lines_of(text: Str, pen_width: u8) -> Text {
@@ -29,4 +30,19 @@ test "a blurred line is found, but not a blurred blue stripe" {
   picture.colors[7] = Rgb { red: 142, green: 162, blue: 212 }
   is_line = find_linework(picture, 2, 0, five_colors())
   expect is_line[3] and not is_line[7]
+}
+
+// A blue field that's 7 pixels wide, with an upright stroke down from the middle of its top.
+fn is_line_on_blue(stroke: Rgb, length: Int) -> Bool {
+  picture = painted(Frame { width: 7, height: 12 }, (x, y) => {
+    if x == 3 and y < length { stroke } else { rgb_of(98, 126, 196) }
+  })
+
+  find_linework(picture, 2, 0, five_colors())[3]
+}
+
+test "a faint stroke is a line only if it's long, and duller than its field" {
+  expect is_line_on_blue(rgb_of(90, 112, 160), 6)
+  expect not is_line_on_blue(rgb_of(90, 112, 160), 5)
+  expect not is_line_on_blue(rgb_of(78, 110, 188), 12)
 }

@@ -2,6 +2,7 @@
 
 import ./aging { Aging }
 import ./color { Rgb }
+import ./line_limits { confirm_lines }
 import ./outline { OutlineWidth, trace_outlines }
 import ./palette { Palette, Reading }
 import ./pattern { Pattern, Spacing, Weight, needs_spacing }
@@ -92,19 +93,16 @@ pub fn engrave(take regions: Regions, palette: Palette, tools: Tools) -> Plate {
 
   colors = regions.paints.map(paint => paint.mean())
   readings = colors.map(color => palette.classify(color))
+  is_line = confirm_lines(regions, colors, readings, palette)
   is_solid = List.filled_by(colors.size, i => {
-    regions.paints[i].is_linework or (readings[i] is :sure(row) and tools.patterns[row] == :solid)
+    is_line[i] or (readings[i] is :sure(row) and tools.patterns[row] == :solid)
   })
 
   outline = trace_outlines(regions, is_solid, tools.outline_width)
   rooms = largest_squares(regions, at => not outline[at])
   extents = measure_extents(regions)
   areas = List.filled_by(colors.size, i => Area {
-    treatment: if regions.paints[i].is_linework {
-      :linework
-    } else {
-      tools.treat(readings[i], rooms[i])
-    },
+    treatment: if is_line[i] { :linework } else { tools.treat(readings[i], rooms[i]) },
     color: colors[i],
     bounds: extents[i].bounds,
     pixel_count: extents[i].pixel_count,
