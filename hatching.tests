@@ -466,9 +466,10 @@ test "a scan that was painted without ink has no drawn lines" (
   })
 
   expect not treatments(plate).has(:linework)
+  if size < 5 { expect plate.flagged.has(plate.area_map[24 * 48 + 24]) }
 
-  // Blur pales a small charge as fading does, so the smallest may be lost in their field.
-  if size < 5 { return }
+  // Blur pales a small charge as fading does, so the smallest may not be known by their color.
+  if size < 5 and wear.blur_passes > 0 { return }
 
   expect match treatment_at(plate, 24, 24) {
     :too_small(given) | :hatched(given, _) => given == row
@@ -634,4 +635,83 @@ test "faded gold is still gold when its blurred edge is much of the bare paper" 
 
   expect plate.aging.yellowing == 80
   expect treatment_at(plate, 32, 32) is :hatched(1, _)
+}
+
+type Row = Int where 0 <= it <= 6
+
+// Whether a pixel within `reach` of this one is on the other side of the shape's edge.
+fn Shape.has_edge_near(self, size: Int, x: Int, y: Int, reach: Int) -> Bool {
+  any row in y - reach..=y + reach {
+    any column in x - reach..=x + reach { @covers(size, column, row) != @covers(size, x, y) }
+  }
+}
+
+// Expects the area in the middle to be the charge, to within a pixel for each pass of blur, and to
+// have ink all around it.
+fn expect_charge_is_kept(field: Row, row: Row, shape: Shape, size: Int, wear: Wear) {
+  plate = hatched_field(field, wear, (x, y) => {
+    if shape.covers(size, x, y) { heraldic[row].color } else { none }
+  })
+
+  charge = plate.area_map[24 * 48 + 24]
+  for at, area in plate.area_map {
+    (x, y) = (at % 48, at / 48)
+    expect (area == charge) == shape.covers(size, x, y)
+      or shape.has_edge_near(size, x, y, wear.blur_passes)
+    if area != charge { continue }
+
+    for next in [at - 48, at - 1, at + 1, at + 48] {
+      expect plate.area_map[next] == charge or plate.pixels[at] == 0 or plate.pixels[next] == 0
+    }
+  }
+}
+
+test "on any worn field, a charge that's larger than a speck keeps its shape and is outlined" (
+  field: Row,
+  row: PaintRow,
+  shape: Shape,
+  size: ChargeSize,
+  wear: Wear,
+) {
+  // README.md gives this limit: so much blur can leave nothing of nine dark pixels on a dark field.
+  is_beyond_telling =
+    size == 3 and shape is :square | :roundel and wear.blur_passes == 2 and min(field, row) >= gules
+  if row != field and not is_beyond_telling { expect_charge_is_kept(field, row, shape, size, wear) }
+}
+
+test "a tiny charge isn't taken for dust when blur has paled its corners" {
+  (field, row, size, wear) = each(
+    (gules, 1, 3, Wear { fade: 30, yellowing: 0, blur_passes: 2, grain: 0 }),
+    (sable, azure, 3, Wear { fade: 30, yellowing: 100, blur_passes: 1, grain: 0 }),
+    (azure, purpure, 4, Wear { fade: 40, yellowing: 0, blur_passes: 2, grain: 0 }),
+  )
+
+  expect_charge_is_kept(field, row, :roundel, size, wear)
+}
+
+test "sharp dust of up to eight pixels is absorbed on any worn field" (
+  field: Row,
+  row: Row,
+  is_largest: Bool,
+  wear: Wear,
+) {
+  (right, bottom) = if is_largest { (23, 21) } else { (20, 20) }
+  plate = hatched_field(field, Wear { ..wear, blur_passes: 0 }, (x, y) => {
+    if 20 <= x <= right and 20 <= y <= bottom { heraldic[row].color } else { none }
+  })
+
+  expect plate.areas.size == if field == argent { 1 } else { 2 }
+}
+
+test "soft dust of four pixels is absorbed on white or gold" {
+  (field, row) = (each(0, 1), each(gules..=sable))
+  plate = hatched_field(
+    field,
+    Wear { fade: 20, yellowing: 50, blur_passes: 1, grain: 4 },
+    (x, y) => {
+      if Shape.square.covers(2, x, y) { heraldic[row].color } else { none }
+    },
+  )
+
+  expect plate.areas.size == if field == argent { 1 } else { 2 }
 }

@@ -9,6 +9,7 @@ import ./palette { Palette }
 import ./picture { Picture }
 import ./regions { Regions }
 import ./slivers { find_slivers }
+import ./specks { find_specks }
 
 // The sizes in pixels of what isn't a painted area. The defaults find none of it.
 pub data Flaws { fringe_width: u8 = 0, speck_size: Size = 0, pen_width: u8 = 0 }
@@ -27,7 +28,7 @@ pub fn find_areas(scan: Picture, palette: Palette, flaws: Flaws = Flaws {}) -> R
   sliver_width = max(flaws.fringe_width, flaws.pen_width)
   for _ in 0..2 {
     regions.dissolve(picture, find_slivers(regions, sliver_width, palette))
-    regions.dissolve(picture, regions.pixel_counts().map(count => count <= flaws.speck_size))
+    regions.dissolve(picture, find_specks(regions, scan, flaws.speck_size))
   }
 
   // What was dissolved may have been all that kept two regions apart.
