@@ -18,11 +18,7 @@ pub fn find_areas(scan: Picture, palette: Palette, flaws: Flaws = Flaws {}) -> R
   picture = smooth(scan)
   var regions = find_patches(picture, palette, flaws)
   regions.fill_gaps(picture)
-
-  // This comes before any joining by tincture. Grain pushes some pixels of a doubtful area over to
-  // a tincture, and they have to rejoin their area before a neighbor of that tincture claims them.
-  regions.join_touching((a, b) => is_one_paint(palette, a, b))
-  regions.join_touching((a, b) => is_one_tincture(palette, a, b))
+  join_alike(edit regions, palette)
 
   // Scraps hide each other's neighbors, so a second round finds some that the first can't.
   sliver_width = max(flaws.fringe_width, flaws.pen_width)
@@ -32,8 +28,15 @@ pub fn find_areas(scan: Picture, palette: Palette, flaws: Flaws = Flaws {}) -> R
   }
 
   // What was dissolved may have been all that kept two regions apart.
-  regions.join_touching((a, b) => is_one_tincture(palette, a, b))
+  join_alike(edit regions, palette)
   regions
+}
+
+fn join_alike(edit regions: Regions, palette: Palette) {
+  // This comes before any joining by tincture. Grain pushes some pixels of a doubtful area over to
+  // a tincture, and they have to rejoin their area before a neighbor of that tincture claims them.
+  regions.join_touching((a, b) => is_one_paint(palette, a, b))
+  regions.join_touching((a, b) => is_one_tincture(palette, a, b))
 }
 
 // What one pixel seems to be, by itself.

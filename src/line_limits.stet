@@ -1,7 +1,7 @@
 // Has the last word on which regions are printed as drawn lines. A line is black and unlisted, so a
 // charge that was mistaken for one would go unnoticed.
 
-import ./color { Rgb, gap_of }
+import ./color { Rgb, gap_of, lightness }
 import ./palette { Palette, Reading }
 import ./regions { Regions }
 
@@ -16,7 +16,7 @@ pub fn confirm_lines(
   palette: Palette,
 ) -> List<Bool> {
   // A faint line has nearly the color of its field, so that color is no evidence against it.
-  is_on_own_color = touches_own_color(regions, readings)
+  is_on_own_color = touches_own_color(regions, colors, readings)
   List.filled_by(colors.size, i => {
     regions.paints[i].is_linework
       and (is_on_own_color[i] or not is_plainly_colored(colors[i], readings[i], palette))
@@ -29,15 +29,18 @@ fn is_plainly_colored(color: Rgb, reading: Reading, palette: Palette) -> Bool {
     and palette.swatches[row].gap_to(color) <= gap_of(paint_reach)
 }
 
-// Returns whether each region shares a side with a painted one that has the same reading.
-fn touches_own_color(regions: Regions, readings: [Reading]) -> List<Bool> {
+// Returns whether each region shares a side with a painted one that has the same reading, and is
+// lighter by more than grain could explain.
+fn touches_own_color(regions: Regions, colors: [Rgb], readings: [Reading]) -> List<Bool> {
   var touches = List.filled(readings.size, false)
   for at, region in regions.map {
     if not regions.paints[region].is_linework { continue }
 
     regions.frame.visit_sides(at, next => {
       other = regions.map[next]
-      if not regions.paints[other].is_linework and readings[other] == readings[region] {
+      if not regions.paints[other].is_linework
+          and readings[other] == readings[region]
+          and lightness(colors[other]) >= lightness(colors[region]) + 10 {
         touches[region] = true
       }
     })

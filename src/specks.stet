@@ -10,37 +10,46 @@ import ./regions { Regions }
 pub fn find_specks(regions: Regions, scan: Picture, size: Size) -> List<Bool> {
   colors = regions.paints.map(paint => paint.mean())
   var counts = regions.pixel_counts()
-  is_small = counts.map(count => count <= size)
-  var sources = List<u32>()
+  grounds = find_grounds(regions, counts, size)
+  var corners = Set<(u32, Size)>()
   for at, region in regions.map {
-    sources.clear()
+    :one(field) = grounds[region] else continue
+
+    // One that's only a few specks large is the rim of a blurred charge, and this is its core.
+    if counts[field] / 4 <= size { continue }
+
     regions.frame.visit_around(at, 1, next => {
-      other = regions.map[next]
-      if other != region and is_small[other] and not regions.paints[other].is_linework {
-        sources.push_unique(other)
+      if regions.map[next] != region
+          and is_tinted(scan.colors[next], colors[field], colors[region]) {
+        corners.add((region, next))
       }
     })
-
-    for speck in sources {
-      field = field_at(regions, is_small, at) else break
-      if is_tinted(scan.colors[at], colors[field], colors[speck]) { counts[speck] += 1 }
-    }
   }
 
+  for (region, _) in corners { counts[region] += 1 }
   counts.map(count => count <= size)
 }
 
-// Returns the large region that a pixel is in. Grain can make a corner into a small region of its
-// own, and then it's a large one beside it.
-fn field_at(regions: Regions, is_small: [Bool], at: Size) -> u32? {
-  if not is_small[regions.map[at]] { return regions.map[at] }
+// The larger regions that a small one touches. A tiny charge touches only its field, while a scrap
+// of a charge touches the rest of that charge too.
+type Ground = nothing | one(u32) | several
 
-  var field: u32? = none
-  regions.frame.visit_sides(at, next => {
-    if not is_small[regions.map[next]] { field = regions.map[next] }
-  })
+// Only looks at painted regions of at most `size` pixels. Of two equals, the first counts as
+// larger.
+fn find_grounds(regions: Regions, counts: [Int], size: Size) -> List<Ground> {
+  var grounds = List.filled(counts.size, Ground.nothing)
+  for at, region in regions.map {
+    if counts[region] > size or regions.paints[region].is_linework { continue }
 
-  field
+    regions.frame.visit_around(at, 1, next => {
+      other = regions.map[next]
+      if (counts[other], region) > (counts[region], other) and grounds[region] != :one(other) {
+        grounds[region] = if grounds[region] == :nothing { :one(other) } else { :several }
+      }
+    })
+  }
+
+  grounds
 }
 
 // Whether a color is more than two fifths of the way from a field's to a speck's.
