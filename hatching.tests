@@ -653,27 +653,43 @@ fn expect_charge_is_kept(field: Row, row: Row, shape: Shape, size: Int, wear: We
     if shape.covers(size, x, y) { heraldic[row].color } else { none }
   })
 
-  // All of a narrow charge is near its edge, so this makes sure that most of it is there.
+  // All of a narrow charge is near its edge, so this makes sure that no long part of it is missing.
+  // That doesn't go for the tips of a star, which are thinner than the blur.
   grounds = [plate.area_map[52 * 48], plate.area_map[5 * 48 + 5]]
-  covered = List.filled_by(48 * 48, at => at).filter(at => shape.covers(size, at % 48, at / 48))
-  expect 2 * covered.count(at => grounds.has(plate.area_map[at])) < covered.size
+  pixels = List.filled_by(48 * 48, at => at)
+  kept = pixels.filter(at => not grounds.has(plate.area_map[at]))
+  expect shape == :star or every at in pixels {
+    not shape.covers(size, at % 48, at / 48) or any near in kept {
+      max((at % 48 - near % 48).abs(), (at / 48 - near / 48).abs()) <= 2 * wear.blur_passes
+    }
+  }
 
-  charge = plate.area_map[24 * 48 + 24]
-  for at, area in plate.area_map {
+  // A black charge can be several areas, since its thin parts are drawn lines.
+  is_charge = plate.area_map.map(area => {
+    area == plate.area_map[24 * 48 + 24] or (row == sable and not grounds.has(area))
+  })
+
+  for at in 0..is_charge.size {
     (x, y) = (at % 48, at / 48)
-    expect (area == charge) == shape.covers(size, x, y)
+    expect is_charge[at] == shape.covers(size, x, y)
       or shape.has_edge_near(size, x, y, wear.blur_passes)
-    if area != charge { continue }
+    if not is_charge[at] { continue }
 
     for next in [at - 48, at - 1, at + 1, at + 48] {
-      expect plate.area_map[next] == charge or plate.pixels[at] == 0 or plate.pixels[next] == 0
+      expect is_charge[next] or plate.pixels[at] == 0 or plate.pixels[next] == 0
     }
   }
 }
 
+test "a sharp star keeps its points and its notches where they are black" {
+  (field, row) = each((argent, sable), (sable, argent))
+  wear = Wear { fade: 0, yellowing: 0, blur_passes: 0, grain: 0 }
+  expect_charge_is_kept(field, row, :star, each(3..=10), wear)
+}
+
 test "on any worn field, a charge that's larger than a speck keeps its shape and is outlined" (
   field: Row,
-  row: PaintRow,
+  row: Row,
   shape: Shape,
   size: ChargeSize,
   wear: Wear,
@@ -688,6 +704,8 @@ test "a tiny charge isn't taken for dust when blur has paled its corners" {
   (field, row, size, wear) = each(
     (gules, 1, 3, Wear { fade: 30, yellowing: 0, blur_passes: 2, grain: 0 }),
     (sable, azure, 3, Wear { fade: 30, yellowing: 100, blur_passes: 1, grain: 0 }),
+    (vert, sable, 4, Wear { fade: 22, yellowing: 0, blur_passes: 2, grain: 0 }),
+    (azure, sable, 4, Wear { fade: 36, yellowing: 13, blur_passes: 2, grain: 0 }),
     (azure, purpure, 4, Wear { fade: 40, yellowing: 0, blur_passes: 2, grain: 0 }),
   )
 

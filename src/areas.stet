@@ -19,6 +19,9 @@ pub fn find_areas(scan: Picture, palette: Palette, flaws: Flaws = Flaws {}) -> R
   var regions = find_patches(picture, palette, flaws)
   regions.fill_gaps(picture)
   join_alike(edit regions, palette)
+  regions.join_touching((a, b) => {
+    is_point_of(a, b, flaws.speck_size, palette) or is_point_of(b, a, flaws.speck_size, palette)
+  })
 
   // Scraps hide each other's neighbors, so a second round finds some that the first can't.
   sliver_width = max(flaws.fringe_width, flaws.pen_width)
@@ -76,4 +79,13 @@ fn is_one_tincture(palette: Palette, a: Paint, b: Paint) -> Bool {
   if a.is_linework or b.is_linework { return a.is_linework and b.is_linework }
 
   palette.classify(a.mean()) is :sure(row) and palette.classify(b.mean()) == :sure(row)
+}
+
+// The sharp point of a black area is thin enough to be a line. If it's also as small as a speck, it
+// has to rejoin its area, or it would be dissolved and leave the area blunt.
+fn is_point_of(point: Paint, area: Paint, speck_size: Size, palette: Palette) -> Bool {
+  point.is_linework
+    and point.count <= speck_size
+    and gap(point.mean(), area.mean()) <= gap_of(grain)
+    and palette.aging.is_gray(area.mean())
 }

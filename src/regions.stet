@@ -107,6 +107,7 @@ pub fn Regions.join_touching(edit self, should_join: fn(Paint, Paint) -> Bool) {
       if a != b and should_join(@paints[a], @paints[b]) {
         var paint = @paints[a]
         paint.mix_in(@paints[b])
+        paint.is_linework = @paints[a].is_linework and @paints[b].is_linework
         _ = sets.union(a, b)
         @paints[sets.find(a)] = paint
       }

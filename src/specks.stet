@@ -34,12 +34,11 @@ pub fn find_specks(regions: Regions, scan: Picture, size: Size) -> List<Bool> {
 // of a charge touches the rest of that charge too.
 type Ground = nothing | one(u32) | several
 
-// Only looks at painted regions of at most `size` pixels. Of two equals, the first counts as
-// larger.
+// Only looks at regions of at most `size` pixels. Of two equals, the first counts as larger.
 fn find_grounds(regions: Regions, counts: [Int], size: Size) -> List<Ground> {
   var grounds = List.filled(counts.size, Ground.nothing)
   for at, region in regions.map {
-    if counts[region] > size or regions.paints[region].is_linework { continue }
+    if counts[region] > size { continue }
 
     regions.frame.visit_around(at, 1, next => {
       other = regions.map[next]
