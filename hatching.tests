@@ -568,6 +568,27 @@ test "grain doesn't break a sharp black line on red" {
   expect plate.flagged.is_empty()
 }
 
+test "a fine mesh of lines isn't printed as a black patch, and a line that runs into it is kept" {
+  // The mesh is read by its mean, which is an olive on gold, and nearly black on red.
+  field = each(1, gules)
+  mesh = Bounds { left: 7, top: 7, right: 25, bottom: 25 }
+  wear = Wear { fade: 0, yellowing: 0, blur_passes: 0, grain: 0 }
+  plate = hatched_field(field, wear, (x, y) => {
+    is_on_mesh = mesh.covers(x, y) and (x % 3 == 1 or y % 3 == 1)
+    if is_on_mesh or (15 <= y <= 16 and 25 < x < 42) { heraldic[sable].color } else { none }
+  })
+
+  area = plate.area_map[16 * 48 + 16]
+  if field == gules {
+    expect plate.areas[area].treatment is :hatched(row, _) and row == sable
+  } else {
+    expect plate.flagged == [area]
+  }
+
+  expect plate.areas[area].bounds == mesh
+  expect treatment_at(plate, 35, 16) == :linework
+}
+
 test "a line that blur has tinted is still a drawn line, even inside a narrow charge" {
   (row, charge_width) = (each(gules..=purpure), each(6, 8, 30))
   wear = Wear { fade: 0, yellowing: 0, blur_passes: 1, grain: 0 }

@@ -1,5 +1,6 @@
 // Finds the painted areas of a picture.
 
+import ./blots { cut_out_blots }
 import ./color { gap, gap_of }
 import ./edges { is_fringe }
 import ./grain { grain, smooth }
@@ -13,6 +14,11 @@ import ./specks { find_specks }
 
 // The sizes in pixels of what isn't a painted area. The defaults find none of it.
 pub data Flaws { fringe_width: u8 = 0, speck_size: Size = 0, pen_width: u8 = 0 }
+
+// Two lines can run together, with the blur between them.
+pub fn Flaws.widest_line(self) -> Size {
+  if @pen_width == 0 { 0 } else { 2 * Int(@pen_width) + @fringe_width }
+}
 
 pub fn find_areas(scan: Picture, palette: Palette, flaws: Flaws = Flaws {}) -> Regions {
   picture = smooth(scan)
@@ -32,6 +38,7 @@ pub fn find_areas(scan: Picture, palette: Palette, flaws: Flaws = Flaws {}) -> R
 
   // What was dissolved may have been all that kept two regions apart.
   join_alike(edit regions, palette)
+  cut_out_blots(edit regions, picture, flaws.widest_line())
   regions
 }
 

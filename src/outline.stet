@@ -12,7 +12,7 @@ pub type OutlineWidth = u8 where it >= 1
 // solid black shows its own edge, and gets none around it.
 pub fn trace_outlines(regions: Regions, is_solid: [Bool], width: OutlineWidth) -> List<Bool> {
   frame = regions.frame
-  rooms = largest_squares(regions, _ => true)
+  rooms = largest_squares(regions)
   var outline = List.filled(frame.size(), false)
   for at, inner in regions.map {
     if is_solid[inner] { continue }

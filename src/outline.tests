@@ -32,7 +32,13 @@ test "every border has an outline, and every outline a border" (
   width: Pen,
 ) {
   map = List.filled_by(42, at => if third.has(at) { u32(2) } else { u32(second.has(at)) })
-  regions = Regions { frame: Frame { width: 7, height: 6 }, map, paints: List.filled(3, Paint {}) }
+  regions = Regions {
+    frame: Frame { width: 7, height: 6 },
+    map,
+    is_absorbed: List.filled(42, false),
+    paints: List.filled(3, Paint {}),
+  }
+
   outline = trace_outlines(regions, [false, false, false], width)
   for a in 0..42 {
     var is_near_border = false

@@ -7,7 +7,7 @@ import ./outline { OutlineWidth, trace_outlines }
 import ./palette { Palette, Reading }
 import ./pattern { Pattern, Spacing, Weight, needs_spacing }
 import ./regions { Regions }
-import ./room { choose_spacing, largest_squares }
+import ./room { choose_spacing, largest_free_squares }
 import ./rules
 
 pub const black: u8 = 0
@@ -99,7 +99,7 @@ pub fn engrave(take regions: Regions, palette: Palette, tools: Tools) -> Plate {
   })
 
   outline = trace_outlines(regions, is_solid, tools.outline_width)
-  rooms = largest_squares(regions, at => not outline[at])
+  rooms = largest_free_squares(regions, outline)
   extents = measure_extents(regions)
   areas = List.filled_by(colors.size, i => Area {
     treatment: if is_line[i] { :linework } else { tools.treat(readings[i], rooms[i]) },

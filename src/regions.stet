@@ -5,9 +5,10 @@ import ./color { Rgb, gap }
 import ./paint { Paint }
 import ./picture { Frame, Picture }
 
-// `map` has a region's number for each pixel, which is its position in `paints`.
-pub data Regions { frame: Frame, map: List<u32>, paints: List<Paint> }
-  where map.size == frame.size()
+// `map` has a region's number for each pixel, which is its position in `paints`. A pixel that was
+// absorbed, as blur or dust, doesn't count toward its region's paint.
+pub data Regions { frame: Frame, map: List<u32>, is_absorbed: List<Bool>, paints: List<Paint> }
+  where map.size == frame.size() and is_absorbed.size == map.size
 
 // Stands in the map for a pixel that has no region yet. No frame has this many pixels.
 const unassigned: u32 = 0xFFFF_FFFF
@@ -43,7 +44,8 @@ pub fn Regions.connect(
     paints.push(paint)
   }
 
-  Regions { frame, map, paints }
+  is_absorbed = map.map(region => region == unassigned)
+  Regions { frame, map, is_absorbed, paints }
 }
 
 // Gives each pixel that has no region to the neighboring one that's nearest to it in color, without
@@ -127,12 +129,44 @@ pub fn Regions.pixel_counts(self) -> List<Int> {
 pub fn Regions.dissolve(edit self, picture: Picture, is_unwanted: [Bool]) {
   if not is_unwanted.has(true) or not is_unwanted.has(false) { return }
 
-  for edit region in @map {
-    if is_unwanted[region] { region = unassigned }
+  for at in 0..@map.size {
+    if is_unwanted[@map[at]] { (@map[at], @is_absorbed[at]) = (unassigned, true) }
   }
 
   @fill_gaps(picture)
   @renumber(List.filled_by(@paints.size, region => region))
+}
+
+// Makes the cut pixels into painted regions of their own, whose colors count all of them.
+pub fn Regions.cut_out(edit self, picture: Picture, is_cut: [Bool]) {
+  is_linework = List.filled_by(@map.size, at => @paints[@map[at]].is_linework and not is_cut[at])
+  var parts = Regions.connect(
+    picture,
+    is_linework,
+    _ => false,
+    (a, b) => { @map[a] == @map[b] and is_cut[a] == is_cut[b] },
+  )
+
+  // A cut can leave a scrap that has only absorbed pixels, and so no color.
+  var is_scrap = List.filled(parts.paints.size, true)
+  for at in 0..@map.size {
+    parts.is_absorbed[at] = @is_absorbed[at] and not is_cut[at]
+    if not parts.is_absorbed[at] { is_scrap[parts.map[at]] = false }
+  }
+
+  parts.dissolve(picture, is_scrap)
+  parts.paints = parts.measure_paints(picture)
+  self = parts
+}
+
+// Adds up each region's paint afresh.
+pub fn Regions.measure_paints(self, picture: Picture) -> List<Paint> {
+  var paints = @paints.map(paint => Paint { is_linework: paint.is_linework })
+  for at, region in @map {
+    if not @is_absorbed[at] { paints[region].add(picture.colors[at]) }
+  }
+
+  paints
 }
 
 // Replaces each region by its owner, and numbers those that are left by their first pixels.

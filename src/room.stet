@@ -3,37 +3,43 @@
 import ./pattern { Spacing }
 import ./regions { Regions }
 
-// Returns, for each region, the side of the largest square that lies wholly on its free pixels.
-pub fn largest_squares(regions: Regions, is_free: fn(Size) -> Bool) -> List<Size> {
-  width = regions.frame.width
-  map = regions.map
+// Returns, for each region, the side of the largest square in it that has no taken pixel.
+pub fn largest_free_squares(regions: Regions, is_taken: [Bool]) -> List<Size> {
   var largest = List<Size>.filled(regions.paints.size, 0)
-
-  // These hold the side of the largest square that has its bottom right corner at each pixel.
-  var above = List<Size>.filled(width, 0), sides = List<Size>.filled(width, 0)
-  for y in 0..regions.frame.height {
-    for x in 0..width {
-      at = y * width + x
-      region = map[at]
-      if not is_free(at) {
-        sides[x] = 0
-      } else if x > 0
-          and y > 0
-          and map[at - 1] == region
-          and map[at - width] == region
-          and map[at - width - 1] == region {
-        sides[x] = 1 + min(sides[x - 1], min(above[x], above[x - 1]))
-      } else {
-        sides[x] = 1
-      }
-
-      largest[region] = max(largest[region], sides[x])
-    }
-
-    swap(edit above, edit sides)
+  for at, side in square_sides(regions, is_taken) {
+    region = regions.map[at]
+    largest[region] = max(largest[region], side)
   }
 
   largest
+}
+
+// Returns, for each region, the side of the largest square in it.
+pub fn largest_squares(regions: Regions) -> List<Size> {
+  largest_free_squares(regions, List.filled(regions.map.size, false))
+}
+
+// Returns, for each pixel, the side of the largest square that has its bottom right corner there,
+// lies in one region and has no taken pixel.
+pub fn square_sides(regions: Regions, is_taken: [Bool]) -> List<u16> {
+  width = regions.frame.width
+  map = regions.map
+  var sides = List<u16>.filled(map.size, 0)
+  for at, region in map {
+    if is_taken[at] {
+      sides[at] = 0
+    } else if at % width > 0
+        and at >= width
+        and map[at - 1] == region
+        and map[at - width] == region
+        and map[at - width - 1] == region {
+      sides[at] = 1 + min(sides[at - 1], min(sides[at - width], sides[at - width - 1]))
+    } else {
+      sides[at] = 1
+    }
+  }
+
+  sides
 }
 
 // An area has to show a pattern's step three times. With fewer, the marks only blur its shape.

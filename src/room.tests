@@ -3,9 +3,7 @@ import ./picture { Frame }
 import ./paint { Paint }
 import ./sketches { five_colors, sketch }
 
-fn rooms_of(text: Str) -> List<Size> {
-  largest_squares(find_areas(sketch(text), five_colors()), _ => true)
-}
+fn rooms_of(text: Str) -> List<Size> { largest_squares(find_areas(sketch(text), five_colors())) }
 
 test rooms_of {
   "r"                           => [1]
@@ -28,7 +26,13 @@ test "the largest squares are those found by trying them all" (
   taken: List<Cell>,
 ) {
   map = List.filled_by(36, at => u32(others.has(at)))
-  regions = Regions { frame: Frame { width: 6, height: 6 }, map, paints: [Paint {}, Paint {}] }
+  regions = Regions {
+    frame: Frame { width: 6, height: 6 },
+    map,
+    is_absorbed: List.filled(36, false),
+    paints: [Paint {}, Paint {}],
+  }
+
   var expected: List<Size> = [0, 0]
   for side in 1..=6 {
     for top in 0..=6 - side {
@@ -40,5 +44,5 @@ test "the largest squares are those found by trying them all" (
     }
   }
 
-  expect largest_squares(regions, at => not taken.has(at)) == expected
+  expect largest_free_squares(regions, List.filled_by(36, at => taken.has(at))) == expected
 }

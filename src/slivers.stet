@@ -13,7 +13,7 @@ import ./room { largest_squares }
 // different colors that flank it, with or without ink. Plain paint beside a drawn line isn't one.
 pub fn find_slivers(regions: Regions, width: u8, palette: Palette) -> List<Bool> {
   colors = regions.paints.map(paint => paint.mean())
-  rooms = largest_squares(regions, _ => true)
+  rooms = largest_squares(regions)
   is_thin = List.filled_by(rooms.size, i => rooms[i] <= width and not regions.paints[i].is_linework)
 
   // Thin regions don't count as neighbors, or the pieces of a real stripe would explain each other.
