@@ -3,6 +3,7 @@
 import ./src/aging { Aging, estimate_aging }
 import ./src/areas { Flaws, find_areas }
 import ./src/color { Rgb, has_hue }
+import ./src/matches
 import ./src/outline { OutlineWidth }
 import ./src/palette { Palette, Swatch }
 import ./src/pattern { Pattern, Spacing, Weight, tightest_spacing }
@@ -96,8 +97,8 @@ export fn hatch(
         row < tinctures.size and every other in 0..tinctures.size {
           other == row
             or rules.is_clearly_longer(
-              aged_gap(area.color, tinctures[other], result.aging),
-              aged_gap(area.color, tinctures[row], result.aging),
+              matches.aged_gap(area.color, tinctures[other], result.aging),
+              matches.aged_gap(area.color, tinctures[row], result.aging),
               options.doubt_margin,
             )
         }
@@ -111,6 +112,23 @@ export fn hatch(
       if rules.tincture_of(area.treatment) is some(row) and result.aging.is_gray(area.color) {
         row < tinctures.size and not has_hue(tinctures[row].color)
       }
+    }
+  }
+
+  // An area that isn't a drawn line is given a tincture exactly when that's a clear match.
+  claim if succeeds {
+    every area in result.areas {
+      every row in 0..tinctures.size {
+        area.treatment == :linework
+          or (rules.tincture_of(area.treatment) == row)
+            == matches.is_clear_match(area.color, row, tinctures, result.aging, options)
+      }
+    }
+  }
+
+  claim if succeeds {
+    every area in result.areas {
+      rules.suits_its_pattern(area, tinctures.map(tincture => tincture.pattern))
     }
   }
 
@@ -135,6 +153,8 @@ export fn hatch(
     tolerance: options.tolerance,
   }
 
+  proof matches.palette_agrees(palette, tinctures, options)
+
   tools = Tools {
     patterns: tinctures.map(tincture => tincture.pattern),
     spacings: options.spacings,
@@ -149,11 +169,4 @@ export fn hatch(
   }
 
   engrave(find_areas(picture, palette, flaws), palette, tools)
-}
-
-spec fn aged_gap(color: Rgb, tincture: Tincture, aging: Aging) -> Int {
-  // With no aging, it's the plain distance to the caller's own color.
-  claim if aging == (Aging {}) { result == rules.squared_distance(color, tincture.color) }
-
-  Swatch(tincture.color, aging).gap_to(color)
 }

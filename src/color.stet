@@ -1,5 +1,7 @@
 // Colors, and how far apart they are.
 
+import ./rules { squared_distance }
+
 // A color as a scanner gives it, in sRGB.
 pub data Rgb { red: u8, green: u8, blue: u8 }
 
@@ -32,6 +34,7 @@ fn Shift.dot(self, other: Shift) -> Int {
 // Returns the square of the straight distance between two colors. Squares keep every comparison
 // exact.
 pub fn gap(a: Rgb, b: Rgb) -> Int {
+  claim result == squared_distance(a, b)
   claim result >= 0
   claim (result == 0) == (a == b)
 

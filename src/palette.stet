@@ -39,18 +39,54 @@ pub spec fn Palette.is_clearly(self, paint: Rgb, row: Int) -> Bool {
   }
 }
 
+// Whether nothing speaks against reading the paint as this row.
+pub spec fn Palette.is_match(self, paint: Rgb, row: Int) -> Bool {
+  @is_clearly(paint, row)
+    and @is_in_reach(paint, row)
+    and every other in 0..@swatches.size { other == row or not @is_halfway(paint, row, other) }
+}
+
+// Whether the row is within the tolerance, and has no hue if the paint is gray.
+pub spec fn Palette.is_in_reach(self, paint: Rgb, row: Int) -> Bool {
+  0 <= row < @swatches.size
+    and @swatches[row].gap_to(paint) <= Int(@tolerance) * @tolerance
+    and not (@swatches[row].has_hue and @aging.is_gray(paint))
+}
+
+// Whether the paint lies between two rows as they were before fading, and is about as close to the
+// other as to this one.
+pub spec fn Palette.is_halfway(self, paint: Rgb, row: Int, other: Int) -> Bool {
+  0 <= row < @swatches.size
+    and 0 <= other < @swatches.size
+    and lies_between(paint, @swatches[row].unfaded, @swatches[other].unfaded)
+    and not is_clearly_longer(
+      gap(paint, @swatches[other].unfaded),
+      gap(paint, @swatches[row].unfaded),
+      @doubt_margin,
+    )
+}
+
 pub fn Palette.classify(self, paint: Rgb) -> Reading {
-  claim if result is :sure(row) { @is_clearly(paint, row) }
-  claim if result is :sure(row) and @aging.is_gray(paint) { not @swatches[row].has_hue }
+  claim if result is :sure(row) { @is_match(paint, row) }
+  claim every row in 0..@swatches.size {
+    if @is_match(paint, row) { result is :sure(given) and given == row }
+  }
 
   var nearest = 0, nearest_gap = @swatches[0].gap_to(paint)
   for row, swatch in @swatches {
+    invariant 0 <= nearest < @swatches.size and nearest_gap == @swatches[nearest].gap_to(paint)
+    invariant every other in 0..row { nearest_gap <= @swatches[other].gap_to(paint) }
+
     row_gap = swatch.gap_to(paint)
     if row_gap < nearest_gap { (nearest, nearest_gap) = (row, row_gap) }
   }
 
   var rival: Size? = none
   for row, swatch in @swatches {
+    invariant if rival is some(other) {
+      other < row and other != nearest and @is_rival(@swatches[other], @swatches[nearest], paint)
+    }
+
     invariant if rival is none {
       every other in 0..row {
         other == nearest or not @is_rival(@swatches[other], @swatches[nearest], paint)

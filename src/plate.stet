@@ -82,14 +82,18 @@ pub fn engrave(take regions: Regions, palette: Palette, tools: Tools) -> Plate {
   claim rules.lists_what_it_left(result)
   claim every area in result.areas { rules.has_fitting_spacing(area, tools.spacings) }
   claim every area in result.areas {
-    if rules.tincture_of(area.treatment) is some(row) { palette.is_clearly(area.color, row) }
+    if rules.tincture_of(area.treatment) is some(row) { palette.is_match(area.color, row) }
   }
 
   claim every area in result.areas {
-    if rules.tincture_of(area.treatment) is some(row) and palette.aging.is_gray(area.color) {
-      not palette.swatches[row].has_hue
+    every row in 0..palette.swatches.size {
+      if palette.is_match(area.color, row) and area.treatment != :linework {
+        rules.tincture_of(area.treatment) == row
+      }
     }
   }
+
+  claim every area in result.areas { rules.suits_its_pattern(area, tools.patterns) }
 
   colors = regions.paints.map(paint => paint.mean())
   readings = colors.map(color => palette.classify(color))

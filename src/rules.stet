@@ -45,6 +45,12 @@ pub spec fn has_fitting_spacing(area: Area, spacings: [Spacing]) -> Bool {
   }
 }
 
+// An area goes without a spacing only if its pattern is blank or solid, and then it always does.
+pub spec fn suits_its_pattern(area: Area, patterns: [Pattern]) -> Bool {
+  row = tincture_of(area.treatment) else return true
+  0 <= row < patterns.size and (area.treatment is :plain(_)) == (patterns[row] is :blank | :solid)
+}
+
 // The row of the table that an area was taken for, if any.
 pub spec fn tincture_of(treatment: Treatment) -> Int? {
   match treatment {
@@ -54,11 +60,13 @@ pub spec fn tincture_of(treatment: Treatment) -> Int? {
 }
 
 pub spec fn squared_distance(a: Rgb, b: Rgb) -> Int {
+  opaque
   (red, green, blue) = (Int(a.red) - b.red, Int(a.green) - b.green, Int(a.blue) - b.blue)
   red * red + green * green + blue * blue
 }
 
 // Whether one distance is more than `margin` percent longer than another, given their squares.
 pub spec fn is_clearly_longer(long: Int, short: Int, margin: Int) -> Bool {
+  opaque
   long * 100 * 100 > short * (100 + margin) * (100 + margin)
 }

@@ -1,0 +1,110 @@
+// What it means for a color to match a row of the caller's table. This is only for claims.
+
+import ../hatching { Options, Tincture }
+import ./aging { Aging }
+import ./color { Rgb, has_hue, lies_between }
+import ./palette { Palette, Swatch }
+import ./rules { is_clearly_longer, squared_distance }
+
+// Whether a row is within the tolerance of a color, isn't a hue for a gray, and has no rival.
+pub spec fn is_clear_match(
+  color: Rgb,
+  row: Int,
+  tinctures: [Tincture],
+  aging: Aging,
+  options: Options,
+) -> Bool {
+  0 <= row < tinctures.size
+    and aged_gap(color, tinctures[row], aging) <= Int(options.tolerance) * options.tolerance
+    and not (has_hue(tinctures[row].color) and aging.is_gray(color))
+    and every other in 0..tinctures.size {
+      other == row
+        or (is_clearly_longer(
+          aged_gap(color, tinctures[other], aging),
+          aged_gap(color, tinctures[row], aging),
+          options.doubt_margin,
+        ) and not is_halfway(color, tinctures[row], tinctures[other], aging, options.doubt_margin))
+    }
+}
+
+// Whether a color lies between two tinctures as they were before any fading, and isn't clearly
+// nearer to the first.
+spec fn is_halfway(
+  color: Rgb,
+  first: Tincture,
+  second: Tincture,
+  aging: Aging,
+  margin: Int,
+) -> Bool {
+  opaque
+  unfaded = Aging { ..aging, fade: 0 }
+  (near, far) = (unfaded.apply(first.color), unfaded.apply(second.color))
+  lies_between(color, near, far)
+    and not is_clearly_longer(squared_distance(color, far), squared_distance(color, near), margin)
+}
+
+// The squared distance to a tincture that has faded as the scan has, half as much, or not at all.
+pub spec fn aged_gap(color: Rgb, tincture: Tincture, aging: Aging) -> Int {
+  opaque
+
+  // With no aging, it's the plain distance to the caller's own color.
+  claim if aging == (Aging {}) { result == squared_distance(color, tincture.color) }
+
+  unfaded = squared_distance(color, Aging { ..aging, fade: 0 }.apply(tincture.color))
+  half_faded =
+    squared_distance(color, Aging { ..aging, fade: aging.fade / 2 }.apply(tincture.color))
+  min(min(unfaded, half_faded), squared_distance(color, aging.apply(tincture.color)))
+}
+
+spec fn is_made_from(palette: Palette, tinctures: [Tincture], options: Options) -> Bool {
+  palette.doubt_margin == options.doubt_margin
+    and palette.tolerance == options.tolerance
+    and palette.swatches.size == tinctures.size
+    and every row, tincture in tinctures {
+      palette.swatches[row] == Swatch(tincture.color, palette.aging)
+    }
+}
+
+// A palette that was made from the caller's table and options has the same matches.
+pub proof fn palette_agrees(palette: Palette, tinctures: [Tincture], options: Options) {
+  require is_made_from(palette, tinctures, options)
+
+  claim every color: Rgb {
+    every row in 0..tinctures.size {
+      palette.is_match(color, row) == is_clear_match(color, row, tinctures, palette.aging, options)
+    }
+  } by {
+    row_agrees(palette, tinctures, options, color, row)
+  }
+}
+
+proof fn row_agrees(
+  palette: Palette,
+  tinctures: [Tincture],
+  options: Options,
+  color: Rgb,
+  row: Int,
+) {
+  require is_made_from(palette, tinctures, options), 0 <= row < tinctures.size
+
+  claim palette.is_match(color, row)
+    == is_clear_match(color, row, tinctures, palette.aging, options)
+
+  prove every other in 0..tinctures.size {
+    palette.swatches[other].gap_to(color) == aged_gap(color, tinctures[other], palette.aging)
+  } by {
+    swatch_agrees(color, tinctures[other], palette.aging)
+  }
+
+  prove every other in 0..tinctures.size {
+    palette.is_halfway(color, row, other)
+      == is_halfway(color, tinctures[row], tinctures[other], palette.aging, options.doubt_margin)
+  } by {
+    swatch_agrees(color, tinctures[row], palette.aging)
+    swatch_agrees(color, tinctures[other], palette.aging)
+  }
+}
+
+proof fn swatch_agrees(color: Rgb, tincture: Tincture, aging: Aging) {
+  claim Swatch(tincture.color, aging).gap_to(color) == aged_gap(color, tincture, aging)
+}
