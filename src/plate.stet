@@ -7,7 +7,7 @@ import ./outline { OutlineWidth, trace_outlines }
 import ./palette { Palette, Reading }
 import ./pattern { Pattern, Spacing, Weight, needs_spacing }
 import ./regions { Regions }
-import ./room { choose_spacing, largest_free_squares }
+import ./room { choose_spacing, largest_squares }
 import ./rules
 
 pub const black: u8 = 0
@@ -80,6 +80,7 @@ pub fn engrave(take regions: Regions, palette: Palette, tools: Tools) -> Plate {
   claim every pixel in result.pixels { pixel == 0 or pixel == 255 }
   claim rules.prints_own_patterns(result, tools.patterns, tools.line_weight)
   claim rules.lists_what_it_left(result)
+  claim rules.has_true_rooms(result)
   claim every area in result.areas { rules.has_fitting_spacing(area, tools.spacings) }
   claim every area in result.areas {
     if rules.tincture_of(area.treatment) is some(row) { palette.is_match(area.color, row) }
@@ -103,7 +104,7 @@ pub fn engrave(take regions: Regions, palette: Palette, tools: Tools) -> Plate {
   })
 
   outline = trace_outlines(regions, is_solid, tools.outline_width)
-  rooms = largest_free_squares(regions, outline)
+  rooms = largest_squares(regions, outline)
   extents = measure_extents(regions)
   areas = List.filled_by(colors.size, i => Area {
     treatment: if is_line[i] { :linework } else { tools.treat(readings[i], rooms[i]) },

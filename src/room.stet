@@ -2,31 +2,51 @@
 
 import ./pattern { Spacing }
 import ./regions { Regions }
+import ./squares { Grid, corner_splits }
 
-// Returns, for each region, the side of the largest square in it that has no taken pixel.
-pub fn largest_free_squares(regions: Regions, is_taken: [Bool]) -> List<Size> {
+// Returns, for each region, the side of the largest square in it that has no taken pixel. If
+// `is_taken` is empty, none is.
+pub fn largest_squares(regions: Regions, is_taken: [Bool] = []) -> List<Size> {
+  spec grid = Grid { width: regions.frame.width, map: regions.map, is_taken }
+
+  claim result.size == regions.paints.size
+  claim every region, side in result { grid.is_largest(region, side) }
+
+  sides = square_sides(regions, is_taken)
   var largest = List<Size>.filled(regions.paints.size, 0)
-  for at, side in square_sides(regions, is_taken) {
+  for at, side in sides {
+    invariant every region, found in largest { grid.fits(region, found) }
+    invariant every done in 0..at {
+      regions.map[done] < largest.size and sides[done] <= largest[regions.map[done]]
+    }
+
     region = regions.map[at]
+    prove grid.has_corner(at, side)
     largest[region] = max(largest[region], side)
   }
 
   largest
 }
 
-// Returns, for each region, the side of the largest square in it.
-pub fn largest_squares(regions: Regions) -> List<Size> {
-  largest_free_squares(regions, List.filled(regions.map.size, false))
-}
-
 // Returns, for each pixel, the side of the largest square that has its bottom right corner there,
 // lies in one region and has no taken pixel.
-pub fn square_sides(regions: Regions, is_taken: [Bool]) -> List<u16> {
+pub fn square_sides(regions: Regions, is_taken: [Bool] = []) -> List<u16> {
+  spec grid = Grid { width: regions.frame.width, map: regions.map, is_taken }
+
+  claim result.size == regions.map.size
+  claim every at in 0..result.size {
+    every side: Int { grid.has_corner(at, side) == (side <= result[at]) }
+  }
+
   width = regions.frame.width
   map = regions.map
   var sides = List<u16>.filled(map.size, 0)
   for at, region in map {
-    if is_taken[at] {
+    invariant every done in 0..at {
+      every side: Int { grid.has_corner(done, side) == (side <= sides[done]) }
+    }
+
+    if not is_taken.is_empty() and is_taken[at] {
       sides[at] = 0
     } else if at % width > 0
         and at >= width
@@ -36,6 +56,10 @@ pub fn square_sides(regions: Regions, is_taken: [Bool]) -> List<u16> {
       sides[at] = 1 + min(sides[at - 1], min(sides[at - width], sides[at - width - 1]))
     } else {
       sides[at] = 1
+    }
+
+    prove every side: Int { grid.has_corner(at, side) == (side <= sides[at]) } by {
+      corner_splits(grid, at, side)
     }
   }
 

@@ -44,5 +44,5 @@ test "the largest squares are those found by trying them all" (
     }
   }
 
-  expect largest_free_squares(regions, List.filled_by(36, at => taken.has(at))) == expected
+  expect largest_squares(regions, List.filled_by(36, at => taken.has(at))) == expected
 }

@@ -3,6 +3,7 @@
 import ./color { Rgb }
 import ./pattern { Pattern, Spacing, Weight }
 import ./plate { Area, Plate, Treatment }
+import ./squares { Grid }
 
 // Every pixel has a value, and belongs to one of the areas.
 pub spec fn has_shape(plate: Plate) -> Bool {
@@ -32,6 +33,12 @@ pub spec fn lists_what_it_left(plate: Plate) -> Bool {
   every i, area in plate.areas {
     plate.flagged.has(i) == (area.treatment is :too_small(_) | :doubtful(_, _) | :unmatched(_))
   }
+}
+
+// An area's room is the side of the largest square that fits in it, clear of the outlines.
+pub spec fn has_true_rooms(plate: Plate) -> Bool {
+  grid = Grid { width: plate.width, map: plate.area_map, is_taken: plate.outline }
+  every i, area in plate.areas { grid.is_largest(i, area.room) }
 }
 
 // A hatched area has the widest spacing that fits three times, and one that's too small has none.
