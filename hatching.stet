@@ -65,6 +65,8 @@ export fn hatch(
   tinctures: [Tincture],
   options: Options,
 ) -> Plate fails Problem {
+  spec patterns = tinctures.map(tincture => tincture.pattern)
+
   claim fails
     == (rgb.size != 3 * width * height
       or tinctures.is_empty()
@@ -78,11 +80,16 @@ export fn hatch(
 
   // No pattern spills, areas line up, and a flagged area has no ink but its outline.
   claim if succeeds {
-    rules.prints_own_patterns(
-      result,
-      tinctures.map(tincture => tincture.pattern),
-      options.line_weight,
-    )
+    rules.prints_own_patterns(result, patterns, options.line_weight)
+  }
+
+  // Outlines follow the borders, and no two areas run together.
+  claim if succeeds {
+    rules.has_true_outlines(result, patterns, options.outline_width)
+  }
+
+  claim if succeeds { rules.divides_areas(result) } by {
+    rules.outlines_divide_areas(result, patterns, options.line_weight, options.outline_width)
   }
 
   claim if succeeds { rules.lists_what_it_left(result) }
@@ -128,9 +135,7 @@ export fn hatch(
   }
 
   claim if succeeds {
-    every area in result.areas {
-      rules.suits_its_pattern(area, tinctures.map(tincture => tincture.pattern))
-    }
+    every area in result.areas { rules.suits_its_pattern(area, patterns) }
   }
 
   claim if succeeds and not options.allow_for_age { result.aging == Aging {} }

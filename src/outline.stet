@@ -1,8 +1,9 @@
 // Decides which pixels the outlines cover.
 
-import ./picture { Frame }
+import ./borders { Borders, is_under_pen }
 import ./regions { Regions }
 import ./room { largest_squares }
+import ./squares { Grid, roomier_by_largest }
 
 // The thickness of an outline in pixels.
 pub type OutlineWidth = u8 where it >= 1
@@ -11,22 +12,37 @@ pub type OutlineWidth = u8 where it >= 1
 // two areas that it divides, so a small charge keeps all of its pixels. An area that's printed in
 // solid black shows its own edge, and gets none around it.
 pub fn trace_outlines(regions: Regions, is_solid: [Bool], width: OutlineWidth) -> List<Bool> {
-  frame = regions.frame
+  spec grid = Grid { width: regions.frame.width, map: regions.map, is_taken: [] }
+  spec plan = Borders { grid, is_solid, thickness: width }
+
+  claim result.size == regions.map.size
+  claim every at in 0..result.size { result[at] == plan.is_outlined(at) }
+
   rooms = largest_squares(regions)
-  var outline = List.filled(frame.size(), false)
-  for at, inner in regions.map {
+  prove every a in 0..rooms.size {
+    every b in 0..rooms.size { grid.is_roomier(a, b) == (rooms[a] > rooms[b]) }
+  } by {
+    roomier_by_largest(grid, a, rooms[a], b, rooms[b])
+  }
+
+  var outline = List.filled(regions.map.size, false)
+  for center, inner in regions.map {
+    invariant outline.size == regions.map.size
+    invariant every at in 0..outline.size {
+      outline[at] == any done in 0..center { plan.inks(done, at) }
+    }
+
     if is_solid[inner] { continue }
 
-    frame.visit_sides(at, next => {
+    spec before = outline
+    regions.frame.visit_sides(center, next => {
       outer = regions.map[next]
       if outer != inner and bears_outline(rooms, outer, inner) {
-        frame.visit_around(at, width, near => {
-          if regions.map[near] == outer and is_under_pen(frame, at, near, width) {
-            outline[near] = true
-          }
-        })
+        press_pen(edit outline, regions, center, outer, width)
       }
     })
+
+    prove every at in 0..outline.size { outline[at] == (before[at] or plan.inks(center, at)) }
   }
 
   outline
@@ -37,9 +53,43 @@ fn bears_outline(rooms: [Size], area: u32, neighbor: u32) -> Bool {
   rooms[area] > rooms[neighbor] or (rooms[area] == rooms[neighbor] and area < neighbor)
 }
 
-// The pen is round. The 1 lets the thinnest pen reach around a corner.
-fn is_under_pen(frame: Frame, center: Size, at: Size, radius: Int) -> Bool {
-  across = at % frame.width - center % frame.width
-  down = at / frame.width - center / frame.width
-  across * across + down * down <= radius * radius + 1
+// Marks the pixels of an area that are under the pen, which is round.
+fn press_pen(edit outline: List<Bool>, regions: Regions, center: Size, area: u32, radius: u8) {
+  require outline.size == regions.map.size, center < regions.map.size
+
+  claim outline.size == regions.map.size
+  claim every at in 0..outline.size {
+    outline[at]
+      == ((old outline)[at]
+        or (regions.map[at] == area and is_under_pen(regions.frame.width, center, at, radius)))
+  }
+
+  frame = regions.frame
+  (x, y) = (center % frame.width, center / frame.width)
+  for row in max(y - radius, 0)..min(y + radius + 1, frame.height) {
+    invariant every at in 0..outline.size {
+      outline[at]
+        == ((old outline)[at]
+          or (regions.map[at] == area
+            and is_under_pen(frame.width, center, at, radius)
+            and at / frame.width < row))
+    }
+
+    for column in max(x - radius, 0)..min(x + radius + 1, frame.width) {
+      invariant every at in 0..outline.size {
+        outline[at]
+          == ((old outline)[at]
+            or (regions.map[at] == area
+              and is_under_pen(frame.width, center, at, radius)
+              and (at / frame.width, at % frame.width) < (row, column)))
+      }
+
+      // The 1 lets the thinnest pen reach around a corner.
+      (across, down, near) = (column - x, row - y, row * frame.width + column)
+      proof index_splits(row, column, frame.width)
+      if regions.map[near] == area and across * across + down * down <= Int(radius) * radius + 1 {
+        outline[near] = true
+      }
+    }
+  }
 }

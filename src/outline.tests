@@ -1,6 +1,7 @@
 import ./areas { find_areas }
 import ./paint { Paint }
 import ./sketches { five_colors, ink, sketch, written }
+import ./picture { Frame }
 
 // Black areas are the solid ones.
 fn outlines_of(text: Str, width: OutlineWidth) -> Text {

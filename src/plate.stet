@@ -81,6 +81,7 @@ pub fn engrave(take regions: Regions, palette: Palette, tools: Tools) -> Plate {
   claim rules.prints_own_patterns(result, tools.patterns, tools.line_weight)
   claim rules.lists_what_it_left(result)
   claim rules.has_true_rooms(result)
+  claim rules.has_true_outlines(result, tools.patterns, tools.outline_width)
   claim every area in result.areas { rules.has_fitting_spacing(area, tools.spacings) }
   claim every area in result.areas {
     if rules.tincture_of(area.treatment) is some(row) { palette.is_match(area.color, row) }
@@ -113,6 +114,8 @@ pub fn engrave(take regions: Regions, palette: Palette, tools: Tools) -> Plate {
     pixel_count: extents[i].pixel_count,
     room: rooms[i],
   })
+
+  prove is_solid == areas.map(area => rules.is_solid(area.treatment, tools.patterns))
 
   var flagged = List<Size>()
   for i, area in areas {

@@ -1,5 +1,6 @@
 // The terms that the claims about a plate use. None of this is built into the library.
 
+import ./borders { Borders, follows }
 import ./color { Rgb }
 import ./pattern { Pattern, Spacing, Weight }
 import ./plate { Area, Plate, Treatment }
@@ -32,6 +33,38 @@ pub spec fn prints_own_patterns(plate: Plate, patterns: [Pattern], weight: Weigh
 pub spec fn lists_what_it_left(plate: Plate) -> Bool {
   every i, area in plate.areas {
     plate.flagged.has(i) == (area.treatment is :too_small(_) | :doubtful(_, _) | :unmatched(_))
+  }
+}
+
+pub spec fn borders_of(plate: Plate, patterns: [Pattern], thickness: Int) -> Borders {
+  Borders {
+    grid: Grid { width: plate.width, map: plate.area_map, is_taken: [] },
+    is_solid: plate.areas.map(area => is_solid(area.treatment, patterns)),
+    thickness,
+  }
+}
+
+pub spec fn is_solid(treatment: Treatment, patterns: [Pattern]) -> Bool {
+  treatment == :linework
+    or (treatment is :plain(row) and row < patterns.size and patterns[row] == :solid)
+}
+
+// The outlines are where they belong, and nowhere else.
+pub spec fn has_true_outlines(plate: Plate, patterns: [Pattern], thickness: Int) -> Bool {
+  every at in 0..plate.outline.size {
+    plate.outline[at] == borders_of(plate, patterns, thickness).is_outlined(at)
+  }
+}
+
+// Wherever two areas meet, there's ink on one side.
+pub spec fn divides_areas(plate: Plate) -> Bool {
+  has_shape(plate) and every first in 0..plate.pixels.size {
+    every second in first + 1..plate.pixels.size {
+      not follows(plate.width, first, second)
+        or plate.area_map[first] == plate.area_map[second]
+        or plate.pixels[first] == 0
+        or plate.pixels[second] == 0
+    }
   }
 }
 
@@ -76,4 +109,31 @@ pub spec fn squared_distance(a: Rgb, b: Rgb) -> Int {
 pub spec fn is_clearly_longer(long: Int, short: Int, margin: Int) -> Bool {
   opaque
   long * 100 * 100 > short * (100 + margin) * (100 + margin)
+}
+
+pub proof fn outlines_divide_areas(
+  plate: Plate,
+  patterns: [Pattern],
+  weight: Weight,
+  thickness: Int,
+) {
+  require prints_own_patterns(plate, patterns, weight),
+    has_true_outlines(plate, patterns, thickness),
+    thickness >= 1
+  claim divides_areas(plate)
+
+  plan = borders_of(plate, patterns, thickness)
+  prove every at in 0..plate.pixels.size {
+    if plan.is_outlined(at) or plan.is_solid[plate.area_map[at]] { plate.pixels[at] == 0 }
+  }
+
+  prove every first in 0..plate.pixels.size {
+    every second in first + 1..plate.pixels.size {
+      if follows(plate.width, first, second) and plate.area_map[first] != plate.area_map[second] {
+        plate.pixels[first] == 0 or plate.pixels[second] == 0
+      }
+    }
+  } by {
+    borders.a_border_is_marked(plan, first, second)
+  }
 }

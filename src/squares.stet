@@ -8,6 +8,11 @@ pub spec fn Grid.is_largest(self, area: Int, side: Int) -> Bool {
   @fits(area, side) and every larger: Int { larger <= side or not @fits(area, larger) }
 }
 
+pub spec fn Grid.is_roomier(self, area: Int, other: Int) -> Bool {
+  opaque
+  any side: Int { @fits(area, side) and not @fits(other, side) }
+}
+
 pub spec fn Grid.fits(self, area: Int, side: Int) -> Bool {
   side <= 0 or any corner in 0..@map.size { @map[corner] == area and @has_corner(corner, side) }
 }
@@ -39,6 +44,17 @@ pub spec fn Grid.is_backed(self, at: Int) -> Bool {
     and @map[at - 1] == @map[at]
     and @map[at - @width] == @map[at]
     and @map[at - @width - 1] == @map[at]
+}
+
+pub proof fn roomier_by_largest(grid: Grid, area: Int, side: Size, other: Int, other_side: Size) {
+  require grid.is_largest(area, side), grid.is_largest(other, other_side)
+  claim grid.is_roomier(area, other) == (side > other_side)
+
+  prove every smaller: Int { smaller > other_side or grid.fits(other, smaller) } by {
+    prove every at in 0..grid.map.size {
+      smaller > other_side or not grid.has_corner(at, other_side) or grid.has_corner(at, smaller)
+    }
+  }
 }
 
 // A square is made of its corner and three smaller squares that overlap.
