@@ -138,6 +138,30 @@ export fn hatch(
     every area in result.areas { rules.suits_its_pattern(area, patterns) }
   }
 
+  // A drawn line is nowhere wider than two pens and a fringe, and without a pen there are none.
+  claim if succeeds {
+    every i, area in result.areas {
+      if area.treatment == :linework {
+        options.pen_width > 0
+          and not rules.grid_of(result).fits(i, 2 * options.pen_width + options.fringe_width + 1)
+      }
+    }
+  }
+
+  // An area that's plainly of a hue is a drawn line only if it lies on a lighter area of that hue.
+  claim if succeeds {
+    every i, area in result.areas {
+      every row, tincture in tinctures {
+        if area.treatment == :linework
+            and has_hue(tincture.color)
+            and matches.is_clear_match(area.color, row, tinctures, result.aging, options)
+            and matches.aged_gap(area.color, tincture, result.aging) <= 30 * 30 {
+          rules.lies_on(rules.grid_of(result), result.areas, i, row)
+        }
+      }
+    }
+  }
+
   claim if succeeds and not options.allow_for_age { result.aging == Aging {} }
 
   frame = Frame { width, height }
@@ -161,17 +185,18 @@ export fn hatch(
 
   proof matches.palette_agrees(palette, tinctures, options)
 
+  flaws = Flaws {
+    fringe_width: options.fringe_width,
+    speck_size: options.speck_size,
+    pen_width: options.pen_width,
+  }
+
   tools = Tools {
     patterns: tinctures.map(tincture => tincture.pattern),
     spacings: options.spacings,
     line_weight: options.line_weight,
     outline_width: options.outline_width,
-  }
-
-  flaws = Flaws {
-    fringe_width: options.fringe_width,
-    speck_size: options.speck_size,
-    pen_width: options.pen_width,
+    widest_line: flaws.widest_line(),
   }
 
   engrave(find_areas(picture, palette, flaws), palette, tools)

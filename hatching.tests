@@ -196,6 +196,16 @@ test "a thin black line is printed as it was drawn, with no outline of its own" 
   expect printed(plate)[8][..16] == "..##........##.."
 }
 
+test "with no pen, a thin black stroke is paint like any other" {
+  ring = [
+    Charge { letter: 'k', left: 2, top: 2, side: 12 },
+    Charge { letter: '.', left: 4, top: 4, side: 8 },
+  ]
+
+  expect treatments(hatched(40, '.', ring))[1] == :linework
+  expect treatments(hatched(40, '.', ring, Options { pen_width: 0 }))[1] == :plain(4)
+}
+
 type Letter = Int where 0 <= it < 9
 type Place = Int where 0 <= it < 24
 type Stroke { letter: Letter, left: Place, top: Place, side: Place }

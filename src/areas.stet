@@ -21,6 +21,8 @@ pub fn Flaws.widest_line(self) -> Size {
 }
 
 pub fn find_areas(scan: Picture, palette: Palette, flaws: Flaws = Flaws {}) -> Regions {
+  claim result.frame == scan.frame
+
   picture = smooth(scan)
   var regions = find_patches(picture, palette, flaws)
   regions.fill_gaps(picture)

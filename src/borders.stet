@@ -29,8 +29,13 @@ pub spec fn Borders.bears(self, area: Int, neighbor: Int) -> Bool {
       or (area < neighbor and not @grid.is_roomier(neighbor, area)))
 }
 
+pub spec fn adjoins(grid: Grid, area: Int, other: Int) -> Bool {
+  opaque
+  any at in 0..grid.map.size { grid.map[at] == area and touches(grid, at, other) }
+}
+
 // Whether a pixel shares a side with one of an area's.
-pub spec fn touches(grid: Grid, at: Int, area: Int) -> Bool {
+spec fn touches(grid: Grid, at: Int, area: Int) -> Bool {
   width = grid.width
   width > 0
     and (is_in(grid, at - width, area)
@@ -48,7 +53,7 @@ pub spec fn is_under_pen(width: Int, center: Int, at: Int, radius: Int) -> Bool 
   width > 0 and is_within(at % width - center % width, at / width - center / width, radius)
 }
 
-pub spec fn is_within(across: Int, down: Int, radius: Int) -> Bool {
+spec fn is_within(across: Int, down: Int, radius: Int) -> Bool {
   -radius <= across <= radius
     and -radius <= down <= radius
     and across * across + down * down <= radius * radius + 1

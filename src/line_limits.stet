@@ -1,9 +1,12 @@
 // Has the last word on which regions are printed as drawn lines. A line is black and unlisted, so a
 // charge that was mistaken for one would go unnoticed.
 
+import ./borders
 import ./color { Rgb, gap_of, lightness }
 import ./palette { Palette, Reading }
 import ./regions { Regions }
+import ./room { largest_squares }
+import ./squares { Grid }
 
 // A color that's this near to a hue in the table is plainly paint.
 const paint_reach: u16 = 30
@@ -14,12 +17,38 @@ pub fn confirm_lines(
   colors: [Rgb],
   readings: [Reading],
   palette: Palette,
+  widest: Size,
 ) -> List<Bool> {
+  spec grid = Grid { width: regions.frame.width, map: regions.map, is_taken: [] }
+
+  require colors.size == regions.paints.size, readings.size == colors.size
+  proved require every reading in readings {
+    if reading is :sure(row) { row < palette.swatches.size }
+  }
+
+  claim result.size == colors.size
+  claim every i, is_line in result {
+    if is_line {
+      regions.paints[i].is_linework and widest > 0 and not grid.fits(i, widest + 1)
+    }
+  }
+
+  claim every i, is_line in result {
+    if is_line and is_plainly_colored(colors[i], readings[i], palette) {
+      any field in 0..colors.size {
+        is_own_field(regions, colors, readings, i, field) and borders.adjoins(grid, i, field)
+      }
+    }
+  }
+
+  widths = largest_squares(regions)
+
   // A faint line has nearly the color of its field, so that color is no evidence against it.
-  is_on_own_color = touches_own_color(regions, colors, readings)
+  fields = find_own_fields(regions, colors, readings)
   List.filled_by(colors.size, i => {
     regions.paints[i].is_linework
-      and (is_on_own_color[i] or not is_plainly_colored(colors[i], readings[i], palette))
+      and 0 < widths[i] <= widest
+      and (fields[i] is not none or not is_plainly_colored(colors[i], readings[i], palette))
   })
 }
 
@@ -29,22 +58,44 @@ fn is_plainly_colored(color: Rgb, reading: Reading, palette: Palette) -> Bool {
     and palette.swatches[row].gap_to(color) <= gap_of(paint_reach)
 }
 
-// Returns whether each region shares a side with a painted one that has the same reading, and is
+// Returns, for each line, a painted region that shares a side with it, has the same reading, and is
 // lighter by more than grain could explain.
-fn touches_own_color(regions: Regions, colors: [Rgb], readings: [Reading]) -> List<Bool> {
-  var touches = List.filled(readings.size, false)
+fn find_own_fields(regions: Regions, colors: [Rgb], readings: [Reading]) -> List<u32?> {
+  spec grid = Grid { width: regions.frame.width, map: regions.map, is_taken: [] }
+
+  claim every line, found in result {
+    if found is some(field) {
+      is_own_field(regions, colors, readings, line, field) and borders.adjoins(grid, line, field)
+    }
+  }
+
+  var fields = List<u32?>.filled(readings.size, none)
   for at, region in regions.map {
+    invariant every line, found in fields {
+      if found is some(field) {
+        is_own_field(regions, colors, readings, line, field) and borders.adjoins(grid, line, field)
+      }
+    }
+
     if not regions.paints[region].is_linework { continue }
 
     regions.frame.visit_sides(at, next => {
       other = regions.map[next]
-      if not regions.paints[other].is_linework
-          and readings[other] == readings[region]
-          and lightness(colors[other]) >= lightness(colors[region]) + 10 {
-        touches[region] = true
-      }
+      if is_own_field(regions, colors, readings, region, other) { fields[region] = other }
     })
   }
 
-  touches
+  fields
+}
+
+fn is_own_field(
+  regions: Regions,
+  colors: [Rgb],
+  readings: [Reading],
+  line: Size,
+  field: Size,
+) -> Bool {
+  not regions.paints[field].is_linework
+    and readings[field] == readings[line]
+    and lightness(colors[field]) >= lightness(colors[line]) + 10
 }

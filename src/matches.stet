@@ -65,7 +65,7 @@ spec fn is_made_from(palette: Palette, tinctures: [Tincture], options: Options) 
     }
 }
 
-// A palette that was made from the caller's table and options has the same matches.
+// A palette that was made from the caller's table and options has the same matches and gaps.
 pub proof fn palette_agrees(palette: Palette, tinctures: [Tincture], options: Options) {
   require is_made_from(palette, tinctures, options)
 
@@ -75,6 +75,14 @@ pub proof fn palette_agrees(palette: Palette, tinctures: [Tincture], options: Op
     }
   } by {
     row_agrees(palette, tinctures, options, color, row)
+  }
+
+  claim every color: Rgb {
+    every row, tincture in tinctures {
+      palette.swatches[row].gap_to(color) == aged_gap(color, tincture, palette.aging)
+    }
+  } by {
+    swatch_agrees(color, tincture, palette.aging)
   }
 }
 

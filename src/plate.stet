@@ -9,6 +9,7 @@ import ./pattern { Pattern, Spacing, Weight, needs_spacing }
 import ./regions { Regions }
 import ./room { choose_spacing, largest_squares }
 import ./rules
+import ./squares { Grid }
 
 pub const black: u8 = 0
 pub const white: u8 = 255
@@ -71,6 +72,8 @@ pub data Tools {
   spacings: List<Spacing>,
   line_weight: Weight,
   outline_width: OutlineWidth,
+  // Nothing that's wider than this is printed as a drawn line.
+  widest_line: Size,
 }
 
 pub fn engrave(take regions: Regions, palette: Palette, tools: Tools) -> Plate {
@@ -97,9 +100,26 @@ pub fn engrave(take regions: Regions, palette: Palette, tools: Tools) -> Plate {
 
   claim every area in result.areas { rules.suits_its_pattern(area, tools.patterns) }
 
+  claim every i, area in result.areas {
+    if area.treatment == :linework {
+      tools.widest_line > 0 and not rules.grid_of(result).fits(i, tools.widest_line + 1)
+    }
+  }
+
+  claim every i, area in result.areas {
+    every row, swatch in palette.swatches {
+      if area.treatment == :linework
+          and palette.is_match(area.color, row)
+          and swatch.has_hue
+          and swatch.gap_to(area.color) <= 30 * 30 {
+        rules.lies_on(rules.grid_of(result), result.areas, i, row)
+      }
+    }
+  }
+
   colors = regions.paints.map(paint => paint.mean())
   readings = colors.map(color => palette.classify(color))
-  is_line = confirm_lines(regions, colors, readings, palette)
+  is_line = confirm_lines(regions, colors, readings, palette, tools.widest_line)
   is_solid = List.filled_by(colors.size, i => {
     is_line[i] or (readings[i] is :sure(row) and tools.patterns[row] == :solid)
   })
@@ -116,6 +136,28 @@ pub fn engrave(take regions: Regions, palette: Palette, tools: Tools) -> Plate {
   })
 
   prove is_solid == areas.map(area => rules.is_solid(area.treatment, tools.patterns))
+
+  prove every i, area in areas {
+    every row in 0..palette.swatches.size {
+      if palette.is_match(area.color, row) { readings[i] is :sure(given) and given == row }
+    }
+  }
+
+  prove every i, area in areas {
+    if not regions.paints[i].is_linework and readings[i] is :sure(row) {
+      rules.tincture_of(area.treatment) == row
+    }
+  }
+
+  spec grid = Grid { width: regions.frame.width, map: regions.map, is_taken: [] }
+  prove every i, area in areas {
+    if is_line[i]
+        and readings[i] is :sure(row)
+        and palette.swatches[row].has_hue
+        and palette.swatches[row].gap_to(area.color) <= 30 * 30 {
+      rules.lies_on(grid, areas, i, row)
+    }
+  }
 
   var flagged = List<Size>()
   for i, area in areas {

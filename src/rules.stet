@@ -1,7 +1,7 @@
 // The terms that the claims about a plate use. None of this is built into the library.
 
 import ./borders { Borders, follows }
-import ./color { Rgb }
+import ./color { Rgb, lightness }
 import ./pattern { Pattern, Spacing, Weight }
 import ./plate { Area, Plate, Treatment }
 import ./squares { Grid }
@@ -36,9 +36,13 @@ pub spec fn lists_what_it_left(plate: Plate) -> Bool {
   }
 }
 
-pub spec fn borders_of(plate: Plate, patterns: [Pattern], thickness: Int) -> Borders {
+pub spec fn grid_of(plate: Plate) -> Grid {
+  Grid { width: plate.width, map: plate.area_map, is_taken: [] }
+}
+
+spec fn borders_of(plate: Plate, patterns: [Pattern], thickness: Int) -> Borders {
   Borders {
-    grid: Grid { width: plate.width, map: plate.area_map, is_taken: [] },
+    grid: grid_of(plate),
     is_solid: plate.areas.map(area => is_solid(area.treatment, patterns)),
     thickness,
   }
@@ -89,6 +93,15 @@ pub spec fn has_fitting_spacing(area: Area, spacings: [Spacing]) -> Bool {
 pub spec fn suits_its_pattern(area: Area, patterns: [Pattern]) -> Bool {
   row = tincture_of(area.treatment) else return true
   0 <= row < patterns.size and (area.treatment is :plain(_)) == (patterns[row] is :blank | :solid)
+}
+
+// Whether an area shares a side with a lighter one that was given this row of the table.
+pub spec fn lies_on(grid: Grid, areas: [Area], area: Int, row: Int) -> Bool {
+  0 <= area < areas.size and any i, field in areas {
+    tincture_of(field.treatment) == row
+      and lightness(field.color) >= lightness(areas[area].color) + 10
+      and borders.adjoins(grid, area, i)
+  }
 }
 
 // The row of the table that an area was taken for, if any.
