@@ -3,6 +3,7 @@
 import ./src/aging { Aging, estimate_aging }
 import ./src/areas { Flaws, find_areas }
 import ./src/color { Rgb, has_hue }
+import ./src/grain { smooth }
 import ./src/matches
 import ./src/outline { OutlineWidth }
 import ./src/palette { Palette, Swatch }
@@ -96,6 +97,17 @@ export fn hatch(
   claim if succeeds { rules.has_true_rooms(result) }
   claim if succeeds {
     every area in result.areas { rules.has_fitting_spacing(area, options.spacings) }
+  }
+
+  // An area's color comes from its own pixels. Which of them are blur or dust is left open.
+  claim if succeeds {
+    any is_absorbed: List<Bool> {
+      rules.has_true_colors(
+        result,
+        smooth(Picture.from_rgb(Frame { width, height }, rgb)).colors,
+        is_absorbed,
+      )
+    }
   }
 
   // No area is given a tincture while another is about as close.
@@ -199,5 +211,9 @@ export fn hatch(
     widest_line: flaws.widest_line(),
   }
 
-  engrave(find_areas(picture, palette, flaws), palette, tools)
+  regions = find_areas(picture, palette, flaws)
+  spec absorbed = regions.is_absorbed
+  plate = engrave(regions, palette, tools)
+  prove rules.has_true_colors(plate, smooth(picture).colors, absorbed)
+  plate
 }

@@ -5,6 +5,7 @@ import ./color { gap, gap_of }
 import ./edges { is_fringe }
 import ./grain { grain, smooth }
 import ./linework { find_linework }
+import ./means { adds_up }
 import ./paint { Paint }
 import ./palette { Palette }
 import ./picture { Picture }
@@ -22,6 +23,9 @@ pub fn Flaws.widest_line(self) -> Size {
 
 pub fn find_areas(scan: Picture, palette: Palette, flaws: Flaws = Flaws {}) -> Regions {
   claim result.frame == scan.frame
+  claim every i, paint in result.paints {
+    adds_up(paint, result.pixels(smooth(scan)).counted(i, result.map.size))
+  }
 
   picture = smooth(scan)
   var regions = find_patches(picture, palette, flaws)
@@ -41,6 +45,9 @@ pub fn find_areas(scan: Picture, palette: Palette, flaws: Flaws = Flaws {}) -> R
   // What was dissolved may have been all that kept two regions apart.
   join_alike(edit regions, palette)
   cut_out_blots(edit regions, picture, flaws.widest_line())
+
+  // The joins have kept the same sums, but this way no slip in them can reach an area's color.
+  regions.paints = regions.measure_paints(picture)
   regions
 }
 

@@ -45,6 +45,13 @@ test "a speck is absorbed, and anything larger is kept" {
   expect areas_of("rrrrrr ryyyrr rrrrrr", 2) == "000000 011100 000000"
 }
 
+test "dust doesn't tint the area that absorbs it, and all the rest of that area counts" {
+  regions = find_areas(sketch("rrrRRR ryrRyR rrrRRR"), five_colors(), Flaws { speck_size: 1 })
+  expect written(regions.frame, at => if regions.is_absorbed[at] { '#' } else { '.' })
+    == "...... .#..#. ......"
+  expect regions.paints.map(paint => paint.mean().red) == [188]
+}
+
 test "areas of one color are joined once the speck between them is gone" {
   expect areas_of("rrrybrrr", 1) == "00000000"
 }

@@ -37,6 +37,11 @@ pub data Picture { frame: Frame, colors: List<Rgb> } where colors.size == frame.
 pub fn Picture.from_rgb(frame: Frame, rgb: [u8]) -> Picture {
   require rgb.size == 3 * frame.size()
 
+  claim result.frame == frame
+  claim every at, color in result.colors {
+    [color.red, color.green, color.blue] == rgb[3 * at..3 * at + 3]
+  }
+
   colors = List.filled_by(frame.size(), at => {
     Rgb { red: rgb[3 * at], green: rgb[3 * at + 1], blue: rgb[3 * at + 2] }
   })

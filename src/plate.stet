@@ -3,6 +3,7 @@
 import ./aging { Aging }
 import ./color { Rgb }
 import ./line_limits { confirm_lines }
+import ./means
 import ./outline { OutlineWidth, trace_outlines }
 import ./palette { Palette, Reading }
 import ./pattern { Pattern, Spacing, Weight, needs_spacing }
@@ -80,6 +81,8 @@ pub fn engrave(take regions: Regions, palette: Palette, tools: Tools) -> Plate {
   claim result.width == regions.frame.width and result.height == regions.frame.height
   claim result.aging == palette.aging
   claim rules.has_shape(result)
+  claim result.area_map == regions.map and result.areas.size == regions.paints.size
+  claim every i, area in result.areas { means.is_mean(area.color, regions.paints[i]) }
   claim every pixel in result.pixels { pixel == 0 or pixel == 255 }
   claim rules.prints_own_patterns(result, tools.patterns, tools.line_weight)
   claim rules.lists_what_it_left(result)

@@ -2,6 +2,7 @@
 
 import graph { UnionFind }
 import ./color { Rgb, gap }
+import ./means { Pixels, adds_up }
 import ./paint { Paint }
 import ./picture { Frame, Picture }
 
@@ -159,10 +160,21 @@ pub fn Regions.cut_out(edit self, picture: Picture, is_cut: [Bool]) {
   self = parts
 }
 
+pub spec fn Regions.pixels(self, picture: Picture) -> Pixels {
+  Pixels { colors: picture.colors, map: @map, is_absorbed: @is_absorbed }
+}
+
 // Adds up each region's paint afresh.
 pub fn Regions.measure_paints(self, picture: Picture) -> List<Paint> {
+  spec pixels = @pixels(picture)
+
+  claim result.size == @paints.size
+  claim every i, paint in result { adds_up(paint, pixels.counted(i, @map.size)) }
+
   var paints = @paints.map(paint => Paint { is_linework: paint.is_linework })
   for at, region in @map {
+    invariant every i, paint in paints { adds_up(paint, pixels.counted(i, at)) }
+
     if not @is_absorbed[at] { paints[region].add(picture.colors[at]) }
   }
 

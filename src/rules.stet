@@ -2,6 +2,7 @@
 
 import ./borders { Borders, follows }
 import ./color { Rgb, lightness }
+import ./means { Pixels }
 import ./pattern { Pattern, Spacing, Weight }
 import ./plate { Area, Plate, Treatment }
 import ./squares { Grid }
@@ -70,6 +71,12 @@ pub spec fn divides_areas(plate: Plate) -> Bool {
         or plate.pixels[second] == 0
     }
   }
+}
+
+// Each area's color is the mean of its own pixels, leaving out those that were absorbed.
+pub spec fn has_true_colors(plate: Plate, colors: [Rgb], is_absorbed: [Bool]) -> Bool {
+  pixels = Pixels { colors, map: plate.area_map, is_absorbed }
+  every i, area in plate.areas { pixels.has_mean(i, area.color) }
 }
 
 // An area's room is the side of the largest square that fits in it, clear of the outlines.
