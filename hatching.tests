@@ -460,22 +460,29 @@ fn hatched_field(field: Int, wear: Wear, charge_at: fn(Int, Int) -> Rgb?) -> Pla
   }))
 }
 
-// The rows of the heraldic table that a charge can be darker than, and those that are darker.
-type MetalRow = Int where 0 <= it <= 1
-type ColorRow = Int where 2 <= it <= 5
+// Any row of the heraldic table but sable, on which black doesn't show.
+type PaintRow = Int where 0 <= it <= 5
+
+// README.md gives this limit: so much blur can leave nothing of nine dark pixels on a dark field.
+fn is_beyond_telling(field: Int, row: Int, shape: Shape, size: Int, wear: Wear) -> Bool {
+  size == 3 and shape is :square | :roundel and wear.blur_passes == 2 and min(field, row) >= gules
+}
 
 test "a scan that was painted without ink has no drawn lines" (
-  field: MetalRow,
-  row: ColorRow,
+  field: PaintRow,
+  row: HuedRow,
   shape: Shape,
   size: ChargeSize,
   wear: Wear,
 ) {
+  if row == field { return }
+
   plate = hatched_field(field, wear, (x, y) => {
     if shape.covers(size, x, y) { heraldic[row].color } else { none }
   })
 
   expect not treatments(plate).has(:linework)
+  if is_beyond_telling(field, row, shape, size, wear) { return }
   if size < 5 { expect plate.flagged.has(plate.area_map[24 * 48 + 24]) }
 
   // Blur pales a small charge as fading does, so the smallest may not be known by their color.
@@ -499,9 +506,6 @@ test "a paint that isn't in the table is listed, and isn't a drawn line" {
 }
 
 type PenWidth = Int where 2 <= it <= 4
-
-// Any row of the heraldic table but sable, on which black doesn't show.
-type PaintRow = Int where 0 <= it <= 5
 
 test "a black line on any worn scan is a drawn line, and nothing is listed" (
   field: PaintRow,
@@ -636,13 +640,15 @@ test "a narrow charge isn't taken for the faint middle of its own outline" {
 type InkedSize = Int where 6 <= it <= 10
 
 test "a charge stays paint when the painter draws around it" (
-  field: MetalRow,
-  row: ColorRow,
+  field: PaintRow,
+  row: HuedRow,
   is_sloping: Bool,
   size: InkedSize,
   has_wide_pen: Bool,
   wear: Wear,
 ) {
+  if row == field { return }
+
   shape: Shape = if is_sloping { :bend } else { :stripe }
   pen_width = if has_wide_pen { 2 } else { 1 }
   plate = hatched_field(field, wear, (x, y) => {
@@ -725,10 +731,9 @@ test "on any worn field, a charge that's larger than a speck keeps its shape and
   size: ChargeSize,
   wear: Wear,
 ) {
-  // README.md gives this limit: so much blur can leave nothing of nine dark pixels on a dark field.
-  is_beyond_telling =
-    size == 3 and shape is :square | :roundel and wear.blur_passes == 2 and min(field, row) >= gules
-  if row != field and not is_beyond_telling { expect_charge_is_kept(field, row, shape, size, wear) }
+  if row != field and not is_beyond_telling(field, row, shape, size, wear) {
+    expect_charge_is_kept(field, row, shape, size, wear)
+  }
 }
 
 test "a tiny charge isn't taken for dust when blur has paled its corners" {
