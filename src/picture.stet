@@ -23,6 +23,15 @@ pub inline fn Frame.visit_around(self, at: Size, reach: u8, visit: fn(Size)) {
   }
 }
 
+// Visits each pixel that touches this one, even at a corner, and comes before it.
+pub inline fn Frame.visit_earlier(self, x: Size, y: Size, visit: fn(Size)) {
+  at = y * @width + x
+  if y > 0 and x > 0 { visit(at - @width - 1) }
+  if y > 0 { visit(at - @width) }
+  if y > 0 and x + 1 < @width { visit(at - @width + 1) }
+  if x > 0 { visit(at - 1) }
+}
+
 // Visits each pixel that shares a side with this one.
 pub inline fn Frame.visit_sides(self, at: Size, visit: fn(Size)) {
   x = at % @width

@@ -101,20 +101,22 @@ fn Regions.best_neighbor(self, at: Size, color: Rgb, colors: [Rgb]) -> u32? {
 pub fn Regions.join_touching(edit self, should_join: fn(Paint, Paint) -> Bool) {
   frame = @frame
   var sets = UnionFind()
-  for at in 0..@map.size {
-    region = @map[at]
-    frame.visit_around(at, 1, next => {
-      if next > at or @map[next] == region { return }
+  for y in 0..frame.height {
+    for x in 0..frame.width {
+      region = @map[y * frame.width + x]
+      frame.visit_earlier(x, y, next => {
+        if @map[next] == region { return }
 
-      (a, b) = (sets.find(region), sets.find(@map[next]))
-      if a != b and should_join(@paints[a], @paints[b]) {
-        var paint = @paints[a]
-        paint.mix_in(@paints[b])
-        paint.is_linework = @paints[a].is_linework and @paints[b].is_linework
-        _ = sets.union(a, b)
-        @paints[sets.find(a)] = paint
-      }
-    })
+        (a, b) = (sets.find(region), sets.find(@map[next]))
+        if a != b and should_join(@paints[a], @paints[b]) {
+          var paint = @paints[a]
+          paint.mix_in(@paints[b])
+          paint.is_linework = @paints[a].is_linework and @paints[b].is_linework
+          _ = sets.union(a, b)
+          @paints[sets.find(a)] = paint
+        }
+      })
+    }
   }
 
   @renumber(sets.labels(@paints.size))
