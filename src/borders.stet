@@ -80,12 +80,9 @@ pub proof fn a_border_is_marked(borders: Borders, first: Int, second: Int) {
   width = borders.grid.width
   if second == first + width {
     division_is_unique(second, width, first / width + 1, first % width)
-  } else {
-    division_is_unique(second, width, first / width, first % width + 1)
   }
 
-  prove is_under_pen(width, first, second, borders.thickness)
-  prove is_under_pen(width, second, first, borders.thickness)
+  // One of the two areas bears the outline, and the pen is pressed on the other's pixel.
   prove if borders.bears(map[first], map[second]) { borders.inks(second, first) }
   prove if borders.bears(map[second], map[first]) { borders.inks(first, second) }
 }

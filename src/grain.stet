@@ -24,6 +24,7 @@ fn smooth_pixel(picture: Picture, at: Size) -> Rgb {
   var paint = Paint {}
   paint.add(color)
   picture.frame.visit_around(at, 1, next => {
+    // Each pixel so far is within 40 of this one, so their mean will be too.
     invariant paint.count >= 1
     invariant (paint.red - paint.count * color.red).abs() <= 40 * paint.count
     invariant (paint.green - paint.count * color.green).abs() <= 40 * paint.count

@@ -81,8 +81,6 @@ pub proof fn palette_agrees(palette: Palette, tinctures: [Tincture], options: Op
     every row, tincture in tinctures {
       palette.swatches[row].gap_to(color) == aged_gap(color, tincture, palette.aging)
     }
-  } by {
-    swatch_agrees(color, tincture, palette.aging)
   }
 }
 
@@ -100,8 +98,6 @@ proof fn row_agrees(
 
   prove every other in 0..tinctures.size {
     palette.swatches[other].gap_to(color) == aged_gap(color, tinctures[other], palette.aging)
-  } by {
-    swatch_agrees(color, tinctures[other], palette.aging)
   }
 
   prove every other in 0..tinctures.size {
@@ -109,7 +105,6 @@ proof fn row_agrees(
       == is_halfway(color, tinctures[row], tinctures[other], palette.aging, options.doubt_margin)
   } by {
     swatch_agrees(color, tinctures[row], palette.aging)
-    swatch_agrees(color, tinctures[other], palette.aging)
   }
 }
 

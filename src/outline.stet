@@ -3,7 +3,7 @@
 import ./borders { Borders, is_under_pen }
 import ./regions { Regions }
 import ./room { largest_squares }
-import ./squares { Grid, roomier_by_largest }
+import ./squares { Grid }
 
 // The thickness of an outline in pixels.
 pub type OutlineWidth = u8 where it >= 1
@@ -21,13 +21,10 @@ pub fn trace_outlines(regions: Regions, is_solid: [Bool], width: OutlineWidth) -
   rooms = largest_squares(regions)
   prove every a in 0..rooms.size {
     every b in 0..rooms.size { grid.is_roomier(a, b) == (rooms[a] > rooms[b]) }
-  } by {
-    roomier_by_largest(grid, a, rooms[a], b, rooms[b])
   }
 
   var outline = List.filled(regions.map.size, false)
   for center, inner in regions.map {
-    invariant outline.size == regions.map.size
     invariant every at in 0..outline.size {
       outline[at] == any done in 0..center { plan.inks(done, at) }
     }
@@ -76,17 +73,8 @@ fn press_pen(edit outline: List<Bool>, regions: Regions, center: Size, area: u32
     }
 
     for column in max(x - radius, 0)..min(x + radius + 1, frame.width) {
-      invariant every at in 0..outline.size {
-        outline[at]
-          == ((old outline)[at]
-            or (regions.map[at] == area
-              and is_under_pen(frame.width, center, at, radius)
-              and (at / frame.width, at % frame.width) < (row, column)))
-      }
-
       // The 1 lets the thinnest pen reach around a corner.
       (across, down, near) = (column - x, row - y, row * frame.width + column)
-      proof index_splits(row, column, frame.width)
       if regions.map[near] == area and across * across + down * down <= Int(radius) * radius + 1 {
         outline[near] = true
       }

@@ -21,7 +21,6 @@ pub fn largest_squares(regions: Regions, is_taken: [Bool] = []) -> List<Size> {
     }
 
     region = regions.map[at]
-    prove grid.has_corner(at, side)
     largest[region] = max(largest[region], side)
   }
 

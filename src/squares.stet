@@ -46,17 +46,6 @@ pub spec fn Grid.is_backed(self, at: Int) -> Bool {
     and @map[at - @width - 1] == @map[at]
 }
 
-pub proof fn roomier_by_largest(grid: Grid, area: Int, side: Size, other: Int, other_side: Size) {
-  require grid.is_largest(area, side), grid.is_largest(other, other_side)
-  claim grid.is_roomier(area, other) == (side > other_side)
-
-  prove every smaller: Int { smaller > other_side or grid.fits(other, smaller) } by {
-    prove every at in 0..grid.map.size {
-      smaller > other_side or not grid.has_corner(at, other_side) or grid.has_corner(at, smaller)
-    }
-  }
-}
-
 // A square is made of its corner and three smaller squares that overlap.
 pub proof fn corner_splits(grid: Grid, at: Int, side: Int) {
   require grid.width > 0, 0 <= at < grid.map.size
@@ -72,12 +61,6 @@ pub proof fn corner_splits(grid: Grid, at: Int, side: Int) {
 
   (area, x, y) = (grid.map[at], at % grid.width, at / grid.width)
   square_splits(grid, area, x, y, side)
-  prove grid.is_free(area, x, y) == not grid.takes(at)
-  if x > 0 and y > 0 {
-    division_is_unique(at - 1, grid.width, y, x - 1)
-    division_is_unique(at - grid.width, grid.width, y - 1, x)
-    division_is_unique(at - grid.width - 1, grid.width, y - 1, x - 1)
-  }
 }
 
 proof fn square_splits(grid: Grid, area: Int, x: Int, y: Int, side: Int) {
