@@ -1,6 +1,11 @@
 # Notes
 
 ## Open questions
+- **When blur makes dust and a tiny charge look alike, which should win?** Rule 6 does, so blurred
+  dust is sometimes kept. Even so, a dark charge of 3 by 3 pixels on a dark field can be lost if it's
+  blurred twice, which breaks that rule. A finer scan avoids both.
+- **How faint a line should be printed?** A blurred one of 1 pixel on a dark field can be as faint as
+  grain, and may have gaps or vanish. Looking for fainter ones could print brush marks in black.
 - **Does a very dull row of the table have a hue?** One whose channels are less than 40 apart is taken
   to have none, so a gray area can be given it. Otherwise that paint would count as gray once it had
   faded by 40%, and rules 8 and 9 couldn't both hold. The catalog tool's table has no such color.
@@ -21,7 +26,9 @@
 ## Other rules
 - Paint that has faded by about 45% or more is as close to white as to its color, and may be doubtful.
 - The painter's thin black lines are printed solid and never listed, even where they have faded or
-  blurred to gray. So is a black charge that's no wider than `pen_width`.
+  blurred to gray. So is a black charge that's no wider than `pen_width`. README.md says where the
+  scan can't tell.
+- A speck that lies on one field is measured together with the pixels around it that it has tinted.
 - An area holds a spacing if a square of three steps fits in it somewhere, clear of the outlines.
 - An area that's too small is left blank. A blank or solid one is never too small.
 - An area that's far from every color is listed as unmatched, and left blank.
