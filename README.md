@@ -68,7 +68,7 @@ Blurred ink hardly darkens a red, blue, green or purple. So a faint stroke count
 That's the limit for a stroke that's too thin and blurred to tell. In practice, with the default options, on a field of any tincture but black:
 - A black line of 2 to 4 pixels is printed and not listed in every test, with up to 40% fading, any yellowing, blur and grain. Blur can thicken it.
 - One of 1 pixel isn't listed either. It's whole if it's sharp, or blurred once with no grain. Otherwise it can have gaps, and blurred twice on a dark field it can vanish.
-- A colored charge that's 3 pixels wide is never ink in any test. A blurred one of 1 or 2 pixels may be taken for ink, or for its ground.
+- A colored charge that's 3 pixels wide is never ink in any test, though with the worst wear, a purple one of 3 by 3 can turn gray and be printed as a dot. A blurred one of 1 or 2 pixels may be taken for ink, or for its ground.
 - Where the painter has drawn around a charge or along it, blur can merge up to some 5 pixels of paint with the line. An outlined stripe of 6 is paint in every test.
 - A blurred gray or black stroke can count as ink when it's up to 2 pixels wider than `pen_width`.
 
