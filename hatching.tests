@@ -405,6 +405,16 @@ test "on any worn scan, a field keeps its color and a gray charge on it gets no 
   }
 }
 
+test "a faded field keeps its color on a scan of 310 by 372" {
+  shield = Bounds { left: 20, top: 20, right: 289, bottom: 351 }
+  wear = Wear { fade: 35, yellowing: 0, blur_passes: 0, grain: 0 }
+  plate = hatched_scan(wear.scan(Frame { width: 310, height: 372 }, (x, y) => {
+    if shield.covers(x, y) { heraldic[azure].color } else { white_paper }
+  }))
+
+  expect treatments(plate) == [:plain(argent), :hatched(azure, 8)]
+}
+
 test "a small faded charge on a soft scan is listed, and isn't a drawn line" {
   stripe = Bounds { left: 70, top: 10, right: 74, bottom: 49 }
   (paint, row, place) = each(
