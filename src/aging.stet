@@ -1,6 +1,7 @@
 // Works out how much a picture has aged, from the picture as a whole.
 
 import ./color { Rgb, chroma, gap, gap_of, has_hue, lightness }
+import ./paint { Paint }
 import ./picture { Picture }
 
 pub type Percent = Int where 0 <= it <= 100
@@ -47,14 +48,14 @@ const paint_reach: u16 = 40
 // Returns the aging that best turns `colors` into those of the picture. Yellowing is judged from
 // the bare paper alone, since with two numbers to choose, any dull paint could be explained.
 pub fn estimate_aging(picture: Picture, colors: [Rgb]) -> Aging {
-  samples = sample(picture)
+  shades = shades_of(picture)
   paper = paper_of(colors)
   yellowing = best_percent(100, percent => {
-    paper_misfit(samples, Aging { yellowing: percent }.apply(paper))
+    paper_misfit(shades, Aging { yellowing: percent }.apply(paper))
   })
 
   fade = best_percent(most_fade, percent => {
-    misfit(samples, colors.map(color => Aging { fade: percent, yellowing }.apply(color)))
+    misfit(shades, colors.map(color => Aging { fade: percent, yellowing }.apply(color)))
   })
 
   Aging { fade, yellowing }
@@ -77,29 +78,34 @@ fn best_percent(most: Percent, cost_of: fn(Percent) -> Int) -> Percent {
   best
 }
 
-// All samples that are out of reach cost the same, so a strange color can't pull the table its way.
-fn misfit(samples: [Rgb], colors: [Rgb]) -> Int {
-  samples.sum(sample => {
+// All pixels that are out of reach cost the same, so a strange color can't pull the table its way.
+fn misfit(shades: [Shade], colors: [Rgb]) -> Int {
+  shades.sum(shade => {
     var least = gap_of(paint_reach)
-    for color in colors { least = min(least, gap(sample, color)) }
-    least
+    for color in colors { least = min(least, gap(shade.color, color)) }
+    shade.count * least
   })
 }
 
 // This adds up distances, in hundredths, and not their squares. The blurred edge of gold paint
-// looks like yellower paper, and squared, a few such samples would outweigh the paper itself.
-fn paper_misfit(samples: [Rgb], paper: Rgb) -> Int {
-  samples.sum(sample => (100 * 100 * min(gap(sample, paper), gap_of(paper_reach))).isqrt())
+// looks like yellower paper, and squared, a few such pixels would outweigh the paper itself.
+fn paper_misfit(shades: [Shade], paper: Rgb) -> Int {
+  shades.sum(shade => {
+    shade.count * (100 * 100 * min(gap(shade.color, paper), gap_of(paper_reach))).isqrt()
+  })
 }
 
-const sample_count = 4096
+// How many pixels have about this color.
+data Shade { color: Rgb, count: Int }
 
-// A large prime stride scatters the samples, where a grid could fall in step with stripes.
-const sample_stride = 2_654_435_761
+// Every pixel is counted, since a sample could miss the only paint in a picture.
+fn shades_of(picture: Picture) -> List<Shade> {
+  var cells = List.filled(32 * 32 * 32, Paint {})
+  for color in picture.colors {
+    cells[(Int(color.red) / 8 * 32 + color.green / 8) * 32 + color.blue / 8].add(color)
+  }
 
-fn sample(picture: Picture) -> List<Rgb> {
-  size = picture.colors.size
-  List.filled_by(min(size, sample_count), i => picture.colors[i * sample_stride % size])
+  cells.filter(cell => cell.count > 0).map(cell => Shade { color: cell.mean(), count: cell.count })
 }
 
 pub proof fn gray_stays_gray(level: u8, aging: Aging) {
