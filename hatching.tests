@@ -684,6 +684,45 @@ test "faded gold is still gold when its blurred edge is much of the bare paper" 
   expect treatment_at(plate, 32, 32) is :hatched(1, _)
 }
 
+// A field that's 41 pixels wide, with a charge in its middle. Around it is a margin of paper, and
+// around that some of the scanner's white lid.
+fn shield_on_paper(field: Rgb, charge: Rgb, margin: Int, lid: Int, wear: Wear) -> Picture {
+  middle = 20 + margin + lid
+  frame = Frame { width: 2 * middle + 1, height: 2 * middle + 1 }
+  Wear { ..wear, fade: 0, yellowing: 0 }.scan(frame, (x, y) => {
+    out = max((x - middle).abs(), (y - middle).abs())
+    if out > 20 + margin { return white_paper }
+    wear.aged(if out <= 7 { charge } else if out <= 20 { field } else { white_paper })
+  })
+}
+
+// Returns the treatment of the pixel that's so far to the right of the middle.
+fn treatment_from_middle(plate: Plate, out: Int) -> Treatment {
+  treatment_at(plate, plate.width / 2 + out, plate.height / 2)
+}
+
+test "blue on yellowed paper is still blue when the scanner's lid shows around it" {
+  blue = heraldic[azure].color
+  wear = Wear { fade: 20, yellowing: 100, blur_passes: 1, grain: 0 }
+  plate = hatched_scan(shield_on_paper(blue, blue, 4, 6, wear))
+  expect treatment_from_middle(plate, 0) == :hatched(azure, 8)
+}
+
+// Returns the heraldic table with another color for one row.
+fn heraldic_with(row: Int, color: Rgb) -> List<Tincture> {
+  var rows = copy heraldic
+  rows[row].color = color
+  rows
+}
+
+test "a faded field of pale gold isn't taken for yellowed paper" {
+  gold = rgb_of(240, 208, 96)
+  wear = Wear { fade: 40, yellowing: 0, blur_passes: 0, grain: 0 }
+  scan =
+    wear.scan(Frame { width: 64, height: 64 }, (_, y) => if y < 60 { gold } else { white_paper })
+  expect treatments(hatched_scan(scan, heraldic_with(1, gold))) == [:hatched(1, 8), :plain(argent)]
+}
+
 type Row = Int where 0 <= it <= 6
 
 // Whether a pixel within `reach` of this one is on the other side of the shape's edge.
