@@ -723,6 +723,37 @@ test "a faded field of pale gold isn't taken for yellowed paper" {
   expect treatments(hatched_scan(scan, heraldic_with(1, gold))) == [:hatched(1, 8), :plain(argent)]
 }
 
+type PaperMargin = Int where 4 <= it <= 10
+type LidWidth = Int where 0 <= it <= 10
+type WhiteLevel = u8 where it >= 220
+type GoldsBlue = u8 where it <= 100
+
+test "no paint gets another's tincture, whatever the margins and the table's white and gold" (
+  field: HuedRow,
+  charge: HuedRow,
+  margin: PaperMargin,
+  lid: LidWidth,
+  white: WhiteLevel,
+  golds_blue: GoldsBlue,
+  wear: Wear,
+) {
+  var rows = heraldic_with(argent, rgb_of(white, white, white))
+  rows[1].color.blue = golds_blue
+
+  // Between the lid and the field, the paper has to be wider than a fringe.
+  paper = if lid > 0 { margin + 3 } else { Int(margin) }
+  scan = shield_on_paper(rows[field].color, rows[charge].color, paper, lid, wear)
+  plate = hatched_scan(scan, rows)
+  for (out, row) in [(0, Int(charge)), (14, Int(field)), (24, argent)] {
+    expect match treatment_from_middle(plate, out) {
+      :hatched(given, _) | :plain(given) | :too_small(given) => given == row
+      // So much fading takes a paint about halfway to an off-white.
+      :doubtful(_, rival) => white < 255 and wear.fade > 30 and rival == argent
+      :linework | :unmatched(_) => false
+    }
+  }
+}
+
 type Row = Int where 0 <= it <= 6
 
 // Whether a pixel within `reach` of this one is on the other side of the shape's edge.
