@@ -715,6 +715,14 @@ fn heraldic_with(row: Int, color: Rgb) -> List<Tincture> {
   rows
 }
 
+test "heavy grain and blur don't hide that the paper inside a white lid has yellowed" {
+  var rows = heraldic_with(argent, rgb_of(246, 246, 246))
+  rows[1].color.blue = 61
+  wear = Wear { fade: 39, yellowing: 98, blur_passes: 2, grain: 12 }
+  plate = hatched_scan(shield_on_paper(rows[azure].color, rows[1].color, 7, 4, wear), rows)
+  expect plate.aging.yellowing >= 95
+}
+
 test "a faded field of pale gold isn't taken for yellowed paper" {
   gold = rgb_of(240, 208, 96)
   wear = Wear { fade: 40, yellowing: 0, blur_passes: 0, grain: 0 }

@@ -40,59 +40,104 @@ pub fn Aging.is_gray(self, color: Rgb) -> Bool { @chroma_of(color) <= 20 }
 // Paint that has faded further is nearer to white than to its own color.
 const most_fade = 50
 
+// Fading and yellowing are estimated to this many percent.
+const step = 5
+
 // How near a pixel has to be to an aged color to count as evidence. Paper is held to less, so that
 // pale yellow paint isn't taken for it.
 const paper_reach: u16 = 25
 const paint_reach: u16 = 40
 
 // Returns the aging that best turns `colors` into those of the picture. Yellowing is judged from
-// the bare paper alone, since with two numbers to choose, any dull paint could be explained.
+// the bare paper, since with two numbers to choose, any dull paint could be explained.
 pub fn estimate_aging(picture: Picture, colors: [Rgb]) -> Aging {
   shades = shades_of(picture)
-  paper = paper_of(colors)
-  yellowing = best_percent(100, percent => {
-    paper_misfit(shades, Aging { yellowing: percent }.apply(paper))
-  })
+  papers = [white, white_of(colors)]
+  fits =
+    likely_yellowings(shades, papers).map(yellowing => best_fit(shades, yellowing, colors, papers))
 
-  fade = best_percent(most_fade, percent => {
-    misfit(shades, colors.map(color => Aging { fade: percent, yellowing }.apply(color)))
-  })
+  // Most of what looks like paper may be faded gold, or the scanner's lid. But no paint is just as
+  // the table has it, so another yellowing has to explain the picture much better.
+  var best = fits[0]
+  for fit in fits[1..] {
+    if is_much_better(fit, best, shades) { best = fit }
+  }
 
-  Aging { fade, yellowing }
+  best.aging
 }
 
-// Returns the table's own white, if it has one.
-fn paper_of(colors: [Rgb]) -> Rgb {
+// Returns the table's own white, if it has one. That may be the paper's color, or a silver paint's.
+fn white_of(colors: [Rgb]) -> Rgb {
   whites = colors.filter(color => min(color.red, min(color.green, color.blue)) >= 200)
   whites.max_by(color => lightness(color)) else white
 }
 
-// A tie goes to the least, so a picture is taken to be fresh unless something shows otherwise.
-fn best_percent(most: Percent, cost_of: fn(Percent) -> Int) -> Percent {
-  var best: Percent = 0, least_cost = cost_of(0)
-  for percent in 5..=most by 5 {
-    cost = cost_of(percent)
-    if cost < least_cost { (best, least_cost) = (percent, cost) }
+// Returns each yellowing at which something looks like bare paper, the commonest first, and then 0.
+fn likely_yellowings(shades: [Shade], papers: [Rgb]) -> List<Percent> {
+  weights = List.filled_by(100 / step + 1, i => {
+    paper_weight(shades, papers.map(paper => Aging { yellowing: i * step }.apply(paper)))
+  })
+
+  // The blurred edge of a paint can look like paper too, but there's much less of it.
+  var likely = List<Percent>()
+  for i, weight in weights {
+    is_peak = weights[max(i - 1, 0)..min(i + 2, weights.size)].all(next => next <= weight)
+    if is_peak and weights.all(other => other < 8 * weight) { likely.push(i * step) }
   }
 
-  best
+  likely.sort_by(yellowing => -weights[yellowing / step])
+  likely.push_unique(0)
+  likely
 }
 
-// All pixels that are out of reach cost the same, so a strange color can't pull the table its way.
-fn misfit(shades: [Shade], colors: [Rgb]) -> Int {
+// Counts the pixels that could be paper, each for more the nearer it is. This goes by distances, in
+// hundredths. With their squares, the blurred edge of gold paint would outweigh the paper itself.
+fn paper_weight(shades: [Shade], papers: [Rgb]) -> Int {
   shades.sum(shade => {
-    var least = gap_of(paint_reach)
-    for color in colors { least = min(least, gap(shade.color, color)) }
-    shade.count * least
+    distance = (100 * 100 * least_gap(shade.color, papers, paper_reach)).isqrt()
+    shade.count * (100 * paper_reach - distance)
   })
 }
 
-// This adds up distances, in hundredths, and not their squares. The blurred edge of gold paint
-// looks like yellower paper, and squared, a few such pixels would outweigh the paper itself.
-fn paper_misfit(shades: [Shade], paper: Rgb) -> Int {
-  shades.sum(shade => {
-    shade.count * (100 * 100 * min(gap(shade.color, paper), gap_of(paper_reach))).isqrt()
+// An aging, and the colors that it explains. The grounds are no evidence of fading.
+data Fit { aging: Aging, grounds: List<Rgb>, paints: List<Rgb> }
+
+// A tie goes to the least fading, so paint is taken to be fresh unless something shows otherwise.
+fn best_fit(shades: [Shade], yellowing: Percent, colors: [Rgb], papers: [Rgb]) -> Fit {
+  // A white background hasn't yellowed with the paper.
+  grounds = papers.map(paper => Aging { yellowing }.apply(paper)) + [white]
+  fits = List.filled_by(most_fade / step + 1, i => {
+    aging = Aging { fade: i * step, yellowing }
+    Fit { aging, grounds, paints: colors.map(color => aging.apply(color)) }
   })
+
+  fits.min_by(fit => fit.total_misfit(shades)) else panic("a fade of 0 is always tried")
+}
+
+// What neither explains, such as blur, is left out, or enough of it would hide the difference.
+fn is_much_better(fit: Fit, other: Fit, shades: [Shade]) -> Bool {
+  explained = shades.filter(shade => {
+    min(fit.misfit(shade.color), other.misfit(shade.color)) < gap_of(paint_reach)
+  })
+
+  3 * fit.total_misfit(explained) < 2 * other.total_misfit(explained)
+}
+
+fn Fit.total_misfit(self, shades: [Shade]) -> Int {
+  shades.sum(shade => shade.count * @misfit(shade.color))
+}
+
+// All colors that are out of reach cost the same, so a strange one can't pull the table its way.
+fn Fit.misfit(self, color: Rgb) -> Int {
+  to_ground = least_gap(color, @grounds, paper_reach)
+  if to_ground < gap_of(paper_reach) { to_ground } else { least_gap(color, @paints, paint_reach) }
+}
+
+// Returns the gap to the nearest of some colors, or that of `reach` if none is within it.
+fn least_gap(color: Rgb, others: [Rgb], reach: u16) -> Int {
+  var least = gap_of(reach)
+  for other in others { least = min(least, gap(color, other)) }
+  least
 }
 
 // How many pixels have about this color.
