@@ -1,4 +1,4 @@
-import ./src/color { Rgb }
+import ./src/color { Rgb, mix }
 import ./src/plate { Bounds, Treatment }
 import ./src/scans { Wear, blurred, painted, rgb_of, yellowed_paper }
 import ./src/sketches { ink, written }
@@ -760,6 +760,20 @@ test "no paint gets another's tincture, whatever the margins and the table's whi
       :linework | :unmatched(_) => false
     }
   }
+}
+
+// Returns what becomes of a charge that was painted halfway between two rows of the table.
+fn treatment_of_mixture(first: Int, second: Int, field: Int, wear: Wear) -> Treatment {
+  mixture = mix(heraldic[first].color, heraldic[second].color, 4)
+  treatment_from_middle(
+    hatched_scan(shield_on_paper(heraldic[field].color, mixture, 6, 0, wear)),
+    0,
+  )
+}
+
+test "a paint halfway between purple and black is still doubtful when it has faded" {
+  wear = Wear { fade: 40, yellowing: 0, blur_passes: 0, grain: 0 }
+  expect treatment_of_mixture(purpure, sable, gules, wear) == :doubtful(purpure, sable)
 }
 
 type Row = Int where 0 <= it <= 6
