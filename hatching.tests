@@ -778,6 +778,27 @@ test "a paint halfway between purple and black is still doubtful when it has fad
 
 type Row = Int where 0 <= it <= 6
 
+test "a paint halfway between two others gets neither, however the shield has aged" (
+  first: Row,
+  second: Row,
+  field: HuedRow,
+  wear: Wear,
+) {
+  if first == second { return }
+
+  // The age is estimated in steps of 5, and the mixture is only a tie at its true age.
+  sharp = Wear {
+    fade: wear.fade / 5 * 5,
+    yellowing: wear.yellowing / 5 * 5,
+    blur_passes: 0,
+    grain: 0,
+  }
+
+  treatment = treatment_of_mixture(first, second, field, sharp)
+  expect not (treatment is :hatched(given, _) | :plain(given) | :too_small(given)
+    and (given == first or given == second))
+}
+
 // Whether a pixel within `reach` of this one is on the other side of the shape's edge.
 fn Shape.has_edge_near(self, size: Int, x: Int, y: Int, reach: Int) -> Bool {
   any row in y - reach..=y + reach {

@@ -2,9 +2,9 @@
 
 import ../hatching { Options, Tincture }
 import ./aging { Aging }
-import ./color { Rgb, has_hue, lies_between }
+import ./color { Rgb, has_hue }
 import ./palette { Palette, Swatch }
-import ./rules { is_clearly_longer, squared_distance }
+import ./rules { is_clearly_longer, is_tie, squared_distance }
 
 // Whether a row is within the tolerance of a color, isn't a hue for a gray, and has no rival.
 pub spec fn is_clear_match(
@@ -27,8 +27,8 @@ pub spec fn is_clear_match(
     }
 }
 
-// Whether a color lies between two tinctures as they were before any fading, and isn't clearly
-// nearer to the first.
+// Whether a color lies between two tinctures and isn't clearly nearer to the first, either as they
+// were before any fading, or as they are on the scan.
 spec fn is_halfway(
   color: Rgb,
   first: Tincture,
@@ -38,9 +38,8 @@ spec fn is_halfway(
 ) -> Bool {
   opaque
   unfaded = Aging { ..aging, fade: 0 }
-  (near, far) = (unfaded.apply(first.color), unfaded.apply(second.color))
-  lies_between(color, near, far)
-    and not is_clearly_longer(squared_distance(color, far), squared_distance(color, near), margin)
+  is_tie(color, unfaded.apply(first.color), unfaded.apply(second.color), margin)
+    or is_tie(color, aging.apply(first.color), aging.apply(second.color), margin)
 }
 
 // The squared distance to a tincture that has faded as the scan has, half as much, or not at all.

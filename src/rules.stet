@@ -1,7 +1,7 @@
 // The terms that the claims about a plate use. None of this is built into the library.
 
 import ./borders { Borders, follows }
-import ./color { Rgb, lightness }
+import ./color { Rgb, lies_between, lightness }
 import ./means { Pixels }
 import ./pattern { Pattern, Spacing, Weight }
 import ./plate { Area, Plate, Treatment }
@@ -129,6 +129,12 @@ pub spec fn squared_distance(a: Rgb, b: Rgb) -> Int {
 pub spec fn is_clearly_longer(long: Int, short: Int, margin: Int) -> Bool {
   opaque
   long * 100 * 100 > short * (100 + margin) * (100 + margin)
+}
+
+// Whether a color lies between two others, and isn't clearly nearer to the first.
+pub spec fn is_tie(color: Rgb, near: Rgb, far: Rgb, margin: Int) -> Bool {
+  lies_between(color, near, far)
+    and not is_clearly_longer(squared_distance(color, far), squared_distance(color, near), margin)
 }
 
 pub proof fn outlines_divide_areas(
