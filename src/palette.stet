@@ -2,7 +2,7 @@
 
 import ./aging { Aging }
 import ./color { Rgb, gap, gap_of, has_hue, lies_between }
-import ./rules { is_clearly_longer }
+import ./rules { is_clearly_longer, is_tie }
 
 // What a painted color was taken for. The numbers are rows of the table, counted from 0.
 pub type Reading = sure(Size) | doubtful(nearest: Size, rival: Size) | unmatched(nearest: Size)
@@ -53,17 +53,12 @@ pub spec fn Palette.is_in_reach(self, paint: Rgb, row: Int) -> Bool {
     and not (@swatches[row].has_hue and @aging.is_gray(paint))
 }
 
-// Whether the paint lies between two rows as they were before fading, and is about as close to the
-// other as to this one.
+// Whether the paint is a tie between two rows, either before or after they have faded.
 pub spec fn Palette.is_halfway(self, paint: Rgb, row: Int, other: Int) -> Bool {
   0 <= row < @swatches.size
     and 0 <= other < @swatches.size
-    and lies_between(paint, @swatches[row].unfaded, @swatches[other].unfaded)
-    and not is_clearly_longer(
-      gap(paint, @swatches[other].unfaded),
-      gap(paint, @swatches[row].unfaded),
-      @doubt_margin,
-    )
+    and (is_tie(paint, @swatches[row].unfaded, @swatches[other].unfaded, @doubt_margin)
+      or is_tie(paint, @swatches[row].faded, @swatches[other].faded, @doubt_margin))
 }
 
 pub fn Palette.classify(self, paint: Rgb) -> Reading {
@@ -106,12 +101,16 @@ pub fn Palette.classify(self, paint: Rgb) -> Reading {
 }
 
 // Fading mustn't explain away a paint that's halfway between two colors. A middle gray could be a
-// faded black, but it could as well be a dirty white.
+// faded black, but it could as well be a dirty white. Nor must a lack of fading explain away one
+// that has faded along with the rest of the picture.
 fn Palette.is_rival(self, other: Swatch, nearest: Swatch, paint: Rgb) -> Bool {
-  if @is_about_as_close(other.gap_to(paint), nearest.gap_to(paint)) { return true }
+  @is_about_as_close(other.gap_to(paint), nearest.gap_to(paint))
+    or @is_torn(paint, nearest.unfaded, other.unfaded)
+    or @is_torn(paint, nearest.faded, other.faded)
+}
 
-  @is_about_as_close(gap(paint, other.unfaded), gap(paint, nearest.unfaded))
-    and lies_between(paint, nearest.unfaded, other.unfaded)
+fn Palette.is_torn(self, paint: Rgb, nearest: Rgb, rival: Rgb) -> Bool {
+  @is_about_as_close(gap(paint, rival), gap(paint, nearest)) and lies_between(paint, nearest, rival)
 }
 
 // Whether the rival is at most the margin farther away than the nearest color.
