@@ -776,6 +776,11 @@ test "a paint halfway between purple and black is still doubtful when it has fad
   expect treatment_of_mixture(purpure, sable, gules, wear) == :doubtful(purpure, sable)
 }
 
+test "a doubtful charge doesn't pull the estimated fading its own way" {
+  wear = Wear { fade: 30, yellowing: 65, blur_passes: 0, grain: 0 }
+  expect treatment_of_mixture(azure, sable, 1, wear) is :doubtful(_, _)
+}
+
 type Row = Int where 0 <= it <= 6
 
 test "a paint halfway between two others gets neither, however the shield has aged" (
