@@ -90,14 +90,16 @@ fn likely_yellowings(shades: [Shade], papers: [Rgb]) -> List<Percent> {
   likely
 }
 
-// Counts the pixels that could be paper, each for more the nearer it is. This goes by distances, in
-// hundredths. With their squares, the blurred edge of gold paint would outweigh the paper itself.
+// Counts the pixels that could be paper, each for more the nearer it is. Going by squares, the
+// blurred edge of gold paint would outweigh the paper itself.
 fn paper_weight(shades: [Shade], papers: [Rgb]) -> Int {
   shades.sum(shade => {
-    distance = (100 * 100 * least_gap(shade.color, papers, paper_reach)).isqrt()
-    shade.count * (100 * paper_reach - distance)
+    shade.count * (100 * paper_reach - hundredths(least_gap(shade.color, papers, paper_reach)))
   })
 }
+
+// Returns a distance in hundredths, given its square.
+fn hundredths(square: Int) -> Int { (100 * 100 * square).isqrt() }
 
 // An aging, and the colors that it explains. The grounds are no evidence of fading.
 data Fit { aging: Aging, grounds: List<Rgb>, paints: List<Rgb> }
@@ -111,7 +113,9 @@ fn best_fit(shades: [Shade], yellowing: Percent, colors: [Rgb], papers: [Rgb]) -
     Fit { aging, grounds, paints: colors.map(color => aging.apply(color)) }
   })
 
-  fits.min_by(fit => fit.total_misfit(shades)) else panic("a fade of 0 is always tried")
+  // Going by squares, a little paint that's far from the table would outweigh a lot that's on it.
+  fits.min_by(fit => shades.sum(shade => shade.count * hundredths(fit.misfit(shade.color))))
+    else panic("a fade of 0 is always tried")
 }
 
 // What neither explains, such as blur, is left out, or enough of it would hide the difference.
