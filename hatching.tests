@@ -762,6 +762,24 @@ test "no paint gets another's tincture, whatever the margins and the table's whi
   }
 }
 
+// Hatches a line that's drawn in the table's own black, which is a gray of this level.
+fn hatched_black_line(level: u8, field: Int, wear: Wear, width: Int) -> Plate {
+  rows = heraldic_with(sable, rgb_of(level, level, level))
+  scan = wear.scan(Frame { width: 48, height: 56 }, (x, y) => {
+    if Shape.stripe.covers(width, x, y) { return rows[sable].color }
+    if y < 46 { rows[field].color } else { white_paper }
+  })
+
+  hatched_scan(scan, rows)
+}
+
+test "a line on gold is printed when the table's black is a charcoal" {
+  wear = Wear { fade: 0, yellowing: 0, blur_passes: 0, grain: 0 }
+  plate = hatched_black_line(51, 1, wear, 3)
+  expect drawn_rows(plate, :stripe, 3) == 20
+  expect plate.flagged.is_empty()
+}
+
 // Returns what becomes of a charge that was painted halfway between two rows of the table.
 fn treatment_of_mixture(first: Int, second: Int, field: Int, wear: Wear) -> Treatment {
   mixture = mix(heraldic[first].color, heraldic[second].color, 4)
