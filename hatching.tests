@@ -780,6 +780,21 @@ test "a line on gold is printed when the table's black is a charcoal" {
   expect plate.flagged.is_empty()
 }
 
+type BlackLevel = u8 where it <= 51
+
+test "a line in the table's own black is printed and not listed" (
+  level: BlackLevel,
+  field: PaintRow,
+  width: PenWidth,
+  wear: Wear,
+) {
+  // README.md gives this limit: once blurred, a paler black is hardly darker than green.
+  blur_passes = if level <= 35 { wear.blur_passes } else { 0 }
+  plate = hatched_black_line(level, field, Wear { ..wear, blur_passes }, width)
+  expect drawn_rows(plate, :stripe, width) == 20
+  expect plate.flagged.is_empty()
+}
+
 // Returns what becomes of a charge that was painted halfway between two rows of the table.
 fn treatment_of_mixture(first: Int, second: Int, field: Int, wear: Wear) -> Treatment {
   mixture = mix(heraldic[first].color, heraldic[second].color, 4)
