@@ -15,19 +15,29 @@ const least_faint_depth = 15
 // How far a line's color may be from a mixture of ink and the paint beside it.
 const stray: u16 = 25
 
-// Even fresh ink seldom scans as pure black. It's somewhere between these two.
+// Even fresh ink seldom scans as pure black. It's somewhere between these two, unless the table has
+// a paler black. A row that's lighter than `palest_black` is a gray paint.
 const ink = Rgb { red: 0, green: 0, blue: 0 }
 const weak_ink = Rgb { red: 25, green: 25, blue: 25 }
+const palest_black = 3 * 64
 
 // Whether `color` could be `paint` with any amount of black ink blurred into it.
-pub fn is_inked(color: Rgb, paint: Rgb, aging: Aging) -> Bool {
-  gap_to_inked(color, paint, aging) <= gap_of(stray)
+pub fn is_inked(color: Rgb, paint: Rgb, palette: Palette) -> Bool {
+  gap_to_inked(color, paint, palette) <= gap_of(stray)
 }
 
 // Ink often outlasts paint, so it may or may not have faded.
-fn gap_to_inked(color: Rgb, paint: Rgb, aging: Aging) -> Int {
+fn gap_to_inked(color: Rgb, paint: Rgb, palette: Palette) -> Int {
+  aging = palette.aging
   blurred = min(gap_to_mixture(color, ink, paint), gap_to_mixture(color, aging.apply(ink), paint))
-  min(blurred, gap_to_mixture(color, ink, aging.apply(weak_ink)))
+  var least = min(blurred, gap_to_mixture(color, ink, aging.apply(weak_ink)))
+  for swatch in palette.swatches {
+    if not swatch.has_hue and lightness(swatch.unfaded) <= palest_black {
+      least = min(least, gap_to_mixture(color, swatch.faded, paint))
+    }
+  }
+
+  least
 }
 
 // Returns whether each pixel is on a black line that's at most `pen_width` wide.
@@ -54,7 +64,7 @@ pub fn find_linework(
     (color, beside) = (picture.colors[at], unlined.colors[at])
     mark = mark_of(color, beside, aging)
     is_ink = mark != :unmarked
-      and (is_inked(color, beside, aging) or is_inked(color, lightest.colors[at], aging))
+      and (is_inked(color, beside, palette) or is_inked(color, lightest.colors[at], palette))
       and not is_paint(color, beside, far_unlined.colors[at], far_lightest.colors[at], palette)
     if is_ink { mark } else { Mark.unmarked }
   })
@@ -137,7 +147,7 @@ fn is_paint(color: Rgb, beside: Rgb, ground: Rgb, lightest: Rgb, palette: Palett
 // Whether ink on `ground` explains a color, and no tincture on it does so better. That matters
 // because a paint that's faded, yellowed and blurred can come within `stray` of gray.
 fn is_ink_on(color: Rgb, ground: Rgb, palette: Palette) -> Bool {
-  ink_gap = gap_to_inked(color, ground, palette.aging)
+  ink_gap = gap_to_inked(color, ground, palette)
   ink_gap <= gap_of(stray) and not palette.swatches.any(swatch => {
     swatch.has_hue and gap_to_mixture(color, swatch.faded, ground) < ink_gap
   })

@@ -1,7 +1,6 @@
 // Finds the scraps that a border can leave behind. Noise hides some pixels of a fringe, and a drawn
 // line can be too faint to be found, so what's left is judged a region at a time.
 
-import ./aging { Aging }
 import ./color { Rgb, gap, gap_of, is_near_mixture, mix }
 import ./grain { grain }
 import ./linework { is_inked }
@@ -33,7 +32,7 @@ pub fn find_slivers(regions: Regions, width: u8, palette: Palette) -> List<Bool>
     // Blur tints a line with the paint beside it, so that line is no evidence against the paint.
     if touches_line[i] and is_plainly_paint(colors[i], rooms[i], palette) { return false }
 
-    is_mixed_from(colors[i], flanking_colors(contacts[i]), palette.aging)
+    is_mixed_from(colors[i], flanking_colors(contacts[i]), palette)
   })
 }
 
@@ -66,11 +65,11 @@ fn flanking_colors(contacts: [Contact]) -> List<Rgb> {
   contacts.filter(contact => 10 * contact.count >= total).map(contact => contact.color)
 }
 
-fn is_mixed_from(color: Rgb, sources: [Rgb], aging: Aging) -> Bool {
+fn is_mixed_from(color: Rgb, sources: [Rgb], palette: Palette) -> Bool {
   for i, first in sources {
     for second in sources[..i] {
       for eighths in 0..=8 {
-        if is_inked(color, mix(first, second, eighths), aging) { return true }
+        if is_inked(color, mix(first, second, eighths), palette) { return true }
       }
     }
   }
