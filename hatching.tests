@@ -897,6 +897,28 @@ test "on any worn field, a charge that's larger than a speck keeps its shape and
   }
 }
 
+// Whether a square that lies across the border between two fields is an area of its own.
+fn is_kept_on_border(left: Row, right: Row, row: Row, size: Int, wear: Wear) -> Bool {
+  right_half = Bounds { left: 24, top: 2, right: 45, bottom: 45 }
+  plate = hatched_field(left, wear, (x, y) => {
+    if Shape.square.covers(size, x, y) { return heraldic[row].color }
+    if right_half.covers(x, y) { heraldic[right].color } else { none }
+  })
+
+  fields = [plate.area_map[8 * 48 + 8], plate.area_map[8 * 48 + 40]]
+  not fields.has(plate.area_map[24 * 48 + 24])
+}
+
+test "a blurred black charge between green and purple isn't absorbed" {
+  wear = Wear { fade: 30, yellowing: 50, blur_passes: 1, grain: 0 }
+  expect is_kept_on_border(purpure, vert, sable, 6, wear)
+}
+
+test "a sharp purple charge between blue and red isn't absorbed" {
+  wear = Wear { fade: 30, yellowing: 50, blur_passes: 0, grain: 0 }
+  expect is_kept_on_border(azure, gules, purpure, 6, wear)
+}
+
 test "a tiny charge isn't taken for dust when blur has paled its corners" {
   (field, row, size, wear) = each(
     (gules, 1, 3, Wear { fade: 30, yellowing: 0, blur_passes: 2, grain: 0 }),
