@@ -919,6 +919,22 @@ test "a sharp purple charge between blue and red isn't absorbed" {
   expect is_kept_on_border(azure, gules, purpure, 6, wear)
 }
 
+test "a charge across the border between any two fields is kept" (
+  left: Row,
+  right: Row,
+  wear: Wear,
+) {
+  for row in 0..=sable {
+    if row == left or row == right { continue }
+
+    // README.md gives these limits, below which blur can leave only a mixture of the two fields.
+    is_like_their_blur = row == purpure and [min(left, right), max(left, right)] == [gules, azure]
+    least_blurred = if is_like_their_blur { 8 } else { 4 + wear.blur_passes }
+    least = if wear.blur_passes == 0 { 3 } else { least_blurred }
+    for size in least..=least + 1 { expect is_kept_on_border(left, right, row, size, wear) }
+  }
+}
+
 test "a tiny charge isn't taken for dust when blur has paled its corners" {
   (field, row, size, wear) = each(
     (gules, 1, 3, Wear { fade: 30, yellowing: 0, blur_passes: 2, grain: 0 }),
