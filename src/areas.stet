@@ -66,7 +66,7 @@ type Kind = tincture(u32) | unsure | fringe | linework
 fn find_patches(picture: Picture, palette: Palette, flaws: Flaws) -> Regions {
   is_linework = find_linework(picture, flaws.pen_width, flaws.fringe_width, palette)
   kinds = List.filled_by(picture.frame.size(), at => {
-    if is_fringe(picture, at, flaws.fringe_width) { return Kind.fringe }
+    if is_fringe(picture, at, flaws.fringe_width, palette) { return Kind.fringe }
     if is_linework[at] { return Kind.linework }
     if palette.classify(picture.colors[at]) is :sure(row) { :tincture(u32(row)) } else { :unsure }
   })

@@ -1,7 +1,8 @@
 // Finds the pixels whose color comes from the scanning, and not from any one paint.
 
-import ./color { Rgb, gap, gap_of, lies_between }
+import ./color { Rgb, gap, gap_of, gap_to_mixture, lies_between }
 import ./grain { grain }
+import ./palette { Palette }
 import ./picture { Picture }
 
 // A step across, down and along each diagonal.
@@ -30,11 +31,19 @@ inline fn any_facing_pair(
 
 // Whether a pixel is a mixture of the colors on each side of it. A thin stripe isn't, since it has
 // either the same color on both sides, or a color of its own that's no mixture of theirs.
-pub fn is_fringe(picture: Picture, at: Size, reach: u8) -> Bool {
+pub fn is_fringe(picture: Picture, at: Size, reach: u8, palette: Palette) -> Bool {
   color = picture.colors[at]
   any_facing_pair(picture, at, reach, (before, after) => {
     gap(color, before) > gap_of(grain)
       and gap(color, after) > gap_of(grain)
       and lies_between(color, before, after)
+      and not is_third_paint(color, before, after, palette)
   })
+}
+
+// Whether a color is less than half as far from one in the table as from any mixture of two others.
+// A faded purple lies between red and blue, but it's more vivid than their blur.
+fn is_third_paint(color: Rgb, before: Rgb, after: Rgb, palette: Palette) -> Bool {
+  mixture_gap = gap_to_mixture(color, before, after)
+  palette.swatches.any(swatch => 2 * 2 * swatch.gap_to(color) < mixture_gap)
 }

@@ -1,8 +1,8 @@
-import ./sketches { sketch, written }
+import ./sketches { five_colors, sketch, written }
 
 fn fringes_of(text: Str, reach: u8) -> Text {
   picture = sketch(text)
-  written(picture.frame, at => if is_fringe(picture, at, reach) { '#' } else { '.' })
+  written(picture.frame, at => if is_fringe(picture, at, reach, five_colors()) { '#' } else { '.' })
 }
 
 test fringes_of {

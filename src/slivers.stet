@@ -9,9 +9,11 @@ import ./regions { Regions }
 import ./room { largest_squares }
 
 // Returns, for each region, whether it's at most `width` wide and could be a mixture of two
-// different colors that flank it, with or without ink. Plain paint beside a drawn line isn't one.
+// different colors that flank it, with or without ink. Plain paint beside a drawn line isn't one,
+// and nor is a small charge that lies across a border.
 pub fn find_slivers(regions: Regions, width: u8, palette: Palette) -> List<Bool> {
   colors = regions.paints.map(paint => paint.mean())
+  counts = regions.pixel_counts()
   rooms = largest_squares(regions)
   is_thin = List.filled_by(rooms.size, i => rooms[i] <= width and not regions.paints[i].is_linework)
 
@@ -31,9 +33,15 @@ pub fn find_slivers(regions: Regions, width: u8, palette: Palette) -> List<Bool>
   List.filled_by(colors.size, i => {
     // Blur tints a line with the paint beside it, so that line is no evidence against the paint.
     if touches_line[i] and is_plainly_paint(colors[i], rooms[i], palette) { return false }
+    if not touches_line[i] and is_compact(rooms[i], counts[i]) { return false }
 
     is_mixed_from(colors[i], flanking_colors(contacts[i]), palette)
   })
+}
+
+// What blur leaves is either very thin, or drawn out along the border.
+fn is_compact(room: Size, pixel_count: Int) -> Bool {
+  room >= least_paint_room and pixel_count <= 4 * room * room
 }
 
 // The scraps along a line are mostly thinner than this, or else duller than any tincture.
