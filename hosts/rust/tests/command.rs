@@ -68,3 +68,18 @@ fn the_widest_and_the_tallest_scans_are_hatched() {
         assert_eq!(black, width * height.div_ceil(8));
     }
 }
+
+#[cfg(target_os = "linux")]
+#[test]
+fn a_file_name_need_not_be_utf8() {
+    use std::{ffi::OsStr, os::unix::ffi::OsStrExt};
+
+    let name = Path::new(env!("CARGO_TARGET_TMPDIR")).join(OsStr::from_bytes(b"M\xfcller"));
+    let [scan, table, plate] = ["ppm", "txt", "pbm"].map(|extension| name.with_extension(extension));
+    fs::write(&scan, square([200, 30, 40])).unwrap();
+    fs::write(&table, TABLE).unwrap();
+    fs::write(&plate, "").unwrap();
+    let output = Command::new(env!("CARGO_BIN_EXE_catalog")).args([&scan, &table, &plate]).output().unwrap();
+    assert!(output.status.success(), "{output:?}");
+    assert!(fs::read(plate).unwrap().starts_with(b"P4\n14 14\n"));
+}
