@@ -1,11 +1,12 @@
 //! Hatches one scanned shield, writes its plate, and lists the areas that somebody should look at.
 
 use catalog::{netpbm, table::Table};
+use std::path::{Path, PathBuf};
 use std::{env, fmt::Display, fs, io, io::Write, process::ExitCode};
 use stet_hatching::{hatch, Options};
 
 fn main() -> ExitCode {
-    let arguments: Vec<String> = env::args().skip(1).collect();
+    let arguments: Vec<PathBuf> = env::args_os().skip(1).map(PathBuf::from).collect();
     let [scan, table, plate] = arguments.as_slice() else {
         eprintln!("usage: catalog SCAN.ppm TABLE.txt PLATE.pbm");
         return ExitCode::from(2);
@@ -19,7 +20,7 @@ fn main() -> ExitCode {
     }
 }
 
-fn run(scan_path: &str, table_path: &str, plate_path: &str) -> Result<(), String> {
+fn run(scan_path: &Path, table_path: &Path, plate_path: &Path) -> Result<(), String> {
     let scan = netpbm::read_ppm(&fs::read(scan_path).map_err(about(scan_path))?).map_err(about(scan_path))?;
     let table = Table::parse(&fs::read_to_string(table_path).map_err(about(table_path))?)
         .map_err(about(table_path))?;
@@ -31,9 +32,9 @@ fn run(scan_path: &str, table_path: &str, plate_path: &str) -> Result<(), String
     fs::write(plate_path, netpbm::write_pbm(&plate)).map_err(about(plate_path))?;
     let mut list = format!("{} of {} areas flagged\n", plate.flagged.len(), plate.areas.len());
     list.extend(plate.flagged.iter().map(|&index| table.describe(&plate.areas[index]) + "\n"));
-    io::stdout().write_all(list.as_bytes()).map_err(about("standard output"))
+    io::stdout().write_all(list.as_bytes()).map_err(|error| format!("standard output: {error}"))
 }
 
-fn about<E: Display>(path: &str) -> impl Fn(E) -> String + '_ {
-    move |error| format!("{path}: {error}")
+fn about<E: Display>(path: &Path) -> impl Fn(E) -> String + '_ {
+    move |error| format!("{}: {error}", path.display())
 }
