@@ -31,10 +31,11 @@ pub spec fn prints_own_patterns(plate: Plate, patterns: [Pattern], weight: Weigh
   }
 }
 
+// The list has each area that was left blank once, in order, and nothing else.
 pub spec fn lists_what_it_left(plate: Plate) -> Bool {
-  every i, area in plate.areas {
-    plate.flagged.has(i) == (area.treatment is :too_small(_) | :doubtful(_, _) | :unmatched(_))
-  }
+  plate.flagged == range_list(0, plate.areas.size).filter(i => {
+    plate.areas[i].treatment is :too_small(_) | :doubtful(_, _) | :unmatched(_)
+  })
 }
 
 pub spec fn grid_of(plate: Plate) -> Grid {
