@@ -19,7 +19,7 @@ const stray: u16 = 25
 // a paler black. A row that's lighter than `palest_black` is a gray paint.
 const ink = Rgb { red: 0, green: 0, blue: 0 }
 const weak_ink = Rgb { red: 25, green: 25, blue: 25 }
-const palest_black = 3 * 64
+const palest_black = Rgb { red: 64, green: 64, blue: 64 }
 
 // Whether `color` could be `paint` with any amount of black ink blurred into it.
 pub fn is_inked(color: Rgb, paint: Rgb, palette: Palette) -> Bool {
@@ -31,8 +31,9 @@ fn gap_to_inked(color: Rgb, paint: Rgb, palette: Palette) -> Int {
   aging = palette.aging
   blurred = min(gap_to_mixture(color, ink, paint), gap_to_mixture(color, aging.apply(ink), paint))
   var least = min(blurred, gap_to_mixture(color, ink, aging.apply(weak_ink)))
+  (weak, palest) = (lightness(aging.apply(weak_ink)), lightness(aging.apply(palest_black)))
   for swatch in palette.swatches {
-    if not swatch.has_hue and lightness(swatch.unfaded) <= palest_black {
+    if not swatch.has_hue and weak < lightness(swatch.faded) <= palest {
       least = min(least, gap_to_mixture(color, swatch.faded, paint))
     }
   }
