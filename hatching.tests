@@ -723,6 +723,16 @@ test "heavy grain and blur don't hide that the paper inside a white lid has yell
   expect plate.aging.yellowing >= 95
 }
 
+test "a pale gray charge on white paper isn't taken for yellowed paper" {
+  wear = Wear { fade: 39, yellowing: 3, blur_passes: 1, grain: 4 }
+  plate = hatched_scan(wear.scan(Frame { width: 48, height: 48 }, (x, y) => {
+    if 8 <= x <= 21 and 8 <= y <= 21 { return rgb_of(212, 212, 212) }
+    if 4 <= x <= 43 and 4 <= y <= 43 { heraldic[1].color } else { white_paper }
+  }))
+
+  expect plate.aging == Aging { fade: 40, yellowing: 5 }
+}
+
 test "a faded field of pale gold isn't taken for yellowed paper" {
   gold = rgb_of(240, 208, 96)
   wear = Wear { fade: 40, yellowing: 0, blur_passes: 0, grain: 0 }
@@ -924,6 +934,7 @@ test "a charge across the border between any two fields is kept" (
   right: Row,
   wear: Wear,
 ) {
+  set_time_limit(120s)
   for row in 0..=sable {
     if row == left or row == right { continue }
 

@@ -118,13 +118,16 @@ fn best_fit(shades: [Shade], yellowing: Percent, colors: [Rgb], papers: [Rgb]) -
     else panic("a fade of 0 is always tried")
 }
 
-// What neither explains, such as blur, is left out, or enough of it would hide the difference.
 fn is_much_better(fit: Fit, other: Fit, shades: [Shade]) -> Bool {
+  // What neither explains, such as blur, is left out, or enough of it would hide the difference.
   explained = shades.filter(shade => {
     min(fit.misfit(shade.color), other.misfit(shade.color)) < gap_of(paint_reach)
   })
 
+  // Any pale charge can be explained as paper, so the paints alone have to bear that out too.
+  painted = explained.filter(shade => not fit.is_ground(shade.color))
   3 * fit.total_misfit(explained) < 2 * other.total_misfit(explained)
+    and fit.total_misfit(painted) < other.total_misfit(painted)
 }
 
 fn Fit.total_misfit(self, shades: [Shade]) -> Int {
@@ -133,8 +136,11 @@ fn Fit.total_misfit(self, shades: [Shade]) -> Int {
 
 // All colors that are out of reach cost the same, so a strange one can't pull the table its way.
 fn Fit.misfit(self, color: Rgb) -> Int {
-  to_ground = least_gap(color, @grounds, paper_reach)
-  if to_ground < gap_of(paper_reach) { to_ground } else { least_gap(color, @paints, paint_reach) }
+  least_gap(color, if @is_ground(color) { @grounds } else { @paints }, paint_reach)
+}
+
+fn Fit.is_ground(self, color: Rgb) -> Bool {
+  @grounds.any(ground => gap(color, ground) < gap_of(paper_reach))
 }
 
 // Returns the gap to the nearest of some colors, or that of `reach` if none is within it.
