@@ -90,6 +90,8 @@ fn drawn_lines_add_nothing_to_the_list() {
         (1.0, Wear { pen_width: 1.0, ..Wear::default() }),
         (1.0, Wear { pen_width: 2.0, blur_passes: 1, ..Wear::default() }),
         (1.5, Wear { fade: 0.3, yellowing: 0.5, blur_passes: 1, noise: 8.0, pen_width: 1.5 }),
+        (1.0, Wear { fade: 0.21, yellowing: 0.79, blur_passes: 1, noise: 1.0, pen_width: 1.0 }),
+        (1.0, Wear { fade: 0.32, yellowing: 0.14, blur_passes: 1, noise: 4.0, pen_width: 1.5 }),
     ] {
         let hatched = Hatched::new(scale, wear);
         hatched.assert_read_as_painted(4.0);
