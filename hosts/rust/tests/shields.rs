@@ -110,3 +110,20 @@ fn drawn_lines_add_nothing_to_the_list() {
         ));
     }
 }
+
+#[test]
+fn a_blurred_line_along_a_border_adds_no_area_at_any_age() {
+    for pen_width in [1.0, 1.5, 2.0] {
+        for fade in [0.0, 0.2, 0.4] {
+            for yellowing in [0.0, 0.5, 1.0] {
+                let wear = Wear { fade, yellowing, blur_passes: 1, noise: 4.0, pen_width };
+                let areas = Hatched::new(1.0, wear).plate.areas;
+                let painted = areas.iter().filter(|area| area.treatment != Treatment::Linework);
+
+                // This leaves out the three stars. Where lines meet at a tip, the blot may be listed.
+                let others = painted.filter(|area| area.bounds.bottom >= 130);
+                assert_eq!(others.count(), PAINTED_AREAS - 3, "{wear:?}");
+            }
+        }
+    }
+}
