@@ -19,6 +19,7 @@ pub fn find_slivers(regions: Regions, width: u8, palette: Palette) -> List<Bool>
 
   // Thin regions don't count as neighbors, or the pieces of a real stripe would explain each other.
   var contacts = List.filled(colors.size, List<Contact>())
+  var fields = List.filled(colors.size, List<Contact>())
   var touches_line = List.filled(colors.size, false)
   for at, region in regions.map {
     if not is_thin[region] { continue }
@@ -27,6 +28,13 @@ pub fn find_slivers(regions: Regions, width: u8, palette: Palette) -> List<Bool>
       other = regions.map[next]
       if regions.paints[other].is_linework { touches_line[region] = true }
       if not is_thin[other] { add_contact(edit contacts[region], colors[other]) }
+
+      // A line along a border can hide the two fields from a scrap that they have tinted.
+      if rooms[region] < least_paint_room
+          and paint_toward(regions, at, next, width) is some(field)
+          and rooms[field] >= least_paint_room {
+        add_contact(edit fields[region], colors[field])
+      }
     })
   }
 
@@ -36,7 +44,22 @@ pub fn find_slivers(regions: Regions, width: u8, palette: Palette) -> List<Bool>
     if not touches_line[i] and is_compact(rooms[i], counts[i]) { return false }
 
     is_mixed_from(colors[i], flanking_colors(contacts[i]), palette)
+      or is_mixed_from(colors[i], flanking_colors(fields[i]), palette)
   })
+}
+
+// Returns the first painted region on the way from a pixel through its neighbor, if there are at
+// most `width` pixels of drawn line before it.
+fn paint_toward(regions: Regions, at: Size, next: Size, width: u8) -> u32? {
+  frame = regions.frame
+  (x, y) = (next % frame.width, next / frame.width)
+  (right, down) = (x - at % frame.width, y - at / frame.width)
+  for distance in 0..=Int(width) {
+    region = regions.map[try frame.locate(x + right * distance, y + down * distance)]
+    if not regions.paints[region].is_linework { return region }
+  }
+
+  none
 }
 
 // What blur leaves is either very thin, or drawn out along the border.
