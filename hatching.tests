@@ -907,6 +907,11 @@ test "on any worn field, a charge that's larger than a speck keeps its shape and
   }
 }
 
+test "a black stripe keeps its end when the rest of it is taken for a line" {
+  wear = Wear { fade: 5, yellowing: 8, blur_passes: 1, grain: 10 }
+  expect_charge_is_kept(azure, sable, :stripe, 5, wear)
+}
+
 // Whether a square that lies across the border between two fields is an area of its own.
 fn is_kept_on_border(left: Row, right: Row, row: Row, size: Int, wear: Wear) -> Bool {
   right_half = Bounds { left: 24, top: 2, right: 45, bottom: 45 }
