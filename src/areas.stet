@@ -10,7 +10,7 @@ import ./paint { Paint }
 import ./palette { Palette }
 import ./picture { Picture }
 import ./regions { Regions }
-import ./slivers { find_slivers }
+import ./slivers { find_slivers, return_to_lines }
 import ./specks { find_specks }
 
 // The sizes in pixels of what isn't a painted area. The defaults find none of it.
@@ -38,7 +38,9 @@ pub fn find_areas(scan: Picture, palette: Palette, flaws: Flaws = Flaws {}) -> R
   // Scraps hide each other's neighbors, so a second round finds some that the first can't.
   sliver_width = max(flaws.fringe_width, flaws.pen_width)
   for _ in 0..2 {
-    regions.dissolve(picture, find_slivers(regions, sliver_width, palette))
+    is_sliver = find_slivers(regions, sliver_width, palette)
+    return_to_lines(edit regions, is_sliver, palette)
+    regions.dissolve(picture, is_sliver)
     regions.dissolve(picture, find_specks(regions, scan, flaws.speck_size))
   }
 

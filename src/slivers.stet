@@ -107,3 +107,26 @@ fn is_mixed_from(color: Rgb, sources: [Rgb], palette: Palette) -> Bool {
 
   false
 }
+
+// Gives the pixels of each black or gray sliver to a line of the same color that it touches. If it
+// were dissolved, the field would close over it and cut the line short. This leaves it empty.
+pub fn return_to_lines(edit regions: Regions, is_sliver: [Bool], palette: Palette) {
+  colors = regions.paints.map(paint => paint.mean())
+  var lines = List<u32?>.filled(colors.size, none)
+  for at, region in regions.map {
+    if not is_sliver[region] or not palette.aging.is_gray(colors[region]) { continue }
+
+    regions.frame.visit_around(at, 1, next => {
+      other = regions.map[next]
+      if regions.paints[other].is_linework and gap(colors[region], colors[other]) <= gap_of(grain) {
+        lines[region] = other
+      }
+    })
+  }
+
+  for at in 0..regions.map.size {
+    if lines[regions.map[at]] is some(line) {
+      (regions.map[at], regions.is_absorbed[at]) = (line, true)
+    }
+  }
+}
