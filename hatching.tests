@@ -912,6 +912,11 @@ test "a black stripe keeps its end when the rest of it is taken for a line" {
   expect_charge_is_kept(azure, sable, :stripe, 5, wear)
 }
 
+test "grain just beyond a line's blur doesn't become a spur on it" {
+  wear = Wear { fade: 0, yellowing: 0, blur_passes: 1, grain: 10 }
+  expect_charge_is_kept(purpure, sable, :stripe, 4, wear)
+}
+
 // Whether a square that lies across the border between two fields is an area of its own.
 fn is_kept_on_border(left: Row, right: Row, row: Row, size: Int, wear: Wear) -> Bool {
   right_half = Bounds { left: 24, top: 2, right: 45, bottom: 45 }
