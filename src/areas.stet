@@ -66,7 +66,8 @@ type Kind = tincture(u32) | unsure | fringe | linework
 // Connects the pixels that plainly belong together. A corner pixel is never a fringe, so there's
 // always at least one patch.
 fn find_patches(picture: Picture, palette: Palette, flaws: Flaws) -> Regions {
-  is_linework = find_linework(picture, flaws.pen_width, flaws.fringe_width, palette)
+  var is_linework = find_linework(picture, flaws.pen_width, flaws.fringe_width, palette)
+  drop_strays(edit is_linework, picture, flaws.fringe_width, palette)
   kinds = List.filled_by(picture.frame.size(), at => {
     if is_fringe(picture, at, flaws.fringe_width, palette) { return Kind.fringe }
     if is_linework[at] { return Kind.linework }
@@ -82,6 +83,23 @@ fn find_patches(picture: Picture, palette: Palette, flaws: Flaws) -> Regions {
         and (is_linework[a] or gap(picture.colors[a], picture.colors[b]) <= gap_of(grain))
     },
   )
+}
+
+// Grain can pass for faint ink where a line's blur links it to the line. Such a pixel is still read
+// as its field's hue, and touches no ink but that blur.
+fn drop_strays(edit is_linework: List<Bool>, picture: Picture, fringe_width: u8, palette: Palette) {
+  for at in 0..is_linework.size {
+    if not is_linework[at] { continue }
+
+    :sure(row) = palette.classify(picture.colors[at]) else continue
+    var is_stray = palette.swatches[row].has_hue
+    picture.frame.visit_around(at, 1, next => {
+      is_stray =
+        is_stray and (not is_linework[next] or is_fringe(picture, next, fringe_width, palette))
+    })
+
+    if is_stray { is_linework[at] = false }
+  }
 }
 
 // A table may have two colors that are very close, and those are kept apart.
