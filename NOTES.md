@@ -1,9 +1,17 @@
 # Notes
 
 ## Open questions
-- **When blur makes dust and a tiny charge look alike, which should win?** Rule 6 does, so blurred
-  dust is sometimes kept. Even so, a dark charge of 3 by 3 pixels on a dark field can be lost if it's
-  blurred twice, which breaks that rule. A finer scan avoids both.
+- **Should the caller be able to give the scan's age?** Today it's only estimated, and rules 3, 8 and
+  9 depend on that. With no bare paper, yellowed blue can be hatched as black, unlisted. A charge that
+  has faded much more than its field is listed, or with some tables misread. A paint that's alone on
+  white is explained as fading if it can be, so brown can become black, and a pale tie white.
+- **Should a color that isn't in the table be listed more readily?** Within `tolerance`, the nearest
+  row wins. So on yellowed paper, a flesh-colored charge can be read as gold, and vanish on a gold field.
+- **Should an outline be thinned where it would fill an area?** It keeps its width, so a white hole of
+  4 pixels in a ring of 3 is printed solid black and isn't listed, against the spirit of rule 6.
+- **When blur makes dust, a fringe and a tiny charge look alike, which should win?** Rule 6 does, so
+  blurred dust and blots of ink are sometimes kept. Even so, the smallest blurred charges can be lost
+  or printed as ink, which breaks rules 6 and 10. README.md gives the sizes. A finer scan avoids both.
 - **How faint a line should be printed?** A blurred one of 1 pixel on a dark field can be as faint as
   grain, and may have gaps or vanish. Looking for fainter ones could print brush marks in black.
 - **Does a very dull row of the table have a hue?** One whose channels are less than 40 apart is taken
@@ -25,6 +33,7 @@
 
 ## Other rules
 - Paint that has faded by about 45% or more is as close to white as to its color, and may be doubtful.
+  If the table has an off-white or a pale gold, that can start above 30%, and rule 3 beats rule 9.
 - The painter's thin black lines are printed solid and never listed, even where they have faded or
   blurred to gray. So is a black charge that's no wider than `pen_width`. README.md says where the
   scan can't tell.
@@ -33,15 +42,18 @@
 - An area that's too small is left blank. A blank or solid one is never too small.
 - An area that's far from every color is listed as unmatched, and left blank.
 - The doubt margin is measured by straight distance in RGB.
-- Patches of one color that touch, even at a corner, are one area with one spacing.
+- Patches of one color that touch, even at a corner, are one area with one spacing. But a mesh that's
+  read as paint stays an area of its own.
 - An outline lies in the roomier of the two areas that it divides. There's none around a solid black
   area or a drawn line, and none along the edge of the picture.
 - Two rows of the table with the same color make that color doubtful, whatever their patterns.
 - Touching paints within 20 of each other in RGB are one area, unless each is clearly a different
   row of the table.
 - A strip that's no wider than `fringe_width` or `pen_width` is absorbed if it could be a mixture of
-  the two colors that flank it and black. That includes a real thin purple between red and blue.
-  Beside a drawn line, one is kept if it's at least 3 pixels wide and within 30 of a hue in the table.
+  the two colors that flank it and black. That can include a real thin purple between red and blue.
+  One that's at least 3 pixels wide is kept if it's beside a drawn line and within 30 of a hue in the
+  table, or if it touches no line and is at most four times as long as it's wide.
 - Blur and dust that are absorbed aren't listed, and don't count toward an area's color.
-- One fade and one yellowing are estimated for the whole scan. A paint may have faded less than that.
+- One fade and one yellowing are estimated for the whole scan, by most of its paint. A paint may
+  have faded less than that.
 - Sloping lines are spaced along the rows, so they're closer and thinner than upright ones.

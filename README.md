@@ -66,9 +66,11 @@ A stroke that's up to `pen_width` wide, and darker than what's on both sides of 
 Blurred ink hardly darkens a red, blue, green or purple. So a faint stroke counts too, if it's duller than its ground and at least three times `pen_width` long. Where lines run together into a patch that's wider than two pens and a fringe, as a fine mesh does, that patch is read as paint, by its mean color.
 
 That's the limit for a stroke that's too thin and blurred to tell. In practice, with the default options, on a field of any tincture but black:
-- A black line of 2 to 4 pixels is printed and not listed in every test, with up to 40% fading, any yellowing, blur and grain. Blur can thicken it.
-- One of 1 pixel isn't listed either. It's whole if it's sharp, or blurred once with no grain. Otherwise it can have gaps, and blurred twice on a dark field it can vanish.
-- A colored charge that's 3 pixels wide is never ink in any test, though with the worst wear, a purple one of 3 by 3 can turn gray and be printed as a dot. A blurred one of 1 or 2 pixels may be taken for ink, or for its ground.
+- On a single field, a black line of 2 to 4 pixels is printed and not listed in every test, with up to 40% fading, any yellowing, blur and grain. Blur can thicken it.
+- One of 1 pixel isn't listed either. It's whole if it's sharp, or blurred once with no grain. Otherwise it can have gaps, and on a dark field it can vanish.
+- A scrap of a blurred line may be listed where two meet at a sharp point, or, mostly if it's blurred twice, where it runs between two colors.
+- Ink may be as pale as your table's black, up to 404040. If that's paler than 232323, a blurred line on a dark field can have gaps or be listed.
+- A colored charge that's 3 pixels wide is never ink in any test, though with the worst wear, one of 3 by 3 can turn gray and be printed as a dot. So can blurred checks of 3 or 4 pixels, such as blue and gold, and red and blue ones can be hatched as purple. A blurred one of 1 or 2 pixels may be taken for ink, or for its ground.
 - Where the painter has drawn around a charge or along it, blur can merge up to some 5 pixels of paint with the line. An outlined stripe of 6 is paint in every test.
 - A blurred gray or black stroke can count as ink when it's up to 2 pixels wider than `pen_width`.
 
@@ -77,25 +79,29 @@ The thin parts of a black field or charge may be printed as lines.
 ## Small charges and dust
 In the tests, a sharp charge of 3 by 3 pixels or more keeps its exact shape, on any field. A blurred one keeps it to within a pixel for each pass of blur, which can take the tips off a star. There are limits:
 - A charge of just 3 by 3 that's blurred twice can be lost, if neither it nor its field is white or gold.
+- Across the border between two fields, a charge can be lost if it's under 5 pixels and blurred once, or under 6 and blurred twice. For a blurred purple between red and blue, that's under 8.
 - Blur mixes a small charge with its field, and it may then be listed as doubtful. One of under 6 pixels may be listed in pieces, and one of under 5 as the mixture, such as purple for blue on red.
 - Blur spreads dust too. A blurred speck may be kept as a tiny charge, or printed as a dot.
+
+## Age
+The yellowing is judged from the bare paper, so leave some in the scan. Without any, blue on very yellow paper can be hatched as black. A white lid or background may show around the paper, if it's less than about eight times as large, but it's safer to crop it off. The fading is judged from most of the paint, so a charge that has faded much more than the rest may not be known.
 
 ## Gray
 A scan can't say what a gray once was, so a gray area is never given a tincture that has a hue. If such a tincture is the nearest, the area is left blank and listed, as unmatched or doubtful. It can still be read as white, black or a gray row of your table.
 
-An area is gray if its red, green and blue are within 20 of each other once the yellowing is taken out. The yellowing is judged from the bare paper, so leave some in the scan. A row of the table has a hue if its red, green and blue span 40 or more, so an off-white or a blue-black has none.
+An area is gray if its red, green and blue are within 20 of each other once the yellowing is taken out. A row of the table has a hue if its red, green and blue span 40 or more, so an off-white or a blue-black has none.
 
 ## What's proved
 For every call of `hatch` that returns a plate, with its areas as they were found and its age as it was estimated:
 - Every pixel is pure black or pure white.
 - A pixel is black exactly when it's on an outline or its own area has ink there, so no pattern spills.
 - That ink depends only on the area's color, its spacing and the place on the plate, and each pattern repeats evenly. So areas of the same color and spacing line up.
-- The outlines are exactly what a round pen of `outline_width` covers along each border, on the roomier side, unless the other side is solid black. Wherever two areas share a side, one of the two pixels is black.
+- The outlines are exactly what a round pen of `outline_width` covers along each border, on the roomier side, unless the other side is solid black. Wherever two areas share a side, one of the two pixels is black. That allows an outline to fill a narrow area.
 - An area's `room` is the side of the largest square that fits in it, clear of the outlines. A hatched area has the widest spacing that fits in that three times, and an area is too small only if none does. Only a blank or solid tincture is printed without a spacing.
 - An area's `color` is the mean of one or more of its own pixels, after a smoothing that moves no level by more than 40. That only blur and dust are left out is just tested.
-- An area that isn't a drawn line gets a tincture exactly when that's a clear match for its color. A clear match is within `tolerance`, as the table stands after aging, and every other row is farther by more than `doubt_margin`. If the color lies between it and another row, that has to be so before fading too.
+- An area that isn't a drawn line gets a tincture exactly when that's a clear match for its color. A clear match is within `tolerance`, as the table stands after aging, and every other row is farther by more than `doubt_margin`. If the color lies between it and another row, as they were before fading or as they are when fully faded, that has to be so at that stage too.
 - An area whose color is gray is never given a tincture that has a hue.
-- A doubtful, unmatched or too small area is listed and has no ink but outlines, and no other area is listed.
+- A doubtful, unmatched or too small area is listed once and has no ink but outlines, and nothing else is listed.
 - With a `pen_width` of 0 there are no drawn lines. Otherwise none holds a square that's wider than two pens and a fringe, which is 11 pixels by default.
 - An area that's a clear match for a hue, and within 30 of it, is a drawn line only if it touches a lighter area of that tincture, as a faint line on a field does.
 
@@ -105,7 +111,7 @@ It's also proved that `hatch` reports a `Problem` only for a wrong number of byt
 - Finding the areas: that charges keep their shapes, and that fringes, grain and specks are absorbed. The proofs would allow a plate that's all one area.
 - Telling paint from drawn lines, within the two limits above. The proofs don't say that any line is found.
 - Estimating the age, the formula that ages the table, and so that faded paint is read as its own color.
-- When a color lies between two others, and whether an area with no clear match is called doubtful or unmatched, with which rows.
+- Which colors have a hue, when a color lies between two others, and whether an area with no clear match is called doubtful or unmatched, with which rows.
 - An area's bounds and pixel count, and what each pattern looks like at each line weight.
 - That no input makes the library panic. Indexes and sums are checked at run time, and a panic reaches Rust as an error.
 - The catalog tool.
