@@ -102,11 +102,5 @@ proof fn row_agrees(
   prove every other in 0..tinctures.size {
     palette.is_halfway(color, row, other)
       == is_halfway(color, tinctures[row], tinctures[other], palette.aging, options.doubt_margin)
-  } by {
-    swatch_agrees(color, tinctures[row], palette.aging)
   }
-}
-
-proof fn swatch_agrees(color: Rgb, tincture: Tincture, aging: Aging) {
-  claim Swatch(tincture.color, aging).gap_to(color) == aged_gap(color, tincture, aging)
 }
