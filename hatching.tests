@@ -790,6 +790,11 @@ test "a line on gold is printed when the table's black is a charcoal" {
   expect plate.flagged.is_empty()
 }
 
+test "a grainy line on red is whole when the table's black is only a little pale" {
+  wear = Wear { fade: 2, yellowing: 0, blur_passes: 1, grain: 9 }
+  expect drawn_rows(hatched_black_line(25, gules, wear, 2), :stripe, 2) == 20
+}
+
 type BlackLevel = u8 where it <= 51
 
 test "a line in the table's own black is printed and not listed" (

@@ -15,10 +15,13 @@ const least_faint_depth = 15
 // How far a line's color may be from a mixture of ink and the paint beside it.
 const stray: u16 = 25
 
-// Even fresh ink seldom scans as pure black. It's somewhere between these two, unless the table has
-// a paler black. A row that's lighter than `palest_black` is a gray paint.
+// Even fresh ink seldom scans as pure black. It's somewhere between these two.
 const ink = Rgb { red: 0, green: 0, blue: 0 }
 const weak_ink = Rgb { red: 25, green: 25, blue: 25 }
+
+// A black in the table that's between these counts as ink too. A darker one stays within `stray` of
+// ordinary ink even when it's blurred, and a paler one is a gray paint.
+const usual_black = Rgb { red: 20, green: 20, blue: 20 }
 const palest_black = Rgb { red: 64, green: 64, blue: 64 }
 
 // Whether `color` could be `paint` with any amount of black ink blurred into it.
@@ -31,9 +34,9 @@ fn gap_to_inked(color: Rgb, paint: Rgb, palette: Palette) -> Int {
   aging = palette.aging
   blurred = min(gap_to_mixture(color, ink, paint), gap_to_mixture(color, aging.apply(ink), paint))
   var least = min(blurred, gap_to_mixture(color, ink, aging.apply(weak_ink)))
-  (weak, palest) = (lightness(aging.apply(weak_ink)), lightness(aging.apply(palest_black)))
+  (usual, palest) = (lightness(aging.apply(usual_black)), lightness(aging.apply(palest_black)))
   for swatch in palette.swatches {
-    if not swatch.has_hue and weak < lightness(swatch.faded) <= palest {
+    if not swatch.has_hue and usual < lightness(swatch.faded) <= palest {
       least = min(least, gap_to_mixture(color, swatch.faded, paint))
     }
   }
