@@ -1076,3 +1076,65 @@ test "an edge that shades evenly over the caller's fringe width is absorbed" {
   expect plate.areas.size == 2 and plate.flagged.is_empty()
   expect 20 <= plate.areas[1].bounds.left <= 20 + width
 }
+
+fn square_at(first: Size, last: Size) -> Bounds {
+  Bounds { left: first, top: first, right: last, bottom: last }
+}
+
+// Hatches a scan of 100 by 100, whose colors are given as they are on the scan. Later patches lie
+// over earlier ones.
+fn hatched_patches(paper: Rgb, patches: [(Bounds, Rgb)], blur_passes: Int = 0) -> Plate {
+  wear = Wear { fade: 0, yellowing: 0, blur_passes, grain: 0 }
+  hatched_scan(wear.scan(Frame { width: 100, height: 100 }, (x, y) => {
+    patches.last_where(patch => patch.0.covers(x, y)).map(patch => patch.1) else paper
+  }))
+}
+
+const field_place = square_at(10, 89)
+const charge_place = square_at(35, 64)
+const cream_paper = rgb_of(242, 232, 209)
+const orange = rgb_of(235, 140, 40)
+
+test "a large charge that would be read as its field is outlined, left blank and listed" {
+  (paper, field, charge, row) = each(
+    (cream_paper, rgb_of(228, 182, 33), rgb_of(223, 164, 115), 1),
+    (white_paper, rgb_of(240, 200, 40), orange, 1),
+    (white_paper, rgb_of(200, 30, 40), rgb_of(200, 90, 30), gules),
+  )
+
+  plate = hatched_patches(paper, [(field_place, field), (charge_place, charge)], each(0, 1))
+  expect treatments(plate) == [:plain(argent), :hatched(row, 6), :unmatched(row)]
+  expect plate.flagged == [2]
+  expect plate.areas[2].bounds == charge_place and plate.areas[2].room == 30
+  for at, pixel in plate.pixels {
+    (x, y) = (at % 100, at / 100)
+    if square_at(34, 65).covers(x, y) { expect (pixel == 255) == charge_place.covers(x, y) }
+  }
+}
+
+test "a faded field that's retouched with fresh paint is one area" {
+  patches = [(field_place, rgb_of(216, 98, 104)), (charge_place, rgb_of(200, 30, 40))]
+  expect treatments(hatched_patches(white_paper, patches)) == [:plain(argent), :hatched(gules, 8)]
+}
+
+test "a field that shades gradually to orange is one area" {
+  plate = hatched_scan(painted(Frame { width: 100, height: 100 }, (x, y) => {
+    if field_place.covers(x, y) { rgb_of(240, u8(200 - max(x - 34, 0)), 40) } else { white_paper }
+  }))
+
+  expect treatments(plate) == [:plain(argent), :hatched(1, 8)]
+}
+
+test "an unusual shade is hatched if it has no neighbor of the same tincture" {
+  patches = [(field_place, rgb_of(200, 30, 40)), (charge_place, rgb_of(190, 150, 60))]
+  expect treatments(hatched_patches(white_paper, patches))
+    == [:plain(argent), :hatched(gules, 6), :hatched(1, 8)]
+}
+
+test "a stain on white or black is one area with it" {
+  patches = [(field_place, cream_paper), (charge_place, rgb_of(228, 182, 33))]
+  expect treatments(hatched_patches(white_paper, patches)) == [:plain(argent), :hatched(1, 8)]
+
+  black = [(field_place, heraldic[sable].color), (charge_place, rgb_of(62, 40, 20))]
+  expect treatments(hatched_patches(white_paper, black)) == [:plain(argent), :hatched(sable, 8)]
+}
