@@ -1,4 +1,4 @@
-import ./src/color { Rgb, mix }
+import ./src/color { Rgb, gap, mix }
 import ./src/plate { Bounds, Treatment }
 import ./src/scans { Wear, blurred, painted, rgb_of, yellowed_paper }
 import ./src/sketches { ink, written }
@@ -1137,4 +1137,64 @@ test "a stain on white or black is one area with it" {
 
   black = [(field_place, heraldic[sable].color), (charge_place, rgb_of(62, 40, 20))]
   expect treatments(hatched_patches(white_paper, black)) == [:plain(argent), :hatched(sable, 8)]
+}
+
+type Lean = Int where -3 <= it <= 3
+type TintDistance = Int where 30 <= it <= 80
+type PatchSide = Int where 10 <= it <= 20
+
+// A change of color, in any direction.
+data Tint { red: Lean, green: Lean, blue: Lean, distance: TintDistance }
+
+fn Tint.apply(self, color: Rgb) -> Rgb {
+  scale = F64(@distance) / F64(max(@red * @red + @green * @green + @blue * @blue, 1)).sqrt()
+  levels = [(color.red, @red), (color.green, @green), (color.blue, @blue)].map(((level, lean)) => {
+    u8((F64(level) + F64(lean) * scale).round().to_int_clamped(0, 255))
+  })
+
+  rgb_of(levels[0], levels[1], levels[2])
+}
+
+test "two paints of one tincture are kept apart exactly when they're large, unlike, and one is odd" (
+  tint: Tint,
+  side: PatchSide,
+  is_field_tinted: Bool,
+  wear: Wear,
+) {
+  set_time_limit(120s)
+  for row in 1..=purpure {
+    own = wear.aged(heraldic[row].color)
+    (field, charge) = if is_field_tinted { (tint.apply(own), own) } else { (own, tint.apply(own)) }
+    unaged = Wear { ..wear, fade: 0, yellowing: 0 }
+    plate = hatched_scan(unaged.scan(Frame { width: 48, height: 56 }, (x, y) => {
+      if square_at(20, 19 + side).covers(x, y) { return charge }
+      if y < 48 { field } else { wear.aged(white_paper) }
+    }))
+
+    // This is stricter than the defaults, so that grain is not enough to change a reading.
+    swatches = heraldic.map(tincture => Swatch(tincture.color, plate.aging))
+    palette = Palette { swatches, aging: plate.aging, doubt_margin: 35, tolerance: 95 }
+    if [field, charge].any(paint => palette.classify(paint) != :sure(row)) { continue }
+
+    // README.md gives these limits. Wear can move a mean color a little, and round a corner.
+    gaps = [gap(field, charge), swatches[row].gap_to(field), swatches[row].gap_to(charge)]
+    is_worn = wear.blur_passes > 0 or wear.grain > 0
+    if is_worn and gaps.any(found => 36 * 36 < found < 44 * 44) { continue }
+    if (wear.blur_passes > 1 or wear.grain > 0) and 12 <= side < 16 { continue }
+
+    if side <= 11 or gaps[0] <= 40 * 40 or max(gaps[1], gaps[2]) <= 40 * 40 {
+      expect plate.area_map[5 * 48 + 5] == plate.area_map[25 * 48 + 25]
+      continue
+    }
+
+    expect plate.area_map[5 * 48 + 5] != plate.area_map[25 * 48 + 25]
+    for (place, found) in [(5, gaps[1]), (25, gaps[2])] {
+      treatment = treatment_at(plate, place, place)
+      if found > 40 * 40 {
+        expect treatment == :unmatched(row)
+      } else {
+        expect treatment is :hatched(given, _) and given == row
+      }
+    }
+  }
 }
