@@ -135,13 +135,18 @@ export fn hatch(
     }
   }
 
-  // An area that isn't a drawn line is given a tincture exactly when that's a clear match.
+  // An area that isn't a drawn line is given a tincture exactly when that's a clear match. The one
+  // exception is an odd shade beside a lookalike, which is unmatched.
   claim if succeeds {
-    every area in result.areas {
+    every i, area in result.areas {
       every row in 0..tinctures.size {
-        area.treatment == :linework
-          or (rules.tincture_of(area.treatment) == row)
-            == matches.is_clear_match(area.color, row, tinctures, result.aging, options)
+        if matches.is_odd_one_out(result, i, row, tinctures, options) {
+          area.treatment is :unmatched(named) and named == row
+        } else {
+          area.treatment == :linework
+            or (rules.tincture_of(area.treatment) == row)
+              == matches.is_clear_match(area.color, row, tinctures, result.aging, options)
+        }
       }
     }
   }
@@ -209,6 +214,7 @@ export fn hatch(
     line_weight: options.line_weight,
     outline_width: options.outline_width,
     widest_line: flaws.widest_line(),
+    widest_patch: flaws.widest_patch(),
   }
 
   regions = find_areas(picture, palette, flaws)

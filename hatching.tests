@@ -312,9 +312,13 @@ const sable = 6
 
 const white_paper = rgb_of(255, 255, 255)
 
-fn hatched_scan(scan: Picture, rows: [Tincture] = heraldic) -> Plate {
+fn hatched_scan(
+  scan: Picture,
+  rows: [Tincture] = heraldic,
+  options: Options = Options {},
+) -> Plate {
   bytes = scan.colors.flat_map(color => [color.red, color.green, color.blue])
-  hatch(scan.frame.width, scan.frame.height, bytes, rows, Options {})
+  hatch(scan.frame.width, scan.frame.height, bytes, rows, options)
 }
 
 fn Bounds.covers(self, x: Int, y: Int) -> Bool { @left <= x <= @right and @top <= y <= @bottom }
@@ -1083,11 +1087,18 @@ fn square_at(first: Size, last: Size) -> Bounds {
 
 // Hatches a scan of 100 by 100, whose colors are given as they are on the scan. Later patches lie
 // over earlier ones.
-fn hatched_patches(paper: Rgb, patches: [(Bounds, Rgb)], blur_passes: Int = 0) -> Plate {
+fn hatched_patches(
+  paper: Rgb,
+  patches: [(Bounds, Rgb)],
+  blur_passes: Int = 0,
+  options: Options = Options {},
+) -> Plate {
   wear = Wear { fade: 0, yellowing: 0, blur_passes, grain: 0 }
-  hatched_scan(wear.scan(Frame { width: 100, height: 100 }, (x, y) => {
+  scan = wear.scan(Frame { width: 100, height: 100 }, (x, y) => {
     patches.last_where(patch => patch.0.covers(x, y)).map(patch => patch.1) else paper
-  }))
+  })
+
+  hatched_scan(scan, heraldic, options)
 }
 
 const field_place = square_at(10, 89)
@@ -1105,10 +1116,10 @@ test "a large charge that would be read as its field is outlined, left blank and
   plate = hatched_patches(paper, [(field_place, field), (charge_place, charge)], each(0, 1))
   expect treatments(plate) == [:plain(argent), :hatched(row, 6), :unmatched(row)]
   expect plate.flagged == [2]
-  expect plate.areas[2].bounds == charge_place and plate.areas[2].room == 30
+  expect plate.areas[2].bounds == charge_place and plate.areas[2].pixel_count == 30 * 30
   for at, pixel in plate.pixels {
     (x, y) = (at % 100, at / 100)
-    if square_at(34, 65).covers(x, y) { expect (pixel == 255) == charge_place.covers(x, y) }
+    if charge_place.covers(x, y) { expect (pixel == 255) == square_at(37, 62).covers(x, y) }
   }
 }
 
@@ -1155,6 +1166,16 @@ fn Tint.apply(self, color: Rgb) -> Rgb {
   rgb_of(levels[0], levels[1], levels[2])
 }
 
+// Whether a color is read as a row, even if wear moves each of its levels by `drift`.
+fn is_read_as(color: Rgb, row: Size, drift: Int, palette: Palette) -> Bool {
+  every corner in 0..27 {
+    levels = [(color.red, corner), (color.green, corner / 3), (color.blue, corner / 9)].map(
+      ((level, way)) => u8((level + (way % 3 - 1) * drift).clamp(0, 255))
+    )
+    palette.classify(rgb_of(levels[0], levels[1], levels[2])) == :sure(row)
+  }
+}
+
 test "two paints of one tincture are kept apart exactly when they're large, unlike, and one is odd" (
   tint: Tint,
   side: PatchSide,
@@ -1171,15 +1192,14 @@ test "two paints of one tincture are kept apart exactly when they're large, unli
       if y < 48 { field } else { wear.aged(white_paper) }
     }))
 
-    // This is stricter than the defaults, so that grain is not enough to change a reading.
     swatches = heraldic.map(tincture => Swatch(tincture.color, plate.aging))
-    palette = Palette { swatches, aging: plate.aging, doubt_margin: 35, tolerance: 95 }
-    if [field, charge].any(paint => palette.classify(paint) != :sure(row)) { continue }
+    palette = Palette { swatches, aging: plate.aging, doubt_margin: 25, tolerance: 100 }
+    drift = 2 * wear.blur_passes + (wear.grain + 1) / 2
+    if not [field, charge].all(paint => is_read_as(paint, row, drift, palette)) { continue }
 
     // README.md gives these limits. Wear can move a mean color a little, and round a corner.
     gaps = [gap(field, charge), swatches[row].gap_to(field), swatches[row].gap_to(charge)]
-    is_worn = wear.blur_passes > 0 or wear.grain > 0
-    if is_worn and gaps.any(found => 36 * 36 < found < 44 * 44) { continue }
+    if drift > 0 and gaps.any(found => 36 * 36 < found < 44 * 44) { continue }
     if (wear.blur_passes > 1 or wear.grain > 0) and 12 <= side < 16 { continue }
 
     if side <= 11 or gaps[0] <= 40 * 40 or max(gaps[1], gaps[2]) <= 40 * 40 {

@@ -8,6 +8,7 @@ import ./linework { find_linework }
 import ./means { adds_up }
 import ./paint { Paint }
 import ./palette { Palette }
+import ./parting { part_lookalikes }
 import ./picture { Picture }
 import ./regions { Regions }
 import ./slivers { find_slivers, return_to_lines }
@@ -20,6 +21,9 @@ pub data Flaws { fringe_width: u8 = 0, speck_size: Size = 0, pen_width: u8 = 0 }
 pub fn Flaws.widest_line(self) -> Size {
   if @pen_width == 0 { 0 } else { 2 * Int(@pen_width) + @fringe_width }
 }
+
+// A patch up to this wide is one area with any paint of its tincture that it touches.
+pub fn Flaws.widest_patch(self) -> Size { 2 * Int(@pen_width) + @fringe_width }
 
 pub fn find_areas(scan: Picture, palette: Palette, flaws: Flaws = Flaws {}) -> Regions {
   claim result.frame == scan.frame
@@ -46,6 +50,7 @@ pub fn find_areas(scan: Picture, palette: Palette, flaws: Flaws = Flaws {}) -> R
 
   // What was dissolved may have been all that kept two regions apart.
   join_alike(edit regions, palette)
+  part_lookalikes(edit regions, scan, picture, palette, flaws.fringe_width, flaws.widest_patch())
   cut_out_blots(edit regions, picture, flaws.widest_line())
 
   // The joins have kept the same sums, but this way no slip in them can reach an area's color.

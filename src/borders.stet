@@ -35,7 +35,7 @@ pub spec fn adjoins(grid: Grid, area: Int, other: Int) -> Bool {
 }
 
 // Whether a pixel shares a side with one of an area's.
-spec fn touches(grid: Grid, at: Int, area: Int) -> Bool {
+pub spec fn touches(grid: Grid, at: Int, area: Int) -> Bool {
   width = grid.width
   width > 0
     and (is_in(grid, at - width, area)

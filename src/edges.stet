@@ -47,3 +47,32 @@ fn is_third_paint(color: Rgb, before: Rgb, after: Rgb, palette: Palette) -> Bool
   mixture_gap = gap_to_mixture(color, before, after)
   palette.swatches.any(swatch => 2 * 2 * swatch.gap_to(color) < mixture_gap)
 }
+
+// Whether the color changes near a pixel faster than gradual shading does. That finds any edge
+// between colors that are twice `grain` apart, if it's no wider than `fringe_width`.
+pub fn is_near_soft_edge(picture: Picture, at: Size, fringe_width: u8) -> Bool {
+  color = picture.colors[at]
+  reach = Int(fringe_width) / 2 + 2
+  steps.any(((right, down)) => {
+    // A diagonal step is about 7/5 as long.
+    count = if right == 0 or down == 0 { reach } else { reach * 5 / 7 }
+    before = color_toward(picture, at, -right, -down, count)
+    after = color_toward(picture, at, right, down, count)
+    max(gap(color, before), gap(color, after)) > gap_of(grain)
+      or gap(before, after) > gap_of(3 * grain / 2)
+  })
+}
+
+// Returns the color that's `count` steps away, or the last one before a sharp edge or the frame's.
+fn color_toward(picture: Picture, at: Size, right: Int, down: Int, count: Int) -> Rgb {
+  frame = picture.frame
+  (x, y) = (at % frame.width, at / frame.width)
+  var color = picture.colors[at]
+  for distance in 1..=count {
+    next = frame.locate(x + right * distance, y + down * distance) else break
+    if gap(color, picture.colors[next]) > gap_of(2 * grain) { break }
+    color = picture.colors[next]
+  }
+
+  color
+}

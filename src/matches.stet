@@ -4,7 +4,8 @@ import ../hatching { Options, Tincture }
 import ./aging { Aging }
 import ./color { Rgb, has_hue }
 import ./palette { Palette, Swatch }
-import ./rules { is_clearly_longer, is_tie, squared_distance }
+import ./plate { Plate }
+import ./rules { grid_of, is_clearly_longer, is_tie, squared_distance, stands_out }
 
 // Whether a row is within the tolerance of a color, isn't a hue for a gray, and has no rival.
 pub spec fn is_clear_match(
@@ -24,6 +25,32 @@ pub spec fn is_clear_match(
           aged_gap(color, tinctures[row], aging),
           options.doubt_margin,
         ) and not is_halfway(color, tinctures[row], tinctures[other], aging, options.doubt_margin))
+    }
+}
+
+// Whether an area is a clear match for a row that has a hue, but is more than 40 from it, and
+// stands out from another area that's a clear match for it.
+pub spec fn is_odd_one_out(
+  plate: Plate,
+  area: Int,
+  row: Int,
+  tinctures: [Tincture],
+  options: Options,
+) -> Bool {
+  colors = plate.areas.map(each => each.color)
+  0 <= area < colors.size
+    and is_clear_match(colors[area], row, tinctures, plate.aging, options)
+    and has_hue(tinctures[row].color)
+    and aged_gap(colors[area], tinctures[row], plate.aging) > 40 * 40
+    and any other in 0..colors.size {
+      is_clear_match(colors[other], row, tinctures, plate.aging, options)
+        and stands_out(
+          grid_of(plate),
+          colors,
+          2 * options.pen_width + options.fringe_width,
+          area,
+          other,
+        )
     }
 }
 

@@ -3,6 +3,7 @@
 import ./aging { Aging }
 import ./color { Rgb }
 import ./line_limits { confirm_lines }
+import ./lookalikes { is_withheld, read_regions }
 import ./means
 import ./outline { OutlineWidth, trace_outlines }
 import ./palette { Palette, Reading }
@@ -27,7 +28,8 @@ pub type Treatment =
   | too_small(tincture: Size)
   // It was left blank, because it's about equally close to two colors.
   | doubtful(nearest: Size, rival: Size)
-  // It was left blank, because it's far from every color, or is gray and nearest to one with a hue.
+  // It was left blank, because it's far from every color, or is gray and nearest to one with a hue,
+  // or is an odd shade of the same tincture as an unlike paint that it touches.
   | unmatched(nearest: Size)
 
 pub table needs_review(treatment: Treatment) -> Bool {
@@ -75,9 +77,13 @@ pub data Tools {
   outline_width: OutlineWidth,
   // Nothing that's wider than this is printed as a drawn line.
   widest_line: Size,
+  // Only areas that are wider than this can be lookalikes.
+  widest_patch: Size,
 }
 
 pub fn engrave(take regions: Regions, palette: Palette, tools: Tools) -> Plate {
+  require tools.widest_line <= tools.widest_patch
+
   claim result.width == regions.frame.width and result.height == regions.frame.height
   claim result.aging == palette.aging
   claim rules.has_shape(result)
@@ -93,9 +99,18 @@ pub fn engrave(take regions: Regions, palette: Palette, tools: Tools) -> Plate {
     if rules.tincture_of(area.treatment) is some(row) { palette.is_match(area.color, row) }
   }
 
-  claim every area in result.areas {
+  claim every i, area in result.areas {
     every row in 0..palette.swatches.size {
-      if palette.is_match(area.color, row) and area.treatment != :linework {
+      if is_withheld(
+        rules.grid_of(result),
+        result.areas.map(each => each.color),
+        palette,
+        tools.widest_patch,
+        i,
+        row,
+      ) {
+        area.treatment is :unmatched(named) and named == row
+      } else if palette.is_match(area.color, row) and area.treatment != :linework {
         rules.tincture_of(area.treatment) == row
       }
     }
@@ -121,7 +136,7 @@ pub fn engrave(take regions: Regions, palette: Palette, tools: Tools) -> Plate {
   }
 
   colors = regions.paints.map(paint => paint.mean())
-  readings = colors.map(color => palette.classify(color))
+  readings = read_regions(regions, colors, palette, tools.widest_patch)
   is_line = confirm_lines(regions, colors, readings, palette, tools.widest_line)
   is_solid = List.filled_by(colors.size, i => {
     is_line[i] or (readings[i] is :sure(row) and tools.patterns[row] == :solid)
@@ -140,11 +155,7 @@ pub fn engrave(take regions: Regions, palette: Palette, tools: Tools) -> Plate {
 
   prove is_solid == areas.map(area => rules.is_solid(area.treatment, tools.patterns))
 
-  prove every i, area in areas {
-    every row in 0..palette.swatches.size {
-      if palette.is_match(area.color, row) { readings[i] is :sure(given) and given == row }
-    }
-  }
+  prove colors == areas.map(each => each.color)
 
   prove every i, area in areas {
     if not regions.paints[i].is_linework and readings[i] is :sure(row) {

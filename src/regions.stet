@@ -105,21 +105,38 @@ pub fn Regions.join_touching(edit self, should_join: fn(Paint, Paint) -> Bool) {
     for x in 0..frame.width {
       region = @map[y * frame.width + x]
       frame.visit_earlier(x, y, next => {
-        if @map[next] == region { return }
-
-        (a, b) = (sets.find(region), sets.find(@map[next]))
-        if a != b and should_join(@paints[a], @paints[b]) {
-          var paint = @paints[a]
-          paint.mix_in(@paints[b])
-          paint.is_linework = @paints[a].is_linework and @paints[b].is_linework
-          _ = sets.union(a, b)
-          @paints[sets.find(a)] = paint
+        if @map[next] != region {
+          join(edit sets, edit @paints, region, @map[next], should_join)
         }
       })
     }
   }
 
   @renumber(sets.labels(@paints.size))
+}
+
+// Like `join_touching`, but only asks about these pairs, and in this order.
+pub fn Regions.join_pairs(edit self, pairs: [(u32, u32)], should_join: fn(Paint, Paint) -> Bool) {
+  var sets = UnionFind()
+  for (first, second) in pairs { join(edit sets, edit @paints, first, second, should_join) }
+  @renumber(sets.labels(@paints.size))
+}
+
+inline fn join(
+  edit sets: UnionFind,
+  edit paints: List<Paint>,
+  first: u32,
+  second: u32,
+  should_join: fn(Paint, Paint) -> Bool,
+) {
+  (a, b) = (sets.find(first), sets.find(second))
+  if a != b and should_join(paints[a], paints[b]) {
+    var paint = paints[a]
+    paint.mix_in(paints[b])
+    paint.is_linework = paints[a].is_linework and paints[b].is_linework
+    _ = sets.union(a, b)
+    paints[sets.find(a)] = paint
+  }
 }
 
 pub fn Regions.pixel_counts(self) -> List<Int> {

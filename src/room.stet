@@ -27,6 +27,16 @@ pub fn largest_squares(regions: Regions, is_taken: [Bool] = []) -> List<Size> {
   largest
 }
 
+// Returns whether each region holds a square that's wider than `width`.
+pub fn find_wider(regions: Regions, width: Size) -> List<Bool> {
+  spec grid = Grid { width: regions.frame.width, map: regions.map, is_taken: [] }
+
+  claim result.size == regions.paints.size
+  claim every region, is_wider in result { is_wider == grid.fits(region, width + 1) }
+
+  largest_squares(regions).map(side => side > width)
+}
+
 // Returns, for each pixel, the side of the largest square that has its bottom right corner there,
 // lies in one region and has no taken pixel.
 pub fn square_sides(regions: Regions, is_taken: [Bool] = []) -> List<u16> {

@@ -112,6 +112,17 @@ pub spec fn lies_on(grid: Grid, areas: [Area], area: Int, row: Int) -> Bool {
   }
 }
 
+// Whether two areas share a side, are more than 40 apart in color, and each hold a square that's
+// wider than `width`.
+pub spec fn stands_out(grid: Grid, colors: [Rgb], width: Int, area: Int, other: Int) -> Bool {
+  0 <= area < colors.size
+    and 0 <= other < colors.size
+    and borders.adjoins(grid, area, other)
+    and squared_distance(colors[area], colors[other]) > 40 * 40
+    and grid.fits(area, width + 1)
+    and grid.fits(other, width + 1)
+}
+
 // The row of the table that an area was taken for, if any.
 pub spec fn tincture_of(treatment: Treatment) -> Int? {
   match treatment {

@@ -1,0 +1,68 @@
+// Grows the evenly painted parts of each region, until they fill it.
+
+import ./color { gap, gap_of }
+import ./picture { Picture }
+import ./regions { Regions }
+
+// The part that has the evenly painted pixel `source` could grow to the pixel `at`.
+data Bid { cost: Int, at: u32, source: u32 }
+
+fn is_cheaper(a: Bid, b: Bid) -> Bool { a.cost < b.cost }
+
+// Shares out the pixels that `Regions.connect` left out of the parts. The best matches in color go
+// first, so that a charge gets its thin limbs, which have no even paint. `scan` mustn't have been
+// smoothed as `picture` has, or the charge would lose its corners.
+pub fn grow(edit parts: Regions, regions: Regions, scan: Picture, picture: Picture, blur: u8) {
+  var is_open = copy parts.is_absorbed, bids = Heap<Bid>()
+  for at in 0..is_open.size {
+    if is_open[at] { continue }
+
+    start = Bid { cost: 0, at: u32(at), source: u32(at) }
+    bid_around(edit bids, start, is_open, regions, scan, picture, blur)
+  }
+
+  while bids.pop(is_cheaper) is some(bid) {
+    if not is_open[bid.at] { continue }
+
+    (parts.map[bid.at], is_open[bid.at]) = (parts.map[bid.source], false)
+    bid_around(edit bids, bid, is_open, regions, scan, picture, blur)
+  }
+}
+
+// No two colors are this far apart.
+const beyond_any_gap = gap_of(442)
+
+fn bid_around(
+  edit bids: Heap<Bid>,
+  from: Bid,
+  is_open: [Bool],
+  regions: Regions,
+  scan: Picture,
+  picture: Picture,
+  blur: u8,
+) {
+  width = regions.frame.width
+  regions.frame.visit_around(from.at, 1, next => {
+    if not is_open[next] or regions.map[next] != regions.map[from.at] { return }
+
+    // Another region's blur can have the very color of a part, which would then run all along
+    // their border. So those pixels go last, and to the nearest part.
+    cost = if is_near_border(regions, next, blur) {
+      step = (next % width - from.at % width).abs() + (next / width - from.at / width).abs()
+      max(from.cost, beyond_any_gap) + step
+    } else {
+      gap(scan.colors[next], picture.colors[from.source])
+    }
+
+    bids.push(Bid { cost, at: u32(next), source: from.source }, is_cheaper)
+  })
+}
+
+fn is_near_border(regions: Regions, at: Size, reach: u8) -> Bool {
+  var is_near = false
+  regions.frame.visit_around(at, reach, next => {
+    is_near = is_near or regions.map[next] != regions.map[at]
+  })
+
+  is_near
+}

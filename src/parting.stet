@@ -1,0 +1,146 @@
+// Finds the lookalikes that were joined into one region, and parts them. A soft edge can go from
+// one to the other in steps that are no larger than grain, so it has to be looked for on purpose.
+
+import ./color { gap, gap_of }
+import ./edges { is_near_soft_edge }
+import ./grain { grain }
+import ./growth { grow }
+import ./lookalikes { can_be_lookalikes, is_far_from_hue, is_odd_shade }
+import ./paint { Paint }
+import ./palette { Palette }
+import ./picture { Picture }
+import ./regions { Regions }
+import ./room { find_wider }
+
+// `picture` is `scan` after smoothing. A region that holds no lookalikes is left just as it was.
+pub fn part_lookalikes(
+  edit regions: Regions,
+  scan: Picture,
+  picture: Picture,
+  palette: Palette,
+  fringe_width: u8,
+  widest_patch: Size,
+) {
+  // A paint that's barely doubtful can have been joined too, along with its blur. It's no less a
+  // charge, so here each paint counts as the row that it's nearest to.
+  lenient = Palette { ..palette, doubt_margin: 0, tolerance: u16.max_value() }
+  is_suspect = find_suspects(regions, picture, lenient, fringe_width, widest_patch)
+  if not is_suspect.has(true) { return }
+
+  // Each suspect falls into its evenly painted parts, and every other region is one part.
+  map = regions.map
+  var parts = Regions.connect(
+    picture,
+    map.map(region => regions.paints[region].is_linework),
+    at => is_suspect[map[at]] and not is_even(regions, picture, at, fringe_width),
+    (a, b) => {
+      map[a] == map[b]
+        and (not is_suspect[map[a]] or gap(picture.colors[a], picture.colors[b]) <= gap_of(grain))
+    },
+  )
+
+  grow(edit parts, regions, scan, picture, fringe_width / 2 + 1)
+  parts.join_pairs(find_contacts(parts, regions).map(contact => contact.pair), (a, b) => {
+    gap(a.mean(), b.mean()) <= gap_of(grain)
+  })
+
+  is_kept = find_kept(parts, regions, lenient, widest_patch)
+  if not is_kept.has(true) { return }
+
+  rejoin(edit parts, is_kept, regions, lenient)
+  parts.paints = parts.measure_paints(picture)
+  regions = parts
+}
+
+// Returns whether each region is large, has a hue, and is evenly painted in an odd shade somewhere.
+fn find_suspects(
+  regions: Regions,
+  picture: Picture,
+  palette: Palette,
+  fringe_width: u8,
+  widest_patch: Size,
+) -> List<Bool> {
+  counts = regions.pixel_counts()
+  rows: List<u32?> = List.filled_by(counts.size, i => {
+    if regions.paints[i].is_linework or counts[i] <= 2 * widest_patch * widest_patch { return none }
+    if palette.classify(regions.paints[i].mean()) is :sure(row) { u32(row) } else { none }
+  })
+
+  var is_suspect = List.filled(counts.size, false)
+  for at, region in regions.map {
+    if not is_suspect[region] and rows[region] is some(row) {
+      is_suspect[region] = is_far_from_hue(picture.colors[at], palette.swatches[row])
+        and is_even(regions, picture, at, fringe_width)
+    }
+  }
+
+  is_suspect
+}
+
+fn is_even(regions: Regions, picture: Picture, at: Size, fringe_width: u8) -> Bool {
+  not regions.is_absorbed[at] and not is_near_soft_edge(picture, at, fringe_width)
+}
+
+// Two parts of one region that touch.
+data Contact { pair: (u32, u32), shares_side: Bool }
+
+fn find_contacts(parts: Regions, regions: Regions) -> List<Contact> {
+  width = parts.frame.width
+  var contacts = Set<Contact>()
+  for at, part in parts.map {
+    (x, y) = (at % width, at / width)
+    parts.frame.visit_earlier(x, y, next => {
+      if parts.map[next] != part and regions.map[next] == regions.map[at] {
+        shares_side = next % width == x or next / width == y
+        contacts.add(Contact { pair: (part, parts.map[next]), shares_side })
+      }
+    })
+  }
+
+  contacts.keys()
+}
+
+// Returns whether each part has a lookalike in its own region.
+fn find_kept(parts: Regions, regions: Regions, palette: Palette, widest_patch: Size) -> List<Bool> {
+  is_large = find_wider(parts, widest_patch)
+  var is_kept = List.filled(is_large.size, false)
+  for contact in find_contacts(parts, regions) {
+    (a, b) = contact.pair
+    if contact.shares_side
+        and is_large[a]
+        and is_large[b]
+        and can_be_lookalikes(parts.paints[a].mean(), parts.paints[b].mean(), palette) {
+      (is_kept[a], is_kept[b]) = (true, true)
+    }
+  }
+
+  is_kept
+}
+
+// Puts each region's parts together again, short of joining two lookalikes. Those absorb the parts
+// that aren't kept, whose colors could otherwise bring them too close to be told apart.
+fn rejoin(edit parts: Regions, is_kept: [Bool], regions: Regions, palette: Palette) {
+  // A part that touches two lookalikes goes to the one that it's more like.
+  colors = parts.paints.map(paint => paint.mean())
+  is_odd = colors.map(color => is_odd_shade(color, palette))
+  var pairs = find_contacts(parts, regions).map(contact => contact.pair)
+  pairs.sort_by(((a, b)) => (is_odd[a] != is_odd[b], gap(colors[a], colors[b])))
+
+  is_counted =
+    List.filled_by(parts.map.size, at => is_kept[parts.map[at]] and not parts.is_absorbed[at])
+  for part, edit paint in parts.paints {
+    if not is_kept[part] { paint = Paint { is_linework: paint.is_linework } }
+  }
+
+  parts.join_pairs(pairs, (a, b) => {
+    a.count == 0 or b.count == 0 or not can_be_lookalikes(a.mean(), b.mean(), palette)
+  })
+
+  parts.is_absorbed = List.filled_by(parts.map.size, at => {
+    if parts.paints[parts.map[at]].count == 0 {
+      regions.is_absorbed[at]
+    } else {
+      not is_counted[at]
+    }
+  })
+}
