@@ -5,8 +5,9 @@
   9 depend on that. With no bare paper, yellowed blue can be hatched as black, unlisted. A charge that
   has faded much more than its field is listed, or with some tables misread. A paint that's alone on
   white is explained as fading if it can be, so brown can become black, and a pale tie white.
-- **Should a color that isn't in the table be listed more readily?** Within `tolerance`, the nearest
-  row wins. So on yellowed paper, a flesh-colored charge can be read as gold, and vanish on a gold field.
+- **Should a patch that has only faded be spared from rule 11?** The age is judged from most of the
+  paint, so a large patch of faded red on a fresh red field is more than 40 from gules. Rule 11 lists
+  it, though rule 9 would have it hatched. That's taken to be within README.md's limits on age.
 - **Should an outline be thinned where it would fill an area?** It keeps its width, so a white hole of
   4 pixels in a ring of 3 is printed solid black and isn't listed, against the spirit of rule 6.
 - **When blur makes dust, a fringe and a tiny charge look alike, which should win?** Rule 6 does, so
@@ -30,6 +31,8 @@
 9. Paint that has faded by up to 40%, on white or yellowed paper, is read as its own color.
 10. A plainly colored charge that's larger than a speck is never printed as a drawn line. README.md
     says where the scan can't tell.
+11. A clear match gets its tincture, with the one exception that README.md gives under "Two paints of
+    one tincture".
 
 ## Other rules
 - Paint that has faded by about 45% or more is as close to white as to its color, and may be doubtful.
@@ -43,7 +46,10 @@
 - An area that's far from every color is listed as unmatched, and left blank.
 - The doubt margin is measured by straight distance in RGB.
 - Patches of one color that touch, even at a corner, are one area with one spacing. But a mesh that's
-  read as paint stays an area of its own.
+  read as paint stays an area of its own, and so do the paints of rule 11, if they share a side.
+- Where rule 11 parts two paints, any other patch of their tincture that touches them is absorbed. If
+  it touches both, it goes to the one that's on its own side of the limit of 40 from the row, or else
+  to the nearer in color. A barely doubtful paint is parted from its field in the same way.
 - An outline lies in the roomier of the two areas that it divides. There's none around a solid black
   area or a drawn line, and none along the edge of the picture.
 - Two rows of the table with the same color make that color doubtful, whatever their patterns.

@@ -83,8 +83,22 @@ In the tests, a sharp charge of 3 by 3 pixels or more keeps its exact shape, on 
 - Blur mixes a small charge with its field, and it may then be listed as doubtful. One of under 6 pixels may be listed in pieces, and one of under 5 as the mixture, such as purple for blue on red.
 - Blur spreads dust too. A blurred speck may be kept as a tiny charge, or printed as a dot.
 
+## Two paints of one tincture
+A flesh-colored or orange charge can be near enough to gold to be read as gold, and on a gold field a scan can't say whether it's a charge or shading. **Give any such color a row of its own in your table.** Otherwise, two paints that touch stay two areas, with an outline between them, only if all of this is so:
+- Both would be read as the same row, and that row has a hue.
+- They meet at an edge, sharp or blurred, and are more than 40 apart on the scan.
+- Each holds a square that's wider than two pens and a fringe, so 12 pixels by default.
+- At least one is more than 40 from that row, measured as for `tolerance`.
+
+Each that's more than 40 from the row is then left blank and listed as unmatched, naming that row. Gradual shading, a smaller patch and a stain on white or black are one area with the paint that they lie on, and aren't listed. An unusual shade with no such neighbor gets its tincture, even if there's only a drawn line between the two.
+
+An edge may be as soft as `fringe_width`, which by default covers a scan that's blurred twice. With the default, a color that changes evenly by 3 or less in each pixel is shading, and what's in between may be taken for either. A wider fringe lowers that rate. There are other limits:
+- The edge has to go all along the border. A charge that shades into its field anywhere is one paint with it, and so, rarely, is one that's blurred twice and barely 40 from its field.
+- A paint is judged by its mean color, which blur and grain can move by a few levels. If that's close to being doubtful, the charge may be listed as doubtful, or only in scraps.
+- Wear rounds corners, so with grain or a second pass of blur, a square charge may need 16 pixels. A blurred one needs some 5 more than `fringe_width`, however thin the pen.
+
 ## Age
-The yellowing is judged from the bare paper, so leave some in the scan. Without any, blue on very yellow paper can be hatched as black. A white lid or background may show around the paper, if it's less than about eight times as large, but it's safer to crop it off. The fading is judged from most of the paint, so a charge that has faded much more than the rest may not be known.
+The yellowing is judged from the bare paper, so leave some in the scan. Without any, blue on very yellow paper can be hatched as black. A white lid or background may show around the paper, if it's less than about eight times as large, but it's safer to crop it off. The fading is judged from most of the paint, so a charge that has faded much more than the rest may not be known. A large patch of that kind, with an edge against fresher paint of its own tincture, is listed.
 
 ## Gray
 A scan can't say what a gray once was, so a gray area is never given a tincture that has a hue. If such a tincture is the nearest, the area is left blank and listed, as unmatched or doubtful. It can still be read as white, black or a gray row of your table.
@@ -98,8 +112,9 @@ For every call of `hatch` that returns a plate, with its areas as they were foun
 - That ink depends only on the area's color, its spacing and the place on the plate, and each pattern repeats evenly. So areas of the same color and spacing line up.
 - The outlines are exactly what a round pen of `outline_width` covers along each border, on the roomier side, unless the other side is solid black. Wherever two areas share a side, one of the two pixels is black. That allows an outline to fill a narrow area.
 - An area's `room` is the side of the largest square that fits in it, clear of the outlines. A hatched area has the widest spacing that fits in that three times, and an area is too small only if none does. Only a blank or solid tincture is printed without a spacing.
-- An area's `color` is the mean of one or more of its own pixels, after a smoothing that moves no level by more than 40. That only blur and dust are left out is just tested.
+- An area's `color` is the mean of one or more of its own pixels, after a smoothing that moves no level by more than 40. Which pixels are left out, such as blur and dust, is just tested.
 - An area that isn't a drawn line gets a tincture exactly when that's a clear match for its color. A clear match is within `tolerance`, as the table stands after aging, and every other row is farther by more than `doubt_margin`. If the color lies between it and another row, as they were before fading or as they are when fully faded, that has to be so at that stage too.
+- There's one exception. An area is unmatched, naming the row, if it's a clear match for a row with a hue but more than 40 from it, and shares a side with another clear match for that row that's more than 40 from it, and each holds a square that's wider than two pens and a fringe.
 - An area whose color is gray is never given a tincture that has a hue.
 - A doubtful, unmatched or too small area is listed once and has no ink but outlines, and nothing else is listed.
 - With a `pen_width` of 0 there are no drawn lines. Otherwise none holds a square that's wider than two pens and a fringe, which is 11 pixels by default.
@@ -108,7 +123,7 @@ For every call of `hatch` that returns a plate, with its areas as they were foun
 It's also proved that `hatch` reports a `Problem` only for a wrong number of bytes, an empty table, or spacings that are missing or too tight. And if the yellowing is estimated exactly, a neutral gray counts as gray however it has aged, while a color with a hue that has faded by up to 40% never does.
 
 ## What's only tested
-- Finding the areas: that charges keep their shapes, and that fringes, grain and specks are absorbed. The proofs would allow a plate that's all one area.
+- Finding the areas: that charges keep their shapes, that two paints of one tincture are parted at an edge, and that fringes, grain and specks are absorbed. The proofs would allow a plate that's all one area.
 - Telling paint from drawn lines, within the two limits above. The proofs don't say that any line is found.
 - Estimating the age, the formula that ages the table, and so that faded paint is read as its own color.
 - Which colors have a hue, when a color lies between two others, and whether an area with no clear match is called doubtful or unmatched, with which rows.

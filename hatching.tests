@@ -1203,7 +1203,13 @@ test "two paints of one tincture are kept apart exactly when they're large, unli
     if (wear.blur_passes > 1 or wear.grain > 0) and 12 <= side < 16 { continue }
 
     if side <= 11 or gaps[0] <= 40 * 40 or max(gaps[1], gaps[2]) <= 40 * 40 {
+      // Blur can mix two clear matches into a doubtful color.
+      has_doubtful_blur = wear.blur_passes > 0 and any eighths in 1..8 {
+        not is_read_as(mix(field, charge, eighths), row, drift, palette)
+      }
+
       expect plate.area_map[5 * 48 + 5] == plate.area_map[25 * 48 + 25]
+        or (has_doubtful_blur and treatments(plate).any(found => found is :doubtful(_, _)))
       continue
     }
 
@@ -1217,4 +1223,102 @@ test "two paints of one tincture are kept apart exactly when they're large, unli
       }
     }
   }
+}
+
+// The treatments of a gold field on white paper, and of the patches on it.
+fn treatments_on_gold(
+  patches: [(Bounds, Rgb)],
+  blur_passes: Int = 0,
+  options: Options = Options {},
+) -> List<Treatment> {
+  field = (field_place, heraldic[1].color)
+  copy treatments(hatched_patches(white_paper, [field] + patches, blur_passes, options))[1..]
+}
+
+test "a lookalike has to be wider than the caller's two pens and a fringe" {
+  (pen_width, fringe_width, blur_passes) =
+    each((4, 3, 0), (4, 3, 1), (2, 3, 1), (0, 3, 0), (4, 0, 0), (1, 9, 0), (8, 6, 1))
+  options = Options { pen_width: u8(pen_width), fringe_width: u8(fringe_width) }
+  last = 20 + 2 * pen_width + fringe_width
+  expect treatments_on_gold([(square_at(20, last - 1), orange)], blur_passes, options)
+    == [:hatched(1, 8)]
+  expect treatments_on_gold([(square_at(20, last), orange)], blur_passes, options)
+    == [:hatched(1, 8), :unmatched(1)]
+}
+
+test "each lookalike that's more than 40 from the row is listed, if they're more than 40 apart" {
+  (field, charge, listed) = each(
+    (rgb_of(240, 200, 40), rgb_of(240, 159, 40), 1),
+    (rgb_of(240, 199, 40), rgb_of(240, 159, 40), 0),
+    (rgb_of(240, 201, 40), rgb_of(240, 160, 40), 0),
+    (rgb_of(199, 200, 40), rgb_of(240, 159, 40), 2),
+  )
+
+  plate = hatched_patches(white_paper, [(field_place, field), (charge_place, charge)], each(0, 1))
+  expect plate.flagged.size == listed
+  expect plate.areas.size == if listed == 0 { 2 } else { 3 }
+}
+
+test "an edge between lookalikes may be as soft as the fringe, and a much softer one is shading" {
+  (fringe_width, drop) = (each(3, 6, 10), each(42, 60))
+  (width, area_count) = each((fringe_width, 2), (7 * fringe_width, 1))
+  scan = painted(Frame { width: 60 + width, height: 30 }, (x, _) => {
+    rgb_of(240, u8(200 - drop * (x - 29).clamp(0, width + 1) / (width + 1)), 40)
+  })
+
+  plate = hatched_scan(scan, heraldic, Options { fringe_width: u8(fringe_width) })
+  expect plate.areas.size == area_count and plate.flagged.size == area_count - 1
+}
+
+test "paints that only meet at a corner, or through a third, aren't lookalikes" {
+  steps = [(square_at(25, 74), rgb_of(238, 170, 40)), (square_at(each(31, 39), 60), orange)]
+  expect treatments_on_gold(steps) == [:hatched(1, 8)]
+
+  corners = [(square_at(10, 49), heraldic[1].color), (square_at(50, 89), orange)]
+  expect treatments(hatched_patches(white_paper, corners)) == [:plain(argent), :hatched(1, 8)]
+}
+
+test "an ordinary shade between two lookalikes is hatched with the one that's ordinary too" {
+  patches = [
+    (field_place, heraldic[1].color),
+    (square_at(10, 76), rgb_of(240, 165, 40)),
+    (square_at(60, 84), orange),
+  ]
+
+  plate = hatched_patches(white_paper, patches)
+  expect treatments(plate) == [:plain(argent), :hatched(1, 8), :unmatched(1)]
+  expect plate.areas[2].bounds == square_at(60, 84)
+}
+
+test "a lookalike keeps its thin limbs on a soft scan, and absorbs what's small inside it" {
+  tail = Bounds { left: 65, top: 40, right: 84, bottom: 43 }
+  gold = heraldic[1].color
+  patches = [(field_place, gold), (charge_place, orange), (tail, orange), (square_at(54, 59), gold)]
+  plate = hatched_patches(white_paper, patches, each(0..=2))
+  expect plate.areas.size == 3 and plate.flagged == [2]
+  expect plate.areas[2].bounds == Bounds { ..charge_place, right: 84 }
+}
+
+test "a pale lookalike doesn't run along the blurred edge of the shield" {
+  pale = Bounds { left: 35, top: 10, right: 64, bottom: 89 }
+  patches = [(field_place, heraldic[1].color), (pale, rgb_of(243, 212, 95))]
+  plate = hatched_patches(white_paper, patches, each(1, 2))
+  expect plate.areas.size == 4 and plate.flagged.size == 1
+  bounds = plate.areas[plate.flagged[0]].bounds
+  expect 34 <= bounds.left <= 35 and 64 <= bounds.right <= 65
+}
+
+test "a charge that's barely doubtful doesn't join its field by way of its blur" {
+  patches = [(field_place, heraldic[vert].color), (square_at(40, 56), rgb_of(37, 90, 13))]
+  expect treatments(hatched_patches(white_paper, patches, 2))
+    == [:plain(argent), :hatched(vert, 8), :doubtful(vert, sable)]
+}
+
+test "lookalikes are parted even if their mixture is doubtful" {
+  plate = hatched_scan(painted(Frame { width: 48, height: 56 }, (x, y) => {
+    if square_at(20, 33).covers(x, y) { return rgb_of(240, 212, 110) }
+    if y < 48 { rgb_of(222, 249, 147) } else { rgb_of(250, 245, 236) }
+  }))
+
+  expect treatments(plate) == [:unmatched(1), :hatched(1, 4), :plain(argent)]
 }

@@ -51,15 +51,22 @@ fn is_third_paint(color: Rgb, before: Rgb, after: Rgb, palette: Palette) -> Bool
 // Whether the color changes near a pixel faster than gradual shading does. That finds any edge
 // between colors that are twice `grain` apart, if it's no wider than `fringe_width`.
 pub fn is_near_soft_edge(picture: Picture, at: Size, fringe_width: u8) -> Bool {
-  color = picture.colors[at]
+  // The second test leaves a middle to a narrow patch, whose edges are only just within reach.
   reach = Int(fringe_width) / 2 + 2
+  changes_within(picture, at, reach, grain) and changes_within(picture, at, reach - 1, grain / 2)
+}
+
+// Whether the color changes by more than `limit` on one side of a pixel, or by half as much again
+// from one side to the other.
+fn changes_within(picture: Picture, at: Size, reach: Int, limit: u16) -> Bool {
+  color = picture.colors[at]
   steps.any(((right, down)) => {
     // A diagonal step is about 7/5 as long.
     count = if right == 0 or down == 0 { reach } else { reach * 5 / 7 }
     before = color_toward(picture, at, -right, -down, count)
     after = color_toward(picture, at, right, down, count)
-    max(gap(color, before), gap(color, after)) > gap_of(grain)
-      or gap(before, after) > gap_of(3 * grain / 2)
+    max(gap(color, before), gap(color, after)) > gap_of(limit)
+      or gap(before, after) > gap_of(3 * limit / 2)
   })
 }
 

@@ -13,20 +13,25 @@ import ./squares { Grid }
 // Colors that are no farther apart than this are ordinary shades of one paint.
 const shade_reach: u16 = 40
 
-// Whether a color would be read as a row that has a hue, but is far from it.
+// Whether a color is nearest to a row that has a hue, but is far from it.
 pub fn is_odd_shade(color: Rgb, palette: Palette) -> Bool {
-  palette.classify(color) is :sure(row) and is_far_from_hue(color, palette.swatches[row])
+  is_far_from_hue(color, palette.swatches[palette.nearest_row(color)])
 }
 
 pub fn is_far_from_hue(color: Rgb, swatch: Swatch) -> Bool {
   swatch.has_hue and swatch.gap_to(color) > gap_of(shade_reach)
 }
 
-// Whether two large paints of these colors would be lookalikes, if they touched.
-pub fn can_be_lookalikes(a: Rgb, b: Rgb, palette: Palette) -> Bool {
-  gap(a, b) > gap_of(shade_reach)
-    and palette.classify(a) == palette.classify(b)
-    and (is_odd_shade(a, palette) or is_odd_shade(b, palette))
+// Whether two colors are too unlike to be hatched as one paint, even if they're read the same.
+pub fn are_two_paints(a: Rgb, b: Rgb, palette: Palette) -> Bool {
+  gap(a, b) > gap_of(shade_reach) and (is_odd_shade(a, palette) or is_odd_shade(b, palette))
+}
+
+// Whether two large areas of these colors would be lookalikes, if they touched.
+fn can_be_lookalikes(a: Rgb, b: Rgb, palette: Palette) -> Bool {
+  palette.classify(a) is :sure(row)
+    and palette.classify(b) == :sure(row)
+    and are_two_paints(a, b, palette)
 }
 
 // Whether a region is a clear match for a row but far from it, and has a lookalike.

@@ -100,6 +100,12 @@ pub fn Palette.classify(self, paint: Rgb) -> Reading {
   if nearest_gap > gap_of(@tolerance) { :unmatched(nearest) } else { :sure(nearest) }
 }
 
+pub fn Palette.nearest_row(self, paint: Rgb) -> Size {
+  match @classify(paint) {
+    :sure(row) | :doubtful(row, _) | :unmatched(row) => row
+  }
+}
+
 // Fading mustn't explain away a paint that's halfway between two colors. A middle gray could be a
 // faded black, but it could as well be a dirty white. Nor must a lack of fading explain away one
 // that has faded along with the rest of the picture.

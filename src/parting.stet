@@ -1,11 +1,12 @@
 // Finds the lookalikes that were joined into one region, and parts them. A soft edge can go from
 // one to the other in steps that are no larger than grain, so it has to be looked for on purpose.
+// A paint that's barely doubtful can have been joined in the same way, and counts as one here.
 
 import ./color { gap, gap_of }
 import ./edges { is_near_soft_edge }
 import ./grain { grain }
 import ./growth { grow }
-import ./lookalikes { can_be_lookalikes, is_far_from_hue, is_odd_shade }
+import ./lookalikes { are_two_paints, is_far_from_hue, is_odd_shade }
 import ./paint { Paint }
 import ./palette { Palette }
 import ./picture { Picture }
@@ -21,10 +22,7 @@ pub fn part_lookalikes(
   fringe_width: u8,
   widest_patch: Size,
 ) {
-  // A paint that's barely doubtful can have been joined too, along with its blur. It's no less a
-  // charge, so here each paint counts as the row that it's nearest to.
-  lenient = Palette { ..palette, doubt_margin: 0, tolerance: u16.max_value() }
-  is_suspect = find_suspects(regions, picture, lenient, fringe_width, widest_patch)
+  is_suspect = find_suspects(regions, picture, palette, fringe_width, widest_patch)
   if not is_suspect.has(true) { return }
 
   // Each suspect falls into its evenly painted parts, and every other region is one part.
@@ -44,10 +42,10 @@ pub fn part_lookalikes(
     gap(a.mean(), b.mean()) <= gap_of(grain)
   })
 
-  is_kept = find_kept(parts, regions, lenient, widest_patch)
+  is_kept = find_kept(parts, regions, palette, widest_patch)
   if not is_kept.has(true) { return }
 
-  rejoin(edit parts, is_kept, regions, lenient)
+  rejoin(edit parts, is_kept, regions, palette)
   parts.paints = parts.measure_paints(picture)
   regions = parts
 }
@@ -63,7 +61,7 @@ fn find_suspects(
   counts = regions.pixel_counts()
   rows: List<u32?> = List.filled_by(counts.size, i => {
     if regions.paints[i].is_linework or counts[i] <= 2 * widest_patch * widest_patch { return none }
-    if palette.classify(regions.paints[i].mean()) is :sure(row) { u32(row) } else { none }
+    u32(palette.nearest_row(regions.paints[i].mean()))
   })
 
   var is_suspect = List.filled(counts.size, false)
@@ -109,7 +107,7 @@ fn find_kept(parts: Regions, regions: Regions, palette: Palette, widest_patch: S
     if contact.shares_side
         and is_large[a]
         and is_large[b]
-        and can_be_lookalikes(parts.paints[a].mean(), parts.paints[b].mean(), palette) {
+        and are_two_paints(parts.paints[a].mean(), parts.paints[b].mean(), palette) {
       (is_kept[a], is_kept[b]) = (true, true)
     }
   }
@@ -133,7 +131,7 @@ fn rejoin(edit parts: Regions, is_kept: [Bool], regions: Regions, palette: Palet
   }
 
   parts.join_pairs(pairs, (a, b) => {
-    a.count == 0 or b.count == 0 or not can_be_lookalikes(a.mean(), b.mean(), palette)
+    a.count == 0 or b.count == 0 or not are_two_paints(a.mean(), b.mean(), palette)
   })
 
   parts.is_absorbed = List.filled_by(parts.map.size, at => {
