@@ -1322,3 +1322,16 @@ test "lookalikes are parted even if their mixture is doubtful" {
 
   expect treatments(plate) == [:unmatched(1), :hatched(1, 4), :plain(argent)]
 }
+
+test "a white hole that an outline fills is listed" {
+  hole = (square_at(48, 51), white_paper)
+  filled = hatched_patches(white_paper, [(square_at(45, 54), heraldic[gules].color), hole])
+  expect printed(filled)[49][42..58] == ".##...####...##."
+  expect treatments(filled) == [:plain(argent), :too_small(gules), :too_small(argent)]
+  expect filled.flagged == [1, 2]
+
+  open = hatched_patches(white_paper, [(square_at(44, 55), heraldic[gules].color), hole])
+  expect printed(open)[49][41..59] == ".##..##....##..##."
+  expect treatments(open) == [:plain(argent), :too_small(gules), :plain(argent)]
+  expect open.flagged == [1]
+}
