@@ -94,6 +94,7 @@ export fn hatch(
   }
 
   claim if succeeds { rules.lists_what_it_left(result) }
+  claim if succeeds { rules.lists_what_outlines_hide(result, patterns) }
   claim if succeeds { rules.has_true_rooms(result) }
   claim if succeeds {
     every area in result.areas { rules.has_fitting_spacing(area, options.spacings) }

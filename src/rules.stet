@@ -38,6 +38,15 @@ pub spec fn lists_what_it_left(plate: Plate) -> Bool {
   })
 }
 
+// An area that outlines cover completely is listed, unless it's meant to be solid black.
+pub spec fn lists_what_outlines_hide(plate: Plate, patterns: [Pattern]) -> Bool {
+  has_shape(plate) and every i, area in plate.areas {
+    plate.flagged.has(i)
+      or is_solid(area.treatment, patterns)
+      or any at in 0..plate.outline.size { plate.area_map[at] == i and not plate.outline[at] }
+  }
+}
+
 pub spec fn grid_of(plate: Plate) -> Grid {
   Grid { width: plate.width, map: plate.area_map, is_taken: [] }
 }
