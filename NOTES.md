@@ -8,8 +8,6 @@
 - **Should a patch that has only faded be spared from rule 11?** The age is judged from most of the
   paint, so a large patch of faded red on a fresh red field is more than 40 from gules. Rule 11 lists
   it, though rule 9 would have it hatched. That's taken to be within README.md's limits on age.
-- **Should an outline be thinned where it would fill an area?** It keeps its width, so a white hole of
-  4 pixels in a ring of 3 is printed solid black and isn't listed, against the spirit of rule 6.
 - **When blur makes dust, a fringe and a tiny charge look alike, which should win?** Rule 6 does, so
   blurred dust and blots of ink are sometimes kept. Even so, the smallest blurred charges can be lost
   or printed as ink, which breaks rules 6 and 10. README.md gives the sizes. A finer scan avoids both.
@@ -33,6 +31,7 @@
     says where the scan can't tell.
 11. A clear match gets its tincture, with the one exception that README.md gives under "Two paints of
     one tincture".
+12. An area that outlines cover completely is listed, unless it's meant to be solid black.
 
 ## Other rules
 - Paint that has faded by about 45% or more is as close to white as to its color, and may be doubtful.
@@ -42,7 +41,8 @@
   scan can't tell.
 - A speck that lies on one field is measured together with the pixels around it that it has tinted.
 - An area holds a spacing if a square of three steps fits in it somewhere, clear of the outlines.
-- An area that's too small is left blank. A blank or solid one is never too small.
+- An area that's too small is left blank. A solid one is never too small, and a blank one only if
+  every pixel of it is under an outline. Outlines keep their width and place even then.
 - An area that's far from every color is listed as unmatched, and left blank.
 - The doubt margin is measured by straight distance in RGB.
 - Patches of one color that touch, even at a corner, are one area with one spacing. But a mesh that's

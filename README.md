@@ -110,8 +110,9 @@ For every call of `hatch` that returns a plate, with its areas as they were foun
 - Every pixel is pure black or pure white.
 - A pixel is black exactly when it's on an outline or its own area has ink there, so no pattern spills.
 - That ink depends only on the area's color, its spacing and the place on the plate, and each pattern repeats evenly. So areas of the same color and spacing line up.
-- The outlines are exactly what a round pen of `outline_width` covers along each border, on the roomier side, unless the other side is solid black. Wherever two areas share a side, one of the two pixels is black. That allows an outline to fill a narrow area.
-- An area's `room` is the side of the largest square that fits in it, clear of the outlines. A hatched area has the widest spacing that fits in that three times, and an area is too small only if none does. Only a blank or solid tincture is printed without a spacing.
+- The outlines are exactly what a round pen of `outline_width` covers along each border, on the roomier side, unless the other side is solid black. Wherever two areas share a side, one of the two pixels is black.
+- An outline can fill a narrow area, but an area that outlines cover completely is listed, unless it's a drawn line or its pattern is solid.
+- An area's `room` is the side of the largest square that fits in it, clear of the outlines. A hatched area has the widest spacing that fits in that three times, and an area is too small only if none does. Only a blank or solid tincture is printed without a spacing. A solid one is never too small, and a blank one is exactly when it has no room at all.
 - An area's `color` is the mean of one or more of its own pixels, after a smoothing that moves no level by more than 40. Which pixels are left out, such as blur and dust, is just tested.
 - An area that isn't a drawn line gets a tincture exactly when that's a clear match for its color. A clear match is within `tolerance`, as the table stands after aging, and every other row is farther by more than `doubt_margin`. If the color lies between it and another row, as they were before fading or as they are when fully faded, that has to be so at that stage too.
 - There's one exception. An area is unmatched, naming the row, if it's a clear match for a row with a hue but more than 40 from it, and shares a side with another clear match for that row that's more than 40 from it, and each holds a square that's wider than two pens and a fringe.

@@ -94,7 +94,10 @@ export fn hatch(
   }
 
   claim if succeeds { rules.lists_what_it_left(result) }
-  claim if succeeds { rules.lists_what_outlines_hide(result, patterns) }
+  claim if succeeds { rules.lists_what_outlines_hide(result, patterns) } by {
+    rules.hidden_areas_are_listed(result, patterns, options.spacings)
+  }
+
   claim if succeeds { rules.has_true_rooms(result) }
   claim if succeeds {
     every area in result.areas { rules.has_fitting_spacing(area, options.spacings) }
@@ -221,6 +224,7 @@ export fn hatch(
   regions = find_areas(picture, palette, flaws)
   spec absorbed = regions.is_absorbed
   plate = engrave(regions, palette, tools)
+  proof matches.exceptions_agree(plate, palette, tinctures, options)
   prove rules.has_true_colors(plate, smooth(picture).colors, absorbed)
   plate
 }

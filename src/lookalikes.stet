@@ -43,6 +43,7 @@ pub spec fn is_withheld(
   region: Int,
   row: Int,
 ) -> Bool {
+  opaque
   0 <= region < colors.size
     and palette.is_match(colors[region], row)
     and is_far_from_hue(colors[region], palette.swatches[row])

@@ -3,6 +3,7 @@
 import ../hatching { Options, Tincture }
 import ./aging { Aging }
 import ./color { Rgb, has_hue }
+import ./lookalikes { is_withheld }
 import ./palette { Palette, Swatch }
 import ./plate { Plate }
 import ./rules { grid_of, is_clearly_longer, is_tie, squared_distance, stands_out }
@@ -37,6 +38,7 @@ pub spec fn is_odd_one_out(
   tinctures: [Tincture],
   options: Options,
 ) -> Bool {
+  opaque
   colors = plate.areas.map(each => each.color)
   0 <= area < colors.size
     and is_clear_match(colors[area], row, tinctures, plate.aging, options)
@@ -108,6 +110,28 @@ pub proof fn palette_agrees(palette: Palette, tinctures: [Tincture], options: Op
       palette.swatches[row].gap_to(color) == aged_gap(color, tincture, palette.aging)
     }
   }
+}
+
+// It has the same exceptions too.
+pub proof fn exceptions_agree(
+  plate: Plate,
+  palette: Palette,
+  tinctures: [Tincture],
+  options: Options,
+) {
+  spec colors = plate.areas.map(each => each.color)
+  spec widest_patch = 2 * options.pen_width + options.fringe_width
+
+  require is_made_from(palette, tinctures, options), plate.aging == palette.aging
+
+  claim every area in 0..plate.areas.size {
+    every row in 0..tinctures.size {
+      is_odd_one_out(plate, area, row, tinctures, options)
+        == is_withheld(grid_of(plate), colors, palette, widest_patch, area, row)
+    }
+  }
+
+  palette_agrees(palette, tinctures, options)
 }
 
 proof fn row_agrees(

@@ -20,11 +20,12 @@ pub const white: u8 = 255
 pub type Treatment =
   // It has its tincture's pattern, at this spacing.
   | hatched(tincture: Size, spacing: Spacing)
-  // Its tincture's pattern is blank or solid, which fits any area.
+  // Its tincture's pattern is blank or solid, and needs no spacing.
   | plain(tincture: Size)
   // It's a thin line that the painter drew, and was printed in black.
   | linework
-  // It was left blank, because it can't hold its tincture's pattern at any of the spacings.
+  // It was left blank, because it can't hold its tincture's pattern at any of the spacings. Or that
+  // pattern is blank, and outlines cover every pixel of it.
   | too_small(tincture: Size)
   // It was left blank, because it's about equally close to two colors.
   | doubtful(nearest: Size, rival: Size)
@@ -204,6 +205,7 @@ fn Tools.treat(self, reading: Reading, room: Size) -> Treatment {
   match reading {
     :doubtful(nearest, rival) => :doubtful(nearest, rival)
     :unmatched(nearest) => :unmatched(nearest)
+    :sure(row) if @patterns[row] == :blank and room == 0 => :too_small(row)
     :sure(row) if not needs_spacing(@patterns[row]) => :plain(row)
     :sure(row) => {
       spacing = choose_spacing(@spacings, room) else return :too_small(row)

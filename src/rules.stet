@@ -40,6 +40,7 @@ pub spec fn lists_what_it_left(plate: Plate) -> Bool {
 
 // An area that outlines cover completely is listed, unless it's meant to be solid black.
 pub spec fn lists_what_outlines_hide(plate: Plate, patterns: [Pattern]) -> Bool {
+  opaque
   has_shape(plate) and every i, area in plate.areas {
     plate.flagged.has(i)
       or is_solid(area.treatment, patterns)
@@ -106,10 +107,12 @@ pub spec fn has_fitting_spacing(area: Area, spacings: [Spacing]) -> Bool {
   }
 }
 
-// An area goes without a spacing only if its pattern is blank or solid, and then it always does.
+// An area is plain exactly when its pattern is solid, or is blank and has room to show.
 pub spec fn suits_its_pattern(area: Area, patterns: [Pattern]) -> Bool {
   row = tincture_of(area.treatment) else return true
-  0 <= row < patterns.size and (area.treatment is :plain(_)) == (patterns[row] is :blank | :solid)
+  0 <= row < patterns.size
+    and (area.treatment is :plain(_))
+      == (patterns[row] == :solid or (patterns[row] == :blank and area.room > 0))
 }
 
 // Whether an area shares a side with a lighter one that was given this row of the table.
@@ -182,5 +185,23 @@ pub proof fn outlines_divide_areas(
     }
   } by {
     borders.a_border_is_marked(plan, first, second)
+  }
+}
+
+pub proof fn hidden_areas_are_listed(plate: Plate, patterns: [Pattern], spacings: [Spacing]) {
+  require has_shape(plate), lists_what_it_left(plate), has_true_rooms(plate)
+  require every area in plate.areas {
+    has_fitting_spacing(area, spacings) and suits_its_pattern(area, patterns)
+  }
+
+  claim lists_what_outlines_hide(plate, patterns)
+
+  grid = Grid { width: plate.width, map: plate.area_map, is_taken: plate.outline }
+  prove every at in 0..plate.outline.size {
+    every side: Int {
+      if side > 0 and grid.has_corner(at, side) { not plate.outline[at] }
+    }
+  } by {
+    squares.corner_splits(grid, at, side)
   }
 }
