@@ -1335,3 +1335,27 @@ test "a white hole that an outline fills is listed" {
   expect treatments(open) == [:plain(argent), :too_small(gules), :plain(argent)]
   expect open.flagged == [1]
 }
+
+// A twice blurred field, with a black square on white or gold, or a white one on any other.
+fn hatched_soft_square(field: PaintRow, place: Bounds) -> Plate {
+  color = heraldic[if field < gules { sable } else { argent }].color
+  hatched_patches(white_paper, [(field_place, heraldic[field].color), (place, color)], 2)
+}
+
+test "twice blurred dust of two pixels by two leaves no mark" {
+  field = each(argent..=purpure)
+  plate = hatched_soft_square(field, square_at(49, 50))
+  clean = hatched_patches(white_paper, [(field_place, heraldic[field].color)], 2)
+  expect treatments(plate) == treatments(clean)
+  expect plate.pixels == clean.pixels
+  expect plate.flagged.is_empty()
+}
+
+test "a twice blurred charge of three pixels by three keeps them all" {
+  field = each(argent..=purpure)
+  plate = hatched_soft_square(field, square_at(49, 51))
+  area = plate.areas[plate.area_map[50 * 100 + 50]]
+  expect area.pixel_count == 9
+  expect area.treatment == if field < gules { :linework } else { :plain(argent) }
+  expect plate.flagged.is_empty()
+}
