@@ -1359,3 +1359,31 @@ test "a twice blurred charge of three pixels by three keeps them all" {
   expect area.treatment == if field < gules { :linework } else { :plain(argent) }
   expect plate.flagged.is_empty()
 }
+
+type DustSide = Int where 1 <= it <= 2
+type SlightGrain = u8 where it <= 3
+
+test "soft dust that stands out from its field is absorbed, at any age" (
+  field: Row,
+  width: DustSide,
+  height: DustSide,
+  wear: Wear,
+  grain: SlightGrain,
+) {
+  speck = Bounds { left: 24, top: 24, right: 23 + width, bottom: 23 + height }
+  for dust in heraldic {
+    // README.md gives these limits, beyond which it looks like a faint charge.
+    if gap(wear.aged(dust.color), wear.aged(heraldic[field].color)) < 250 * 250 { continue }
+    if field == sable and width != height and wear.blur_passes == 2 { continue }
+
+    // The red band shows the age, even if the field is white.
+    plate = hatched_field(field, Wear { ..wear, grain }, (x, y) => {
+      if y < 10 { return heraldic[gules].color }
+      if speck.covers(x, y) { dust.color } else { none }
+    })
+
+    expect every y in 20..30 {
+      every x in 20..30 { plate.area_map[y * 48 + x] == plate.area_map[35 * 48 + 10] }
+    }
+  }
+}
