@@ -8,9 +8,6 @@
 - **Should a patch that has only faded be spared from rule 11?** The age is judged from most of the
   paint, so a large patch of faded red on a fresh red field is more than 40 from gules. Rule 11 lists
   it, though rule 9 would have it hatched. That's taken to be within README.md's limits on age.
-- **When blur makes dust, a fringe and a tiny charge look alike, which should win?** Rule 6 does, so
-  blurred dust and blots of ink are sometimes kept. Even so, the smallest blurred charges can be lost
-  or printed as ink, which breaks rules 6 and 10. README.md gives the sizes. A finer scan avoids both.
 - **How faint a line should be printed?** A blurred one of 1 pixel on a dark field can be as faint as
   grain, and may have gaps or vanish. Looking for fainter ones could print brush marks in black.
 - **Does a very dull row of the table have a hue?** One whose channels are less than 40 apart is taken
@@ -23,7 +20,8 @@
 3. An area about equally close to two colors is listed, and left unhatched.
 4. Every pixel of the plate is pure black or pure white.
 5. An area is only hatched at a spacing that it can hold. If it can hold none, it's listed.
-6. A charge that's larger than a speck isn't lost: it keeps its shape and gets an outline.
+6. A charge that's larger than a speck isn't lost: it keeps its shape and gets an outline, within the
+   limits in README.md.
 7. A blurred edge, up to the caller's fringe width, doesn't become an area of its own.
 8. A gray area is never given a tincture that has a hue.
 9. Paint that has faded by up to 40%, on white or yellowed paper, is read as its own color.
@@ -40,6 +38,7 @@
   blurred to gray. So is a black charge that's no wider than `pen_width`. README.md says where the
   scan can't tell.
 - A speck that lies on one field is measured together with the pixels around it that it has tinted.
+  Where dust and a tiny charge look alike, the charge wins.
 - An area holds a spacing if a square of three steps fits in it somewhere, clear of the outlines.
 - An area that's too small is left blank. A solid one is never too small, and a blank one only if
   every pixel of it is under an outline. Outlines keep their width and place even then.

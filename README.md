@@ -81,7 +81,9 @@ In the tests, a sharp charge of 3 by 3 pixels or more keeps its exact shape, on 
 - A charge of just 3 by 3 that's blurred twice can be lost, if neither it nor its field is white or gold.
 - Across the border between two fields, a charge can be lost if it's under 5 pixels and blurred once, or under 6 and blurred twice. For a blurred purple between red and blue, that's under 8.
 - Blur mixes a small charge with its field, and it may then be listed as doubtful. One of under 6 pixels may be listed in pieces, and one of under 5 as the mixture, such as purple for blue on red.
-- Blur spreads dust too. A blurred speck may be kept as a tiny charge, or printed as a dot.
+- With heavy fading or grain, any blurred charge of 3 by 3 can be lost, about once in 2,500 scans.
+
+Sharp dust of up to `speck_size` pixels is absorbed. So is dust of up to 2 by 2 that's blurred once or twice, if it's 250 or more from its field in color, and the grain is 3 levels or less. That covers black on fresh white or gold, and white on fresh red, blue, green or purple. With grain of 8, about one such speck in 70 is kept. Blurred dust that's fainter or larger can look just like a tiny charge, and then the charge wins: it's outlined and listed, or printed as a dot.
 
 ## Two paints of one tincture
 A flesh-colored or orange charge can be near enough to gold to be read as gold, and on a gold field a scan can't say whether it's a charge or shading. **Give any such color a row of its own in your table.** Otherwise, two paints that touch stay two areas, with an outline between them, only if all of this is so:

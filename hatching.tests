@@ -1372,9 +1372,8 @@ test "soft dust that stands out from its field is absorbed, at any age" (
 ) {
   speck = Bounds { left: 24, top: 24, right: 23 + width, bottom: 23 + height }
   for dust in heraldic {
-    // README.md gives these limits, beyond which it looks like a faint charge.
+    // README.md gives this limit, below which it looks like a faint charge.
     if gap(wear.aged(dust.color), wear.aged(heraldic[field].color)) < 250 * 250 { continue }
-    if field == sable and width != height and wear.blur_passes == 2 { continue }
 
     // The red band shows the age, even if the field is white.
     plate = hatched_field(field, Wear { ..wear, grain }, (x, y) => {

@@ -45,7 +45,7 @@ pub fn find_areas(scan: Picture, palette: Palette, flaws: Flaws = Flaws {}) -> R
     is_sliver = find_slivers(regions, sliver_width, palette)
     return_to_lines(edit regions, is_sliver, palette)
     regions.dissolve(picture, is_sliver)
-    regions.dissolve(picture, find_specks(regions, scan, flaws.speck_size))
+    regions.dissolve(picture, find_specks(regions, scan, flaws.speck_size, palette))
   }
 
   // What was dissolved may have been all that kept two regions apart.

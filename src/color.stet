@@ -54,6 +54,15 @@ pub fn lies_between(middle: Rgb, from: Rgb, to: Rgb) -> Bool {
   along > 0 and 25 * along * along >= 16 * first.dot(first) * second.dot(second)
 }
 
+// Returns how far `color` has gone from one color in the direction of another, if they differ.
+pub fn distance_toward(color: Rgb, from: Rgb, to: Rgb) -> Int {
+  if from == to {
+    0
+  } else {
+    shift(from, color).dot(shift(from, to)) / gap(from, to).isqrt()
+  }
+}
+
 // Returns the gap from `color` to the nearest mixture of two other colors, rounded up.
 pub fn gap_to_mixture(color: Rgb, from: Rgb, to: Rgb) -> Int {
   along = shift(from, color).dot(shift(from, to))
