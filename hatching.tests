@@ -1,6 +1,6 @@
 import ./src/color { Rgb, gap, mix }
 import ./src/plate { Bounds, Treatment }
-import ./src/scans { Wear, blurred, painted, rgb_of, yellowed_paper }
+import ./src/scans { Wear, blurred, grainy, painted, rgb_of, yellowed_paper }
 import ./src/sketches { ink, written }
 
 const tinctures: List<Tincture> = [
@@ -1385,4 +1385,29 @@ test "soft dust that stands out from its field is absorbed, at any age" (
       every x in 20..30 { plate.area_map[y * 48 + x] == plate.area_map[35 * 48 + 10] }
     }
   }
+}
+
+// Expects a line that crosses the whole plate to be at least `width` thick all along, and to change
+// thickness at most once in 20 pixels.
+fn expect_even_line(plate: Plate, width: Int, is_level: Bool = false) {
+  var widths = List.filled(if is_level { plate.width } else { plate.height }, 0)
+  for at, area in plate.area_map {
+    along = if is_level { at % plate.width } else { at / plate.width }
+    if plate.areas[area].treatment == :linework { widths[along] += 1 }
+  }
+
+  changes =
+    List.filled_by(widths.size - 1, i => widths[i] != widths[i + 1]).count(differs => differs)
+  expect changes <= widths.size / 20
+  expect widths.all(found => found >= width)
+  expect plate.flagged.is_empty()
+}
+
+test "a grainy line between the paper and red, blue, green or purple is even and whole" {
+  field = each(rgb_of(203, 78, 77), rgb_of(82, 106, 157), rgb_of(82, 147, 89), rgb_of(153, 92, 138))
+  scan = blurred(painted(Frame { width: 80, height: 200 }, (x, _) => {
+    if x < 30 { cream_paper } else if x < 32 { rgb_of(75, 72, 65) } else { field }
+  }))
+
+  expect_even_line(hatched_scan(grainy(scan, 6, u32(each(1..=3)))), 2)
 }

@@ -33,8 +33,8 @@ fn smeared(picture: Picture, right: Int, down: Int) -> Picture {
 fn smeared_level(before: Int, level: Int, after: Int) -> u8 { u8((before + 2 * level + after) / 4) }
 
 // Adds up to `amount` to each channel of each pixel, or takes as much from it.
-pub fn grainy(picture: Picture, amount: u8) -> Picture {
-  var rng = random.new(1)
+pub fn grainy(picture: Picture, amount: u8, seed: u32 = 1) -> Picture {
+  var rng = random.new(seed)
   colors = picture.colors.map(color => {
     red = grainy_level(color.red, amount, edit rng)
     green = grainy_level(color.green, amount, edit rng)
