@@ -1411,3 +1411,28 @@ test "a grainy line between the paper and red, blue, green or purple is even and
 
   expect_even_line(hatched_scan(grainy(scan, 6, u32(each(1..=3)))), 2)
 }
+
+type DarkRow = Int where 2 <= it <= 5
+
+test "a straight line beside a colored field is even and whole, whichever way it faces" (
+  field: DarkRow,
+  is_on_paper: Bool,
+  width: PenWidth,
+  is_level: Bool,
+  is_mirrored: Bool,
+  wear: Wear,
+  seed: u32,
+) {
+  // README.md gives these limits, beyond which the line can have gaps.
+  yellowing = if width == 2 and wear.fade > 20 { wear.yellowing / 2 } else { wear.yellowing }
+  soft = Wear { ..wear, yellowing, blur_passes: min(wear.blur_passes, 1), grain: 0 }
+  frame = if is_level { Frame { width: 120, height: 40 } } else { Frame { width: 40, height: 120 } }
+  scan = soft.scan(frame, (x, y) => {
+    place = if is_level { y } else { x }
+    across = if is_mirrored { 39 - place } else { place }
+    if 22 <= across < 22 + width { return heraldic[sable].color }
+    if across < (if is_on_paper { 22 } else { 6 }) { white_paper } else { heraldic[field].color }
+  })
+
+  expect_even_line(hatched_scan(grainy(scan, wear.grain / 2, seed)), width, is_level)
+}
