@@ -1,18 +1,9 @@
 # Notes
 
 ## Open questions
-- **Should the caller be able to give the scan's age?** Today it's only estimated, and rules 3, 8 and
-  9 depend on that. With no bare paper, yellowed blue can be hatched as black, unlisted. A charge that
-  has faded much more than its field is listed, or with some tables misread. A paint that's alone on
-  white is explained as fading if it can be, so brown can become black, and a pale tie white.
 - **Should a patch that has only faded be spared from rule 11?** The age is judged from most of the
   paint, so a large patch of faded red on a fresh red field is more than 40 from gules. Rule 11 lists
   it, though rule 9 would have it hatched. That's taken to be within README.md's limits on age.
-- **How faint a line should be printed?** A blurred one of 1 pixel on a dark field can be as faint as
-  grain, and may have gaps or vanish. Looking for fainter ones could print brush marks in black.
-- **Does a very dull row of the table have a hue?** One whose channels are less than 40 apart is taken
-  to have none, so a gray area can be given it. Otherwise that paint would count as gray once it had
-  faded by 40%, and rules 8 and 9 couldn't both hold. The catalog tool's table has no such color.
 
 ## Rules that must always hold
 1. A pattern never spills outside its own area.
@@ -37,6 +28,8 @@
 - The painter's thin black lines are printed solid and never listed, even where they have faded or
   blurred to gray. So is a black charge that's no wider than `pen_width`. README.md says where the
   scan can't tell.
+- A blurred line of 1 pixel may have gaps or vanish. That's better than printing brush marks.
+- On a colored field, the blur beside a line isn't printed where the line runs upright or level.
 - A speck that lies on one field is measured together with the pixels around it that it has tinted.
   Where dust and a tiny charge look alike, the charge wins.
 - An area holds a spacing if a square of three steps fits in it somewhere, clear of the outlines.
@@ -60,5 +53,8 @@
   table, or if it touches no line and is at most four times as long as it's wide.
 - Blur and dust that are absorbed aren't listed, and don't count toward an area's color.
 - One fade and one yellowing are estimated for the whole scan, by most of its paint. A paint may
-  have faded less than that.
+  have faded less than that. The caller can't give the age, and rules 3, 8 and 9 depend on the
+  estimate. A paint that's alone on white is explained as fading if it can be, so brown can become
+  black, and a pale tie white.
+- A row whose channels span less than 40 has no hue, so a gray area can be given it.
 - Sloping lines are spaced along the rows, so they're closer and thinner than upright ones.

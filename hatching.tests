@@ -1436,3 +1436,12 @@ test "a straight line beside a colored field is even and whole, whichever way it
 
   expect_even_line(hatched_scan(grainy(scan, wear.grain / 2, seed)), width, is_level)
 }
+
+test "the darkest part of a line around a narrow charge isn't taken for a burr" {
+  plate = hatched_field(1, Wear { fade: 11, yellowing: 52, blur_passes: 2, grain: 0 }, (x, y) => {
+    if Shape.stripe.covers(6, x, y) { return heraldic[purpure].color }
+    if Shape.stripe.covers(8, x, y) { heraldic[sable].color } else { none }
+  })
+
+  expect plate.flagged.size == 1 and treatments(plate).count(found => found == :linework) == 2
+}

@@ -1,6 +1,7 @@
 // Finds the painted areas of a picture.
 
 import ./blots { cut_out_blots }
+import ./burrs { trim_burrs }
 import ./color { gap, gap_of }
 import ./edges { is_fringe }
 import ./grain { grain, smooth }
@@ -50,6 +51,7 @@ pub fn find_areas(scan: Picture, palette: Palette, flaws: Flaws = Flaws {}) -> R
 
   // What was dissolved may have been all that kept two regions apart.
   join_alike(edit regions, palette)
+  trim_burrs(edit regions, scan, palette.aging)
   part_lookalikes(edit regions, scan, picture, palette, flaws.fringe_width, flaws.widest_patch())
   cut_out_blots(edit regions, picture, flaws.widest_line())
 
