@@ -1423,9 +1423,8 @@ test "a straight line beside a colored field is even and whole, whichever way it
   wear: Wear,
   seed: u32,
 ) {
-  // README.md gives these limits, beyond which the line can have gaps.
-  yellowing = if width == 2 and wear.fade > 20 { wear.yellowing / 2 } else { wear.yellowing }
-  soft = Wear { ..wear, yellowing, blur_passes: min(wear.blur_passes, 1), grain: 0 }
+  // README.md gives these limits on blur and grain.
+  soft = Wear { ..wear, blur_passes: min(wear.blur_passes, 1), grain: 0 }
   frame = if is_level { Frame { width: 120, height: 40 } } else { Frame { width: 40, height: 120 } }
   scan = soft.scan(frame, (x, y) => {
     place = if is_level { y } else { x }
@@ -1444,4 +1443,13 @@ test "the darkest part of a line around a narrow charge isn't taken for a burr" 
   })
 
   expect plate.flagged.size == 1 and treatments(plate).count(found => found == :linework) == 2
+}
+
+test "a line is whole even if its blur on the paper is as light as the field" {
+  wear = Wear { fade: each(17, 40), yellowing: 99, blur_passes: 1, grain: 0 }
+  scan = wear.scan(Frame { width: 120, height: 40 }, (_, y) => {
+    heraldic[if y < 16 { azure } else if y < 18 { sable } else { argent }].color
+  })
+
+  expect_even_line(hatched_scan(grainy(scan, 6, 3)), 2, true)
 }
