@@ -2,7 +2,7 @@
 // line with the paint beside it, so its color alone would be read as brown, olive or doubtful.
 
 import ./aging { Aging }
-import ./color { Rgb, gap_of, gap_to_mixture, is_near_mixture, lightness }
+import ./color { Rgb, gap, gap_of, gap_to_mixture, is_near_mixture, lightness }
 import ./grain { grain }
 import ./palette { Palette }
 import ./picture { Frame, Picture }
@@ -65,7 +65,7 @@ pub fn find_linework(
 
   aging = palette.aging
   marks = List.filled_by(picture.colors.size, at => {
-    (color, beside) = (picture.colors[at], unlined.colors[at])
+    (color, beside) = (picture.colors[at], paint_beside(picture, unlined, at, pen_width, aging))
     mark = mark_of(color, beside, aging)
     is_ink = mark != :unmarked
       and (is_inked(color, beside, palette) or is_inked(color, lightest.colors[at], palette))
@@ -74,6 +74,25 @@ pub fn find_linework(
   })
 
   keep_lines(picture.frame, marks, 3 * Int(pen_width))
+}
+
+// Returns what a pixel would be without its ink. Where a line divides a field from the paper, its
+// gray blur on the paper can be just as light as the field, and mustn't be taken for it.
+fn paint_beside(picture: Picture, unlined: Picture, at: Size, reach: u8, aging: Aging) -> Rgb {
+  found = unlined.colors[at]
+  depth = lightness(found) - lightness(picture.colors[at])
+  if depth < least_faint_depth or not aging.is_gray(found) { return found }
+
+  var beside = found
+  picture.frame.visit_around(at, reach, next => {
+    other = unlined.colors[next]
+    if (lightness(other) - lightness(found)).abs() < 2 * least_faint_depth
+        and gap(other, found) > gap_of(2 * grain) {
+      beside = other
+    }
+  })
+
+  beside
 }
 
 // How well a pixel stands out from what's beside it.
