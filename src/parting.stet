@@ -60,8 +60,12 @@ fn find_suspects(
 ) -> List<Bool> {
   counts = regions.pixel_counts()
   rows: List<u32?> = List.filled_by(counts.size, i => {
-    if regions.paints[i].is_linework or counts[i] <= 2 * widest_patch * widest_patch { return none }
-    u32(palette.nearest_row(regions.paints[i].mean()))
+    paint = regions.paints[i]
+    if paint.is_linework or counts[i] <= 2 * widest_patch * widest_patch { return none }
+
+    // In a region that's nearly all dust, a stray even pixel would grow into a large part.
+    row = palette.nearest_row(paint.mean())
+    if palette.swatches[row].has_hue and 4 * paint.count >= counts[i] { u32(row) } else { none }
   })
 
   var is_suspect = List.filled(counts.size, false)
