@@ -58,7 +58,7 @@ Lengths are in pixels, and the defaults suit a shield that's some 300 to 1,000 p
 | `tolerance` | 100 | An area is unmatched if every color is farther than this. Black is 441 from white. |
 | `allow_for_age` | true | Whether to estimate the scan's fading and yellowing, and age the table to match. |
 
-A side can be up to 65,535 pixels. A shield of 600 by 720 takes 0.2 s, and one of 32 megapixels about 17 s and 750 MB. Pure noise takes some four or five times as much of each.
+A side can be up to 65,535 pixels. A shield of 600 by 720 takes 0.2 s, and one of 32 megapixels about 17 s and 750 MB. One that's covered in odd shades of a tincture takes about twice as much of each, and pure noise four or five times.
 
 ## Paint or ink
 A stroke that's up to `pen_width` wide, and darker than what's on both sides of it, may be one of the painter's lines. It's taken for ink only if its color is within 25 of a mixture of black and the ground that it lies on. Even then it's paint if one of the table's hues on that ground is a closer match, unless the stroke is gray, or so faint that it would be read as its ground.

@@ -1,19 +1,40 @@
 // Grows the evenly painted parts of each region, until they fill it.
 
-import ./color { gap, gap_of }
+import ./color { gap }
 import ./picture { Picture }
 import ./regions { Regions }
 
 // The part that has the evenly painted pixel `source` could grow to the pixel `at`.
-data Bid { cost: Int, at: u32, source: u32 }
+data Bid { cost: u32, at: u32, source: u32 }
 
-fn is_cheaper(a: Bid, b: Bid) -> Bool { a.cost < b.cost }
+// The bids that are waiting, by their cost. There can be millions, which is too many for a heap.
+type Bids { by_cost: List<Deque<Bid>> = [], cheapest: Size = 0, best_costs: List<u32> }
+
+// Drops a bid that's no better than an earlier one for its pixel.
+fn Bids.push(edit self, bid: Bid) {
+  if bid.cost >= @best_costs[bid.at] { return }
+
+  @best_costs[bid.at] = bid.cost
+  while @by_cost.size <= bid.cost { @by_cost.push(Deque()) }
+  @by_cost[bid.cost].push_back(bid)
+  @cheapest = min(@cheapest, bid.cost)
+}
+
+fn Bids.pop(edit self) -> Bid? {
+  while @cheapest < @by_cost.size {
+    if @by_cost[@cheapest].pop_front() is some(bid) { return bid }
+    @cheapest += 1
+  }
+
+  none
+}
 
 // Shares out the pixels that `Regions.connect` left out of the parts. The best matches in color go
 // first, so that a charge gets its thin limbs, which have no even paint. `scan` mustn't have been
 // smoothed as `picture` has, or the charge would lose its corners.
 pub fn grow(edit parts: Regions, regions: Regions, scan: Picture, picture: Picture, blur: u8) {
-  var is_open = copy parts.is_absorbed, bids = Heap<Bid>()
+  var is_open = copy parts.is_absorbed
+  var bids = Bids { best_costs: List.filled(is_open.size, u32.max_value()) }
   for at in 0..is_open.size {
     if is_open[at] { continue }
 
@@ -21,7 +42,7 @@ pub fn grow(edit parts: Regions, regions: Regions, scan: Picture, picture: Pictu
     bid_around(edit bids, start, is_open, regions, scan, picture, blur)
   }
 
-  while bids.pop(is_cheaper) is some(bid) {
+  while bids.pop() is some(bid) {
     if not is_open[bid.at] { continue }
 
     (parts.map[bid.at], is_open[bid.at]) = (parts.map[bid.source], false)
@@ -30,10 +51,10 @@ pub fn grow(edit parts: Regions, regions: Regions, scan: Picture, picture: Pictu
 }
 
 // No two colors are this far apart.
-const beyond_any_gap = gap_of(442)
+const beyond_any_color = 442
 
 fn bid_around(
-  edit bids: Heap<Bid>,
+  edit bids: Bids,
   from: Bid,
   is_open: [Bool],
   regions: Regions,
@@ -49,12 +70,12 @@ fn bid_around(
     // their border. So those pixels go last, and to the nearest part.
     cost = if is_near_border(regions, next, blur) {
       step = (next % width - from.at % width).abs() + (next / width - from.at / width).abs()
-      max(from.cost, beyond_any_gap) + step
+      max(Int(from.cost), beyond_any_color) + step
     } else {
-      gap(scan.colors[next], picture.colors[from.source])
+      gap(scan.colors[next], picture.colors[from.source]).isqrt()
     }
 
-    bids.push(Bid { cost, at: u32(next), source: from.source }, is_cheaper)
+    bids.push(Bid { cost: u32(cost), at: u32(next), source: from.source })
   })
 }
 

@@ -50,7 +50,8 @@ pub fn part_lookalikes(
   regions = parts
 }
 
-// Returns whether each region is large, has a hue, and is evenly painted in an odd shade somewhere.
+// Returns whether each region is large, has a hue, and has even paint in more than one shade,
+// including an odd one. Most scans have no such region, and so cost little more than this.
 fn find_suspects(
   regions: Regions,
   picture: Picture,
@@ -58,25 +59,31 @@ fn find_suspects(
   fringe_width: u8,
   widest_patch: Size,
 ) -> List<Bool> {
+  colors = regions.paints.map(paint => paint.mean())
   counts = regions.pixel_counts()
   rows: List<u32?> = List.filled_by(counts.size, i => {
     paint = regions.paints[i]
     if paint.is_linework or counts[i] <= 2 * widest_patch * widest_patch { return none }
 
     // In a region that's nearly all dust, a stray even pixel would grow into a large part.
-    row = palette.nearest_row(paint.mean())
+    row = palette.nearest_row(colors[i])
     if palette.swatches[row].has_hue and 4 * paint.count >= counts[i] { u32(row) } else { none }
   })
 
-  var is_suspect = List.filled(counts.size, false)
+  var has_odd_shade = List.filled(counts.size, false), varies = List.filled(counts.size, false)
   for at, region in regions.map {
-    if not is_suspect[region] and rows[region] is some(row) {
-      is_suspect[region] = is_far_from_hue(picture.colors[at], palette.swatches[row])
-        and is_even(regions, picture, at, fringe_width)
+    row = rows[region] else continue
+    color = picture.colors[at]
+    if not has_odd_shade[region] and is_far_from_hue(color, palette.swatches[row]) {
+      has_odd_shade[region] = is_even(regions, picture, at, fringe_width)
+    }
+
+    if not varies[region] and gap(color, colors[region]) > gap_of(grain) {
+      varies[region] = is_even(regions, picture, at, fringe_width)
     }
   }
 
-  is_suspect
+  List.filled_by(counts.size, i => has_odd_shade[i] and varies[i])
 }
 
 fn is_even(regions: Regions, picture: Picture, at: Size, fringe_width: u8) -> Bool {
