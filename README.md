@@ -12,8 +12,8 @@ cargo run -q --manifest-path hosts/rust/Cargo.toml -- dist/scan.ppm hosts/rust/t
 ```
 3 of 24 areas flagged
 (463, 111) to (481, 128): too small to hatch as or
-(72, 252) to (152, 332): doubtful, between or and gules
-(460, 257) to (469, 267): too small to hatch as or
+(72, 252) to (153, 332): doubtful, between or and gules
+(459, 257) to (469, 267): too small to hatch as or
 ```
 
 ## Call it
@@ -67,7 +67,7 @@ Blurred ink hardly darkens a red, blue, green or purple. So a faint stroke count
 
 That's the limit for a stroke that's too thin and blurred to tell. In practice, with the default options, on a field of any tincture but black:
 - On a single field, a black line of 2 to 4 pixels is printed and not listed in every test, with up to 40% fading, any yellowing, blur and grain. Blur can thicken it.
-- Beside red, blue, green or purple, an upright or level line of 2 to 4 pixels is even and whole at any age, if it's blurred at most once and the grain is 6 or less. That includes the line between the field and the paper, though there about one in 1,500 lines of 2 pixels has a nick or a gap. Blurred twice, one of 2 or 3 pixels there can be uneven, have gaps or vanish. A sloping line can still be burred.
+- Beside red, blue, green or purple, an upright or level line of 2 to 4 pixels is even and whole at any age, if it's blurred at most once and the grain is 6 or less. That includes the line between the field and the paper, though there about one in 1,500 lines of 2 pixels has a nick or a gap. Blurred twice, one of 2 or 3 pixels there can be uneven, have gaps or vanish. A line that slopes, or whose edge falls partway across a pixel, can still be burred.
 - One of 1 pixel isn't listed either. It's whole if it's sharp, or blurred once with no grain. Otherwise it can have gaps, and on a dark field it can vanish.
 - A scrap of a blurred line may be listed where two meet at a sharp point, or, mostly if it's blurred twice, where it runs between two colors.
 - Ink may be as pale as your table's black, up to 404040. If that's paler than 232323, a blurred line on a dark field can have gaps or be listed.

@@ -86,6 +86,9 @@ fn Flank.is_link(self, regions: Regions) -> Bool {
 // Whether a pixel has much less ink than a straight stretch of the line just behind it. Blur has up
 // to half as much, and a line's own edge about three quarters.
 fn is_burr(regions: Regions, scan: Picture, colors: [Rgb], flank: Flank) -> Bool {
+  // A line that's centered on a pixel half covers both of its neighbors, and mustn't lose both.
+  if not flank.has(regions, 0, 2) { return false }
+
   depth = if flank.is_straight(regions, 1) { 1 } else { 2 }
   if not flank.is_straight(regions, depth) or flank.is_link(regions) { return false }
 

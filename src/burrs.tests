@@ -21,25 +21,26 @@ fn trimmed(text: Str) -> Text {
 }
 
 test trimmed {
-  "66666 .22.. ....."       => "##### ..... ....."
-  "66666 .22.. ...0. ....." => "##### ..... ..... ....."
-  "88888 66666 ....."       => "##### ##### ....."
-  "88888 ..8.. ....."       => "##### ..#.. ....."
-  "..... 66266 ....."       => "..... ##### ....."
-  "66666 ..2.. ...6. ...6." => "##### ..#.. ...#. ...#."
+  "66666 66666 .22.. ....."       => "##### ##### ..... ....."
+  "66666 66666 .22.. ...0. ....." => "##### ##### ..... ..... ....."
+  "88888 88888 66666 ....."       => "##### ##### ##### ....."
+  "88888 88888 ..8.. ....."       => "##### ##### ..#.. ....."
+  "..... 66266 ....."             => "..... ##### ....."
+  "..... 33333 66666 33333 ....." => "..... ..... ##### ##### ....."
+  "66666 66666 ..2.. ...6. ...6." => "##### ##### ..#.. ...#. ...#."
 }
 
 type Cell = Int where 0 <= it < 21
 type Ink = u8 where it <= 8
 
 test "trimming never cuts a line in two" (marks: List<(Cell, Ink)>) {
-  var letters = copy ("8".repeat(7) + ".".repeat(28)).bytes
-  for (cell, eighths) in marks { letters[7 + cell] = '0' + eighths }
+  var letters = copy ("8".repeat(14) + ".".repeat(28)).bytes
+  for (cell, eighths) in marks { letters[14 + cell] = '0' + eighths }
 
-  (found, scan) = inked_regions(Frame { width: 7, height: 5 }, letters)
+  (found, scan) = inked_regions(Frame { width: 7, height: 6 }, letters)
   var regions = copy found
   trim_burrs(edit regions, scan, Aging {})
   pieces =
-    Regions.connect(scan, [false; 35], _ => false, (a, b) => regions.map[a] == regions.map[b])
+    Regions.connect(scan, [false; 42], _ => false, (a, b) => regions.map[a] == regions.map[b])
   expect pieces.paints.size == found.paints.size
 }
