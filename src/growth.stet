@@ -79,7 +79,7 @@ fn bid_around(
   })
 }
 
-fn is_near_border(regions: Regions, at: Size, reach: u8) -> Bool {
+pub fn is_near_border(regions: Regions, at: Size, reach: u8) -> Bool {
   var is_near = false
   regions.frame.visit_around(at, reach, next => {
     is_near = is_near or regions.map[next] != regions.map[at]

@@ -5,7 +5,7 @@
 import ./color { gap, gap_of }
 import ./edges { is_near_soft_edge }
 import ./grain { grain }
-import ./growth { grow }
+import ./growth { grow, is_near_border }
 import ./lookalikes { are_two_paints, is_far_from_hue, is_odd_shade }
 import ./paint { Paint }
 import ./palette { Palette }
@@ -70,16 +70,18 @@ fn find_suspects(
     if palette.swatches[row].has_hue and 4 * paint.count >= counts[i] { u32(row) } else { none }
   })
 
+  // Scraps of blur and ink lie along a region's border, but the middle of a large paint doesn't.
+  margin = u8(min(widest_patch / 2, fringe_width))
   var has_odd_shade = List.filled(counts.size, false), varies = List.filled(counts.size, false)
   for at, region in regions.map {
     row = rows[region] else continue
     color = picture.colors[at]
-    if not has_odd_shade[region] and is_far_from_hue(color, palette.swatches[row]) {
-      has_odd_shade[region] = is_even(regions, picture, at, fringe_width)
-    }
+    is_odd = has_odd_shade[region] or is_far_from_hue(color, palette.swatches[row])
+    is_varied = varies[region] or gap(color, colors[region]) > gap_of(grain)
+    if (is_odd, is_varied) == (has_odd_shade[region], varies[region]) { continue }
 
-    if not varies[region] and gap(color, colors[region]) > gap_of(grain) {
-      varies[region] = is_even(regions, picture, at, fringe_width)
+    if is_even(regions, picture, at, fringe_width) and not is_near_border(regions, at, margin) {
+      (has_odd_shade[region], varies[region]) = (is_odd, is_varied)
     }
   }
 
