@@ -118,7 +118,7 @@ For every call of `hatch` that returns a plate, with its areas as they were foun
 - An area's `room` is the side of the largest square that fits in it, clear of the outlines. A hatched area has the widest spacing that fits in that three times, and an area is too small only if none does. Only a blank or solid tincture is printed without a spacing. A solid one is never too small, and a blank one is exactly when it has no room at all.
 - An area's `color` is the mean of one or more of its own pixels, after a smoothing that moves no level by more than 40. Which pixels are left out, such as blur and dust, is just tested.
 - An area that isn't a drawn line gets a tincture exactly when that's a clear match for its color. A clear match is within `tolerance`, as the table stands after aging, and every other row is farther by more than `doubt_margin`. If the color lies between it and another row, as they were before fading or as they are when fully faded, that has to be so at that stage too.
-- There's one exception. An area is unmatched, naming the row, if it's a clear match for a row with a hue but more than 40 from it, and shares a side with another clear match for that row that's more than 40 from it, and each holds a square that's wider than two pens and a fringe.
+- There's one exception. An area is unmatched, naming the row, if it's a clear match for a row with a hue but more than 40 from it, and shares a side with another clear match for that row, where the two colors are more than 40 apart and each area holds a square that's wider than two pens and a fringe.
 - An area whose color is gray is never given a tincture that has a hue.
 - A doubtful, unmatched or too small area is listed once and has no ink but outlines, and nothing else is listed.
 - With a `pen_width` of 0 there are no drawn lines. Otherwise none holds a square that's wider than two pens and a fringe, which is 11 pixels by default.
@@ -128,7 +128,7 @@ It's also proved that `hatch` reports a `Problem` only for a wrong number of byt
 
 ## What's only tested
 - Finding the areas: that charges keep their shapes, that two paints of one tincture are parted at an edge, and that fringes, grain and specks are absorbed. The proofs would allow a plate that's all one area.
-- Telling paint from drawn lines, within the two limits above. The proofs don't say that any line is found.
+- Telling paint from drawn lines, within the two limits above. The proofs don't say that any line is found, or that it's even.
 - Estimating the age, the formula that ages the table, and so that faded paint is read as its own color.
 - Which colors have a hue, when a color lies between two others, and whether an area with no clear match is called doubtful or unmatched, with which rows.
 - An area's bounds and pixel count, and what each pattern looks like at each line weight.
