@@ -1,11 +1,13 @@
 # Notes
 
 ## Open questions
-- **Should a patch that has only faded be spared from rule 11?** The age is judged from most of the
-  paint, so a large patch of faded red on a fresh red field is more than 40 from gules. Rule 11 lists
-  it, though rule 9 would have it hatched. That's taken to be within README.md's limits on age.
+- **Should two rulings on one area agree if they come to the same thing?** They're compared as they're
+  written. So "A joins B" disagrees with "A is or" even if B is or, and with "A joins C" even if B
+  joins C. The call is refused, and dropping one of the two cures it.
 
 ## Rules that must always hold
+Rules 3 and 6 to 11 govern all that the library decides itself. A ruled area is the only exception.
+
 1. A pattern never spills outside its own area.
 2. Areas with the same color and spacing line up exactly.
 3. An area about equally close to two colors is listed, and left unhatched.
@@ -21,6 +23,12 @@
 11. A clear match gets its tincture, with the one exception that README.md gives under "Two paints of
     one tincture".
 12. An area that outlines cover completely is listed, unless it's meant to be solid black.
+13. A ruling is obeyed wherever it isn't beaten, or the call is refused.
+14. The order of rulings never changes the plate, or whether there is one.
+15. An area that isn't ruled keeps the shape, color and reading that it has on the first plate, which
+    is the one made without rulings. Only its outlines, room and spacing can change, and so whether
+    it's too small.
+16. Rulings don't affect the age, or how areas are found.
 
 ## Other rules
 - Paint that has faded by about 45% or more is as close to white as to its color, and may be doubtful.
@@ -58,3 +66,15 @@
   black, and a pale tie white.
 - A row whose channels span less than 40 has no hue, so a gray area can be given it.
 - Sloping lines are spaced along the rows, so they're closer and thinner than upright ones.
+- A large faded patch beside fresher paint of its tincture is listed, so there rule 11 beats rule 9.
+  A ruling settles it.
+- A join points only at the area of its first pixel. It beats an *all* there, but an *all* can still
+  cover the second area, and then rules both.
+- Two rulings agree if they name the same row, are both *ink*, or join to the same area of the first
+  plate, with or without *all*. *Ink* disagrees with a row whose pattern is solid.
+- The reach of *all* is a straight distance in RGB, of 20 or less, between colors on the first plate.
+  It doesn't spread on from the areas that it reaches.
+- An area that's ruled to be ink stays apart from a drawn line that it touches.
+- Joined areas take the place of the earliest of them, in the plate's areas and in the list.
+- If rulings have several faults, one is reported, and which one can depend on their order. For a
+  circle it names a join that's in the circle. Positions are counted from 0, and lines from 1.
