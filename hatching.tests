@@ -247,6 +247,7 @@ test "any picture's areas are connected, measured right and divided by ink" (
     pixels = reachable(plate, u32(i)).keys()
     expect pixels.size == plate.area_map.count(number => number == i)
     expect pixels.size == area.pixel_count
+    expect pixels.has(area.point.y * 24 + area.point.x)
     (columns, rows) = (pixels.map(at => at % 24).sorted(), pixels.map(at => at / 24).sorted())
     last = pixels.size - 1
     expect area.bounds

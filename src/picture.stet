@@ -4,6 +4,9 @@ import ./color { Rgb }
 
 pub type Side = Int where 1 <= it <= 65_535
 
+// A pixel's column and row, counted from 0 at the top left.
+pub data Point { x: Int, y: Int }
+
 pub data Frame { width: Side, height: Side }
 
 pub fn Frame.size(self) -> Size { @width * @height }

@@ -8,8 +8,9 @@ import ./means
 import ./outline { OutlineWidth, trace_outlines }
 import ./palette { Palette, Reading }
 import ./pattern { Pattern, Spacing, Weight, needs_spacing }
+import ./picture { Point }
 import ./regions { Regions }
-import ./room { choose_spacing, largest_squares }
+import ./room { choose_spacing, find_middles, largest_squares }
 import ./rules
 import ./squares { Grid }
 
@@ -50,6 +51,8 @@ pub data Area {
   pixel_count: Size,
   // The side of the largest square that fits in it, clear of the outlines.
   room: Size,
+  // A pixel to rule on: the middle of its largest square on the first plate, ignoring outlines.
+  point: Point,
 }
 
 // A hatched picture, of the same size as its scan. Pixels go row by row from the top left.
@@ -143,6 +146,7 @@ pub fn engrave(take regions: Regions, palette: Palette, tools: Tools) -> Plate {
     is_line[i] or (readings[i] is :sure(row) and tools.patterns[row] == :solid)
   })
 
+  points = find_middles(regions)
   outline = trace_outlines(regions, is_solid, tools.outline_width)
   rooms = largest_squares(regions, outline)
   extents = measure_extents(regions)
@@ -152,6 +156,7 @@ pub fn engrave(take regions: Regions, palette: Palette, tools: Tools) -> Plate {
     bounds: extents[i].bounds,
     pixel_count: extents[i].pixel_count,
     room: rooms[i],
+    point: points[i],
   })
 
   prove is_solid == areas.map(area => rules.is_solid(area.treatment, tools.patterns))

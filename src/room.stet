@@ -1,6 +1,7 @@
 // Measures how much room each area has, and chooses a spacing that fits in it.
 
 import ./pattern { Spacing }
+import ./picture { Point, Side }
 import ./regions { Regions }
 import ./squares { Grid, corner_splits }
 
@@ -25,6 +26,26 @@ pub fn largest_squares(regions: Regions, is_taken: [Bool] = []) -> List<Size> {
   }
 
   largest
+}
+
+// Returns the middle of each region's largest square, with halves rounded down. Of equal squares it
+// takes the topmost, and then the leftmost.
+pub fn find_middles(regions: Regions) -> List<Point> {
+  sides = square_sides(regions)
+  var largest = List.filled(regions.paints.size, Square { corner: 0, side: 0 })
+  for corner, side in sides {
+    region = regions.map[corner]
+    if side > largest[region].side { largest[region] = Square { corner, side } }
+  }
+
+  largest.map(square => square.middle(regions.frame.width))
+}
+
+// `corner` is the position of its bottom right pixel.
+data Square { corner: Size, side: u16 }
+
+fn Square.middle(self, width: Side) -> Point {
+  Point { x: @corner % width - @side / 2, y: @corner / width - @side / 2 }
 }
 
 // Returns whether each region holds a square that's wider than `width`.

@@ -11,6 +11,17 @@ test rooms_of {
   "rrrrrr rrbbrr rrbbrr rrrrrr" => [2, 2]
 }
 
+fn middles_of(text: Str) -> List<(Int, Int)> {
+  find_middles(find_areas(sketch(text), five_colors())).map(point => (point.x, point.y))
+}
+
+test middles_of {
+  "r"                           => [(0, 0)]
+  "rrrbb rrrbb rrrbb"           => [(1, 1), (3, 0)]
+  "rrrrrr rrbbrr rrbbrr rrrrrr" => [(0, 0), (2, 1)]
+  "bbbrr rrbrr rrrrr"           => [(0, 0), (3, 0)]
+}
+
 test choose_spacing {
   [4, 12, 8], 36 => 12
   [4, 12, 8], 35 => 8

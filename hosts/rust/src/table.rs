@@ -1,6 +1,6 @@
 //! The office's table of colors and patterns, in the format of tinctures.txt.
 
-use stet_hatching::{Area, Bounds, Direction, Pattern, Rgb, Tincture, Treatment};
+use stet_hatching::{Area, Bounds, Direction, Pattern, Point, Rgb, Tincture, Treatment};
 
 #[derive(Default)]
 pub struct Table {
@@ -24,7 +24,7 @@ impl Table {
         Ok(table)
     }
 
-    /// Says where an area is and what became of it.
+    /// Says where an area is, what became of it, and which pixel to rule on.
     pub fn describe(&self, area: &Area) -> String {
         let names = &self.names;
         let outcome = match area.treatment {
@@ -40,7 +40,8 @@ impl Table {
             Treatment::Unmatched { nearest } => format!("like no color, but nearest to {}", names[nearest]),
         };
         let Bounds { left, top, right, bottom } = area.bounds;
-        format!("({left}, {top}) to ({right}, {bottom}): {outcome}")
+        let Point { x, y } = area.point;
+        format!("({left}, {top}) to ({right}, {bottom}): {outcome}, at {x} {y}")
     }
 }
 

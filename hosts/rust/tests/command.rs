@@ -38,7 +38,7 @@ fn red_becomes_upright_lines() {
 #[test]
 fn orange_is_listed_and_left_white() {
     let (printed, plate) = run("orange", &square([220, 115, 40]), TABLE).unwrap();
-    assert_eq!(printed, "1 of 1 areas flagged\n(0, 0) to (13, 13): doubtful, between or and gules\n");
+    assert_eq!(printed, "1 of 1 areas flagged\n(0, 0) to (13, 13): doubtful, between or and gules, at 6 6\n");
     assert_eq!(plate, [b"P4\n14 14\n".to_vec(), vec![0; 2 * 14]].concat());
 }
 
