@@ -55,6 +55,23 @@ pub data Area {
   point: Point,
 }
 
+// What an area is taken for, whether or not it has room for a pattern.
+pub type Role = line | paint(Reading)
+
+// What's known of an area before it's outlined and measured.
+pub data Finding { role: Role, color: Rgb, point: Point }
+
+pub fn Area.finding(self) -> Finding {
+  role: Role = match @treatment {
+    :hatched(row, _) | :plain(row) | :too_small(row) => :paint(:sure(row))
+    :doubtful(nearest, rival) => :paint(:doubtful(nearest, rival))
+    :unmatched(nearest) => :paint(:unmatched(nearest))
+    :linework => :line
+  }
+
+  Finding { role, color: @color, point: @point }
+}
+
 // A hatched picture, of the same size as its scan. Pixels go row by row from the top left.
 pub data Plate {
   width: Size,
@@ -85,20 +102,15 @@ pub data Tools {
   widest_patch: Size,
 }
 
+// Makes the first plate, on which the library decides what each region is.
 pub fn engrave(take regions: Regions, palette: Palette, tools: Tools) -> Plate {
   require tools.widest_line <= tools.widest_patch
 
   claim result.width == regions.frame.width and result.height == regions.frame.height
   claim result.aging == palette.aging
-  claim rules.has_shape(result)
   claim result.area_map == regions.map and result.areas.size == regions.paints.size
   claim every i, area in result.areas { means.is_mean(area.color, regions.paints[i]) }
-  claim every pixel in result.pixels { pixel == 0 or pixel == 255 }
-  claim rules.prints_own_patterns(result, tools.patterns, tools.line_weight)
-  claim rules.lists_what_it_left(result)
-  claim rules.has_true_rooms(result)
-  claim rules.has_true_outlines(result, tools.patterns, tools.outline_width)
-  claim every area in result.areas { rules.has_fitting_spacing(area, tools.spacings) }
+  claim rules.is_well_printed(result, tools)
   claim every area in result.areas {
     if rules.tincture_of(area.treatment) is some(row) { palette.is_match(area.color, row) }
   }
@@ -120,8 +132,6 @@ pub fn engrave(take regions: Regions, palette: Palette, tools: Tools) -> Plate {
     }
   }
 
-  claim every area in result.areas { rules.suits_its_pattern(area, tools.patterns) }
-
   claim every i, area in result.areas {
     if area.treatment == :linework {
       tools.widest_line > 0 and not rules.grid_of(result).fits(i, tools.widest_line + 1)
@@ -142,42 +152,62 @@ pub fn engrave(take regions: Regions, palette: Palette, tools: Tools) -> Plate {
   colors = regions.paints.map(paint => paint.mean())
   readings = read_regions(regions, colors, palette, tools.widest_patch)
   is_line = confirm_lines(regions, colors, readings, palette, tools.widest_line)
-  is_solid = List.filled_by(colors.size, i => {
-    is_line[i] or (readings[i] is :sure(row) and tools.patterns[row] == :solid)
-  })
-
   points = find_middles(regions)
-  outline = trace_outlines(regions, is_solid, tools.outline_width)
-  rooms = largest_squares(regions, outline)
-  extents = measure_extents(regions)
-  areas = List.filled_by(colors.size, i => Area {
-    treatment: if is_line[i] { :linework } else { tools.treat(readings[i], rooms[i]) },
+  findings = List.filled_by(colors.size, i => Finding {
+    role: if is_line[i] { :line } else { :paint(readings[i]) },
     color: colors[i],
-    bounds: extents[i].bounds,
-    pixel_count: extents[i].pixel_count,
-    room: rooms[i],
     point: points[i],
   })
 
-  prove is_solid == areas.map(area => rules.is_solid(area.treatment, tools.patterns))
+  spec paints = regions.paints
+  plate = print(regions, findings, palette.aging, tools)
+  prove colors == plate.areas.map(each => each.color)
 
-  prove colors == areas.map(each => each.color)
-
-  prove every i, area in areas {
-    if not regions.paints[i].is_linework and readings[i] is :sure(row) {
+  prove every i, area in plate.areas {
+    if not paints[i].is_linework and readings[i] is :sure(row) {
       rules.tincture_of(area.treatment) == row
     }
   }
 
-  spec grid = Grid { width: regions.frame.width, map: regions.map, is_taken: [] }
-  prove every i, area in areas {
+  prove every i, area in plate.areas {
     if is_line[i]
         and readings[i] is :sure(row)
         and palette.swatches[row].has_hue
         and palette.swatches[row].gap_to(area.color) <= 30 * 30 {
-      rules.lies_on(grid, areas, i, row)
+      rules.lies_on(rules.grid_of(plate), plate.areas, i, row)
     }
   }
+
+  plate
+}
+
+// Outlines, measures and hatches the regions, given what each is taken for.
+pub fn print(take regions: Regions, findings: [Finding], aging: Aging, tools: Tools) -> Plate {
+  require findings.size == regions.paints.size
+
+  claim result.width == regions.frame.width and result.height == regions.frame.height
+  claim result.aging == aging
+  claim result.area_map == regions.map and result.areas.size == findings.size
+  claim every i, area in result.areas { area.finding() == findings[i] }
+  claim rules.is_well_printed(result, tools)
+
+  is_solid = findings.map(finding => {
+    finding.role == :line or (finding.role is :paint(:sure(row)) and tools.patterns[row] == :solid)
+  })
+
+  outline = trace_outlines(regions, is_solid, tools.outline_width)
+  rooms = largest_squares(regions, outline)
+  extents = measure_extents(regions)
+  areas = List.filled_by(findings.size, i => Area {
+    treatment: tools.treat(findings[i].role, rooms[i]),
+    color: findings[i].color,
+    bounds: extents[i].bounds,
+    pixel_count: extents[i].pixel_count,
+    room: rooms[i],
+    point: findings[i].point,
+  })
+
+  prove is_solid == areas.map(area => rules.is_solid(area.treatment, tools.patterns))
 
   var flagged = List<Size>()
   for i, area in areas {
@@ -202,11 +232,12 @@ pub fn engrave(take regions: Regions, palette: Palette, tools: Tools) -> Plate {
     flagged,
     area_map: regions.map,
     outline,
-    aging: palette.aging,
+    aging,
   }
 }
 
-fn Tools.treat(self, reading: Reading, room: Size) -> Treatment {
+fn Tools.treat(self, role: Role, room: Size) -> Treatment {
+  :paint(reading) = role else return :linework
   match reading {
     :doubtful(nearest, rival) => :doubtful(nearest, rival)
     :unmatched(nearest) => :unmatched(nearest)

@@ -4,8 +4,20 @@ import ./borders { Borders, follows }
 import ./color { Rgb, lies_between, lightness }
 import ./means { Pixels }
 import ./pattern { Pattern, Spacing, Weight }
-import ./plate { Area, Plate, Treatment }
+import ./plate { Area, Plate, Tools, Treatment }
 import ./squares { Grid }
+
+// The rules of printing, which hold whoever decided what the areas are.
+pub spec fn is_well_printed(plate: Plate, tools: Tools) -> Bool {
+  has_shape(plate)
+    and every pixel in plate.pixels { pixel == 0 or pixel == 255 }
+    and prints_own_patterns(plate, tools.patterns, tools.line_weight)
+    and lists_what_it_left(plate)
+    and has_true_rooms(plate)
+    and has_true_outlines(plate, tools.patterns, tools.outline_width)
+    and every area in plate.areas { has_fitting_spacing(area, tools.spacings) }
+    and every area in plate.areas { suits_its_pattern(area, tools.patterns) }
+}
 
 // Every pixel has a value, and belongs to one of the areas.
 pub spec fn has_shape(plate: Plate) -> Bool {
