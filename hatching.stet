@@ -10,7 +10,9 @@ import ./src/palette { Palette, Swatch }
 import ./src/pattern { Pattern, Spacing, Weight, tightest_spacing }
 import ./src/picture { Frame, Picture, Side }
 import ./src/plate { Plate, Tools, engrave }
+import ./src/reprint { reprint }
 import ./src/rules
+import ./src/rulings { Refusal, Ruling }
 
 // One row of the caller's table: a color as it looks when it's fresh, and how to print it.
 pub data Tincture { color: Rgb, pattern: Pattern }
@@ -34,6 +36,21 @@ pub data Options {
   speck_size: Size = 8,
   // A black line up to this wide is printed as a line, and not hatched. With 0, none is.
   pen_width: u8 = 4,
+}
+
+fn Options.flaws(self) -> Flaws {
+  Flaws { fringe_width: @fringe_width, speck_size: @speck_size, pen_width: @pen_width }
+}
+
+fn Options.tools(self, tinctures: [Tincture]) -> Tools {
+  Tools {
+    patterns: tinctures.map(tincture => tincture.pattern),
+    spacings: @spacings,
+    line_weight: @line_weight,
+    outline_width: @outline_width,
+    widest_line: @flaws().widest_line(),
+    widest_patch: @flaws().widest_patch(),
+  }
 }
 
 // Why a scan was refused.
@@ -206,25 +223,24 @@ export fn hatch(
 
   proof matches.palette_agrees(palette, tinctures, options)
 
-  flaws = Flaws {
-    fringe_width: options.fringe_width,
-    speck_size: options.speck_size,
-    pen_width: options.pen_width,
-  }
-
-  tools = Tools {
-    patterns: tinctures.map(tincture => tincture.pattern),
-    spacings: options.spacings,
-    line_weight: options.line_weight,
-    outline_width: options.outline_width,
-    widest_line: flaws.widest_line(),
-    widest_patch: flaws.widest_patch(),
-  }
-
-  regions = find_areas(picture, palette, flaws)
+  regions = find_areas(picture, palette, options.flaws())
   spec absorbed = regions.is_absorbed
-  plate = engrave(regions, palette, tools)
+  plate = engrave(regions, palette, options.tools(tinctures))
   proof matches.exceptions_agree(plate, palette, tinctures, options)
   prove rules.has_true_colors(plate, smooth(picture).colors, absorbed)
   plate
+}
+
+// Hatches a scan as the office has ruled. The rulings, in any order, are about the areas of the
+// first plate, which is the one that `hatch` makes.
+export fn hatch_ruled(
+  width: Side,
+  height: Side,
+  rgb: [u8],
+  tinctures: [Tincture],
+  options: Options,
+  rulings: [Ruling],
+) -> Plate fails Problem | Refusal {
+  first = hatch(width, height, rgb, tinctures, options)
+  if rulings.is_empty() { first } else { reprint(first, rulings, options.tools(tinctures)) }
 }

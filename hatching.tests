@@ -1,4 +1,5 @@
 import ./src/color { Rgb, gap, mix }
+import ./src/office { argent, azure, gules, heraldic, purpure, sable, vert }
 import ./src/plate { Bounds, Treatment }
 import ./src/scans { Wear, blurred, grainy, painted, rgb_of, yellowed_paper }
 import ./src/sketches { ink, written }
@@ -292,24 +293,6 @@ test "a charge of three pixels by three keeps them all, and gets a closed outlin
   expect printed(plate)[8..13].map(row => copy row[8..13])
     == ["#####", "#...#", "#...#", "#...#", "#####"]
 }
-
-// The catalog tool's table.
-const heraldic: List<Tincture> = [
-  Tincture { color: rgb_of(255, 255, 255), pattern: :blank },
-  Tincture { color: rgb_of(240, 200, 40), pattern: :dots },
-  Tincture { color: rgb_of(200, 30, 40), pattern: :lines(:upright) },
-  Tincture { color: rgb_of(30, 70, 170), pattern: :lines(:level) },
-  Tincture { color: rgb_of(30, 130, 60), pattern: :lines(:bend) },
-  Tincture { color: rgb_of(130, 50, 140), pattern: :lines(:bend_sinister) },
-  Tincture { color: rgb_of(20, 20, 20), pattern: :crossed(:upright, :level) },
-]
-
-const argent = 0
-const gules = 2
-const azure = 3
-const vert = 4
-const purpure = 5
-const sable = 6
 
 const white_paper = rgb_of(255, 255, 255)
 

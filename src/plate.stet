@@ -8,7 +8,7 @@ import ./means
 import ./outline { OutlineWidth, trace_outlines }
 import ./palette { Palette, Reading }
 import ./pattern { Pattern, Spacing, Weight, needs_spacing }
-import ./picture { Point }
+import ./picture { Frame, Point }
 import ./regions { Regions }
 import ./room { choose_spacing, find_middles, largest_squares }
 import ./rules
@@ -53,13 +53,15 @@ pub data Area {
   room: Size,
   // A pixel to rule on: the middle of its largest square on the first plate, ignoring outlines.
   point: Point,
+  // Whether a ruling covers it, or something that was joined to it.
+  is_ruled: Bool,
 }
 
 // What an area is taken for, whether or not it has room for a pattern.
 pub type Role = line | paint(Reading)
 
 // What's known of an area before it's outlined and measured.
-pub data Finding { role: Role, color: Rgb, point: Point }
+pub data Finding { role: Role, color: Rgb, point: Point, is_ruled: Bool }
 
 pub fn Area.finding(self) -> Finding {
   role: Role = match @treatment {
@@ -69,7 +71,7 @@ pub fn Area.finding(self) -> Finding {
     :linework => :line
   }
 
-  Finding { role, color: @color, point: @point }
+  Finding { role, color: @color, point: @point, is_ruled: @is_ruled }
 }
 
 // A hatched picture, of the same size as its scan. Pixels go row by row from the top left.
@@ -89,6 +91,13 @@ pub data Plate {
   // The aging that was allowed for.
   aging: Aging,
 }
+
+// Returns the position of the area that holds a pixel, or none if that's outside the plate.
+pub fn Plate.area_at(self, point: Point) -> u32? {
+  @area_map[try @frame().locate(point.x, point.y)]
+}
+
+pub fn Plate.frame(self) -> Frame { Frame { width: @width, height: @height } }
 
 // What to print with. `patterns` has one for each row of the table.
 pub data Tools {
@@ -157,6 +166,7 @@ pub fn engrave(take regions: Regions, palette: Palette, tools: Tools) -> Plate {
     role: if is_line[i] { :line } else { :paint(readings[i]) },
     color: colors[i],
     point: points[i],
+    is_ruled: false,
   })
 
   spec paints = regions.paints
@@ -205,6 +215,7 @@ pub fn print(take regions: Regions, findings: [Finding], aging: Aging, tools: To
     pixel_count: extents[i].pixel_count,
     room: rooms[i],
     point: findings[i].point,
+    is_ruled: findings[i].is_ruled,
   })
 
   prove is_solid == areas.map(area => rules.is_solid(area.treatment, tools.patterns))

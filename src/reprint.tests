@@ -1,0 +1,128 @@
+import ../hatching { Options, Tincture, hatch }
+import ./office {
+  Patch, argent, azure, gold, gules, heraldic, is_ink, is_row, pixel, ruled, sable, scan_of, square,
+  vert,
+}
+import ./plate { Bounds, Treatment }
+import ./rulings { Refusal }
+import ./scans { rgb_of }
+
+fn field(row: Size) -> Patch { square(heraldic[row].color, 10, 89) }
+
+const orange_on_azure: List<Patch> = [field(azure), square(rgb_of(220, 115, 40), 35, 64)]
+const odd_shade_on_gold: List<Patch> = [field(gold), square(rgb_of(235, 140, 40), 35, 64)]
+
+const creased: List<Patch> = [
+  field(gules),
+  Patch {
+    color: heraldic[sable].color,
+    bounds: Bounds { left: 30, top: 10, right: 31, bottom: 89 },
+  },
+]
+
+// Every rotation is tried forward and backward, which for up to three rulings is every order.
+fn in_any_order(patches: [Patch], rulings: [Ruling]) -> Plate {
+  plate = ruled(patches, rulings)
+  for start in 0..rulings.size {
+    rotated = rulings[start..] + rulings[..start]
+    expect ruled(patches, rotated) == plate and ruled(patches, rotated.reversed()) == plate
+  }
+
+  plate
+}
+
+fn Plate.treatments(self) -> List<Treatment> { @areas.map(area => area.treatment) }
+
+fn Plate.ruled_areas(self) -> List<Int> {
+  List.filled_by(@areas.size, i => Int(i)).filter(i => @areas[i].is_ruled)
+}
+
+fn Plate.pixels_of(self, area: Size) -> List<u8> {
+  var own = List<u8>()
+  for at, level in @pixels {
+    if @area_map[at] == area { own.push(level) }
+  }
+
+  own
+}
+
+test "with no rulings there's the first plate, and nothing on it is ruled" {
+  plate = ruled(orange_on_azure, [])
+  expect plate == hatch(100, 100, scan_of(100, orange_on_azure), heraldic, Options {})
+  expect plate.ruled_areas().is_empty()
+  expect plate.areas.map(area => area.point) == [pixel(4, 4), pixel(22, 22), pixel(49, 49)]
+}
+
+test "a doubtful charge is hatched as it's ruled, and nothing else changes" {
+  first = ruled(orange_on_azure, [])
+  plate = ruled(orange_on_azure, [is_row(49, 49, gold)])
+  expect plate.flagged.is_empty() and plate.ruled_areas() == [2]
+  expect plate.areas[2].treatment == :hatched(gold, 8) and plate.pixels_of(2).has(0)
+  expect plate.areas[2].color == rgb_of(220, 115, 40)
+  expect plate.area_map == first.area_map
+  expect [0, 1].all(area => plate.pixels_of(area) == first.pixels_of(area))
+  expect in_any_order(orange_on_azure, [is_row(35, 35, gold), is_row(64, 64, gold)]) == plate
+}
+
+test "a charge that's ruled to be its field's tincture stays apart from it" {
+  plate = ruled(orange_on_azure, [is_row(49, 49, azure)])
+  expect plate.treatments() == [:plain(argent), :hatched(azure, 6), :hatched(azure, 8)]
+  expect plate.outline == ruled(orange_on_azure, []).outline
+}
+
+test "a ruling overrules a clear match, and can give a gray a hue" {
+  patches = [field(gold), square(rgb_of(20, 30, 90), 20, 49), square(rgb_of(138, 138, 138), 60, 69)]
+  expect ruled(patches, []).treatments()[2..] is [:hatched(6, _), :unmatched(_)]
+
+  plate = in_any_order(patches, [is_row(30, 30, azure), is_row(65, 65, vert)])
+  expect plate.treatments()[2..] == [:hatched(azure, 8), :too_small(vert)]
+  expect plate.flagged == [3] and plate.ruled_areas() == [2, 3] and not plate.pixels_of(3).has(0)
+  expect plate.areas[3].bounds == patches[2].bounds and plate.areas[3].point == pixel(64, 64)
+}
+
+test "a drawn line that's ruled to be paint is outlined, which takes room from its neighbor" {
+  first = ruled(creased, [])
+  expect first.treatments() == [:plain(argent), :hatched(gules, 6), :linework, :hatched(gules, 8)]
+
+  plate = ruled(creased, [is_row(30, 50, gold)])
+  expect plate.treatments()[1..3] == [:hatched(gules, 4), :too_small(gold)]
+  expect plate.flagged == [2] and plate.ruled_areas() == [2] and not plate.pixels_of(2).has(0)
+  expect (first.areas[1].room, plate.areas[1].room) == (18, 16)
+}
+
+test "an odd shade stays listed when its field is ruled to be something else" {
+  plate = ruled(odd_shade_on_gold, [is_row(20, 20, azure)])
+  expect plate.treatments()[1..] == [:hatched(azure, 6), :unmatched(gold)]
+  expect plate.flagged == [2] and plate.areas[2] == ruled(odd_shade_on_gold, []).areas[2]
+}
+
+test "a large faded patch beside fresher paint is listed until it's ruled on" {
+  patches = [field(gules), square(rgb_of(212, 80, 88), 35, 64)]
+  expect ruled(patches, []).treatments()[2] == :unmatched(gules)
+  expect ruled(patches, [is_row(49, 49, gules)]).treatments()[2] == :hatched(gules, 8)
+}
+
+test "an area of any width is black, with no outline, if it's ruled to be ink or a solid row" {
+  rows = heraldic + [Tincture { color: rgb_of(0, 255, 255), pattern: :solid }]
+  (ruling, treatment) =
+    each((is_ink(49, 49), Treatment.linework), (is_row(49, 49, 7), Treatment.plain(7)))
+  plate = ruled([field(gules)], [ruling], rows)
+  expect plate.treatments() == [:plain(argent), treatment]
+  expect not plate.pixels_of(0).has(0) and not plate.pixels_of(1).has(255)
+}
+
+test "a pixel outside the scan is refused" {
+  (x, y) = each((100, 0), (0, 100), (-1, 1), (0, -1), (Int.max_value(), Int.max_value()))
+  expect ruled(creased, [is_ink(x, y)]) fails Refusal.outside_scan(0)
+  expect ruled(creased, [is_ink(99, 99), is_row(x, y, gold)]) fails Refusal.outside_scan(1)
+}
+
+test "a row that isn't in the table is refused" {
+  expect ruled(creased, [is_row(20, 50, each(7, -1))]) fails Refusal.not_in_table(0)
+}
+
+test "two rulings that point at one area have to agree" {
+  rulings = [is_row(20, 50, gold), is_ink(60, 50), each(is_ink(21, 50), is_row(21, 50, vert))]
+  expect ruled(creased, rulings) fails Refusal.disagreement(0, 2, _)
+  expect ruled(creased, rulings.reversed()) fails Refusal.disagreement(0, 2, _)
+}

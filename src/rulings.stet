@@ -1,0 +1,57 @@
+// What the office can say about the areas of a first plate, and which ruling governs each area.
+
+import ./picture { Point }
+import ./plate { Plate }
+
+// A ruling covers the area that holds its point on the first plate.
+pub data Ruling { point: Point, verdict: Verdict }
+
+pub type Verdict =
+  // The area is this row of the table, counted from 0.
+  | tincture(row: Int)
+  // The area is a drawn line, however wide.
+  | ink
+
+// Why rulings were refused. The numbers are positions among the rulings, counted from 0.
+pub type Refusal =
+  | outside_scan(ruling: Size)
+  | not_in_table(ruling: Size)
+  // Both cover the area that has this point, and neither is beaten there.
+  | disagreement(first: Size, second: Size, point: Point)
+
+Refusal is Shown {
+  fn text(self) -> Text {
+    match self {
+      :outside_scan(ruling) => "ruling {ruling} has a pixel that's outside the scan"
+      :not_in_table(ruling) => "ruling {ruling} has a row that isn't in the table"
+      :disagreement(first, second, point) =>
+        "rulings {first} and {second} disagree about the area at {point.x} {point.y}"
+    }
+  }
+}
+
+// Returns, for each area, the position of a ruling that covers it and isn't beaten, if any does.
+pub fn assign_rulings(first: Plate, rulings: [Ruling], row_count: Size) -> List<Size?> {
+  var assigned = List<Size?>.filled(first.areas.size, none)
+  for i, ruling in rulings {
+    area = first.area_at(ruling.point) else fail Refusal.outside_scan(i)
+    if ruling.verdict is :tincture(row) and not (0 <= row < row_count) {
+      fail Refusal.not_in_table(i)
+    }
+
+    assign(edit assigned, first, rulings, i, area)
+  }
+
+  assigned
+}
+
+// Gives an area a ruling, unless it has one already. Then the two have to agree.
+fn assign(edit assigned: List<Size?>, first: Plate, rulings: [Ruling], i: Size, area: Size) {
+  if assigned[area] is some(earlier) {
+    if rulings[earlier].verdict != rulings[i].verdict {
+      fail Refusal.disagreement(earlier, i, first.areas[area].point)
+    }
+  } else {
+    assigned[area] = i
+  }
+}
