@@ -55,8 +55,10 @@ pub fn ruled(patches: [Patch], rulings: [Ruling], rows: [Tincture] = heraldic) -
 
 pub fn pixel(x: Int, y: Int) -> Point { Point { x, y } }
 
-pub fn is_row(x: Int, y: Int, row: Int) -> Ruling {
-  Ruling { point: pixel(x, y), verdict: :tincture(row) }
+pub fn is_row(x: Int, y: Int, row: Int, all: Bool = false) -> Ruling {
+  Ruling { point: pixel(x, y), verdict: :tincture(row, all) }
 }
 
-pub fn is_ink(x: Int, y: Int) -> Ruling { Ruling { point: pixel(x, y), verdict: :ink } }
+pub fn is_ink(x: Int, y: Int, all: Bool = false) -> Ruling {
+  Ruling { point: pixel(x, y), verdict: :ink(all) }
+}

@@ -26,7 +26,7 @@ pub fn reprint(first: Plate, rulings: [Ruling], tools: Tools) -> Plate {
 
 fn overrule(finding: Finding, verdict: Verdict) -> Finding {
   match verdict {
-    :tincture(row) => Finding { ..finding, role: :paint(:sure(row)), is_ruled: true }
-    :ink => Finding { ..finding, role: :line, is_ruled: true }
+    :tincture(row, _) => Finding { ..finding, role: :paint(:sure(row)), is_ruled: true }
+    :ink(_) => Finding { ..finding, role: :line, is_ruled: true }
   }
 }

@@ -3,6 +3,7 @@ import ./office {
   Patch, argent, azure, gold, gules, heraldic, is_ink, is_row, pixel, ruled, sable, scan_of, square,
   vert,
 }
+import ./picture { Point }
 import ./plate { Bounds, Treatment }
 import ./rulings { Refusal }
 import ./scans { rgb_of }
@@ -125,4 +126,54 @@ test "two rulings that point at one area have to agree" {
   rulings = [is_row(20, 50, gold), is_ink(60, 50), each(is_ink(21, 50), is_row(21, 50, vert))]
   expect ruled(creased, rulings) fails Refusal.disagreement(0, 2, _)
   expect ruled(creased, rulings.reversed()) fails Refusal.disagreement(0, 2, _)
+}
+
+const spots: List<Patch> = [(10, 19), (25, 34), (40, 49), (60, 89)].map(
+  ((from, to)) => square(heraldic[sable].color, from, to)
+)
+
+test "all covers the listed spots, but not a large area of their color" {
+  expect ruled(spots, []).flagged == [1, 2, 3]
+
+  plate = ruled(spots, [is_ink(14, 14, all: true)])
+  expect plate.treatments()[1..] == [:linework, :linework, :linework, :hatched(sable, 8)]
+  expect plate.flagged.is_empty() and plate.ruled_areas() == [1, 2, 3]
+  expect [1, 2, 3].all(spot => plate.pixels_of(spot) == List<u8>.filled(100, 0))
+  expect not plate.outline[..55 * 100].has(true)
+}
+
+test "a ruling that points at an area beats all" {
+  plate = in_any_order(spots, [is_ink(14, 14, all: true), is_row(44, 44, gules)])
+  expect plate.treatments()[1..4] == [:linework, :linework, :too_small(gules)]
+  expect plate.flagged == [3] and not plate.pixels_of(3).has(0)
+  expect plate.pixels[44 * 100 + 39] == 0 and plate.pixels[44 * 100 + 50] == 0
+}
+
+test "two rulings with all that disagree are refused, unless a third beats them" {
+  rulings: List<Ruling> = [is_ink(14, 14, all: true), is_row(29, 29, gules, all: true)]
+  for order in [rulings, rulings.reversed()] {
+    expect ruled(spots, order) fails Refusal.disagreement(0, 1, Point { x: 44, y: 44 })
+  }
+
+  plate = in_any_order(spots, rulings + [is_ink(44, 44)])
+  expect plate.treatments()[1..4] == [:linework, :too_small(gules), :linework]
+  expect plate.flagged == [2]
+}
+
+test "rulings that agree are harmless, with or without all" {
+  rulings = [is_ink(14, 14, all: true), is_ink(15, 15), is_ink(29, 29, all: true)]
+  expect in_any_order(spots, rulings) == ruled(spots, rulings[..1])
+}
+
+test "all reaches a color that's 20 away and no farther, even by way of another" {
+  shades = [rgb_of(200, 30, 40), rgb_of(212, 46, 40), rgb_of(212, 46, 41)]
+  patches = List.filled_by(3, i => Patch { color: shades[i], bounds: spots[i].bounds })
+  expect ruled(patches, [is_row(14, 14, vert, all: true)]).ruled_areas() == [1, 2]
+}
+
+test "all keeps to listed areas, to drawn lines, or to those that are neither" {
+  patches = spots + [square(heraldic[sable].color, 2, 5), square(heraldic[sable].color, 94, 97)]
+  expect ruled(patches, [is_row(3, 3, vert, all: true)]).ruled_areas() == [1, 6]
+  expect ruled(patches, [is_row(14, 14, vert, all: true)]).ruled_areas() == [2, 3, 4]
+  expect ruled(patches, [is_row(70, 70, vert, all: true)]).ruled_areas() == [5]
 }

@@ -1,16 +1,19 @@
 // What the office can say about the areas of a first plate, and which ruling governs each area.
 
+import ./color { gap, gap_of }
 import ./picture { Point }
-import ./plate { Plate }
+import ./plate { Area, Plate, needs_review }
 
 // A ruling covers the area that holds its point on the first plate.
 pub data Ruling { point: Point, verdict: Verdict }
 
+// With `all`, a ruling also covers every area whose color is within 20 of this one's, and that's of
+// the same sort on the first plate: listed, a drawn line, or neither.
 pub type Verdict =
   // The area is this row of the table, counted from 0.
-  | tincture(row: Int)
+  | tincture(row: Int, all: Bool)
   // The area is a drawn line, however wide.
-  | ink
+  | ink(all: Bool)
 
 // Why rulings were refused. The numbers are positions among the rulings, counted from 0.
 pub type Refusal =
@@ -32,10 +35,28 @@ Refusal is Shown {
 
 // Returns, for each area, the position of a ruling that covers it and isn't beaten, if any does.
 pub fn assign_rulings(first: Plate, rulings: [Ruling], row_count: Size) -> List<Size?> {
+  pointing = assign_by_points(first, rulings, row_count)
+  var assigned = pointing
+  for i, ruling in rulings {
+    if ruling.verdict is not :tincture(_, true) | :ink(true) { continue }
+
+    sample = first.areas[first.area_at(ruling.point) else panic("every point has been checked")]
+    for area, other in first.areas {
+      if pointing[area] is none and is_alike(sample, other) {
+        assign(edit assigned, first, rulings, i, area)
+      }
+    }
+  }
+
+  assigned
+}
+
+// Returns, for each area, the position of a ruling that points at it, if any does.
+fn assign_by_points(first: Plate, rulings: [Ruling], row_count: Size) -> List<Size?> {
   var assigned = List<Size?>.filled(first.areas.size, none)
   for i, ruling in rulings {
     area = first.area_at(ruling.point) else fail Refusal.outside_scan(i)
-    if ruling.verdict is :tincture(row) and not (0 <= row < row_count) {
+    if ruling.verdict is :tincture(row, _) and not (0 <= row < row_count) {
       fail Refusal.not_in_table(i)
     }
 
@@ -48,10 +69,25 @@ pub fn assign_rulings(first: Plate, rulings: [Ruling], row_count: Size) -> List<
 // Gives an area a ruling, unless it has one already. Then the two have to agree.
 fn assign(edit assigned: List<Size?>, first: Plate, rulings: [Ruling], i: Size, area: Size) {
   if assigned[area] is some(earlier) {
-    if rulings[earlier].verdict != rulings[i].verdict {
+    if not agree(rulings[earlier].verdict, rulings[i].verdict) {
       fail Refusal.disagreement(earlier, i, first.areas[area].point)
     }
   } else {
     assigned[area] = i
   }
+}
+
+fn agree(a: Verdict, b: Verdict) -> Bool {
+  match a {
+    :tincture(row, _) => b is :tincture(other, _) and other == row
+    :ink(_) => b is :ink(_)
+  }
+}
+
+const reach_of_all: u16 = 20
+
+fn is_alike(a: Area, b: Area) -> Bool {
+  gap(a.color, b.color) <= gap_of(reach_of_all)
+    and needs_review(a.treatment) == needs_review(b.treatment)
+    and (a.treatment == :linework) == (b.treatment == :linework)
 }
