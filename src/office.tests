@@ -62,3 +62,7 @@ pub fn is_row(x: Int, y: Int, row: Int, all: Bool = false) -> Ruling {
 pub fn is_ink(x: Int, y: Int, all: Bool = false) -> Ruling {
   Ruling { point: pixel(x, y), verdict: :ink(all) }
 }
+
+pub fn joins(x: Int, y: Int, second_x: Int, second_y: Int) -> Ruling {
+  Ruling { point: pixel(x, y), verdict: :joins(pixel(second_x, second_y)) }
+}

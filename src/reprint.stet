@@ -1,22 +1,30 @@
 // Prints a plate again, as the office has ruled. This has only the first plate to go by, and not
 // the scan, so a ruling can't affect the age or how the other areas were found and read.
 
+import ./joins { group_areas }
 import ./paint { Paint }
-import ./plate { Finding, Plate, Tools, print }
+import ./plate { Finding, Plate, Role, Tools, print }
 import ./regions { Regions }
 import ./rulings { Ruling, Verdict, assign_rulings }
 
 pub fn reprint(first: Plate, rulings: [Ruling], tools: Tools) -> Plate {
   assigned = assign_rulings(first, rulings, tools.patterns.size)
-  findings = List.filled_by(first.areas.size, area => {
-    finding = first.areas[area].finding()
-    if assigned[area] is some(i) { overrule(finding, rulings[i].verdict) } else { finding }
+  groups = group_areas(first, rulings, assigned)
+  var is_ruled = List.filled(groups.heads.size, false)
+  for area, ruling in assigned {
+    if ruling is not none { is_ruled[groups.numbers[area]] = true }
+  }
+
+  findings = groups.heads.map(head => {
+    finding = first.areas[head].finding()
+    role = if assigned[head] is some(i) { role_of(rulings[i].verdict) } else { finding.role }
+    Finding { ..finding, role, is_ruled: is_ruled[groups.numbers[head]] }
   })
 
   // Printing takes the colors from the findings, and only the shapes from the regions.
   regions = Regions {
     frame: first.frame(),
-    map: first.area_map,
+    map: first.area_map.map(area => groups.numbers[area]),
     is_absorbed: List.filled(first.area_map.size, false),
     paints: List.filled(findings.size, Paint {}),
   }
@@ -24,9 +32,10 @@ pub fn reprint(first: Plate, rulings: [Ruling], tools: Tools) -> Plate {
   print(regions, findings, first.aging, tools)
 }
 
-fn overrule(finding: Finding, verdict: Verdict) -> Finding {
+fn role_of(verdict: Verdict) -> Role {
   match verdict {
-    :tincture(row, _) => Finding { ..finding, role: :paint(:sure(row)), is_ruled: true }
-    :ink(_) => Finding { ..finding, role: :line, is_ruled: true }
+    :tincture(row, _) => :paint(:sure(row))
+    :ink(_) => :line
+    :joins(_) => panic("a group's head joins no other area")
   }
 }

@@ -1,10 +1,10 @@
 import ../hatching { Options, Tincture, hatch }
 import ./office {
-  Patch, argent, azure, gold, gules, heraldic, is_ink, is_row, pixel, ruled, sable, scan_of, square,
-  vert,
+  Patch, argent, azure, gold, gules, heraldic, is_ink, is_row, joins, pixel, ruled, sable, scan_of,
+  square, vert,
 }
 import ./picture { Point }
-import ./plate { Bounds, Treatment }
+import ./plate { Area, Bounds, Treatment }
 import ./rulings { Refusal }
 import ./scans { rgb_of }
 
@@ -115,6 +115,7 @@ test "an area of any width is black, with no outline, if it's ruled to be ink or
 test "a pixel outside the scan is refused" {
   (x, y) = each((100, 0), (0, 100), (-1, 1), (0, -1), (Int.max_value(), Int.max_value()))
   expect ruled(creased, [is_ink(x, y)]) fails Refusal.outside_scan(0)
+  expect ruled(creased, [joins(30, 50, x, y)]) fails Refusal.outside_scan(0)
   expect ruled(creased, [is_ink(99, 99), is_row(x, y, gold)]) fails Refusal.outside_scan(1)
 }
 
@@ -176,4 +177,78 @@ test "all keeps to listed areas, to drawn lines, or to those that are neither" {
   expect ruled(patches, [is_row(3, 3, vert, all: true)]).ruled_areas() == [1, 6]
   expect ruled(patches, [is_row(14, 14, vert, all: true)]).ruled_areas() == [2, 3, 4]
   expect ruled(patches, [is_row(70, 70, vert, all: true)]).ruled_areas() == [5]
+}
+
+test "a crease that joins one side of a field is divided from the other by an outline" {
+  plate = in_any_order(creased, [joins(30, 50, 60, 50), joins(31, 10, 89, 89)])
+  expect plate == ruled(creased, [joins(30, 50, 60, 50)])
+  expect plate.areas.map(area => area.pixel_count) == [3600, 1600, 4800]
+  expect plate.ruled_areas() == [2]
+  for y in 10..=89 {
+    expect plate.outline[y * 100 + 30] and plate.pixels[y * 100 + 30] == 0
+  }
+}
+
+test "a chain of joins prints a creased field as if it had no crease" {
+  plate = in_any_order(creased, [joins(30, 50, 60, 50), joins(20, 50, 30, 50)])
+  expect plate.areas[1..] == [
+    Area {
+      treatment: :hatched(gules, 8),
+      color: rgb_of(200, 30, 40),
+      bounds: field(gules).bounds,
+      pixel_count: 6400,
+      room: 76,
+      point: pixel(60, 38),
+      is_ruled: true,
+    },
+  ]
+
+  expect plate.pixels == ruled([field(gules)], []).pixels
+}
+
+test "a joined area has the second's color and point, and its reading or ruling" {
+  plate = ruled(odd_shade_on_gold, [joins(20, 20, 49, 49)])
+  expect plate.treatments() == [:plain(argent), :unmatched(gold)]
+  expect plate.flagged == [1] and plate.ruled_areas() == [1]
+  expect plate.areas[1].color == rgb_of(235, 140, 40) and plate.areas[1].point == pixel(49, 49)
+  expect plate.pixels.map(level => level == 0) == plate.outline
+
+  settled = in_any_order(odd_shade_on_gold, [joins(20, 20, 49, 49), is_row(49, 49, gules)])
+  expect settled.pixels == ruled([field(gules)], []).pixels
+}
+
+test "a join beats all in its first area, but not in its second" {
+  patches = [field(gold)] + spots[1..3]
+  stain = in_any_order(patches, [is_ink(29, 29, all: true), joins(44, 44, 70, 70)])
+  expect stain.treatments()[1..] == [:hatched(gold, 8), :linework]
+
+  crease = in_any_order(creased, [is_row(20, 50, vert, all: true), joins(30, 50, 60, 50)])
+  expect crease.treatments()[1..] == [:hatched(vert, 6), :hatched(vert, 8)]
+}
+
+test "a join needs two areas that share a side on the first plate" {
+  expect ruled(creased, [joins(20, 50, 21, 50)]) fails Refusal.same_area(0)
+
+  rulings = [joins(20, 50, 60, 50), joins(30, 50, 60, 50)]
+  expect ruled(creased, rulings[..1]) fails Refusal.no_shared_side(0)
+  expect ruled(creased, rulings) fails Refusal.no_shared_side(0)
+  expect ruled(creased, rulings.reversed()) fails Refusal.no_shared_side(1)
+
+  corners = [square(heraldic[gules].color, 10, 49), square(heraldic[azure].color, 50, 89)]
+  expect ruled(corners, [joins(49, 49, 50, 50)]) fails Refusal.no_shared_side(0)
+}
+
+test "a circle of joins is refused, and a join that only leads into it isn't blamed" {
+  rulings = [joins(20, 50, 30, 50), joins(30, 50, 60, 50), joins(60, 50, 30, 50)]
+  expect ruled(creased, rulings[1..]) fails Refusal.circle(0 | 1)
+  expect ruled(creased, rulings) fails Refusal.circle(1 | 2)
+}
+
+test "a join disagrees with any other ruling on its area" {
+  rulings = [
+    joins(30, 50, 20, 50),
+    each(joins(30, 50, 60, 50), is_row(30, 50, gules), is_ink(30, 50)),
+  ]
+  expect ruled(creased, rulings) fails Refusal.disagreement(0, 1, _)
+  expect ruled(creased, rulings.reversed()) fails Refusal.disagreement(0, 1, _)
 }

@@ -14,11 +14,17 @@ pub type Verdict =
   | tincture(row: Int, all: Bool)
   // The area is a drawn line, however wide.
   | ink(all: Bool)
+  // The area becomes part of the one at this pixel, with which it has to share a side.
+  | joins(Point)
 
 // Why rulings were refused. The numbers are positions among the rulings, counted from 0.
 pub type Refusal =
   | outside_scan(ruling: Size)
   | not_in_table(ruling: Size)
+  | same_area(ruling: Size)
+  | no_shared_side(ruling: Size)
+  // This is one of the joins that form the circle.
+  | circle(ruling: Size)
   // Both cover the area that has this point, and neither is beaten there.
   | disagreement(first: Size, second: Size, point: Point)
 
@@ -27,6 +33,9 @@ Refusal is Shown {
     match self {
       :outside_scan(ruling) => "ruling {ruling} has a pixel that's outside the scan"
       :not_in_table(ruling) => "ruling {ruling} has a row that isn't in the table"
+      :same_area(ruling) => "ruling {ruling} joins an area to itself"
+      :no_shared_side(ruling) => "ruling {ruling} joins areas that share no side"
+      :circle(ruling) => "ruling {ruling} is in a circle of joins"
       :disagreement(first, second, point) =>
         "rulings {first} and {second} disagree about the area at {point.x} {point.y}"
     }
@@ -56,8 +65,13 @@ fn assign_by_points(first: Plate, rulings: [Ruling], row_count: Size) -> List<Si
   var assigned = List<Size?>.filled(first.areas.size, none)
   for i, ruling in rulings {
     area = first.area_at(ruling.point) else fail Refusal.outside_scan(i)
-    if ruling.verdict is :tincture(row, _) and not (0 <= row < row_count) {
-      fail Refusal.not_in_table(i)
+    match ruling.verdict {
+      :tincture(row, _) => if not (0 <= row < row_count) { fail Refusal.not_in_table(i) }
+      :ink(_) => {}
+      :joins(second) => {
+        target = first.area_at(second) else fail Refusal.outside_scan(i)
+        if target == area { fail Refusal.same_area(i) }
+      }
     }
 
     assign(edit assigned, first, rulings, i, area)
@@ -69,7 +83,7 @@ fn assign_by_points(first: Plate, rulings: [Ruling], row_count: Size) -> List<Si
 // Gives an area a ruling, unless it has one already. Then the two have to agree.
 fn assign(edit assigned: List<Size?>, first: Plate, rulings: [Ruling], i: Size, area: Size) {
   if assigned[area] is some(earlier) {
-    if not agree(rulings[earlier].verdict, rulings[i].verdict) {
+    if not agree(first, rulings[earlier].verdict, rulings[i].verdict) {
       fail Refusal.disagreement(earlier, i, first.areas[area].point)
     }
   } else {
@@ -77,10 +91,11 @@ fn assign(edit assigned: List<Size?>, first: Plate, rulings: [Ruling], i: Size, 
   }
 }
 
-fn agree(a: Verdict, b: Verdict) -> Bool {
+fn agree(first: Plate, a: Verdict, b: Verdict) -> Bool {
   match a {
     :tincture(row, _) => b is :tincture(other, _) and other == row
     :ink(_) => b is :ink(_)
+    :joins(second) => b is :joins(other) and first.area_at(other) == first.area_at(second)
   }
 }
 
