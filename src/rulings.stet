@@ -33,7 +33,7 @@ Refusal is Shown {
     match self {
       :outside_scan(ruling) => "ruling {ruling} has a pixel that's outside the scan"
       :not_in_table(ruling) => "ruling {ruling} has a row that isn't in the table"
-      :same_area(ruling) => "ruling {ruling} joins an area to itself"
+      :same_area(ruling) => "ruling {ruling} joins two pixels of the same area"
       :no_shared_side(ruling) => "ruling {ruling} joins areas that share no side"
       :circle(ruling) => "ruling {ruling} is in a circle of joins"
       :disagreement(first, second, point) =>
