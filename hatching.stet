@@ -115,6 +115,11 @@ export fn hatch(
     rules.hidden_areas_are_listed(result, patterns, options.spacings)
   }
 
+  claim if succeeds { rules.has_true_points(result) }
+  claim if succeeds {
+    every area in result.areas { not area.is_ruled }
+  }
+
   claim if succeeds { rules.has_true_rooms(result) }
   claim if succeeds {
     every area in result.areas { rules.has_fitting_spacing(area, options.spacings) }
@@ -228,6 +233,7 @@ export fn hatch(
   plate = engrave(regions, palette, options.tools(tinctures))
   proof matches.exceptions_agree(plate, palette, tinctures, options)
   prove rules.has_true_colors(plate, smooth(picture).colors, absorbed)
+  prove every i in 0..plate.areas.size { rules.grid_of(plate).has_pixel(i) }
   plate
 }
 

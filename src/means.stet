@@ -17,6 +17,8 @@ pub spec fn Pixels.has_mean(self, area: Int, color: Rgb) -> Bool {
 
 // The colors that count toward an area, among the first `end` pixels.
 pub spec fn Pixels.counted(self, area: Int, end: Int) -> [Rgb] {
+  claim result.is_empty() or any at in 0..@map.size { @map[at] == area }
+
   if end <= 0 { return [] }
 
   before = @counted(area, end - 1)

@@ -12,7 +12,7 @@ import ./picture { Frame, Point }
 import ./regions { Regions }
 import ./room { choose_spacing, find_middles, largest_squares }
 import ./rules
-import ./squares { Grid }
+import ./squares { smaller_square_fits }
 
 pub const black: u8 = 0
 pub const white: u8 = 255
@@ -117,9 +117,17 @@ pub fn engrave(take regions: Regions, palette: Palette, tools: Tools) -> Plate {
 
   claim result.width == regions.frame.width and result.height == regions.frame.height
   claim result.aging == palette.aging
+  claim rules.has_shape(result)
   claim result.area_map == regions.map and result.areas.size == regions.paints.size
   claim every i, area in result.areas { means.is_mean(area.color, regions.paints[i]) }
   claim rules.is_well_printed(result, tools)
+  claim every area in result.areas { not area.is_ruled }
+  claim every i, area in result.areas {
+    if rules.grid_of(result).has_pixel(i) {
+      rules.area_of(result, area.point) == i and rules.grid_of(result).is_middle(i, area.point)
+    }
+  }
+
   claim every area in result.areas {
     if rules.tincture_of(area.treatment) is some(row) { palette.is_match(area.color, row) }
   }
@@ -169,14 +177,18 @@ pub fn engrave(take regions: Regions, palette: Palette, tools: Tools) -> Plate {
     is_ruled: false,
   })
 
-  spec paints = regions.paints
   plate = print(regions, findings, palette.aging, tools)
   prove colors == plate.areas.map(each => each.color)
 
+  prove every i, area in plate.areas { is_line[i] == (area.treatment == :linework) }
   prove every i, area in plate.areas {
-    if not paints[i].is_linework and readings[i] is :sure(row) {
-      rules.tincture_of(area.treatment) == row
-    }
+    if not is_line[i] and readings[i] is :sure(row) { rules.tincture_of(area.treatment) == row }
+  }
+
+  prove every i in 0..colors.size {
+    if is_line[i] { not rules.grid_of(plate).fits(i, tools.widest_patch + 1) }
+  } by {
+    smaller_square_fits(rules.grid_of(plate), i, tools.widest_line + 1, tools.widest_patch + 1)
   }
 
   prove every i, area in plate.areas {
@@ -197,6 +209,7 @@ pub fn print(take regions: Regions, findings: [Finding], aging: Aging, tools: To
 
   claim result.width == regions.frame.width and result.height == regions.frame.height
   claim result.aging == aging
+  claim rules.has_shape(result)
   claim result.area_map == regions.map and result.areas.size == findings.size
   claim every i, area in result.areas { area.finding() == findings[i] }
   claim rules.is_well_printed(result, tools)

@@ -3,7 +3,7 @@
 import ./pattern { Spacing }
 import ./picture { Point, Side }
 import ./regions { Regions }
-import ./squares { Grid, corner_splits }
+import ./squares { Grid, corner_splits, middle_is_inside }
 
 // Returns, for each region, the side of the largest square in it that has no taken pixel. If
 // `is_taken` is empty, none is.
@@ -31,18 +31,53 @@ pub fn largest_squares(regions: Regions, is_taken: [Bool] = []) -> List<Size> {
 // Returns the middle of each region's largest square, with halves rounded down. Of equal squares it
 // takes the topmost, and then the leftmost.
 pub fn find_middles(regions: Regions) -> List<Point> {
+  spec grid = Grid { width: regions.frame.width, map: regions.map, is_taken: [] }
+
+  claim result.size == regions.paints.size
+  claim every region, point in result {
+    if grid.has_pixel(region) {
+      grid.is_middle(region, point) and grid.is_free(region, point.x, point.y)
+    }
+  }
+
   sides = square_sides(regions)
+  prove every at in 0..sides.size { sides[at] > 0 } by { corner_splits(grid, at, 1) }
+
   var largest = List.filled(regions.paints.size, Square { corner: 0, side: 0 })
   for corner, side in sides {
+    invariant every i, found in largest {
+      found.side == 0
+        or (found.corner < corner
+          and regions.map[found.corner] == i
+          and sides[found.corner] == found.side)
+    }
+
+    invariant every done in 0..corner {
+      regions.map[done] < largest.size and largest[regions.map[done]].beats(done, sides[done])
+    }
+
     region = regions.map[corner]
     if side > largest[region].side { largest[region] = Square { corner, side } }
   }
 
-  largest.map(square => square.middle(regions.frame.width))
+  middles = largest.map(square => square.middle(regions.frame.width))
+  prove every i, point in middles {
+    if grid.has_pixel(i) {
+      grid.is_middle(i, point) and grid.is_free(i, point.x, point.y)
+    }
+  } by {
+    middle_is_inside(grid, i, largest[i].corner, largest[i].side, point)
+  }
+
+  middles
 }
 
 // `corner` is the position of its bottom right pixel.
 data Square { corner: Size, side: u16 }
+
+spec fn Square.beats(self, corner: Int, side: Int) -> Bool {
+  @side > side or (@side == side and @corner <= corner)
+}
 
 fn Square.middle(self, width: Side) -> Point {
   Point { x: @corner % width - @side / 2, y: @corner / width - @side / 2 }

@@ -4,11 +4,13 @@ import ./borders { Borders, follows }
 import ./color { Rgb, lies_between, lightness }
 import ./means { Pixels }
 import ./pattern { Pattern, Spacing, Weight }
+import ./picture { Point }
 import ./plate { Area, Plate, Tools, Treatment }
 import ./squares { Grid }
 
 // The rules of printing, which hold whoever decided what the areas are.
 pub spec fn is_well_printed(plate: Plate, tools: Tools) -> Bool {
+  opaque
   has_shape(plate)
     and every pixel in plate.pixels { pixel == 0 or pixel == 255 }
     and prints_own_patterns(plate, tools.patterns, tools.line_weight)
@@ -106,6 +108,24 @@ pub spec fn has_true_colors(plate: Plate, colors: [Rgb], is_absorbed: [Bool]) ->
 pub spec fn has_true_rooms(plate: Plate) -> Bool {
   grid = Grid { width: plate.width, map: plate.area_map, is_taken: plate.outline }
   every i, area in plate.areas { grid.is_largest(i, area.room) }
+}
+
+// An area's point is one of its own pixels, in the middle of its largest square.
+pub spec fn has_true_points(plate: Plate) -> Bool {
+  every i, area in plate.areas {
+    area_of(plate, area.point) == i and grid_of(plate).is_middle(i, area.point)
+  }
+}
+
+// The position of the area that holds a pixel, or -1 if that's outside the plate.
+pub spec fn area_of(plate: Plate, point: Point) -> Int {
+  opaque
+  at = point.y * plate.width + point.x
+  if 0 <= point.x < plate.width and 0 <= point.y and 0 <= at < plate.area_map.size {
+    plate.area_map[at]
+  } else {
+    -1
+  }
 }
 
 // A hatched area has the widest spacing that fits three times, and one that's too small has none.
