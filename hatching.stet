@@ -5,6 +5,7 @@ import ./src/areas { Flaws, find_areas }
 import ./src/color { Rgb, has_hue }
 import ./src/grain { smooth }
 import ./src/matches
+import ./src/obedience { Review }
 import ./src/outline { OutlineWidth }
 import ./src/palette { Palette, Swatch }
 import ./src/pattern { Pattern, Spacing, Weight, tightest_spacing }
@@ -247,6 +248,18 @@ export fn hatch_ruled(
   options: Options,
   rulings: [Ruling],
 ) -> Plate fails Problem | Refusal {
+  claim (fails Problem(_)) == (hatch(width, height, rgb, tinctures, options) fails)
+
+  // Rulings are refused exactly when they have a fault, and the refusal is true.
+  claim if hatch(width, height, rgb, tinctures, options) returns first {
+    review = Review { first, rulings }
+    if fails Refusal(refusal) {
+      review.has_fault(refusal, tinctures.size)
+    } else {
+      review.is_faultless(tinctures.size)
+    }
+  }
+
   first = hatch(width, height, rgb, tinctures, options)
   if rulings.is_empty() { first } else { reprint(first, rulings, options.tools(tinctures)) }
 }

@@ -1,8 +1,8 @@
 test "among five areas, every chain is followed to its end or into its circle" {
   for code in 0..5.pow(5) {
-    targets = List.filled_by(5, area => Size(code / 5.pow(area) % 5))
+    targets = List.filled_by(5, area => code / 5.pow(area) % 5)
     for area, end in follow_chains(targets) {
-      var path: List<Size> = [area]
+      var path: List<Int> = [area]
       for step in 0..10 { path.push(targets[path[step]]) }
       expect path[5..].has(end)
     }
@@ -11,7 +11,7 @@ test "among five areas, every chain is followed to its end or into its circle" {
 
 test "a long chain is followed to its end" {
   size = each(1024, 1025, 1026)
-  targets = List.filled_by(size, area => Size(min(area + 1, size - 1)))
+  targets = List.filled_by(size, area => min(area + 1, size - 1))
   expect follow_chains(targets).all(end => end == size - 1)
 }
 

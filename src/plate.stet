@@ -94,6 +94,10 @@ pub data Plate {
 
 // Returns the position of the area that holds a pixel, or none if that's outside the plate.
 pub fn Plate.area_at(self, point: Point) -> u32? {
+  claim if @area_map.size == @width * @height {
+    rules.area_of(self, point) == if result is some(area) { Int(area) } else { -1 }
+  }
+
   @area_map[try @frame().locate(point.x, point.y)]
 }
 

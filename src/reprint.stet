@@ -2,12 +2,21 @@
 // the scan, so a ruling can't affect the age or how the other areas were found and read.
 
 import ./joins { group_areas }
+import ./obedience { Review }
 import ./paint { Paint }
 import ./plate { Finding, Plate, Role, Tools, print }
 import ./regions { Regions }
-import ./rulings { Ruling, Verdict, assign_rulings }
+import ./rules
+import ./rulings { Refusal, Ruling, Verdict, assign_rulings }
 
 pub fn reprint(first: Plate, rulings: [Ruling], tools: Tools) -> Plate {
+  spec review = Review { first, rulings }
+
+  proved require rules.has_shape(first), rules.has_true_points(first)
+
+  claim if succeeds { review.is_faultless(tools.patterns.size) }
+  claim if fails Refusal(refusal) { review.has_fault(refusal, tools.patterns.size) }
+
   assigned = assign_rulings(first, rulings, tools.patterns.size)
   groups = group_areas(first, rulings, assigned)
   var is_ruled = List.filled(groups.heads.size, false)

@@ -5,7 +5,6 @@ import ./office {
 }
 import ./picture { Point }
 import ./plate { Area, Bounds, Treatment }
-import ./rulings { Refusal }
 import ./scans { rgb_of }
 
 fn field(row: Size) -> Patch { square(heraldic[row].color, 10, 89) }

@@ -1,8 +1,10 @@
 // What the office can say about the areas of a first plate, and which ruling governs each area.
 
 import ./color { gap, gap_of }
+import ./obedience { Review }
 import ./picture { Point }
 import ./plate { Area, Plate, needs_review }
+import ./rules { area_of, has_shape }
 
 // A ruling covers the area that holds its point on the first plate.
 pub data Ruling { point: Point, verdict: Verdict }
@@ -44,13 +46,40 @@ Refusal is Shown {
 
 // Returns, for each area, the position of a ruling that covers it and isn't beaten, if any does.
 pub fn assign_rulings(first: Plate, rulings: [Ruling], row_count: Size) -> List<Size?> {
+  spec review = Review { first, rulings }
+
+  proved require has_shape(first)
+
+  claim if succeeds { review.is_assignment(result) }
+  claim if succeeds {
+    every ruling in rulings { review.is_well_formed(ruling, row_count) }
+  }
+
+  claim if fails Refusal(refusal) { review.has_fault(refusal, row_count) }
+
   pointing = assign_by_points(first, rulings, row_count)
   var assigned = pointing
   for i, ruling in rulings {
+    invariant review.are_binding(assigned)
+    invariant every area, found in pointing { found is none or assigned[area] == found }
+    invariant every done in 0..i {
+      every area, found in assigned {
+        if review.binds(rulings[done], area) { review.stands_for(found, rulings[done]) }
+      }
+    }
+
     if ruling.verdict is not :tincture(_, true) | :ink(true) { continue }
 
     sample = first.areas[first.area_at(ruling.point) else panic("every point has been checked")]
+    spec before = assigned
     for area, other in first.areas {
+      invariant review.are_binding(assigned)
+      invariant every each, found in before { found is none or assigned[each] == found }
+      invariant every done in 0..area {
+        if review.binds(ruling, done) { review.stands_for(assigned[done], ruling) }
+      }
+
+      prove is_alike(sample, other) == review.reaches(ruling, area)
       if pointing[area] is none and is_alike(sample, other) {
         assign(edit assigned, first, rulings, i, area)
       }
@@ -62,8 +91,22 @@ pub fn assign_rulings(first: Plate, rulings: [Ruling], row_count: Size) -> List<
 
 // Returns, for each area, the position of a ruling that points at it, if any does.
 fn assign_by_points(first: Plate, rulings: [Ruling], row_count: Size) -> List<Size?> {
+  spec review = Review { first, rulings }
+
+  proved require has_shape(first)
+
+  claim if succeeds { review.has_pointers(result, rulings.size) }
+  claim if succeeds {
+    every ruling in rulings { review.is_well_formed(ruling, row_count) }
+  }
+
+  claim if fails Refusal(refusal) { review.has_fault(refusal, row_count) }
+
   var assigned = List<Size?>.filled(first.areas.size, none)
   for i, ruling in rulings {
+    invariant review.has_pointers(assigned, i)
+    invariant every done in 0..i { review.is_well_formed(rulings[done], row_count) }
+
     area = first.area_at(ruling.point) else fail Refusal.outside_scan(i)
     match ruling.verdict {
       :tincture(row, _) => if not (0 <= row < row_count) { fail Refusal.not_in_table(i) }
