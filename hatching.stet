@@ -4,6 +4,7 @@ import ./src/aging { Aging, estimate_aging }
 import ./src/areas { Flaws, find_areas }
 import ./src/color { Rgb, has_hue }
 import ./src/grain { smooth }
+import ./src/heirs
 import ./src/matches
 import ./src/obedience { Review }
 import ./src/outline { OutlineWidth }
@@ -248,6 +249,8 @@ export fn hatch_ruled(
   options: Options,
   rulings: [Ruling],
 ) -> Plate fails Problem | Refusal {
+  spec patterns = tinctures.map(tincture => tincture.pattern)
+
   claim (fails Problem(_)) == (hatch(width, height, rgb, tinctures, options) fails)
 
   // Rulings are refused exactly when they have a fault, and the refusal is true.
@@ -260,6 +263,31 @@ export fn hatch_ruled(
     }
   }
 
+  // The rulings are obeyed, and all else is as `hatch` decided it, under the claims above.
+  claim if succeeds and hatch(width, height, rgb, tinctures, options) returns first {
+    heirs.follows(result, Review { first, rulings })
+  }
+
+  // So unless it's ruled, no doubtful area gets a tincture, and no gray one a hue.
+  claim if succeeds {
+    every area in result.areas {
+      if not area.is_ruled and rules.tincture_of(area.treatment) is some(row) {
+        matches.is_clear_match(area.color, row, tinctures, result.aging, options)
+      }
+    }
+  }
+
+  // No pattern spills, areas line up, and outlines, rooms, spacings and the list are all fresh.
+  claim if succeeds { rules.is_well_printed(result, options.tools(tinctures)) }
+  claim if succeeds { rules.divides_areas(result) } by {
+    rules.outlines_divide_areas(result, patterns, options.line_weight, options.outline_width)
+  }
+
+  claim if succeeds { rules.lists_what_outlines_hide(result, patterns) } by {
+    rules.hidden_areas_are_listed(result, patterns, options.spacings)
+  }
+
   first = hatch(width, height, rgb, tinctures, options)
+  proof heirs.no_rulings_change_nothing(Review { first, rulings })
   if rulings.is_empty() { first } else { reprint(first, rulings, options.tools(tinctures)) }
 }

@@ -1,4 +1,4 @@
-// What it means for rulings to be obeyed, or rightly refused. This is only for claims.
+// Where a ruling has to be obeyed, and when it's rightly refused. This is only for claims.
 
 import ./borders { adjoins }
 import ./chains { leads_to }

@@ -1,7 +1,8 @@
 // Prints a plate again, as the office has ruled. This has only the first plate to go by, and not
 // the scan, so a ruling can't affect the age or how the other areas were found and read.
 
-import ./joins { group_areas }
+import ./heirs
+import ./joins { Groups, group_areas }
 import ./obedience { Review }
 import ./paint { Paint }
 import ./plate { Finding, Plate, Role, Tools, print }
@@ -14,16 +15,14 @@ pub fn reprint(first: Plate, rulings: [Ruling], tools: Tools) -> Plate {
 
   proved require rules.has_shape(first), rules.has_true_points(first)
 
+  claim if succeeds { heirs.follows(result, review) }
+  claim if succeeds { rules.is_well_printed(result, tools) }
   claim if succeeds { review.is_faultless(tools.patterns.size) }
   claim if fails Refusal(refusal) { review.has_fault(refusal, tools.patterns.size) }
 
   assigned = assign_rulings(first, rulings, tools.patterns.size)
   groups = group_areas(first, rulings, assigned)
-  var is_ruled = List.filled(groups.heads.size, false)
-  for area, ruling in assigned {
-    if ruling is not none { is_ruled[groups.numbers[area]] = true }
-  }
-
+  is_ruled = find_ruled(groups, assigned)
   findings = groups.heads.map(head => {
     finding = first.areas[head].finding()
     role = if assigned[head] is some(i) { role_of(rulings[i].verdict) } else { finding.role }
@@ -38,7 +37,33 @@ pub fn reprint(first: Plate, rulings: [Ruling], tools: Tools) -> Plate {
     paints: List.filled(findings.size, Paint {}),
   }
 
-  print(regions, findings, first.aging, tools)
+  plate = print(regions, findings, first.aging, tools)
+  prove every area, ruling in assigned { review.is_covered(area) == (ruling is not none) }
+  prove every i, heir in plate.areas { heirs.takes_after(heir, groups.heads[i], review) }
+  prove every i, heir in plate.areas { heir.is_ruled == is_ruled[i] }
+  proof heirs.groups_become_heirs(plate, review, groups, tools.patterns.size)
+  plate
+}
+
+// Returns whether each group has an area that a ruling covers.
+fn find_ruled(groups: Groups, assigned: [Size?]) -> List<Bool> {
+  require assigned.size == groups.numbers.size
+
+  claim result.size == groups.heads.size
+  claim every i, found in result {
+    found == any area, ruling in assigned { groups.numbers[area] == i and ruling is not none }
+  }
+
+  var is_ruled = List.filled(groups.heads.size, false)
+  for area, ruling in assigned {
+    invariant every i, found in is_ruled {
+      found == any done in 0..area { groups.numbers[done] == i and assigned[done] is not none }
+    }
+
+    if ruling is not none { is_ruled[groups.numbers[area]] = true }
+  }
+
+  is_ruled
 }
 
 fn role_of(verdict: Verdict) -> Role {
