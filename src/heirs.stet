@@ -82,6 +82,7 @@ pub spec fn are_read_alike(a: Treatment, b: Treatment) -> Bool {
   if tincture_of(a) is none { a == b } else { tincture_of(a) == tincture_of(b) }
 }
 
+// All of the above.
 pub spec fn follows(plate: Plate, review: Review) -> Bool {
   opaque
   keeps_areas_whole(plate, review.first)
@@ -97,8 +98,6 @@ pub proof fn no_rulings_change_nothing(review: Review) {
   require has_shape(first), has_true_points(first), every area in first.areas { not area.is_ruled }
 
   claim if review.rulings.is_empty() { follows(first, review) }
-
-  prove every area in 0..first.areas.size { heir_of(area, first, first) == area }
 }
 
 // Whether an area is printed as its head was ruled, or else as that was read.
@@ -134,19 +133,4 @@ pub proof fn groups_become_heirs(plate: Plate, review: Review, groups: Groups, r
   claim follows(plate, review)
 
   prove every area, number in groups.numbers { heir_of(area, first, plate) == number }
-  prove keeps_areas_whole(plate, first)
-  prove every area in 0..first.areas.size {
-    every ruling in review.rulings {
-      if review.binds(ruling, area) and ruling.verdict is not :joins(_) { review.is_head(area) }
-    }
-  }
-
-  prove obeys(plate, review)
-  prove keeps_heads(plate, review)
-  prove marks_ruled_areas(plate, review)
-  prove every area, number in groups.numbers {
-    plate.areas[number].is_ruled or (groups.heads[number] == area and not review.is_covered(area))
-  }
-
-  prove spares_unruled_areas(plate, first)
 }

@@ -138,9 +138,6 @@ fn follow_chains(targets: [Int]) -> List<Int> {
   while steps < targets.size {
     invariant steps > 0 and ends.size == targets.size
     invariant every area, end in ends { end == follow(targets, area, steps) }
-    invariant every area, end in ends {
-      if targets[area] == area { end == area }
-    }
 
     ends = ends.map(end => ends[end])
     prove every area, end in ends { end == follow(targets, area, 2 * steps) } by {
@@ -154,6 +151,8 @@ fn follow_chains(targets: [Int]) -> List<Int> {
     leads_to(targets, end, end) and ends[targets[area]] == targets[end]
   } by {
     long_chain_comes_around(targets, area, steps)
+
+    // One more step leads to the same place, whether it's taken first or last.
     steps_add_up(targets, area, 1, steps)
   }
 
@@ -172,15 +171,9 @@ fn number_groups(ends: [Int]) -> Groups {
   claim result.heads.all_distinct(head => head)
 
   var by_head = List<u32?>.filled(ends.size, none), numbers = List<u32>(), heads = List<Size>()
-  for area, head in ends {
-    invariant numbers.size == area
-    invariant every i, found in numbers { found < heads.size and heads[found] == ends[i] }
+  for head in ends {
     invariant every i, found in by_head {
       if found is some(given) { given < heads.size and heads[given] == i }
-    }
-
-    invariant every i, found in heads {
-      ends.has(found) and found < by_head.size and by_head[found] is some(given) and given == i
     }
 
     number = by_head[head] else u32(heads.size)

@@ -38,9 +38,6 @@ pub fn reprint(first: Plate, rulings: [Ruling], tools: Tools) -> Plate {
   }
 
   plate = print(regions, findings, first.aging, tools)
-  prove every area, ruling in assigned { review.is_covered(area) == (ruling is not none) }
-  prove every i, heir in plate.areas { heirs.takes_after(heir, groups.heads[i], review) }
-  prove every i, heir in plate.areas { heir.is_ruled == is_ruled[i] }
   proof heirs.groups_become_heirs(plate, review, groups, tools.patterns.size)
   plate
 }
@@ -56,10 +53,6 @@ fn find_ruled(groups: Groups, assigned: [Size?]) -> List<Bool> {
 
   var is_ruled = List.filled(groups.heads.size, false)
   for area, ruling in assigned {
-    invariant every i, found in is_ruled {
-      found == any done in 0..area { groups.numbers[done] == i and assigned[done] is not none }
-    }
-
     if ruling is not none { is_ruled[groups.numbers[area]] = true }
   }
 

@@ -62,19 +62,11 @@ pub fn assign_rulings(first: Plate, rulings: [Ruling], row_count: Size) -> List<
   for i, ruling in rulings {
     invariant review.are_binding(assigned)
     invariant every area, found in pointing { found is none or assigned[area] == found }
-    invariant every done in 0..i {
-      every area, found in assigned {
-        if review.binds(rulings[done], area) { review.stands_for(found, rulings[done]) }
-      }
-    }
 
     if ruling.verdict is not :tincture(_, true) | :ink(true) { continue }
 
     sample = first.areas[first.area_at(ruling.point) else panic("every point has been checked")]
-    spec before = assigned
     for area, other in first.areas {
-      invariant review.are_binding(assigned)
-      invariant every each, found in before { found is none or assigned[each] == found }
       invariant every done in 0..area {
         if review.binds(ruling, done) { review.stands_for(assigned[done], ruling) }
       }
@@ -105,7 +97,6 @@ fn assign_by_points(first: Plate, rulings: [Ruling], row_count: Size) -> List<Si
   var assigned = List<Size?>.filled(first.areas.size, none)
   for i, ruling in rulings {
     invariant review.has_pointers(assigned, i)
-    invariant every done in 0..i { review.is_well_formed(rulings[done], row_count) }
 
     area = first.area_at(ruling.point) else fail Refusal.outside_scan(i)
     match ruling.verdict {
