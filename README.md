@@ -1,5 +1,5 @@
 # Hatching
-A library for Rust programs that turns a color scan of a coat of arms into a black-and-white plate, with dots for gold, upright lines for red, and so on. You give it the pixels and your own table of colors and patterns. It allows for faded paint and yellowed paper, absorbs blurred fringes, outlines the areas, and hatches each at the widest spacing that it can hold. It lists those that are too small or doubtful. It never touches a file.
+A library for Rust programs that turns a color scan of a coat of arms into a black-and-white plate, with dots for gold, upright lines for red, and so on. You give it the pixels and your own table of colors and patterns. It allows for faded paint and yellowed paper, absorbs blurred fringes, outlines the areas, and hatches each at the widest spacing that it can hold. It lists those that are too small or doubtful, and you can rule on any area and print again. It never touches a file.
 
 ## Try it
 hosts/rust is a small catalog tool, which reads a PPM scan and a table, and writes a PBM plate. The second command paints a worn shield for it to work on.
@@ -11,16 +11,34 @@ cargo run -q --manifest-path hosts/rust/Cargo.toml -- dist/scan.ppm hosts/rust/t
 ```
 ```
 3 of 24 areas flagged
-(463, 111) to (481, 128): too small to hatch as or
-(72, 252) to (153, 332): doubtful, between or and gules
-(459, 257) to (469, 267): too small to hatch as or
+(463, 111) to (481, 128): too small to hatch as or, at 471 120
+(72, 252) to (153, 332): doubtful, between or and gules, at 112 291
+(459, 257) to (469, 267): too small to hatch as or, at 464 262
+```
+
+Each line ends with a pixel to rule on. Write your rulings in a file, name it as a fourth argument, and print again.
+
+```sh
+cat > dist/rulings.txt <<END
+# The doubtful roundel is gold.
+112 291 is or
+
+# The tiny one is a stain, and so is the dark ring around it.
+464 262 joins 470 262
+470 262 joins 480 262
+END
+cargo run -q --manifest-path hosts/rust/Cargo.toml -- dist/scan.ppm hosts/rust/tinctures.txt dist/plate.pbm dist/rulings.txt
+```
+```
+1 of 22 areas flagged
+(463, 111) to (481, 128): too small to hatch as or, at 471 120
 ```
 
 ## Call it
 Build the crate as above, or with `stet release` in place of `stet build` to ship it. Add `stet_hatching = { path = "dist/rust" }` to your dependencies.
 
 ```rust
-use stet_hatching::{hatch, Direction, Options, Pattern, Rgb, Tincture};
+use stet_hatching::{hatch, hatch_ruled, Direction, Options, Pattern, Rgb, Ruling, Tincture, Verdict};
 
 fn main() -> Result<(), Box<dyn std::error::Error>> {
     let table = [
@@ -38,6 +56,12 @@ fn main() -> Result<(), Box<dyn std::error::Error>> {
         let area = &plate.areas[index];
         println!("{:?} in {:?}", area.treatment, area.bounds);
     }
+
+    // We know that the orange is gold, which is row 1.
+    let point = plate.areas[plate.flagged[0]].point.clone();
+    let rulings = [Ruling { point, verdict: Verdict::Tincture { row: 1, all: false } }];
+    let ruled = hatch_ruled(40, 60, &rgb, &table, &Options::default(), &rulings)?;
+    assert!(ruled.flagged.is_empty());
     Ok(())
 }
 ```
@@ -59,6 +83,31 @@ Lengths are in pixels, and the defaults suit a shield that's some 300 to 1,000 p
 | `allow_for_age` | true | Whether to estimate the scan's fading and yellowing, and age the table to match. |
 
 A side can be up to 65,535 pixels. A shield of 600 by 720 takes 0.2 s, and one of 32 megapixels about 17 s and 750 MB. One that's covered in odd shades of a tincture takes about twice as much of each, and pure noise four or five times.
+
+## Rulings
+`hatch` makes the *first plate*. `hatch_ruled` makes that too, and then prints it again as you've ruled. A ruling points at a pixel, by its column and then its row, counted from 0, and covers the area that holds it on the first plate.
+
+| In the tool | `Verdict` | What it does |
+|-|-|-|
+| `112 291 is or` | `Tincture` | The area is printed as that row by the usual rules, so it may be too small. It stays apart from a neighbor of the same tincture. |
+| `14 14 ink` | `Ink` | The area becomes a drawn line, however wide. |
+| `30 50 joins 60 50` | `Joins` | The area becomes part of the second one, with which it has to share a side on the first plate. The whole has the second's color and point, and its ruling or reading. Joins may form chains. |
+
+An *is* or an *ink* may end with `all`. It then also covers every area whose color is within 20 of that area's, and that's of the same sort on the first plate: listed, a drawn line, or neither. A ruling that points at an area beats any that reach it only by `all`. The order of rulings doesn't matter, and those that agree are harmless.
+
+Outlines, rooms, spacings, bounds, pixel counts and the list are worked out afresh. So an area that isn't ruled keeps its shape, color and reading, but can get another spacing, or become too small. An area's `is_ruled` says whether a ruling covers it or something joined to it. Its `point` is the middle of its largest square on the first plate, ignoring outlines. Of equal squares that's the topmost and then the leftmost, and halves are rounded down.
+
+The call fails with a `Refusal`, which gives the reason and the position of a ruling at fault, counted from 0, if:
+- a pixel is outside the scan, or a row isn't in the table
+- a join's areas are the same, or share no side
+- joins form a circle
+- two rulings disagree about an area, and neither is beaten. That names both, and the area's point.
+
+In the tool's file, blank lines and lines that start with `#` are skipped, and a name means the first row that has it. On a refusal, an unknown name or a malformed line, the tool gives the line's number, exits with 1 and writes no plate.
+
+Printing again adds about 15% to a shield's time. Each ruling with `all` is compared with every area, so 10,000 of them on 160,000 areas add about 11 s.
+
+The next five sections say what the library decides by itself. A ruled area is the only exception to them.
 
 ## Paint or ink
 A stroke that's up to `pen_width` wide, and darker than what's on both sides of it, may be one of the painter's lines. It's taken for ink only if its color is within 25 of a mixture of black and the ground that it lies on. Even then it's paint if one of the table's hues on that ground is a closer match, unless the stroke is gray, or so faint that it would be read as its ground.
@@ -101,7 +150,7 @@ An edge may be as soft as `fringe_width`, which by default covers a scan that's 
 - Wear rounds corners, so with grain or a second pass of blur, a square charge may need 16 pixels. A blurred one needs some 5 more than `fringe_width`, however thin the pen.
 
 ## Age
-The yellowing is judged from the bare paper, so leave some in the scan. Without any, blue on very yellow paper can be hatched as black. A white lid or background may show around the paper, if it's less than about eight times as large, but it's safer to crop it off. The fading is judged from most of the paint, so a charge that has faded much more than the rest may not be known. A large patch of that kind, with an edge against fresher paint of its own tincture, is listed.
+The yellowing is judged from the bare paper, so leave some in the scan. Without any, blue on very yellow paper can be hatched as black. A white lid or background may show around the paper, if it's less than about eight times as large, but it's safer to crop it off. The fading is judged from most of the paint, so a charge that has faded much more than the rest may not be known. A large patch of that kind, with an edge against fresher paint of its own tincture, is listed until you rule on it.
 
 ## Gray
 A scan can't say what a gray once was, so a gray area is never given a tincture that has a hue. If such a tincture is the nearest, the area is left blank and listed, as unmatched or doubtful. It can still be read as white, black or a gray row of your table.
@@ -123,8 +172,18 @@ For every call of `hatch` that returns a plate, with its areas as they were foun
 - A doubtful, unmatched or too small area is listed once and has no ink but outlines, and nothing else is listed.
 - With a `pen_width` of 0 there are no drawn lines. Otherwise none holds a square that's wider than two pens and a fringe, which is 11 pixels by default.
 - An area that's a clear match for a hue, and within 30 of it, is a drawn line only if it touches a lighter area of that tincture, as a faint line on a field does.
+- An area's `point` is one of its own pixels, and is the one that "Rulings" describes. No area is ruled.
 
 It's also proved that `hatch` reports a `Problem` only for a wrong number of bytes, an empty table, or spacings that are missing or too tight. And if the yellowing is estimated exactly, a neutral gray counts as gray however it has aged, while a color with a hue that has faded by up to 40% never does.
+
+For every call of `hatch_ruled` that returns a plate, compared with the one that `hatch` makes of the same scan:
+- Every ruling is obeyed wherever it isn't beaten.
+- The age is the same, no area is split, and areas become one only by joins. The whole has the color and point of the area that its chain ends at, and that area's ruling or reading.
+- An area is ruled exactly when a ruling covers some part of it.
+- An area that isn't ruled has the same pixels, color and reading. So its reading was decided by the rules above on clear matches, odd shades, gray and drawn lines, among the neighbors that it had on the first plate.
+- The rules above on black and white, spills, lining up, outlines, rooms, spacings and the list all hold, for ruled areas too.
+
+`hatch_ruled` reports a `Problem` exactly when `hatch` does. Otherwise it refuses exactly when the rulings have one of the faults under "Rulings", and the rulings that it names have the fault that it gives.
 
 ## What's only tested
 - Finding the areas: that charges keep their shapes, that two paints of one tincture are parted at an edge, and that fringes, grain and specks are absorbed. The proofs would allow a plate that's all one area.
@@ -132,6 +191,7 @@ It's also proved that `hatch` reports a `Problem` only for a wrong number of byt
 - Estimating the age, the formula that ages the table, and so that faded paint is read as its own color.
 - Which colors have a hue, when a color lies between two others, and whether an area with no clear match is called doubtful or unmatched, with which rows.
 - An area's bounds and pixel count, and what each pattern looks like at each line weight.
+- That rulings give an identical plate in any order, and the order of a ruled plate's areas.
 - That no input makes the library panic. Indexes and sums are checked at run time, and a panic reaches Rust as an error.
 - The catalog tool.
 

@@ -1,8 +1,9 @@
 //! Hatches the sample shield in various states of wear, and compares the plate with the design.
 
+use catalog::rulings::Rulings;
 use catalog::sample::{paint_at, scan, Wear};
 use catalog::table::Table;
-use stet_hatching::{hatch, Options, Plate, Treatment};
+use stet_hatching::{hatch, hatch_ruled, Options, Plate, Treatment, Verdict};
 
 /// Five parts of the field, ten charges on them, and the paper.
 const PAINTED_AREAS: usize = 16;
@@ -126,4 +127,22 @@ fn a_blurred_line_along_a_border_adds_no_area_at_any_age() {
             }
         }
     }
+}
+
+#[test]
+fn the_worn_shield_in_the_readme_is_ruled_on_and_printed_again() {
+    let table = Table::parse(include_str!("../tinctures.txt")).unwrap();
+    let scan = scan(1.5, Wear { fade: 0.3, yellowing: 0.5, blur_passes: 1, noise: 8.0, pen_width: 1.5 });
+    let print =
+        |rulings: &[_]| hatch_ruled(600, 720, &scan.rgb, &table.tinctures, &Options::default(), rulings);
+
+    let text = "112 291 is or\n464 262 joins 470 262\n470 262 joins 480 262";
+    let mut rulings = Rulings::parse(text, &table).unwrap().rulings;
+    let plate = print(&rulings).unwrap();
+    let list: Vec<_> = plate.flagged.iter().map(|&index| table.describe(&plate.areas[index])).collect();
+    assert_eq!(list, ["(463, 111) to (481, 128): too small to hatch as or, at 471 120"]);
+    assert_eq!(plate.areas.len(), 22);
+
+    rulings[1].verdict = Verdict::Tincture { row: 7, all: false };
+    assert_eq!(print(&rulings).unwrap_err().to_string(), "ruling 1 has a row that isn't in the table");
 }
