@@ -6,6 +6,7 @@ import ./src/color { Rgb, has_hue }
 import ./src/grain { smooth }
 import ./src/heirs
 import ./src/matches
+import ./src/means { sums_give_mean }
 import ./src/obedience { Review }
 import ./src/outline { OutlineWidth }
 import ./src/palette { Palette, Swatch }
@@ -232,8 +233,14 @@ export fn hatch(
 
   regions = find_areas(picture, palette, options.flaws())
   spec absorbed = regions.is_absorbed
+  spec pixels = regions.pixels(smooth(picture))
+  spec paints = regions.paints
   plate = engrave(regions, palette, options.tools(tinctures))
   proof matches.exceptions_agree(plate, palette, tinctures, options)
+  prove every i, area in plate.areas { pixels.has_mean(i, area.color) } by {
+    sums_give_mean(pixels, i, paints[i], area.color)
+  }
+
   prove rules.has_true_colors(plate, smooth(picture).colors, absorbed)
   prove every i in 0..plate.areas.size { rules.grid_of(plate).has_pixel(i) }
   plate

@@ -45,3 +45,9 @@ pub spec fn is_mean(color: Rgb, paint: Paint) -> Bool {
     and color.green == (paint.green + paint.count / 2) / paint.count
     and color.blue == (paint.blue + paint.count / 2) / paint.count
 }
+
+pub proof fn sums_give_mean(pixels: Pixels, area: Int, paint: Paint, color: Rgb) {
+  require adds_up(paint, pixels.counted(area, pixels.map.size)), is_mean(color, paint)
+
+  claim pixels.has_mean(area, color)
+}
