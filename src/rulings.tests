@@ -129,7 +129,7 @@ fn reading_of(treatment: Treatment) -> Treatment {
 
 fn Model.expect_plate(self, plate: Plate) {
   heads = List.filled_by(@first.areas.size, area => @chain_from(area).last() else area)
-  in_order = Set.of(@first.area_map.map(area => heads[area])).keys()
+  in_order = Set.of(heads).keys()
   expect plate.areas.size == in_order.size and plate.aging == @first.aging
   expect plate.area_map.map(area => in_order[area]) == @first.area_map.map(area => heads[area])
 
@@ -187,8 +187,9 @@ fn draw_ruling(edit rng: random.Rng, first: Plate) -> Ruling {
   Ruling { point: draw_point(edit rng, first), verdict }
 }
 
-// A ruling is dropped again if it's refused, so that long sets of good ones build up.
-test "any rulings, in any order, are obeyed or refused as the model says" (seed: u32) {
+// A ruling is dropped again if it's refused, so that long sets of good ones build up. Returns
+// the first plate.
+fn try_drawn_rulings(seed: u32) -> Plate {
   var rng = random.new(seed), patches = List<Patch>()
   for _ in 0..rng.between(2, 12) { patches.push(draw_patch(edit rng)) }
   rgb = scan_of(side, patches)
@@ -208,4 +209,14 @@ test "any rulings, in any order, are obeyed or refused as the model says" (seed:
     model.expect_plate(plate)
     expect hatch_ruled(side, side, rgb, heraldic, options, model.rulings.reversed()) == plate
   }
+
+  model.first
+}
+
+test "any rulings, in any order, are obeyed or refused as the model says" (seed: u32) {
+  _ = try_drawn_rulings(seed)
+}
+
+test "areas keep the first plate's order, even where that isn't the order of their first pixels" {
+  expect not Set.of(try_drawn_rulings(1540949798).area_map).keys().is_sorted()
 }
