@@ -113,6 +113,11 @@ pub proof fn middle_is_inside(grid: Grid, area: Int, corner: Int, side: Int, poi
   require point.x == corner % grid.width - side / 2, point.y == corner / grid.width - side / 2
 
   claim grid.is_middle(area, point) and grid.is_free(area, point.x, point.y)
+
+  // The corner is a square by itself, so the largest one isn't empty, and holds its middle.
+  corner_splits(grid, corner, side + 1)
+  prove side > 0
+  prove grid.is_square(area, corner % grid.width, corner / grid.width, side)
 }
 
 pub proof fn smaller_square_fits(grid: Grid, area: Int, small: Int, large: Int) {
