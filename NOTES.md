@@ -1,18 +1,19 @@
 # Notes
 
 ## Open questions
-- **Should two rulings on one area agree if they come to the same thing?** They're compared as they're
-  written. So "A joins B" disagrees with "A is or" even if B is or, and with "A joins C" even if B
-  joins C. The call is refused, and dropping one of the two cures it.
+- **Should a named spacing be printed in an area that can't hold it?** The ticket gives the office the
+  last word, but doesn't lift rule 5. So such an area is left blank and listed as too small, even if a
+  closer spacing would fit. Naming that closer spacing, or none, cures it.
 
 ## Rules that must always hold
 Rules 3 and 6 to 11 govern all that the library decides itself. A ruled area is the only exception.
 
 1. A pattern never spills outside its own area.
-2. Areas with the same color and spacing line up exactly.
+2. Areas with the same color and spacing line up exactly, whoever chose the spacing.
 3. An area about equally close to two colors is listed, and left unhatched.
 4. Every pixel of the plate is pure black or pure white.
-5. An area is only hatched at a spacing that it can hold. If it can hold none, it's listed.
+5. An area is only hatched at a spacing that it can hold. If it can hold none, or not the one that a
+   ruling names, it's listed.
 6. A charge that's larger than a speck isn't lost: it keeps its shape and gets an outline, within the
    limits in README.md.
 7. A blurred edge, up to the caller's fringe width, doesn't become an area of its own.
@@ -29,6 +30,7 @@ Rules 3 and 6 to 11 govern all that the library decides itself. A ruled area is 
     is the one made without rulings. Only its outlines, room and spacing can change, and so whether
     it's too small.
 16. Rulings don't affect the age, or how areas are found.
+17. Naming a spacing moves no outline, and changes no pixel outside the areas that it applies to.
 
 ## Other rules
 - Paint that has faded by about 45% or more is as close to white as to its color, and may be doubtful.
@@ -70,8 +72,16 @@ Rules 3 and 6 to 11 govern all that the library decides itself. A ruled area is 
   A ruling settles it.
 - A join points only at the area of its first pixel. It beats an *all* there, but an *all* can still
   cover the second area, and then rules both.
-- Two rulings agree if they name the same row, are both *ink*, or join to the same area of the first
-  plate, with or without *all*. *Ink* disagrees with a row whose pattern is solid.
+- Two rulings agree if they name the same row and either the same spacing or none, are both *ink*, or
+  join to the same area of the first plate, with or without *all*.
+- Rulings are compared as they're written, even where they'd come to the same thing. So *ink* disagrees
+  with a row whose pattern is solid, "A is or at 8" with "A is or", and "A joins B" with "A is or" even
+  if B is or.
+- A named spacing is part of its ruling: it goes wherever *all* reaches, is beaten along with the rest,
+  and applies to whatever is joined to the area. It's the joined whole that has to hold it.
+- A named spacing is refused if it isn't among those in the options, or else if its row's pattern is
+  blank or solid.
+- In the tool, `at` is a keyword only just after the name, so a row may be called `at`.
 - The reach of *all* is a straight distance in RGB, of 20 or less, between colors on the first plate.
   It doesn't spread on from the areas that it reaches.
 - An area that's ruled to be ink stays apart from a drawn line that it touches.
