@@ -59,7 +59,7 @@ fn main() -> Result<(), Box<dyn std::error::Error>> {
 
     // We know that the orange is gold, which is row 1.
     let point = plate.areas[plate.flagged[0]].point.clone();
-    let rulings = [Ruling { point, verdict: Verdict::Tincture { row: 1, all: false } }];
+    let rulings = [Ruling { point, verdict: Verdict::Tincture { row: 1, spacing: None, all: false } }];
     let ruled = hatch_ruled(40, 60, &rgb, &table, &Options::default(), &rulings)?;
     assert!(ruled.flagged.is_empty());
     Ok(())

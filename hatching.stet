@@ -264,9 +264,9 @@ export fn hatch_ruled(
   claim if hatch(width, height, rgb, tinctures, options) returns first {
     review = Review { first, rulings }
     if fails Refusal(refusal) {
-      review.has_fault(refusal, tinctures.size)
+      review.has_fault(refusal, options.tools(tinctures))
     } else {
-      review.is_faultless(tinctures.size)
+      review.is_faultless(options.tools(tinctures))
     }
   }
 

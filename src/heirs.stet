@@ -2,7 +2,7 @@
 
 import ./joins { Groups }
 import ./obedience { Review }
-import ./plate { Area, Plate, Treatment }
+import ./plate { Area, Plate, Tools, Treatment }
 import ./rules { area_of, has_shape, has_true_points, tincture_of }
 
 // The area of the ruled plate that an area of the first plate has become, or is now part of.
@@ -27,7 +27,7 @@ pub spec fn obeys(plate: Plate, review: Review) -> Bool {
     every ruling in review.rulings {
       if review.binds(ruling, area) {
         plate.areas.get(heir_of(area, first, plate)) is some(heir) and match ruling.verdict {
-          :tincture(row, _) => tincture_of(heir.treatment) == row
+          :tincture(row, _, _) => tincture_of(heir.treatment) == row
           :ink(_) => heir.treatment == :linework
           :joins(second) =>
             heir_of(area, first, plate) == heir_of(area_of(first, second), first, plate)
@@ -108,7 +108,7 @@ pub spec fn takes_after(heir: Area, head: Int, review: Review) -> Bool {
     and (review.is_covered(head) or are_read_alike(heir.treatment, before.treatment))
     and every ruling in review.rulings {
       if review.binds(ruling, head) {
-        if ruling.verdict is :tincture(row, _) {
+        if ruling.verdict is :tincture(row, _, _) {
           tincture_of(heir.treatment) == row
         } else {
           heir.treatment == :linework
@@ -117,11 +117,11 @@ pub spec fn takes_after(heir: Area, head: Int, review: Review) -> Bool {
     }
 }
 
-pub proof fn groups_become_heirs(plate: Plate, review: Review, groups: Groups, row_count: Int) {
+pub proof fn groups_become_heirs(plate: Plate, review: Review, groups: Groups, tools: Tools) {
   spec first = review.first
 
   require has_shape(first), has_true_points(first), groups.follow_joins(review)
-  require review.is_faultless(row_count)
+  require review.is_faultless(tools)
   require plate.width == first.width, plate.height == first.height, plate.aging == first.aging
   require plate.area_map.size == first.area_map.size, plate.areas.size == groups.heads.size
   require every at, area in first.area_map { plate.area_map[at] == groups.numbers[area] }

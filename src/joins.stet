@@ -3,7 +3,7 @@
 import ./borders { adjoins, touches }
 import ./chains { are_areas, follow, leads_to, long_chain_comes_around, steps_add_up }
 import ./obedience { Review }
-import ./plate { Plate }
+import ./plate { Plate, Tools }
 import ./rules { area_of, grid_of, has_shape }
 import ./rulings { Refusal, Ruling }
 
@@ -41,7 +41,7 @@ pub fn group_areas(first: Plate, rulings: [Ruling], assigned: [Size?]) -> Groups
   claim if succeeds { review.has_sound_joins() }
   claim if succeeds { result.follow_joins(review) }
   claim if fails Refusal(refusal) {
-    every row_count: Int { review.has_fault(refusal, row_count) }
+    every tools: Tools { review.has_fault(refusal, tools) }
   }
 
   targets = find_targets(first, rulings, assigned)

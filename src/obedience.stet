@@ -2,7 +2,7 @@
 
 import ./borders { adjoins }
 import ./chains { leads_to }
-import ./plate { Plate, Treatment }
+import ./plate { Plate, Tools, Treatment }
 import ./rules { area_of, grid_of, squared_distance, tincture_of }
 import ./rulings { Refusal, Ruling }
 
@@ -20,7 +20,7 @@ pub spec fn Review.is_pointed_at(self, area: Int) -> Bool {
 
 pub spec fn Review.reaches(self, ruling: Ruling, area: Int) -> Bool {
   opaque
-  (ruling.verdict is :tincture(_, true) | :ink(true))
+  (ruling.verdict is :tincture(_, _, true) | :ink(true))
     and @first.areas.get(area_of(@first, ruling.point)) is some(own)
     and @first.areas.get(area) is some(other)
     and squared_distance(own.color, other.color) <= 20 * 20
@@ -67,7 +67,8 @@ pub spec fn Review.is_head(self, area: Int) -> Bool {
 
 pub spec fn Review.agree(self, a: Ruling, b: Ruling) -> Bool {
   match (a.verdict, b.verdict) {
-    (:tincture(row, _), :tincture(other, _)) => row == other
+    (:tincture(row, spacing, _), :tincture(other_row, other_spacing, _)) =>
+      row == other_row and spacing == other_spacing
     (:ink(_), :ink(_)) => true
     (:joins(second), :joins(other)) => area_of(@first, second) == area_of(@first, other)
     else => false
@@ -85,9 +86,14 @@ pub spec fn Review.has_good_pixels(self, ruling: Ruling) -> Bool {
     }
 }
 
-pub spec fn Review.is_well_formed(self, ruling: Ruling, row_count: Int) -> Bool {
-  @has_good_pixels(ruling)
-    and if ruling.verdict is :tincture(row, _) { 0 <= row < row_count } else { true }
+pub spec fn Review.is_well_formed(self, ruling: Ruling, tools: Tools) -> Bool {
+  @has_good_pixels(ruling) and match ruling.verdict {
+    :tincture(row, none, _) => 0 <= row < tools.patterns.size
+    :tincture(row, some(named), _) => 0 <= row < tools.patterns.size
+      and (tools.patterns[row] is not :blank | :solid)
+      and any spacing in tools.spacings { spacing == named }
+    :ink(_) | :joins(_) => true
+  }
 }
 
 // Whether each area that's covered has a ruling that binds it, with which all the others agree.
@@ -140,9 +146,9 @@ pub spec fn Review.has_sound_joins(self) -> Bool {
 }
 
 // Whether there's no reason to refuse the rulings.
-pub spec fn Review.is_faultless(self, row_count: Int) -> Bool {
+pub spec fn Review.is_faultless(self, tools: Tools) -> Bool {
   opaque
-  every ruling in @rulings { @is_well_formed(ruling, row_count) }
+  every ruling in @rulings { @is_well_formed(ruling, tools) }
     and @has_sound_joins()
     and every area in 0..@first.areas.size {
       every a in @rulings {
@@ -154,14 +160,20 @@ pub spec fn Review.is_faultless(self, row_count: Int) -> Bool {
 }
 
 // Whether the rulings that a refusal names have the fault that it gives.
-pub spec fn Review.has_fault(self, refusal: Refusal, row_count: Int) -> Bool {
+pub spec fn Review.has_fault(self, refusal: Refusal, tools: Tools) -> Bool {
   match refusal {
     :outside_scan(i) => @rulings.get(i) is some(ruling)
       and (area_of(@first, ruling.point) < 0
         or (ruling.verdict is :joins(second) and area_of(@first, second) < 0))
     :not_in_table(i) => @rulings.get(i) is some(ruling)
-      and ruling.verdict is :tincture(row, _)
-      and not (0 <= row < row_count)
+      and ruling.verdict is :tincture(row, _, _)
+      and not (0 <= row < tools.patterns.size)
+    :not_among_spacings(i) => @rulings.get(i) is some(ruling)
+      and ruling.verdict is :tincture(_, some(named), _)
+      and every spacing in tools.spacings { spacing != named }
+    :pattern_has_no_spacing(i) => @rulings.get(i) is some(ruling)
+      and ruling.verdict is :tincture(row, some(_), _)
+      and tools.patterns.get(row) is some(:blank | :solid)
     :same_area(i) => @areas_of_join(i) is some((own, other)) and own == other
     :no_shared_side(i) =>
       @areas_of_join(i) is some((own, other)) and not adjoins(grid_of(@first), own, other)

@@ -49,14 +49,23 @@ pub fn scan_of(side: Side, patches: [Patch]) -> List<u8> {
 }
 
 // Hatches a scan of 100 by 100.
-pub fn ruled(patches: [Patch], rulings: [Ruling], rows: [Tincture] = heraldic) -> Plate {
-  hatch_ruled(100, 100, scan_of(100, patches), rows, Options {}, rulings)
+pub fn ruled(
+  patches: [Patch],
+  rulings: [Ruling],
+  rows: [Tincture] = heraldic,
+  options: Options = Options {},
+) -> Plate {
+  hatch_ruled(100, 100, scan_of(100, patches), rows, options, rulings)
 }
 
 pub fn pixel(x: Int, y: Int) -> Point { Point { x, y } }
 
 pub fn is_row(x: Int, y: Int, row: Int, all: Bool = false) -> Ruling {
-  Ruling { point: pixel(x, y), verdict: :tincture(row, all) }
+  Ruling { point: pixel(x, y), verdict: :tincture(row, none, all) }
+}
+
+pub fn is_row_at(x: Int, y: Int, row: Int, spacing: Int, all: Bool = false) -> Ruling {
+  Ruling { point: pixel(x, y), verdict: :tincture(row, spacing, all) }
 }
 
 pub fn is_ink(x: Int, y: Int, all: Bool = false) -> Ruling {

@@ -61,7 +61,14 @@ pub data Area {
 pub type Role = line | paint(Reading)
 
 // What's known of an area before it's outlined and measured.
-pub data Finding { role: Role, color: Rgb, point: Point, is_ruled: Bool }
+pub data Finding {
+  role: Role,
+  color: Rgb,
+  point: Point,
+  is_ruled: Bool,
+  // If a ruling names a spacing, that's the only one to choose from.
+  named_spacing: Spacing? = none,
+}
 
 pub fn Area.finding(self) -> Finding {
   role: Role = match @treatment {
@@ -215,7 +222,10 @@ pub fn print(take regions: Regions, findings: [Finding], aging: Aging, tools: To
   claim result.aging == aging
   claim rules.has_shape(result)
   claim result.area_map == regions.map and result.areas.size == findings.size
-  claim every i, area in result.areas { area.finding() == findings[i] }
+  claim every i, area in result.areas {
+    area.finding() == Finding { ..findings[i], named_spacing: none }
+  }
+
   claim rules.is_well_printed(result, tools)
 
   is_solid = findings.map(finding => {
@@ -226,7 +236,7 @@ pub fn print(take regions: Regions, findings: [Finding], aging: Aging, tools: To
   rooms = largest_squares(regions, outline)
   extents = measure_extents(regions)
   areas = List.filled_by(findings.size, i => Area {
-    treatment: tools.treat(findings[i].role, rooms[i]),
+    treatment: tools.treat(findings[i], rooms[i]),
     color: findings[i].color,
     bounds: extents[i].bounds,
     pixel_count: extents[i].pixel_count,
@@ -264,16 +274,21 @@ pub fn print(take regions: Regions, findings: [Finding], aging: Aging, tools: To
   }
 }
 
-fn Tools.treat(self, role: Role, room: Size) -> Treatment {
-  :paint(reading) = role else return :linework
+fn Tools.treat(self, finding: Finding, room: Size) -> Treatment {
+  :paint(reading) = finding.role else return :linework
   match reading {
     :doubtful(nearest, rival) => :doubtful(nearest, rival)
     :unmatched(nearest) => :unmatched(nearest)
     :sure(row) if @patterns[row] == :blank and room == 0 => :too_small(row)
     :sure(row) if not needs_spacing(@patterns[row]) => :plain(row)
     :sure(row) => {
-      spacing = choose_spacing(@spacings, room) else return :too_small(row)
-      :hatched(row, spacing)
+      chosen = if finding.named_spacing is some(named) {
+        choose_spacing([named], room)
+      } else {
+        choose_spacing(@spacings, room)
+      }
+
+      if chosen is some(spacing) { :hatched(row, spacing) } else { :too_small(row) }
     }
   }
 }

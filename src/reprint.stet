@@ -5,7 +5,8 @@ import ./heirs
 import ./joins { Groups, group_areas }
 import ./obedience { Review }
 import ./paint { Paint }
-import ./plate { Finding, Plate, Role, Tools, print }
+import ./pattern { Spacing }
+import ./plate { Finding, Plate, Tools, print }
 import ./regions { Regions }
 import ./rules
 import ./rulings { Refusal, Ruling, Verdict, assign_rulings }
@@ -17,16 +18,15 @@ pub fn reprint(first: Plate, rulings: [Ruling], tools: Tools) -> Plate {
 
   claim if succeeds { heirs.follows(result, review) }
   claim if succeeds { rules.is_well_printed(result, tools) }
-  claim if succeeds { review.is_faultless(tools.patterns.size) }
-  claim if fails Refusal(refusal) { review.has_fault(refusal, tools.patterns.size) }
+  claim if succeeds { review.is_faultless(tools) }
+  claim if fails Refusal(refusal) { review.has_fault(refusal, tools) }
 
-  assigned = assign_rulings(first, rulings, tools.patterns.size)
+  assigned = assign_rulings(first, rulings, tools)
   groups = group_areas(first, rulings, assigned)
   is_ruled = find_ruled(groups, assigned)
   findings = groups.heads.map(head => {
-    finding = first.areas[head].finding()
-    role = if assigned[head] is some(i) { role_of(rulings[i].verdict) } else { finding.role }
-    Finding { ..finding, role, is_ruled: is_ruled[groups.numbers[head]] }
+    finding = Finding { ..first.areas[head].finding(), is_ruled: is_ruled[groups.numbers[head]] }
+    if assigned[head] is some(i) { overrule(finding, rulings[i].verdict) } else { finding }
   })
 
   // Printing takes the colors from the findings, and only the shapes from the regions.
@@ -38,7 +38,7 @@ pub fn reprint(first: Plate, rulings: [Ruling], tools: Tools) -> Plate {
   }
 
   plate = print(regions, findings, first.aging, tools)
-  proof heirs.groups_become_heirs(plate, review, groups, tools.patterns.size)
+  proof heirs.groups_become_heirs(plate, review, groups, tools)
   plate
 }
 
@@ -59,10 +59,14 @@ fn find_ruled(groups: Groups, assigned: [Size?]) -> List<Bool> {
   is_ruled
 }
 
-fn role_of(verdict: Verdict) -> Role {
+fn overrule(finding: Finding, verdict: Verdict) -> Finding {
   match verdict {
-    :tincture(row, _) => :paint(:sure(row))
-    :ink(_) => :line
+    :tincture(row, spacing, _) => Finding {
+      ..finding,
+      role: :paint(:sure(row)),
+      named_spacing: spacing.map(named => Spacing(named)),
+    }
+    :ink(_) => Finding { ..finding, role: :line }
     :joins(_) => panic("a group's head joins no other area")
   }
 }

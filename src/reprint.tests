@@ -1,7 +1,7 @@
 import ../hatching { Options, Tincture, hatch }
 import ./office {
-  Patch, argent, azure, gold, gules, heraldic, is_ink, is_row, joins, pixel, ruled, sable, scan_of,
-  square, vert,
+  Patch, argent, azure, gold, gules, heraldic, is_ink, is_row, is_row_at, joins, pixel, ruled,
+  sable, scan_of, square, vert,
 }
 import ./picture { Point }
 import ./plate { Area, Bounds, Treatment }
@@ -250,4 +250,99 @@ test "a join disagrees with any other ruling on its area" {
   ]
   expect ruled(creased, rulings) fails Refusal.disagreement(0, 1, _)
   expect ruled(creased, rulings.reversed()) fails Refusal.disagreement(0, 1, _)
+}
+
+test "a named spacing evens out a divided field, and lines up with one that the library chose" {
+  plate = ruled(creased, [is_row_at(60, 50, gules, 6)])
+  expect plate.treatments()[1..] == [:hatched(gules, 6), :linework, :hatched(gules, 6)]
+  expect plate.ruled_areas() == [3] and plate.flagged.is_empty()
+  expect plate.pixels == ruled(creased, [], options: Options { spacings: [6] }).pixels
+}
+
+test "a named spacing goes wherever all reaches, and is beaten with the rest of its ruling" {
+  both = is_row_at(20, 50, gules, 4, all: true)
+  plate = ruled(creased, [both])
+  expect plate.treatments()[1..] == [:hatched(gules, 4), :linework, :hatched(gules, 4)]
+  expect plate.ruled_areas() == [1, 3]
+
+  beaten = in_any_order(creased, [both, is_row(60, 50, gules)])
+  expect beaten.treatments()[1..] == [:hatched(gules, 4), :linework, :hatched(gules, 8)]
+}
+
+test "a named spacing applies to whatever is joined to its area" {
+  rulings = [joins(20, 50, 30, 50), joins(30, 50, 60, 50), is_row_at(60, 50, vert, 4)]
+  plate = in_any_order(creased, rulings)
+  expect plate.treatments() == [:plain(argent), :hatched(vert, 4)]
+  expect plate.pixels == ruled([field(vert)], [], options: Options { spacings: [4] }).pixels
+}
+
+test "naming a charge's spacing changes nothing outside it" {
+  first = ruled(orange_on_azure, [])
+  rulings = [is_row_at(49, 49, gold, 4), is_row_at(35, 35, gold, 4)]
+  plate = ruled(orange_on_azure, rulings[..1])
+  expect plate.treatments()[1..] == [:hatched(azure, 6), :hatched(gold, 4)]
+  expect plate.flagged.is_empty() and plate.outline == first.outline
+  expect [0, 1].all(area => plate.pixels_of(area) == first.pixels_of(area))
+  expect in_any_order(orange_on_azure, rulings) == plate
+}
+
+test "naming the spacing that the library would choose gives the same plate" {
+  expect ruled(orange_on_azure, [is_row_at(49, 49, gold, 8)])
+    == ruled(orange_on_azure, [is_row(49, 49, gold)])
+}
+
+test "an area that can't hold its named spacing is blank and listed, though a closer one would fit" {
+  plate =
+    ruled(creased, [each(is_row_at(20, 50, gules, 8), is_row_at(60, 50, gules, 8, all: true))])
+  expect plate.treatments()[1..] == [:too_small(gules), :linework, :hatched(gules, 8)]
+  expect plate.flagged == [1] and plate.areas[1].room == 18
+  expect plate.pixels == ruled(creased, [is_row(20, 50, argent)]).pixels
+}
+
+test "it's an area's room on the ruled plate that has to hold its named spacing" {
+  rulings = [joins(60, 50, 30, 50), joins(30, 50, 20, 50), is_row_at(20, 50, gules, 8)]
+  expect in_any_order(creased, rulings).treatments()[1] == :hatched(gules, 8)
+
+  snug = is_row_at(20, 50, gules, 6)
+  expect ruled(creased, [snug]).treatments()[1] == :hatched(gules, 6)
+  expect in_any_order(creased, [snug, is_row(30, 50, gold)]).treatments()[1] == :too_small(gules)
+}
+
+test "a spacing that isn't among those in the options is refused" {
+  ruling = is_row_at(60, 50, gules, each(5, 0, -6, 65_536 + 6, Int.max_value()))
+  expect ruled(creased, [ruling]) fails Refusal.not_among_spacings(0)
+  expect ruled(creased, [is_ink(30, 50), ruling]) fails Refusal.not_among_spacings(1)
+}
+
+test "the spacings that can be named are the caller's own" {
+  options = Options { spacings: [8, 6, 5] }
+  plate = ruled(creased, [is_row_at(60, 50, gules, 5)], heraldic, options)
+  expect plate.treatments()[1..] == [:hatched(gules, 6), :linework, :hatched(gules, 5)]
+  expect ruled(
+    creased,
+    [is_row_at(60, 50, gules, 4)],
+    heraldic,
+    options,
+  ) fails Refusal.not_among_spacings(0)
+}
+
+test "a spacing for a blank or solid row is refused" {
+  rows = heraldic + [Tincture { color: rgb_of(0, 255, 255), pattern: :solid }]
+  ruling = is_row_at(60, 50, each(argent, 7), 6)
+  expect ruled(creased, [ruling], rows) fails Refusal.pattern_has_no_spacing(0)
+  expect ruled(creased, [is_ink(30, 50), ruling], rows) fails Refusal.pattern_has_no_spacing(1)
+}
+
+test "a named spacing disagrees with another, and with none even if that would come to the same" {
+  rulings = each(
+    [is_row_at(60, 50, gules, 6), is_row_at(61, 50, gules, 4)],
+    [is_row_at(60, 50, gules, 8), is_row(61, 50, gules)],
+  )
+  expect ruled(creased, rulings) fails Refusal.disagreement(0, 1, _)
+  expect ruled(creased, rulings.reversed()) fails Refusal.disagreement(0, 1, _)
+}
+
+test "two rulings with all that differ only in their spacings disagree where both reach" {
+  rulings = [is_row_at(14, 14, sable, 4, all: true), is_row_at(29, 29, sable, 6, all: true)]
+  expect ruled(spots, rulings) fails Refusal.disagreement(0, 1, Point { x: 44, y: 44 })
 }

@@ -2,8 +2,9 @@
 
 import ./color { gap, gap_of }
 import ./obedience { Review }
+import ./pattern { needs_spacing }
 import ./picture { Point }
-import ./plate { Area, Plate, needs_review }
+import ./plate { Area, Plate, Tools, needs_review }
 import ./rules { area_of, has_shape }
 
 // A ruling covers the area that holds its point on the first plate.
@@ -12,8 +13,9 @@ pub data Ruling { point: Point, verdict: Verdict }
 // With `all`, a ruling also covers every area whose color is within 20 of this one's, and that's of
 // the same sort on the first plate: listed, a drawn line, or neither.
 pub type Verdict =
-  // The area is this row of the table, counted from 0.
-  | tincture(row: Int, all: Bool)
+  // The area is this row of the table, counted from 0. If a spacing is named, the area is hatched
+  // at that one, or is too small if it can't hold it.
+  | tincture(row: Int, spacing: Int?, all: Bool)
   // The area is a drawn line, however wide.
   | ink(all: Bool)
   // The area becomes part of the one at this pixel, with which it has to share a side.
@@ -23,6 +25,10 @@ pub type Verdict =
 pub type Refusal =
   | outside_scan(ruling: Size)
   | not_in_table(ruling: Size)
+  // The spacing that it names isn't one of those in the options.
+  | not_among_spacings(ruling: Size)
+  // It names a spacing for a row whose pattern is blank or solid.
+  | pattern_has_no_spacing(ruling: Size)
   | same_area(ruling: Size)
   | no_shared_side(ruling: Size)
   // This is one of the joins that form the circle.
@@ -35,6 +41,9 @@ Refusal is Shown {
     match self {
       :outside_scan(ruling) => "ruling {ruling} has a pixel that's outside the scan"
       :not_in_table(ruling) => "ruling {ruling} has a row that isn't in the table"
+      :not_among_spacings(ruling) => "ruling {ruling} names a spacing that isn't among the spacings"
+      :pattern_has_no_spacing(ruling) =>
+        "ruling {ruling} names a spacing, but that pattern has no spacing"
       :same_area(ruling) => "ruling {ruling} joins two pixels of the same area"
       :no_shared_side(ruling) => "ruling {ruling} joins areas that share no side"
       :circle(ruling) => "ruling {ruling} is in a circle of joins"
@@ -45,25 +54,25 @@ Refusal is Shown {
 }
 
 // Returns, for each area, the position of a ruling that covers it and isn't beaten, if any does.
-pub fn assign_rulings(first: Plate, rulings: [Ruling], row_count: Size) -> List<Size?> {
+pub fn assign_rulings(first: Plate, rulings: [Ruling], tools: Tools) -> List<Size?> {
   spec review = Review { first, rulings }
 
   proved require has_shape(first)
 
   claim if succeeds { review.is_assignment(result) }
   claim if succeeds {
-    every ruling in rulings { review.is_well_formed(ruling, row_count) }
+    every ruling in rulings { review.is_well_formed(ruling, tools) }
   }
 
-  claim if fails Refusal(refusal) { review.has_fault(refusal, row_count) }
+  claim if fails Refusal(refusal) { review.has_fault(refusal, tools) }
 
-  pointing = assign_by_points(first, rulings, row_count)
+  pointing = assign_by_points(first, rulings, tools)
   var assigned = pointing
   for i, ruling in rulings {
     invariant review.are_binding(assigned)
     invariant every area, found in pointing { found is none or assigned[area] == found }
 
-    if ruling.verdict is not :tincture(_, true) | :ink(true) { continue }
+    if ruling.verdict is not :tincture(_, _, true) | :ink(true) { continue }
 
     sample = first.areas[first.area_at(ruling.point) else panic("every point has been checked")]
     for area, other in first.areas {
@@ -82,17 +91,17 @@ pub fn assign_rulings(first: Plate, rulings: [Ruling], row_count: Size) -> List<
 }
 
 // Returns, for each area, the position of a ruling that points at it, if any does.
-fn assign_by_points(first: Plate, rulings: [Ruling], row_count: Size) -> List<Size?> {
+fn assign_by_points(first: Plate, rulings: [Ruling], tools: Tools) -> List<Size?> {
   spec review = Review { first, rulings }
 
   proved require has_shape(first)
 
   claim if succeeds { review.has_pointers(result, rulings.size) }
   claim if succeeds {
-    every ruling in rulings { review.is_well_formed(ruling, row_count) }
+    every ruling in rulings { review.is_well_formed(ruling, tools) }
   }
 
-  claim if fails Refusal(refusal) { review.has_fault(refusal, row_count) }
+  claim if fails Refusal(refusal) { review.has_fault(refusal, tools) }
 
   var assigned = List<Size?>.filled(first.areas.size, none)
   for i, ruling in rulings {
@@ -100,7 +109,13 @@ fn assign_by_points(first: Plate, rulings: [Ruling], row_count: Size) -> List<Si
 
     area = first.area_at(ruling.point) else fail Refusal.outside_scan(i)
     match ruling.verdict {
-      :tincture(row, _) => if not (0 <= row < row_count) { fail Refusal.not_in_table(i) }
+      :tincture(row, spacing, _) => {
+        pattern = tools.patterns.get(row) else fail Refusal.not_in_table(i)
+        if spacing is some(named) {
+          if tools.spacings.all(offered => offered != named) { fail Refusal.not_among_spacings(i) }
+          if not needs_spacing(pattern) { fail Refusal.pattern_has_no_spacing(i) }
+        }
+      }
       :ink(_) => {}
       :joins(second) => {
         target = first.area_at(second) else fail Refusal.outside_scan(i)
@@ -127,7 +142,8 @@ fn assign(edit assigned: List<Size?>, first: Plate, rulings: [Ruling], i: Size, 
 
 fn agree(first: Plate, a: Verdict, b: Verdict) -> Bool {
   match a {
-    :tincture(row, _) => b is :tincture(other, _) and other == row
+    :tincture(row, spacing, _) =>
+      b is :tincture(other_row, other_spacing, _) and other_row == row and other_spacing == spacing
     :ink(_) => b is :ink(_)
     :joins(second) => b is :joins(other) and first.area_at(other) == first.area_at(second)
   }

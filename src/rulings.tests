@@ -23,7 +23,7 @@ fn Model.area_at(self, point: Point) -> Int {
 
 fn Model.says(self, i: Size) -> (Text, Int) {
   match @rulings[i].verdict {
-    :tincture(row, _) => ("is", row)
+    :tincture(row, _, _) => ("is", row)
     :ink(_) => ("ink", 0)
     :joins(second) => ("joins", @area_at(second))
   }
@@ -42,7 +42,7 @@ fn Model.binds(self, i: Size, area: Size) -> Bool {
 
   (a, b) = (@first.areas[own].color, @first.areas[area].color)
   shifts = [Int(a.red) - b.red, Int(a.green) - b.green, Int(a.blue) - b.blue]
-  (@rulings[i].verdict is :tincture(_, true) | :ink(true))
+  (@rulings[i].verdict is :tincture(_, _, true) | :ink(true))
     and shifts.sum(shift => shift * shift) <= 400
     and @sort_of(own) == @sort_of(area)
 }
@@ -136,7 +136,7 @@ fn Model.expect_plate(self, plate: Plate) {
   for number, area in plate.areas {
     head = in_order[number]
     reading: Treatment = if @ruling_on(head) is some(i) {
-      if @rulings[i].verdict is :tincture(row, _) { :plain(row) } else { :linework }
+      if @rulings[i].verdict is :tincture(row, _, _) { :plain(row) } else { :linework }
     } else {
       reading_of(@first.areas[head].treatment)
     }
@@ -179,7 +179,7 @@ fn draw_point(edit rng: random.Rng, first: Plate) -> Point {
 
 fn draw_ruling(edit rng: random.Rng, first: Plate) -> Ruling {
   verdict: Verdict = match rng.below(6) {
-    0 => :tincture(rng.below(8), rng.below(2) == 0)
+    0 => :tincture(rng.below(8), none, rng.below(2) == 0)
     1 => :ink(rng.below(2) == 0)
     else => :joins(draw_point(edit rng, first))
   }

@@ -33,6 +33,12 @@ impl Rulings {
         match refusal {
             Refusal::OutsideScan { ruling } => line(ruling) + " has a pixel that's outside the scan",
             Refusal::NotInTable { ruling } => line(ruling) + " has a row that isn't in the table",
+            Refusal::NotAmongSpacings { ruling } => {
+                line(ruling) + " names a spacing that isn't among the spacings"
+            }
+            Refusal::PatternHasNoSpacing { ruling } => {
+                line(ruling) + " names a spacing, but that pattern has no spacing"
+            }
             Refusal::SameArea { ruling } => line(ruling) + " joins two pixels of the same area",
             Refusal::NoSharedSide { ruling } => line(ruling) + " joins areas that share no side",
             Refusal::Circle { ruling } => line(ruling) + " is in a circle of joins",
@@ -53,8 +59,8 @@ fn parse_ruling(words: &[&str], table: &Table) -> Result<Ruling, String> {
     };
     let point = parse_point(x, y)?;
     let verdict = match *rest {
-        ["is", name] => Verdict::Tincture { row: row_of(name)?, all: false },
-        ["is", name, "all"] => Verdict::Tincture { row: row_of(name)?, all: true },
+        ["is", name] => Verdict::Tincture { row: row_of(name)?, spacing: None, all: false },
+        ["is", name, "all"] => Verdict::Tincture { row: row_of(name)?, spacing: None, all: true },
         ["ink"] => Verdict::Ink { all: false },
         ["ink", "all"] => Verdict::Ink { all: true },
         ["joins", x, y] => Verdict::Joins(parse_point(x, y)?),

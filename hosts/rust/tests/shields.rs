@@ -143,6 +143,6 @@ fn the_worn_shield_in_the_readme_is_ruled_on_and_printed_again() {
     assert_eq!(list, ["(463, 111) to (481, 128): too small to hatch as or, at 471 120"]);
     assert_eq!(plate.areas.len(), 22);
 
-    rulings[1].verdict = Verdict::Tincture { row: 7, all: false };
+    rulings[1].verdict = Verdict::Tincture { row: 7, spacing: None, all: false };
     assert_eq!(print(&rulings).unwrap_err().to_string(), "ruling 1 has a row that isn't in the table");
 }
