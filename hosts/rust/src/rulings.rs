@@ -3,7 +3,8 @@
 use crate::table::Table;
 use stet_hatching::{Point, Refusal, Ruling, Verdict};
 
-const MALFORMED: &str = "isn't a pixel and then `is NAME [all]`, `ink [all]` or `joins` a second pixel";
+const MALFORMED: &str =
+    "isn't a pixel and then `is NAME [at SPACING] [all]`, `ink [all]` or `joins` a second pixel";
 
 #[derive(Default)]
 pub struct Rulings {
@@ -53,14 +54,16 @@ fn parse_ruling(words: &[&str], table: &Table) -> Result<Ruling, String> {
     let [x, y, rest @ ..] = words else {
         return Err(MALFORMED.into());
     };
-    let row_of = |name: &str| match table.names.iter().position(|known| known == name) {
-        Some(row) => Ok(row as i64),
+    let tincture = |name: &str, spacing, all| match table.names.iter().position(|known| known == name) {
+        Some(row) => Ok(Verdict::Tincture { row: row as i64, spacing, all }),
         None => Err(format!("names {name}, which isn't in the table")),
     };
     let point = parse_point(x, y)?;
     let verdict = match *rest {
-        ["is", name] => Verdict::Tincture { row: row_of(name)?, spacing: None, all: false },
-        ["is", name, "all"] => Verdict::Tincture { row: row_of(name)?, spacing: None, all: true },
+        ["is", name] => tincture(name, None, false)?,
+        ["is", name, "all"] => tincture(name, None, true)?,
+        ["is", name, "at", spacing] => tincture(name, Some(parse_number(spacing)?), false)?,
+        ["is", name, "at", spacing, "all"] => tincture(name, Some(parse_number(spacing)?), true)?,
         ["ink"] => Verdict::Ink { all: false },
         ["ink", "all"] => Verdict::Ink { all: true },
         ["joins", x, y] => Verdict::Joins(parse_point(x, y)?),
@@ -70,8 +73,9 @@ fn parse_ruling(words: &[&str], table: &Table) -> Result<Ruling, String> {
 }
 
 fn parse_point(x: &str, y: &str) -> Result<Point, &'static str> {
-    match (x.parse(), y.parse()) {
-        (Ok(x), Ok(y)) => Ok(Point { x, y }),
-        _ => Err(MALFORMED),
-    }
+    Ok(Point { x: parse_number(x)?, y: parse_number(y)? })
+}
+
+fn parse_number(word: &str) -> Result<i64, &'static str> {
+    word.parse().map_err(|_| MALFORMED)
 }

@@ -16,11 +16,23 @@ struct Desk(PathBuf);
 
 impl Desk {
     fn new(test: &str, squares: &[Square], table: &str) -> Desk {
-        let mut scan = b"P6 100 100 255\n".to_vec();
-        for (x, y) in (0..100 * 100usize).map(|at| (at % 100, at / 100)) {
+        Desk::painted(test, table, |x, y| {
             let top = squares.iter().rfind(|(_, from, to)| *from <= x.min(y) && x.max(y) <= *to);
-            scan.extend(top.map_or([255; 3], |square| square.0));
-        }
+            top.map_or([255; 3], |square| square.0)
+        })
+    }
+
+    fn divided_field(test: &str) -> Desk {
+        Desk::painted(test, TABLE, |x, y| match (x, y) {
+            (30..=31, 10..=89) => SABLE,
+            (10..=89, 10..=89) => [200, 30, 40],
+            _ => [255; 3],
+        })
+    }
+
+    fn painted(test: &str, table: &str, color_at: impl Fn(usize, usize) -> [u8; 3]) -> Desk {
+        let mut scan = b"P6 100 100 255\n".to_vec();
+        scan.extend((0..100 * 100).flat_map(|at| color_at(at % 100, at / 100)));
         let folder = Path::new(env!("CARGO_TARGET_TMPDIR")).join("rulings").join(test);
         fs::create_dir_all(&folder).unwrap();
         fs::write(folder.join("scan.ppm"), scan).unwrap();
@@ -133,4 +145,55 @@ fn a_pixel_is_a_column_and_then_a_row() {
     fs::write(desk.0.join("scan.ppm"), [b"P6 80 20 255\n".to_vec(), row.repeat(20)].concat()).unwrap();
     assert!(desk.run(None).unwrap().0.ends_with(", at 69 9\n"));
     assert_eq!(desk.rule("69 9 joins 50 0").unwrap().0, "0 of 1 areas flagged\n");
+}
+
+#[test]
+fn a_named_spacing_evens_out_a_divided_field() {
+    let desk = Desk::divided_field("even");
+    let even = desk.rule("60 50 is gules at 6").unwrap();
+    assert_eq!(even.0, "0 of 4 areas flagged\n");
+    assert_ne!(even, desk.run(None).unwrap());
+    assert_eq!(desk.rule("20 50 is gules at 6 all").unwrap(), even);
+    assert_eq!(desk.rule("20 50 is gules at 6").unwrap(), desk.run(None).unwrap());
+}
+
+#[test]
+fn an_area_that_cannot_hold_its_named_spacing_is_listed() {
+    let (printed, _) = Desk::divided_field("narrow").rule("60 50 is gules at 8 all").unwrap();
+    assert_eq!(
+        printed,
+        "1 of 4 areas flagged\n(10, 10) to (29, 89): too small to hatch as gules, at 19 19\n"
+    );
+}
+
+#[test]
+fn a_bad_spacing_is_named_by_its_line() {
+    let desk = Desk::divided_field("spacings");
+    for (rulings, fault) in [
+        ("60 50 is gules at 5", "names a spacing that isn't among the spacings"),
+        ("60 50 is gules at 0", "names a spacing that isn't among the spacings"),
+        ("60 50 is gules at -6", "names a spacing that isn't among the spacings"),
+        ("60 50 is argent at 6", "names a spacing, but that pattern has no spacing"),
+        ("60 50 is gules at 6\n61 50 is gules at 4", "and line 4 disagree about the area at 60 38"),
+        ("60 50 is gules at 8\n61 50 is gules", "and line 4 disagree about the area at 60 38"),
+        ("60 50 is tenne at 6", "names tenne, which isn't in the table"),
+        ("60 50 is gules at", "isn't a pixel and then"),
+        ("60 50 is gules at six", "isn't a pixel and then"),
+        ("60 50 is gules at all", "isn't a pixel and then"),
+        ("60 50 is gules all at 6", "isn't a pixel and then"),
+        ("60 50 is gules at 6 at 6", "isn't a pixel and then"),
+        ("60 50 is at 6", "isn't a pixel and then"),
+        ("60 50 ink at 6", "isn't a pixel and then"),
+        ("60 50 joins 30 50 at 6", "isn't a pixel and then"),
+    ] {
+        let complaint = desk.rule(format!("# a comment\n\n{rulings}\n")).unwrap_err();
+        assert!(complaint.starts_with(&format!("catalog: rulings.txt: line 3 {fault}")), "{complaint}");
+    }
+}
+
+#[test]
+fn a_row_may_be_called_at() {
+    let desk = Desk::new("at", &ORANGE_ON_AZURE, &format!("{TABLE}at ff00ff dots\n"));
+    assert_eq!(desk.rule("49 49 is at").unwrap(), desk.rule("49 49 is or").unwrap());
+    assert_eq!(desk.rule("49 49 is at at 4").unwrap(), desk.rule("49 49 is or at 4").unwrap());
 }
