@@ -4,16 +4,15 @@
 import random
 import ../hatching { Options, hatch, hatch_ruled }
 import ./color { Rgb }
-import ./office { Patch, heraldic, pixel, scan_of }
+import ./office { Patch, argent, heraldic, pixel, scan_of }
 import ./plate { Bounds, Treatment }
 import ./scans { rgb_of }
-
-const side = 20
 
 type Model { first: Plate, rulings: List<Ruling> }
 
 // This is -1 outside the scan.
 fn Model.area_at(self, point: Point) -> Int {
+  side = @first.width
   if 0 <= point.x < side and 0 <= point.y < side {
     @first.area_map[point.y * side + point.x]
   } else {
@@ -27,6 +26,10 @@ fn Model.says(self, i: Size) -> (Text, Int) {
     :ink(_) => ("ink", 0)
     :joins(second) => ("joins", @area_at(second))
   }
+}
+
+fn spacing_of(ruling: Ruling) -> Int? {
+  if ruling.verdict is :tincture(_, spacing, _) { spacing } else { none }
 }
 
 fn Model.sort_of(self, area: Size) -> Text {
@@ -78,6 +81,11 @@ fn Model.faults(self) -> List<Refusal> {
     own = @area_at(ruling.point)
     (kind, named) = @says(i)
     if kind == "is" and not (0 <= named < heraldic.size) { faults.push(:not_in_table(i)) }
+    if spacing_of(ruling) is some(spacing) {
+      if spacing is not 8 | 6 | 4 { faults.push(:not_among_spacings(i)) }
+      if named == argent { faults.push(:pattern_has_no_spacing(i)) }
+    }
+
     if own < 0 or (kind == "joins" and named < 0) {
       faults.push(:outside_scan(i))
     } else if kind == "joins" {
@@ -87,8 +95,9 @@ fn Model.faults(self) -> List<Refusal> {
     }
 
     for earlier in 0..i {
+      differ = @says(earlier) != @says(i) or spacing_of(@rulings[earlier]) != spacing_of(ruling)
       for area, found in @first.areas {
-        if @binds(earlier, area) and @binds(i, area) and @says(earlier) != @says(i) {
+        if @binds(earlier, area) and @binds(i, area) and differ {
           faults.push(:disagreement(earlier, i, found.point))
         }
       }
@@ -99,13 +108,14 @@ fn Model.faults(self) -> List<Refusal> {
 }
 
 fn points_of(plate: Plate, area: Int) -> List<Point> {
+  side = plate.width
   List
     .filled_by(side * side, at => pixel(at % side, at / side))
     .filter(point => plate.area_map[point.y * side + point.x] == area)
 }
 
 fn Model.middle_of(self, area: Size) -> Point {
-  for size in reverse 1..side + 1 {
+  for size in reverse 1..@first.width + 1 {
     for corner in points_of(@first, area) {
       var covered = 0
       while covered < size * size
@@ -127,11 +137,13 @@ fn reading_of(treatment: Treatment) -> Treatment {
   if treatment is :hatched(row, _) | :too_small(row) { :plain(row) } else { treatment }
 }
 
-fn Model.expect_plate(self, plate: Plate) {
+// `unspaced` is what the same rulings give with their spacings left out.
+fn Model.expect_plate(self, plate: Plate, unspaced: Plate) {
   heads = List.filled_by(@first.areas.size, area => @chain_from(area).last() else area)
   in_order = Set.of(heads).keys()
   expect plate.areas.size == in_order.size and plate.aging == @first.aging
   expect plate.area_map.map(area => in_order[area]) == @first.area_map.map(area => heads[area])
+  expect plate.outline == unspaced.outline
 
   for number, area in plate.areas {
     head = in_order[number]
@@ -142,10 +154,25 @@ fn Model.expect_plate(self, plate: Plate) {
     }
 
     expect reading_of(area.treatment) == reading
+    named = if @ruling_on(head) is some(i) { spacing_of(@rulings[i]) } else { none }
+    if reading is :plain(row) and row != argent {
+      held = [8, 6, 4].filter(
+        spacing => 3 * spacing <= area.room and (named is none or named == spacing)
+      )
+      expect area.treatment
+        == if held is [widest, ..] { :hatched(row, widest) } else { :too_small(row) }
+    }
+
     expect area.color == @first.areas[head].color and area.point == @middle_of(head)
     expect area.is_ruled == (@ruling_on(head) is not none or heads.count(end => end == head) > 1)
 
     points = points_of(plate, number)
+    if named is none {
+      places = points.map(point => point.y * plate.width + point.x)
+      expect area == unspaced.areas[number]
+      expect places.all(at => plate.pixels[at] == unspaced.pixels[at])
+    }
+
     (columns, last) = (points.map(point => point.x).sorted(), points.size - 1)
     expect area.pixel_count == points.size
     expect area.bounds
@@ -163,7 +190,14 @@ const paints: List<Rgb> = [
   rgb_of(20, 20, 20),
 ]
 
-fn draw_patch(edit rng: random.Rng) -> Patch {
+const options = Options { speck_size: 2, fringe_width: 0, pen_width: 2 }
+
+fn without_spacing(ruling: Ruling) -> Ruling {
+  :tincture(row, _, all) = ruling.verdict else return ruling
+  Ruling { ..ruling, verdict: :tincture(row, none, all) }
+}
+
+fn draw_patch(edit rng: random.Rng, side: Size) -> Patch {
   (left, top) = (rng.below(side), rng.below(side))
   bounds = Bounds { left, top, right: left + rng.below(9), bottom: top + rng.below(9) }
   Patch { color: paints[rng.below(paints.size)], bounds }
@@ -171,16 +205,19 @@ fn draw_patch(edit rng: random.Rng) -> Patch {
 
 // Small areas are as likely as large ones, and a few pixels are outside the scan.
 fn draw_point(edit rng: random.Rng, first: Plate) -> Point {
-  if rng.below(60) == 0 { return pixel(rng.below(side), side) }
+  if rng.below(60) == 0 { return pixel(rng.below(first.width), first.height) }
 
   points = points_of(first, rng.below(first.areas.size))
   points[rng.below(points.size)]
 }
 
+const drawn_spacings: List<Int?> = [none, none, none, none, 8, 6, 4, 5]
+
 fn draw_ruling(edit rng: random.Rng, first: Plate) -> Ruling {
-  verdict: Verdict = match rng.below(6) {
-    0 => :tincture(rng.below(8), none, rng.below(2) == 0)
-    1 => :ink(rng.below(2) == 0)
+  verdict: Verdict = match rng.below(7) {
+    0 | 1 =>
+      :tincture(rng.below(8), drawn_spacings[rng.below(drawn_spacings.size)], rng.below(2) == 0)
+    2 => :ink(rng.below(2) == 0)
     else => :joins(draw_point(edit rng, first))
   }
 
@@ -190,10 +227,10 @@ fn draw_ruling(edit rng: random.Rng, first: Plate) -> Ruling {
 // A ruling is dropped again if it's refused, so that long sets of good ones build up. Returns
 // the first plate.
 fn try_drawn_rulings(seed: u32) -> Plate {
+  side = 20
   var rng = random.new(seed), patches = List<Patch>()
-  for _ in 0..rng.between(2, 12) { patches.push(draw_patch(edit rng)) }
+  for _ in 0..rng.between(2, 12) { patches.push(draw_patch(edit rng, side)) }
   rgb = scan_of(side, patches)
-  options = Options { speck_size: 2, fringe_width: 0, pen_width: 2 }
   var model = Model { first: hatch(side, side, rgb, heraldic, options), rulings: [] }
   for _ in 0..16 {
     rng.shuffle(edit model.rulings)
@@ -206,7 +243,8 @@ fn try_drawn_rulings(seed: u32) -> Plate {
     }
 
     expect model.faults() == []
-    model.expect_plate(plate)
+    unspaced = model.rulings.map(without_spacing)
+    model.expect_plate(plate, hatch_ruled(side, side, rgb, heraldic, options, unspaced))
     expect hatch_ruled(side, side, rgb, heraldic, options, model.rulings.reversed()) == plate
   }
 
@@ -219,4 +257,27 @@ test "any rulings, in any order, are obeyed or refused as the model says" (seed:
 
 test "areas keep the first plate's order, even where that isn't the order of their first pixels" {
   expect not Set.of(try_drawn_rulings(1540949798).area_map).keys().is_sorted()
+}
+
+// The scans above have too little room for the wider spacings.
+test "on a quartered scan, spacings are given or too wide as the model says" (seed: u32) {
+  side = 48
+  var rng = random.new(seed), patches = List<Patch>()
+  (x, y) = (rng.between(10, 38), rng.between(10, 38))
+  for (left, top) in [(0, 0), (x, 0), (0, y), (x, y)] {
+    bounds = Bounds { left, top, right: side - 1, bottom: side - 1 }
+    patches.push(Patch { color: paints[rng.below(paints.size)], bounds })
+  }
+
+  rgb = scan_of(side, patches)
+  var model = Model { first: hatch(side, side, rgb, heraldic, options), rulings: [] }
+  for _ in 0..8 {
+    model.rulings.push(draw_ruling(edit rng, model.first))
+    if model.faults() != [] { _ = model.rulings.pop() }
+  }
+
+  model.expect_plate(
+    hatch_ruled(side, side, rgb, heraldic, options, model.rulings),
+    hatch_ruled(side, side, rgb, heraldic, options, model.rulings.map(without_spacing)),
+  )
 }
