@@ -115,7 +115,7 @@ export fn hatch(
 
   claim if succeeds { rules.lists_what_it_left(result) }
   claim if succeeds { rules.lists_what_outlines_hide(result, patterns) } by {
-    rules.hidden_areas_are_listed(result, patterns, options.spacings)
+    rules.hidden_areas_are_listed(result, patterns)
   }
 
   claim if succeeds { rules.has_true_points(result) }
@@ -275,7 +275,21 @@ export fn hatch_ruled(
     heirs.follows(result, Review { first, rulings })
   }
 
-  // So unless it's ruled, no doubtful area gets a tincture, and no gray one a hue.
+  // Where no spacing is named, an area has the widest that it holds.
+  claim if succeeds and hatch(width, height, rgb, tinctures, options) returns first {
+    heirs.chooses_other_spacings(result, Review { first, rulings }, options.spacings)
+  }
+
+  // No ruling can make a pattern's marks run together, or be too few to be recognized.
+  claim if succeeds {
+    every area in result.areas {
+      if area.treatment is :hatched(_, spacing) {
+        spacing >= 2 * (options.line_weight + 1) and area.room >= 3 * spacing
+      }
+    }
+  }
+
+  // Unless it's ruled, no doubtful area gets a tincture, and no gray one a hue.
   claim if succeeds {
     every area in result.areas {
       if not area.is_ruled and rules.tincture_of(area.treatment) is some(row) {
@@ -284,14 +298,14 @@ export fn hatch_ruled(
     }
   }
 
-  // No pattern spills, areas line up, and outlines, rooms, spacings and the list are all fresh.
+  // No pattern spills, areas line up, and outlines, rooms and the list are all fresh.
   claim if succeeds { rules.is_well_printed(result, options.tools(tinctures)) }
   claim if succeeds { rules.divides_areas(result) } by {
     rules.outlines_divide_areas(result, patterns, options.line_weight, options.outline_width)
   }
 
   claim if succeeds { rules.lists_what_outlines_hide(result, patterns) } by {
-    rules.hidden_areas_are_listed(result, patterns, options.spacings)
+    rules.hidden_areas_are_listed(result, patterns)
   }
 
   first = hatch(width, height, rgb, tinctures, options)

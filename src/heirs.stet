@@ -2,8 +2,11 @@
 
 import ./joins { Groups }
 import ./obedience { Review }
+import ./pattern { Spacing }
 import ./plate { Area, Plate, Tools, Treatment }
-import ./rules { area_of, has_shape, has_true_points, tincture_of }
+import ./rules {
+  area_of, has_fitting_spacing, has_named_spacing, has_shape, has_true_points, tincture_of,
+}
 
 // The area of the ruled plate that an area of the first plate has become, or is now part of.
 pub spec fn heir_of(area: Int, first: Plate, plate: Plate) -> Int {
@@ -27,7 +30,7 @@ pub spec fn obeys(plate: Plate, review: Review) -> Bool {
     every ruling in review.rulings {
       if review.binds(ruling, area) {
         plate.areas.get(heir_of(area, first, plate)) is some(heir) and match ruling.verdict {
-          :tincture(row, _, _) => tincture_of(heir.treatment) == row
+          :tincture(row, spacing, _) => is_printed_as(heir, row, spacing)
           :ink(_) => heir.treatment == :linework
           :joins(second) =>
             heir_of(area, first, plate) == heir_of(area_of(first, second), first, plate)
@@ -35,6 +38,11 @@ pub spec fn obeys(plate: Plate, review: Review) -> Bool {
       }
     }
   }
+}
+
+pub spec fn is_printed_as(heir: Area, row: Int, spacing: Int?) -> Bool {
+  tincture_of(heir.treatment) == row
+    and if spacing is some(named) { has_named_spacing(heir, named) } else { true }
 }
 
 // An area that joins no other keeps its color and point, and its reading unless a ruling covers it.
@@ -92,6 +100,15 @@ pub spec fn follows(plate: Plate, review: Review) -> Bool {
     and spares_unruled_areas(plate, review.first)
 }
 
+// The library chooses an area's spacing, unless a ruling names one for some part of it.
+pub spec fn chooses_other_spacings(plate: Plate, review: Review, spacings: [Spacing]) -> Bool {
+  every i, heir in plate.areas {
+    has_fitting_spacing(heir, spacings) or any area in 0..review.first.areas.size {
+      heir_of(area, review.first, plate) == i and review.names_spacing_for(area)
+    }
+  }
+}
+
 pub proof fn no_rulings_change_nothing(review: Review) {
   spec first = review.first
 
@@ -108,8 +125,8 @@ pub spec fn takes_after(heir: Area, head: Int, review: Review) -> Bool {
     and (review.is_covered(head) or are_read_alike(heir.treatment, before.treatment))
     and every ruling in review.rulings {
       if review.binds(ruling, head) {
-        if ruling.verdict is :tincture(row, _, _) {
-          tincture_of(heir.treatment) == row
+        if ruling.verdict is :tincture(row, spacing, _) {
+          is_printed_as(heir, row, spacing)
         } else {
           heir.treatment == :linework
         }
@@ -130,7 +147,6 @@ pub proof fn groups_become_heirs(plate: Plate, review: Review, groups: Groups, t
     heir.is_ruled == any area, number in groups.numbers { number == i and review.is_covered(area) }
   }
 
+  claim every area, number in groups.numbers { heir_of(area, first, plate) == number }
   claim follows(plate, review)
-
-  prove every area, number in groups.numbers { heir_of(area, first, plate) == number }
 }

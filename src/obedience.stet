@@ -41,6 +41,13 @@ pub spec fn Review.is_covered(self, area: Int) -> Bool {
   any ruling in @rulings { @binds(ruling, area) }
 }
 
+// Whether a ruling that names a spacing covers an area, and isn't beaten there.
+pub spec fn Review.names_spacing_for(self, area: Int) -> Bool {
+  any ruling in @rulings {
+    @binds(ruling, area) and ruling.verdict is :tincture(_, some(_), _)
+  }
+}
+
 // The area that each one joins, which is itself if it joins no other.
 pub spec fn Review.targets(self) -> [Int] {
   range_list(0, @first.areas.size).map(area => @target(area))

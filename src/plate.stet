@@ -132,6 +132,7 @@ pub fn engrave(take regions: Regions, palette: Palette, tools: Tools) -> Plate {
   claim result.area_map == regions.map and result.areas.size == regions.paints.size
   claim every i, area in result.areas { means.is_mean(area.color, regions.paints[i]) }
   claim rules.is_well_printed(result, tools)
+  claim every area in result.areas { rules.has_fitting_spacing(area, tools.spacings) }
   claim every area in result.areas { not area.is_ruled }
   claim every i, area in result.areas {
     if rules.grid_of(result).has_pixel(i) {
@@ -227,6 +228,18 @@ pub fn print(take regions: Regions, findings: [Finding], aging: Aging, tools: To
   }
 
   claim rules.is_well_printed(result, tools)
+  claim every i, area in result.areas {
+    if findings[i].named_spacing is none { rules.has_fitting_spacing(area, tools.spacings) }
+  }
+
+  claim every i, area in result.areas {
+    if findings[i].named_spacing is some(named)
+        and findings[i].role is :paint(:sure(row))
+        and row < tools.patterns.size
+        and needs_spacing(tools.patterns[row]) {
+      rules.has_named_spacing(area, named)
+    }
+  }
 
   is_solid = findings.map(finding => {
     finding.role == :line or (finding.role is :paint(:sure(row)) and tools.patterns[row] == :solid)

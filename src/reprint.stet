@@ -17,6 +17,7 @@ pub fn reprint(first: Plate, rulings: [Ruling], tools: Tools) -> Plate {
   proved require rules.has_shape(first), rules.has_true_points(first)
 
   claim if succeeds { heirs.follows(result, review) }
+  claim if succeeds { heirs.chooses_other_spacings(result, review, tools.spacings) }
   claim if succeeds { rules.is_well_printed(result, tools) }
   claim if succeeds { review.is_faultless(tools) }
   claim if fails Refusal(refusal) { review.has_fault(refusal, tools) }

@@ -17,7 +17,7 @@ pub spec fn is_well_printed(plate: Plate, tools: Tools) -> Bool {
     and lists_what_it_left(plate)
     and has_true_rooms(plate)
     and has_true_outlines(plate, tools.patterns, tools.outline_width)
-    and every area in plate.areas { has_fitting_spacing(area, tools.spacings) }
+    and every area in plate.areas { holds_its_spacing(area) }
     and every area in plate.areas { suits_its_pattern(area, tools.patterns) }
 }
 
@@ -128,6 +128,20 @@ pub spec fn area_of(plate: Plate, point: Point) -> Int {
   }
 }
 
+// An area is only hatched at a spacing that fits in it three times, whoever chose that.
+pub spec fn holds_its_spacing(area: Area) -> Bool {
+  if area.treatment is :hatched(_, spacing) { area.room >= 3 * spacing } else { true }
+}
+
+// An area is hatched at the spacing that was named if it holds that, and is too small otherwise.
+pub spec fn has_named_spacing(area: Area, named: Int) -> Bool {
+  if area.room >= 3 * named {
+    area.treatment is :hatched(_, spacing) and spacing == named
+  } else {
+    area.treatment is :too_small(_)
+  }
+}
+
 // A hatched area has the widest spacing that fits three times, and one that's too small has none.
 pub spec fn has_fitting_spacing(area: Area, spacings: [Spacing]) -> Bool {
   match area.treatment {
@@ -220,10 +234,10 @@ pub proof fn outlines_divide_areas(
   }
 }
 
-pub proof fn hidden_areas_are_listed(plate: Plate, patterns: [Pattern], spacings: [Spacing]) {
+pub proof fn hidden_areas_are_listed(plate: Plate, patterns: [Pattern]) {
   require has_shape(plate), lists_what_it_left(plate), has_true_rooms(plate)
   require every area in plate.areas {
-    has_fitting_spacing(area, spacings) and suits_its_pattern(area, patterns)
+    holds_its_spacing(area) and suits_its_pattern(area, patterns)
   }
 
   claim lists_what_outlines_hide(plate, patterns)
