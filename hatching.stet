@@ -14,6 +14,7 @@ import ./src/pattern { Pattern, Spacing, Weight, tightest_spacing }
 import ./src/picture { Frame, Picture, Side }
 import ./src/plate { Plate, Tools, engrave }
 import ./src/reprint { reprint }
+import ./src/respacing
 import ./src/rules
 import ./src/rulings { Refusal, Ruling }
 
@@ -311,4 +312,38 @@ export fn hatch_ruled(
   first = hatch(width, height, rgb, tinctures, options)
   proof heirs.no_rulings_change_nothing(Review { first, rulings })
   if rulings.is_empty() { first } else { reprint(first, rulings, options.tools(tinctures)) }
+}
+
+// Naming a spacing moves no outline, and changes no pixel outside the areas that it applies to.
+// `unspaced` has the same rulings, with their spacings left out.
+pub proof fn spacings_change_nothing_else(
+  width: Side,
+  height: Side,
+  rgb: [u8],
+  tinctures: [Tincture],
+  options: Options,
+  rulings: [Ruling],
+  unspaced: [Ruling],
+) {
+  require respacing.differ_in_spacings(rulings, unspaced),
+    every ruling in unspaced { ruling.verdict is not :tincture(_, some(_), _) }
+
+  claim if hatch(width, height, rgb, tinctures, options) returns first
+      and hatch_ruled(width, height, rgb, tinctures, options, rulings) returns plate
+      and hatch_ruled(width, height, rgb, tinctures, options, unspaced) returns other {
+    plate.area_map == other.area_map
+      and plate.outline == other.outline
+      and every at, heir in plate.area_map {
+        plate.pixels[at] == other.pixels[at]
+          or heirs.is_spacing_named(heir, plate, Review { first, rulings })
+      }
+  }
+
+  tools = options.tools(tinctures)
+  if hatch(width, height, rgb, tinctures, options) returns first
+      and reprint(first, rulings, tools) returns plate
+      and reprint(first, unspaced, tools) returns other {
+    respacing.same_areas_are_printed(first, rulings, unspaced, tools)
+    respacing.like_areas_print_alike(plate, other, tools)
+  }
 }

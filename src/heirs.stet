@@ -100,12 +100,17 @@ pub spec fn follows(plate: Plate, review: Review) -> Bool {
     and spares_unruled_areas(plate, review.first)
 }
 
-// The library chooses an area's spacing, unless a ruling names one for some part of it.
+// Whether a ruling names a spacing for some part of an area of the ruled plate.
+pub spec fn is_spacing_named(heir: Int, plate: Plate, review: Review) -> Bool {
+  any area in 0..review.first.areas.size {
+    heir_of(area, review.first, plate) == heir and review.names_spacing_for(area)
+  }
+}
+
+// The library chooses an area's spacing, unless a ruling names one.
 pub spec fn chooses_other_spacings(plate: Plate, review: Review, spacings: [Spacing]) -> Bool {
   every i, heir in plate.areas {
-    has_fitting_spacing(heir, spacings) or any area in 0..review.first.areas.size {
-      heir_of(area, review.first, plate) == i and review.names_spacing_for(area)
-    }
+    has_fitting_spacing(heir, spacings) or is_spacing_named(i, plate, review)
   }
 }
 

@@ -44,6 +44,9 @@ pub fn group_areas(first: Plate, rulings: [Ruling], assigned: [Size?]) -> Groups
     every tools: Tools { review.has_fault(refusal, tools) }
   }
 
+  // The groups and their order depend on the joins alone.
+  claim if succeeds { result == number_groups(follow_chains(review.targets())) }
+
   targets = find_targets(first, rulings, assigned)
   is_beside = find_beside(first, targets)
   for area, ruling in assigned {
