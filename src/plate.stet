@@ -197,6 +197,11 @@ pub fn engrave(take regions: Regions, palette: Palette, tools: Tools) -> Plate {
     if not is_line[i] and readings[i] is :sure(row) { rules.tincture_of(area.treatment) == row }
   }
 
+  // A withheld row keeps its name on the plate. This step keeps the search short.
+  prove every i, area in plate.areas {
+    if not is_line[i] and readings[i] is :unmatched(row) { area.treatment == :unmatched(row) }
+  }
+
   prove every i in 0..colors.size {
     if is_line[i] { not rules.grid_of(plate).fits(i, tools.widest_patch + 1) }
   } by {

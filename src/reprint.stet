@@ -18,6 +18,12 @@ pub fn reprint(first: Plate, rulings: [Ruling], tools: Tools) -> Plate {
 
   claim if succeeds { heirs.follows(result, review) }
   claim if succeeds { heirs.chooses_other_spacings(result, review, tools.spacings) }
+  claim if succeeds {
+    every area in result.areas {
+      if area.treatment is :hatched(_, spacing) { tools.spacings.has(spacing) }
+    }
+  }
+
   claim if succeeds { rules.is_well_printed(result, tools) }
   claim if succeeds { review.is_faultless(tools) }
   claim if fails Refusal(refusal) { review.has_fault(refusal, tools) }
