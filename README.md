@@ -90,15 +90,19 @@ A side can be up to 65,535 pixels. A shield of 600 by 720 takes 0.2 s, and one o
 | In the tool | `Verdict` | What it does |
 |-|-|-|
 | `112 291 is or` | `Tincture` | The area is printed as that row by the usual rules, so it may be too small. It stays apart from a neighbor of the same tincture. |
+| `60 50 is gules at 6` | `Tincture`, with `spacing: Some(6)` | The same, but at that spacing, in place of the one that the library would choose. |
 | `14 14 ink` | `Ink` | The area becomes a drawn line, however wide. |
 | `30 50 joins 60 50` | `Joins` | The area becomes part of the second one, with which it has to share a side on the first plate. The whole has the second's color and point, and its ruling or reading. Joins may form chains. |
 
-An *is* or an *ink* may end with `all`. It then also covers every area whose color is within 20 of that area's, and that's of the same sort on the first plate: listed, a drawn line, or neither. A ruling that points at an area beats any that reach it only by `all`. The order of rulings doesn't matter, and those that agree are harmless.
+An *is* or an *ink* may end with `all`. It then also covers every area whose color is within 20 of that area's, and that's of the same sort on the first plate: listed, a drawn line, or neither. A ruling that points at an area beats any that reach it only by `all`. The order of rulings doesn't matter, and those that agree are harmless. They're compared as they're written, so two *is* rulings agree only if they name the same row, and either the same spacing or none.
+
+A spacing comes just after the name, as in `20 50 is gules at 4 all`, and has to be one of those in the options, which in the tool are 8, 6 and 4. It's part of the ruling: it goes wherever `all` reaches, is beaten along with the rest, and applies to whatever is joined to the area. **An area that can't hold the spacing that you name is left blank, and listed as too small,** even if a closer one would fit. So to even out two sides that came out at 6 and at 8, name 6.
 
 Outlines, rooms, spacings, bounds, pixel counts and the list are worked out afresh. So an area that isn't ruled keeps its shape, color and reading, but can get another spacing, or become too small. An area's `is_ruled` says whether a ruling covers it or something joined to it. Its `point` is the middle of its largest square on the first plate, ignoring outlines. Of equal squares that's the topmost and then the leftmost, and halves are rounded down.
 
 The call fails with a `Refusal`, which gives the reason and the position of a ruling at fault, counted from 0, if:
 - a pixel is outside the scan, or a row isn't in the table
+- a spacing isn't among those in the options, or is named for a row whose pattern is blank or solid
 - a join's areas are the same, or share no side
 - joins form a circle
 - two rulings disagree about an area, and neither is beaten. That names both, and the area's point.
@@ -177,11 +181,12 @@ For every call of `hatch` that returns a plate, with its areas as they were foun
 It's also proved that `hatch` reports a `Problem` only for a wrong number of bytes, an empty table, or spacings that are missing or too tight. And if the yellowing is estimated exactly, a neutral gray counts as gray however it has aged, while a color with a hue that has faded by up to 40% never does.
 
 For every call of `hatch_ruled` that returns a plate, compared with the one that `hatch` makes of the same scan:
-- Every ruling is obeyed wherever it isn't beaten.
+- Every ruling is obeyed wherever it isn't beaten. If it names a spacing, the area is hatched at that one if it fits three times, and is too small otherwise.
 - The age is the same, no area is split, and areas become one only by joins. The whole has the color and point of the area that its chain ends at, and that area's ruling or reading.
 - An area is ruled exactly when a ruling covers some part of it.
 - An area that isn't ruled has the same pixels, color and reading. So its reading was decided by the rules above on clear matches, odd shades, gray and drawn lines, among the neighbors that it had on the first plate.
-- The rules above on black and white, spills, lining up, outlines, rooms, spacings and the list all hold, for ruled areas too.
+- The rules above on black and white, spills, lining up, outlines, rooms, spacings and the list all hold, for ruled areas too, except that a named spacing takes the place of the widest. No spacing is too tight for the line weight.
+- Compared with a plate of the same rulings without their spacings, the shapes and outlines are the same, and so is every pixel outside the areas that a spacing applies to.
 
 `hatch_ruled` reports a `Problem` exactly when `hatch` does. Otherwise it refuses exactly when the rulings have one of the faults under "Rulings", and the rulings that it names have the fault that it gives.
 
