@@ -1,0 +1,52 @@
+# Reviews
+
+## 2027-01-08, at 0db4f4b
+Tried through the catalog tool and a Rust caller:
+- 65,000 drawn scans with odd tables and options, and sides of 1 and 65,535. None panicked.
+- Scans with a known answer: each pair of tinctures at 64 ages, checks, stripes, rings and ties, sharp and blurred. Also paints that are off the table, fuller tables, other papers and backings, and uneven yellowing.
+- Rulings that name spacings, in each order, repeated, malformed and with extreme numbers, and files that are cut short or doubled. No ruling was disobeyed.
+- 32 megapixels: 19 s, or 46 s with the options scaled up eight times.
+
+Unless it says otherwise, each case uses the tool's table and a sharp scan of 100 by 100 on white paper. A *field* fills columns and rows 10 to 89, and a *charge* 35 to 64, both ends included. *Blurred* is one pass of `blurred` in src/scans.tests.
+
+### Bugs, worst first
+**1. On a blurred scan, a doubtful or unmatched charge vanishes into its field, and nothing is listed.**
+
+| Field | Charge | What's listed if the scan is sharp |
+|-|-|-|
+| sable | brown, (99, 54, 18) | doubtful, between sable and gules |
+| sable | navy, (0, 0, 100) | doubtful, between sable and azure |
+| argent | pale blue, (180, 190, 236) | like no color |
+| or | orange, (221, 123, 40), in columns 35 to 44 and rows 35 to 74 | doubtful, between or and gules |
+| vert | (25, 75, 40), exactly halfway to sable, in columns and rows 35 to 42 | doubtful, between vert and sable |
+
+- Right: blurred too, each is outlined, left blank and listed, by SPEC.md and rules 3 and 6. README.md excuses a stain or a smaller patch only among paints that would be read as the same row, and these wouldn't be.
+- Seen: `0 of 2 areas flagged` (`0 of 1` on argent), and exactly the plate of the bare field. No ruling can bring the charge back.
+- It's commonest near the limit of doubt or tolerance. Of 400 drawn colors within 130 of the field that are listed when sharp, 26 vanish on argent and 13 on sable. At 10 by 40 pixels some vanish on every field, and 49 on gold. The brown is kept at 150 pixels wide.
+
+**2. On slightly darker paper, blue is hatched as sable, and gold merges with the paper.** The colors here are faded by 20% and seen through the paper, as in the tests.
+- Input: paper of (210, 190, 150), an or field of (200, 157, 48), and an azure charge of (61, 79, 110).
+- Right: three areas, blank, dotted and level-lined, by rule 9, or at least a listing. README.md asks only for some bare paper, which is 36% of this scan, and gives no limit on yellowing.
+- Seen: `0 of 2 areas flagged`. The whole sheet is dotted, the shield has no outline, and the charge is sable.
+- An azure field of (63, 81, 110) on paper of (215, 195, 150) is sable too, and only the paper is listed. On paper of (220, 200, 155) it's right.
+
+**3. Sharp gold stripes of 2 pixels on a black field vanish if they run beside a wider charge,** as cotises do.
+- Input: a sable field, with or in columns 30 to 31, 35 to 64 and 68 to 69, from row 10 to row 89.
+- Right: both thin stripes are outlined and listed as too small, by rules 6 and 10. They are if the wide one is left out or is 5 pixels away, or if the field is gules or azure. They have black on both sides, so they're no mixture of what flanks them, and README.md lets only a *blurred* stripe of 2 be taken for ink or for its ground.
+- Seen: `0 of 6 areas flagged`. Columns 31 and 68 are drawn lines, and 30 and 69 are sable. Gaps of 2 or 4 lose the stripes too.
+
+**4. A black backing around the paper hides the fading.**
+- Input: a scan of 140 by 140 that's (20, 20, 20), with white paper in columns and rows 20 to 119. A field in 30 to 109 is (217, 98, 105), which is gules faded by 30%, or else (120, 144, 204), which is azure faded by 40%.
+- Right: gules or azure, by rule 9, as they are with a white backing. All of the paint has faded alike, and README.md warns only of a white background.
+- Seen: each is listed as doubtful with purpure. If the table also has `celeste 82beeb level bend`, the azure is hatched as celeste, and nothing is listed.
+
+### Known gaps, for the owner to decide
+README.md or NOTES.md allows each of these. The first three put a wrong plate in print with nothing listed.
+- **A plainly colored paint can count as a stain, however large it is.** A sharp field of light blue (173, 216, 230), pink (255, 182, 193) or silver (205, 205, 205) gives an empty plate. A charge of (100, 0, 0) or (0, 80, 0) on sable vanishes. No ruling can restore them.
+- **With no paper in the scan,** azure that's faded and yellowed, (72, 91, 120), is hatched as sable.
+- **A purple stripe of up to 4 pixels between red and blue** is absorbed at 30% fading and 50% yellowing, even if it's sharp.
+- **The row that README.md advises for a flesh color makes faded red doubtful.** With `carnation f0bea0 upright bend`, a field of gules faded by 30%, (217, 98, 105), is listed. A sky blue row does the same to azure, and a gray one to sable. The definition of a clear match allows it, but NOTES.md names only off-white and pale gold as limits on rule 9.
+- **Ink that hasn't faded can outweigh the paint.** A white field with a sable edge of 3 pixels makes that same red, in columns and rows 40 to 59, doubtful. Without the edge it's gules.
+- **A named spacing that doesn't fit blanks the area,** as NOTES.md's open question says. The list says only "too small to hatch as gules", and not that the ruling is the cause.
+
+The tool also refuses a file of rulings that starts with a byte order mark. If a file's lines end in a bare CR and the first is a comment, it silently skips them all.
