@@ -162,39 +162,55 @@ A scan can't say what a gray once was, so a gray area is never given a tincture 
 An area is gray if its red, green and blue are within 20 of each other once the yellowing is taken out. A row of the table has a hue if its red, green and blue span 40 or more, so an off-white or a blue-black has none.
 
 ## What's proved
-For every call of `hatch` that returns a plate, with its areas as they were found and its age as it was estimated:
+The proofs start from the areas that the library found and the age that it estimated. **Finding those is only tested.** A charge that's merged with its field, or misread because the age is wrong, can be printed wrongly and not be listed. REVIEWS.md has such cases.
+
+### Printing
+On every plate that `hatch` returns:
 - Every pixel is pure black or pure white.
-- A pixel is black exactly when it's on an outline or its own area has ink there, so no pattern spills.
-- That ink depends only on the area's color, its spacing and the place on the plate, and each pattern repeats evenly. So areas of the same color and spacing line up.
-- The outlines are exactly what a round pen of `outline_width` covers along each border, on the roomier side, unless the other side is solid black. Wherever two areas share a side, one of the two pixels is black.
-- An outline can fill a narrow area, but an area that outlines cover completely is listed, unless it's a drawn line or its pattern is solid.
-- An area's `room` is the side of the largest square that fits in it, clear of the outlines. A hatched area has the widest spacing that fits in that three times, and an area is too small only if none does. Only a blank or solid tincture is printed without a spacing. A solid one is never too small, and a blank one is exactly when it has no room at all.
-- An area's `color` is the mean of one or more of its own pixels, after a smoothing that moves no level by more than 40. Which pixels are left out, such as blur and dust, is just tested.
-- An area that isn't a drawn line gets a tincture exactly when that's a clear match for its color. A clear match is within `tolerance`, as the table stands after aging, and every other row is farther by more than `doubt_margin`. If the color lies between it and another row, as they were before fading or as they are when fully faded, that has to be so at that stage too.
-- There's one exception. An area is unmatched, naming the row, if it's a clear match for a row with a hue but more than 40 from it, and shares a side with another clear match for that row, where the two colors are more than 40 apart and each area holds a square that's wider than two pens and a fringe.
-- An area whose color is gray is never given a tincture that has a hue.
+- No pattern spills: a pixel is black exactly when it's on an outline or its own area has ink there.
+- Areas of the same tincture and spacing line up, and each pattern repeats evenly.
+- Wherever two areas share a side, at least one of the two pixels is black.
+- The outlines are exactly what a round pen covers along each border, `outline_width` deep into the roomier area. There's none if the other area is solid black.
+- An area's `room` is the side of the largest square that fits in it, clear of the outlines.
+- Dots and lines get the widest spacing that fits in the room three times. If none does, the area is too small.
+- A solid tincture is never too small, and a blank one is exactly when it has no room at all.
 - A doubtful, unmatched or too small area is listed once and has no ink but outlines, and nothing else is listed.
-- With a `pen_width` of 0 there are no drawn lines. Otherwise none holds a square that's wider than two pens and a fringe, which is 11 pixels by default.
+- An area that outlines cover completely is listed, unless it's a drawn line or its pattern is solid.
+- An area's `point` is one of its own pixels, and is the one that "Rulings" describes. No area is marked as ruled.
+
+### Reading colors
+An area's color is a *clear match* for a row of the table if all of this is so:
+- The row is within `tolerance`, and every other row is farther by more than `doubt_margin`. Each row is measured at the nearest of three stages: unfaded, half as faded as the scan, and as faded as the scan. All three are yellowed as the scan is.
+- If the color lies between this row and another, with both unfaded or both as faded as the scan, the other is farther by that margin there too.
+- If the color is gray, the row has no hue.
+
+On every plate that `hatch` returns:
+- An area's `color` is the mean of one or more of its own pixels, after a smoothing that moves no level by more than 40.
+- An area is read as a tincture only if it's a clear match. So one that's about equally close to two gets neither, and a gray one never gets a hue.
+- A clear match is read as its tincture, unless it's a drawn line or an *odd shade*, which is listed as unmatched, naming the row. An odd shade is more than 40 from a row with a hue, and shares a side with another clear match for that row. The two are more than 40 apart, and each holds a square that's wider than two pens and a fringe, which is 11 pixels by default.
+- No drawn line holds such a square, and with a `pen_width` of 0 there are none.
 - An area that's a clear match for a hue, and within 30 of it, is a drawn line only if it touches a lighter area of that tincture, as a faint line on a field does.
-- An area's `point` is one of its own pixels, and is the one that "Rulings" describes. No area is ruled.
 
-It's also proved that `hatch` reports a `Problem` only for a wrong number of bytes, an empty table, or spacings that are missing or too tight. And if the yellowing is estimated exactly, a neutral gray counts as gray however it has aged, while a color with a hue that has faded by up to 40% never does.
+If a scan has aged by the library's own formula, and its yellowing is estimated exactly, a neutral gray always counts as gray, and a color with a hue that has faded by up to 40% never does.
 
-For every call of `hatch_ruled` that returns a plate, compared with the one that `hatch` makes of the same scan:
+### Ruled plates
+On every plate that `hatch_ruled` returns, compared with the first plate:
 - Every ruling is obeyed wherever it isn't beaten. If it names a spacing, the area is hatched at that one if it fits three times, and is too small otherwise.
 - The age is the same, no area is split, and areas become one only by joins. The whole has the color and point of the area that its chain ends at, and that area's ruling or reading.
-- An area is ruled exactly when a ruling covers some part of it.
-- An area that isn't ruled has the same pixels, color and reading. So its reading was decided by the rules above on clear matches, odd shades, gray and drawn lines, among the neighbors that it had on the first plate.
-- The rules above on black and white, spills, lining up, outlines, rooms, spacings and the list all hold, for ruled areas too, except that a named spacing takes the place of the widest. No spacing is too tight for the line weight.
-- Compared with a plate of the same rulings without their spacings, the shapes and outlines are the same, and so is every pixel outside the areas that a spacing applies to.
+- An area is marked as ruled exactly when a ruling covers some part of it.
+- An area that isn't ruled keeps its shape, color and reading. Its outlines and spacing can still change, and it can become too small.
+- The rules under "Printing" hold, apart from the last, and a named spacing takes the place of the widest. No spacing is too tight for the line weight.
+- Naming a spacing changes no shape or outline, and no pixel outside the areas that it applies to.
 
-`hatch_ruled` reports a `Problem` exactly when `hatch` does. Otherwise it refuses exactly when the rulings have one of the faults under "Rulings", and the rulings that it names have the fault that it gives.
+### Refusals
+Both calls report a `Problem` exactly when the number of bytes is wrong, the table is empty, or the spacings are missing or too tight. Otherwise `hatch_ruled` refuses exactly when the rulings have one of the faults under "Rulings", and the rulings that it names have the fault that it gives.
 
 ## What's only tested
-- Finding the areas: that charges keep their shapes, that two paints of one tincture are parted at an edge, and that fringes, grain and specks are absorbed. The proofs would allow a plate that's all one area.
+- Finding the areas: that charges keep their shapes, that a doubtful paint gets an area of its own, that two paints of one tincture are parted at an edge, and that fringes, grain and specks are absorbed. The proofs would allow a plate that's all one area.
+- Which of an area's pixels are left out of its color, as blur or dust.
 - Telling paint from drawn lines, within the two limits above. The proofs don't say that any line is found, or that it's even.
 - Estimating the age, the formula that ages the table, and so that faded paint is read as its own color.
-- Which colors have a hue, when a color lies between two others, and whether an area with no clear match is called doubtful or unmatched, with which rows.
+- Which colors have a hue, the exact limit for gray, when a color lies between two others, and whether an area with no clear match is called doubtful or unmatched, with which rows.
 - An area's bounds and pixel count, and what each pattern looks like at each line weight.
 - That rulings give an identical plate in any order, and the order of a ruled plate's areas.
 - That no input makes the library panic. Indexes and sums are checked at run time, and a panic reaches Rust as an error.
