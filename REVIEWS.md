@@ -50,3 +50,46 @@ README.md or NOTES.md allows each of these. The first three put a wrong plate in
 - **A named spacing that doesn't fit blanks the area,** as NOTES.md's open question says. The list says only "too small to hatch as gules", and not that the ruling is the cause.
 
 The tool also refuses a file of rulings that starts with a byte order mark. If a file's lines end in a bare CR and the first is a comment, it silently skips them all.
+
+## 2027-01-08, a second review, at 412e8a6
+The code is as it was for the first review, so bugs 1 to 4 stand. Tried through a Rust caller:
+- Some 100,000 drawn scans with a known answer: runs of stripes, lozenges, waves and outlined charges, small charges and dust beside borders and lines, fresh shades near each row, and two paints of one tincture in six layouts.
+- Four other tables at 25 ages, aged ties with grain, options changed one at a time, and wider fringes with options to match.
+- Blur in linear light, sharpening, a model of JPEG, and a channel that's a pixel out of line. The last three can add a few listed scraps. Grain of 20 is read rightly, and at 30 it can add false lines.
+- Arguments that are out of range, which are refused, and eight threads at once, which agree.
+- 28 megapixels, mostly bare paper, with grain of 12: 8 s, or 73 s with the options scaled up eight times.
+
+Each case below was reproduced with the catalog tool. *Field*, *charge* and *blurred* mean what they do above.
+
+### Bugs, worst first
+**5. A fresh, dull green is hatched as sable, and a black charge on it vanishes.**
+- Input: a field of (60, 105, 75) with a sable charge.
+- Right: a vert field and a sable charge, by rule 6, or at least a listing. The green is 42 from vert and 109 from sable, it's far from gray, and nothing in the scan has faded. NOTES.md excuses only a paint that's alone on white.
+- Seen: `0 of 2 areas flagged`, and exactly the plate of a bare sable field. The plate reports 25% fading. No ruling can bring the charge back.
+- With a gules or azure charge the field is sable too, and so is a charge of that green on a gold of (255, 215, 0). Nothing is listed. With an or charge the field is vert.
+- It's rare. Of 3,436 drawn pairs of fresh shades, with each level within 30 of its row's, 3 had a green or a purple hatched as sable, and 8 had one listed as doubtful.
+
+**6. A thin colored stripe is printed as a black line if it runs into a larger part of its own tincture.**
+- Input: an azure field, with or in rows 10 to 49, and in columns 48 to 51 from there down to row 89.
+- Right: the stripe is left open between two outlines, or is listed. SPEC.md keeps small charges readable, and by rule 10 a plainly colored one is never printed as a drawn line. If it starts a pixel lower, it's open and listed as too small.
+- Seen: `0 of 4 areas flagged`. The stripe is solid black, and the plate is exactly the one that a black stripe gives. `49 70 is or at 4` leaves it black. So are stripes of 4 by 260 pixels on a shield that's 300 wide.
+- This meets the proved rule on where outlines lie, and rule 12, which speaks only of a whole area. So those rules permit what rule 10 forbids.
+
+**7. Two paints of one tincture are merged in two common layouts, with nothing listed.**
+- Input: a blurred, quartered field, which is (0, 94, 190) at the top left and bottom right, and otherwise azure. Or a sharp or field with a canton of (240, 190, 110) in columns and rows 10 to 22.
+- Right: the odd paint is outlined and listed. Each meets all four conditions under "Two paints of one tincture", and README.md excuses a narrow margin or a small square only with grain or a second pass of blur.
+- Seen: `0 of 2 areas flagged`. The quarters give the plate of a bare azure field, and are lost on a scan of 600 by 600 too.
+- Both are near a limit. Blurred once, quarters were lost when the paints were 41 to 43 apart, and halves never were. The canton is kept at 14 pixels, or in the middle of the field.
+
+**8. White dust near the edge of a sable field leaves a black blot.**
+- Input: a sable field, with white in columns 14 to 15 and rows 50 to 53.
+- Right: the plate of the bare field, as when the speck is in the middle. README.md says that sharp dust of up to 8 pixels is absorbed.
+- Seen: `0 of 3 areas flagged`, and a solid blot in columns 10 to 14 of those rows. Two such specks that are 4 pixels apart leave one in the middle of the field. It resembles bug 3.
+
+### More known gaps, for the owner to decide
+README.md or NOTES.md allows the first three, and doesn't rule out the last two.
+- **A narrow limb of a hatched area can show no pattern, and so read as argent, with nothing listed.** Take an or field with azure in columns 10 to 49, and from there to the edge in rows 47 to 57. That bar of 11 pixels is blank between its borders, since an area only has to hold its spacing somewhere.
+- **Yellowing can settle a tie.** A pink charge of (227, 142, 147) on gules is doubtful on white paper. Fully yellowed, it's (205, 116, 94) on (180, 25, 26), with paper of (230, 209, 163), and is dotted as gold with nothing listed.
+- **Two rows for one tincture compete.** With `gules a01428 upright` added, a field of (180, 25, 40) is left blank as "doubtful, between gules and gules".
+- **Two listed paints can be one area when they're well over 20 apart,** up to 39 if sharp and 58 if blurred. A charge of (129, 81, 39) on a field of (134, 120, 42) is listed as one doubtful field, and no ruling can part them.
+- **The tool overwrites whatever its third argument names.** `catalog scan.ppm tinctures.txt rulings.txt`, with the plate forgotten, replaces the rulings with a plate and exits with 0. It will overwrite the scan too.
