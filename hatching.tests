@@ -1437,3 +1437,29 @@ test "a line is whole even if its blur on the paper is as light as the field" {
 
   expect_even_line(hatched_scan(grainy(scan, 6, 3)), 2, true)
 }
+
+// Expects one listed area, which has this place and is blank inside its outline.
+fn expect_only_listed(plate: Plate, place: Bounds) {
+  expect plate.flagged.map(i => plate.areas[i].bounds) == [place]
+  area = plate.flagged[0]
+  expect plate.areas[area].treatment is :doubtful(_, _) | :unmatched(_)
+  expect plate.areas[area].room > 0
+  for at, pixel in plate.pixels {
+    if plate.area_map[at] == area { expect plate.outline[at] == (pixel == 0) }
+  }
+}
+
+test "a doubtful or unmatched charge is listed on a blurred scan, as on a sharp one" {
+  (field, charge, place) = each(
+    (sable, rgb_of(99, 54, 18), charge_place),
+    (sable, rgb_of(0, 0, 100), charge_place),
+    (argent, rgb_of(180, 190, 236), charge_place),
+    (1, rgb_of(221, 123, 40), Bounds { left: 35, top: 35, right: 44, bottom: 74 }),
+    (vert, rgb_of(25, 75, 40), square_at(35, 42)),
+  )
+
+  patches = [(field_place, heraldic[field].color), (place, charge)]
+  plate = hatched_patches(white_paper, patches, each(0, 1))
+  expect_only_listed(plate, place)
+  expect treatment_at(plate, 20, 20) is :hatched(row, _) | :plain(row) and row == field
+}
