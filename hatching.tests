@@ -1141,9 +1141,12 @@ type PatchSide = Int where 10 <= it <= 20
 // A change of color, in any direction.
 data Tint { red: Lean, green: Lean, blue: Lean, distance: TintDistance }
 
-fn Tint.apply(self, color: Rgb) -> Rgb {
-  scale = F64(@distance) / F64(max(@red * @red + @green * @green + @blue * @blue, 1)).sqrt()
-  levels = [(color.red, @red), (color.green, @green), (color.blue, @blue)].map(((level, lean)) => {
+fn Tint.apply(self, color: Rgb) -> Rgb { moved(color, [@red, @green, @blue], @distance) }
+
+fn moved(color: Rgb, leans: [Lean; 3], distance: Int) -> Rgb {
+  [red, green, blue] = leans
+  scale = F64(distance) / F64(max(red * red + green * green + blue * blue, 1)).sqrt()
+  levels = [(color.red, red), (color.green, green), (color.blue, blue)].map(((level, lean)) => {
     u8((F64(level) + F64(lean) * scale).round().to_int_clamped(0, 255))
   })
 
@@ -1176,8 +1179,8 @@ test "two paints of one tincture are kept apart exactly when they're large, unli
       if y < 48 { field } else { wear.aged(white_paper) }
     }))
 
-    swatches = heraldic.map(tincture => Swatch(tincture.color, plate.aging))
-    palette = Palette { swatches, aging: plate.aging, doubt_margin: 25, tolerance: 100 }
+    palette = palette_of(plate)
+    swatches = palette.swatches
     drift = 2 * wear.blur_passes + (wear.grain + 1) / 2
     if not [field, charge].all(paint => is_read_as(paint, row, drift, palette)) { continue }
 
@@ -1462,4 +1465,71 @@ test "a doubtful or unmatched charge is listed on a blurred scan, as on a sharp 
   plate = hatched_patches(white_paper, patches, each(0, 1))
   expect_only_listed(plate, place)
   expect treatment_at(plate, 20, 20) is :hatched(row, _) | :plain(row) and row == field
+}
+
+// The catalog tool's table, as a plate has aged it.
+fn palette_of(plate: Plate) -> Palette {
+  swatches = heraldic.map(tincture => Swatch(tincture.color, plate.aging))
+  Palette { swatches, aging: plate.aging, doubt_margin: 25, tolerance: 100 }
+}
+
+type DoubtfulSide = Int where 8 <= it <= 14
+type PastLimit = Int where 0 <= it <= 12
+
+test "any doubtful charge that holds a square of 8 keeps its area and its doubt when it's blurred" (
+  leans: [Lean; 3],
+  past_limit: PastLimit,
+  side: DoubtfulSide,
+  is_round: Bool,
+  wear: Wear,
+) {
+  set_time_limit(120s)
+
+  // README.md gives this limit: an age between two steps of 5 may be rounded either way.
+  aged = Wear { ..wear, fade: wear.fade / 5 * 5, yellowing: wear.yellowing / 5 * 5 }
+  (shape, size) = if is_round { (Shape.roundel, side * 4 / 3) } else { (Shape.square, Int(side)) }
+  for row, tincture in heraldic {
+    field = aged.aged(tincture.color)
+    bare = painted(Frame { width: 48, height: 56 }, (_, y) => {
+      if y < 46 { field } else { aged.aged(white_paper) }
+    })
+
+    // The colors that are only just doubtful are the easiest to lose.
+    palette = palette_of(hatched_scan(bare))
+    colors = List.filled_by(200, distance => moved(field, leans, distance)).filter(color => {
+      gap(color, field) > 40 * 40 and palette.classify(color) is not :sure(_)
+    })
+
+    charge = colors.get(past_limit) else continue
+    scan = painted(bare.frame, (x, y) => {
+      if shape.covers(size, x, y) { charge } else { bare.colors[y * 48 + x] }
+    })
+
+    // A paint that's alone on white may be explained as fading.
+    sharp = hatched_scan(scan)
+    if treatment_at(sharp, 24, 24) is not :doubtful(_, _) | :unmatched(_) { continue }
+
+    plate = hatched_scan(blurred(scan))
+    area = plate.area_map[24 * 48 + 24]
+    expect plate.flagged == [area]
+    expect plate.areas[area].treatment is :doubtful(_, _) | :unmatched(_)
+    expect treatment_at(plate, 5, 5) is :hatched(given, _) | :plain(given) and given == row
+    for at, found in plate.area_map {
+      (x, y) = (at % 48, at / 48)
+      expect (found == area) == shape.covers(size, x, y) or shape.has_edge_near(size, x, y, 1)
+    }
+  }
+}
+
+test "the blur between a paint and the paper isn't taken for fading, which would settle a doubt" {
+  patches = [(field_place, rgb_of(46, 140, 219)), (square_at(35, 45), rgb_of(111, 126, 255))]
+  plate = hatched_patches(white_paper, patches, each(0, 1))
+  expect plate.aging == Aging {}
+  expect_only_listed(plate, square_at(35, 45))
+}
+
+test "an odd shade that's barely 40 from its row is listed on a blurred scan too" {
+  patches = [(field_place, rgb_of(237, 205, 100)), (square_at(35, 48), rgb_of(255, 169, 8))]
+  plate = hatched_patches(rgb_of(246, 239, 223), patches, each(0, 1))
+  expect_only_listed(plate, square_at(35, 48))
 }
