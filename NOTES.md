@@ -15,7 +15,7 @@ Rules 3 and 6 to 11 govern all that the library decides itself. A ruled area is 
 5. An area is only hatched at a spacing that it can hold. If it can hold none, or not the one that a
    ruling names, it's listed.
 6. A charge that's larger than a speck isn't lost: it keeps its shape and gets an outline, within the
-   limits in README.md.
+   limits in README.md. That goes for a doubtful or unmatched one on a blurred scan too.
 7. A blurred edge, up to the caller's fringe width, doesn't become an area of its own.
 8. A gray area is never given a tincture that has a hue.
 9. Paint that has faded by up to 40%, on white or yellowed paper, is read as its own color.
@@ -61,11 +61,12 @@ Rules 3 and 6 to 11 govern all that the library decides itself. A ruled area is 
   the two colors that flank it and black. That can include a real thin purple between red and blue.
   One that's at least 3 pixels wide is kept if it's beside a drawn line and within 30 of a hue in the
   table, or if it touches no line and is at most four times as long as it's wide.
-- Blur and dust that are absorbed aren't listed, and don't count toward an area's color.
-- One fade and one yellowing are estimated for the whole scan, by most of its paint. A paint may
-  have faded less than that. The caller can't give the age, and rules 3, 8 and 9 depend on the
-  estimate. A paint that's alone on white is explained as fading if it can be, so brown can become
-  black, and a pale tie white.
+- Blur and dust that are absorbed aren't listed, and don't count toward an area's color. Nor do the rim
+  and thin limbs of a doubtful or unmatched paint, if it has an even middle.
+- One fade and one yellowing are estimated for the whole scan, by most of its paint, leaving out
+  blurred edges. A paint may have faded less than that. The caller can't give the age, and rules 3, 8
+  and 9 depend on the estimate. A paint that's alone on white is explained as fading if it can be, so
+  brown can become black, and a pale tie white.
 - A row whose channels span less than 40 has no hue, so a gray area can be given it.
 - Sloping lines are spaced along the rows, so they're closer and thinner than upright ones.
 - A large faded patch beside fresher paint of its tincture is listed, so there rule 11 beats rule 9.

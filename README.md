@@ -137,6 +137,11 @@ In the tests, a sharp charge of 3 by 3 pixels or more keeps its exact shape, on 
 - Blur mixes a small charge with its field, and it may then be listed as doubtful. One of under 6 pixels may be listed in pieces, and one of under 5 as the mixture, such as purple for blue on red.
 - With heavy fading or grain, any blurred charge of 3 by 3 can be lost, about once in 2,500 scans.
 
+A charge that's doubtful or unmatched on a sharp scan is still an area of its own when it's blurred once, if it holds a square of 8 pixels and is more than 40 from its field. It's read by the color of its middle. About one in 2,000 drawn charges is lost all the same, since it's within a few levels of a limit:
+- If two ages explain a scan about equally well, blur can tip the estimate, and the charge may then be a clear match for its field's tincture. Grain can do that too, or move the charge's color: with grain of 6, about one in 50 is lost.
+- A charge that's listed only as an odd shade has the limits under "Two paints of one tincture".
+- Across the border between two fields, one that's like their blur may need more than 8 pixels.
+
 Sharp dust of up to `speck_size` pixels is absorbed. So is dust of up to 2 by 2 that's blurred once or twice, if it's 250 or more from its field in color, and the grain is 3 levels or less. That covers black on fresh white or gold, and white on fresh red, blue, green or purple. With grain of 8, about one such speck in 70 is kept. Blurred dust that's fainter or larger can look just like a tiny charge, and then the charge wins: it's outlined and listed, or printed as a dot.
 
 ## Two paints of one tincture

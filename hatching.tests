@@ -1528,6 +1528,16 @@ test "the blur between a paint and the paper isn't taken for fading, which would
   expect_only_listed(plate, square_at(35, 45))
 }
 
+test "the blur around a doubtful charge that's barely 40 from its field isn't an area" {
+  wear = Wear { fade: 40, yellowing: 15, blur_passes: 0, grain: 0 }
+  plate = hatched_scan(blurred(painted(Frame { width: 48, height: 56 }, (x, y) => {
+    if Shape.roundel.covers(10, x, y) { return rgb_of(146, 166, 159) }
+    wear.aged(if y < 46 { heraldic[vert].color } else { white_paper })
+  })))
+
+  expect treatments(plate) == [:hatched(vert, 6), :doubtful(vert, azure), :plain(argent)]
+}
+
 test "an odd shade that's barely 40 from its row is listed on a blurred scan too" {
   patches = [(field_place, rgb_of(237, 205, 100)), (square_at(35, 48), rgb_of(255, 169, 8))]
   plate = hatched_patches(rgb_of(246, 239, 223), patches, each(0, 1))

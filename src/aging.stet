@@ -1,6 +1,7 @@
 // Works out how much a picture has aged, from the picture as a whole.
 
 import ./color { Rgb, chroma, gap, gap_of, has_hue, lightness }
+import ./edges { is_blend }
 import ./paint { Paint }
 import ./picture { Picture }
 
@@ -153,10 +154,13 @@ fn least_gap(color: Rgb, others: [Rgb], reach: u16) -> Int {
 // How many pixels have about this color.
 data Shade { color: Rgb, count: Int }
 
-// Every pixel is counted, since a sample could miss the only paint in a picture.
+// Every pixel is looked at, since a sample could miss the only paint in a picture. Blur is left
+// out, because a paint that's mixed with the paper looks just as if it had faded.
 fn shades_of(picture: Picture) -> List<Shade> {
   var cells = List.filled(32 * 32 * 32, Paint {})
-  for color in picture.colors {
+  for at, color in picture.colors {
+    if is_blend(picture, at) { continue }
+
     cells[(Int(color.red) / 8 * 32 + color.green / 8) * 32 + color.blue / 8].add(color)
   }
 

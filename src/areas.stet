@@ -12,6 +12,7 @@ import ./palette { Palette }
 import ./parting { part_lookalikes }
 import ./picture { Picture }
 import ./regions { Regions }
+import ./rims { find_rims }
 import ./slivers { find_slivers, return_to_lines }
 import ./specks { find_specks }
 
@@ -33,12 +34,10 @@ pub fn find_areas(scan: Picture, palette: Palette, flaws: Flaws = Flaws {}) -> R
   }
 
   picture = smooth(scan)
-  var regions = find_patches(picture, palette, flaws)
+  var regions = find_patches(scan, picture, palette, flaws)
   regions.fill_gaps(picture)
   join_alike(edit regions, palette)
-  regions.join_touching((a, b) => {
-    is_point_of(a, b, flaws.speck_size, palette) or is_point_of(b, a, flaws.speck_size, palette)
-  })
+  rejoin_points(edit regions, picture, flaws.speck_size, palette)
 
   // Scraps hide each other's neighbors, so a second round finds some that the first can't.
   sliver_width = max(flaws.fringe_width, flaws.pen_width)
@@ -68,28 +67,40 @@ fn join_alike(edit regions: Regions, palette: Palette) {
 }
 
 // What one pixel seems to be, by itself.
-type Kind = tincture(u32) | unsure | fringe | linework
+type Kind = tincture(u32) | unsure | rim | fringe | linework
 
-// Connects the pixels that plainly belong together. A corner pixel is never a fringe, so there's
-// always at least one patch.
-fn find_patches(picture: Picture, palette: Palette, flaws: Flaws) -> Regions {
+// Connects the pixels that plainly belong together. A corner pixel is never a fringe, and a rim
+// belongs to a patch, so there's always at least one.
+fn find_patches(scan: Picture, picture: Picture, palette: Palette, flaws: Flaws) -> Regions {
   var is_linework = find_linework(picture, flaws.pen_width, flaws.fringe_width, palette)
   drop_strays(edit is_linework, picture, flaws.fringe_width, palette)
-  kinds = List.filled_by(picture.frame.size(), at => {
+  var kinds = List.filled_by(picture.frame.size(), at => {
     if is_fringe(picture, at, flaws.fringe_width, palette) { return Kind.fringe }
     if is_linework[at] { return Kind.linework }
     if palette.classify(picture.colors[at]) is :sure(row) { :tincture(u32(row)) } else { :unsure }
   })
 
-  Regions.connect(
+  rims = find_rims(
+    scan,
+    picture,
+    flaws.fringe_width / 2 + 1,
+    at => kinds[at] == :unsure,
+    at => kinds[at] is :unsure | :tincture(_),
+  )
+
+  for rim in rims { kinds[rim.at] = :rim }
+  var patches = Regions.connect(
     picture,
     is_linework,
-    at => kinds[at] == :fringe,
+    at => kinds[at] is :fringe | :rim,
     (a, b) => {
       kinds[a] == kinds[b]
         and (is_linework[a] or gap(picture.colors[a], picture.colors[b]) <= gap_of(grain))
     },
   )
+
+  for rim in rims { patches.map[rim.at] = patches.map[rim.source] }
+  patches
 }
 
 // Grain can pass for faint ink where a line's blur links it to the line. Such a pixel is still read
@@ -126,6 +137,16 @@ fn is_one_tincture(palette: Palette, a: Paint, b: Paint) -> Bool {
 
 // The sharp point of a black area is thin enough to be a line. If it's also as small as a speck, it
 // has to rejoin its area, or it would be dissolved and leave the area blunt.
+fn rejoin_points(edit regions: Regions, picture: Picture, speck_size: Size, palette: Palette) {
+  was_linework = regions.map.map(region => regions.paints[region].is_linework)
+  regions.join_touching((a, b) => {
+    is_point_of(a, b, speck_size, palette) or is_point_of(b, a, speck_size, palette)
+  })
+
+  // Blur has tinted a point, and that could settle a doubt about a small gray charge.
+  regions.leave_out_of_colors(picture, at => was_linework[at])
+}
+
 fn is_point_of(point: Paint, area: Paint, speck_size: Size, palette: Palette) -> Bool {
   point.is_linework
     and point.count <= speck_size

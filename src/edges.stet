@@ -48,6 +48,29 @@ fn is_third_paint(color: Rgb, before: Rgb, after: Rgb, palette: Palette) -> Bool
   palette.swatches.any(swatch => 2 * 2 * swatch.gap_to(color) < mixture_gap)
 }
 
+// Whether a pixel is a mixture of two unlike ones next to it, whatever colors the table has.
+pub fn is_blend(picture: Picture, at: Size) -> Bool {
+  color = picture.colors[at]
+  any_facing_pair(picture, at, 1, (before, after) => {
+    gap(before, after) > gap_of(2 * grain) and lies_between(color, before, after)
+  })
+}
+
+// On a scan that's blurred once, the middle of a square of 8 is within 21 of all that's two steps
+// away. A pixel that's tinted by a paint 40 from its own is 23 or more from something there.
+const flat_reach: u16 = 22
+
+// Whether a pixel is about the same color as each pair that faces across it, `reach` steps away.
+pub fn is_flat(picture: Picture, at: Size, reach: u8) -> Bool {
+  (frame, color) = (picture.frame, picture.colors[at])
+  (x, y) = (at % frame.width, at / frame.width)
+  steps.all(((right, down)) => {
+    before = picture.colors[frame.locate(x - right * reach, y - down * reach) else at]
+    after = picture.colors[frame.locate(x + right * reach, y + down * reach) else at]
+    max(gap(before, after), max(gap(color, before), gap(color, after))) <= gap_of(flat_reach)
+  })
+}
+
 // Whether the color changes near a pixel faster than gradual shading does. That finds any edge
 // between colors that are twice `grain` apart, if it's no wider than `fringe_width`.
 pub fn is_near_soft_edge(picture: Picture, at: Size, fringe_width: u8) -> Bool {

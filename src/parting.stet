@@ -3,7 +3,7 @@
 // A paint that's barely doubtful can have been joined in the same way, and counts as one here.
 
 import ./color { gap, gap_of }
-import ./edges { is_near_soft_edge }
+import ./edges { is_flat, is_near_soft_edge }
 import ./grain { grain }
 import ./growth { grow, is_near_border }
 import ./lookalikes { are_two_paints, is_far_from_hue, is_odd_shade }
@@ -37,7 +37,11 @@ pub fn part_lookalikes(
     },
   )
 
-  grow(edit parts, regions, scan, picture, fringe_width / 2 + 1)
+  blur = fringe_width / 2 + 1
+  grow(edit parts, regions, scan, picture, blur)
+
+  // The tint along a blurred edge can bring an odd shade within reach of its row.
+  parts.leave_out_of_colors(picture, at => is_suspect[map[at]] and not is_flat(picture, at, blur))
   parts.join_pairs(find_contacts(parts, regions).map(contact => contact.pair), (a, b) => {
     gap(a.mean(), b.mean()) <= gap_of(grain)
   })

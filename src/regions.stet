@@ -179,6 +179,21 @@ pub fn Regions.cut_out(edit self, picture: Picture, is_cut: [Bool]) {
   self = parts
 }
 
+// Stops counting some pixels toward their regions' paints, unless a region has no others.
+pub fn Regions.leave_out_of_colors(edit self, picture: Picture, is_tinted: fn(Size) -> Bool) {
+  is_pure = List.filled_by(@map.size, at => not @is_absorbed[at] and not is_tinted(at))
+  var has_pure = List.filled(@paints.size, false)
+  for at, region in @map {
+    if is_pure[at] { has_pure[region] = true }
+  }
+
+  for at in 0..@map.size {
+    if has_pure[@map[at]] { @is_absorbed[at] = not is_pure[at] }
+  }
+
+  @paints = @measure_paints(picture)
+}
+
 pub spec fn Regions.pixels(self, picture: Picture) -> Pixels {
   Pixels { colors: picture.colors, map: @map, is_absorbed: @is_absorbed }
 }
