@@ -1,0 +1,81 @@
+//! Runs the built tool in a folder, and looks at what becomes of every file there.
+
+use std::collections::BTreeMap;
+use std::process::{Command, Output};
+use std::{ffi::OsString, fs, path::Path, path::PathBuf};
+
+const TABLE: &str = include_str!("../tinctures.txt");
+const RULINGS: &str = "49 49 is or\n";
+
+/// A new folder with a table, a scan of an orange charge on azure, and a ruling on that charge.
+struct Folder(PathBuf);
+
+impl Folder {
+    fn new(test: &str) -> Folder {
+        let folder = Folder(Path::new(env!("CARGO_TARGET_TMPDIR")).join("files").join(test));
+        if folder.0.exists() {
+            fs::remove_dir_all(&folder.0).unwrap();
+        }
+        fs::create_dir_all(&folder.0).unwrap();
+
+        let mut scan = b"P6 100 100 255\n".to_vec();
+        scan.extend((0..100 * 100).flat_map(|at| match (at % 100, at / 100) {
+            (35..=64, 35..=64) => [220, 115, 40],
+            (10..=89, 10..=89) => [30, 70, 170],
+            _ => [255; 3],
+        }));
+        folder.write("scan.ppm", scan);
+        folder.write("table.txt", TABLE);
+        folder.write("rulings.txt", RULINGS);
+        folder
+    }
+
+    fn write(&self, name: &str, contents: impl AsRef<[u8]>) {
+        fs::write(self.0.join(name), contents).unwrap();
+    }
+
+    fn files(&self) -> BTreeMap<OsString, Vec<u8>> {
+        let entries = fs::read_dir(&self.0).unwrap().map(Result::unwrap);
+        entries.map(|entry| (entry.file_name(), fs::read(entry.path()).unwrap())).collect()
+    }
+
+    /// `rest` is the arguments after the scan and the table.
+    fn run(&self, rest: &[&str]) -> Output {
+        let mut command = Command::new(env!("CARGO_BIN_EXE_catalog"));
+        command.args(["scan.ppm", "table.txt"]).args(rest).current_dir(&self.0).output().unwrap()
+    }
+
+    /// Returns the ruled plate, which has to be written under this name.
+    fn print(&self, plate: &str) -> Vec<u8> {
+        let output = self.run(&[plate, "rulings.txt"]);
+        assert!(output.status.success() && output.stdout == b"0 of 3 areas flagged\n", "{output:?}");
+        fs::read(self.0.join(plate)).unwrap()
+    }
+
+    fn assert_refuses(&self, rest: &[&str]) {
+        let before = self.files();
+        let output = self.run(rest);
+        assert!(self.files() == before, "{rest:?} changed a file");
+        assert!(output.status.code() == Some(1) && output.stdout.is_empty(), "{output:?}");
+        assert!(output.stderr.starts_with(format!("catalog: {}: ", rest[0]).as_bytes()), "{output:?}");
+    }
+}
+
+#[test]
+fn a_forgotten_plate_costs_no_file() {
+    let folder = Folder::new("forgotten");
+    for name in ["rulings.txt", "scan.ppm", "table.txt"] {
+        folder.assert_refuses(&[name]);
+    }
+}
+
+#[test]
+fn a_plate_replaces_an_empty_file_or_an_earlier_plate() {
+    let folder = Folder::new("replaced");
+    let plate = folder.print("new.pbm");
+    assert!(plate.starts_with(b"P4\n100 100\n"));
+    for earlier in [vec![], plate.clone(), [b"P4 800 800\n".to_vec(), vec![0; 80_000]].concat()] {
+        folder.write("earlier.pbm", earlier);
+        assert_eq!(folder.print("earlier.pbm"), plate);
+    }
+}
