@@ -79,3 +79,35 @@ fn a_plate_replaces_an_empty_file_or_an_earlier_plate() {
         assert_eq!(folder.print("earlier.pbm"), plate);
     }
 }
+
+#[test]
+fn no_other_file_is_overwritten_whatever_its_name_and_contents() {
+    let folder = Folder::new("others");
+    let pieces: [&[u8]; 8] = [b"", b"P", b"p", b"4", b"1", b"\n", b"\0", b"\xef\xbb\xbf"];
+    for choice in 0..8 * 8 * 8 {
+        let contents = [choice / 64, choice / 8 % 8, choice % 8].map(|i| pieces[i]).concat();
+        if !contents.is_empty() && !contents.starts_with(b"P4") {
+            let name = ["plate.pbm", "notes.txt", "letter"][choice % 3];
+            folder.write(name, contents);
+            folder.assert_refuses(&[name, "rulings.txt"]);
+        }
+    }
+}
+
+#[test]
+fn a_table_is_no_plate_even_if_it_begins_like_one() {
+    let folder = Folder::new("lookalike");
+    folder.write("table.txt", format!("P485 00ffff bend level\n{TABLE}"));
+    folder.assert_refuses(&["./table.txt"]);
+}
+
+#[cfg(unix)]
+#[test]
+fn a_link_is_followed_and_a_pipe_is_just_written_to() {
+    let folder = Folder::new("links");
+    std::os::unix::fs::symlink("rulings.txt", folder.0.join("link.pbm")).unwrap();
+    folder.assert_refuses(&["link.pbm"]);
+
+    let piped = folder.run(&["/dev/stdout", "rulings.txt"]).stdout;
+    assert_eq!(piped, [folder.print("plate.pbm"), b"0 of 3 areas flagged\n".to_vec()].concat());
+}
