@@ -31,6 +31,7 @@ Rules 3 and 6 to 11 govern all that the library decides itself. A ruled area is 
     it's too small.
 16. Rulings don't affect the age, or how areas are found.
 17. Naming a spacing moves no outline, and changes no pixel outside the areas that it applies to.
+18. The tool never overwrites anything but a plate or an empty file.
 
 ## Other rules
 - Paint that has faded by about 45% or more is as close to white as to its color, and may be doubtful.

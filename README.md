@@ -34,6 +34,8 @@ cargo run -q --manifest-path hosts/rust/Cargo.toml -- dist/scan.ppm hosts/rust/t
 (463, 111) to (481, 128): too small to hatch as or, at 471 120
 ```
 
+The tool only overwrites an earlier plate or an empty file. If the plate's name is that of the table, or of any ordinary file that isn't empty and doesn't begin with `P4`, it names the file, exits with 1 and changes nothing.
+
 ## Call it
 Build the crate as above, or with `stet release` in place of `stet build` to ship it. Add `stet_hatching = { path = "dist/rust" }` to your dependencies.
 

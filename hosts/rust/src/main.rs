@@ -2,7 +2,7 @@
 
 use catalog::{netpbm, rulings::Rulings, table::Table};
 use std::path::{Path, PathBuf};
-use std::{env, fmt::Display, fs, io, io::Write, process::ExitCode};
+use std::{env, fmt::Display, fs, io, io::Read, io::Write, process::ExitCode};
 use stet_hatching::{hatch_ruled, stet::Error, HatchRuledFailure, Options};
 
 fn main() -> ExitCode {
@@ -26,6 +26,8 @@ fn run(
     plate_path: &Path,
     rulings_path: Option<&Path>,
 ) -> Result<(), String> {
+    check_replaceable(plate_path, table_path).map_err(about(plate_path))?;
+
     let scan = netpbm::read_ppm(&fs::read(scan_path).map_err(about(scan_path))?).map_err(about(scan_path))?;
     let table = Table::parse(&fs::read_to_string(table_path).map_err(about(table_path))?)
         .map_err(about(table_path))?;
@@ -50,6 +52,24 @@ fn run(
     let mut list = format!("{} of {} areas flagged\n", plate.flagged.len(), plate.areas.len());
     list.extend(plate.flagged.iter().map(|&index| table.describe(&plate.areas[index]) + "\n"));
     io::stdout().write_all(list.as_bytes()).map_err(|error| format!("standard output: {error}"))
+}
+
+/// Fails if writing a plate here would destroy anything but an earlier plate.
+fn check_replaceable(path: &Path, table_path: &Path) -> io::Result<()> {
+    // A pipe or a device has nothing to lose, and reading one could wait forever.
+    if !path.is_file() {
+        return Ok(());
+    }
+    let mut start = Vec::new();
+    fs::File::open(path)?.take(2).read_to_end(&mut start)?;
+
+    // Of the inputs, only a table can begin as a plate does, with a name such as P485.
+    let is_table = fs::canonicalize(table_path).is_ok_and(|table| fs::canonicalize(path).ok() == Some(table));
+    if start.is_empty() || (start == b"P4" && !is_table) {
+        Ok(())
+    } else {
+        Err(io::Error::other("it isn't a plate, so it won't be overwritten"))
+    }
 }
 
 fn about<E: Display>(path: &Path) -> impl Fn(E) -> String + '_ {
