@@ -111,3 +111,18 @@ fn a_link_is_followed_and_a_pipe_is_just_written_to() {
     let piped = folder.run(&["/dev/stdout", "rulings.txt"]).stdout;
     assert_eq!(piped, [folder.print("plate.pbm"), b"0 of 3 areas flagged\n".to_vec()].concat());
 }
+
+#[test]
+fn a_byte_order_mark_is_skipped() {
+    let folder = Folder::new("marked");
+    let plate = folder.print("plate.pbm");
+    let (comment, rows) = TABLE.split_at(TABLE.find("argent").unwrap());
+    for (table_mark, rulings_mark) in [("\u{feff}", ""), ("", "\u{feff}"), ("\u{feff}", "\u{feff}")] {
+        for first_line in [comment, ""] {
+            // The second ruling shows that the mark isn't part of the first row's name.
+            folder.write("table.txt", [table_mark, first_line, rows].concat());
+            folder.write("rulings.txt", [rulings_mark, first_line, RULINGS, "0 0 is argent"].concat());
+            assert_eq!(folder.print("plate.pbm"), plate);
+        }
+    }
+}
