@@ -109,7 +109,7 @@ The call fails with a `Refusal`, which gives the reason and the position of a ru
 - joins form a circle
 - two rulings disagree about an area, and neither is beaten. That names both, and the area's point.
 
-In the tool's file, blank lines and lines that start with `#` are skipped, and a name means the first row that has it. On a refusal, an unknown name or a malformed line, the tool gives the line's number, exits with 1 and writes no plate.
+In the tool's file, blank lines and lines that start with `#` are skipped, as is a UTF-8 byte order mark at the start of it or of the table. A name means the first row that has it. On a refusal, an unknown name or a malformed line, the tool gives the line's number, exits with 1 and writes no plate.
 
 Printing again adds about 15% to a shield's time. Each ruling with `all` is compared with every area, so 10,000 of them on 160,000 areas add about 11 s.
 

@@ -1,5 +1,6 @@
 //! The office's table of colors and patterns, in the format of tinctures.txt.
 
+use crate::lines_of;
 use stet_hatching::{Area, Bounds, Direction, Pattern, Point, Rgb, Tincture, Treatment};
 
 #[derive(Default)]
@@ -11,7 +12,7 @@ pub struct Table {
 impl Table {
     pub fn parse(text: &str) -> Result<Table, String> {
         let mut table = Table::default();
-        for (index, line) in text.lines().enumerate() {
+        for (index, line) in lines_of(text).enumerate() {
             let words: Vec<&str> = line.split_whitespace().collect();
             let Some((name, rest)) = words.split_first().filter(|(name, _)| !name.starts_with('#')) else {
                 continue;
