@@ -1543,3 +1543,19 @@ test "an odd shade that's barely 40 from its row is listed on a blurred scan too
   plate = hatched_patches(rgb_of(246, 239, 223), patches, each(0, 1))
   expect_only_listed(plate, square_at(35, 48))
 }
+
+test "paper that's a little darker than parchment is paper, and its paints are known" {
+  patches = [(field_place, rgb_of(200, 157, 48)), (charge_place, rgb_of(61, 79, 110))]
+  expect treatments(hatched_patches(rgb_of(210, 190, 150), patches))
+    == [:plain(argent), :hatched(1, 6), :hatched(azure, 8)]
+  expect treatments(hatched_patches(rgb_of(215, 195, 150), [(field_place, rgb_of(63, 81, 110))]))
+    == [:plain(argent), :hatched(azure, 8)]
+}
+
+test "faded gold isn't taken for dark paper, even if no paper shows" {
+  gold = rgb_of(246, 222, 126)
+  patches = [(field_place, gold), (charge_place, rgb_of(120, 144, 204))]
+  expect treatments(hatched_patches(white_paper, patches))
+    == [:plain(argent), :hatched(1, 6), :hatched(azure, 8)]
+  expect treatments(hatched_patches(gold, patches)) == [:hatched(1, 8), :hatched(azure, 8)]
+}
