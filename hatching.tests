@@ -1559,3 +1559,33 @@ test "faded gold isn't taken for dark paper, even if no paper shows" {
     == [:plain(argent), :hatched(1, 6), :hatched(azure, 8)]
   expect treatments(hatched_patches(gold, patches)) == [:hatched(1, 8), :hatched(azure, 8)]
 }
+
+type Tenth = Int where 0 <= it <= 10
+
+// Takes so many percent from the red, the green and the blue.
+fn darker(color: Rgb, losses: [Tenth; 3]) -> Rgb {
+  levels = [color.red, color.green, color.blue]
+  left = List.filled_by(3, i => u8((Int(levels[i]) * (100 - losses[i]) + 50) / 100))
+  rgb_of(left[0], left[1], left[2])
+}
+
+test "on paper that's up to a tenth darker in each level, every paint gets its own tincture" (
+  field: Row,
+  charge: Row,
+  losses: [Tenth; 3],
+  margin: PaperMargin,
+  wear: Wear,
+) {
+  middle = 20 + margin
+  frame = Frame { width: 2 * middle + 1, height: 2 * middle + 1 }
+  plate = hatched_scan(Wear { ..wear, fade: 0, yellowing: 0 }.scan(frame, (x, y) => {
+    out = max((x - middle).abs(), (y - middle).abs())
+    row = if out <= 7 { charge } else if out <= 20 { field } else { argent }
+    darker(wear.aged(heraldic[row].color), losses)
+  }))
+
+  for (out, row) in [(0, Int(charge)), (14, Int(field)), (24, argent)] {
+    treatment = treatment_from_middle(plate, out)
+    expect treatment is :hatched(given, _) | :plain(given) | :too_small(given) and given == row
+  }
+}
