@@ -18,7 +18,8 @@ Rules 3 and 6 to 11 govern all that the library decides itself. A ruled area is 
    limits in README.md. That goes for a doubtful or unmatched one on a blurred scan too.
 7. A blurred edge, up to the caller's fringe width, doesn't become an area of its own.
 8. A gray area is never given a tincture that has a hue.
-9. Paint that has faded by up to 40%, on white or yellowed paper, is read as its own color.
+9. Paint that has faded by up to 40% is read as its own color, on white or yellowed paper, or paper
+   that's up to a tenth darker in each level. That paper is read as paper.
 10. A plainly colored charge that's larger than a speck is never printed as a drawn line. README.md
     says where the scan can't tell.
 11. A clear match gets its tincture, with the one exception that README.md gives under "Two paints of
@@ -64,7 +65,7 @@ Rules 3 and 6 to 11 govern all that the library decides itself. A ruled area is 
   table, or if it touches no line and is at most four times as long as it's wide.
 - Blur and dust that are absorbed aren't listed, and don't count toward an area's color. Nor do the rim
   and thin limbs of a doubtful or unmatched paint, if it has an even middle.
-- One fade and one yellowing are estimated for the whole scan, by most of its paint, leaving out
+- One fade and one paper color are estimated for the whole scan, by most of its paint, leaving out
   blurred edges. A paint may have faded less than that. The caller can't give the age, and rules 3, 8
   and 9 depend on the estimate. A paint that's alone on white is explained as fading if it can be, so
   brown can become black, and a pale tie white.

@@ -163,10 +163,14 @@ An edge may be as soft as `fringe_width`, which by default covers a scan that's 
 ## Age
 The yellowing is judged from the bare paper, so leave some in the scan. Without any, blue on very yellow paper can be hatched as black. A white lid or background may show around the paper, if it's less than about eight times as large, but it's safer to crop it off. The fading is judged from most of the paint, so a charge that has faded much more than the rest may not be known. A large patch of that kind, with an edge against fresher paint of its own tincture, is listed until you rule on it.
 
+Paper may be anything from white to a full yellowing of (230, 209, 163), and up to a tenth darker than any of those in each of red, green and blue. So the darkest is (207, 188, 147), and the darkest gray is (230, 230, 230). The plate's `aging` gives the yellowing, and the `darkening` of each level in percent. On paper that's darker still, blue can be hatched as black, and the paper as gold, with nothing listed.
+
+Darkened paper inside a white lid looks just like a pale field on white paper. It's taken for paper if the paints on it have darkened to match, or if it's more than eight times as large as the white. So a sheet that has only black on it, or nothing, may be read as paint unless you crop off the lid.
+
 ## Gray
 A scan can't say what a gray once was, so a gray area is never given a tincture that has a hue. If such a tincture is the nearest, the area is left blank and listed, as unmatched or doubtful. It can still be read as white, black or a gray row of your table.
 
-An area is gray if its red, green and blue are within 20 of each other once the yellowing is taken out. A row of the table has a hue if its red, green and blue span 40 or more, so an off-white or a blue-black has none.
+An area is gray if its red, green and blue are within 20 of each other once the paper's yellowing and darkening are taken out. A row of the table has a hue if its red, green and blue span 40 or more, so an off-white or a blue-black has none.
 
 ## What's proved
 The proofs start from the areas that the library found and the age that it estimated. **Finding those is only tested.** A charge that's merged with its field, or misread because the age is wrong, can be printed wrongly and not be listed. REVIEWS.md has such cases.
@@ -187,7 +191,7 @@ On every plate that `hatch` returns:
 
 ### Reading colors
 An area's color is a *clear match* for a row of the table if all of this is so:
-- The row is within `tolerance`, and every other row is farther by more than `doubt_margin`. Each row is measured at the nearest of three stages: unfaded, half as faded as the scan, and as faded as the scan. All three are yellowed as the scan is.
+- The row is within `tolerance`, and every other row is farther by more than `doubt_margin`. Each row is measured at the nearest of three stages: unfaded, half as faded as the scan, and as faded as the scan. All three are yellowed and darkened as the scan is.
 - If the color lies between this row and another, with both unfaded or both as faded as the scan, the other is farther by that margin there too.
 - If the color is gray, the row has no hue.
 
@@ -198,7 +202,7 @@ On every plate that `hatch` returns:
 - No drawn line holds such a square, and with a `pen_width` of 0 there are none.
 - An area that's a clear match for a hue, and within 30 of it, is a drawn line only if it touches a lighter area of that tincture, as a faint line on a field does.
 
-If a scan has aged by the library's own formula, and its yellowing is estimated exactly, a neutral gray always counts as gray, and a color with a hue that has faded by up to 40% never does.
+If a scan has aged by the library's own formula, and its yellowing and darkening are estimated exactly, a neutral gray always counts as gray, and a color with a hue that has faded by up to 40% never does.
 
 ### Ruled plates
 On every plate that `hatch_ruled` returns, compared with the first plate:
@@ -223,4 +227,4 @@ Both calls report a `Problem` exactly when the number of bytes is wrong, the tab
 - That no input makes the library panic. Indexes and sums are checked at run time, and a panic reaches Rust as an error.
 - The catalog tool.
 
-The test scans are painted by a program. It fades them by up to 40%, yellows them, blurs them up to twice over 3 by 3 pixels, and adds grain of up to 12 levels. It ages them with its own code, but by the same idea of aging as the library's. No real scan has been tried.
+The test scans are painted by a program. It fades them by up to 40%, yellows them, darkens some by up to a tenth, blurs them up to twice over 3 by 3 pixels, and adds grain of up to 12 levels. It ages them with its own code, but by the same idea of aging as the library's. No real scan has been tried.

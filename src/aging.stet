@@ -7,21 +7,33 @@ import ./picture { Picture }
 
 pub type Percent = Int where 0 <= it <= 100
 
-// How far the paint has faded toward white, and the paper has yellowed toward old parchment.
-pub data Aging { fade: Percent = 0, yellowing: Percent = 0 }
+// By how many percent the paper is darker in each level than its yellowing would make it.
+pub data Darkening { red: Tenth = 0, green: Tenth = 0, blue: Tenth = 0 }
 
-// Yellowed paper shows through all of the paint, and takes more blue out of it than red.
+pub type Tenth = Int where 0 <= it <= 10
+
+// How far the paint has faded toward white, and the paper has yellowed toward old parchment.
+pub data Aging { fade: Percent = 0, yellowing: Percent = 0, darkening: Darkening = Darkening {} }
+
+// The paper shows through all of the paint, and if it's yellowed, takes more blue out than red.
 pub fn Aging.apply(self, color: Rgb) -> Rgb {
   Rgb {
-    red: @age_channel(color.red, 10),
-    green: @age_channel(color.green, 18),
-    blue: @age_channel(color.blue, 36),
+    red: @age_channel(color.red, @loss(10, @darkening.red)),
+    green: @age_channel(color.green, @loss(18, @darkening.green)),
+    blue: @age_channel(color.blue, @loss(36, @darkening.blue)),
   }
 }
 
-fn Aging.age_channel(self, level: u8, parchment_loss: Percent) -> u8 {
+// How many ten-thousandths of a level the paper takes out: at most 36%, and a tenth of the rest.
+type Loss = Int where 0 <= it <= 4240
+
+fn Aging.loss(self, parchment_loss: Percent, darkening: Tenth) -> Loss {
+  100 * darkening + parchment_loss * @yellowing * (100 - darkening) / 100
+}
+
+fn Aging.age_channel(self, level: u8, loss: Loss) -> u8 {
   faded = Int(level) + (255 - Int(level)) * @fade / 100
-  u8(faded - faded * parchment_loss * @yellowing / (100 * 100))
+  u8(faded - faded * loss / 10000)
 }
 
 const white = Rgb { red: 255, green: 255, blue: 255 }
@@ -49,19 +61,31 @@ const step = 5
 const paper_reach: u16 = 25
 const paint_reach: u16 = 40
 
+// The mean of a whole sheet has no grain, so it's held to less again.
+const sheet_reach: u16 = 15
+
 // Returns the aging that best turns `colors` into those of the picture. Yellowing is judged from
 // the bare paper, since with two numbers to choose, any dull paint could be explained.
 pub fn estimate_aging(picture: Picture, colors: [Rgb]) -> Aging {
   shades = shades_of(picture)
   papers = [white, white_of(colors)]
-  fits =
-    likely_yellowings(shades, papers).map(yellowing => best_fit(shades, yellowing, colors, papers))
+  fits = likely_yellowings(shades, papers)
+    .map(yellowing => { best_fit(shades, Aging { yellowing }, colors, papers) })
 
   // Most of what looks like paper may be faded gold, or the scanner's lid. But no paint is just as
   // the table has it, so another yellowing has to explain the picture much better.
   var best = fits[0]
   for fit in fits[1..] {
     if is_much_better(fit, best, shades) { best = fit }
+  }
+
+  // Many a pale paint looks like darkened paper. So that has to do the same, if there's any other.
+  sheets = find_sheets(shades, papers)
+  dark_sheets = sheets.filter(sheet => not is_yellowed_paper(sheet, papers))
+  for i, sheet in dark_sheets {
+    fit = best_fit(shades, age_of_paper(sheet, papers), colors, papers)
+    is_the_paper = i == 0 and dark_sheets == sheets and not is_painted(sheet, best.aging, colors)
+    if is_the_paper or is_much_better(fit, best, shades) { best = fit }
   }
 
   best.aging
@@ -99,6 +123,71 @@ fn paper_weight(shades: [Shade], papers: [Rgb]) -> Int {
   })
 }
 
+// Returns the color of each thing that could be bare paper, darkened or not, the commonest first.
+fn find_sheets(shades: [Shade], papers: [Rgb]) -> List<Rgb> {
+  var sheets = List<Paint>()
+  var rest = shades.filter(shade => is_like_paper(shade.color, papers, paper_reach))
+
+  // Grain spreads one sheet over many shades.
+  while rest.max_by(shade => shade.count)?.color is some(peak) {
+    var sheet = Paint {}
+    for shade in rest {
+      if gap(shade.color, peak) < gap_of(paper_reach) { sheet.mix_in(shade.paint()) }
+    }
+
+    sheets.push(sheet)
+    rest.retain(shade => gap(shade.color, peak) >= gap_of(paper_reach))
+  }
+
+  sheets.sort_by(sheet => -sheet.count)
+  large = sheets.filter(sheet => sheets[0].count < 8 * sheet.count).map(sheet => sheet.mean())
+  large.filter(color => is_like_paper(color, papers, sheet_reach))
+}
+
+fn is_like_paper(color: Rgb, papers: [Rgb], reach: u16) -> Bool {
+  aging = age_of_paper(color, papers)
+  papers.any(paper => gap(color, aging.apply(paper)) < gap_of(reach))
+}
+
+// Returns the yellowing and darkening that bring one of the papers nearest to a color.
+fn age_of_paper(color: Rgb, papers: [Rgb]) -> Aging {
+  var best = Aging {}, least = Int.max_value()
+  for paper in papers {
+    for yellowing in 0..=100 by step {
+      yellowed = Aging { yellowing }.apply(paper)
+      darkening = Darkening {
+        red: darkening_of(color.red, yellowed.red),
+        green: darkening_of(color.green, yellowed.green),
+        blue: darkening_of(color.blue, yellowed.blue),
+      }
+
+      aging = Aging { yellowing, darkening }
+      misfit = gap(color, aging.apply(paper))
+      if misfit < least { (best, least) = (aging, misfit) }
+    }
+  }
+
+  best
+}
+
+// Paper that's darker than is allowed for, or lighter, gets the nearest darkening that is.
+fn darkening_of(level: Int, undarkened: Int) -> Tenth {
+  ((100 * (undarkened - level) + undarkened / 2) / undarkened).clamp(0, 10)
+}
+
+// A mean color that's this near to an aged one needs no other explanation.
+const close_reach: u16 = 10
+
+fn is_yellowed_paper(color: Rgb, papers: [Rgb]) -> Bool {
+  any yellowing in 0..=100 {
+    papers.any(paper => gap(color, Aging { yellowing }.apply(paper)) <= gap_of(close_reach))
+  }
+}
+
+fn is_painted(color: Rgb, aging: Aging, colors: [Rgb]) -> Bool {
+  colors.any(paint => has_hue(paint) and gap(color, aging.apply(paint)) <= gap_of(close_reach))
+}
+
 // Returns a distance in hundredths, given its square.
 fn hundredths(square: Int) -> Int { (100 * 100 * square).isqrt() }
 
@@ -106,11 +195,11 @@ fn hundredths(square: Int) -> Int { (100 * 100 * square).isqrt() }
 data Fit { aging: Aging, grounds: List<Rgb>, paints: List<Rgb> }
 
 // A tie goes to the least fading, so paint is taken to be fresh unless something shows otherwise.
-fn best_fit(shades: [Shade], yellowing: Percent, colors: [Rgb], papers: [Rgb]) -> Fit {
+fn best_fit(shades: [Shade], unfaded: Aging, colors: [Rgb], papers: [Rgb]) -> Fit {
   // A white background hasn't yellowed with the paper.
-  grounds = papers.map(paper => Aging { yellowing }.apply(paper)) + [white]
+  grounds = papers.map(paper => unfaded.apply(paper)) + [white]
   fits = List.filled_by(most_fade / step + 1, i => {
-    aging = Aging { fade: i * step, yellowing }
+    aging = Aging { ..unfaded, fade: i * step }
     Fit { aging, grounds, paints: colors.map(color => aging.apply(color)) }
   })
 
@@ -154,6 +243,11 @@ fn least_gap(color: Rgb, others: [Rgb], reach: u16) -> Int {
 // How many pixels have about this color.
 data Shade { color: Rgb, count: Int }
 
+fn Shade.paint(self) -> Paint {
+  Rgb { red, green, blue } = @color
+  Paint { red: @count * red, green: @count * green, blue: @count * blue, count: @count }
+}
+
 // Every pixel is looked at, since a sample could miss the only paint in a picture. Blur is left
 // out, because a paint that's mixed with the paper looks just as if it had faded.
 fn shades_of(picture: Picture) -> List<Shade> {
@@ -171,18 +265,18 @@ pub proof fn gray_stays_gray(level: u8, aging: Aging) {
   claim aging.is_gray(aging.apply(Rgb { red: level, green: level, blue: level }))
 
   // The three channels fade alike, and end up within rounding of each other.
-  only_fading_is_left(level, aging, 10)
-  only_fading_is_left(level, aging, 18)
-  only_fading_is_left(level, aging, 36)
+  only_fading_is_left(level, aging, aging.loss(10, aging.darkening.red))
+  only_fading_is_left(level, aging, aging.loss(18, aging.darkening.green))
+  only_fading_is_left(level, aging, aging.loss(36, aging.darkening.blue))
 }
 
 pub proof fn a_hue_outlasts_fading(color: Rgb, aging: Aging) {
   claim if has_hue(color) and aging.fade <= 40 { not aging.is_gray(aging.apply(color)) }
 
   // Fading leaves at least 24 of the 40 between the channels, and rounding takes at most 3 more.
-  only_fading_is_left(color.red, aging, 10)
-  only_fading_is_left(color.green, aging, 18)
-  only_fading_is_left(color.blue, aging, 36)
+  only_fading_is_left(color.red, aging, aging.loss(10, aging.darkening.red))
+  only_fading_is_left(color.green, aging, aging.loss(18, aging.darkening.green))
+  only_fading_is_left(color.blue, aging, aging.loss(36, aging.darkening.blue))
   prove if has_hue(color) and aging.fade <= 40 {
     chroma(
       after_fading(color.red, aging),
@@ -195,16 +289,15 @@ pub proof fn a_hue_outlasts_fading(color: Rgb, aging: Aging) {
 spec fn after_fading(level: Int, aging: Aging) -> Int { level + (255 - level) * aging.fade / 100 }
 
 // Taking the yellowing out of a level undoes it, apart from rounding.
-proof fn only_fading_is_left(level: u8, aging: Aging, loss: Percent) {
-  require loss <= 36
+proof fn only_fading_is_left(level: u8, aging: Aging, loss: Loss) {
   claim after_fading(level, aging) - 2
     <= Int(aging.age_channel(level, loss)) * 255 / aging.age_channel(255, loss)
     <= after_fading(level, aging) + 1
 
-  rounding(after_fading(level, aging), loss * aging.yellowing)
+  rounding(after_fading(level, aging), loss)
 }
 
 proof fn rounding(level: Int, loss: Int) {
-  require 0 <= level <= 255 and 0 <= loss <= 3600
+  require 0 <= level <= 255 and 0 <= loss <= 4240
   claim level - 2 <= (level - level * loss / 10000) * 255 / (255 - 255 * loss / 10000) <= level + 1
 }
