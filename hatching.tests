@@ -1126,12 +1126,34 @@ test "an unusual shade is hatched if it has no neighbor of the same tincture" {
     == [:plain(argent), :hatched(gules, 6), :hatched(1, 8)]
 }
 
-test "a stain on white or black is one area with it" {
+test "a gray, faint or small stain on white or black is one area with it" {
+  (row, stain, place) = each(
+    (argent, rgb_of(205, 205, 205), square_at(20, 79)),
+    (argent, rgb_of(250, 240, 222), charge_place),
+    (argent, rgb_of(173, 216, 230), square_at(35, 45)),
+    (sable, rgb_of(50, 50, 50), charge_place),
+    (sable, rgb_of(62, 40, 20), square_at(35, 45)),
+  )
+
+  field = (field_place, heraldic[row].color)
+  (plate, clean) =
+    (hatched_patches(white_paper, [field, (place, stain)]), hatched_patches(white_paper, [field]))
+  expect treatments(plate) == treatments(clean) and plate.pixels == clean.pixels
+}
+
+test "yellowed paper on white is one area with it" {
   patches = [(field_place, cream_paper), (charge_place, rgb_of(228, 182, 33))]
   expect treatments(hatched_patches(white_paper, patches)) == [:plain(argent), :hatched(1, 8)]
+}
 
-  black = [(field_place, heraldic[sable].color), (charge_place, rgb_of(62, 40, 20))]
-  expect treatments(hatched_patches(white_paper, black)) == [:plain(argent), :hatched(sable, 8)]
+test "white or black that shades gradually to a color is one area" {
+  row = each(argent, sable)
+  plate = hatched_scan(painted(Frame { width: 100, height: 100 }, (x, y) => {
+    if y >= 90 and row == sable { return white_paper }
+    moved(heraldic[row].color, [if row == sable { 1 } else { -1 }, 0, 0], max(x - 34, 0))
+  }))
+
+  expect plate.areas[0].pixel_count >= 90 * 100 and plate.flagged.is_empty()
 }
 
 type Lean = Int where -3 <= it <= 3
@@ -1587,5 +1609,45 @@ test "on paper that's up to a tenth darker in each level, every paint gets its o
   for (out, row) in [(0, Int(charge)), (14, Int(field)), (24, argent)] {
     treatment = treatment_from_middle(plate, out)
     expect treatment is :hatched(given, _) | :plain(given) | :too_small(given) and given == row
+  }
+}
+
+test "a large colored paint that would be read as white or black is outlined and listed" {
+  (field, paint, place) = each(
+    (argent, rgb_of(173, 216, 230), square_at(20, 79)),
+    (argent, rgb_of(255, 182, 193), square_at(20, 79)),
+    (sable, rgb_of(100, 0, 0), charge_place),
+    (sable, rgb_of(62, 40, 20), charge_place),
+  )
+
+  patches = [(field_place, heraldic[field].color), (place, paint)]
+  plate = hatched_patches(white_paper, patches, each(0, 1))
+  expect_only_listed(plate, place)
+  expect treatments(plate)
+    == if field == argent {
+      [:plain(argent), :unmatched(argent)]
+    } else {
+      [:plain(argent), :hatched(sable, 6), :unmatched(sable)]
+    }
+}
+
+// Hatches a scan of 140 by 140, with a sheet of paper inside a white lid, and a square on that.
+fn hatched_in_lid(paper: Rgb, square: Rgb) -> Plate {
+  hatched_scan(painted(Frame { width: 140, height: 140 }, (x, y) => {
+    if square_at(40, 99).covers(x, y) { return square }
+    if square_at(20, 119).covers(x, y) { paper } else { white_paper }
+  }))
+}
+
+test "a white lid is one area with the yellowed paper inside it" {
+  expect treatments(hatched_in_lid(rgb_of(243, 232, 209), rgb_of(191, 27, 33)))
+    == [:plain(argent), :hatched(gules, 8)]
+
+  // That goes even if no paint shows that the paper has yellowed.
+  wear = Wear { fade: 0, yellowing: each(30, 45, 60), blur_passes: 0, grain: 0 }
+  (paper, red) = (wear.aged(white_paper), heraldic[gules].color)
+  expect treatments(hatched_in_lid(paper, paper)) == [:plain(argent)]
+  for square in [red, wear.aged(red)] {
+    expect treatments(hatched_in_lid(paper, square)) == [:plain(argent), :hatched(gules, 8)]
   }
 }
