@@ -1651,3 +1651,41 @@ test "a white lid is one area with the yellowed paper inside it" {
     expect treatments(hatched_in_lid(paper, square)) == [:plain(argent), :hatched(gules, 8)]
   }
 }
+
+test "a paint that's read as its white or black is listed exactly if it's large, unlike and not gray" (
+  tint: Tint,
+  side: PatchSide,
+  wear: Wear,
+) {
+  for row in [argent, sable] {
+    field = wear.aged(heraldic[row].color)
+    charge = tint.apply(field)
+
+    // The red border shows the age, and keeps a white field from being the scanner's lid.
+    unaged = Wear { ..wear, fade: 0, yellowing: 0 }
+    plate = hatched_scan(unaged.scan(Frame { width: 60, height: 68 }, (x, y) => {
+      if square_at(26, 25 + side).covers(x, y) { return charge }
+      if square_at(6, 53).covers(x, y) { return field }
+      wear.aged(if y < 60 { heraldic[gules].color } else { white_paper })
+    }))
+
+    palette = palette_of(plate)
+    drift = 2 * wear.blur_passes + (wear.grain + 1) / 2
+    if not every eighths in 0..=8 { is_read_as(mix(field, charge, eighths), row, drift, palette) } {
+      continue
+    }
+
+    // README.md gives these limits. Wear can move a mean color a little, and round a corner.
+    gaps = [gap(field, charge), palette.swatches[row].gap_to(charge)]
+    chroma = plate.aging.chroma_of(charge)
+    if drift > 0 and (16 < chroma < 25 or gaps.any(found => 36 * 36 < found < 44 * 44)) { continue }
+    if (wear.blur_passes > 1 or wear.grain > 0) and 12 <= side < 16 { continue }
+
+    expect treatment_at(plate, 15, 15) is :hatched(given, _) | :plain(given) and given == row
+    if side >= 12 and min(gaps[0], gaps[1]) > 40 * 40 and chroma > 20 {
+      expect treatment_at(plate, 31, 31) == :unmatched(row)
+    } else {
+      expect plate.area_map[15 * 60 + 15] == plate.area_map[31 * 60 + 31]
+    }
+  }
+}
