@@ -4,6 +4,9 @@
 - **Should a named spacing be printed in an area that can't hold it?** The ticket gives the office the
   last word, but doesn't lift rule 5. So such an area is left blank and listed as too small, even if a
   closer spacing would fit. Naming that closer spacing, or none, cures it.
+- **Is a cream field on white a paint, or yellowed paper inside a lid?** The ticket wants the first
+  listed and the second absorbed, and they can give the same scan. It's taken for paper, within the
+  limits in README.md.
 
 ## Rules that must always hold
 Rules 3 and 6 to 11 govern all that the library decides itself. A ruled area is the only exception.
@@ -51,6 +54,8 @@ Rules 3 and 6 to 11 govern all that the library decides itself. A ruled area is 
 - The doubt margin is measured by straight distance in RGB.
 - Patches of one color that touch, even at a corner, are one area with one spacing. But a mesh that's
   read as paint stays an area of its own, and so do the paints of rule 11, if they share a side.
+- Rule 11's exception covers white, black and any other row with no hue, but never a gray paint.
+- A lid is a gray with every level at 200 or more, as scanned, that reaches the edge of the picture.
 - Where rule 11 parts two paints, any other patch of their tincture that touches them is absorbed. If
   it touches both, it goes to the one that's on its own side of the limit of 40 from the row, or else
   to the nearer in color. A barely doubtful paint is parted from its field in the same way.

@@ -148,14 +148,16 @@ Sharp dust of up to `speck_size` pixels is absorbed. So is dust of up to 2 by 2 
 
 ## Two paints of one tincture
 A flesh-colored or orange charge can be near enough to gold to be read as gold, and on a gold field a scan can't say whether it's a charge or shading. **Give any such color a row of its own in your table.** Otherwise, two paints that touch stay two areas, with an outline between them, only if all of this is so:
-- Both would be read as the same row, and that row has a hue.
+- Both would be read as the same row.
 - They meet at an edge, sharp or blurred, and are more than 40 apart on the scan.
 - Each holds a square that's wider than two pens and a fringe, so 12 pixels by default.
-- At least one is more than 40 from that row, measured as for `tolerance`.
+- At least one is more than 40 from that row, measured as for `tolerance`, and isn't gray.
 
-Each that's more than 40 from the row is then left blank and listed as unmatched, naming that row. Gradual shading, a smaller patch and a stain on white or black are one area with the paint that they lie on, and aren't listed. An unusual shade with no such neighbor gets its tincture, even if there's only a drawn line between the two.
+Each that's more than 40 from the row, and isn't gray, is then left blank and listed as unmatched, naming that row. So light blue on white and dark red on black are listed, and so is a large colored stain, which you can join to its field by a ruling. Gradual shading, a smaller patch and a gray or faint stain are one area with the paint that they lie on, and aren't listed. An unusual shade with no such neighbor gets its tincture, even if there's only a drawn line between the two.
 
 An edge may be as soft as `fringe_width`, which by default covers a scan that's blurred twice. With the default, a color that changes evenly by 3 or less in each pixel is shading, and what's in between may be taken for either. A wider fringe lowers that rate. There are other limits:
+- The paper has to hold that square too. **Leave a margin of 12 pixels or more,** or a pale field is one area with it.
+- A white lid isn't parted from the paper inside it. So neither is a paint that's within 10 of yellowed paper, if the white around it reaches the edge of the scan and is less than about eight times as large.
 - The edge has to go all along the border. A charge that shades into its field anywhere is one paint with it, and so, rarely, is one that's blurred twice and barely 40 from its field.
 - A paint is judged by its mean color, which blur and grain can move by a few levels. If that's close to being doubtful, the charge may be listed as doubtful, or only in scraps.
 - Wear rounds corners, so with grain or a second pass of blur, a square charge may need 16 pixels. A blurred one needs some 5 more than `fringe_width`, however thin the pen.
@@ -165,7 +167,7 @@ The yellowing is judged from the bare paper, so leave some in the scan. Without 
 
 Paper may be anything from white to a full yellowing of (230, 209, 163), and up to a tenth darker than any of those in each of red, green and blue. So the darkest is (207, 188, 147), and the darkest gray is (230, 230, 230). The plate's `aging` gives the yellowing, and the `darkening` of each level in percent. On paper that's darker still, blue can be hatched as black, and the paper as gold, with nothing listed.
 
-Darkened paper inside a white lid looks just like a pale field on white paper. It's taken for paper if the paints on it have darkened to match, or if it's more than eight times as large as the white. So a sheet that has only black on it, or nothing, may be read as paint unless you crop off the lid.
+Darkened paper inside a white lid looks just like a pale field on white paper. It's taken for paper if the paints on it have darkened to match, or if it's more than eight times as large as the white. So a sheet that has only black on it, or nothing, may be read as paint unless you crop off the lid. And a pale field that has the color of such paper can be taken for it, unlisted, if its charges happen to be darker than the table's.
 
 ## Gray
 A scan can't say what a gray once was, so a gray area is never given a tincture that has a hue. If such a tincture is the nearest, the area is left blank and listed, as unmatched or doubtful. It can still be read as white, black or a gray row of your table.
@@ -198,7 +200,7 @@ An area's color is a *clear match* for a row of the table if all of this is so:
 On every plate that `hatch` returns:
 - An area's `color` is the mean of one or more of its own pixels, after a smoothing that moves no level by more than 40.
 - An area is read as a tincture only if it's a clear match. So one that's about equally close to two gets neither, and a gray one never gets a hue.
-- A clear match is read as its tincture, unless it's a drawn line or an *odd shade*, which is listed as unmatched, naming the row. An odd shade is more than 40 from a row with a hue, and shares a side with another clear match for that row. The two are more than 40 apart, and each holds a square that's wider than two pens and a fringe, which is 11 pixels by default.
+- A clear match is read as its tincture, unless it's a drawn line or an *odd shade*, which is listed as unmatched, naming the row. An odd shade isn't gray, is more than 40 from the row, and shares a side with another clear match for that row. The two are more than 40 apart, and each holds a square that's wider than two pens and a fringe, which is 11 pixels by default.
 - No drawn line holds such a square, and with a `pen_width` of 0 there are none.
 - An area that's a clear match for a hue, and within 30 of it, is a drawn line only if it touches a lighter area of that tincture, as a faint line on a field does.
 

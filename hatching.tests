@@ -1689,3 +1689,22 @@ test "a paint that's read as its white or black is listed exactly if it's large,
     }
   }
 }
+
+test "a buff charge isn't taken for paper in a lid, if it's small or the white is a field" {
+  (buff, red) = (rgb_of(240, 227, 200), heraldic[gules].color)
+  expect_only_listed(hatched_patches(white_paper, [(charge_place, buff)]), charge_place)
+
+  patches = [(field_place, red), (square_at(20, 79), white_paper), (charge_place, buff)]
+  expect treatment_at(hatched_patches(white_paper, patches), 49, 49) == :unmatched(argent)
+}
+
+test "a pink charge isn't taken for darkened paper, just because the fade is between two steps" {
+  patches = [
+    (field_place, rgb_of(201, 35, 44)),
+    (square_at(20, 79), white_paper),
+    (charge_place, rgb_of(255, 225, 225)),
+  ]
+
+  plate = hatched_patches(white_paper, patches)
+  expect plate.aging == Aging {} and treatment_at(plate, 49, 49) == :unmatched(argent)
+}

@@ -36,7 +36,7 @@ fn Aging.age_channel(self, level: u8, loss: Loss) -> u8 {
   u8(faded - faded * loss / 10000)
 }
 
-const white = Rgb { red: 255, green: 255, blue: 255 }
+pub const white = Rgb { red: 255, green: 255, blue: 255 }
 
 // Returns the chroma of a color of the picture, once the yellowing is taken out of it.
 pub fn Aging.chroma_of(self, color: Rgb) -> Int {
@@ -85,7 +85,7 @@ pub fn estimate_aging(picture: Picture, colors: [Rgb]) -> Aging {
   for i, sheet in dark_sheets {
     fit = best_fit(shades, age_of_paper(sheet, papers), colors, papers)
     is_the_paper = i == 0 and dark_sheets == sheets and not is_painted(sheet, best.aging, colors)
-    if is_the_paper or is_much_better(fit, best, shades) { best = fit }
+    if is_the_paper or is_much_better(fit, best, shades, darkening_handicap) { best = fit }
   }
 
   best.aging
@@ -93,9 +93,11 @@ pub fn estimate_aging(picture: Picture, colors: [Rgb]) -> Aging {
 
 // Returns the table's own white, if it has one. That may be the paper's color, or a silver paint's.
 fn white_of(colors: [Rgb]) -> Rgb {
-  whites = colors.filter(color => min(color.red, min(color.green, color.blue)) >= 200)
+  whites = colors.filter(color => is_whitish(color))
   whites.max_by(color => lightness(color)) else white
 }
+
+pub fn is_whitish(color: Rgb) -> Bool { min(color.red, min(color.green, color.blue)) >= 200 }
 
 // Returns each yellowing at which something looks like bare paper, the commonest first, and then 0.
 fn likely_yellowings(shades: [Shade], papers: [Rgb]) -> List<Percent> {
@@ -178,7 +180,7 @@ fn darkening_of(level: Int, undarkened: Int) -> Tenth {
 // A mean color that's this near to an aged one needs no other explanation.
 const close_reach: u16 = 10
 
-fn is_yellowed_paper(color: Rgb, papers: [Rgb]) -> Bool {
+pub fn is_yellowed_paper(color: Rgb, papers: [Rgb]) -> Bool {
   any yellowing in 0..=100 {
     papers.any(paper => gap(color, Aging { yellowing }.apply(paper)) <= gap_of(close_reach))
   }
@@ -208,7 +210,10 @@ fn best_fit(shades: [Shade], unfaded: Aging, colors: [Rgb], papers: [Rgb]) -> Fi
     else panic("a fade of 0 is always tried")
 }
 
-fn is_much_better(fit: Fit, other: Fit, shades: [Shade]) -> Bool {
+// Rounding the fade to a step can leave a paint this far out, and darkening could make that up.
+const darkening_handicap: u16 = 8
+
+fn is_much_better(fit: Fit, other: Fit, shades: [Shade], handicap: u16 = 0) -> Bool {
   // What neither explains, such as blur, is left out, or enough of it would hide the difference.
   explained = shades.filter(shade => {
     min(fit.misfit(shade.color), other.misfit(shade.color)) < gap_of(paint_reach)
@@ -216,8 +221,9 @@ fn is_much_better(fit: Fit, other: Fit, shades: [Shade]) -> Bool {
 
   // Any pale charge can be explained as paper, so the paints alone have to bear that out too.
   painted = explained.filter(shade => not fit.is_ground(shade.color))
+  lead = gap_of(handicap) * painted.sum(shade => shade.count)
   3 * fit.total_misfit(explained) < 2 * other.total_misfit(explained)
-    and fit.total_misfit(painted) < other.total_misfit(painted)
+    and fit.total_misfit(painted) + lead < other.total_misfit(painted)
 }
 
 fn Fit.total_misfit(self, shades: [Shade]) -> Int {

@@ -13,13 +13,16 @@ import ./squares { Grid }
 // Colors that are no farther apart than this are ordinary shades of one paint.
 const shade_reach: u16 = 40
 
-// Whether a color is nearest to a row that has a hue, but is far from it.
+// Whether a color is far from the row that it's nearest to.
 pub fn is_odd_shade(color: Rgb, palette: Palette) -> Bool {
-  is_far_from_hue(color, palette.swatches[palette.nearest_row(color)])
+  is_odd_shade_of(color, palette.nearest_row(color), palette)
 }
 
-pub fn is_far_from_hue(color: Rgb, swatch: Swatch) -> Bool {
-  swatch.has_hue and swatch.gap_to(color) > gap_of(shade_reach)
+// A gray is only a dirty white or black, however far from those it is.
+pub fn is_odd_shade_of(color: Rgb, row: Int, palette: Palette) -> Bool {
+  swatch = palette.swatches[row]
+  swatch.gap_to(color) > gap_of(shade_reach)
+    and (swatch.has_hue or not palette.aging.is_gray(color))
 }
 
 // Whether two colors are too unlike to be hatched as one paint, even if they're read the same.
@@ -46,7 +49,7 @@ pub spec fn is_withheld(
   opaque
   0 <= region < colors.size
     and palette.is_match(colors[region], row)
-    and is_far_from_hue(colors[region], palette.swatches[row])
+    and is_odd_shade_of(colors[region], row, palette)
     and any other in 0..colors.size {
       palette.is_match(colors[other], row)
         and rules.stands_out(grid, colors, widest_patch, region, other)
@@ -157,7 +160,7 @@ pub fn read_regions(
     reading = palette.classify(colors[i])
     if reading is :sure(row)
         and lookalikes[i] is not none
-        and is_far_from_hue(colors[i], palette.swatches[row]) {
+        and is_odd_shade_of(colors[i], row, palette) {
       Reading.unmatched(row)
     } else {
       reading

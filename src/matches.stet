@@ -29,8 +29,8 @@ pub spec fn is_clear_match(
     }
 }
 
-// Whether an area is a clear match for a row that has a hue, but is more than 40 from it, and
-// stands out from another area that's a clear match for it.
+// Whether an area is a clear match for a row but is more than 40 from it, isn't gray, and stands
+// out from another area that's a clear match for it.
 pub spec fn is_odd_one_out(
   plate: Plate,
   area: Int,
@@ -42,7 +42,7 @@ pub spec fn is_odd_one_out(
   colors = plate.areas.map(each => each.color)
   0 <= area < colors.size
     and is_clear_match(colors[area], row, tinctures, plate.aging, options)
-    and has_hue(tinctures[row].color)
+    and not plate.aging.is_gray(colors[area])
     and aged_gap(colors[area], tinctures[row], plate.aging) > 40 * 40
     and any other in 0..colors.size {
       is_clear_match(colors[other], row, tinctures, plate.aging, options)

@@ -6,7 +6,8 @@ import ./color { gap, gap_of }
 import ./edges { is_flat, is_near_soft_edge }
 import ./grain { grain }
 import ./growth { grow, is_near_border }
-import ./lookalikes { are_two_paints, is_far_from_hue, is_odd_shade }
+import ./lids { are_lid_and_paper, find_lids, has_lids_color }
+import ./lookalikes { are_two_paints, is_odd_shade, is_odd_shade_of }
 import ./paint { Paint }
 import ./palette { Palette }
 import ./picture { Picture }
@@ -46,7 +47,7 @@ pub fn part_lookalikes(
     gap(a.mean(), b.mean()) <= gap_of(grain)
   })
 
-  is_kept = find_kept(parts, regions, palette, widest_patch)
+  is_kept = find_kept(parts, regions, picture, palette, widest_patch)
   if not is_kept.has(true) { return }
 
   rejoin(edit parts, is_kept, regions, palette)
@@ -54,8 +55,8 @@ pub fn part_lookalikes(
   regions = parts
 }
 
-// Returns whether each region is large, has a hue, and has even paint in more than one shade,
-// including an odd one. Most scans have no such region, and so cost little more than this.
+// Returns whether each region is large, and has even paint in more than one shade, including an
+// odd one. Most scans have no such region, and so cost little more than this.
 fn find_suspects(
   regions: Regions,
   picture: Picture,
@@ -70,9 +71,10 @@ fn find_suspects(
     if paint.is_linework or counts[i] <= 2 * widest_patch * widest_patch { return none }
 
     // In a region that's nearly all dust, a stray even pixel would grow into a large part.
-    row = palette.nearest_row(colors[i])
-    if palette.swatches[row].has_hue and 4 * paint.count >= counts[i] { u32(row) } else { none }
+    if 4 * paint.count >= counts[i] { u32(palette.nearest_row(colors[i])) } else { none }
   })
+
+  shows_lid = find_lids(regions, picture)
 
   // Scraps of blur and ink lie along a region's border, but the middle of a large paint doesn't.
   margin = u8(min(widest_patch / 2, fringe_width))
@@ -80,7 +82,9 @@ fn find_suspects(
   for at, region in regions.map {
     row = rows[region] else continue
     color = picture.colors[at]
-    is_odd = has_odd_shade[region] or is_far_from_hue(color, palette.swatches[row])
+    is_odd = has_odd_shade[region]
+      or (is_odd_shade_of(color, row, palette)
+        and not (shows_lid[region] and has_lids_color(color)))
     is_varied = varies[region] or gap(color, colors[region]) > gap_of(grain)
     if (is_odd, is_varied) == (has_odd_shade[region], varies[region]) { continue }
 
@@ -116,15 +120,25 @@ fn find_contacts(parts: Regions, regions: Regions) -> List<Contact> {
 }
 
 // Returns whether each part has a lookalike in its own region.
-fn find_kept(parts: Regions, regions: Regions, palette: Palette, widest_patch: Size) -> List<Bool> {
+fn find_kept(
+  parts: Regions,
+  regions: Regions,
+  picture: Picture,
+  palette: Palette,
+  widest_patch: Size,
+) -> List<Bool> {
   is_large = find_wider(parts, widest_patch)
+  shows_lid = find_lids(parts, picture)
   var is_kept = List.filled(is_large.size, false)
   for contact in find_contacts(parts, regions) {
     (a, b) = contact.pair
+    (first, second) = (parts.paints[a], parts.paints[b])
     if contact.shares_side
         and is_large[a]
         and is_large[b]
-        and are_two_paints(parts.paints[a].mean(), parts.paints[b].mean(), palette) {
+        and are_two_paints(first.mean(), second.mean(), palette)
+        and not (shows_lid[a] and are_lid_and_paper(first, second, palette))
+        and not (shows_lid[b] and are_lid_and_paper(second, first, palette)) {
       (is_kept[a], is_kept[b]) = (true, true)
     }
   }
