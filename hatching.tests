@@ -1708,3 +1708,28 @@ test "a pink charge isn't taken for darkened paper, just because the fade is bet
   plate = hatched_patches(white_paper, patches)
   expect plate.aging == Aging {} and treatment_at(plate, 49, 49) == :unmatched(argent)
 }
+
+const chief_place = Bounds { ..field_place, bottom: 49 }
+
+// An azure field whose top half is gold, with a stripe of 4 pixels hanging from that.
+fn hatched_stripe(row: Int) -> Plate {
+  hatched_patches(white_paper, [
+    (field_place, heraldic[azure].color),
+    (chief_place, heraldic[1].color),
+    (Bounds { left: 48, top: 50, right: 51, bottom: 89 }, heraldic[row].color),
+  ])
+}
+
+test "a thin gold stripe that runs into a larger gold part is left open" {
+  plate = hatched_stripe(1)
+  for row in printed(plate)[54..=85] { expect row[46..54] == "##....##" }
+  expect treatments(plate)
+    == [:plain(argent), :hatched(1, 8), :hatched(azure, 8), :hatched(azure, 8), :too_small(1)]
+}
+
+test "a thin sable stripe there is a drawn line" {
+  plate = hatched_stripe(sable)
+  expect printed(plate)[70][46..54] == "..####.."
+  expect treatments(plate)
+    == [:plain(argent), :hatched(1, 8), :hatched(azure, 8), :linework, :hatched(azure, 8)]
+}
