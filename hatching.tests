@@ -1733,3 +1733,88 @@ test "a thin sable stripe there is a drawn line" {
   expect treatments(plate)
     == [:plain(argent), :hatched(1, 8), :hatched(azure, 8), :linework, :hatched(azure, 8)]
 }
+
+type StripeWidth = Int where 3 <= it <= 7
+type StripeLength = Int where 12 <= it <= 20
+type Degrees = Int where 0 <= it <= 90
+type Offset = Int where 0 <= it <= 7
+type Pen = u8 where 1 <= it <= 3
+
+test "no colored stripe is black for 12 pixels, whatever it runs into and whichever way it goes" (
+  field: Row,
+  row: PaintRow,
+  width: StripeWidth,
+  length: StripeLength,
+  degrees: Degrees,
+  offset: Offset,
+  has_two_ends: Bool,
+  outline_width: Pen,
+) {
+  if row == field { return }
+
+  // How far each pixel is across the stripe, and along it.
+  angle = F64(degrees).to_radians()
+  places = List.filled_by(72 * 72, at => {
+    (x, y) = (F64(at % 72 - 32 - offset) + 0.5, F64(at / 72 - 32 - offset) + 0.5)
+    (across, along) = (x * angle.cos() - y * angle.sin(), x * angle.sin() + y * angle.cos())
+    (across.floor().to_int_clamped(-99, 99), along.floor().to_int_clamped(-99, 99))
+  })
+
+  // The stripe runs into a patch of the field from the roomier paint all around it.
+  patch_length = if has_two_ends { Int(length) } else { length + 6 }
+  scan = painted(Frame { width: 72, height: 72 }, (x, y) => {
+    (across, along) = places[y * 72 + x]
+    is_stripe = 0 <= across < width and along < length
+    is_patch = -12 <= across < width + 12 and 0 <= along < patch_length
+    heraldic[if is_patch and not is_stripe { field } else { row }].color
+  })
+
+  plate = hatched_scan(scan, heraldic, Options { outline_width })
+  var is_open = List.filled(length, false)
+  for at, place in places {
+    (across, along) = place
+    if 0 <= across < width and 0 <= along < length and plate.pixels[at] == 255 {
+      is_open[along] = true
+    }
+  }
+
+  for start in 0..=length - 12 { expect is_open[start..start + 12].has(true) }
+  expect treatment_at(plate, 0, 0) is :hatched(given, _) | :plain(given) and given == row
+}
+
+type Teeth = List<StripeWidth> where it.size <= 9
+
+test "stripes that leave each other no room for outlines are each open or listed" (
+  top: PaintRow,
+  bottom: PaintRow,
+  widths: Teeth,
+) {
+  if top == bottom { return }
+
+  // The stripes belong to the top and the bottom in turn, like the teeth of two combs.
+  var teeth = List<(Bounds, Rgb)>(), left = 10
+  for i, width in widths {
+    place = Bounds { left, top: 40, right: left + width - 1, bottom: 64 }
+    teeth.push((place, heraldic[if i % 2 == 0 { top } else { bottom }].color))
+    left += width
+  }
+
+  halves = [(field_place, heraldic[bottom].color), (chief_place, heraldic[top].color)]
+  plate = hatched_patches(white_paper, halves + teeth)
+  for tooth in teeth {
+    is_seen = List.filled_by(25, down => {
+      any at in (40 + down) * 100 + tooth.0.left..=(40 + down) * 100 + tooth.0.right {
+        plate.pixels[at] == 255 or plate.flagged.has(plate.area_map[at])
+      }
+    })
+
+    for start in 0..=25 - 12 { expect is_seen[start..start + 12].has(true) }
+  }
+}
+
+test "a stripe is left open if its outlines leave room only for a line of its pattern" {
+  red = heraldic[gules].color
+  stripe = Bounds { left: 46, top: 50, right: 50, bottom: 89 }
+  patches = [(field_place, heraldic[1].color), (chief_place, red), (stripe, red)]
+  expect printed(hatched_patches(white_paper, patches))[70][44..53] == "##.....##"
+}
