@@ -7,6 +7,9 @@
 - **Is a cream field on white a paint, or yellowed paper inside a lid?** The ticket wants the first
   listed and the second absorbed, and they can give the same scan. It's taken for paper, within the
   limits in README.md.
+- **Should a ruling be able to split an area?** Ruling a stripe's pen lines to be paint can put outlines
+  over the stripe, though it isn't ruled itself. Opening it would change its area's shape, so there
+  rule 15 beats rule 10.
 
 ## Rules that must always hold
 Rules 3 and 6 to 11 govern all that the library decides itself. A ruled area is the only exception.
@@ -24,7 +27,8 @@ Rules 3 and 6 to 11 govern all that the library decides itself. A ruled area is 
 9. Paint that has faded by up to 40% is read as its own color, on white or yellowed paper, or paper
    that's up to a tenth darker in each level. That paper is read as paper.
 10. A plainly colored charge that's larger than a speck is never printed as a drawn line. README.md
-    says where the scan can't tell.
+    says where the scan can't tell. Nor do outlines cover 12 pixels of a stripe that's 3 wide, unless
+    it's listed.
 11. A clear match gets its tincture, with the one exception that README.md gives under "Two paints of
     one tincture".
 12. An area that outlines cover completely is listed, unless it's meant to be solid black.
@@ -53,12 +57,14 @@ Rules 3 and 6 to 11 govern all that the library decides itself. A ruled area is 
 - An area that's far from every color is listed as unmatched, and left blank.
 - The doubt margin is measured by straight distance in RGB.
 - Patches of one color that touch, even at a corner, are one area with one spacing. But a mesh that's
-  read as paint stays an area of its own, and so do the paints of rule 11, if they share a side.
+  read as paint stays an area of its own, as does a stripe that outlines would cover. So do the paints
+  of rule 11, if they share a side.
 - Rule 11's exception covers white, black and any other row with no hue, but never a gray paint.
 - A lid is a gray with every level at 200 or more, as scanned, that reaches the edge of the picture.
 - Where rule 11 parts two paints, any other patch of their tincture that touches them is absorbed. If
   it touches both, it goes to the one that's on its own side of the limit of 40 from the row, or else
   to the nearer in color. A barely doubtful paint is parted from its field in the same way.
+- For rule 10, a stripe of any tincture but black is plainly colored, including white.
 - An outline lies in the roomier of the two areas that it divides. There's none around a solid black
   area or a drawn line, and none along the edge of the picture.
 - Two rows of the table with the same color make that color doubtful, whatever their patterns.

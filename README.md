@@ -113,7 +113,7 @@ In the tool's file, blank lines and lines that start with `#` are skipped, as is
 
 Printing again adds about 15% to a shield's time. Each ruling with `all` is compared with every area, so 10,000 of them on 160,000 areas add about 11 s.
 
-The next five sections say what the library decides by itself. A ruled area is the only exception to them.
+The next six sections say what the library decides by itself. A ruled area is the only exception to them.
 
 ## Paint or ink
 A stroke that's up to `pen_width` wide, and darker than what's on both sides of it, may be one of the painter's lines. It's taken for ink only if its color is within 25 of a mixture of black and the ground that it lies on. Even then it's paint if one of the table's hues on that ground is a closer match, unless the stroke is gray, or so faint that it would be read as its ground.
@@ -145,6 +145,14 @@ A charge that's doubtful or unmatched on a sharp scan is still an area of its ow
 - Across the border between two fields, one that's like their blur may need more than 8 pixels.
 
 Sharp dust of up to `speck_size` pixels is absorbed. So is dust of up to 2 by 2 that's blurred once or twice, if it's 250 or more from its field in color, and the grain is 3 levels or less. That covers black on fresh white or gold, and white on fresh red, blue, green or purple. With grain of 8, about one such speck in 70 is kept. Blurred dust that's fainter or larger can look just like a tiny charge, and then the charge wins: it's outlined and listed, or printed as a dot.
+
+## Thin stripes
+An outline lies in the roomier of two areas, so it could cover a thin stripe that runs into a larger part. If a stripe is at least 3 pixels wide, and would be black for 12 pixels or more of its length, it's made an area of its own. Its outlines then lie in its neighbors, and it's left open and listed as too small. If a neighbor is as thin, it may stay covered, and is listed. A white one is only listed if it's covered. The larger part keeps its tincture, and gets an outline across the stripe's end.
+- That also goes for a stripe whose outlines leave room only for a line of its pattern. It doesn't go for a black stripe, or for one of a doubtful or unmatched area, which is listed as a whole.
+- A somewhat shorter stripe or tip may be split off too, and with outlines of 4 pixels or more, so may a sharp corner. Blur can shorten a stripe by a pixel or two.
+- The neighbors lose some room to the outlines, so they can get a closer spacing, or become too small. Two parts that a stripe links are each measured alone.
+- A stripe of 1 or 2 pixels that runs into a larger part may still be black, and isn't listed.
+- **Rulings don't split areas, so check the stripes near what you rule on.** One is black and unlisted if you join it to its larger part, or give a tincture to a doubtful area that it's part of. So is one between drawn lines, if you rule those to be paint.
 
 ## Two paints of one tincture
 A flesh-colored or orange charge can be near enough to gold to be read as gold, and on a gold field a scan can't say whether it's a charge or shading. **Give any such color a row of its own in your table.** Otherwise, two paints that touch stay two areas, with an outline between them, only if all of this is so:
@@ -220,6 +228,7 @@ Both calls report a `Problem` exactly when the number of bytes is wrong, the tab
 
 ## What's only tested
 - Finding the areas: that charges keep their shapes, that a doubtful paint gets an area of its own, that two paints of one tincture are parted at an edge, and that fringes, grain and specks are absorbed. The proofs would allow a plate that's all one area.
+- That a thin stripe of a larger area is split off. What's proved of outlines that cover an area is only about whole areas.
 - Which of an area's pixels are left out of its color, as blur or dust.
 - Telling paint from drawn lines, within the two limits above. The proofs don't say that any line is found, or that it's even.
 - Estimating the age, the formula that ages the table, and so that faded paint is read as its own color.

@@ -12,11 +12,12 @@ import ./src/outline { OutlineWidth }
 import ./src/palette { Palette, Swatch }
 import ./src/pattern { Pattern, Spacing, Weight, tightest_spacing }
 import ./src/picture { Frame, Picture, Side }
-import ./src/plate { Plate, Tools, engrave }
+import ./src/plate { Plate, Tools }
 import ./src/reprint { reprint }
 import ./src/respacing
 import ./src/rules
 import ./src/rulings { Refusal, Ruling }
+import ./src/stripes { engrave_with_open_stripes }
 
 // One row of the caller's table: a color as it looks when it's fresh, and how to print it.
 pub data Tincture { color: Rgb, pattern: Pattern }
@@ -232,11 +233,11 @@ export fn hatch(
 
   proof matches.palette_agrees(palette, tinctures, options)
 
-  regions = find_areas(picture, palette, options.flaws())
+  var regions = find_areas(picture, palette, options.flaws())
+  plate = engrave_with_open_stripes(edit regions, picture, palette, options.tools(tinctures))
   spec absorbed = regions.is_absorbed
   spec pixels = regions.pixels(smooth(picture))
   spec paints = regions.paints
-  plate = engrave(regions, palette, options.tools(tinctures))
   proof matches.exceptions_agree(plate, palette, tinctures, options)
   prove every i, area in plate.areas { pixels.has_mean(i, area.color) } by {
     sums_give_mean(pixels, i, paints[i], area.color)

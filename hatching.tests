@@ -64,9 +64,9 @@ test "a small charge is outlined, left blank and listed" {
 test "a smaller area gets a tighter spacing" {
   plate = hatched(84, 'r', [
     Charge { letter: 'b', left: 1, top: 1, side: 24 },
-    Charge { letter: 'b', left: 28, top: 1, side: 23 },
-    Charge { letter: 'b', left: 54, top: 1, side: 12 },
-    Charge { letter: 'b', left: 69, top: 1, side: 11 },
+    Charge { letter: 'b', left: 27, top: 1, side: 23 },
+    Charge { letter: 'b', left: 52, top: 1, side: 12 },
+    Charge { letter: 'b', left: 66, top: 1, side: 11 },
   ])
 
   expect treatments(plate)
@@ -104,7 +104,7 @@ test "an area that's far from every color is listed" {
 test "separate areas of one color line up" {
   plate = hatched(70, '.', [
     Charge { letter: 'r', left: 1, top: 1, side: 25 },
-    Charge { letter: 'r', left: 4, top: 30, side: 27 },
+    Charge { letter: 'r', left: 4, top: 31, side: 27 },
   ])
 
   rows = printed(plate)
@@ -1738,9 +1738,9 @@ type StripeWidth = Int where 3 <= it <= 7
 type StripeLength = Int where 12 <= it <= 20
 type Degrees = Int where 0 <= it <= 90
 type Offset = Int where 0 <= it <= 7
-type Pen = u8 where 1 <= it <= 3
+type Pen = u8 where 1 <= it <= 5
 
-test "no colored stripe is black for 12 pixels, whatever it runs into and whichever way it goes" (
+fn expect_open_stripe(
   field: Row,
   row: PaintRow,
   width: StripeWidth,
@@ -1750,8 +1750,6 @@ test "no colored stripe is black for 12 pixels, whatever it runs into and whiche
   has_two_ends: Bool,
   outline_width: Pen,
 ) {
-  if row == field { return }
-
   // How far each pixel is across the stripe, and along it.
   angle = F64(degrees).to_radians()
   places = List.filled_by(72 * 72, at => {
@@ -1782,6 +1780,25 @@ test "no colored stripe is black for 12 pixels, whatever it runs into and whiche
   expect treatment_at(plate, 0, 0) is :hatched(given, _) | :plain(given) and given == row
 }
 
+test "no colored stripe is black for 12 pixels, whatever it runs into and whichever way it goes" (
+  field: Row,
+  row: PaintRow,
+  width: StripeWidth,
+  length: StripeLength,
+  degrees: Degrees,
+  offset: Offset,
+  has_two_ends: Bool,
+  outline_width: Pen,
+) {
+  if row != field {
+    expect_open_stripe(field, row, width, length, degrees, offset, has_two_ends, outline_width)
+  }
+}
+
+test "a short sloping stripe is left open between thick outlines" {
+  expect_open_stripe(argent, 1, 6, 12, 74, 0, true, 3)
+}
+
 type Teeth = List<StripeWidth> where it.size <= 9
 
 test "stripes that leave each other no room for outlines are each open or listed" (
@@ -1801,7 +1818,9 @@ test "stripes that leave each other no room for outlines are each open or listed
 
   halves = [(field_place, heraldic[bottom].color), (chief_place, heraldic[top].color)]
   plate = hatched_patches(white_paper, halves + teeth)
-  for tooth in teeth {
+
+  // The last one is no stripe, since it runs along its own half.
+  for tooth in teeth.first_items(max(teeth.size - 1, 0)) {
     is_seen = List.filled_by(25, down => {
       any at in (40 + down) * 100 + tooth.0.left..=(40 + down) * 100 + tooth.0.right {
         plate.pixels[at] == 255 or plate.flagged.has(plate.area_map[at])

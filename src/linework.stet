@@ -4,7 +4,7 @@
 import ./aging { Aging }
 import ./color { Rgb, gap, gap_of, gap_to_mixture, is_near_mixture, lightness }
 import ./grain { grain }
-import ./palette { Palette }
+import ./palette { Palette, Swatch }
 import ./picture { Frame, Picture }
 
 // How much darker a line has to be than what's beside it, in the units of `lightness`. A faint one
@@ -42,6 +42,10 @@ fn gap_to_inked(color: Rgb, paint: Rgb, palette: Palette) -> Int {
   }
 
   least
+}
+
+pub fn is_black(swatch: Swatch, aging: Aging) -> Bool {
+  not swatch.has_hue and lightness(swatch.faded) <= lightness(aging.apply(palest_black))
 }
 
 // Returns whether each pixel is on a black line that's at most `pen_width` wide.

@@ -23,6 +23,8 @@ pub fn Regions.connect(
   is_left_out: fn(Size) -> Bool,
   belong_together: fn(Size, Size) -> Bool,
 ) -> Regions {
+  claim result.frame == picture.frame
+
   frame = picture.frame
   var map = List.filled(frame.size(), unassigned), paints = List<Paint>(), queue = Deque<Size>()
   for start in 0..frame.size() {
@@ -157,15 +159,30 @@ pub fn Regions.dissolve(edit self, picture: Picture, is_unwanted: [Bool]) {
   @renumber(List.filled_by(@paints.size, region => region))
 }
 
-// Makes the cut pixels into painted regions of their own, whose colors count all of them.
-pub fn Regions.cut_out(edit self, picture: Picture, is_cut: [Bool]) {
+// Returns the connected pieces that a cut leaves. Those that are cut off aren't linework.
+fn Regions.pieces(self, picture: Picture, is_cut: [Bool]) -> Regions {
   is_linework = List.filled_by(@map.size, at => @paints[@map[at]].is_linework and not is_cut[at])
-  var parts = Regions.connect(
+  Regions.connect(
     picture,
     is_linework,
     _ => false,
     (a, b) => { @map[a] == @map[b] and is_cut[a] == is_cut[b] },
   )
+}
+
+// Makes the cut pixels into painted regions of their own. No pixel changes sides, and one that was
+// absorbed only counts toward a color if its piece has no others.
+pub fn Regions.split_off(edit self, picture: Picture, is_cut: [Bool]) {
+  claim @frame == picture.frame
+
+  var parts = @pieces(picture, is_cut)
+  parts.leave_out_of_colors(picture, at => @is_absorbed[at])
+  self = parts
+}
+
+// Makes the cut pixels into painted regions of their own, whose colors count all of them.
+pub fn Regions.cut_out(edit self, picture: Picture, is_cut: [Bool]) {
+  var parts = @pieces(picture, is_cut)
 
   // A cut can leave a scrap that has only absorbed pixels, and so no color.
   var is_scrap = List.filled(parts.paints.size, true)
