@@ -127,7 +127,7 @@ That's the limit for a stroke that's too thin and blurred to tell. In practice, 
 - A scrap of a blurred line may be listed where two meet at a sharp point, or, mostly if it's blurred twice, where it runs between two colors.
 - Ink may be as pale as your table's black, up to 404040. If that's paler than 232323, a blurred line on a dark field can have gaps or be listed.
 - A colored charge that's 3 pixels wide is never ink in any test, though with the worst wear, one of 3 by 3 can turn gray and be printed as a dot. So can blurred checks of 3 or 4 pixels, such as blue and gold, and red and blue ones can be hatched as purple. A blurred one of 1 or 2 pixels may be taken for ink, or for its ground.
-- Where the painter has drawn around a charge or along it, blur can merge up to some 5 pixels of paint with the line. An outlined stripe of 6 is paint in every test.
+- Where the painter has drawn around a charge or along it, blur can merge up to some 5 pixels of paint with the line. An outlined stripe of 6 is paint in every test. A narrower one can fall to pieces, so a worn red ring of 3 pixels between pen lines may be listed as many scraps.
 - A blurred gray or black stroke can count as ink when it's up to 2 pixels wider than `pen_width`.
 
 The thin parts of a black field or charge may be printed as lines.
@@ -178,7 +178,7 @@ Paper may be anything from white to a full yellowing of (230, 209, 163), and up 
 Darkened paper inside a white lid looks just like a pale field on white paper. It's taken for paper if the paints on it have darkened to match, or if it's more than eight times as large as the white. So a sheet that has only black on it, or nothing, may be read as paint unless you crop off the lid. And a pale field that has the color of such paper can be taken for it, unlisted, if its charges happen to be darker than the table's.
 
 ## Gray
-A scan can't say what a gray once was, so a gray area is never given a tincture that has a hue. If such a tincture is the nearest, the area is left blank and listed, as unmatched or doubtful. It can still be read as white, black or a gray row of your table.
+A scan can't say what a gray once was, so a gray area is never given a tincture that has a hue. If such a tincture is the nearest, the area is left blank and listed, as unmatched or doubtful. It can still be read as white, black or a gray row of your table. But a gray that's alone on white can be explained as faded black, so even with a row of (128, 128, 128), a gray of (138, 138, 138) there is listed as doubtful.
 
 An area is gray if its red, green and blue are within 20 of each other once the paper's yellowing and darkening are taken out. A row of the table has a hue if its red, green and blue span 40 or more, so an off-white or a blue-black has none.
 

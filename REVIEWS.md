@@ -1,5 +1,7 @@
 # Reviews
 
+Each review describes the commit that it names. Since then, bugs 1, 2 and 6 have been fixed, and so have the gaps on colored stains, the byte order mark and overwritten files, within the limits in README.md.
+
 ## 2027-01-08, at 0db4f4b
 Tried through the catalog tool and a Rust caller:
 - 65,000 drawn scans with odd tables and options, and sides of 1 and 65,535. None panicked.
