@@ -1652,7 +1652,7 @@ test "a white lid is one area with the yellowed paper inside it" {
   }
 }
 
-test "a paint that's read as its white or black is listed exactly if it's large, unlike and not gray" (
+test "a paint near its white or black field is listed exactly if it's large, unlike and not gray" (
   tint: Tint,
   side: PatchSide,
   wear: Wear,

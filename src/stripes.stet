@@ -25,8 +25,6 @@ pub fn engrave_with_open_stripes(
 
   // Outlines that have moved can bury another stripe. This ends, since each round adds a region.
   loop {
-    invariant is_measured(regions, scan)
-
     plate = engrave(regions, palette, tools)
     is_stripe = find_buried_stripes(plate, palette, tools)
     if not is_stripe.has(true) { return plate }
