@@ -1,9 +1,6 @@
 # Notes
 
 ## Open questions
-- **Should a named spacing be printed in an area that can't hold it?** The ticket gives the office the
-  last word, but doesn't lift rule 5. So such an area is left blank and listed as too small, even if a
-  closer spacing would fit. Naming that closer spacing, or none, cures it.
 - **Is a cream field on white a paint, or yellowed paper inside a lid?** The ticket wants the first
   listed and the second absorbed, and they can give the same scan. It's taken for paper, within the
   limits in README.md.

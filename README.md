@@ -168,7 +168,7 @@ An edge may be as soft as `fringe_width`, which by default covers a scan that's 
 - A white lid isn't parted from the paper inside it. So neither is a paint that's within 10 of yellowed paper, if the white around it reaches the edge of the scan and is less than about eight times as large.
 - The edge has to go all along the border. A charge that shades into its field anywhere is one paint with it, and so, rarely, is one that's blurred twice and barely 40 from its field.
 - A paint is judged by its mean color, which blur and grain can move by a few levels. If that's close to being doubtful, the charge may be listed as doubtful, or only in scraps.
-- Wear rounds corners, so with grain or a second pass of blur, a square charge may need 16 pixels. A blurred one needs some 5 more than `fringe_width`, however thin the pen.
+- Wear rounds corners, so with grain or a second pass of blur, a square charge may need 16 pixels. So may one that's blurred once and barely 40 from its field. A blurred one needs some 5 more than `fringe_width`, however thin the pen.
 
 ## Age
 The yellowing is judged from the bare paper, so leave some in the scan. Without any, blue on very yellow paper can be hatched as black. A white lid or background may show around the paper, if it's less than about eight times as large, but it's safer to crop it off. The fading is judged from most of the paint, so a charge that has faded much more than the rest may not be known. A large patch of that kind, with an edge against fresher paint of its own tincture, is listed until you rule on it.
