@@ -70,7 +70,7 @@ pub fn estimate_aging(picture: Picture, colors: [Rgb]) -> Aging {
   shades = shades_of(picture)
   papers = [white, white_of(colors)]
   fits = likely_yellowings(shades, papers)
-    .map(yellowing => { best_fit(shades, Aging { yellowing }, colors, papers) })
+    .map(yellowing => best_fit(shades, Aging { yellowing }, colors, papers))
 
   // Most of what looks like paper may be faded gold, or the scanner's lid. But no paint is just as
   // the table has it, so another yellowing has to explain the picture much better.
@@ -79,7 +79,8 @@ pub fn estimate_aging(picture: Picture, colors: [Rgb]) -> Aging {
     if is_much_better(fit, best, shades) { best = fit }
   }
 
-  // Many a pale paint looks like darkened paper. So that has to do the same, if there's any other.
+  // Many a pale paint looks like darkened paper. So that has to be much better too, unless there's
+  // no other paper in the picture.
   sheets = find_sheets(shades, papers)
   dark_sheets = sheets.filter(sheet => not is_yellowed_paper(sheet, papers))
   for i, sheet in dark_sheets {
