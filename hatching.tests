@@ -561,6 +561,11 @@ test "a line of one pixel is never listed, and is whole unless it's too faint to
   }
 }
 
+test "a scrap of a faint line isn't listed as a tiny charge" {
+  wear = Wear { fade: 33, yellowing: 65, blur_passes: 1, grain: 9 }
+  expect hatched_line(purpure, wear, :stripe, 1).flagged.is_empty()
+}
+
 test "a streak of paint that has faded less than its field isn't a drawn line" {
   (row, width) = (each(gules..=purpure), each(1, 3))
   wear = Wear { fade: 30, yellowing: 0, blur_passes: 0, grain: 0 }
