@@ -47,7 +47,8 @@ Rules 3 and 6 to 11 govern all that the library decides itself. A ruled area is 
 - A blurred line of 1 pixel may have gaps or vanish. That's better than printing brush marks.
 - On a colored field, the blur beside a line isn't printed where the line runs upright or level.
 - A speck that lies on one field is measured together with the pixels around it that it has tinted.
-  Where dust and a tiny charge look alike, the charge wins.
+  Where dust and a tiny charge look alike, the charge wins, unless it could be ink and its tint runs
+  straight on for 4 pixels each way.
 - An area holds a spacing if a square of three steps fits in it somewhere, clear of the outlines.
 - An area that's too small is left blank. A solid one is never too small, and a blank one only if
   every pixel of it is under an outline. Outlines keep their width and place even then.

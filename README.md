@@ -123,7 +123,7 @@ Blurred ink hardly darkens a red, blue, green or purple. So a faint stroke count
 That's the limit for a stroke that's too thin and blurred to tell. In practice, with the default options, on a field of any tincture but black:
 - On a single field, a black line of 2 to 4 pixels is printed and not listed in every test, with up to 40% fading, any yellowing, blur and grain. Blur can thicken it.
 - Beside red, blue, green or purple, an upright or level line of 2 to 4 pixels is even and whole at any age, if it's blurred at most once and the grain is 6 or less. That includes the line between the field and the paper, though there about one in 1,500 lines of 2 pixels has a nick or a gap. Blurred twice, one of 2 or 3 pixels there can be uneven, have gaps or vanish. A line that slopes, or whose edge falls partway across a pixel, can still be burred.
-- One of 1 pixel is hardly ever listed: with heavy fading, blur and grain, about one scan in 400 has a scrap of it that looks just like a tiny charge. It's whole if it's sharp, or blurred once with no grain. Otherwise it can have gaps, and on a dark field it can vanish.
+- One of 1 pixel is hardly ever listed: with heavy fading, blur and grain, about one scan in 1,000 has a scrap of it that looks just like a tiny charge. It's whole if it's sharp, or blurred once with no grain. Otherwise it can have gaps, and on a dark field it can vanish.
 - A scrap of a blurred line may be listed where two meet at a sharp point, or, mostly if it's blurred twice, where it runs between two colors.
 - Ink may be as pale as your table's black, up to 404040. If that's paler than 232323, a blurred line on a dark field can have gaps or be listed.
 - A colored charge that's 3 pixels wide is never ink in any test, though with the worst wear, one of 3 by 3 can turn gray and be printed as a dot. So can blurred checks of 3 or 4 pixels, such as blue and gold, and red and blue ones can be hatched as purple. A blurred one of 1 or 2 pixels may be taken for ink, or for its ground.

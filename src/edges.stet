@@ -6,7 +6,7 @@ import ./palette { Palette }
 import ./picture { Picture }
 
 // A step across, down and along each diagonal.
-const steps: [(Int, Int); 4] = [(1, 0), (0, 1), (1, 1), (1, -1)]
+pub const steps: [(Int, Int); 4] = [(1, 0), (0, 1), (1, 1), (1, -1)]
 
 // Whether `test` holds for any two pixels that face each other across this one, at most `reach`
 // steps away from it.

@@ -1,6 +1,8 @@
 // Finds the dust on a scan.
 
 import ./color { Rgb, distance_toward, gap }
+import ./edges { steps }
+import ./linework { is_inked }
 import ./palette { Palette }
 import ./picture { Picture }
 import ./regions { Regions }
@@ -20,6 +22,13 @@ pub fn find_specks(regions: Regions, scan: Picture, size: Size, palette: Palette
     // One that's only a few specks large is the rim of a blurred charge, and this is its core.
     if counts[field] / 4 <= size { continue }
 
+    // A scrap of a faint line tints as much as a tiny charge does, but the line goes on beyond it.
+    if counts[region] <= size
+        and is_inked(colors[region], colors[field], palette)
+        and is_on_streak(scan, at, colors[field], colors[region]) {
+      continue
+    }
+
     edit spot = spots.get_or_insert((region, field), Set())
     spot.add(at)
     regions.frame.visit_around(at, 1, next => {
@@ -37,6 +46,15 @@ pub fn find_specks(regions: Regions, scan: Picture, size: Size, palette: Palette
   }
 
   is_speck
+}
+
+// Whether a speck's tint runs straight on, on both sides, for farther than its blur could.
+fn is_on_streak(scan: Picture, at: Size, field: Rgb, speck: Rgb) -> Bool {
+  (x, y) = (at % scan.frame.width, at / scan.frame.width)
+  steps.any(((right, down)) => {
+    beyond = [-4, -3, 3, 4].filter_map(far => scan.frame.locate(x + right * far, y + down * far))
+    beyond.count(next => is_tinted(scan.colors[next], field, speck)) >= 3
+  })
 }
 
 // Whether any pixel is nearer to another color of the table than to its field. Blur leaves that
