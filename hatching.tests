@@ -1,3 +1,4 @@
+import ./src/aging { Darkening }
 import ./src/color { Rgb, gap, mix }
 import ./src/office { argent, azure, gules, heraldic, purpure, sable, vert }
 import ./src/plate { Bounds, Treatment }
@@ -99,6 +100,19 @@ test "an area that's far from every color is listed" {
   plate = hatch(1, 1, [0, 255, 0], [tinctures[2]], Options {})
   expect treatments(plate) == [:unmatched(0)]
   expect plate.flagged == [0]
+}
+
+// This orange is about 77.6 from or, and 97.1 from gules.
+fn treatments_of_orange(options: Options) -> List<Treatment> {
+  scan = painted(Frame { width: 30, height: 30 }, (_, _) => rgb_of(220, 125, 40))
+  treatments(hatched_scan(scan, heraldic, Options { ..options, allow_for_age: false }))
+}
+
+test "the caller's margin and tolerance decide whether a color is a clear match" {
+  expect treatments_of_orange(Options {}) == [:hatched(office.gold, 8)]
+  expect treatments_of_orange(Options { doubt_margin: 26 }) == [:doubtful(office.gold, gules)]
+  expect treatments_of_orange(Options { tolerance: 78 }) == [:hatched(office.gold, 8)]
+  expect treatments_of_orange(Options { tolerance: 77 }) == [:unmatched(office.gold)]
 }
 
 test "separate areas of one color line up" {
@@ -1577,6 +1591,15 @@ test "paper that's a little darker than parchment is paper, and its paints are k
     == [:plain(argent), :hatched(1, 6), :hatched(azure, 8)]
   expect treatments(hatched_patches(rgb_of(215, 195, 150), [(field_place, rgb_of(63, 81, 110))]))
     == [:plain(argent), :hatched(azure, 8)]
+}
+
+test "a plate gives the age that was allowed for, which is none if that's turned off" {
+  paper = rgb_of(210, 190, 150)
+  patches = [(field_place, rgb_of(200, 157, 48)), (charge_place, rgb_of(61, 79, 110))]
+  expect hatched_patches(paper, patches).aging
+    == Aging { fade: 20, yellowing: 100, darkening: Darkening { red: 9, green: 10, blue: 9 } }
+  expect hatched_patches(paper, patches, options: Options { allow_for_age: false }).aging
+    == Aging { fade: 0, yellowing: 0, darkening: Darkening { red: 0, green: 0, blue: 0 } }
 }
 
 test "faded gold isn't taken for dark paper, even if no paper shows" {

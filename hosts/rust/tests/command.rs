@@ -23,6 +23,15 @@ fn orange_is_listed_and_left_white() {
 }
 
 #[test]
+fn a_gray_charge_is_listed_as_like_no_color() {
+    let (printed, _) = Folder::painted("gray", &[field(GULES), charge([138; 3])]).print().unwrap();
+    assert_eq!(
+        printed,
+        "1 of 3 areas flagged\n(35, 35) to (64, 64): like no color, but nearest to purpure, at 49 49\n"
+    );
+}
+
+#[test]
 fn bad_files_are_explained() {
     let complaint = |scan: &[u8], table| Folder::new("bad", scan, table).print().unwrap_err();
     let scan = plain_scan([0; 3]);
@@ -34,6 +43,29 @@ fn bad_files_are_explained() {
         complaint(&scan, "or ffff00 wavy"),
         "catalog: table.txt: line 1 isn't a name, a color and a pattern\n"
     );
+}
+
+#[test]
+fn a_bad_header_is_explained() {
+    for (scan, reason) in [
+        ("P6 1 1 65535 abcdef", "its samples don't go from 0 to 255"),
+        ("P6 65536 1 255 abc", "its header needs three numbers up to 65535"),
+        ("P6 1 1 255", "it has no pixels after its header"),
+    ] {
+        let outcome = Folder::new("header", scan.as_bytes(), TABLE).print();
+        assert_eq!(outcome, Err(format!("catalog: scan.ppm: {reason}\n")));
+    }
+}
+
+#[test]
+fn too_few_or_too_many_arguments_get_the_usage() {
+    let folder = Folder::new("usage", &plain_scan(GULES), TABLE);
+    let arguments = ["scan.ppm", "table.txt", "plate.pbm", "rulings.txt", "more.txt"];
+    for count in [2, 5] {
+        let output = folder.run(&arguments[..count]);
+        assert_eq!(output.status.code(), Some(2));
+        assert_eq!(output.stderr, b"usage: catalog SCAN.ppm TABLE.txt PLATE.pbm [RULINGS.txt]\n");
+    }
 }
 
 #[test]

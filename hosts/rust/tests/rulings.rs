@@ -34,6 +34,38 @@ fn a_ruled_area_may_be_too_small() {
 }
 
 #[test]
+fn a_pale_field_is_paper_if_it_is_joined_to_it_or_leaves_it_no_square_of_12() {
+    let light_blue = [173, 216, 230];
+    let folder = Folder::painted("pale", &[square(light_blue, 12, 87)]);
+    assert_eq!(
+        folder.print().unwrap().0,
+        "1 of 2 areas flagged\n(12, 12) to (87, 87): like no color, but nearest to argent, at 49 49\n"
+    );
+
+    let white_plate = [b"P4\n100 100\n".to_vec(), vec![0; 13 * 100]].concat();
+    let empty = Ok(("0 of 1 areas flagged\n".to_string(), white_plate));
+    assert_eq!(folder.rule("49 49 joins 5 5"), empty);
+    assert_eq!(Folder::painted("pale and wider", &[square(light_blue, 11, 88)]).print(), empty);
+}
+
+#[test]
+fn a_thin_stripe_is_open_whatever_its_tincture_until_it_is_joined_to_its_larger_part() {
+    let chief = Patch { color: GOLD, columns: (10, 89), rows: (10, 49) };
+    let with_stripe = |color| [field(AZURE), chief, Patch { color, columns: (48, 51), rows: (50, 89) }];
+    let listed_as = |name| {
+        format!("1 of 5 areas flagged\n(48, 51) to (51, 89): too small to hatch as {name}, at 49 52\n")
+    };
+
+    let folder = Folder::painted("gold stripe", &with_stripe(GOLD));
+    let (printed, plate) = folder.print().unwrap();
+    assert_eq!(printed, listed_as("or"));
+    assert_eq!(folder.rule("49 70 is gules"), Ok((listed_as("gules"), plate)));
+
+    let (_, with_black_stripe) = Folder::painted("sable stripe", &with_stripe(SABLE)).print().unwrap();
+    assert_eq!(folder.rule("49 70 joins 30 30"), Ok(("0 of 4 areas flagged\n".into(), with_black_stripe)));
+}
+
+#[test]
 fn a_name_means_the_first_row_that_has_it() {
     let folder = Folder::new(
         "names",
