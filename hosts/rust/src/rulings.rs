@@ -1,6 +1,6 @@
 //! The office's rulings on one scan, written one to a line.
 
-use crate::{lines_of, table::Table};
+use crate::{numbered_lines, table::Table};
 use stet_hatching::{Point, Refusal, Ruling, Verdict};
 
 const MALFORMED: &str =
@@ -16,11 +16,7 @@ pub struct Rulings {
 impl Rulings {
     pub fn parse(text: &str, table: &Table) -> Result<Rulings, String> {
         let mut parsed = Rulings::default();
-        for (number, line) in (1..).zip(lines_of(text)) {
-            let words: Vec<&str> = line.split_whitespace().collect();
-            if words.is_empty() || words[0].starts_with('#') {
-                continue;
-            }
+        for (number, words) in numbered_lines(text) {
             let ruling = parse_ruling(&words, table).map_err(|fault| format!("line {number} {fault}"))?;
             parsed.rulings.push(ruling);
             parsed.lines.push(number);

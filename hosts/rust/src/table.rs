@@ -1,6 +1,6 @@
 //! The office's table of colors and patterns, in the format of tinctures.txt.
 
-use crate::lines_of;
+use crate::numbered_lines;
 use stet_hatching::{Area, Bounds, Direction, Pattern, Point, Rgb, Tincture, Treatment};
 
 #[derive(Default)]
@@ -12,14 +12,10 @@ pub struct Table {
 impl Table {
     pub fn parse(text: &str) -> Result<Table, String> {
         let mut table = Table::default();
-        for (index, line) in lines_of(text).enumerate() {
-            let words: Vec<&str> = line.split_whitespace().collect();
-            let Some((name, rest)) = words.split_first().filter(|(name, _)| !name.starts_with('#')) else {
-                continue;
-            };
-            let tincture = parse_tincture(rest)
-                .ok_or(format!("line {} isn't a name, a color and a pattern", index + 1))?;
-            table.names.push(name.to_string());
+        for (number, words) in numbered_lines(text) {
+            let (name, tincture) =
+                parse_row(&words).ok_or(format!("line {number} isn't a name, a color and a pattern"))?;
+            table.names.push(name);
             table.tinctures.push(tincture);
         }
         Ok(table)
@@ -46,8 +42,10 @@ impl Table {
     }
 }
 
-fn parse_tincture(words: &[&str]) -> Option<Tincture> {
-    let (color, pattern) = words.split_first()?;
+fn parse_row(words: &[&str]) -> Option<(String, Tincture)> {
+    let [name, color, pattern @ ..] = words else {
+        return None;
+    };
     let pattern = match *pattern {
         ["blank"] => Pattern::Blank,
         ["solid"] => Pattern::Solid,
@@ -56,7 +54,7 @@ fn parse_tincture(words: &[&str]) -> Option<Tincture> {
         [first, second] => Pattern::Crossed(parse_direction(first)?, parse_direction(second)?),
         _ => return None,
     };
-    Some(Tincture { color: parse_color(color)?, pattern })
+    Some((name.to_string(), Tincture { color: parse_color(color)?, pattern }))
 }
 
 fn parse_color(hex: &str) -> Option<Rgb> {

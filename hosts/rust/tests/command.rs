@@ -43,6 +43,10 @@ fn bad_files_are_explained() {
         complaint(&scan, "or ffff00 wavy"),
         "catalog: table.txt: line 1 isn't a name, a color and a pattern\n"
     );
+    assert_eq!(
+        complaint(&scan, " # a comment\n\nor"),
+        "catalog: table.txt: line 3 isn't a name, a color and a pattern\n"
+    );
 }
 
 #[test]
