@@ -1,8 +1,11 @@
 import ./src/aging { Darkening }
 import ./src/color { Rgb, gap, mix }
-import ./src/office { argent, azure, gules, heraldic, purpure, sable, vert }
+import ./src/office {
+  Patch, argent, azure, charge_place, covers, field_of, field_place, gules, heraldic, purpure,
+  sable, scan_of, square, square_at, top_color, vert, white_paper,
+}
 import ./src/plate { Bounds, Treatment }
-import ./src/scans { Wear, blurred, grainy, painted, rgb_of, yellowed_paper }
+import ./src/scans { Wear, blurred, bytes_of, grainy, painted, rgb_of, yellowed_paper }
 import ./src/sketches { ink, written }
 
 const tinctures: List<Tincture> = [
@@ -13,23 +16,13 @@ const tinctures: List<Tincture> = [
   Tincture { color: ink('k'), pattern: :solid },
 ]
 
-// A square of one color, named by its letter in a sketch.
-data Charge { letter: u8, left: Int, top: Int, side: Int }
-
-fn Charge.covers(self, x: Int, y: Int) -> Bool {
-  @left <= x < @left + @side and @top <= y < @top + @side
+fn square_from(left: Size, top: Size, side: Size) -> Bounds {
+  Bounds { left, top, right: left + side - 1, bottom: top + side - 1 }
 }
 
-// Hatches a square field. Later charges lie over earlier ones.
-fn hatched(side: Side, field: u8, charges: [Charge], options: Options = Options {}) -> Plate {
-  var rgb = List<u8>()
-  for at in 0..side * side {
-    color =
-      ink(charges.last_where(charge => charge.covers(at % side, at / side))?.letter else field)
-    rgb.extend([color.red, color.green, color.blue])
-  }
-
-  hatch(side, side, rgb, tinctures, options)
+// Hatches a field that fills a square scan. Its color is named by its letter in a sketch.
+fn hatched(side: Side, field: u8, charges: [Patch], options: Options = Options {}) -> Plate {
+  hatch(side, side, scan_of(side, [square(ink(field), 0, side - 1)] + charges), tinctures, options)
 }
 
 fn treatments(plate: Plate) -> List<Treatment> { plate.areas.map(area => area.treatment) }
@@ -41,9 +34,8 @@ fn printed(plate: Plate) -> List<Text> {
 }
 
 test "a small charge is outlined, left blank and listed" {
-  plate = hatched(18, 'r', [Charge { letter: 'y', left: 13, top: 13, side: 4 }], Options {
-    outline_width: 1,
-  })
+  plate =
+    hatched(18, 'r', [Patch(ink('y'), square_from(13, 13, side: 4))], Options { outline_width: 1 })
 
   expect printed(plate)[10..] == [
     "#...#...#...#...#.",
@@ -64,10 +56,10 @@ test "a small charge is outlined, left blank and listed" {
 
 test "a smaller area gets a tighter spacing" {
   plate = hatched(84, 'r', [
-    Charge { letter: 'b', left: 1, top: 1, side: 24 },
-    Charge { letter: 'b', left: 27, top: 1, side: 23 },
-    Charge { letter: 'b', left: 52, top: 1, side: 12 },
-    Charge { letter: 'b', left: 66, top: 1, side: 11 },
+    Patch(ink('b'), square_from(1, 1, side: 24)),
+    Patch(ink('b'), square_from(27, 1, side: 23)),
+    Patch(ink('b'), square_from(52, 1, side: 12)),
+    Patch(ink('b'), square_from(66, 1, side: 11)),
   ])
 
   expect treatments(plate)
@@ -76,8 +68,8 @@ test "a smaller area gets a tighter spacing" {
 
 test "blank and solid areas are never too small" {
   plate = hatched(40, 'r', [
-    Charge { letter: '.', left: 1, top: 1, side: 4 },
-    Charge { letter: 'k', left: 10, top: 1, side: 7 },
+    Patch(ink('.'), square_from(1, 1, side: 4)),
+    Patch(ink('k'), square_from(10, 1, side: 7)),
   ])
 
   expect treatments(plate) == [:hatched(2, 8), :plain(0), :plain(4)]
@@ -86,13 +78,13 @@ test "blank and solid areas are never too small" {
 
 test "an area between two colors is listed and left white" {
   (letter, rows) = each((u8('o'), [1, 2]), (u8('p'), [2, 3]))
-  charge = Charge { letter, left: 2, top: 2, side: 16 }
+  charge = Patch(ink(letter), square_from(2, 2, side: 16))
   plate = hatched(44, each('r', 'b', 'y', '.'), [charge])
   :doubtful(nearest, rival) = plate.areas[1].treatment else panic("the charge isn't doubtful")
   expect [min(nearest, rival), max(nearest, rival)] == rows
   expect plate.flagged == [1]
   for at, pixel in plate.pixels {
-    if charge.covers(at % 44, at / 44) { expect pixel == 255 }
+    if covers(charge.bounds, at % 44, at / 44) { expect pixel == 255 }
   }
 }
 
@@ -117,8 +109,8 @@ test "the caller's margin and tolerance decide whether a color is a clear match"
 
 test "separate areas of one color line up" {
   plate = hatched(70, '.', [
-    Charge { letter: 'r', left: 1, top: 1, side: 25 },
-    Charge { letter: 'r', left: 4, top: 31, side: 27 },
+    Patch(ink('r'), square_from(1, 1, side: 25)),
+    Patch(ink('r'), square_from(4, 31, side: 27)),
   ])
 
   rows = printed(plate)
@@ -158,7 +150,7 @@ test "each step of a pattern has the ink that its line weight calls for" {
 
 test "heavy lines stop at a charge, whose outline keeps its own width" {
   options = Options { spacings: [8], line_weight: 3, outline_width: 1 }
-  plate = hatched(32, 'b', [Charge { letter: 'y', left: 2, top: 2, side: 4 }], options)
+  plate = hatched(32, 'b', [Patch(ink('y'), square_from(2, 2, side: 4))], options)
   expect printed(plate)[..9].map(row => copy row[..9]) == [
     "#########",
     "#########",
@@ -203,8 +195,8 @@ test "the color halfway between any two is doubtful, even with nothing else to j
 
 test "a thin black line is printed as it was drawn, with no outline of its own" {
   plate = hatched(40, '.', [
-    Charge { letter: 'k', left: 2, top: 2, side: 12 },
-    Charge { letter: 'y', left: 4, top: 4, side: 8 },
+    Patch(ink('k'), square_from(2, 2, side: 12)),
+    Patch(ink('y'), square_from(4, 4, side: 8)),
   ])
 
   expect treatments(plate) == [:plain(0), :linework, :too_small(1)]
@@ -212,10 +204,7 @@ test "a thin black line is printed as it was drawn, with no outline of its own" 
 }
 
 test "with no pen, a thin black stroke is paint like any other" {
-  ring = [
-    Charge { letter: 'k', left: 2, top: 2, side: 12 },
-    Charge { letter: '.', left: 4, top: 4, side: 8 },
-  ]
+  ring = [Patch(ink('k'), square_from(2, 2, side: 12)), Patch(ink('.'), square_from(4, 4, side: 8))]
 
   expect treatments(hatched(40, '.', ring))[1] == :linework
   expect treatments(hatched(40, '.', ring, Options { pen_width: 0 }))[1] == :plain(4)
@@ -248,13 +237,9 @@ test "any picture's areas are connected, measured right and divided by ink" (
   pen_width: Reach,
   speck_size: Reach,
 ) {
-  charges = strokes.map(stroke => {
-    Charge {
-      letter: ".yrbkopRc"[stroke.letter],
-      left: stroke.left,
-      top: stroke.top,
-      side: stroke.side,
-    }
+  // A stroke with a side of 0 paints nothing.
+  charges = strokes.filter(stroke => stroke.side > 0).map(stroke => {
+    Patch(ink(".yrbkopRc"[stroke.letter]), square_from(stroke.left, stroke.top, stroke.side))
   })
 
   plate = hatched(24, 'r', charges, Options { fringe_width, pen_width, speck_size })
@@ -303,23 +288,18 @@ test "a charge of three pixels by three keeps them all, and gets a closed outlin
   (field, letter) = (".yrb"[each(0..4)], ".yrb"[each(0..4)])
   if field == letter { return }
 
-  plate = hatched(20, field, [Charge { letter, left: 9, top: 9, side: 3 }])
+  plate = hatched(20, field, [Patch(ink(letter), square_from(9, 9, side: 3))])
   expect printed(plate)[8..13].map(row => copy row[8..13])
     == ["#####", "#...#", "#...#", "#...#", "#####"]
 }
-
-const white_paper = rgb_of(255, 255, 255)
 
 fn hatched_scan(
   scan: Picture,
   rows: [Tincture] = heraldic,
   options: Options = Options {},
 ) -> Plate {
-  bytes = scan.colors.flat_map(color => [color.red, color.green, color.blue])
-  hatch(scan.frame.width, scan.frame.height, bytes, rows, options)
+  hatch(scan.frame.width, scan.frame.height, bytes_of(scan), rows, options)
 }
-
-fn Bounds.covers(self, x: Int, y: Int) -> Bool { @left <= x <= @right and @top <= y <= @bottom }
 
 const block_place = Bounds { left: 10, top: 10, right: 49, bottom: 49 }
 const square_place = Bounds { left: 65, top: 15, right: 89, bottom: 39 }
@@ -327,7 +307,7 @@ const square_place = Bounds { left: 65, top: 15, right: 89, bottom: 39 }
 // A soft scan whose areas are the paper, a large block and a charge, in that order.
 fn block_and_charge(paper: Rgb, block: Rgb, charge: Rgb, place: Bounds) -> Picture {
   blurred(painted(Frame { width: 100, height: 60 }, (x, y) => {
-    if block_place.covers(x, y) { block } else if place.covers(x, y) { charge } else { paper }
+    if covers(block_place, x, y) { block } else if covers(place, x, y) { charge } else { paper }
   }))
 }
 
@@ -397,8 +377,8 @@ test "on any worn scan, a field keeps its color and a gray charge on it gets no 
   shield = Bounds { left: 4, top: 4, right: 43, bottom: 43 }
   charge = Bounds { left: 8, top: 8, right: 21, bottom: 21 }
   plate = hatched_scan(wear.scan(Frame { width: 48, height: 48 }, (x, y) => {
-    if charge.covers(x, y) { return rgb_of(level, level, level) }
-    if shield.covers(x, y) { heraldic[field].color } else { white_paper }
+    if covers(charge, x, y) { return rgb_of(level, level, level) }
+    if covers(shield, x, y) { heraldic[field].color } else { white_paper }
   }))
 
   expect treatment_at(plate, 32, 32) is :hatched(row, _) and row == field
@@ -411,7 +391,7 @@ test "a faded field keeps its color on a scan of 310 by 372" {
   shield = Bounds { left: 20, top: 20, right: 289, bottom: 351 }
   wear = Wear { fade: 35, yellowing: 0, blur_passes: 0, grain: 0 }
   plate = hatched_scan(wear.scan(Frame { width: 310, height: 372 }, (x, y) => {
-    if shield.covers(x, y) { heraldic[azure].color } else { white_paper }
+    if covers(shield, x, y) { heraldic[azure].color } else { white_paper }
   }))
 
   expect treatments(plate) == [:plain(argent), :hatched(azure, 8)]
@@ -468,7 +448,7 @@ fn Shape.covers(self, size: Int, column: Int, row: Int) -> Bool {
 fn hatched_field(field: Int, wear: Wear, charge_at: fn(Int, Int) -> Rgb?) -> Plate {
   shield = Bounds { left: 2, top: 2, right: 45, bottom: 45 }
   hatched_scan(wear.scan(Frame { width: 48, height: 56 }, (x, y) => {
-    charge_at(x, y) else if shield.covers(x, y) { heraldic[field].color } else { white_paper }
+    charge_at(x, y) else if covers(shield, x, y) { heraldic[field].color } else { white_paper }
   }))
 }
 
@@ -605,7 +585,7 @@ test "a fine mesh of lines isn't printed as a black patch, and a line that runs 
   mesh = Bounds { left: 7, top: 7, right: 25, bottom: 25 }
   wear = Wear { fade: 0, yellowing: 0, blur_passes: 0, grain: 0 }
   plate = hatched_field(field, wear, (x, y) => {
-    is_on_mesh = mesh.covers(x, y) and (x % 3 == 1 or y % 3 == 1)
+    is_on_mesh = covers(mesh, x, y) and (x % 3 == 1 or y % 3 == 1)
     if is_on_mesh or (15 <= y <= 16 and 25 < x < 42) { heraldic[sable].color } else { none }
   })
 
@@ -683,8 +663,8 @@ test "faded gold is still gold when its blurred edge is much of the bare paper" 
   )
   wear = Wear { fade: 40, yellowing: 78, blur_passes: 1, grain: 0 }
   plate = hatched_scan(wear.scan(Frame { width: 48, height: 48 }, (x, y) => {
-    if charge.covers(x, y) { return rgb_of(150, 150, 150) }
-    if shield.covers(x, y) { heraldic[1].color } else { white_paper }
+    if covers(charge, x, y) { return rgb_of(150, 150, 150) }
+    if covers(shield, x, y) { heraldic[1].color } else { white_paper }
   }))
 
   expect plate.aging.yellowing == 80
@@ -934,7 +914,7 @@ fn is_kept_on_border(left: Row, right: Row, row: Row, size: Int, wear: Wear) -> 
   right_half = Bounds { left: 24, top: 2, right: 45, bottom: 45 }
   plate = hatched_field(left, wear, (x, y) => {
     if Shape.square.covers(size, x, y) { return heraldic[row].color }
-    if right_half.covers(x, y) { heraldic[right].color } else { none }
+    if covers(right_half, x, y) { heraldic[right].color } else { none }
   })
 
   fields = [plate.area_map[8 * 48 + 8], plate.area_map[8 * 48 + 40]]
@@ -1084,28 +1064,20 @@ test "an edge that shades evenly over the caller's fringe width is absorbed" {
   expect 20 <= plate.areas[1].bounds.left <= 20 + width
 }
 
-fn square_at(first: Size, last: Size) -> Bounds {
-  Bounds { left: first, top: first, right: last, bottom: last }
-}
-
-// Hatches a scan of 100 by 100, whose colors are given as they are on the scan. Later patches lie
-// over earlier ones.
+// Hatches a scan of 100 by 100, whose colors are given as they are on the scan.
 fn hatched_patches(
   paper: Rgb,
-  patches: [(Bounds, Rgb)],
+  patches: [Patch],
   blur_passes: Int = 0,
   options: Options = Options {},
 ) -> Plate {
   wear = Wear { fade: 0, yellowing: 0, blur_passes, grain: 0 }
-  scan = wear.scan(Frame { width: 100, height: 100 }, (x, y) => {
-    patches.last_where(patch => patch.0.covers(x, y)).map(patch => patch.1) else paper
-  })
+  scan =
+    wear.scan(Frame { width: 100, height: 100 }, (x, y) => { top_color(patches, x, y) else paper })
 
   hatched_scan(scan, heraldic, options)
 }
 
-const field_place = square_at(10, 89)
-const charge_place = square_at(35, 64)
 const cream_paper = rgb_of(242, 232, 209)
 const orange = rgb_of(235, 140, 40)
 
@@ -1116,31 +1088,32 @@ test "a large charge that would be read as its field is outlined, left blank and
     (white_paper, rgb_of(200, 30, 40), rgb_of(200, 90, 30), gules),
   )
 
-  plate = hatched_patches(paper, [(field_place, field), (charge_place, charge)], each(0, 1))
+  plate =
+    hatched_patches(paper, [Patch(field, field_place), Patch(charge, charge_place)], each(0, 1))
   expect treatments(plate) == [:plain(argent), :hatched(row, 6), :unmatched(row)]
   expect plate.flagged == [2]
   expect plate.areas[2].bounds == charge_place and plate.areas[2].pixel_count == 30 * 30
   for at, pixel in plate.pixels {
     (x, y) = (at % 100, at / 100)
-    if charge_place.covers(x, y) { expect (pixel == 255) == square_at(37, 62).covers(x, y) }
+    if covers(charge_place, x, y) { expect (pixel == 255) == covers(square_at(37, 62), x, y) }
   }
 }
 
 test "a faded field that's retouched with fresh paint is one area" {
-  patches = [(field_place, rgb_of(216, 98, 104)), (charge_place, rgb_of(200, 30, 40))]
+  patches = [Patch(rgb_of(216, 98, 104), field_place), Patch(rgb_of(200, 30, 40), charge_place)]
   expect treatments(hatched_patches(white_paper, patches)) == [:plain(argent), :hatched(gules, 8)]
 }
 
 test "a field that shades gradually to orange is one area" {
   plate = hatched_scan(painted(Frame { width: 100, height: 100 }, (x, y) => {
-    if field_place.covers(x, y) { rgb_of(240, u8(200 - max(x - 34, 0)), 40) } else { white_paper }
+    if covers(field_place, x, y) { rgb_of(240, u8(200 - max(x - 34, 0)), 40) } else { white_paper }
   }))
 
   expect treatments(plate) == [:plain(argent), :hatched(1, 8)]
 }
 
 test "an unusual shade is hatched if it has no neighbor of the same tincture" {
-  patches = [(field_place, rgb_of(200, 30, 40)), (charge_place, rgb_of(190, 150, 60))]
+  patches = [Patch(rgb_of(200, 30, 40), field_place), Patch(rgb_of(190, 150, 60), charge_place)]
   expect treatments(hatched_patches(white_paper, patches))
     == [:plain(argent), :hatched(gules, 6), :hatched(1, 8)]
 }
@@ -1154,14 +1127,16 @@ test "a gray, faint or small stain on white or black is one area with it" {
     (sable, rgb_of(62, 40, 20), square_at(35, 45)),
   )
 
-  field = (field_place, heraldic[row].color)
-  (plate, clean) =
-    (hatched_patches(white_paper, [field, (place, stain)]), hatched_patches(white_paper, [field]))
+  field = field_of(row)
+  (plate, clean) = (
+    hatched_patches(white_paper, [field, Patch(stain, place)]),
+    hatched_patches(white_paper, [field]),
+  )
   expect treatments(plate) == treatments(clean) and plate.pixels == clean.pixels
 }
 
 test "yellowed paper on white is one area with it" {
-  patches = [(field_place, cream_paper), (charge_place, rgb_of(228, 182, 33))]
+  patches = [Patch(cream_paper, field_place), Patch(rgb_of(228, 182, 33), charge_place)]
   expect treatments(hatched_patches(white_paper, patches)) == [:plain(argent), :hatched(1, 8)]
 }
 
@@ -1216,7 +1191,7 @@ test "two paints of one tincture are kept apart exactly when they're large, unli
     (field, charge) = if is_field_tinted { (tint.apply(own), own) } else { (own, tint.apply(own)) }
     unaged = Wear { ..wear, fade: 0, yellowing: 0 }
     plate = hatched_scan(unaged.scan(Frame { width: 48, height: 56 }, (x, y) => {
-      if square_at(20, 19 + side).covers(x, y) { return charge }
+      if covers(square_at(20, 19 + side), x, y) { return charge }
       if y < 48 { field } else { wear.aged(white_paper) }
     }))
 
@@ -1255,11 +1230,11 @@ test "two paints of one tincture are kept apart exactly when they're large, unli
 
 // The treatments of a gold field on white paper, and of the patches on it.
 fn treatments_on_gold(
-  patches: [(Bounds, Rgb)],
+  patches: [Patch],
   blur_passes: Int = 0,
   options: Options = Options {},
 ) -> List<Treatment> {
-  field = (field_place, heraldic[1].color)
+  field = field_of(1)
   copy treatments(hatched_patches(white_paper, [field] + patches, blur_passes, options))[1..]
 }
 
@@ -1268,9 +1243,9 @@ test "a lookalike has to be wider than the caller's two pens and a fringe" {
     each((4, 3, 0), (4, 3, 1), (2, 3, 1), (0, 3, 0), (4, 0, 0), (1, 9, 0), (8, 6, 1))
   options = Options { pen_width: u8(pen_width), fringe_width: u8(fringe_width) }
   last = 20 + 2 * pen_width + fringe_width
-  expect treatments_on_gold([(square_at(20, last - 1), orange)], blur_passes, options)
+  expect treatments_on_gold([square(orange, 20, last - 1)], blur_passes, options)
     == [:hatched(1, 8)]
-  expect treatments_on_gold([(square_at(20, last), orange)], blur_passes, options)
+  expect treatments_on_gold([square(orange, 20, last)], blur_passes, options)
     == [:hatched(1, 8), :unmatched(1)]
 }
 
@@ -1282,7 +1257,11 @@ test "each lookalike that's more than 40 from the row is listed, if they're more
     (rgb_of(199, 200, 40), rgb_of(240, 159, 40), 2),
   )
 
-  plate = hatched_patches(white_paper, [(field_place, field), (charge_place, charge)], each(0, 1))
+  plate = hatched_patches(
+    white_paper,
+    [Patch(field, field_place), Patch(charge, charge_place)],
+    each(0, 1),
+  )
   expect plate.flagged.size == listed
   expect plate.areas.size == if listed == 0 { 2 } else { 3 }
 }
@@ -1299,19 +1278,15 @@ test "an edge between lookalikes may be as soft as the fringe, and a much softer
 }
 
 test "paints that only meet at a corner, or through a third, aren't lookalikes" {
-  steps = [(square_at(25, 74), rgb_of(238, 170, 40)), (square_at(each(31, 39), 60), orange)]
+  steps = [square(rgb_of(238, 170, 40), 25, 74), square(orange, each(31, 39), 60)]
   expect treatments_on_gold(steps) == [:hatched(1, 8)]
 
-  corners = [(square_at(10, 49), heraldic[1].color), (square_at(50, 89), orange)]
+  corners = [square(heraldic[1].color, 10, 49), square(orange, 50, 89)]
   expect treatments(hatched_patches(white_paper, corners)) == [:plain(argent), :hatched(1, 8)]
 }
 
 test "an ordinary shade between two lookalikes is hatched with the one that's ordinary too" {
-  patches = [
-    (field_place, heraldic[1].color),
-    (square_at(10, 76), rgb_of(240, 165, 40)),
-    (square_at(60, 84), orange),
-  ]
+  patches = [field_of(1), square(rgb_of(240, 165, 40), 10, 76), square(orange, 60, 84)]
 
   plate = hatched_patches(white_paper, patches)
   expect treatments(plate) == [:plain(argent), :hatched(1, 8), :unmatched(1)]
@@ -1321,7 +1296,12 @@ test "an ordinary shade between two lookalikes is hatched with the one that's or
 test "a lookalike keeps its thin limbs on a soft scan, and absorbs what's small inside it" {
   tail = Bounds { left: 65, top: 40, right: 84, bottom: 43 }
   gold = heraldic[1].color
-  patches = [(field_place, gold), (charge_place, orange), (tail, orange), (square_at(54, 59), gold)]
+  patches = [
+    Patch(gold, field_place),
+    Patch(orange, charge_place),
+    Patch(orange, tail),
+    square(gold, 54, 59),
+  ]
   plate = hatched_patches(white_paper, patches, each(0..=2))
   expect plate.areas.size == 3 and plate.flagged == [2]
   expect plate.areas[2].bounds == Bounds { ..charge_place, right: 84 }
@@ -1329,7 +1309,7 @@ test "a lookalike keeps its thin limbs on a soft scan, and absorbs what's small 
 
 test "a pale lookalike doesn't run along the blurred edge of the shield" {
   pale = Bounds { left: 35, top: 10, right: 64, bottom: 89 }
-  patches = [(field_place, heraldic[1].color), (pale, rgb_of(243, 212, 95))]
+  patches = [field_of(1), Patch(rgb_of(243, 212, 95), pale)]
   plate = hatched_patches(white_paper, patches, each(1, 2))
   expect plate.areas.size == 4 and plate.flagged.size == 1
   bounds = plate.areas[plate.flagged[0]].bounds
@@ -1337,14 +1317,14 @@ test "a pale lookalike doesn't run along the blurred edge of the shield" {
 }
 
 test "a charge that's barely doubtful doesn't join its field by way of its blur" {
-  patches = [(field_place, heraldic[vert].color), (square_at(40, 56), rgb_of(37, 90, 13))]
+  patches = [field_of(vert), square(rgb_of(37, 90, 13), 40, 56)]
   expect treatments(hatched_patches(white_paper, patches, 2))
     == [:plain(argent), :hatched(vert, 8), :doubtful(vert, sable)]
 }
 
 test "lookalikes are parted even if their mixture is doubtful" {
   plate = hatched_scan(painted(Frame { width: 48, height: 56 }, (x, y) => {
-    if square_at(20, 33).covers(x, y) { return rgb_of(240, 212, 110) }
+    if covers(square_at(20, 33), x, y) { return rgb_of(240, 212, 110) }
     if y < 48 { rgb_of(222, 249, 147) } else { rgb_of(250, 245, 236) }
   }))
 
@@ -1352,13 +1332,13 @@ test "lookalikes are parted even if their mixture is doubtful" {
 }
 
 test "a white hole that an outline fills is listed" {
-  hole = (square_at(48, 51), white_paper)
-  filled = hatched_patches(white_paper, [(square_at(45, 54), heraldic[gules].color), hole])
+  hole = square(white_paper, 48, 51)
+  filled = hatched_patches(white_paper, [square(heraldic[gules].color, 45, 54), hole])
   expect printed(filled)[49][42..58] == ".##...####...##."
   expect treatments(filled) == [:plain(argent), :too_small(gules), :too_small(argent)]
   expect filled.flagged == [1, 2]
 
-  open = hatched_patches(white_paper, [(square_at(44, 55), heraldic[gules].color), hole])
+  open = hatched_patches(white_paper, [square(heraldic[gules].color, 44, 55), hole])
   expect printed(open)[49][41..59] == ".##..##....##..##."
   expect treatments(open) == [:plain(argent), :too_small(gules), :plain(argent)]
   expect open.flagged == [1]
@@ -1367,13 +1347,13 @@ test "a white hole that an outline fills is listed" {
 // A twice blurred field, with a black square on white or gold, or a white one on any other.
 fn hatched_soft_square(field: PaintRow, place: Bounds) -> Plate {
   color = heraldic[if field < gules { sable } else { argent }].color
-  hatched_patches(white_paper, [(field_place, heraldic[field].color), (place, color)], 2)
+  hatched_patches(white_paper, [field_of(field), Patch(color, place)], 2)
 }
 
 test "twice blurred dust of two pixels by two leaves no mark" {
   field = each(argent..=purpure)
   plate = hatched_soft_square(field, square_at(49, 50))
-  clean = hatched_patches(white_paper, [(field_place, heraldic[field].color)], 2)
+  clean = hatched_patches(white_paper, [field_of(field)], 2)
   expect treatments(plate) == treatments(clean)
   expect plate.pixels == clean.pixels
   expect plate.flagged.is_empty()
@@ -1406,7 +1386,7 @@ test "soft dust that stands out from its field is absorbed, at any age" (
     // The red band shows the age, even if the field is white.
     plate = hatched_field(field, Wear { ..wear, grain }, (x, y) => {
       if y < 10 { return heraldic[gules].color }
-      if speck.covers(x, y) { dust.color } else { none }
+      if covers(speck, x, y) { dust.color } else { none }
     })
 
     expect every y in 20..30 {
@@ -1502,7 +1482,7 @@ test "a doubtful or unmatched charge is listed on a blurred scan, as on a sharp 
     (vert, rgb_of(25, 75, 40), square_at(35, 42)),
   )
 
-  patches = [(field_place, heraldic[field].color), (place, charge)]
+  patches = [field_of(field), Patch(charge, place)]
   plate = hatched_patches(white_paper, patches, each(0, 1))
   expect_only_listed(plate, place)
   expect treatment_at(plate, 20, 20) is :hatched(row, _) | :plain(row) and row == field
@@ -1563,7 +1543,7 @@ test "any doubtful charge that holds a square of 8 keeps its area and its doubt 
 }
 
 test "the blur between a paint and the paper isn't taken for fading, which would settle a doubt" {
-  patches = [(field_place, rgb_of(46, 140, 219)), (square_at(35, 45), rgb_of(111, 126, 255))]
+  patches = [Patch(rgb_of(46, 140, 219), field_place), square(rgb_of(111, 126, 255), 35, 45)]
   plate = hatched_patches(white_paper, patches, each(0, 1))
   expect plate.aging == Aging {}
   expect_only_listed(plate, square_at(35, 45))
@@ -1580,22 +1560,23 @@ test "the blur around a doubtful charge that's barely 40 from its field isn't an
 }
 
 test "an odd shade that's barely 40 from its row is listed on a blurred scan too" {
-  patches = [(field_place, rgb_of(237, 205, 100)), (square_at(35, 48), rgb_of(255, 169, 8))]
+  patches = [Patch(rgb_of(237, 205, 100), field_place), square(rgb_of(255, 169, 8), 35, 48)]
   plate = hatched_patches(rgb_of(246, 239, 223), patches, each(0, 1))
   expect_only_listed(plate, square_at(35, 48))
 }
 
 test "paper that's a little darker than parchment is paper, and its paints are known" {
-  patches = [(field_place, rgb_of(200, 157, 48)), (charge_place, rgb_of(61, 79, 110))]
+  patches = [Patch(rgb_of(200, 157, 48), field_place), Patch(rgb_of(61, 79, 110), charge_place)]
   expect treatments(hatched_patches(rgb_of(210, 190, 150), patches))
     == [:plain(argent), :hatched(1, 6), :hatched(azure, 8)]
-  expect treatments(hatched_patches(rgb_of(215, 195, 150), [(field_place, rgb_of(63, 81, 110))]))
-    == [:plain(argent), :hatched(azure, 8)]
+  expect treatments(hatched_patches(rgb_of(215, 195, 150), [
+    Patch(rgb_of(63, 81, 110), field_place),
+  ])) == [:plain(argent), :hatched(azure, 8)]
 }
 
 test "a plate gives the age that was allowed for, which is none if that's turned off" {
   paper = rgb_of(210, 190, 150)
-  patches = [(field_place, rgb_of(200, 157, 48)), (charge_place, rgb_of(61, 79, 110))]
+  patches = [Patch(rgb_of(200, 157, 48), field_place), Patch(rgb_of(61, 79, 110), charge_place)]
   expect hatched_patches(paper, patches).aging
     == Aging { fade: 20, yellowing: 100, darkening: Darkening { red: 9, green: 10, blue: 9 } }
   expect hatched_patches(paper, patches, options: Options { allow_for_age: false }).aging
@@ -1604,7 +1585,7 @@ test "a plate gives the age that was allowed for, which is none if that's turned
 
 test "faded gold isn't taken for dark paper, even if no paper shows" {
   gold = rgb_of(246, 222, 126)
-  patches = [(field_place, gold), (charge_place, rgb_of(120, 144, 204))]
+  patches = [Patch(gold, field_place), Patch(rgb_of(120, 144, 204), charge_place)]
   expect treatments(hatched_patches(white_paper, patches))
     == [:plain(argent), :hatched(1, 6), :hatched(azure, 8)]
   expect treatments(hatched_patches(gold, patches)) == [:hatched(1, 8), :hatched(azure, 8)]
@@ -1648,7 +1629,7 @@ test "a large colored paint that would be read as white or black is outlined and
     (sable, rgb_of(62, 40, 20), charge_place),
   )
 
-  patches = [(field_place, heraldic[field].color), (place, paint)]
+  patches = [field_of(field), Patch(paint, place)]
   plate = hatched_patches(white_paper, patches, each(0, 1))
   expect_only_listed(plate, place)
   expect treatments(plate)
@@ -1659,11 +1640,11 @@ test "a large colored paint that would be read as white or black is outlined and
     }
 }
 
-// Hatches a scan of 140 by 140, with a sheet of paper inside a white lid, and a square on that.
-fn hatched_in_lid(paper: Rgb, square: Rgb) -> Plate {
+// Hatches a scan of 140 by 140, with a sheet of paper inside a white lid, and a charge on that.
+fn hatched_in_lid(paper: Rgb, charge: Rgb) -> Plate {
   hatched_scan(painted(Frame { width: 140, height: 140 }, (x, y) => {
-    if square_at(40, 99).covers(x, y) { return square }
-    if square_at(20, 119).covers(x, y) { paper } else { white_paper }
+    if covers(square_at(40, 99), x, y) { return charge }
+    if covers(square_at(20, 119), x, y) { paper } else { white_paper }
   }))
 }
 
@@ -1675,8 +1656,8 @@ test "a white lid is one area with the yellowed paper inside it" {
   wear = Wear { fade: 0, yellowing: each(30, 45, 60), blur_passes: 0, grain: 0 }
   (paper, red) = (wear.aged(white_paper), heraldic[gules].color)
   expect treatments(hatched_in_lid(paper, paper)) == [:plain(argent)]
-  for square in [red, wear.aged(red)] {
-    expect treatments(hatched_in_lid(paper, square)) == [:plain(argent), :hatched(gules, 8)]
+  for charge in [red, wear.aged(red)] {
+    expect treatments(hatched_in_lid(paper, charge)) == [:plain(argent), :hatched(gules, 8)]
   }
 }
 
@@ -1692,8 +1673,8 @@ test "a paint near its white or black field is listed exactly if it's large, unl
     // The red border shows the age, and keeps a white field from being the scanner's lid.
     unaged = Wear { ..wear, fade: 0, yellowing: 0 }
     plate = hatched_scan(unaged.scan(Frame { width: 60, height: 68 }, (x, y) => {
-      if square_at(26, 25 + side).covers(x, y) { return charge }
-      if square_at(6, 53).covers(x, y) { return field }
+      if covers(square_at(26, 25 + side), x, y) { return charge }
+      if covers(square_at(6, 53), x, y) { return field }
       wear.aged(if y < 60 { heraldic[gules].color } else { white_paper })
     }))
 
@@ -1720,17 +1701,17 @@ test "a paint near its white or black field is listed exactly if it's large, unl
 
 test "a buff charge isn't taken for paper in a lid, if it's small or the white is a field" {
   (buff, red) = (rgb_of(240, 227, 200), heraldic[gules].color)
-  expect_only_listed(hatched_patches(white_paper, [(charge_place, buff)]), charge_place)
+  expect_only_listed(hatched_patches(white_paper, [Patch(buff, charge_place)]), charge_place)
 
-  patches = [(field_place, red), (square_at(20, 79), white_paper), (charge_place, buff)]
+  patches = [Patch(red, field_place), square(white_paper, 20, 79), Patch(buff, charge_place)]
   expect treatment_at(hatched_patches(white_paper, patches), 49, 49) == :unmatched(argent)
 }
 
 test "a pink charge isn't taken for darkened paper, just because the fade is between two steps" {
   patches = [
-    (field_place, rgb_of(201, 35, 44)),
-    (square_at(20, 79), white_paper),
-    (charge_place, rgb_of(255, 225, 225)),
+    Patch(rgb_of(201, 35, 44), field_place),
+    square(white_paper, 20, 79),
+    Patch(rgb_of(255, 225, 225), charge_place),
   ]
 
   plate = hatched_patches(white_paper, patches)
@@ -1742,9 +1723,9 @@ const chief_place = Bounds { ..field_place, bottom: 49 }
 // An azure field whose top half is gold, with a stripe of 4 pixels hanging from that.
 fn hatched_stripe(row: Int) -> Plate {
   hatched_patches(white_paper, [
-    (field_place, heraldic[azure].color),
-    (chief_place, heraldic[1].color),
-    (Bounds { left: 48, top: 50, right: 51, bottom: 89 }, heraldic[row].color),
+    field_of(azure),
+    Patch(heraldic[1].color, chief_place),
+    Patch(heraldic[row].color, Bounds { left: 48, top: 50, right: 51, bottom: 89 }),
   ])
 }
 
@@ -1837,20 +1818,20 @@ test "stripes that leave each other no room for outlines are each open or listed
   if top == bottom { return }
 
   // The stripes belong to the top and the bottom in turn, like the teeth of two combs.
-  var teeth = List<(Bounds, Rgb)>(), left = 10
+  var teeth = List<Patch>(), left = 10
   for i, width in widths {
     place = Bounds { left, top: 40, right: left + width - 1, bottom: 64 }
-    teeth.push((place, heraldic[if i % 2 == 0 { top } else { bottom }].color))
+    teeth.push(Patch(heraldic[if i % 2 == 0 { top } else { bottom }].color, place))
     left += width
   }
 
-  halves = [(field_place, heraldic[bottom].color), (chief_place, heraldic[top].color)]
+  halves = [field_of(bottom), Patch(heraldic[top].color, chief_place)]
   plate = hatched_patches(white_paper, halves + teeth)
 
   // The last one is no stripe, since it runs along its own half.
   for tooth in teeth.first_items(max(teeth.size - 1, 0)) {
     is_seen = List.filled_by(25, down => {
-      any at in (40 + down) * 100 + tooth.0.left..=(40 + down) * 100 + tooth.0.right {
+      any at in (40 + down) * 100 + tooth.bounds.left..=(40 + down) * 100 + tooth.bounds.right {
         plate.pixels[at] == 255 or plate.flagged.has(plate.area_map[at])
       }
     })
@@ -1862,6 +1843,6 @@ test "stripes that leave each other no room for outlines are each open or listed
 test "a stripe is left open if its outlines leave room only for a line of its pattern" {
   red = heraldic[gules].color
   stripe = Bounds { left: 46, top: 50, right: 50, bottom: 89 }
-  patches = [(field_place, heraldic[1].color), (chief_place, red), (stripe, red)]
+  patches = [field_of(1), Patch(red, chief_place), Patch(red, stripe)]
   expect printed(hatched_patches(white_paper, patches))[70][44..53] == "##.....##"
 }

@@ -2,10 +2,10 @@
 
 import ../hatching { Options, Tincture, hatch_ruled }
 import ./color { Rgb }
-import ./picture { Point, Side }
+import ./picture { Frame, Point, Side }
 import ./plate { Bounds, Plate }
 import ./rulings { Ruling }
-import ./scans { rgb_of }
+import ./scans { bytes_of, painted, rgb_of }
 
 // The catalog tool's table.
 pub const heraldic: List<Tincture> = [
@@ -26,26 +26,39 @@ pub const vert = 4
 pub const purpure = 5
 pub const sable = 6
 
-pub data Patch { color: Rgb, bounds: Bounds }
+pub const white_paper = rgb_of(255, 255, 255)
 
-pub fn square(color: Rgb, from: Size, to: Size) -> Patch {
-  Patch { color, bounds: Bounds { left: from, top: from, right: to, bottom: to } }
+// The square that has these as its first and last columns, and as its first and last rows.
+pub fn square_at(first: Size, last: Size) -> Bounds {
+  Bounds { left: first, top: first, right: last, bottom: last }
 }
 
-// A square scan of white paper. Later patches lie over earlier ones.
+pub fn covers(place: Bounds, x: Int, y: Int) -> Bool {
+  place.left <= x <= place.right and place.top <= y <= place.bottom
+}
+
+// The usual places of a field and its charge, on a scan of 100 by 100.
+pub const field_place = square_at(10, 89)
+pub const charge_place = square_at(35, 64)
+
+// A rectangle of one color.
+pub data Patch { color: Rgb, bounds: Bounds }
+
+pub fn Patch.new(color: Rgb, bounds: Bounds) -> Patch { Patch { color, bounds } }
+
+pub fn square(color: Rgb, first: Size, last: Size) -> Patch { Patch(color, square_at(first, last)) }
+
+pub fn field_of(row: Size) -> Patch { Patch(heraldic[row].color, field_place) }
+
+// Returns the color of the last patch that covers a pixel, so later ones lie over earlier ones.
+pub fn top_color(patches: [Patch], x: Int, y: Int) -> Rgb? {
+  patches.last_where(patch => covers(patch.bounds, x, y))?.color
+}
+
+// The bytes of a square scan of white paper, with patches on it.
 pub fn scan_of(side: Side, patches: [Patch]) -> List<u8> {
-  var rgb = List<u8>()
-  for at in 0..side * side {
-    top_patch = patches.last_where(patch => {
-      Bounds { left, top, right, bottom } = patch.bounds
-      left <= at % side <= right and top <= at / side <= bottom
-    })
-
-    color = top_patch?.color else heraldic[argent].color
-    rgb.extend([color.red, color.green, color.blue])
-  }
-
-  rgb
+  frame = Frame { width: side, height: side }
+  bytes_of(painted(frame, (x, y) => top_color(patches, x, y) else white_paper))
 }
 
 // Hatches a scan of 100 by 100.

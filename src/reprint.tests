@@ -1,23 +1,18 @@
 import ../hatching { Options, Tincture, hatch }
 import ./office {
-  Patch, argent, azure, gold, gules, heraldic, is_ink, is_row, is_row_at, joins, pixel, ruled,
-  sable, scan_of, square, vert,
+  Patch, argent, azure, field_of, gold, gules, heraldic, is_ink, is_row, is_row_at, joins, pixel,
+  ruled, sable, scan_of, square, vert,
 }
 import ./picture { Point }
 import ./plate { Area, Bounds, Treatment }
 import ./scans { rgb_of }
 
-fn field(row: Size) -> Patch { square(heraldic[row].color, 10, 89) }
-
-const orange_on_azure: List<Patch> = [field(azure), square(rgb_of(220, 115, 40), 35, 64)]
-const odd_shade_on_gold: List<Patch> = [field(gold), square(rgb_of(235, 140, 40), 35, 64)]
+const orange_on_azure: List<Patch> = [field_of(azure), square(rgb_of(220, 115, 40), 35, 64)]
+const odd_shade_on_gold: List<Patch> = [field_of(gold), square(rgb_of(235, 140, 40), 35, 64)]
 
 const creased: List<Patch> = [
-  field(gules),
-  Patch {
-    color: heraldic[sable].color,
-    bounds: Bounds { left: 30, top: 10, right: 31, bottom: 89 },
-  },
+  field_of(gules),
+  Patch(heraldic[sable].color, Bounds { left: 30, top: 10, right: 31, bottom: 89 }),
 ]
 
 // Every rotation is tried forward and backward, which for up to three rulings is every order.
@@ -71,7 +66,11 @@ test "a charge that's ruled to be its field's tincture stays apart from it" {
 }
 
 test "a ruling overrules a clear match, and can give a gray a hue" {
-  patches = [field(gold), square(rgb_of(20, 30, 90), 20, 49), square(rgb_of(138, 138, 138), 60, 69)]
+  patches = [
+    field_of(gold),
+    square(rgb_of(20, 30, 90), 20, 49),
+    square(rgb_of(138, 138, 138), 60, 69),
+  ]
   expect ruled(patches, []).treatments()[2..] is [:hatched(6, _), :unmatched(_)]
 
   plate = in_any_order(patches, [is_row(30, 30, azure), is_row(65, 65, vert)])
@@ -97,7 +96,7 @@ test "an odd shade stays listed when its field is ruled to be something else" {
 }
 
 test "a large faded patch beside fresher paint is listed until it's ruled on" {
-  patches = [field(gules), square(rgb_of(212, 80, 88), 35, 64)]
+  patches = [field_of(gules), square(rgb_of(212, 80, 88), 35, 64)]
   expect ruled(patches, []).treatments()[2] == :unmatched(gules)
   expect ruled(patches, [is_row(49, 49, gules)]).treatments()[2] == :hatched(gules, 8)
 }
@@ -106,7 +105,7 @@ test "an area of any width is black, with no outline, if it's ruled to be ink or
   rows = heraldic + [Tincture { color: rgb_of(0, 255, 255), pattern: :solid }]
   (ruling, treatment) =
     each((is_ink(49, 49), Treatment.linework), (is_row(49, 49, 7), Treatment.plain(7)))
-  plate = ruled([field(gules)], [ruling], rows)
+  plate = ruled([field_of(gules)], [ruling], rows)
   expect plate.treatments() == [:plain(argent), treatment]
   expect not plate.pixels_of(0).has(0) and not plate.pixels_of(1).has(255)
 }
@@ -167,7 +166,7 @@ test "rulings that agree are harmless, with or without all" {
 
 test "all reaches a color that's 20 away and no farther, even by way of another" {
   shades = [rgb_of(200, 30, 40), rgb_of(212, 46, 40), rgb_of(212, 46, 41)]
-  patches = List.filled_by(3, i => Patch { color: shades[i], bounds: spots[i].bounds })
+  patches = List.filled_by(3, i => Patch(shades[i], spots[i].bounds))
   expect ruled(patches, [is_row(14, 14, vert, all: true)]).ruled_areas() == [1, 2]
 }
 
@@ -194,7 +193,7 @@ test "a chain of joins prints a creased field as if it had no crease" {
     Area {
       treatment: :hatched(gules, 8),
       color: rgb_of(200, 30, 40),
-      bounds: field(gules).bounds,
+      bounds: field_of(gules).bounds,
       pixel_count: 6400,
       room: 76,
       point: pixel(60, 38),
@@ -202,7 +201,7 @@ test "a chain of joins prints a creased field as if it had no crease" {
     },
   ]
 
-  expect plate.pixels == ruled([field(gules)], []).pixels
+  expect plate.pixels == ruled([field_of(gules)], []).pixels
 }
 
 test "a joined area has the second's color and point, and its reading or ruling" {
@@ -213,11 +212,11 @@ test "a joined area has the second's color and point, and its reading or ruling"
   expect plate.pixels.map(level => level == 0) == plate.outline
 
   settled = in_any_order(odd_shade_on_gold, [joins(20, 20, 49, 49), is_row(49, 49, gules)])
-  expect settled.pixels == ruled([field(gules)], []).pixels
+  expect settled.pixels == ruled([field_of(gules)], []).pixels
 }
 
 test "a join beats all in its first area, but not in its second" {
-  patches = [field(gold)] + spots[1..3]
+  patches = [field_of(gold)] + spots[1..3]
   stain = in_any_order(patches, [is_ink(29, 29, all: true), joins(44, 44, 70, 70)])
   expect stain.treatments()[1..] == [:hatched(gold, 8), :linework]
 
@@ -273,7 +272,7 @@ test "a named spacing applies to whatever is joined to its area" {
   rulings = [joins(20, 50, 30, 50), joins(30, 50, 60, 50), is_row_at(60, 50, vert, 4)]
   plate = in_any_order(creased, rulings)
   expect plate.treatments() == [:plain(argent), :hatched(vert, 4)]
-  expect plate.pixels == ruled([field(vert)], [], options: Options { spacings: [4] }).pixels
+  expect plate.pixels == ruled([field_of(vert)], [], options: Options { spacings: [4] }).pixels
 }
 
 test "naming a charge's spacing changes nothing outside it" {

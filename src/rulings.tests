@@ -200,7 +200,7 @@ fn without_spacing(ruling: Ruling) -> Ruling {
 fn draw_patch(edit rng: random.Rng, side: Size) -> Patch {
   (left, top) = (rng.below(side), rng.below(side))
   bounds = Bounds { left, top, right: left + rng.below(9), bottom: top + rng.below(9) }
-  Patch { color: paints[rng.below(paints.size)], bounds }
+  Patch(paints[rng.below(paints.size)], bounds)
 }
 
 // Small areas are as likely as large ones, and a few pixels are outside the scan.
@@ -266,7 +266,7 @@ test "on a quartered scan, spacings are given or too wide as the model says" (se
   (x, y) = (rng.between(10, 38), rng.between(10, 38))
   for (left, top) in [(0, 0), (x, 0), (0, y), (x, y)] {
     bounds = Bounds { left, top, right: side - 1, bottom: side - 1 }
-    patches.push(Patch { color: paints[rng.below(paints.size)], bounds })
+    patches.push(Patch(paints[rng.below(paints.size)], bounds))
   }
 
   rgb = scan_of(side, patches)

@@ -12,6 +12,10 @@ pub fn painted(frame: Frame, color_at: fn(Int, Int) -> Rgb) -> Picture {
   Picture { frame, colors }
 }
 
+pub fn bytes_of(picture: Picture) -> List<u8> {
+  picture.colors.flat_map(color => [color.red, color.green, color.blue])
+}
+
 // Blurs along the rows and then along the columns, with the edge pixels repeated.
 pub fn blurred(picture: Picture) -> Picture { smeared(smeared(picture, 1, 0), 0, 1) }
 
