@@ -5,8 +5,9 @@ import ./src/office {
   sable, scan_of, square, square_at, top_color, vert, white_paper,
 }
 import ./src/plate { Bounds, Treatment }
+import ./src/plates { given_row, hatched_row, printed, shown_row, treatment_at, treatments }
 import ./src/scans { Wear, blurred, bytes_of, grainy, painted, rgb_of, yellowed_paper }
-import ./src/sketches { ink, written }
+import ./src/sketches { ink }
 
 const tinctures: List<Tincture> = [
   Tincture { color: ink('.'), pattern: :blank },
@@ -23,14 +24,6 @@ fn square_from(left: Size, top: Size, side: Size) -> Bounds {
 // Hatches a field that fills a square scan. Its color is named by its letter in a sketch.
 fn hatched(side: Side, field: u8, charges: [Patch], options: Options = Options {}) -> Plate {
   hatch(side, side, scan_of(side, [square(ink(field), 0, side - 1)] + charges), tinctures, options)
-}
-
-fn treatments(plate: Plate) -> List<Treatment> { plate.areas.map(area => area.treatment) }
-
-fn printed(plate: Plate) -> List<Text> {
-  frame = Frame { width: plate.width, height: plate.height }
-  text = written(frame, at => if plate.pixels[at] == 0 { '#' } else { '.' })
-  text.words().map(row => copy row)
 }
 
 test "a small charge is outlined, left blank and listed" {
@@ -363,10 +356,6 @@ test "gray is hatched as a gray row of the table" {
 // A row of the heraldic table from or to purpure.
 type HuedRow = Int where 1 <= it <= 5
 
-fn treatment_at(plate: Plate, x: Int, y: Int) -> Treatment {
-  plate.areas[plate.area_map[y * plate.width + x]].treatment
-}
-
 // The claim on `hatch` is about the areas and the yellowing as they were found. This is about
 // what was painted.
 test "on any worn scan, a field keeps its color and a gray charge on it gets no hue" (
@@ -381,8 +370,8 @@ test "on any worn scan, a field keeps its color and a gray charge on it gets no 
     if covers(shield, x, y) { heraldic[field].color } else { white_paper }
   }))
 
-  expect treatment_at(plate, 32, 32) is :hatched(row, _) and row == field
-  if treatment_at(plate, 14, 14) is :hatched(given, _) | :plain(given) | :too_small(given) {
+  expect hatched_row(treatment_at(plate, 32, 32)) == field
+  if given_row(treatment_at(plate, 14, 14)) is some(given) {
     expect given == argent or given == sable
   }
 }
@@ -481,9 +470,9 @@ test "a scan that was painted without ink has no drawn lines" (
   if size < 5 and wear.blur_passes > 0 { return }
 
   expect match treatment_at(plate, 24, 24) {
-    :too_small(given) | :hatched(given, _) => given == row
     :doubtful(nearest, rival) => wear.blur_passes > 0 and (nearest == row or rival == row)
-    :plain(_) | :linework | :unmatched(_) => false
+    :plain(_) => false
+    treatment => given_row(treatment) == row
   }
 }
 
@@ -591,7 +580,7 @@ test "a fine mesh of lines isn't printed as a black patch, and a line that runs 
 
   area = plate.area_map[16 * 48 + 16]
   if field == gules {
-    expect plate.areas[area].treatment is :hatched(row, _) and row == sable
+    expect hatched_row(plate.areas[area].treatment) == sable
   } else {
     expect plate.flagged == [area]
   }
@@ -668,7 +657,7 @@ test "faded gold is still gold when its blurred edge is much of the bare paper" 
   }))
 
   expect plate.aging.yellowing == 80
-  expect treatment_at(plate, 32, 32) is :hatched(1, _)
+  expect hatched_row(treatment_at(plate, 32, 32)) == office.gold
 }
 
 // A field that's 41 pixels wide, with a charge in its middle. Around it is a margin of paper, and
@@ -750,11 +739,12 @@ test "no paint gets another's tincture, whatever the margins and the table's whi
   scan = shield_on_paper(rows[field].color, rows[charge].color, paper, lid, wear)
   plate = hatched_scan(scan, rows)
   for (out, row) in [(0, Int(charge)), (14, Int(field)), (24, argent)] {
-    expect match treatment_from_middle(plate, out) {
-      :hatched(given, _) | :plain(given) | :too_small(given) => given == row
+    treatment = treatment_from_middle(plate, out)
+    expect if treatment is :doubtful(_, rival) {
       // So much fading takes a paint about halfway to an off-white.
-      :doubtful(_, rival) => white < 255 and wear.fade > 30 and rival == argent
-      :linework | :unmatched(_) => false
+      white < 255 and wear.fade > 30 and rival == argent
+    } else {
+      given_row(treatment) == row
     }
   }
 }
@@ -834,9 +824,8 @@ test "a paint halfway between two others gets neither, however the shield has ag
     grain: 0,
   }
 
-  treatment = treatment_of_mixture(first, second, field, sharp)
-  expect not (treatment is :hatched(given, _) | :plain(given) | :too_small(given)
-    and (given == first or given == second))
+  given = given_row(treatment_of_mixture(first, second, field, sharp))
+  expect given != first and given != second
 }
 
 // Whether a pixel within `reach` of this one is on the other side of the shape's edge.
@@ -1005,7 +994,7 @@ test "a blurred edge between any two paints isn't an area of its own" (
 
   expect plate.areas.size == if first == argent { 2 } else { 3 }
   for (y, painted_row) in [(18, second), (23, first)] {
-    expect treatment_at(plate, 24, y) is :hatched(row, _) | :plain(row) and row == painted_row
+    expect shown_row(treatment_at(plate, 24, y)) == painted_row
   }
 }
 
@@ -1222,7 +1211,7 @@ test "two paints of one tincture are kept apart exactly when they're large, unli
       if found > 40 * 40 {
         expect treatment == :unmatched(row)
       } else {
-        expect treatment is :hatched(given, _) and given == row
+        expect hatched_row(treatment) == row
       }
     }
   }
@@ -1485,7 +1474,7 @@ test "a doubtful or unmatched charge is listed on a blurred scan, as on a sharp 
   patches = [field_of(field), Patch(charge, place)]
   plate = hatched_patches(white_paper, patches, each(0, 1))
   expect_only_listed(plate, place)
-  expect treatment_at(plate, 20, 20) is :hatched(row, _) | :plain(row) and row == field
+  expect shown_row(treatment_at(plate, 20, 20)) == field
 }
 
 // The catalog tool's table, as a plate has aged it.
@@ -1534,7 +1523,7 @@ test "any doubtful charge that holds a square of 8 keeps its area and its doubt 
     area = plate.area_map[24 * 48 + 24]
     expect plate.flagged == [area]
     expect plate.areas[area].treatment is :doubtful(_, _) | :unmatched(_)
-    expect treatment_at(plate, 5, 5) is :hatched(given, _) | :plain(given) and given == row
+    expect shown_row(treatment_at(plate, 5, 5)) == row
     for at, found in plate.area_map {
       (x, y) = (at % 48, at / 48)
       expect (found == area) == shape.covers(size, x, y) or shape.has_edge_near(size, x, y, 1)
@@ -1616,8 +1605,7 @@ test "on paper that's up to a tenth darker in each level, every paint gets its o
   }))
 
   for (out, row) in [(0, Int(charge)), (14, Int(field)), (24, argent)] {
-    treatment = treatment_from_middle(plate, out)
-    expect treatment is :hatched(given, _) | :plain(given) | :too_small(given) and given == row
+    expect given_row(treatment_from_middle(plate, out)) == row
   }
 }
 
@@ -1690,7 +1678,7 @@ test "a paint near its white or black field is listed exactly if it's large, unl
     if drift > 0 and (16 < chroma < 25 or gaps.any(found => 36 * 36 < found < 44 * 44)) { continue }
     if (wear.blur_passes > 1 or wear.grain > 0) and 12 <= side < 16 { continue }
 
-    expect treatment_at(plate, 15, 15) is :hatched(given, _) | :plain(given) and given == row
+    expect shown_row(treatment_at(plate, 15, 15)) == row
     if side >= 12 and min(gaps[0], gaps[1]) > 40 * 40 and chroma > 20 {
       expect treatment_at(plate, 31, 31) == :unmatched(row)
     } else {
@@ -1786,7 +1774,7 @@ fn expect_open_stripe(
   }
 
   for start in 0..=length - 12 { expect is_open[start..start + 12].has(true) }
-  expect treatment_at(plate, 0, 0) is :hatched(given, _) | :plain(given) and given == row
+  expect shown_row(treatment_at(plate, 0, 0)) == row
 }
 
 test "no colored stripe is black for 12 pixels, whatever it runs into and whichever way it goes" (

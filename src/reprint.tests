@@ -5,6 +5,7 @@ import ./office {
 }
 import ./picture { Point }
 import ./plate { Area, Bounds, Treatment }
+import ./plates { treatments }
 import ./scans { rgb_of }
 
 const orange_on_azure: List<Patch> = [field_of(azure), square(rgb_of(220, 115, 40), 35, 64)]
@@ -25,8 +26,6 @@ fn in_any_order(patches: [Patch], rulings: [Ruling]) -> Plate {
 
   plate
 }
-
-fn Plate.treatments(self) -> List<Treatment> { @areas.map(area => area.treatment) }
 
 fn Plate.ruled_areas(self) -> List<Int> {
   List.filled_by(@areas.size, i => Int(i)).filter(i => @areas[i].is_ruled)
@@ -61,7 +60,7 @@ test "a doubtful charge is hatched as it's ruled, and nothing else changes" {
 
 test "a charge that's ruled to be its field's tincture stays apart from it" {
   plate = ruled(orange_on_azure, [is_row(49, 49, azure)])
-  expect plate.treatments() == [:plain(argent), :hatched(azure, 6), :hatched(azure, 8)]
+  expect treatments(plate) == [:plain(argent), :hatched(azure, 6), :hatched(azure, 8)]
   expect plate.outline == ruled(orange_on_azure, []).outline
 }
 
@@ -71,34 +70,34 @@ test "a ruling overrules a clear match, and can give a gray a hue" {
     square(rgb_of(20, 30, 90), 20, 49),
     square(rgb_of(138, 138, 138), 60, 69),
   ]
-  expect ruled(patches, []).treatments()[2..] is [:hatched(6, _), :unmatched(_)]
+  expect treatments(ruled(patches, []))[2..] is [:hatched(6, _), :unmatched(_)]
 
   plate = in_any_order(patches, [is_row(30, 30, azure), is_row(65, 65, vert)])
-  expect plate.treatments()[2..] == [:hatched(azure, 8), :too_small(vert)]
+  expect treatments(plate)[2..] == [:hatched(azure, 8), :too_small(vert)]
   expect plate.flagged == [3] and plate.ruled_areas() == [2, 3] and not plate.pixels_of(3).has(0)
   expect plate.areas[3].bounds == patches[2].bounds and plate.areas[3].point == pixel(64, 64)
 }
 
 test "a drawn line that's ruled to be paint is outlined, which takes room from its neighbor" {
   first = ruled(creased, [])
-  expect first.treatments() == [:plain(argent), :hatched(gules, 6), :linework, :hatched(gules, 8)]
+  expect treatments(first) == [:plain(argent), :hatched(gules, 6), :linework, :hatched(gules, 8)]
 
   plate = ruled(creased, [is_row(30, 50, gold)])
-  expect plate.treatments()[1..3] == [:hatched(gules, 4), :too_small(gold)]
+  expect treatments(plate)[1..3] == [:hatched(gules, 4), :too_small(gold)]
   expect plate.flagged == [2] and plate.ruled_areas() == [2] and not plate.pixels_of(2).has(0)
   expect (first.areas[1].room, plate.areas[1].room) == (18, 16)
 }
 
 test "an odd shade stays listed when its field is ruled to be something else" {
   plate = ruled(odd_shade_on_gold, [is_row(20, 20, azure)])
-  expect plate.treatments()[1..] == [:hatched(azure, 6), :unmatched(gold)]
+  expect treatments(plate)[1..] == [:hatched(azure, 6), :unmatched(gold)]
   expect plate.flagged == [2] and plate.areas[2] == ruled(odd_shade_on_gold, []).areas[2]
 }
 
 test "a large faded patch beside fresher paint is listed until it's ruled on" {
   patches = [field_of(gules), square(rgb_of(212, 80, 88), 35, 64)]
-  expect ruled(patches, []).treatments()[2] == :unmatched(gules)
-  expect ruled(patches, [is_row(49, 49, gules)]).treatments()[2] == :hatched(gules, 8)
+  expect treatments(ruled(patches, []))[2] == :unmatched(gules)
+  expect treatments(ruled(patches, [is_row(49, 49, gules)]))[2] == :hatched(gules, 8)
 }
 
 test "an area of any width is black, with no outline, if it's ruled to be ink or a solid row" {
@@ -106,7 +105,7 @@ test "an area of any width is black, with no outline, if it's ruled to be ink or
   (ruling, treatment) =
     each((is_ink(49, 49), Treatment.linework), (is_row(49, 49, 7), Treatment.plain(7)))
   plate = ruled([field_of(gules)], [ruling], rows)
-  expect plate.treatments() == [:plain(argent), treatment]
+  expect treatments(plate) == [:plain(argent), treatment]
   expect not plate.pixels_of(0).has(0) and not plate.pixels_of(1).has(255)
 }
 
@@ -135,7 +134,7 @@ test "all covers the listed spots, but not a large area of their color" {
   expect ruled(spots, []).flagged == [1, 2, 3]
 
   plate = ruled(spots, [is_ink(14, 14, all: true)])
-  expect plate.treatments()[1..] == [:linework, :linework, :linework, :hatched(sable, 8)]
+  expect treatments(plate)[1..] == [:linework, :linework, :linework, :hatched(sable, 8)]
   expect plate.flagged.is_empty() and plate.ruled_areas() == [1, 2, 3]
   expect [1, 2, 3].all(spot => plate.pixels_of(spot) == List<u8>.filled(100, 0))
   expect not plate.outline[..55 * 100].has(true)
@@ -143,7 +142,7 @@ test "all covers the listed spots, but not a large area of their color" {
 
 test "a ruling that points at an area beats all" {
   plate = in_any_order(spots, [is_ink(14, 14, all: true), is_row(44, 44, gules)])
-  expect plate.treatments()[1..4] == [:linework, :linework, :too_small(gules)]
+  expect treatments(plate)[1..4] == [:linework, :linework, :too_small(gules)]
   expect plate.flagged == [3] and not plate.pixels_of(3).has(0)
   expect plate.pixels[44 * 100 + 39] == 0 and plate.pixels[44 * 100 + 50] == 0
 }
@@ -155,7 +154,7 @@ test "two rulings with all that disagree are refused, unless a third beats them"
   }
 
   plate = in_any_order(spots, rulings + [is_ink(44, 44)])
-  expect plate.treatments()[1..4] == [:linework, :too_small(gules), :linework]
+  expect treatments(plate)[1..4] == [:linework, :too_small(gules), :linework]
   expect plate.flagged == [2]
 }
 
@@ -206,7 +205,7 @@ test "a chain of joins prints a creased field as if it had no crease" {
 
 test "a joined area has the second's color and point, and its reading or ruling" {
   plate = ruled(odd_shade_on_gold, [joins(20, 20, 49, 49)])
-  expect plate.treatments() == [:plain(argent), :unmatched(gold)]
+  expect treatments(plate) == [:plain(argent), :unmatched(gold)]
   expect plate.flagged == [1] and plate.ruled_areas() == [1]
   expect plate.areas[1].color == rgb_of(235, 140, 40) and plate.areas[1].point == pixel(49, 49)
   expect plate.pixels.map(level => level == 0) == plate.outline
@@ -218,10 +217,10 @@ test "a joined area has the second's color and point, and its reading or ruling"
 test "a join beats all in its first area, but not in its second" {
   patches = [field_of(gold)] + spots[1..3]
   stain = in_any_order(patches, [is_ink(29, 29, all: true), joins(44, 44, 70, 70)])
-  expect stain.treatments()[1..] == [:hatched(gold, 8), :linework]
+  expect treatments(stain)[1..] == [:hatched(gold, 8), :linework]
 
   crease = in_any_order(creased, [is_row(20, 50, vert, all: true), joins(30, 50, 60, 50)])
-  expect crease.treatments()[1..] == [:hatched(vert, 6), :hatched(vert, 8)]
+  expect treatments(crease)[1..] == [:hatched(vert, 6), :hatched(vert, 8)]
 }
 
 test "a join needs two areas that share a side on the first plate" {
@@ -253,7 +252,7 @@ test "a join disagrees with any other ruling on its area" {
 
 test "a named spacing evens out a divided field, and lines up with one that the library chose" {
   plate = ruled(creased, [is_row_at(60, 50, gules, 6)])
-  expect plate.treatments()[1..] == [:hatched(gules, 6), :linework, :hatched(gules, 6)]
+  expect treatments(plate)[1..] == [:hatched(gules, 6), :linework, :hatched(gules, 6)]
   expect plate.ruled_areas() == [3] and plate.flagged.is_empty()
   expect plate.pixels == ruled(creased, [], options: Options { spacings: [6] }).pixels
 }
@@ -261,17 +260,17 @@ test "a named spacing evens out a divided field, and lines up with one that the 
 test "a named spacing goes wherever all reaches, and is beaten with the rest of its ruling" {
   both = is_row_at(20, 50, gules, 4, all: true)
   plate = ruled(creased, [both])
-  expect plate.treatments()[1..] == [:hatched(gules, 4), :linework, :hatched(gules, 4)]
+  expect treatments(plate)[1..] == [:hatched(gules, 4), :linework, :hatched(gules, 4)]
   expect plate.ruled_areas() == [1, 3]
 
   beaten = in_any_order(creased, [both, is_row(60, 50, gules)])
-  expect beaten.treatments()[1..] == [:hatched(gules, 4), :linework, :hatched(gules, 8)]
+  expect treatments(beaten)[1..] == [:hatched(gules, 4), :linework, :hatched(gules, 8)]
 }
 
 test "a named spacing applies to whatever is joined to its area" {
   rulings = [joins(20, 50, 30, 50), joins(30, 50, 60, 50), is_row_at(60, 50, vert, 4)]
   plate = in_any_order(creased, rulings)
-  expect plate.treatments() == [:plain(argent), :hatched(vert, 4)]
+  expect treatments(plate) == [:plain(argent), :hatched(vert, 4)]
   expect plate.pixels == ruled([field_of(vert)], [], options: Options { spacings: [4] }).pixels
 }
 
@@ -279,7 +278,7 @@ test "naming a charge's spacing changes nothing outside it" {
   first = ruled(orange_on_azure, [])
   rulings = [is_row_at(49, 49, gold, 4), is_row_at(35, 35, gold, 4)]
   plate = ruled(orange_on_azure, rulings[..1])
-  expect plate.treatments()[1..] == [:hatched(azure, 6), :hatched(gold, 4)]
+  expect treatments(plate)[1..] == [:hatched(azure, 6), :hatched(gold, 4)]
   expect plate.flagged.is_empty() and plate.outline == first.outline
   expect [0, 1].all(area => plate.pixels_of(area) == first.pixels_of(area))
   expect in_any_order(orange_on_azure, rulings) == plate
@@ -293,18 +292,18 @@ test "naming the spacing that the library would choose gives the same plate" {
 test "an area that can't hold its named spacing is blank and listed, though a closer one would fit" {
   plate =
     ruled(creased, [each(is_row_at(20, 50, gules, 8), is_row_at(60, 50, gules, 8, all: true))])
-  expect plate.treatments()[1..] == [:too_small(gules), :linework, :hatched(gules, 8)]
+  expect treatments(plate)[1..] == [:too_small(gules), :linework, :hatched(gules, 8)]
   expect plate.flagged == [1] and plate.areas[1].room == 18
   expect plate.pixels == ruled(creased, [is_row(20, 50, argent)]).pixels
 }
 
 test "it's an area's room on the ruled plate that has to hold its named spacing" {
   rulings = [joins(60, 50, 30, 50), joins(30, 50, 20, 50), is_row_at(20, 50, gules, 8)]
-  expect in_any_order(creased, rulings).treatments()[1] == :hatched(gules, 8)
+  expect treatments(in_any_order(creased, rulings))[1] == :hatched(gules, 8)
 
   snug = is_row_at(20, 50, gules, 6)
-  expect ruled(creased, [snug]).treatments()[1] == :hatched(gules, 6)
-  expect in_any_order(creased, [snug, is_row(30, 50, gold)]).treatments()[1] == :too_small(gules)
+  expect treatments(ruled(creased, [snug]))[1] == :hatched(gules, 6)
+  expect treatments(in_any_order(creased, [snug, is_row(30, 50, gold)]))[1] == :too_small(gules)
 }
 
 test "a spacing that isn't among those in the options is refused" {
@@ -316,7 +315,7 @@ test "a spacing that isn't among those in the options is refused" {
 test "the spacings that can be named are the caller's own" {
   options = Options { spacings: [8, 6, 5] }
   plate = ruled(creased, [is_row_at(60, 50, gules, 5)], heraldic, options)
-  expect plate.treatments()[1..] == [:hatched(gules, 6), :linework, :hatched(gules, 5)]
+  expect treatments(plate)[1..] == [:hatched(gules, 6), :linework, :hatched(gules, 5)]
   expect ruled(
     creased,
     [is_row_at(60, 50, gules, 4)],
