@@ -1,7 +1,7 @@
 import ./src/aging { Darkening }
 import ./src/color { Rgb, gap, mix }
 import ./src/office {
-  Patch, argent, azure, charge_place, covers, field_of, field_place, gules, heraldic, purpure,
+  Patch, argent, azure, charge_place, covers, field_of, field_place, gold, gules, heraldic, purpure,
   sable, scan_of, square, square_at, top_color, vert, white_paper,
 }
 import ./src/plate { Bounds, Treatment }
@@ -9,6 +9,7 @@ import ./src/plates { given_row, hatched_row, printed, shown_row, treatment_at, 
 import ./src/scans { Wear, blurred, bytes_of, grainy, painted, rgb_of, yellowed_paper }
 import ./src/sketches { ink }
 
+// The rows from argent to azure are as in the heraldic table.
 const tinctures: List<Tincture> = [
   Tincture { color: ink('.'), pattern: :blank },
   Tincture { color: ink('y'), pattern: :dots },
@@ -16,6 +17,8 @@ const tinctures: List<Tincture> = [
   Tincture { color: ink('b'), pattern: :lines(:level) },
   Tincture { color: ink('k'), pattern: :solid },
 ]
+
+const solid_black = 4
 
 fn square_from(left: Size, top: Size, side: Size) -> Bounds {
   Bounds { left, top, right: left + side - 1, bottom: top + side - 1 }
@@ -41,7 +44,7 @@ test "a small charge is outlined, left blank and listed" {
     "#...#...#...######",
   ]
 
-  expect treatments(plate) == [:hatched(2, 4), :too_small(1)]
+  expect treatments(plate) == [:hatched(gules, 4), :too_small(gold)]
   expect plate.flagged == [1]
   expect plate.areas[1].bounds == Bounds { left: 13, top: 13, right: 16, bottom: 16 }
   expect plate.areas[1].pixel_count == 16
@@ -55,8 +58,13 @@ test "a smaller area gets a tighter spacing" {
     Patch(ink('b'), square_from(66, 1, side: 11)),
   ])
 
-  expect treatments(plate)
-    == [:hatched(2, 8), :hatched(3, 8), :hatched(3, 6), :hatched(3, 4), :too_small(3)]
+  expect treatments(plate) == [
+    :hatched(gules, 8),
+    :hatched(azure, 8),
+    :hatched(azure, 6),
+    :hatched(azure, 4),
+    :too_small(azure),
+  ]
 }
 
 test "blank and solid areas are never too small" {
@@ -65,12 +73,12 @@ test "blank and solid areas are never too small" {
     Patch(ink('k'), square_from(10, 1, side: 7)),
   ])
 
-  expect treatments(plate) == [:hatched(2, 8), :plain(0), :plain(4)]
+  expect treatments(plate) == [:hatched(gules, 8), :plain(argent), :plain(solid_black)]
   expect plate.flagged.is_empty()
 }
 
 test "an area between two colors is listed and left white" {
-  (letter, rows) = each((u8('o'), [1, 2]), (u8('p'), [2, 3]))
+  (letter, rows) = each((u8('o'), [gold, gules]), (u8('p'), [gules, azure]))
   charge = Patch(ink(letter), square_from(2, 2, side: 16))
   plate = hatched(44, each('r', 'b', 'y', '.'), [charge])
   :doubtful(nearest, rival) = plate.areas[1].treatment else panic("the charge isn't doubtful")
@@ -82,7 +90,7 @@ test "an area between two colors is listed and left white" {
 }
 
 test "an area that's far from every color is listed" {
-  plate = hatch(1, 1, [0, 255, 0], [tinctures[2]], Options {})
+  plate = hatch(1, 1, [0, 255, 0], [tinctures[gules]], Options {})
   expect treatments(plate) == [:unmatched(0)]
   expect plate.flagged == [0]
 }
@@ -94,10 +102,10 @@ fn treatments_of_orange(options: Options) -> List<Treatment> {
 }
 
 test "the caller's margin and tolerance decide whether a color is a clear match" {
-  expect treatments_of_orange(Options {}) == [:hatched(office.gold, 8)]
-  expect treatments_of_orange(Options { doubt_margin: 26 }) == [:doubtful(office.gold, gules)]
-  expect treatments_of_orange(Options { tolerance: 78 }) == [:hatched(office.gold, 8)]
-  expect treatments_of_orange(Options { tolerance: 77 }) == [:unmatched(office.gold)]
+  expect treatments_of_orange(Options {}) == [:hatched(gold, 8)]
+  expect treatments_of_orange(Options { doubt_margin: 26 }) == [:doubtful(gold, gules)]
+  expect treatments_of_orange(Options { tolerance: 78 }) == [:hatched(gold, 8)]
+  expect treatments_of_orange(Options { tolerance: 77 }) == [:unmatched(gold)]
 }
 
 test "separate areas of one color line up" {
@@ -170,11 +178,11 @@ test "bad input is refused" {
 test "faded paint is known by the color that it had" {
   faded_black = List<u8>.filled(3, 100)
   plate = hatch(1, 1, faded_black, tinctures, Options {})
-  expect treatments(plate) == [:plain(4)]
+  expect treatments(plate) == [:plain(solid_black)]
   expect plate.aging == Aging { fade: 35 }
 
   as_it_is = hatch(1, 1, faded_black, tinctures, Options { allow_for_age: false })
-  expect treatments(as_it_is) == [:unmatched(3)]
+  expect treatments(as_it_is) == [:unmatched(azure)]
 }
 
 test "the color halfway between any two is doubtful, even with nothing else to judge age by" {
@@ -192,7 +200,7 @@ test "a thin black line is printed as it was drawn, with no outline of its own" 
     Patch(ink('y'), square_from(4, 4, side: 8)),
   ])
 
-  expect treatments(plate) == [:plain(0), :linework, :too_small(1)]
+  expect treatments(plate) == [:plain(argent), :linework, :too_small(gold)]
   expect printed(plate)[8][..16] == "..##........##.."
 }
 
@@ -200,7 +208,7 @@ test "with no pen, a thin black stroke is paint like any other" {
   ring = [Patch(ink('k'), square_from(2, 2, side: 12)), Patch(ink('.'), square_from(4, 4, side: 8))]
 
   expect treatments(hatched(40, '.', ring))[1] == :linework
-  expect treatments(hatched(40, '.', ring, Options { pen_width: 0 }))[1] == :plain(4)
+  expect treatments(hatched(40, '.', ring, Options { pen_width: 0 }))[1] == :plain(solid_black)
 }
 
 type Letter = Int where 0 <= it < 9
@@ -570,7 +578,7 @@ test "grain doesn't break a sharp black line on red" {
 
 test "a fine mesh of lines isn't printed as a black patch, and a line that runs into it is kept" {
   // The mesh is read by its mean, which is an olive on gold, and nearly black on red.
-  field = each(1, gules)
+  field = each(gold, gules)
   mesh = Bounds { left: 7, top: 7, right: 25, bottom: 25 }
   wear = Wear { fade: 0, yellowing: 0, blur_passes: 0, grain: 0 }
   plate = hatched_field(field, wear, (x, y) => {
@@ -614,7 +622,7 @@ test "a narrow charge with a black outline isn't swallowed by it" {
 }
 
 test "a narrow charge isn't taken for the faint middle of its own outline" {
-  (field, row, yellowing) = each((gules, azure, 0), (1, purpure, 47))
+  (field, row, yellowing) = each((gules, azure, 0), (gold, purpure, 47))
   plate = hatched_field(field, Wear { fade: 0, yellowing, blur_passes: 2, grain: 0 }, (x, y) => {
     if Shape.stripe.covers(6, x, y) { return heraldic[row].color }
     if Shape.stripe.covers(8, x, y) { heraldic[sable].color } else { none }
@@ -653,11 +661,11 @@ test "faded gold is still gold when its blurred edge is much of the bare paper" 
   wear = Wear { fade: 40, yellowing: 78, blur_passes: 1, grain: 0 }
   plate = hatched_scan(wear.scan(Frame { width: 48, height: 48 }, (x, y) => {
     if covers(charge, x, y) { return rgb_of(150, 150, 150) }
-    if covers(shield, x, y) { heraldic[1].color } else { white_paper }
+    if covers(shield, x, y) { heraldic[gold].color } else { white_paper }
   }))
 
   expect plate.aging.yellowing == 80
-  expect hatched_row(treatment_at(plate, 32, 32)) == office.gold
+  expect hatched_row(treatment_at(plate, 32, 32)) == gold
 }
 
 // A field that's 41 pixels wide, with a charge in its middle. Around it is a margin of paper, and
@@ -693,9 +701,9 @@ fn heraldic_with(row: Int, color: Rgb) -> List<Tincture> {
 
 test "heavy grain and blur don't hide that the paper inside a white lid has yellowed" {
   var rows = heraldic_with(argent, rgb_of(246, 246, 246))
-  rows[1].color.blue = 61
+  rows[gold].color.blue = 61
   wear = Wear { fade: 39, yellowing: 98, blur_passes: 2, grain: 12 }
-  plate = hatched_scan(shield_on_paper(rows[azure].color, rows[1].color, 7, 4, wear), rows)
+  plate = hatched_scan(shield_on_paper(rows[azure].color, rows[gold].color, 7, 4, wear), rows)
   expect plate.aging.yellowing >= 95
 }
 
@@ -703,18 +711,23 @@ test "a pale gray charge on white paper isn't taken for yellowed paper" {
   wear = Wear { fade: 39, yellowing: 3, blur_passes: 1, grain: 4 }
   plate = hatched_scan(wear.scan(Frame { width: 48, height: 48 }, (x, y) => {
     if 8 <= x <= 21 and 8 <= y <= 21 { return rgb_of(212, 212, 212) }
-    if 4 <= x <= 43 and 4 <= y <= 43 { heraldic[1].color } else { white_paper }
+    if 4 <= x <= 43 and 4 <= y <= 43 { heraldic[gold].color } else { white_paper }
   }))
 
   expect plate.aging == Aging { fade: 40, yellowing: 5 }
 }
 
 test "a faded field of pale gold isn't taken for yellowed paper" {
-  gold = rgb_of(240, 208, 96)
+  pale_gold = rgb_of(240, 208, 96)
   wear = Wear { fade: 40, yellowing: 0, blur_passes: 0, grain: 0 }
-  scan =
-    wear.scan(Frame { width: 64, height: 64 }, (_, y) => if y < 60 { gold } else { white_paper })
-  expect treatments(hatched_scan(scan, heraldic_with(1, gold))) == [:hatched(1, 8), :plain(argent)]
+  scan = wear.scan(Frame { width: 64, height: 64 }, (_, y) => if y < 60 {
+    pale_gold
+  } else {
+    white_paper
+  })
+
+  expect treatments(hatched_scan(scan, heraldic_with(gold, pale_gold)))
+    == [:hatched(gold, 8), :plain(argent)]
 }
 
 type PaperMargin = Int where 4 <= it <= 10
@@ -732,7 +745,7 @@ test "no paint gets another's tincture, whatever the margins and the table's whi
   wear: Wear,
 ) {
   var rows = heraldic_with(argent, rgb_of(white, white, white))
-  rows[1].color.blue = golds_blue
+  rows[gold].color.blue = golds_blue
 
   // Between the lid and the field, the paper has to be wider than a fringe.
   paper = if lid > 0 { margin + 3 } else { Int(margin) }
@@ -762,7 +775,7 @@ fn hatched_black_line(level: u8, field: Int, wear: Wear, width: Int) -> Plate {
 
 test "a line on gold is printed when the table's black is a charcoal" {
   wear = Wear { fade: 0, yellowing: 0, blur_passes: 0, grain: 0 }
-  plate = hatched_black_line(51, 1, wear, 3)
+  plate = hatched_black_line(51, gold, wear, 3)
   expect drawn_rows(plate, :stripe, 3) == 20
   expect plate.flagged.is_empty()
 }
@@ -803,7 +816,7 @@ test "a paint halfway between purple and black is still doubtful when it has fad
 
 test "a doubtful charge doesn't pull the estimated fading its own way" {
   wear = Wear { fade: 30, yellowing: 65, blur_passes: 0, grain: 0 }
-  expect treatment_of_mixture(azure, sable, 1, wear) is :doubtful(_, _)
+  expect treatment_of_mixture(azure, sable, gold, wear) is :doubtful(_, _)
 }
 
 type Row = Int where 0 <= it <= 6
@@ -939,7 +952,7 @@ test "a charge across the border between any two fields is kept" (
 
 test "a tiny charge isn't taken for dust when blur has paled its corners" {
   (field, row, size, wear) = each(
-    (gules, 1, 3, Wear { fade: 30, yellowing: 0, blur_passes: 2, grain: 0 }),
+    (gules, gold, 3, Wear { fade: 30, yellowing: 0, blur_passes: 2, grain: 0 }),
     (sable, azure, 3, Wear { fade: 30, yellowing: 100, blur_passes: 1, grain: 0 }),
     (vert, sable, 4, Wear { fade: 22, yellowing: 0, blur_passes: 2, grain: 0 }),
     (azure, sable, 4, Wear { fade: 36, yellowing: 13, blur_passes: 2, grain: 0 }),
@@ -964,7 +977,7 @@ test "sharp dust of up to eight pixels is absorbed on any worn field" (
 }
 
 test "soft dust of four pixels is absorbed on white or gold" {
-  (field, row) = (each(0, 1), each(gules..=sable))
+  (field, row) = (each(argent, gold), each(gules..=sable))
   plate = hatched_field(
     field,
     Wear { fade: 20, yellowing: 50, blur_passes: 1, grain: 4 },
@@ -1036,7 +1049,7 @@ test "a small blurred charge is one area, even if its core or its corners are re
 }
 
 test "an edge that shades evenly over the caller's fringe width is absorbed" {
-  (second, width) = (each(1..=sable), each(1, 3, 6, 10))
+  (second, width) = (each(gold..=sable), each(1, 3, 6, 10))
   first = each(0..second)
   (from, to) = (heraldic[first].color, heraldic[second].color)
   var row = List<u8>()
@@ -1072,8 +1085,8 @@ const orange = rgb_of(235, 140, 40)
 
 test "a large charge that would be read as its field is outlined, left blank and listed" {
   (paper, field, charge, row) = each(
-    (cream_paper, rgb_of(228, 182, 33), rgb_of(223, 164, 115), 1),
-    (white_paper, rgb_of(240, 200, 40), orange, 1),
+    (cream_paper, rgb_of(228, 182, 33), rgb_of(223, 164, 115), gold),
+    (white_paper, rgb_of(240, 200, 40), orange, gold),
     (white_paper, rgb_of(200, 30, 40), rgb_of(200, 90, 30), gules),
   )
 
@@ -1098,13 +1111,13 @@ test "a field that shades gradually to orange is one area" {
     if covers(field_place, x, y) { rgb_of(240, u8(200 - max(x - 34, 0)), 40) } else { white_paper }
   }))
 
-  expect treatments(plate) == [:plain(argent), :hatched(1, 8)]
+  expect treatments(plate) == [:plain(argent), :hatched(gold, 8)]
 }
 
 test "an unusual shade is hatched if it has no neighbor of the same tincture" {
   patches = [Patch(rgb_of(200, 30, 40), field_place), Patch(rgb_of(190, 150, 60), charge_place)]
   expect treatments(hatched_patches(white_paper, patches))
-    == [:plain(argent), :hatched(gules, 6), :hatched(1, 8)]
+    == [:plain(argent), :hatched(gules, 6), :hatched(gold, 8)]
 }
 
 test "a gray, faint or small stain on white or black is one area with it" {
@@ -1126,7 +1139,7 @@ test "a gray, faint or small stain on white or black is one area with it" {
 
 test "yellowed paper on white is one area with it" {
   patches = [Patch(cream_paper, field_place), Patch(rgb_of(228, 182, 33), charge_place)]
-  expect treatments(hatched_patches(white_paper, patches)) == [:plain(argent), :hatched(1, 8)]
+  expect treatments(hatched_patches(white_paper, patches)) == [:plain(argent), :hatched(gold, 8)]
 }
 
 test "white or black that shades gradually to a color is one area" {
@@ -1175,7 +1188,7 @@ test "two paints of one tincture are kept apart exactly when they're large, unli
   wear: Wear,
 ) {
   set_time_limit(120s)
-  for row in 1..=purpure {
+  for row in gold..=purpure {
     own = wear.aged(heraldic[row].color)
     (field, charge) = if is_field_tinted { (tint.apply(own), own) } else { (own, tint.apply(own)) }
     unaged = Wear { ..wear, fade: 0, yellowing: 0 }
@@ -1223,7 +1236,7 @@ fn treatments_on_gold(
   blur_passes: Int = 0,
   options: Options = Options {},
 ) -> List<Treatment> {
-  field = field_of(1)
+  field = field_of(gold)
   copy treatments(hatched_patches(white_paper, [field] + patches, blur_passes, options))[1..]
 }
 
@@ -1233,9 +1246,9 @@ test "a lookalike has to be wider than the caller's two pens and a fringe" {
   options = Options { pen_width: u8(pen_width), fringe_width: u8(fringe_width) }
   last = 20 + 2 * pen_width + fringe_width
   expect treatments_on_gold([square(orange, 20, last - 1)], blur_passes, options)
-    == [:hatched(1, 8)]
+    == [:hatched(gold, 8)]
   expect treatments_on_gold([square(orange, 20, last)], blur_passes, options)
-    == [:hatched(1, 8), :unmatched(1)]
+    == [:hatched(gold, 8), :unmatched(gold)]
 }
 
 test "each lookalike that's more than 40 from the row is listed, if they're more than 40 apart" {
@@ -1268,29 +1281,24 @@ test "an edge between lookalikes may be as soft as the fringe, and a much softer
 
 test "paints that only meet at a corner, or through a third, aren't lookalikes" {
   steps = [square(rgb_of(238, 170, 40), 25, 74), square(orange, each(31, 39), 60)]
-  expect treatments_on_gold(steps) == [:hatched(1, 8)]
+  expect treatments_on_gold(steps) == [:hatched(gold, 8)]
 
-  corners = [square(heraldic[1].color, 10, 49), square(orange, 50, 89)]
-  expect treatments(hatched_patches(white_paper, corners)) == [:plain(argent), :hatched(1, 8)]
+  corners = [square(heraldic[gold].color, 10, 49), square(orange, 50, 89)]
+  expect treatments(hatched_patches(white_paper, corners)) == [:plain(argent), :hatched(gold, 8)]
 }
 
 test "an ordinary shade between two lookalikes is hatched with the one that's ordinary too" {
-  patches = [field_of(1), square(rgb_of(240, 165, 40), 10, 76), square(orange, 60, 84)]
+  patches = [field_of(gold), square(rgb_of(240, 165, 40), 10, 76), square(orange, 60, 84)]
 
   plate = hatched_patches(white_paper, patches)
-  expect treatments(plate) == [:plain(argent), :hatched(1, 8), :unmatched(1)]
+  expect treatments(plate) == [:plain(argent), :hatched(gold, 8), :unmatched(gold)]
   expect plate.areas[2].bounds == square_at(60, 84)
 }
 
 test "a lookalike keeps its thin limbs on a soft scan, and absorbs what's small inside it" {
   tail = Bounds { left: 65, top: 40, right: 84, bottom: 43 }
-  gold = heraldic[1].color
-  patches = [
-    Patch(gold, field_place),
-    Patch(orange, charge_place),
-    Patch(orange, tail),
-    square(gold, 54, 59),
-  ]
+  spot = square(heraldic[gold].color, 54, 59)
+  patches = [field_of(gold), Patch(orange, charge_place), Patch(orange, tail), spot]
   plate = hatched_patches(white_paper, patches, each(0..=2))
   expect plate.areas.size == 3 and plate.flagged == [2]
   expect plate.areas[2].bounds == Bounds { ..charge_place, right: 84 }
@@ -1298,7 +1306,7 @@ test "a lookalike keeps its thin limbs on a soft scan, and absorbs what's small 
 
 test "a pale lookalike doesn't run along the blurred edge of the shield" {
   pale = Bounds { left: 35, top: 10, right: 64, bottom: 89 }
-  patches = [field_of(1), Patch(rgb_of(243, 212, 95), pale)]
+  patches = [field_of(gold), Patch(rgb_of(243, 212, 95), pale)]
   plate = hatched_patches(white_paper, patches, each(1, 2))
   expect plate.areas.size == 4 and plate.flagged.size == 1
   bounds = plate.areas[plate.flagged[0]].bounds
@@ -1317,7 +1325,7 @@ test "lookalikes are parted even if their mixture is doubtful" {
     if y < 48 { rgb_of(222, 249, 147) } else { rgb_of(250, 245, 236) }
   }))
 
-  expect treatments(plate) == [:unmatched(1), :hatched(1, 4), :plain(argent)]
+  expect treatments(plate) == [:unmatched(gold), :hatched(gold, 4), :plain(argent)]
 }
 
 test "a white hole that an outline fills is listed" {
@@ -1434,10 +1442,14 @@ test "a straight line beside a colored field is even and whole, whichever way it
 }
 
 test "the darkest part of a line around a narrow charge isn't taken for a burr" {
-  plate = hatched_field(1, Wear { fade: 11, yellowing: 52, blur_passes: 2, grain: 0 }, (x, y) => {
-    if Shape.stripe.covers(6, x, y) { return heraldic[purpure].color }
-    if Shape.stripe.covers(8, x, y) { heraldic[sable].color } else { none }
-  })
+  plate = hatched_field(
+    gold,
+    Wear { fade: 11, yellowing: 52, blur_passes: 2, grain: 0 },
+    (x, y) => {
+      if Shape.stripe.covers(6, x, y) { return heraldic[purpure].color }
+      if Shape.stripe.covers(8, x, y) { heraldic[sable].color } else { none }
+    },
+  )
 
   expect plate.flagged.size == 1 and treatments(plate).count(found => found == :linework) == 2
 }
@@ -1467,7 +1479,7 @@ test "a doubtful or unmatched charge is listed on a blurred scan, as on a sharp 
     (sable, rgb_of(99, 54, 18), charge_place),
     (sable, rgb_of(0, 0, 100), charge_place),
     (argent, rgb_of(180, 190, 236), charge_place),
-    (1, rgb_of(221, 123, 40), Bounds { left: 35, top: 35, right: 44, bottom: 74 }),
+    (gold, rgb_of(221, 123, 40), Bounds { left: 35, top: 35, right: 44, bottom: 74 }),
     (vert, rgb_of(25, 75, 40), square_at(35, 42)),
   )
 
@@ -1557,7 +1569,7 @@ test "an odd shade that's barely 40 from its row is listed on a blurred scan too
 test "paper that's a little darker than parchment is paper, and its paints are known" {
   patches = [Patch(rgb_of(200, 157, 48), field_place), Patch(rgb_of(61, 79, 110), charge_place)]
   expect treatments(hatched_patches(rgb_of(210, 190, 150), patches))
-    == [:plain(argent), :hatched(1, 6), :hatched(azure, 8)]
+    == [:plain(argent), :hatched(gold, 6), :hatched(azure, 8)]
   expect treatments(hatched_patches(rgb_of(215, 195, 150), [
     Patch(rgb_of(63, 81, 110), field_place),
   ])) == [:plain(argent), :hatched(azure, 8)]
@@ -1573,11 +1585,11 @@ test "a plate gives the age that was allowed for, which is none if that's turned
 }
 
 test "faded gold isn't taken for dark paper, even if no paper shows" {
-  gold = rgb_of(246, 222, 126)
-  patches = [Patch(gold, field_place), Patch(rgb_of(120, 144, 204), charge_place)]
+  faded_gold = rgb_of(246, 222, 126)
+  patches = [Patch(faded_gold, field_place), Patch(rgb_of(120, 144, 204), charge_place)]
   expect treatments(hatched_patches(white_paper, patches))
-    == [:plain(argent), :hatched(1, 6), :hatched(azure, 8)]
-  expect treatments(hatched_patches(gold, patches)) == [:hatched(1, 8), :hatched(azure, 8)]
+    == [:plain(argent), :hatched(gold, 6), :hatched(azure, 8)]
+  expect treatments(hatched_patches(faded_gold, patches)) == [:hatched(gold, 8), :hatched(azure, 8)]
 }
 
 type Tenth = Int where 0 <= it <= 10
@@ -1712,7 +1724,7 @@ const chief_place = Bounds { ..field_place, bottom: 49 }
 fn hatched_stripe(row: Int) -> Plate {
   hatched_patches(white_paper, [
     field_of(azure),
-    Patch(heraldic[1].color, chief_place),
+    Patch(heraldic[gold].color, chief_place),
     Patch(heraldic[row].color, Bounds { left: 48, top: 50, right: 51, bottom: 89 }),
   ])
 }
@@ -1721,14 +1733,14 @@ test "a thin gold stripe that runs into a larger gold part is left open" {
   plate = hatched_stripe(1)
   for row in printed(plate)[54..=85] { expect row[46..54] == "##....##" }
   expect treatments(plate)
-    == [:plain(argent), :hatched(1, 8), :hatched(azure, 8), :hatched(azure, 8), :too_small(1)]
+    == [:plain(argent), :hatched(gold, 8), :hatched(azure, 8), :hatched(azure, 8), :too_small(gold)]
 }
 
 test "a thin sable stripe there is a drawn line" {
   plate = hatched_stripe(sable)
   expect printed(plate)[70][46..54] == "..####.."
   expect treatments(plate)
-    == [:plain(argent), :hatched(1, 8), :hatched(azure, 8), :linework, :hatched(azure, 8)]
+    == [:plain(argent), :hatched(gold, 8), :hatched(azure, 8), :linework, :hatched(azure, 8)]
 }
 
 type StripeWidth = Int where 3 <= it <= 7
@@ -1793,7 +1805,7 @@ test "no colored stripe is black for 12 pixels, whatever it runs into and whiche
 }
 
 test "a short sloping stripe is left open between thick outlines" {
-  expect_open_stripe(argent, 1, 6, 12, 74, 0, true, 3)
+  expect_open_stripe(argent, gold, 6, 12, 74, 0, true, 3)
 }
 
 type Teeth = List<StripeWidth> where it.size <= 9
@@ -1831,6 +1843,6 @@ test "stripes that leave each other no room for outlines are each open or listed
 test "a stripe is left open if its outlines leave room only for a line of its pattern" {
   red = heraldic[gules].color
   stripe = Bounds { left: 46, top: 50, right: 50, bottom: 89 }
-  patches = [field_of(1), Patch(red, chief_place), Patch(red, stripe)]
+  patches = [field_of(gold), Patch(red, chief_place), Patch(red, stripe)]
   expect printed(hatched_patches(white_paper, patches))[70][44..53] == "##.....##"
 }
