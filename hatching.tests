@@ -186,7 +186,7 @@ test "faded paint is known by the color that it had" {
 }
 
 test "the color halfway between any two is doubtful, even with nothing else to judge age by" {
-  first = each(1..5)
+  first = each(gold..=solid_black)
   pair = [tinctures[first], tinctures[each(0..first)]]
   (a, b) = (pair[0].color, pair[1].color)
   rgb = [(a.red, b.red), (a.green, b.green), (a.blue, b.blue)].map(((x, y)) => u8((Int(x) + y) / 2))
@@ -361,8 +361,8 @@ test "gray is hatched as a gray row of the table" {
   expect plate.flagged.is_empty()
 }
 
-// A row of the heraldic table from or to purpure.
-type HuedRow = Int where 1 <= it <= 5
+// A row of the heraldic table that has a hue.
+type HuedRow = Int where gold <= it <= purpure
 
 // The claim on `hatch` is about the areas and the yellowing as they were found. This is about
 // what was painted.
@@ -450,7 +450,7 @@ fn hatched_field(field: Int, wear: Wear, charge_at: fn(Int, Int) -> Rgb?) -> Pla
 }
 
 // Any row of the heraldic table but sable, on which black doesn't show.
-type PaintRow = Int where 0 <= it <= 5
+type PaintRow = Int where argent <= it <= purpure
 
 // README.md gives this limit: so much blur can leave nothing of nine dark pixels on a dark field.
 fn is_beyond_telling(field: Int, row: Int, shape: Shape, size: Int, wear: Wear) -> Bool {
@@ -838,7 +838,7 @@ test "a doubtful charge doesn't pull the estimated fading its own way" {
   expect treatment_of_mixture(azure, sable, gold, wear) is :doubtful(_, _)
 }
 
-type Row = Int where 0 <= it <= 6
+type Row = Int where argent <= it <= sable
 
 test "a paint halfway between two others gets neither, however the shield has aged" (
   first: Row,
@@ -1436,7 +1436,7 @@ test "a grainy line between the paper and red, blue, green or purple is even and
   expect_even_line(hatched_scan(grainy(scan, 6, u32(each(1..=3)))), 2)
 }
 
-type DarkRow = Int where 2 <= it <= 5
+type DarkRow = Int where gules <= it <= purpure
 
 test "a straight line beside a colored field is even and whole, whichever way it faces" (
   field: DarkRow,
@@ -1734,7 +1734,7 @@ fn hatched_stripe(row: Int) -> Plate {
 }
 
 test "a thin gold stripe that runs into a larger gold part is left open" {
-  plate = hatched_stripe(1)
+  plate = hatched_stripe(gold)
   for row in printed(plate)[54..=85] { expect row[46..54] == "##....##" }
   expect treatments(plate)
     == [:plain(argent), :hatched(gold, 8), :hatched(azure, 8), :hatched(azure, 8), :too_small(gold)]
