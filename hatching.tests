@@ -1,32 +1,24 @@
-import ./src/aging { Darkening }
+import ./src/aging { Aging, Darkening }
 import ./src/color { Rgb, gap, mix }
 import ./src/office {
-  Patch, argent, azure, charge_place, covers, field_of, field_place, gold, gules, heraldic, purpure,
-  sable, scan_of, square, square_at, top_color, vert, white_paper,
+  HuedRow, PaintRow, Patch, Row, argent, azure, charge_place, covers, cream_paper, field_of,
+  field_place, gold, gules, heraldic, heraldic_with, purpure, sable, square, square_at, vert,
+  white_paper,
 }
-import ./src/plate { Bounds, Treatment }
-import ./src/plates { given_row, hatched_row, printed, shown_row, treatment_at, treatments }
-import ./src/scans { Wear, blurred, bytes_of, grainy, painted, rgb_of, yellowed_paper }
+import ./src/palette { Palette }
+import ./src/picture { Frame }
+import ./src/plate { Bounds, Plate, Treatment }
+import ./src/plates {
+  expect_only_listed, given_row, hatched_row, is_blank_and_outlined, printed, shown_row,
+  treatment_at, treatments,
+}
+import ./src/scans { Wear, blurred, grainy, painted, rgb_of, yellowed_paper }
 import ./src/sketches { ink }
-
-// The rows from argent to azure are as in the heraldic table.
-const tinctures: List<Tincture> = [
-  Tincture { color: ink('.'), pattern: :blank },
-  Tincture { color: ink('y'), pattern: :dots },
-  Tincture { color: ink('r'), pattern: :lines(:upright) },
-  Tincture { color: ink('b'), pattern: :lines(:level) },
-  Tincture { color: ink('k'), pattern: :solid },
-]
-
-const solid_black = 4
-
-fn square_from(left: Size, top: Size, side: Size) -> Bounds {
-  Bounds { left, top, right: left + side - 1, bottom: top + side - 1 }
-}
-
-// Hatches a field that fills a square scan. Its color is named by its letter in a sketch.
-fn hatched(side: Side, field: u8, charges: [Patch], options: Options = Options {}) -> Plate {
-  hatch(side, side, scan_of(side, [square(ink(field), 0, side - 1)] + charges), tinctures, options)
+import ./tests/shapes { ChargeSize, Shape }
+import ./tests/shields {
+  Lean, Tenth, block_and_charge, expect_charge_is_kept, hatched, hatched_field, hatched_patches,
+  hatched_scan, is_beyond_telling, moved, palette_of, shield_on_paper, solid_black, square_from,
+  square_place, tinctures, treatment_from_middle,
 }
 
 test "a small charge is outlined, left blank and listed" {
@@ -294,44 +286,6 @@ test "a charge of three pixels by three keeps them all, and gets a closed outlin
     == ["#####", "#...#", "#...#", "#...#", "#####"]
 }
 
-fn hatched_scan(
-  scan: Picture,
-  rows: [Tincture] = heraldic,
-  options: Options = Options {},
-) -> Plate {
-  hatch(scan.frame.width, scan.frame.height, bytes_of(scan), rows, options)
-}
-
-const block_place = Bounds { left: 10, top: 10, right: 49, bottom: 49 }
-const square_place = Bounds { left: 65, top: 15, right: 89, bottom: 39 }
-
-// A soft scan whose areas are the paper, a large block and a charge, in that order.
-fn block_and_charge(paper: Rgb, block: Rgb, charge: Rgb, place: Bounds) -> Picture {
-  blurred(painted(Frame { width: 100, height: 60 }, (x, y) => {
-    if covers(block_place, x, y) { block } else if covers(place, x, y) { charge } else { paper }
-  }))
-}
-
-// Whether the charge is white inside, and outlined on each side. The outline lies in the charge if
-// that's roomier than the paper, and otherwise around it.
-fn is_blank_and_outlined(plate: Plate, place: Bounds) -> Bool {
-  (width, x, y) = (plate.width, (place.left + place.right) / 2, (place.top + place.bottom) / 2)
-  area = plate.area_map[y * width + x]
-  out = if plate.areas[area].room > plate.areas[0].room { 0 } else { 1 }
-  edges = [
-    (place.left - out, y),
-    (place.right + out, y),
-    (x, place.top - out),
-    (x, place.bottom + out),
-  ]
-  plate.areas[area].bounds == place
-    and edges.all(((column, row)) => plate.outline[row * width + column])
-    and every at, pixel in plate.pixels {
-      plate.area_map[at] != area or plate.outline[at] == (pixel == 0)
-    }
-    and not plate.outline[y * width + x]
-}
-
 test "a gray charge is left blank and listed" {
   (paper, block, charge, nearest) = each(
     (white_paper, rgb_of(200, 30, 40), rgb_of(138, 138, 138), purpure),
@@ -360,9 +314,6 @@ test "gray is hatched as a gray row of the table" {
   expect treatments(plate) == [:plain(argent), :hatched(gules, 8), :hatched(7, 6)]
   expect plate.flagged.is_empty()
 }
-
-// A row of the heraldic table that has a hue.
-type HuedRow = Int where gold <= it <= purpure
 
 // The claim on `hatch` is about the areas and the yellowing as they were found. This is about
 // what was painted.
@@ -418,43 +369,6 @@ test "a black or faded line on a soft scan is printed solid, and isn't listed" {
   expect every y in 10..=49 {
     plate.pixels[y * 100 + 70] == 0 and plate.pixels[y * 100 + 71] == 0
   }
-}
-
-type Shape = stripe | bend | square | roundel | star
-type ChargeSize = Int where 3 <= it <= 10
-
-// Whether a shape in the middle of a 48 by 48 scan covers a pixel. `size` is its width, except that
-// a star's points are twice that long.
-fn Shape.covers(self, size: Int, column: Int, row: Int) -> Bool {
-  middle = 24.0 + F64(size % 2) / 2.0
-  (x, y, half) = (F64(column) + 0.5 - middle, F64(row) + 0.5 - middle, F64(size) / 2.0)
-  match self {
-    :stripe => x.abs() < half and y.abs() < 16.0
-    :bend => (0.8 * x + 0.6 * y).abs() < half and (0.8 * y - 0.6 * x).abs() < 16.0
-    :square => x.abs() < half and y.abs() < half
-    :roundel => x * x + y * y < half * half + 0.5
-    :star => {
-      sides = [0.0, 72.0, 144.0, 216.0, 288.0].map(degrees => degrees.to_radians())
-      sides.count(angle => x * angle.sin() - y * angle.cos() > 1.2 * half) < 2
-    }
-  }
-}
-
-// Hatches a worn scan of a field on paper. `charge_at` gives the fresh color of what's on the
-// field.
-fn hatched_field(field: Int, wear: Wear, charge_at: fn(Int, Int) -> Rgb?) -> Plate {
-  shield = Bounds { left: 2, top: 2, right: 45, bottom: 45 }
-  hatched_scan(wear.scan(Frame { width: 48, height: 56 }, (x, y) => {
-    charge_at(x, y) else if covers(shield, x, y) { heraldic[field].color } else { white_paper }
-  }))
-}
-
-// Any row of the heraldic table but sable, on which black doesn't show.
-type PaintRow = Int where argent <= it <= purpure
-
-// README.md gives this limit: so much blur can leave nothing of nine dark pixels on a dark field.
-fn is_beyond_telling(field: Int, row: Int, shape: Shape, size: Int, wear: Wear) -> Bool {
-  size == 3 and shape is :square | :roundel and wear.blur_passes == 2 and min(field, row) >= gules
 }
 
 test "a scan that was painted without ink has no drawn lines" (
@@ -670,52 +584,11 @@ test "faded gold is still gold when its blurred edge is much of the bare paper" 
   expect hatched_row(treatment_at(plate, 32, 32)) == gold
 }
 
-type Tenth = Int where 0 <= it <= 10
-
-// Takes so many percent from the red, the green and the blue.
-fn darker(color: Rgb, losses: [Tenth; 3]) -> Rgb {
-  levels = [color.red, color.green, color.blue]
-  left = List.filled_by(3, i => u8((Int(levels[i]) * (100 - losses[i]) + 50) / 100))
-  rgb_of(left[0], left[1], left[2])
-}
-
-// A field that's 41 pixels wide, with a charge in its middle. Around it is a margin of paper, and
-// around that some of the scanner's white lid. `losses` darken all but the lid.
-fn shield_on_paper(
-  field: Rgb,
-  charge: Rgb,
-  margin: Int,
-  lid: Int,
-  wear: Wear,
-  losses: [Tenth; 3] = [0, 0, 0],
-) -> Picture {
-  middle = 20 + margin + lid
-  frame = Frame { width: 2 * middle + 1, height: 2 * middle + 1 }
-  Wear { ..wear, fade: 0, yellowing: 0 }.scan(frame, (x, y) => {
-    out = max((x - middle).abs(), (y - middle).abs())
-    if out > 20 + margin { return white_paper }
-    fresh = if out <= 7 { charge } else if out <= 20 { field } else { white_paper }
-    darker(wear.aged(fresh), losses)
-  })
-}
-
-// Returns the treatment of the pixel that's so far to the right of the middle.
-fn treatment_from_middle(plate: Plate, out: Int) -> Treatment {
-  treatment_at(plate, plate.width / 2 + out, plate.height / 2)
-}
-
 test "blue on yellowed paper is still blue when the scanner's lid shows around it" {
   blue = heraldic[azure].color
   wear = Wear { fade: 20, yellowing: 100, blur_passes: 1, grain: 0 }
   plate = hatched_scan(shield_on_paper(blue, blue, 4, 6, wear))
   expect treatment_from_middle(plate, 0) == :hatched(azure, 8)
-}
-
-// Returns the heraldic table with another color for one row.
-fn heraldic_with(row: Int, color: Rgb) -> List<Tincture> {
-  var rows = copy heraldic
-  rows[row].color = color
-  rows
 }
 
 test "heavy grain and blur don't hide that the paper inside a white lid has yellowed" {
@@ -838,8 +711,6 @@ test "a doubtful charge doesn't pull the estimated fading its own way" {
   expect treatment_of_mixture(azure, sable, gold, wear) is :doubtful(_, _)
 }
 
-type Row = Int where argent <= it <= sable
-
 test "a paint halfway between two others gets neither, however the shield has aged" (
   first: Row,
   second: Row,
@@ -858,48 +729,6 @@ test "a paint halfway between two others gets neither, however the shield has ag
 
   given = given_row(treatment_of_mixture(first, second, field, sharp))
   expect given != first and given != second
-}
-
-// Whether a pixel within `reach` of this one is on the other side of the shape's edge.
-fn Shape.has_edge_near(self, size: Int, x: Int, y: Int, reach: Int) -> Bool {
-  any row in y - reach..=y + reach {
-    any column in x - reach..=x + reach { @covers(size, column, row) != @covers(size, x, y) }
-  }
-}
-
-// Expects the area in the middle to be the charge, to within a pixel for each pass of blur, and to
-// have ink all around it.
-fn expect_charge_is_kept(field: Row, row: Row, shape: Shape, size: Int, wear: Wear) {
-  plate = hatched_field(field, wear, (x, y) => {
-    if shape.covers(size, x, y) { heraldic[row].color } else { none }
-  })
-
-  // All of a narrow charge is near its edge, so this makes sure that no long part of it is missing.
-  // That doesn't go for the tips of a star, which are thinner than the blur.
-  grounds = [plate.area_map[52 * 48], plate.area_map[5 * 48 + 5]]
-  pixels = List.filled_by(48 * 48, at => at)
-  kept = pixels.filter(at => not grounds.has(plate.area_map[at]))
-  expect shape == :star or every at in pixels {
-    not shape.covers(size, at % 48, at / 48) or any near in kept {
-      max((at % 48 - near % 48).abs(), (at / 48 - near / 48).abs()) <= 2 * wear.blur_passes
-    }
-  }
-
-  // A black charge can be several areas, since its thin parts are drawn lines.
-  is_charge = plate.area_map.map(area => {
-    area == plate.area_map[24 * 48 + 24] or (row == sable and not grounds.has(area))
-  })
-
-  for at in 0..is_charge.size {
-    (x, y) = (at % 48, at / 48)
-    expect is_charge[at] == shape.covers(size, x, y)
-      or shape.has_edge_near(size, x, y, wear.blur_passes)
-    if not is_charge[at] { continue }
-
-    for next in [at - 48, at - 1, at + 1, at + 48] {
-      expect is_charge[next] or plate.pixels[at] == 0 or plate.pixels[next] == 0
-    }
-  }
 }
 
 test "a sharp star keeps its points and its notches where they are black" {
@@ -1085,21 +914,6 @@ test "an edge that shades evenly over the caller's fringe width is absorbed" {
   expect 20 <= plate.areas[1].bounds.left <= 20 + width
 }
 
-// Hatches a scan of 100 by 100, whose colors are given as they are on the scan.
-fn hatched_patches(
-  paper: Rgb,
-  patches: [Patch],
-  blur_passes: Int = 0,
-  options: Options = Options {},
-) -> Plate {
-  wear = Wear { fade: 0, yellowing: 0, blur_passes, grain: 0 }
-  scan =
-    wear.scan(Frame { width: 100, height: 100 }, (x, y) => { top_color(patches, x, y) else paper })
-
-  hatched_scan(scan, heraldic, options)
-}
-
-const cream_paper = rgb_of(242, 232, 209)
 const orange = rgb_of(235, 140, 40)
 
 test "a large charge that would be read as its field is outlined, left blank and listed" {
@@ -1171,7 +985,6 @@ test "white or black that shades gradually to a color is one area" {
   expect plate.areas[0].pixel_count >= 90 * 100 and plate.flagged.is_empty()
 }
 
-type Lean = Int where -3 <= it <= 3
 type TintDistance = Int where 30 <= it <= 80
 type PatchSide = Int where 10 <= it <= 20
 
@@ -1179,16 +992,6 @@ type PatchSide = Int where 10 <= it <= 20
 data Tint { red: Lean, green: Lean, blue: Lean, distance: TintDistance }
 
 fn Tint.apply(self, color: Rgb) -> Rgb { moved(color, [@red, @green, @blue], @distance) }
-
-fn moved(color: Rgb, leans: [Lean; 3], distance: Int) -> Rgb {
-  [red, green, blue] = leans
-  scale = F64(distance) / F64(max(red * red + green * green + blue * blue, 1)).sqrt()
-  levels = [(color.red, red), (color.green, green), (color.blue, blue)].map(((level, lean)) => {
-    u8((F64(level) + F64(lean) * scale).round().to_int_clamped(0, 255))
-  })
-
-  rgb_of(levels[0], levels[1], levels[2])
-}
 
 // Whether a color is read as a row, even if wear moves each of its levels by `drift`.
 fn is_read_as(color: Rgb, row: Size, drift: Int, palette: Palette) -> Bool {
@@ -1482,17 +1285,6 @@ test "a line is whole even if its blur on the paper is as light as the field" {
   expect_even_line(hatched_scan(grainy(scan, 6, 3)), 2, true)
 }
 
-// Expects one listed area, which has this place and is blank inside its outline.
-fn expect_only_listed(plate: Plate, place: Bounds) {
-  expect plate.flagged.map(i => plate.areas[i].bounds) == [place]
-  area = plate.flagged[0]
-  expect plate.areas[area].treatment is :doubtful(_, _) | :unmatched(_)
-  expect plate.areas[area].room > 0
-  for at, pixel in plate.pixels {
-    if plate.area_map[at] == area { expect plate.outline[at] == (pixel == 0) }
-  }
-}
-
 test "a doubtful or unmatched charge is listed on a blurred scan, as on a sharp one" {
   (field, charge, place) = each(
     (sable, rgb_of(99, 54, 18), charge_place),
@@ -1506,12 +1298,6 @@ test "a doubtful or unmatched charge is listed on a blurred scan, as on a sharp 
   plate = hatched_patches(white_paper, patches, each(0, 1))
   expect_only_listed(plate, place)
   expect shown_row(treatment_at(plate, 20, 20)) == field
-}
-
-// The catalog tool's table, as a plate has aged it.
-fn palette_of(plate: Plate) -> Palette {
-  swatches = heraldic.map(tincture => Swatch(tincture.color, plate.aging))
-  Palette { swatches, aging: plate.aging, doubt_margin: 25, tolerance: 100 }
 }
 
 type DoubtfulSide = Int where 8 <= it <= 14

@@ -26,7 +26,23 @@ pub const vert = 4
 pub const purpure = 5
 pub const sable = 6
 
+pub type Row = Int where argent <= it <= sable
+
+// Any row of the heraldic table but sable, on which black doesn't show.
+pub type PaintRow = Int where argent <= it <= purpure
+
+// A row of the heraldic table that has a hue.
+pub type HuedRow = Int where gold <= it <= purpure
+
+// Returns the heraldic table with another color for one row.
+pub fn heraldic_with(row: Int, color: Rgb) -> List<Tincture> {
+  var rows = copy heraldic
+  rows[row].color = color
+  rows
+}
+
 pub const white_paper = rgb_of(255, 255, 255)
+pub const cream_paper = rgb_of(242, 232, 209)
 
 // The square that has these as its first and last columns, and as its first and last rows.
 pub fn square_at(first: Size, last: Size) -> Bounds {
