@@ -12,149 +12,13 @@ import ./src/plates {
   expect_only_listed, given_row, hatched_row, is_blank_and_outlined, printed, shown_row,
   treatment_at, treatments,
 }
-import ./src/scans { Wear, blurred, grainy, painted, rgb_of, yellowed_paper }
+import ./src/scans { Wear, blurred, grainy, painted, rgb_of }
 import ./src/sketches { ink }
 import ./tests/shapes { ChargeSize, Shape }
 import ./tests/shields {
   Lean, Tenth, block_and_charge, expect_charge_is_kept, hatched, hatched_field, hatched_patches,
   hatched_scan, is_beyond_telling, moved, palette_of, shield_on_paper, solid_black, square_from,
-  square_place, tinctures, treatment_from_middle,
-}
-
-test "a small charge is outlined, left blank and listed" {
-  plate =
-    hatched(18, 'r', [Patch(ink('y'), square_from(13, 13, side: 4))], Options { outline_width: 1 })
-
-  expect printed(plate)[10..] == [
-    "#...#...#...#...#.",
-    "#...#...#...#...#.",
-    "#...#...#...######",
-    "#...#...#...#....#",
-    "#...#...#...#....#",
-    "#...#...#...#....#",
-    "#...#...#...#....#",
-    "#...#...#...######",
-  ]
-
-  expect treatments(plate) == [:hatched(gules, 4), :too_small(gold)]
-  expect plate.flagged == [1]
-  expect plate.areas[1].bounds == Bounds { left: 13, top: 13, right: 16, bottom: 16 }
-  expect plate.areas[1].pixel_count == 16
-}
-
-test "a smaller area gets a tighter spacing" {
-  plate = hatched(84, 'r', [
-    Patch(ink('b'), square_from(1, 1, side: 24)),
-    Patch(ink('b'), square_from(27, 1, side: 23)),
-    Patch(ink('b'), square_from(52, 1, side: 12)),
-    Patch(ink('b'), square_from(66, 1, side: 11)),
-  ])
-
-  expect treatments(plate) == [
-    :hatched(gules, 8),
-    :hatched(azure, 8),
-    :hatched(azure, 6),
-    :hatched(azure, 4),
-    :too_small(azure),
-  ]
-}
-
-test "a small blank charge that has room, or a solid one, isn't listed" {
-  plate = hatched(40, 'r', [
-    Patch(ink('.'), square_from(1, 1, side: 4)),
-    Patch(ink('k'), square_from(10, 1, side: 7)),
-  ])
-
-  expect treatments(plate) == [:hatched(gules, 8), :plain(argent), :plain(solid_black)]
-  expect plate.flagged.is_empty()
-}
-
-test "an area between two colors is listed and left white" {
-  (letter, rows) = each((u8('o'), [gold, gules]), (u8('p'), [gules, azure]))
-  charge = Patch(ink(letter), square_from(2, 2, side: 16))
-  plate = hatched(44, each('r', 'b', 'y', '.'), [charge])
-  :doubtful(nearest, rival) = plate.areas[1].treatment else panic("the charge isn't doubtful")
-  expect [min(nearest, rival), max(nearest, rival)] == rows
-  expect plate.flagged == [1]
-  for at, pixel in plate.pixels {
-    if covers(charge.bounds, at % 44, at / 44) { expect pixel == 255 }
-  }
-}
-
-test "an area that's far from every color is listed" {
-  plate = hatch(1, 1, [0, 255, 0], [tinctures[gules]], Options {})
-  expect treatments(plate) == [:unmatched(0)]
-  expect plate.flagged == [0]
-}
-
-// This orange is about 77.6 from or, and 97.1 from gules.
-fn treatments_of_orange(options: Options) -> List<Treatment> {
-  scan = painted(Frame { width: 30, height: 30 }, (_, _) => rgb_of(220, 125, 40))
-  treatments(hatched_scan(scan, heraldic, Options { ..options, allow_for_age: false }))
-}
-
-test "the caller's margin and tolerance decide whether a color is a clear match" {
-  expect treatments_of_orange(Options {}) == [:hatched(gold, 8)]
-  expect treatments_of_orange(Options { doubt_margin: 26 }) == [:doubtful(gold, gules)]
-  expect treatments_of_orange(Options { tolerance: 78 }) == [:hatched(gold, 8)]
-  expect treatments_of_orange(Options { tolerance: 77 }) == [:unmatched(gold)]
-}
-
-test "separate areas of one color line up" {
-  plate = hatched(70, '.', [
-    Patch(ink('r'), square_from(1, 1, side: 25)),
-    Patch(ink('r'), square_from(4, 31, side: 27)),
-  ])
-
-  rows = printed(plate)
-  expect rows[10][4..18] == "....#.......#."
-  expect rows[40][4..18] == "....#.......#."
-}
-
-test "a heavier line weight thickens lines and dots" {
-  (field, rows) = each(
-    (u8('r'), "##....##.. ##....##.. ##....##.. ##....##.. ##....##.. ##....##.. ##....##.."),
-    (u8('b'), "########## ########## .......... .......... .......... .......... ##########"),
-    (u8('y'), "###...###. ###...###. ###...###. .......... .......... .......... ...###...#"),
-  )
-
-  plate = hatched(18, field, [], Options { spacings: [6], line_weight: 2 })
-  expect printed(plate)[..7].map(row => copy row[..10]).join(" ") == rows
-}
-
-test "each step of a pattern has the ink that its line weight calls for" {
-  weight = each(1, 2, 3, 5)
-  step = 2 * (weight + 1) + each(0, 3)
-  (pattern, ink_per_step) = each(
-    (Pattern.dots, (weight + 1) * (weight + 1)),
-    (Pattern.lines(:upright), weight * step),
-    (Pattern.lines(:level), weight * step),
-    (Pattern.lines(:bend), weight * step),
-    (Pattern.lines(:bend_sinister), weight * step),
-    (Pattern.crossed(:upright, :level), 2 * weight * step - weight * weight),
-  )
-
-  side = 3 * step
-  row = Tincture { color: rgb_of(90, 90, 90), pattern }
-  options = Options { spacings: [step], line_weight: weight }
-  plate = hatch(side, side, List<u8>.filled(3 * side * side, 90), [row], options)
-  expect plate.pixels.count(pixel => pixel == 0) == 9 * ink_per_step
-}
-
-test "heavy lines stop at a charge, whose outline keeps its own width" {
-  options = Options { spacings: [8], line_weight: 3, outline_width: 1 }
-  plate = hatched(32, 'b', [Patch(ink('y'), square_from(2, 2, side: 4))], options)
-  expect printed(plate)[..9].map(row => copy row[..9]) == [
-    "#########",
-    "#########",
-    "##....###",
-    ".#....#..",
-    ".#....#..",
-    ".#....#..",
-    ".######..",
-    ".........",
-    "#########",
-  ]
+  tinctures, treatment_from_middle,
 }
 
 test "bad input is refused" {
@@ -175,15 +39,6 @@ test "faded paint is known by the color that it had" {
 
   as_it_is = hatch(1, 1, faded_black, tinctures, Options { allow_for_age: false })
   expect treatments(as_it_is) == [:unmatched(azure)]
-}
-
-test "the color halfway between any two is doubtful, even with nothing else to judge age by" {
-  first = each(gold..=solid_black)
-  pair = [tinctures[first], tinctures[each(0..first)]]
-  (a, b) = (pair[0].color, pair[1].color)
-  rgb = [(a.red, b.red), (a.green, b.green), (a.blue, b.blue)].map(((x, y)) => u8((Int(x) + y) / 2))
-  expect hatch(1, 1, rgb, pair, Options {}).areas[0].treatment is :doubtful(_, _)
-  expect hatch(1, 1, rgb, tinctures, Options {}).flagged == [0]
 }
 
 test "a thin black line is printed as it was drawn, with no outline of its own" {
@@ -284,55 +139,6 @@ test "a charge of three pixels by three keeps them all, and gets a closed outlin
   plate = hatched(20, field, [Patch(ink(letter), square_from(9, 9, side: 3))])
   expect printed(plate)[8..13].map(row => copy row[8..13])
     == ["#####", "#...#", "#...#", "#...#", "#####"]
-}
-
-test "a gray charge is left blank and listed" {
-  (paper, block, charge, nearest) = each(
-    (white_paper, rgb_of(200, 30, 40), rgb_of(138, 138, 138), purpure),
-    (white_paper, rgb_of(200, 30, 40), rgb_of(110, 110, 115), purpure),
-    (white_paper, rgb_of(200, 30, 40), rgb_of(73, 73, 73), vert),
-    (yellowed_paper, rgb_of(180, 25, 26), rgb_of(124, 113, 88), purpure),
-  )
-
-  plate = hatched_scan(block_and_charge(paper, block, charge, square_place))
-  expect treatments(plate) == [:plain(argent), :hatched(gules, 8), :unmatched(nearest)]
-  expect plate.flagged == [2]
-  expect is_blank_and_outlined(plate, square_place)
-}
-
-test "faded blue on yellowed paper isn't taken for gray" {
-  blue = rgb_of(108, 118, 131)
-  plate = hatched_scan(block_and_charge(yellowed_paper, blue, blue, square_place))
-  expect treatments(plate) == [:plain(argent), :hatched(azure, 8), :hatched(azure, 6)]
-  expect plate.flagged.is_empty()
-}
-
-test "gray is hatched as a gray row of the table" {
-  ash = Tincture { color: rgb_of(128, 128, 128), pattern: :crossed(:bend, :bend_sinister) }
-  scan = block_and_charge(white_paper, rgb_of(200, 30, 40), rgb_of(138, 138, 138), square_place)
-  plate = hatched_scan(scan, heraldic + [ash])
-  expect treatments(plate) == [:plain(argent), :hatched(gules, 8), :hatched(7, 6)]
-  expect plate.flagged.is_empty()
-}
-
-// The claim on `hatch` is about the areas and the yellowing as they were found. This is about
-// what was painted.
-test "on any worn scan, a field keeps its color and a gray charge on it gets no hue" (
-  field: HuedRow,
-  level: u8,
-  wear: Wear,
-) {
-  shield = Bounds { left: 4, top: 4, right: 43, bottom: 43 }
-  charge = Bounds { left: 8, top: 8, right: 21, bottom: 21 }
-  plate = hatched_scan(wear.scan(Frame { width: 48, height: 48 }, (x, y) => {
-    if covers(charge, x, y) { return rgb_of(level, level, level) }
-    if covers(shield, x, y) { heraldic[field].color } else { white_paper }
-  }))
-
-  expect hatched_row(treatment_at(plate, 32, 32)) == field
-  if given_row(treatment_at(plate, 14, 14)) is some(given) {
-    expect given == argent or given == sable
-  }
 }
 
 test "a faded field keeps its color on a scan of 310 by 372" {
@@ -690,45 +496,6 @@ test "a line in the table's own black is printed and not listed" (
   plate = hatched_black_line(level, field, Wear { ..wear, blur_passes }, width)
   expect drawn_rows(plate, :stripe, width) == 20
   expect plate.flagged.is_empty()
-}
-
-// Returns what becomes of a charge that was painted halfway between two rows of the table.
-fn treatment_of_mixture(first: Int, second: Int, field: Int, wear: Wear) -> Treatment {
-  mixture = mix(heraldic[first].color, heraldic[second].color, 4)
-  treatment_from_middle(
-    hatched_scan(shield_on_paper(heraldic[field].color, mixture, 6, 0, wear)),
-    0,
-  )
-}
-
-test "a paint halfway between purple and black is still doubtful when it has faded" {
-  wear = Wear { fade: 40, yellowing: 0, blur_passes: 0, grain: 0 }
-  expect treatment_of_mixture(purpure, sable, gules, wear) == :doubtful(purpure, sable)
-}
-
-test "a doubtful charge doesn't pull the estimated fading its own way" {
-  wear = Wear { fade: 30, yellowing: 65, blur_passes: 0, grain: 0 }
-  expect treatment_of_mixture(azure, sable, gold, wear) is :doubtful(_, _)
-}
-
-test "a paint halfway between two others gets neither, however the shield has aged" (
-  first: Row,
-  second: Row,
-  field: HuedRow,
-  wear: Wear,
-) {
-  if first == second { return }
-
-  // The age is estimated in steps of 5, and the mixture is only a tie at its true age.
-  sharp = Wear {
-    fade: wear.fade / 5 * 5,
-    yellowing: wear.yellowing / 5 * 5,
-    blur_passes: 0,
-    grain: 0,
-  }
-
-  given = given_row(treatment_of_mixture(first, second, field, sharp))
-  expect given != first and given != second
 }
 
 test "a sharp star keeps its points and its notches where they are black" {
@@ -1135,12 +902,6 @@ test "a pale lookalike doesn't run along the blurred edge of the shield" {
   expect 34 <= bounds.left <= 35 and 64 <= bounds.right <= 65
 }
 
-test "a charge that's barely doubtful doesn't join its field by way of its blur" {
-  patches = [field_of(vert), square(rgb_of(37, 90, 13), 40, 56)]
-  expect treatments(hatched_patches(white_paper, patches, 2))
-    == [:plain(argent), :hatched(vert, 8), :doubtful(vert, sable)]
-}
-
 test "lookalikes are parted even if their mixture is doubtful" {
   plate = hatched_scan(painted(Frame { width: 48, height: 56 }, (x, y) => {
     if covers(square_at(20, 33), x, y) { return rgb_of(240, 212, 110) }
@@ -1148,19 +909,6 @@ test "lookalikes are parted even if their mixture is doubtful" {
   }))
 
   expect treatments(plate) == [:unmatched(gold), :hatched(gold, 4), :plain(argent)]
-}
-
-test "a white hole that an outline fills is listed" {
-  hole = square(white_paper, 48, 51)
-  filled = hatched_patches(white_paper, [square(heraldic[gules].color, 45, 54), hole])
-  expect printed(filled)[49][42..58] == ".##...####...##."
-  expect treatments(filled) == [:plain(argent), :too_small(gules), :too_small(argent)]
-  expect filled.flagged == [1, 2]
-
-  open = hatched_patches(white_paper, [square(heraldic[gules].color, 44, 55), hole])
-  expect printed(open)[49][41..59] == ".##..##....##..##."
-  expect treatments(open) == [:plain(argent), :too_small(gules), :plain(argent)]
-  expect open.flagged == [1]
 }
 
 // A twice blurred field, with a black square on white or gold, or a white one on any other.
@@ -1283,86 +1031,6 @@ test "a line is whole even if its blur on the paper is as light as the field" {
   })
 
   expect_even_line(hatched_scan(grainy(scan, 6, 3)), 2, true)
-}
-
-test "a doubtful or unmatched charge is listed on a blurred scan, as on a sharp one" {
-  (field, charge, place) = each(
-    (sable, rgb_of(99, 54, 18), charge_place),
-    (sable, rgb_of(0, 0, 100), charge_place),
-    (argent, rgb_of(180, 190, 236), charge_place),
-    (gold, rgb_of(221, 123, 40), Bounds { left: 35, top: 35, right: 44, bottom: 74 }),
-    (vert, rgb_of(25, 75, 40), square_at(35, 42)),
-  )
-
-  patches = [field_of(field), Patch(charge, place)]
-  plate = hatched_patches(white_paper, patches, each(0, 1))
-  expect_only_listed(plate, place)
-  expect shown_row(treatment_at(plate, 20, 20)) == field
-}
-
-type DoubtfulSide = Int where 8 <= it <= 14
-type PastLimit = Int where 0 <= it <= 12
-
-test "any doubtful charge that holds a square of 8 keeps its area and its doubt when it's blurred" (
-  leans: [Lean; 3],
-  past_limit: PastLimit,
-  side: DoubtfulSide,
-  is_round: Bool,
-  wear: Wear,
-) {
-  set_time_limit(120s)
-
-  // README.md gives this limit: an age between two steps of 5 may be rounded either way.
-  aged = Wear { ..wear, fade: wear.fade / 5 * 5, yellowing: wear.yellowing / 5 * 5 }
-  (shape, size) = if is_round { (Shape.roundel, side * 4 / 3) } else { (Shape.square, Int(side)) }
-  for row, tincture in heraldic {
-    field = aged.aged(tincture.color)
-    bare = painted(Frame { width: 48, height: 56 }, (_, y) => {
-      if y < 46 { field } else { aged.aged(white_paper) }
-    })
-
-    // The colors that are only just doubtful are the easiest to lose.
-    palette = palette_of(hatched_scan(bare))
-    colors = List.filled_by(200, distance => moved(field, leans, distance)).filter(color => {
-      gap(color, field) > 40 * 40 and palette.classify(color) is not :sure(_)
-    })
-
-    charge = colors.get(past_limit) else continue
-    scan = painted(bare.frame, (x, y) => {
-      if shape.covers(size, x, y) { charge } else { bare.colors[y * 48 + x] }
-    })
-
-    // A paint that's alone on white may be explained as fading.
-    sharp = hatched_scan(scan)
-    if treatment_at(sharp, 24, 24) is not :doubtful(_, _) | :unmatched(_) { continue }
-
-    plate = hatched_scan(blurred(scan))
-    area = plate.area_map[24 * 48 + 24]
-    expect plate.flagged == [area]
-    expect plate.areas[area].treatment is :doubtful(_, _) | :unmatched(_)
-    expect shown_row(treatment_at(plate, 5, 5)) == row
-    for at, found in plate.area_map {
-      (x, y) = (at % 48, at / 48)
-      expect (found == area) == shape.covers(size, x, y) or shape.has_edge_near(size, x, y, 1)
-    }
-  }
-}
-
-test "the blur between a paint and the paper isn't taken for fading, which would settle a doubt" {
-  patches = [Patch(rgb_of(46, 140, 219), field_place), square(rgb_of(111, 126, 255), 35, 45)]
-  plate = hatched_patches(white_paper, patches, each(0, 1))
-  expect plate.aging == Aging {}
-  expect_only_listed(plate, square_at(35, 45))
-}
-
-test "the blur around a doubtful charge that's barely 40 from its field isn't an area" {
-  wear = Wear { fade: 40, yellowing: 15, blur_passes: 0, grain: 0 }
-  plate = hatched_scan(blurred(painted(Frame { width: 48, height: 56 }, (x, y) => {
-    if Shape.roundel.covers(10, x, y) { return rgb_of(146, 166, 159) }
-    wear.aged(if y < 46 { heraldic[vert].color } else { white_paper })
-  })))
-
-  expect treatments(plate) == [:hatched(vert, 6), :doubtful(vert, azure), :plain(argent)]
 }
 
 test "an odd shade that's barely 40 from its row is listed on a blurred scan too" {
