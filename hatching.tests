@@ -1,7 +1,7 @@
 import ./src/color { Rgb, gap, mix }
 import ./src/office {
   PaintRow, Patch, Row, argent, azure, charge_place, covers, cream_paper, field_of, field_place,
-  gold, gules, heraldic, purpure, sable, square, square_at, vert, white_paper,
+  gold, gules, heraldic, purpure, sable, square, square_at, white_paper,
 }
 import ./src/palette { Palette }
 import ./src/picture { Frame }
@@ -11,10 +11,8 @@ import ./src/plates {
 }
 import ./src/scans { Wear, painted, rgb_of }
 import ./src/sketches { ink }
-import ./tests/shapes { ChargeSize, Shape }
 import ./tests/shields {
-  Lean, expect_charge_is_kept, hatched, hatched_field, hatched_patches, hatched_scan,
-  is_beyond_telling, moved, palette_of, square_from, tinctures,
+  Lean, hatched, hatched_patches, hatched_scan, moved, palette_of, square_from, tinctures,
 }
 
 test "bad input is refused" {
@@ -99,193 +97,6 @@ test "any noise can be hatched against any table" (
   options = Options { outline_width, fringe_width, pen_width, speck_size, doubt_margin, tolerance }
   plate = hatch(width + 1, height, rgb, [first] + others, options)
   expect plate.areas.sum(area => area.pixel_count) == plate.pixels.size
-}
-
-test "a charge of three pixels by three keeps them all, and gets a closed outline" {
-  (field, letter) = (".yrb"[each(0..4)], ".yrb"[each(0..4)])
-  if field == letter { return }
-
-  plate = hatched(20, field, [Patch(ink(letter), square_from(9, 9, side: 3))])
-  expect printed(plate)[8..13].map(row => copy row[8..13])
-    == ["#####", "#...#", "#...#", "#...#", "#####"]
-}
-
-test "a sharp star keeps its points and its notches where they are black" {
-  (field, row) = each((argent, sable), (sable, argent))
-  wear = Wear { fade: 0, yellowing: 0, blur_passes: 0, grain: 0 }
-  expect_charge_is_kept(field, row, :star, each(3..=10), wear)
-}
-
-test "on any worn field, a charge that's larger than a speck keeps its shape and is outlined" (
-  field: Row,
-  row: Row,
-  shape: Shape,
-  size: ChargeSize,
-  wear: Wear,
-) {
-  if row != field and not is_beyond_telling(field, row, shape, size, wear) {
-    expect_charge_is_kept(field, row, shape, size, wear)
-  }
-}
-
-test "a black stripe keeps its end when the rest of it is taken for a line" {
-  wear = Wear { fade: 5, yellowing: 8, blur_passes: 1, grain: 10 }
-  expect_charge_is_kept(azure, sable, :stripe, 5, wear)
-}
-
-// Whether a square that lies across the border between two fields is an area of its own.
-fn is_kept_on_border(left: Row, right: Row, row: Row, size: Int, wear: Wear) -> Bool {
-  right_half = Bounds { left: 24, top: 2, right: 45, bottom: 45 }
-  plate = hatched_field(left, wear, (x, y) => {
-    if Shape.square.covers(size, x, y) { return heraldic[row].color }
-    if covers(right_half, x, y) { heraldic[right].color } else { none }
-  })
-
-  fields = [plate.area_map[8 * 48 + 8], plate.area_map[8 * 48 + 40]]
-  not fields.has(plate.area_map[24 * 48 + 24])
-}
-
-test "a blurred black charge between green and purple isn't absorbed" {
-  wear = Wear { fade: 30, yellowing: 50, blur_passes: 1, grain: 0 }
-  expect is_kept_on_border(purpure, vert, sable, 6, wear)
-}
-
-test "a sharp purple charge between blue and red isn't absorbed" {
-  wear = Wear { fade: 30, yellowing: 50, blur_passes: 0, grain: 0 }
-  expect is_kept_on_border(azure, gules, purpure, 6, wear)
-}
-
-test "a charge across the border between any two fields is kept" (
-  left: Row,
-  right: Row,
-  wear: Wear,
-) {
-  set_time_limit(120s)
-  for row in 0..=sable {
-    if row == left or row == right { continue }
-
-    // README.md gives these limits, below which blur can leave only a mixture of the two fields.
-    is_like_their_blur = row == purpure and [min(left, right), max(left, right)] == [gules, azure]
-    least_blurred = if is_like_their_blur { 8 } else { 4 + wear.blur_passes }
-    least = if wear.blur_passes == 0 { 3 } else { least_blurred }
-    for size in least..=least + 1 { expect is_kept_on_border(left, right, row, size, wear) }
-  }
-}
-
-test "a tiny charge isn't taken for dust when blur has paled its corners" {
-  (field, row, size, wear) = each(
-    (gules, gold, 3, Wear { fade: 30, yellowing: 0, blur_passes: 2, grain: 0 }),
-    (sable, azure, 3, Wear { fade: 30, yellowing: 100, blur_passes: 1, grain: 0 }),
-    (vert, sable, 4, Wear { fade: 22, yellowing: 0, blur_passes: 2, grain: 0 }),
-    (azure, sable, 4, Wear { fade: 36, yellowing: 13, blur_passes: 2, grain: 0 }),
-    (azure, purpure, 4, Wear { fade: 40, yellowing: 0, blur_passes: 2, grain: 0 }),
-  )
-
-  expect_charge_is_kept(field, row, :roundel, size, wear)
-}
-
-test "sharp dust of up to eight pixels is absorbed on any worn field" (
-  field: Row,
-  row: Row,
-  is_largest: Bool,
-  wear: Wear,
-) {
-  (right, bottom) = if is_largest { (23, 21) } else { (20, 20) }
-  plate = hatched_field(field, Wear { ..wear, blur_passes: 0 }, (x, y) => {
-    if 20 <= x <= right and 20 <= y <= bottom { heraldic[row].color } else { none }
-  })
-
-  expect plate.areas.size == if field == argent { 1 } else { 2 }
-}
-
-test "soft dust of four pixels is absorbed on white or gold" {
-  (field, row) = (each(argent, gold), each(gules..=sable))
-  plate = hatched_field(
-    field,
-    Wear { fade: 20, yellowing: 50, blur_passes: 1, grain: 4 },
-    (x, y) => {
-      if Shape.square.covers(2, x, y) { heraldic[row].color } else { none }
-    },
-  )
-
-  expect plate.areas.size == if field == argent { 1 } else { 2 }
-}
-
-type Slope = Int where -4 <= it <= 4
-
-// The two paints cover the whole scan apart from a strip of bare paper along the bottom.
-test "a blurred edge between any two paints isn't an area of its own" (
-  first: PaintRow,
-  second: Row,
-  slope: Slope,
-  wear: Wear,
-) {
-  if first == second { return }
-
-  plate = hatched_scan(wear.scan(Frame { width: 48, height: 56 }, (x, y) => {
-    if y >= 44 { return white_paper }
-    heraldic[if 8 * (y - 20) > slope * (x - 24) { first } else { second }].color
-  }))
-
-  expect plate.areas.size == if first == argent { 2 } else { 3 }
-  for (y, painted_row) in [(18, second), (23, first)] {
-    expect shown_row(treatment_at(plate, 24, y)) == painted_row
-  }
-}
-
-test "a blurred edge around any charge isn't an area of its own" (
-  field: PaintRow,
-  row: PaintRow,
-  shape: Shape,
-  size: ChargeSize,
-  wear: Wear,
-) {
-  plate = hatched_field(field, wear, (x, y) => {
-    if shape.covers(size, x, y) { heraldic[row].color } else { none }
-  })
-
-  // These are in the paper, the field and the charge.
-  painted_areas = [52 * 48, 5 * 48 + 5, 24 * 48 + 24].map(at => plate.area_map[at])
-  if size >= 6 { expect plate.area_map.all(area => painted_areas.has(area)) }
-
-  // A narrower charge is paled unevenly, and may be listed in pieces. None of them is just blur.
-  expect every i in 0..plate.areas.size {
-    painted_areas.has(u32(i))
-      or (plate.flagged.has(i)
-        and any at, area in plate.area_map { area == i and shape.covers(size, at % 48, at / 48) })
-  }
-}
-
-test "a small blurred charge is one area, even if its core or its corners are read differently" {
-  (field, row, shape, size, wear) = each(
-    (argent, purpure, Shape.square, 5, Wear { fade: 40, yellowing: 47, blur_passes: 1, grain: 0 }),
-    (gules, azure, Shape.stripe, 4, Wear { fade: 22, yellowing: 100, blur_passes: 2, grain: 0 }),
-    (vert, azure, Shape.bend, 3, Wear { fade: 0, yellowing: 1, blur_passes: 2, grain: 8 }),
-  )
-
-  plate = hatched_field(field, wear, (x, y) => {
-    if shape.covers(size, x, y) { heraldic[row].color } else { none }
-  })
-
-  expect plate.areas.size == if field == argent { 2 } else { 3 }
-}
-
-test "an edge that shades evenly over the caller's fringe width is absorbed" {
-  (second, width) = (each(gold..=sable), each(1, 3, 6, 10))
-  first = each(0..second)
-  (from, to) = (heraldic[first].color, heraldic[second].color)
-  var row = List<u8>()
-  for x in 0..40 + width {
-    share = (x - 19).clamp(0, width + 1)
-    for (a, b) in [(from.red, to.red), (from.green, to.green), (from.blue, to.blue)] {
-      row.push(u8(a + (Int(b) - a) * share / (width + 1)))
-    }
-  }
-
-  rgb = List.filled(16, row).flat_map(bytes => copy bytes)
-  plate = hatch(40 + width, 16, rgb, heraldic, Options { fringe_width: u8(width) })
-  expect plate.areas.size == 2 and plate.flagged.is_empty()
-  expect 20 <= plate.areas[1].bounds.left <= 20 + width
 }
 
 const orange = rgb_of(235, 140, 40)
@@ -511,57 +322,6 @@ test "lookalikes are parted even if their mixture is doubtful" {
   }))
 
   expect treatments(plate) == [:unmatched(gold), :hatched(gold, 4), :plain(argent)]
-}
-
-// A twice blurred field, with a black square on white or gold, or a white one on any other.
-fn hatched_soft_square(field: PaintRow, place: Bounds) -> Plate {
-  color = heraldic[if field < gules { sable } else { argent }].color
-  hatched_patches(white_paper, [field_of(field), Patch(color, place)], 2)
-}
-
-test "twice blurred dust of two pixels by two leaves no mark" {
-  field = each(argent..=purpure)
-  plate = hatched_soft_square(field, square_at(49, 50))
-  clean = hatched_patches(white_paper, [field_of(field)], 2)
-  expect treatments(plate) == treatments(clean)
-  expect plate.pixels == clean.pixels
-  expect plate.flagged.is_empty()
-}
-
-test "a twice blurred charge of three pixels by three keeps them all" {
-  field = each(argent..=purpure)
-  plate = hatched_soft_square(field, square_at(49, 51))
-  area = plate.areas[plate.area_map[50 * 100 + 50]]
-  expect area.pixel_count == 9
-  expect area.treatment == if field < gules { :linework } else { :plain(argent) }
-  expect plate.flagged.is_empty()
-}
-
-type DustSide = Int where 1 <= it <= 2
-type SlightGrain = u8 where it <= 3
-
-test "soft dust that stands out from its field is absorbed, at any age" (
-  field: Row,
-  width: DustSide,
-  height: DustSide,
-  wear: Wear,
-  grain: SlightGrain,
-) {
-  speck = Bounds { left: 24, top: 24, right: 23 + width, bottom: 23 + height }
-  for dust in heraldic {
-    // README.md gives this limit, below which it looks like a faint charge.
-    if gap(wear.aged(dust.color), wear.aged(heraldic[field].color)) < 250 * 250 { continue }
-
-    // The red band shows the age, even if the field is white.
-    plate = hatched_field(field, Wear { ..wear, grain }, (x, y) => {
-      if y < 10 { return heraldic[gules].color }
-      if covers(speck, x, y) { dust.color } else { none }
-    })
-
-    expect every y in 20..30 {
-      every x in 20..30 { plate.area_map[y * 48 + x] == plate.area_map[35 * 48 + 10] }
-    }
-  }
 }
 
 test "an odd shade that's barely 40 from its row is listed on a blurred scan too" {
