@@ -130,13 +130,13 @@ export fn hatch(
     every area in result.areas { rules.has_fitting_spacing(area, options.spacings) }
   }
 
-  // An area's color comes from its own pixels. Which of them are blur or dust is left open.
+  // An area's color comes from its own pixels. Which of them count is left open.
   claim if succeeds {
-    any is_absorbed: List<Bool> {
+    any is_uncounted: List<Bool> {
       rules.has_true_colors(
         result,
         smooth(Picture.from_rgb(Frame { width, height }, rgb)).colors,
-        is_absorbed,
+        is_uncounted,
       )
     }
   }
@@ -235,7 +235,7 @@ export fn hatch(
 
   var regions = find_areas(picture, palette, options.flaws())
   plate = engrave_with_open_stripes(edit regions, picture, palette, options.tools(tinctures))
-  spec absorbed = regions.is_absorbed
+  spec uncounted = regions.is_uncounted
   spec pixels = regions.pixels(smooth(picture))
   spec paints = regions.paints
   proof matches.exceptions_agree(plate, palette, tinctures, options)
@@ -243,7 +243,7 @@ export fn hatch(
     sums_give_mean(pixels, i, paints[i], area.color)
   }
 
-  prove rules.has_true_colors(plate, smooth(picture).colors, absorbed)
+  prove rules.has_true_colors(plate, smooth(picture).colors, uncounted)
   prove every i in 0..plate.areas.size { rules.grid_of(plate).has_pixel(i) }
   plate
 }

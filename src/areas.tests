@@ -47,7 +47,7 @@ test "a speck is absorbed, and anything larger is kept" {
 
 test "dust doesn't tint the area that absorbs it, and all the rest of that area counts" {
   regions = find_areas(sketch("rrrRRR ryrRyR rrrRRR"), five_colors(), Flaws { speck_size: 1 })
-  expect written(regions.frame, at => if regions.is_absorbed[at] { '#' } else { '.' })
+  expect written(regions.frame, at => if regions.is_uncounted[at] { '#' } else { '.' })
     == "...... .#..#. ......"
   expect regions.paints.map(paint => paint.mean().red) == [188]
 }

@@ -8,7 +8,7 @@ import ./room { square_sides }
 // Makes each part of a line that's more than `widest` wide into a painted region.
 pub fn cut_out_blots(edit regions: Regions, picture: Picture, widest: Size) {
   is_blot = find_blots(regions, widest)
-  if is_blot.has(true) { regions.cut_out(picture, is_blot) }
+  if is_blot.has(true) { regions.split_dissolving_scraps(picture, is_blot) }
 }
 
 // Returns whether each pixel is in a square of linework whose side is more than `widest`.

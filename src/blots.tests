@@ -9,7 +9,7 @@ test "the blots are those found by trying every square" (painted: List<Cell>, wi
   regions = Regions {
     frame: Frame { width: 7, height: 6 },
     map: List.filled_by(42, at => u32(painted.has(at))),
-    is_absorbed: List.filled(42, false),
+    is_uncounted: List.filled(42, false),
     paints: [Paint { is_linework: true }, Paint {}],
   }
 

@@ -29,8 +29,8 @@ pub fn trim_burrs(edit regions: Regions, scan: Picture, aging: Aging) {
 
         if not is_burr(regions, scan, colors, Flank(regions, at, outer)) { return }
 
-        if not regions.is_absorbed[at] { counts[line] -= 1 }
-        (regions.map[at], regions.is_absorbed[at]) = (field, true)
+        if not regions.is_uncounted[at] { counts[line] -= 1 }
+        (regions.map[at], regions.is_uncounted[at]) = (field, true)
 
         // One burr can hide another.
         frame.visit_around(at, 1, next => waiting.push(next))

@@ -33,20 +33,20 @@ fn Bids.pop(edit self) -> Bid? {
 // first, so that a charge gets its thin limbs, which have no even paint. `scan` mustn't have been
 // smoothed as `picture` has, or the charge would lose its corners.
 pub fn grow(edit parts: Regions, regions: Regions, scan: Picture, picture: Picture, blur: u8) {
-  var is_open = copy parts.is_absorbed
-  var bids = Bids { best_costs: List.filled(is_open.size, u32.max_value()) }
-  for at in 0..is_open.size {
-    if is_open[at] { continue }
+  var is_gap = parts.find_gaps()
+  var bids = Bids { best_costs: List.filled(is_gap.size, u32.max_value()) }
+  for at in 0..is_gap.size {
+    if is_gap[at] { continue }
 
     start = Bid { cost: 0, at: u32(at), source: u32(at) }
-    bid_around(edit bids, start, is_open, regions, scan, picture, blur)
+    bid_around(edit bids, start, is_gap, regions, scan, picture, blur)
   }
 
   while bids.pop() is some(bid) {
-    if not is_open[bid.at] { continue }
+    if not is_gap[bid.at] { continue }
 
-    (parts.map[bid.at], is_open[bid.at]) = (parts.map[bid.source], false)
-    bid_around(edit bids, bid, is_open, regions, scan, picture, blur)
+    (parts.map[bid.at], is_gap[bid.at]) = (parts.map[bid.source], false)
+    bid_around(edit bids, bid, is_gap, regions, scan, picture, blur)
   }
 }
 
@@ -56,7 +56,7 @@ const beyond_any_color = 442
 fn bid_around(
   edit bids: Bids,
   from: Bid,
-  is_open: [Bool],
+  is_gap: [Bool],
   regions: Regions,
   scan: Picture,
   picture: Picture,
@@ -64,7 +64,7 @@ fn bid_around(
 ) {
   width = regions.frame.width
   regions.frame.visit_around(from.at, 1, next => {
-    if not is_open[next] or regions.map[next] != regions.map[from.at] { return }
+    if not is_gap[next] or regions.map[next] != regions.map[from.at] { return }
 
     // Another region's blur can have the very color of a part, which would then run all along
     // their border. So those pixels go last, and to the nearest part.

@@ -3,8 +3,8 @@
 import ./color { Rgb }
 import ./paint { Paint }
 
-// Each pixel's color and area, and whether it was absorbed, and so doesn't count.
-pub spec data Pixels { colors: [Rgb], map: [u32], is_absorbed: [Bool] }
+// Each pixel's color and area, and whether it's left out of that area's color.
+pub spec data Pixels { colors: [Rgb], map: [u32], is_uncounted: [Bool] }
 
 // Whether the area has pixels that count, and the color is their mean, to the nearest level.
 pub spec fn Pixels.has_mean(self, area: Int, color: Rgb) -> Bool {
@@ -24,7 +24,7 @@ pub spec fn Pixels.counted(self, area: Int, end: Int) -> [Rgb] {
   before = @counted(area, end - 1)
   if @map.get(end - 1) is some(owner)
       and owner == area
-      and @is_absorbed.get(end - 1) == false
+      and @is_uncounted.get(end - 1) == false
       and @colors.get(end - 1) is some(color) {
     before + [color]
   } else {

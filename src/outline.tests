@@ -36,7 +36,7 @@ test "every border has an outline, and every outline a border" (
   regions = Regions {
     frame: Frame { width: 7, height: 6 },
     map,
-    is_absorbed: List.filled(42, false),
+    is_uncounted: List.filled(42, false),
     paints: List.filled(3, Paint {}),
   }
 

@@ -97,7 +97,7 @@ fn find_suspects(
 }
 
 fn is_even(regions: Regions, picture: Picture, at: Size, fringe_width: u8) -> Bool {
-  not regions.is_absorbed[at] and not is_near_soft_edge(picture, at, fringe_width)
+  not regions.is_uncounted[at] and not is_near_soft_edge(picture, at, fringe_width)
 }
 
 // Two parts of one region that touch.
@@ -156,7 +156,7 @@ fn rejoin(edit parts: Regions, is_kept: [Bool], regions: Regions, palette: Palet
   pairs.sort_by(((a, b)) => (is_odd[a] != is_odd[b], gap(colors[a], colors[b])))
 
   is_counted =
-    List.filled_by(parts.map.size, at => is_kept[parts.map[at]] and not parts.is_absorbed[at])
+    List.filled_by(parts.map.size, at => is_kept[parts.map[at]] and not parts.is_uncounted[at])
   for part, edit paint in parts.paints {
     if not is_kept[part] { paint = Paint { is_linework: paint.is_linework } }
   }
@@ -165,9 +165,9 @@ fn rejoin(edit parts: Regions, is_kept: [Bool], regions: Regions, palette: Palet
     a.count == 0 or b.count == 0 or not are_two_paints(a.mean(), b.mean(), palette)
   })
 
-  parts.is_absorbed = List.filled_by(parts.map.size, at => {
+  parts.is_uncounted = List.filled_by(parts.map.size, at => {
     if parts.paints[parts.map[at]].count == 0 {
-      regions.is_absorbed[at]
+      regions.is_uncounted[at]
     } else {
       not is_counted[at]
     }

@@ -3,7 +3,7 @@ import ./picture { Frame }
 import ./sketches { five_colors, ink }
 
 // Returns how many regions come of one that's half gold and half orange.
-fn part_count(is_absorbed: fn(Size) -> Bool) -> Size {
+fn part_count(is_uncounted: fn(Size) -> Bool) -> Size {
   picture = painted(Frame { width: 20, height: 10 }, (x, _) => if x < 10 {
     ink('y')
   } else {
@@ -11,7 +11,7 @@ fn part_count(is_absorbed: fn(Size) -> Bool) -> Size {
   })
 
   var regions = Regions.connect(picture, [false; 200], _ => false, (_, _) => true)
-  regions.is_absorbed = List.filled_by(200, at => is_absorbed(at))
+  regions.is_uncounted = List.filled_by(200, at => is_uncounted(at))
   regions.paints = regions.measure_paints(picture)
   part_lookalikes(edit regions, picture, picture, five_colors(), 3, 7)
   regions.paints.size

@@ -6,17 +6,23 @@ import ./means { Pixels, adds_up }
 import ./paint { Paint }
 import ./picture { Frame, Picture }
 
-// `map` has a region's number for each pixel, which is its position in `paints`. A pixel that was
-// absorbed, as blur or dust, doesn't count toward its region's paint.
-pub data Regions { frame: Frame, map: List<u32>, is_absorbed: List<Bool>, paints: List<Paint> }
-  where map.size == frame.size() and is_absorbed.size == map.size
+pub data Regions {
+  frame: Frame,
+  // For each pixel, its region's number, which is its position in `paints`.
+  map: List<u32>,
+  // For each pixel, whether it's left out of its region's color, which it would only tint. That
+  // goes for blur, dust, rims, sharp points, and the parts that a lookalike has absorbed.
+  is_uncounted: List<Bool>,
+  paints: List<Paint>,
+} where map.size == frame.size() and is_uncounted.size == map.size
 
 // Stands in the map for a pixel that has no region yet. No frame has this many pixels.
 const unassigned: u32 = 0xFFFF_FFFF
 
 // Puts neighboring pixels in one region wherever `belong_together` says so. Pixels that only meet
 // at a corner are neighbors too, or a thin sloping stroke would fall to pieces. Those that are left
-// out have no region until `fill_gaps` is called. A region is linework if its first pixel is.
+// out are gaps, which have no region until they're given one, and aren't counted even then. A
+// region is linework if its first pixel is.
 pub fn Regions.connect(
   picture: Picture,
   is_linework: [Bool],
@@ -47,9 +53,12 @@ pub fn Regions.connect(
     paints.push(paint)
   }
 
-  is_absorbed = map.map(region => region == unassigned)
-  Regions { frame, map, is_absorbed, paints }
+  is_uncounted = map.map(region => region == unassigned)
+  Regions { frame, map, is_uncounted, paints }
 }
+
+// Returns whether each pixel has no region yet.
+pub fn Regions.find_gaps(self) -> List<Bool> { @map.map(region => region == unassigned) }
 
 // Gives each pixel that has no region to the neighboring one that's nearest to it in color, without
 // changing that region's paint. The gaps close a layer at a time from all sides, so a region can't
@@ -152,14 +161,15 @@ pub fn Regions.dissolve(edit self, picture: Picture, is_unwanted: [Bool]) {
   if not is_unwanted.has(true) or not is_unwanted.has(false) { return }
 
   for at in 0..@map.size {
-    if is_unwanted[@map[at]] { (@map[at], @is_absorbed[at]) = (unassigned, true) }
+    if is_unwanted[@map[at]] { (@map[at], @is_uncounted[at]) = (unassigned, true) }
   }
 
   @fill_gaps(picture)
   @renumber(List.filled_by(@paints.size, region => region))
 }
 
-// Returns the connected pieces that a cut leaves. Those that are cut off aren't linework.
+// Returns the connected pieces that a cut leaves. Those that are cut off aren't linework. A piece
+// is a scrap if none of its pixels were counted, so that it has no color.
 fn Regions.pieces(self, picture: Picture, is_cut: [Bool]) -> Regions {
   is_linework = List.filled_by(@map.size, at => @paints[@map[at]].is_linework and not is_cut[at])
   Regions.connect(
@@ -170,25 +180,24 @@ fn Regions.pieces(self, picture: Picture, is_cut: [Bool]) -> Regions {
   )
 }
 
-// Makes the cut pixels into painted regions of their own. No pixel changes sides, and one that was
-// absorbed only counts toward a color if its piece has no others.
-pub fn Regions.split_off(edit self, picture: Picture, is_cut: [Bool]) {
+// Makes the cut pixels into painted regions of their own, and moves no border. A scrap stays a
+// region, and gets its color from all of its pixels.
+pub fn Regions.split_keeping_scraps(edit self, picture: Picture, is_cut: [Bool]) {
   claim @frame == picture.frame
 
   var parts = @pieces(picture, is_cut)
-  parts.leave_out_of_colors(picture, at => @is_absorbed[at])
+  parts.leave_out_of_colors(picture, at => @is_uncounted[at])
   self = parts
 }
 
-// Makes the cut pixels into painted regions of their own, whose colors count all of them.
-pub fn Regions.cut_out(edit self, picture: Picture, is_cut: [Bool]) {
+// Makes the cut pixels into painted regions of their own, whose colors count all of them. A scrap
+// that the cut leaves behind is given to the regions around it.
+pub fn Regions.split_dissolving_scraps(edit self, picture: Picture, is_cut: [Bool]) {
   var parts = @pieces(picture, is_cut)
-
-  // A cut can leave a scrap that has only absorbed pixels, and so no color.
   var is_scrap = List.filled(parts.paints.size, true)
   for at in 0..@map.size {
-    parts.is_absorbed[at] = @is_absorbed[at] and not is_cut[at]
-    if not parts.is_absorbed[at] { is_scrap[parts.map[at]] = false }
+    parts.is_uncounted[at] = @is_uncounted[at] and not is_cut[at]
+    if not parts.is_uncounted[at] { is_scrap[parts.map[at]] = false }
   }
 
   parts.dissolve(picture, is_scrap)
@@ -198,21 +207,21 @@ pub fn Regions.cut_out(edit self, picture: Picture, is_cut: [Bool]) {
 
 // Stops counting some pixels toward their regions' paints, unless a region has no others.
 pub fn Regions.leave_out_of_colors(edit self, picture: Picture, is_tinted: fn(Size) -> Bool) {
-  is_pure = List.filled_by(@map.size, at => not @is_absorbed[at] and not is_tinted(at))
+  is_pure = List.filled_by(@map.size, at => not @is_uncounted[at] and not is_tinted(at))
   var has_pure = List.filled(@paints.size, false)
   for at, region in @map {
     if is_pure[at] { has_pure[region] = true }
   }
 
   for at in 0..@map.size {
-    if has_pure[@map[at]] { @is_absorbed[at] = not is_pure[at] }
+    if has_pure[@map[at]] { @is_uncounted[at] = not is_pure[at] }
   }
 
   @paints = @measure_paints(picture)
 }
 
 pub spec fn Regions.pixels(self, picture: Picture) -> Pixels {
-  Pixels { colors: picture.colors, map: @map, is_absorbed: @is_absorbed }
+  Pixels { colors: picture.colors, map: @map, is_uncounted: @is_uncounted }
 }
 
 // Adds up each region's paint afresh.
@@ -226,7 +235,7 @@ pub fn Regions.measure_paints(self, picture: Picture) -> List<Paint> {
   for at, region in @map {
     invariant every i, paint in paints { adds_up(paint, pixels.counted(i, at)) }
 
-    if not @is_absorbed[at] { paints[region].add(picture.colors[at]) }
+    if not @is_uncounted[at] { paints[region].add(picture.colors[at]) }
   }
 
   paints

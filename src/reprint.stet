@@ -40,7 +40,7 @@ pub fn reprint(first: Plate, rulings: [Ruling], tools: Tools) -> Plate {
   regions = Regions {
     frame: first.frame(),
     map: first.area_map.map(area => groups.numbers[area]),
-    is_absorbed: List.filled(first.area_map.size, false),
+    is_uncounted: List.filled(first.area_map.size, false),
     paints: List.filled(findings.size, Paint {}),
   }
 

@@ -40,7 +40,7 @@ test "the largest squares are those found by trying them all" (
   regions = Regions {
     frame: Frame { width: 6, height: 6 },
     map,
-    is_absorbed: List.filled(36, false),
+    is_uncounted: List.filled(36, false),
     paints: [Paint {}, Paint {}],
   }
 

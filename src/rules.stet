@@ -98,9 +98,9 @@ pub spec fn divides_areas(plate: Plate) -> Bool {
   }
 }
 
-// Each area's color is the mean of its own pixels, leaving out those that were absorbed.
-pub spec fn has_true_colors(plate: Plate, colors: [Rgb], is_absorbed: [Bool]) -> Bool {
-  pixels = Pixels { colors, map: plate.area_map, is_absorbed }
+// Each area's color is the mean of its own pixels, leaving out those that aren't counted.
+pub spec fn has_true_colors(plate: Plate, colors: [Rgb], is_uncounted: [Bool]) -> Bool {
+  pixels = Pixels { colors, map: plate.area_map, is_uncounted }
   every i, area in plate.areas { pixels.has_mean(i, area.color) }
 }
 

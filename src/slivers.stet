@@ -126,7 +126,7 @@ pub fn return_to_lines(edit regions: Regions, is_sliver: [Bool], palette: Palett
 
   for at in 0..regions.map.size {
     if lines[regions.map[at]] is some(line) {
-      (regions.map[at], regions.is_absorbed[at]) = (line, true)
+      (regions.map[at], regions.is_uncounted[at]) = (line, true)
     }
   }
 }

@@ -30,7 +30,7 @@ pub fn engrave_with_open_stripes(
     if not is_stripe.has(true) { return plate }
 
     picture = smooth(scan)
-    regions.split_off(picture, is_stripe)
+    regions.split_keeping_scraps(picture, is_stripe)
     regions.paints = regions.measure_paints(picture)
   }
 }
