@@ -2,6 +2,7 @@
 // one to the other in steps that are no larger than grain, so it has to be looked for on purpose.
 // A paint that's barely doubtful can have been joined in the same way, and counts as one here.
 
+import graph { UnionFind }
 import ./color { gap, gap_of }
 import ./edges { is_flat, is_near_soft_edge }
 import ./grain { grain }
@@ -50,8 +51,7 @@ pub fn part_lookalikes(
   is_kept = find_kept(parts, regions, picture, palette, widest_patch)
   if not is_kept.has(true) { return }
 
-  rejoin(edit parts, is_kept, regions, palette)
-  parts.paints = parts.measure_paints(picture)
+  rejoin(edit parts, is_kept, regions, picture, palette)
   regions = parts
 }
 
@@ -148,28 +148,50 @@ fn find_kept(
 
 // Puts each region's parts together again, short of joining two lookalikes. Those absorb the parts
 // that aren't kept, whose colors could otherwise bring them too close to be told apart.
-fn rejoin(edit parts: Regions, is_kept: [Bool], regions: Regions, palette: Palette) {
+fn rejoin(
+  edit parts: Regions,
+  is_kept: [Bool],
+  regions: Regions,
+  picture: Picture,
+  palette: Palette,
+) {
   // A part that touches two lookalikes goes to the one that it's more like.
   colors = parts.paints.map(paint => paint.mean())
   is_odd = colors.map(color => is_odd_shade(color, palette))
   var pairs = find_contacts(parts, regions).map(contact => contact.pair)
   pairs.sort_by(((a, b)) => (is_odd[a] != is_odd[b], gap(colors[a], colors[b])))
 
-  is_counted =
-    List.filled_by(parts.map.size, at => is_kept[parts.map[at]] and not parts.is_uncounted[at])
-  for part, edit paint in parts.paints {
-    if not is_kept[part] { paint = Paint { is_linework: paint.is_linework } }
+  // For the root of each set, the paint of the kept parts in it, if it has any.
+  var kept: List<Paint?> =
+    List.filled_by(is_kept.size, i => if is_kept[i] { parts.paints[i] } else { none })
+  var sets = UnionFind()
+  for (first, second) in pairs {
+    (a, b) = (sets.find(first), sets.find(second))
+    if a == b or must_stay_apart(kept[a], kept[b], palette) { continue }
+
+    _ = sets.union(a, b)
+    kept[sets.find(a)] = combined(kept[a], kept[b])
   }
 
-  parts.join_pairs(pairs, (a, b) => {
-    a.count == 0 or b.count == 0 or not are_two_paints(a.mean(), b.mean(), palette)
-  })
-
-  parts.is_uncounted = List.filled_by(parts.map.size, at => {
-    if parts.paints[parts.map[at]].count == 0 {
-      regions.is_uncounted[at]
-    } else {
-      not is_counted[at]
+  // A region that has no lookalikes is whole again, and counts the pixels that it did before.
+  has_lookalike = sets.labels(kept.size).map(root => kept[root] is not none)
+  for at, part in parts.map {
+    if not has_lookalike[part] {
+      parts.is_uncounted[at] = regions.is_uncounted[at]
+    } else if not is_kept[part] {
+      parts.is_uncounted[at] = true
     }
-  })
+  }
+
+  parts.join_sets(picture, sets)
+}
+
+fn must_stay_apart(a: Paint?, b: Paint?, palette: Palette) -> Bool {
+  a is some(first) and b is some(second) and are_two_paints(first.mean(), second.mean(), palette)
+}
+
+fn combined(a: Paint?, b: Paint?) -> Paint? {
+  var paint = a else return b
+  if b is some(other) { paint.mix_in(other) }
+  paint
 }

@@ -133,6 +133,12 @@ pub fn Regions.join_pairs(edit self, pairs: [(u32, u32)], should_join: fn(Paint,
   @renumber(sets.labels(@paints.size))
 }
 
+// Makes each set into one region, and adds up the paints afresh. A set is linework if its root is.
+pub fn Regions.join_sets(edit self, picture: Picture, sets: UnionFind) {
+  @renumber(sets.labels(@paints.size))
+  @paints = @measure_paints(picture)
+}
+
 inline fn join(
   edit sets: UnionFind,
   edit paints: List<Paint>,
