@@ -16,7 +16,7 @@ fn find_blots(regions: Regions, widest: Size) -> List<Bool> {
   width = regions.frame.width
 
   // This comes to hold how far up and left a blot reaches from each pixel.
-  var reaches = square_sides(regions)
+  var reaches = square_sides(regions.layout())
   for at, edit reach in reaches {
     if reach <= widest or not regions.paints[regions.map[at]].is_linework { reach = 0 }
   }

@@ -41,7 +41,7 @@ pub fn confirm_lines(
     }
   }
 
-  widths = largest_squares(regions)
+  widths = largest_squares(regions.layout())
 
   // A faint line has nearly the color of its field, so that color is no evidence against it.
   fields = find_own_fields(regions, colors, readings)

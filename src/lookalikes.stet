@@ -95,7 +95,7 @@ fn find_lookalikes(
     }
   }
 
-  is_large = find_wider(regions, widest_patch)
+  is_large = find_wider(regions.layout(), widest_patch)
   var lookalikes = List<u32?>.filled(colors.size, none)
   for at, region in regions.map {
     invariant every i, found in lookalikes {

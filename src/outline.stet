@@ -1,7 +1,7 @@
 // Decides which pixels the outlines cover.
 
 import ./borders { Borders, is_under_pen }
-import ./regions { Regions }
+import ./layout { Layout }
 import ./room { largest_squares }
 import ./squares { Grid }
 
@@ -11,20 +11,20 @@ pub type OutlineWidth = u8 where it >= 1
 // Returns whether each pixel is part of an outline. An outline lies wholly in the roomier of the
 // two areas that it divides, so a small charge keeps all of its pixels. An area that's printed in
 // solid black shows its own edge, and gets none around it.
-pub fn trace_outlines(regions: Regions, is_solid: [Bool], width: OutlineWidth) -> List<Bool> {
-  spec grid = Grid { width: regions.frame.width, map: regions.map, is_taken: [] }
+pub fn trace_outlines(layout: Layout, is_solid: [Bool], width: OutlineWidth) -> List<Bool> {
+  spec grid = Grid { width: layout.frame.width, map: layout.map, is_taken: [] }
   spec plan = Borders { grid, is_solid, thickness: width }
 
-  claim result.size == regions.map.size
+  claim result.size == layout.map.size
   claim every at in 0..result.size { result[at] == plan.is_outlined(at) }
 
-  rooms = largest_squares(regions)
+  rooms = largest_squares(layout)
   prove every a in 0..rooms.size {
     every b in 0..rooms.size { grid.is_roomier(a, b) == (rooms[a] > rooms[b]) }
   }
 
-  var outline = List.filled(regions.map.size, false)
-  for center, inner in regions.map {
+  var outline = List.filled(layout.map.size, false)
+  for center, inner in layout.map {
     invariant every at in 0..outline.size {
       outline[at] == any done in 0..center { plan.inks(done, at) }
     }
@@ -32,10 +32,10 @@ pub fn trace_outlines(regions: Regions, is_solid: [Bool], width: OutlineWidth) -
     if is_solid[inner] { continue }
 
     spec before = outline
-    regions.frame.visit_sides(center, next => {
-      outer = regions.map[next]
+    layout.frame.visit_sides(center, next => {
+      outer = layout.map[next]
       if outer != inner and bears_outline(rooms, outer, inner) {
-        press_pen(edit outline, regions, center, outer, width)
+        press_pen(edit outline, layout, center, outer, width)
       }
     })
 
@@ -51,23 +51,23 @@ fn bears_outline(rooms: [Size], area: u32, neighbor: u32) -> Bool {
 }
 
 // Marks the pixels of an area that are under the pen, which is round.
-fn press_pen(edit outline: List<Bool>, regions: Regions, center: Size, area: u32, radius: u8) {
-  require outline.size == regions.map.size, center < regions.map.size
+fn press_pen(edit outline: List<Bool>, layout: Layout, center: Size, area: u32, radius: u8) {
+  require outline.size == layout.map.size, center < layout.map.size
 
-  claim outline.size == regions.map.size
+  claim outline.size == layout.map.size
   claim every at in 0..outline.size {
     outline[at]
       == ((old outline)[at]
-        or (regions.map[at] == area and is_under_pen(regions.frame.width, center, at, radius)))
+        or (layout.map[at] == area and is_under_pen(layout.frame.width, center, at, radius)))
   }
 
-  frame = regions.frame
+  frame = layout.frame
   (x, y) = (center % frame.width, center / frame.width)
   for row in max(y - radius, 0)..min(y + radius + 1, frame.height) {
     invariant every at in 0..outline.size {
       outline[at]
         == ((old outline)[at]
-          or (regions.map[at] == area
+          or (layout.map[at] == area
             and is_under_pen(frame.width, center, at, radius)
             and at / frame.width < row))
     }
@@ -75,7 +75,7 @@ fn press_pen(edit outline: List<Bool>, regions: Regions, center: Size, area: u32
     for column in max(x - radius, 0)..min(x + radius + 1, frame.width) {
       // The 1 lets the thinnest pen reach around a corner.
       (across, down, near) = (column - x, row - y, row * frame.width + column)
-      if regions.map[near] == area and across * across + down * down <= Int(radius) * radius + 1 {
+      if layout.map[near] == area and across * across + down * down <= Int(radius) * radius + 1 {
         outline[near] = true
       }
     }

@@ -1,5 +1,4 @@
 import ./areas { find_areas }
-import ./paint { Paint }
 import ./sketches { five_colors, ink, sketch, written }
 import ./picture { Frame }
 
@@ -7,7 +6,7 @@ import ./picture { Frame }
 fn outlines_of(text: Str, width: OutlineWidth) -> Text {
   regions = find_areas(sketch(text), five_colors())
   is_solid = regions.paints.map(paint => paint.mean() == ink('k'))
-  outline = trace_outlines(regions, is_solid, width)
+  outline = trace_outlines(regions.layout(), is_solid, width)
   written(regions.frame, at => if outline[at] { '#' } else { '.' })
 }
 
@@ -33,14 +32,8 @@ test "every border has an outline, and every outline a border" (
   width: Pen,
 ) {
   map = List.filled_by(42, at => if third.has(at) { u32(2) } else { u32(second.has(at)) })
-  regions = Regions {
-    frame: Frame { width: 7, height: 6 },
-    map,
-    is_uncounted: List.filled(42, false),
-    paints: List.filled(3, Paint {}),
-  }
-
-  outline = trace_outlines(regions, [false, false, false], width)
+  layout = Layout { frame: Frame { width: 7, height: 6 }, map, region_count: 3 }
+  outline = trace_outlines(layout, [false, false, false], width)
   for a in 0..42 {
     var is_near_border = false
     for b in 0..42 {

@@ -127,7 +127,7 @@ fn find_kept(
   palette: Palette,
   widest_patch: Size,
 ) -> List<Bool> {
-  is_large = find_wider(parts, widest_patch)
+  is_large = find_wider(parts.layout(), widest_patch)
   shows_lid = find_lids(parts, picture)
   var is_kept = List.filled(is_large.size, false)
   for contact in find_contacts(parts, regions) {

@@ -2,6 +2,7 @@
 
 import ./aging { Aging }
 import ./color { Rgb }
+import ./layout { Layout }
 import ./line_limits { confirm_lines }
 import ./lookalikes { is_withheld, read_regions }
 import ./means
@@ -123,7 +124,7 @@ pub data Tools {
 }
 
 // Makes the first plate, on which the library decides what each region is.
-pub fn engrave(take regions: Regions, palette: Palette, tools: Tools) -> Plate {
+pub fn engrave(regions: Regions, palette: Palette, tools: Tools) -> Plate {
   require tools.widest_line <= tools.widest_patch
 
   claim result.width == regions.frame.width and result.height == regions.frame.height
@@ -181,7 +182,7 @@ pub fn engrave(take regions: Regions, palette: Palette, tools: Tools) -> Plate {
   colors = regions.paints.map(paint => paint.mean())
   readings = read_regions(regions, colors, palette, tools.widest_patch)
   is_line = confirm_lines(regions, colors, readings, palette, tools.widest_line)
-  points = find_middles(regions)
+  points = find_middles(regions.layout())
   findings = List.filled_by(colors.size, i => Finding {
     role: if is_line[i] { :line } else { :paint(readings[i]) },
     color: colors[i],
@@ -189,7 +190,7 @@ pub fn engrave(take regions: Regions, palette: Palette, tools: Tools) -> Plate {
     is_ruled: false,
   })
 
-  plate = print(regions, findings, palette.aging, tools)
+  plate = print(regions.frame, regions.map, findings, palette.aging, tools)
   prove colors == plate.areas.map(each => each.color)
 
   prove every i, area in plate.areas { is_line[i] == (area.treatment == :linework) }
@@ -220,14 +221,20 @@ pub fn engrave(take regions: Regions, palette: Palette, tools: Tools) -> Plate {
   plate
 }
 
-// Outlines, measures and hatches the regions, given what each is taken for.
-pub fn print(take regions: Regions, findings: [Finding], aging: Aging, tools: Tools) -> Plate {
-  require findings.size == regions.paints.size
+// Outlines, measures and hatches the areas, given what each is taken for.
+pub fn print(
+  frame: Frame,
+  take area_map: List<u32>,
+  findings: [Finding],
+  aging: Aging,
+  tools: Tools,
+) -> Plate {
+  require area_map.size == frame.size()
 
-  claim result.width == regions.frame.width and result.height == regions.frame.height
+  claim result.width == frame.width and result.height == frame.height
   claim result.aging == aging
   claim rules.has_shape(result)
-  claim result.area_map == regions.map and result.areas.size == findings.size
+  claim result.area_map == area_map and result.areas.size == findings.size
   claim every i, area in result.areas {
     area.finding() == Finding { ..findings[i], named_spacing: none }
   }
@@ -250,9 +257,10 @@ pub fn print(take regions: Regions, findings: [Finding], aging: Aging, tools: To
     finding.role == :line or (finding.role is :paint(:sure(row)) and tools.patterns[row] == :solid)
   })
 
-  outline = trace_outlines(regions, is_solid, tools.outline_width)
-  rooms = largest_squares(regions, outline)
-  extents = measure_extents(regions)
+  layout = Layout { frame, map: area_map, region_count: findings.size }
+  outline = trace_outlines(layout, is_solid, tools.outline_width)
+  rooms = largest_squares(layout, outline)
+  extents = measure_extents(layout)
   areas = List.filled_by(findings.size, i => Area {
     treatment: tools.treat(findings[i], rooms[i]),
     color: findings[i].color,
@@ -270,9 +278,8 @@ pub fn print(take regions: Regions, findings: [Finding], aging: Aging, tools: To
     if needs_review(area.treatment) { flagged.push(i) }
   }
 
-  frame = regions.frame
   pixels = List.filled_by(frame.size(), at => {
-    treatment = areas[regions.map[at]].treatment
+    treatment = areas[area_map[at]].treatment
     if outline[at] or tools.inks(treatment, at % frame.width, at / frame.width) {
       black
     } else {
@@ -286,7 +293,7 @@ pub fn print(take regions: Regions, findings: [Finding], aging: Aging, tools: To
     pixels,
     areas,
     flagged,
-    area_map: regions.map,
+    area_map,
     outline,
     aging,
   }
@@ -322,11 +329,11 @@ fn Tools.inks(self, treatment: Treatment, x: Size, y: Size) -> Bool {
 
 data Extent { bounds: Bounds, pixel_count: Size }
 
-fn measure_extents(regions: Regions) -> List<Extent> {
-  frame = regions.frame
+fn measure_extents(layout: Layout) -> List<Extent> {
+  frame = layout.frame
   nothing = Bounds { left: frame.width, top: frame.height, right: 0, bottom: 0 }
-  var extents = List.filled(regions.paints.size, Extent { bounds: nothing, pixel_count: 0 })
-  for at, region in regions.map {
+  var extents = List.filled(layout.region_count, Extent { bounds: nothing, pixel_count: 0 })
+  for at, region in layout.map {
     (x, y) = (at % frame.width, at / frame.width)
     edit extent = extents[region]
     extent.pixel_count += 1

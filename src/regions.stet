@@ -2,6 +2,7 @@
 
 import graph { UnionFind }
 import ./color { Rgb, gap }
+import ./layout { Layout }
 import ./means { Pixels, adds_up }
 import ./paint { Paint }
 import ./picture { Frame, Picture }
@@ -15,6 +16,10 @@ pub data Regions {
   is_uncounted: List<Bool>,
   paints: List<Paint>,
 } where map.size == frame.size() and is_uncounted.size == map.size
+
+pub fn Regions.layout(self) -> Layout {
+  Layout { frame: @frame, map: @map, region_count: @paints.size }
+}
 
 // Stands in the map for a pixel that has no region yet. No frame has this many pixels.
 const unassigned: u32 = 0xFFFF_FFFF

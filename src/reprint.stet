@@ -4,10 +4,8 @@
 import ./heirs
 import ./joins { Groups, group_areas }
 import ./obedience { Review }
-import ./paint { Paint }
 import ./pattern { Spacing }
 import ./plate { Finding, Plate, Tools, print }
-import ./regions { Regions }
 import ./rules
 import ./rulings { Refusal, Ruling, Verdict, assign_rulings }
 
@@ -36,15 +34,8 @@ pub fn reprint(first: Plate, rulings: [Ruling], tools: Tools) -> Plate {
     if assigned[head] is some(i) { overrule(finding, rulings[i].verdict) } else { finding }
   })
 
-  // Printing takes the colors from the findings, and only the shapes from the regions.
-  regions = Regions {
-    frame: first.frame(),
-    map: first.area_map.map(area => groups.numbers[area]),
-    is_uncounted: List.filled(first.area_map.size, false),
-    paints: List.filled(findings.size, Paint {}),
-  }
-
-  plate = print(regions, findings, first.aging, tools)
+  area_map = first.area_map.map(area => groups.numbers[area])
+  plate = print(first.frame(), area_map, findings, first.aging, tools)
   proof heirs.groups_become_heirs(plate, review, groups, tools)
   plate
 }

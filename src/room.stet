@@ -1,27 +1,27 @@
 // Measures how much room each area has, and chooses a spacing that fits in it.
 
+import ./layout { Layout }
 import ./pattern { Spacing }
 import ./picture { Point, Side }
-import ./regions { Regions }
 import ./squares { Grid, corner_splits, middle_is_inside }
 
 // Returns, for each region, the side of the largest square in it that has no taken pixel. If
 // `is_taken` is empty, none is.
-pub fn largest_squares(regions: Regions, is_taken: [Bool] = []) -> List<Size> {
-  spec grid = Grid { width: regions.frame.width, map: regions.map, is_taken }
+pub fn largest_squares(layout: Layout, is_taken: [Bool] = []) -> List<Size> {
+  spec grid = Grid { width: layout.frame.width, map: layout.map, is_taken }
 
-  claim result.size == regions.paints.size
+  claim result.size == layout.region_count
   claim every region, side in result { grid.is_largest(region, side) }
 
-  sides = square_sides(regions, is_taken)
-  var largest = List<Size>.filled(regions.paints.size, 0)
+  sides = square_sides(layout, is_taken)
+  var largest = List<Size>.filled(layout.region_count, 0)
   for at, side in sides {
     invariant every region, found in largest { grid.fits(region, found) }
     invariant every done in 0..at {
-      regions.map[done] < largest.size and sides[done] <= largest[regions.map[done]]
+      layout.map[done] < largest.size and sides[done] <= largest[layout.map[done]]
     }
 
-    region = regions.map[at]
+    region = layout.map[at]
     largest[region] = max(largest[region], side)
   }
 
@@ -30,37 +30,37 @@ pub fn largest_squares(regions: Regions, is_taken: [Bool] = []) -> List<Size> {
 
 // Returns the middle of each region's largest square, with halves rounded down. Of equal squares it
 // takes the topmost, and then the leftmost.
-pub fn find_middles(regions: Regions) -> List<Point> {
-  spec grid = Grid { width: regions.frame.width, map: regions.map, is_taken: [] }
+pub fn find_middles(layout: Layout) -> List<Point> {
+  spec grid = Grid { width: layout.frame.width, map: layout.map, is_taken: [] }
 
-  claim result.size == regions.paints.size
+  claim result.size == layout.region_count
   claim every region, point in result {
     if grid.has_pixel(region) {
       grid.is_middle(region, point) and grid.is_free(region, point.x, point.y)
     }
   }
 
-  sides = square_sides(regions)
+  sides = square_sides(layout)
   prove every at in 0..sides.size { sides[at] > 0 } by { corner_splits(grid, at, 1) }
 
-  var largest = List.filled(regions.paints.size, Square { corner: 0, side: 0 })
+  var largest = List.filled(layout.region_count, Square { corner: 0, side: 0 })
   for corner, side in sides {
     invariant every i, found in largest {
       found.side == 0
         or (found.corner < corner
-          and regions.map[found.corner] == i
+          and layout.map[found.corner] == i
           and sides[found.corner] == found.side)
     }
 
     invariant every done in 0..corner {
-      regions.map[done] < largest.size and largest[regions.map[done]].beats(done, sides[done])
+      layout.map[done] < largest.size and largest[layout.map[done]].beats(done, sides[done])
     }
 
-    region = regions.map[corner]
+    region = layout.map[corner]
     if side > largest[region].side { largest[region] = Square { corner, side } }
   }
 
-  middles = largest.map(square => square.middle(regions.frame.width))
+  middles = largest.map(square => square.middle(layout.frame.width))
   prove every i, point in middles {
     if grid.has_pixel(i) {
       grid.is_middle(i, point) and grid.is_free(i, point.x, point.y)
@@ -84,27 +84,27 @@ fn Square.middle(self, width: Side) -> Point {
 }
 
 // Returns whether each region holds a square that's wider than `width`.
-pub fn find_wider(regions: Regions, width: Size) -> List<Bool> {
-  spec grid = Grid { width: regions.frame.width, map: regions.map, is_taken: [] }
+pub fn find_wider(layout: Layout, width: Size) -> List<Bool> {
+  spec grid = Grid { width: layout.frame.width, map: layout.map, is_taken: [] }
 
-  claim result.size == regions.paints.size
+  claim result.size == layout.region_count
   claim every region, is_wider in result { is_wider == grid.fits(region, width + 1) }
 
-  largest_squares(regions).map(side => side > width)
+  largest_squares(layout).map(side => side > width)
 }
 
 // Returns, for each pixel, the side of the largest square that has its bottom right corner there,
 // lies in one region and has no taken pixel.
-pub fn square_sides(regions: Regions, is_taken: [Bool] = []) -> List<u16> {
-  spec grid = Grid { width: regions.frame.width, map: regions.map, is_taken }
+pub fn square_sides(layout: Layout, is_taken: [Bool] = []) -> List<u16> {
+  spec grid = Grid { width: layout.frame.width, map: layout.map, is_taken }
 
-  claim result.size == regions.map.size
+  claim result.size == layout.map.size
   claim every at in 0..result.size {
     every side: Int { grid.has_corner(at, side) == (side <= result[at]) }
   }
 
-  width = regions.frame.width
-  map = regions.map
+  width = layout.frame.width
+  map = layout.map
   var sides = List<u16>.filled(map.size, 0)
   for at, region in map {
     invariant every done in 0..at {

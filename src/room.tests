@@ -1,9 +1,11 @@
 import ./areas { find_areas }
 import ./picture { Frame }
-import ./paint { Paint }
 import ./sketches { five_colors, sketch }
 
-fn rooms_of(text: Str) -> List<Size> { largest_squares(find_areas(sketch(text), five_colors())) }
+fn rooms_of(text: Str) -> List<Size> {
+  regions = find_areas(sketch(text), five_colors())
+  largest_squares(regions.layout())
+}
 
 test rooms_of {
   "r"                           => [1]
@@ -12,7 +14,8 @@ test rooms_of {
 }
 
 fn middles_of(text: Str) -> List<(Int, Int)> {
-  find_middles(find_areas(sketch(text), five_colors())).map(point => (point.x, point.y))
+  regions = find_areas(sketch(text), five_colors())
+  find_middles(regions.layout()).map(point => (point.x, point.y))
 }
 
 test middles_of {
@@ -37,13 +40,7 @@ test "the largest squares are those found by trying them all" (
   taken: List<Cell>,
 ) {
   map = List.filled_by(36, at => u32(others.has(at)))
-  regions = Regions {
-    frame: Frame { width: 6, height: 6 },
-    map,
-    is_uncounted: List.filled(36, false),
-    paints: [Paint {}, Paint {}],
-  }
-
+  layout = Layout { frame: Frame { width: 6, height: 6 }, map, region_count: 2 }
   var expected: List<Size> = [0, 0]
   for side in 1..=6 {
     for top in 0..=6 - side {
@@ -55,5 +52,5 @@ test "the largest squares are those found by trying them all" (
     }
   }
 
-  expect largest_squares(regions, List.filled_by(36, at => taken.has(at))) == expected
+  expect largest_squares(layout, List.filled_by(36, at => taken.has(at))) == expected
 }

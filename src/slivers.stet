@@ -14,7 +14,7 @@ import ./room { largest_squares }
 pub fn find_slivers(regions: Regions, width: u8, palette: Palette) -> List<Bool> {
   colors = regions.paints.map(paint => paint.mean())
   counts = regions.pixel_counts()
-  rooms = largest_squares(regions)
+  rooms = largest_squares(regions.layout())
   is_thin = List.filled_by(rooms.size, i => rooms[i] <= width and not regions.paints[i].is_linework)
 
   // Thin regions don't count as neighbors, or the pieces of a real stripe would explain each other.
