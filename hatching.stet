@@ -1,6 +1,7 @@
 // Turns a color scan of a coat of arms into a black-and-white plate, with a pattern for each color.
 
-import ./src/aging { Aging, estimate_aging }
+import ./src/age_estimate { estimate_aging }
+import ./src/aging { Aging }
 import ./src/areas { Flaws, find_areas }
 import ./src/color { Rgb, has_hue }
 import ./src/grain { smooth }

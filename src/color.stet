@@ -45,6 +45,16 @@ pub fn gap(a: Rgb, b: Rgb) -> Int {
 // Returns the gap between colors that are `distance` apart.
 pub fn gap_of(distance: u16) -> Int { Int(distance) * Int(distance) }
 
+// Returns a distance in hundredths, given its square.
+pub fn hundredths(square: Int) -> Int { (100 * 100 * square).isqrt() }
+
+// Returns the gap to the nearest of some colors, or that of `reach` if none is within it.
+pub fn least_gap(color: Rgb, others: [Rgb], reach: u16) -> Int {
+  var least = gap_of(reach)
+  for other in others { least = min(least, gap(color, other)) }
+  least
+}
+
 // Whether `middle` could be a mixture of the other two: going from one to the other by way of it,
 // the path turns by less than about 37 degrees, whose cosine is 4/5.
 pub fn lies_between(middle: Rgb, from: Rgb, to: Rgb) -> Bool {

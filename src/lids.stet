@@ -1,11 +1,12 @@
 // Finds the scanner's white lid. It can be far from the yellowed paper that it shows around, but
 // neither of them is a paint, so they aren't parted as lookalikes are.
 
-import ./aging { Aging, is_whitish, is_yellowed_paper, white }
+import ./aging { Aging, white }
 import ./color { Rgb }
 import ./lookalikes { is_odd_shade }
 import ./paint { Paint }
 import ./palette { Palette }
+import ./paper { is_whitish, is_yellowed_paper }
 import ./picture { Picture }
 import ./regions { Regions }
 
