@@ -34,7 +34,7 @@ pub data Options {
   doubt_margin: u8 = 25,
   // An area is unmatched if every color is farther than this. Black is 441 from white.
   tolerance: u16 = 100,
-  // Whether to estimate how the scan has faded and yellowed, and age the table to match.
+  // Whether to estimate how the scan has faded, yellowed and darkened, and age the table to match.
   allow_for_age: Bool = true,
   // A band up to this wide is absorbed if its color is a mixture of those on each side of it.
   fringe_width: u8 = 3,

@@ -11,7 +11,8 @@ pub data Darkening { red: Tenth = 0, green: Tenth = 0, blue: Tenth = 0 }
 
 pub type Tenth = Int where 0 <= it <= 10
 
-// How far the paint has faded toward white, and the paper has yellowed toward old parchment.
+// How far the paint has faded toward white, how far the paper has yellowed toward old parchment,
+// and how much darker than that the paper is.
 pub data Aging { fade: Percent = 0, yellowing: Percent = 0, darkening: Darkening = Darkening {} }
 
 // The paper shows through all of the paint, and if it's yellowed, takes more blue out than red.
@@ -37,7 +38,7 @@ fn Aging.age_channel(self, level: u8, loss: Loss) -> u8 {
 
 pub const white = Rgb { red: 255, green: 255, blue: 255 }
 
-// Returns the chroma of a color of the picture, once the yellowing is taken out of it.
+// Returns the chroma of a color of the picture, without the paper's yellowing and darkening.
 pub fn Aging.chroma_of(self, color: Rgb) -> Int {
   paper = @apply(white)
   chroma(

@@ -29,7 +29,7 @@ pub proof fn a_hue_outlasts_fading(color: Rgb, aging: Aging) {
 
 spec fn after_fading(level: Int, aging: Aging) -> Int { level + (255 - level) * aging.fade / 100 }
 
-// Taking the yellowing out of a level undoes it, apart from rounding.
+// Taking the yellowing and darkening out of a level undoes them, apart from rounding.
 proof fn only_fading_is_left(level: u8, aging: Aging, loss: Loss) {
   claim after_fading(level, aging) - 2
     <= Int(aging.age_channel(level, loss)) * 255 / aging.age_channel(255, loss)

@@ -6,7 +6,7 @@ import ./color { Rgb }
 import ./lookalikes { is_odd_shade }
 import ./paint { Paint }
 import ./palette { Palette }
-import ./paper { is_whitish, is_yellowed_paper }
+import ./paper { is_enough_paper, is_whitish, is_yellowed_paper }
 import ./picture { Picture }
 import ./regions { Regions }
 
@@ -33,5 +33,5 @@ pub fn are_lid_and_paper(lid: Paint, paper: Paint, palette: Palette) -> Bool {
 
   // If no paint showed the yellowing, the lid has been taken for the paper, which then looks odd.
   not is_odd_shade(paper.mean(), palette)
-    or (is_yellowed_paper(paper.mean(), [white]) and lid.count < 8 * paper.count)
+    or (is_yellowed_paper(paper.mean(), [white]) and is_enough_paper(paper.count, lid.count))
 }
