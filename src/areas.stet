@@ -1,6 +1,7 @@
 // Finds the painted areas of a picture.
 
 import ./blots { cut_out_blots }
+import ./blur { tint_depth }
 import ./burrs { trim_burrs }
 import ./color { gap, gap_of }
 import ./edges { is_fringe }
@@ -19,13 +20,13 @@ import ./specks { find_specks }
 // The sizes in pixels of what isn't a painted area. The defaults find none of it.
 pub data Flaws { fringe_width: u8 = 0, speck_size: Size = 0, pen_width: u8 = 0 }
 
-// Two lines can run together, with the blur between them.
-pub fn Flaws.widest_line(self) -> Size {
-  if @pen_width == 0 { 0 } else { 2 * Int(@pen_width) + @fringe_width }
-}
-
 // A patch up to this wide is one area with any paint of its tincture that it touches.
 pub fn Flaws.widest_patch(self) -> Size { 2 * Int(@pen_width) + @fringe_width }
+
+// Two lines can run together, with the blur between them, and are then as wide as such a patch.
+pub fn Flaws.widest_line(self) -> Size {
+  if @pen_width == 0 { 0 } else { @widest_patch() }
+}
 
 pub fn find_areas(scan: Picture, palette: Palette, flaws: Flaws = Flaws {}) -> Regions {
   claim result.frame == scan.frame
@@ -83,7 +84,7 @@ fn find_patches(scan: Picture, picture: Picture, palette: Palette, flaws: Flaws)
   rims = find_rims(
     scan,
     picture,
-    flaws.fringe_width / 2 + 1,
+    tint_depth(flaws.fringe_width),
     at => kinds[at] == :unsure,
     at => kinds[at] is :unsure | :tincture(_),
   )

@@ -1,5 +1,6 @@
 // Finds the pixels whose color comes from the scanning, and not from any one paint.
 
+import ./blur { tint_depth, untinted_depth }
 import ./color { Rgb, gap, gap_of, gap_to_mixture, lies_between }
 import ./grain { grain }
 import ./palette { Palette }
@@ -75,8 +76,8 @@ pub fn is_flat(picture: Picture, at: Size, reach: u8) -> Bool {
 // between colors that are twice `grain` apart, if it's no wider than `fringe_width`.
 pub fn is_near_soft_edge(picture: Picture, at: Size, fringe_width: u8) -> Bool {
   // The second test leaves a middle to a narrow patch, whose edges are only just within reach.
-  reach = Int(fringe_width) / 2 + 2
-  changes_within(picture, at, reach, grain) and changes_within(picture, at, reach - 1, grain / 2)
+  changes_within(picture, at, untinted_depth(fringe_width), grain)
+    and changes_within(picture, at, tint_depth(fringe_width), grain / 2)
 }
 
 // Whether the color changes by more than `limit` on one side of a pixel, or by half as much again

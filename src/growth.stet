@@ -32,21 +32,27 @@ fn Bids.pop(edit self) -> Bid? {
 // Shares out the pixels that `Regions.connect` left out of the parts. The best matches in color go
 // first, so that a charge gets its thin limbs, which have no even paint. `scan` mustn't have been
 // smoothed as `picture` has, or the charge would lose its corners.
-pub fn grow(edit parts: Regions, regions: Regions, scan: Picture, picture: Picture, blur: u8) {
+pub fn grow(
+  edit parts: Regions,
+  regions: Regions,
+  scan: Picture,
+  picture: Picture,
+  tint_depth: u8,
+) {
   var is_gap = parts.find_gaps()
   var bids = Bids { best_costs: List.filled(is_gap.size, u32.max_value()) }
   for at in 0..is_gap.size {
     if is_gap[at] { continue }
 
     start = Bid { cost: 0, at: u32(at), source: u32(at) }
-    bid_around(edit bids, start, is_gap, regions, scan, picture, blur)
+    bid_around(edit bids, start, is_gap, regions, scan, picture, tint_depth)
   }
 
   while bids.pop() is some(bid) {
     if not is_gap[bid.at] { continue }
 
     (parts.map[bid.at], is_gap[bid.at]) = (parts.map[bid.source], false)
-    bid_around(edit bids, bid, is_gap, regions, scan, picture, blur)
+    bid_around(edit bids, bid, is_gap, regions, scan, picture, tint_depth)
   }
 }
 
@@ -60,7 +66,7 @@ fn bid_around(
   regions: Regions,
   scan: Picture,
   picture: Picture,
-  blur: u8,
+  tint_depth: u8,
 ) {
   width = regions.frame.width
   regions.frame.visit_around(from.at, 1, next => {
@@ -68,7 +74,7 @@ fn bid_around(
 
     // Another region's blur can have the very color of a part, which would then run all along
     // their border. So those pixels go last, and to the nearest part.
-    cost = if is_near_border(regions, next, blur) {
+    cost = if is_near_border(regions, next, tint_depth) {
       step = (next % width - from.at % width).abs() + (next / width - from.at / width).abs()
       max(Int(from.cost), beyond_any_color) + step
     } else {

@@ -2,6 +2,7 @@
 // line with the paint beside it, so its color alone would be read as brown, olive or doubtful.
 
 import ./aging { Aging }
+import ./blur { steps_past_blur }
 import ./color { Rgb, gap, gap_of, gap_to_mixture, is_near_mixture, lightness }
 import ./grain { grain }
 import ./palette { Palette, Swatch }
@@ -63,7 +64,7 @@ pub fn find_linework(
 
   // The core of a blurred charge is a thin dark thing too, and all that's beside it is its own
   // blur. Doing the same from farther away shows what it really lies on.
-  blur = max(Int(fringe_width) / 2, 1)
+  blur = Int(steps_past_blur(fringe_width))
   far_lightest = spread(lightest, blur, blur, color => lightness(color))
   far_unlined = spread(far_lightest, long + blur, short + blur, color => -lightness(color))
 
@@ -119,31 +120,13 @@ fn keep_lines(frame: Frame, take marks: List<Mark>, least_length: Int) -> List<B
   for start in 0..marks.size {
     if marks[start] != :faint { continue }
 
-    stroke = take_stroke(frame, edit marks, start)
+    stroke = frame.take_connected(edit marks, Mark.unmarked, start, _ => true)
     if span(frame, stroke) >= least_length {
       for at in stroke { is_line[at] = true }
     }
   }
 
   is_line
-}
-
-// Unmarks the pixels that are connected to `start`, and returns them.
-fn take_stroke(frame: Frame, edit marks: List<Mark>, start: Size) -> List<Size> {
-  var stroke: List<Size> = [start], visited = 0
-  marks[start] = :unmarked
-  while visited < stroke.size {
-    frame.visit_around(stroke[visited], 1, next => {
-      if marks[next] != :unmarked {
-        marks[next] = :unmarked
-        stroke.push(next)
-      }
-    })
-
-    visited += 1
-  }
-
-  stroke
 }
 
 // Returns the longer side of the rectangle around some pixels.

@@ -3,6 +3,7 @@
 // A paint that's barely doubtful can have been joined in the same way, and counts as one here.
 
 import graph { UnionFind }
+import ./blur { tint_depth }
 import ./color { gap, gap_of }
 import ./edges { is_flat, is_near_soft_edge }
 import ./grain { grain }
@@ -39,11 +40,11 @@ pub fn part_lookalikes(
     },
   )
 
-  blur = fringe_width / 2 + 1
-  grow(edit parts, regions, scan, picture, blur)
+  depth = tint_depth(fringe_width)
+  grow(edit parts, regions, scan, picture, depth)
 
   // The tint along a blurred edge can bring an odd shade within reach of its row.
-  parts.leave_out_of_colors(picture, at => is_suspect[map[at]] and not is_flat(picture, at, blur))
+  parts.leave_out_of_colors(picture, at => is_suspect[map[at]] and not is_flat(picture, at, depth))
   parts.join_pairs(find_contacts(parts, regions).map(contact => contact.pair), (a, b) => {
     gap(a.mean(), b.mean()) <= gap_of(grain)
   })

@@ -44,6 +44,31 @@ pub inline fn Frame.visit_sides(self, at: Size, visit: fn(Size)) {
   if at + @width < @size() { visit(at + @width) }
 }
 
+// Unmarks the marked pixels that are connected to `start`, even at a corner, and returns them. It
+// only goes by way of those that `belongs` accepts.
+pub inline fn Frame.take_connected<Mark: Equal + Plain>(
+  self,
+  edit marks: List<Mark>,
+  unmarked: Mark,
+  start: Size,
+  belongs: fn(Size) -> Bool,
+) -> List<Size> {
+  var taken: List<Size> = [start], visited = 0
+  marks[start] = unmarked
+  while visited < taken.size {
+    @visit_around(taken[visited], 1, next => {
+      if marks[next] != unmarked and belongs(next) {
+        marks[next] = unmarked
+        taken.push(next)
+      }
+    })
+
+    visited += 1
+  }
+
+  taken
+}
+
 pub data Picture { frame: Frame, colors: List<Rgb> } where colors.size == frame.size()
 
 pub fn Picture.from_rgb(frame: Frame, rgb: [u8]) -> Picture {

@@ -11,15 +11,16 @@ pub data Rim { at: u32, source: u32 }
 
 // Returns the pixels that aren't flat, but lead to a flat, unsure one of about their color. That
 // includes a charge's thin limbs. `picture` is `scan` after smoothing, and an edge tints it up to
-// `blur` pixels deep.
+// `tint_depth` pixels deep.
 pub fn find_rims(
   scan: Picture,
   picture: Picture,
-  blur: u8,
+  tint_depth: u8,
   is_unsure: fn(Size) -> Bool,
   is_paint: fn(Size) -> Bool,
 ) -> List<Rim> {
-  is_source = List.filled_by(scan.colors.size, at => is_unsure(at) and is_flat(picture, at, blur))
+  is_source =
+    List.filled_by(scan.colors.size, at => is_unsure(at) and is_flat(picture, at, tint_depth))
   var is_seen = copy is_source, rims = List<Rim>(), waiting = List<Size>()
   for source, color in picture.colors {
     if is_source[source] { waiting.push(source) }
@@ -29,7 +30,7 @@ pub fn find_rims(
         if is_seen[next] or not is_paint(next) { return }
 
         tint = min(gap(scan.colors[next], color), gap(picture.colors[next], color))
-        if tint <= gap_of(grain) and not is_flat(picture, next, blur) {
+        if tint <= gap_of(grain) and not is_flat(picture, next, tint_depth) {
           is_seen[next] = true
           rims.push(Rim { at: u32(next), source: u32(source) })
           waiting.push(next)

@@ -48,8 +48,10 @@ fn find_buried_stripes(plate: Plate, palette: Palette, tools: Tools) -> List<Boo
   for start in 0..is_buried.size {
     if not is_buried[start] { continue }
 
-    limb = take_limb(plate, edit is_buried, start)
-    if limb.size < plate.areas[plate.area_map[start]].pixel_count and is_long(plate, limb, tools) {
+    area = plate.area_map[start]
+    limb =
+      plate.frame().take_connected(edit is_buried, false, start, at => plate.area_map[at] == area)
+    if limb.size < plate.areas[area].pixel_count and is_long(plate, limb, tools) {
       for at in limb { is_stripe[at] = true }
     }
   }
@@ -98,24 +100,6 @@ fn is_exposed(plate: Plate, is_buried: [Bool], at: Size) -> Bool {
   })
 
   found
-}
-
-// Unmarks the buried pixels of one area that are connected to `start`, and returns them.
-fn take_limb(plate: Plate, edit is_buried: List<Bool>, start: Size) -> List<Size> {
-  var limb: List<Size> = [start], visited = 0
-  is_buried[start] = false
-  while visited < limb.size {
-    plate.frame().visit_around(limb[visited], 1, next => {
-      if is_buried[next] and plate.area_map[next] == plate.area_map[start] {
-        is_buried[next] = false
-        limb.push(next)
-      }
-    })
-
-    visited += 1
-  }
-
-  limb
 }
 
 // Only measures where the limb is 3 pixels wide, and so has a pixel that's inside it on all sides.
