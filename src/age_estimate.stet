@@ -1,7 +1,7 @@
 // Works out how much a picture has aged, from the picture as a whole.
 
-import ./aging { Aging, age_step, white }
-import ./color { Rgb, gap, gap_of, hundredths, least_gap }
+import ./aging { Aging, age_step }
+import ./color { Rgb, gap, gap_of, hundredths, least_gap, white }
 import ./paper { Candidate, find_candidates, is_painted, paper_reach, white_of }
 import ./picture { Picture }
 import ./shades { Shade, shades_of }
@@ -10,7 +10,7 @@ import ./shades { Shade, shades_of }
 const most_fade = 50
 
 // How near a pixel has to be to an aged paint to count as evidence of that age.
-const paint_reach: u16 = 40
+const evidence_reach: u16 = 40
 
 // Rounding the fade to a step can leave a paint this far from its aged color.
 const rounding_distance: u16 = 8
@@ -71,7 +71,7 @@ fn best_fit(shades: [Shade], unfaded: Aging, colors: [Rgb], fresh_papers: [Rgb])
 fn is_much_better(fit: Fit, other: Fit, shades: [Shade], least_gain: Int) -> Bool {
   // What neither explains, such as blur, is left out, or enough of it would hide the difference.
   explained = shades.filter(shade => {
-    min(fit.misfit(shade.color), other.misfit(shade.color)) < gap_of(paint_reach)
+    min(fit.misfit(shade.color), other.misfit(shade.color)) < gap_of(evidence_reach)
   })
 
   if 3 * fit.total_misfit(explained) >= 2 * other.total_misfit(explained) { return false }
@@ -88,7 +88,7 @@ fn Fit.total_misfit(self, shades: [Shade]) -> Int {
 
 // All colors that are out of reach cost the same, so a strange one can't pull the table its way.
 fn Fit.misfit(self, color: Rgb) -> Int {
-  least_gap(color, if @is_ground(color) { @grounds } else { @paints }, paint_reach)
+  least_gap(color, if @is_ground(color) { @grounds } else { @paints }, evidence_reach)
 }
 
 fn Fit.is_ground(self, color: Rgb) -> Bool {

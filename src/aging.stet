@@ -2,7 +2,7 @@
 
 part aging_proofs
 
-import ./color { Rgb, chroma, has_hue }
+import ./color { Rgb, chroma, has_hue, white }
 
 pub type Percent = Int where 0 <= it <= 100
 
@@ -35,8 +35,6 @@ fn Aging.age_channel(self, level: u8, loss: Loss) -> u8 {
   faded = Int(level) + (255 - Int(level)) * @fade / 100
   u8(faded - faded * loss / 10000)
 }
-
-pub const white = Rgb { red: 255, green: 255, blue: 255 }
 
 // Returns the chroma of a color of the picture, without the paper's yellowing and darkening.
 pub fn Aging.chroma_of(self, color: Rgb) -> Int {

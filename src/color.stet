@@ -5,6 +5,8 @@ import ./rules { squared_distance }
 // A color as a scanner gives it, in sRGB.
 pub data Rgb { red: u8, green: u8, blue: u8 }
 
+pub const white = Rgb { red: 255, green: 255, blue: 255 }
+
 // Goes from 0 for black to 765 for white.
 pub fn lightness(color: Rgb) -> Int { Int(color.red) + color.green + color.blue }
 

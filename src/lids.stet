@@ -1,8 +1,8 @@
 // Finds the scanner's white lid. It can be far from the yellowed paper that it shows around, but
 // neither of them is a paint, so they aren't parted as lookalikes are.
 
-import ./aging { Aging, white }
-import ./color { Rgb }
+import ./aging { Aging }
+import ./color { Rgb, white }
 import ./lookalikes { is_odd_shade }
 import ./paint { Paint }
 import ./palette { Palette }

@@ -8,8 +8,8 @@ import ./regions { Regions }
 import ./room { largest_squares }
 import ./squares { Grid }
 
-// A color that's this near to a hue in the table is plainly paint.
-const paint_reach: u16 = 30
+// A clear match for a hue is plainly paint if it's this near to it.
+const close_match_reach: u16 = 30
 
 // Returns whether each region is printed as a line, given the color and the reading of each.
 pub fn confirm_lines(
@@ -34,7 +34,7 @@ pub fn confirm_lines(
   }
 
   claim every i, is_line in result {
-    if is_line and is_plainly_colored(colors[i], readings[i], palette) {
+    if is_line and closely_matches_hue(colors[i], readings[i], palette) {
       any field in 0..colors.size {
         is_own_field(regions, colors, readings, i, field) and borders.adjoins(grid, i, field)
       }
@@ -48,14 +48,16 @@ pub fn confirm_lines(
   List.filled_by(colors.size, i => {
     regions.paints[i].is_linework
       and 0 < widths[i] <= widest
-      and (fields[i] is not none or not is_plainly_colored(colors[i], readings[i], palette))
+      and (fields[i] is not none or not closely_matches_hue(colors[i], readings[i], palette))
   })
 }
 
-fn is_plainly_colored(color: Rgb, reading: Reading, palette: Palette) -> Bool {
+// This overrules the finding of a line, so unlike `could_be_thin_charge` in slivers.stet, it needs
+// a clear match. It goes for a region of any width.
+fn closely_matches_hue(color: Rgb, reading: Reading, palette: Palette) -> Bool {
   reading is :sure(row)
     and palette.swatches[row].has_hue
-    and palette.swatches[row].gap_to(color) <= gap_of(paint_reach)
+    and palette.swatches[row].gap_to(color) <= gap_of(close_match_reach)
 }
 
 // Returns, for each line, a painted region that shares a side with it, has the same reading, and is

@@ -1,7 +1,7 @@
 // Finds what could be bare paper in a picture, and how it would have had to yellow and darken.
 
-import ./aging { Aging, Darkening, Percent, Tenth, age_step, white }
-import ./color { Rgb, gap, gap_of, has_hue, hundredths, least_gap, lightness }
+import ./aging { Aging, Darkening, Percent, Tenth, age_step }
+import ./color { Rgb, gap, gap_of, has_hue, hundredths, least_gap, lightness, white }
 import ./paint { Paint }
 import ./shades { Shade }
 

@@ -15,8 +15,8 @@ import ./room { choose_spacing, find_middles, largest_squares }
 import ./rules
 import ./squares { smaller_square_fits }
 
-pub const black: u8 = 0
-pub const white: u8 = 255
+pub const black_pixel: u8 = 0
+pub const white_pixel: u8 = 255
 
 // How an area was printed. The numbers other than a spacing are rows of the table, counted from 0.
 pub type Treatment =
@@ -281,9 +281,9 @@ pub fn print(
   pixels = List.filled_by(frame.size(), at => {
     treatment = areas[area_map[at]].treatment
     if outline[at] or tools.inks(treatment, at % frame.width, at / frame.width) {
-      black
+      black_pixel
     } else {
-      white
+      white_pixel
     }
   })
 

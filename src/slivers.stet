@@ -40,7 +40,7 @@ pub fn find_slivers(regions: Regions, width: u8, palette: Palette) -> List<Bool>
 
   List.filled_by(colors.size, i => {
     // Blur tints a line with the paint beside it, so that line is no evidence against the paint.
-    if touches_line[i] and is_plainly_paint(colors[i], rooms[i], palette) { return false }
+    if touches_line[i] and could_be_thin_charge(colors[i], rooms[i], palette) { return false }
     if not touches_line[i] and is_compact(rooms[i], counts[i]) { return false }
 
     is_mixed_from(colors[i], flanking_colors(contacts[i]), palette)
@@ -69,13 +69,16 @@ fn is_compact(room: Size, pixel_count: Int) -> Bool {
 
 // The scraps along a line are mostly thinner than this, or else duller than any tincture.
 const least_paint_room = 3
-const paint_reach: u16 = 30
+const thin_charge_reach: u16 = 30
 
-fn is_plainly_paint(color: Rgb, room: Size, palette: Palette) -> Bool {
+// Whether a region is wide enough for paint, and near a hue at any stage of its fading. This only
+// saves it from being absorbed, so it needn't be a clear match, and may yet be listed as doubtful.
+fn could_be_thin_charge(color: Rgb, room: Size, palette: Palette) -> Bool {
   room >= least_paint_room
     and not palette.aging.is_gray(color)
     and palette.swatches.any(
-      swatch => swatch.has_hue and is_near_mixture(color, swatch.unfaded, swatch.faded, paint_reach)
+      swatch => swatch.has_hue
+        and is_near_mixture(color, swatch.unfaded, swatch.faded, thin_charge_reach)
     )
 }
 

@@ -7,7 +7,7 @@ import ./linework { is_black }
 import ./means { adds_up }
 import ./palette { Palette }
 import ./picture { Picture }
-import ./plate { Area, Plate, Tools, engrave, white }
+import ./plate { Area, Plate, Tools, engrave, white_pixel }
 import ./regions { Regions }
 
 // Makes the first plate, once every stripe that it would bury has been split off its region.
@@ -65,7 +65,7 @@ fn find_buried(plate: Plate, palette: Palette, tools: Tools) -> List<Bool> {
   matters = plate.areas.map(area => needs_open_stripes(area, palette, tools))
   var is_buried = List.filled(plate.pixels.size, false), left = List<u32>()
   for at, pixel in plate.pixels {
-    if pixel != white and matters[plate.area_map[at]] {
+    if pixel != white_pixel and matters[plate.area_map[at]] {
       is_buried[at] = true
       left.push(u32(at))
     }
