@@ -3,7 +3,7 @@
 import ./src/age_estimate { estimate_aging }
 import ./src/aging { Aging }
 import ./src/areas { Flaws, find_areas }
-import ./src/color { Rgb, has_hue }
+import ./src/color { Rgb }
 import ./src/grain { smooth }
 import ./src/heirs
 import ./src/matches
@@ -14,6 +14,7 @@ import ./src/palette { Palette, Swatch }
 import ./src/pattern { Pattern, Spacing, Weight, tightest_spacing }
 import ./src/picture { Frame, Picture, Side }
 import ./src/plate { Plate, Tools }
+import ./src/readings
 import ./src/reprint { reprint }
 import ./src/respacing
 import ./src/rules
@@ -91,23 +92,30 @@ export fn hatch(
 ) -> Plate fails Problem {
   spec patterns = tinctures.map(tincture => tincture.pattern)
 
+  // The claims are grouped as under "What's proved" in README.md.
+
+  // --- Refusals ---
+
   claim fails
     == (rgb.size != 3 * width * height
       or tinctures.is_empty()
       or options.spacings.is_empty()
       or any spacing in options.spacings { spacing < 2 * (options.line_weight + 1) })
 
+  // --- Printing ---
+
+  // The plate is as large as the scan, and every pixel is pure black or pure white.
   claim if succeeds { result.width == width and result.height == height }
   claim if succeeds {
     every pixel in result.pixels { pixel == 0 or pixel == 255 }
   }
 
-  // No pattern spills, areas line up, and a flagged area has no ink but its outline.
+  // No pattern spills, areas line up, and a listed area has no ink but outlines.
   claim if succeeds {
     rules.prints_own_patterns(result, patterns, options.line_weight)
   }
 
-  // Outlines follow the borders, and no two areas run together.
+  // Outlines follow the borders, and so no two areas run together.
   claim if succeeds {
     rules.has_true_outlines(result, patterns, options.outline_width)
   }
@@ -116,20 +124,30 @@ export fn hatch(
     rules.outlines_divide_areas(result, patterns, options.line_weight, options.outline_width)
   }
 
+  // Dots and lines get the widest spacing that fits three times in the area's room.
+  claim if succeeds { rules.has_true_rooms(result) }
+  claim if succeeds {
+    every area in result.areas { rules.has_fitting_spacing(area, options.spacings) }
+  }
+
+  // A solid tincture is never too small, and a blank one is exactly when it has no room.
+  claim if succeeds {
+    every area in result.areas { rules.suits_its_pattern(area, patterns) }
+  }
+
+  // The list has just the doubtful, unmatched and too small areas, and so any that outlines hide.
   claim if succeeds { rules.lists_what_it_left(result) }
   claim if succeeds { rules.lists_what_outlines_hide(result, patterns) } by {
     rules.hidden_areas_are_listed(result, patterns)
   }
 
+  // Each area has a point to rule on, and none is marked as ruled.
   claim if succeeds { rules.has_true_points(result) }
   claim if succeeds {
     every area in result.areas { not area.is_ruled }
   }
 
-  claim if succeeds { rules.has_true_rooms(result) }
-  claim if succeeds {
-    every area in result.areas { rules.has_fitting_spacing(area, options.spacings) }
-  }
+  // --- Reading colors ---
 
   // An area's color comes from its own pixels. Which of them count is left open.
   claim if succeeds {
@@ -142,76 +160,25 @@ export fn hatch(
     }
   }
 
-  // No area is given a tincture while another is about as close.
+  // Apart from drawn lines and odd shades, an area gets a tincture exactly if it's a clear match.
+  claim if succeeds { readings.reads_clear_matches(result, tinctures, options) }
+
+  // These two follow from that, since a clear match has no close rival, and a gray is never one
+  // for a hue. They're stated too, so that a change to what a clear match is can't lose them.
   claim if succeeds {
-    every area in result.areas {
-      if rules.tincture_of(area.treatment) is some(row) {
-        row < tinctures.size and every other in 0..tinctures.size {
-          other == row
-            or rules.is_clearly_longer(
-              matches.aged_gap(area.color, tinctures[other], result.aging),
-              matches.aged_gap(area.color, tinctures[row], result.aging),
-              options.doubt_margin,
-            )
-        }
-      }
-    }
+    readings.settles_no_doubt(result, tinctures, options.doubt_margin)
   }
 
-  // A gray area is never given a tincture that has a hue.
-  claim if succeeds {
-    every area in result.areas {
-      if rules.tincture_of(area.treatment) is some(row) and result.aging.is_gray(area.color) {
-        row < tinctures.size and not has_hue(tinctures[row].color)
-      }
-    }
-  }
+  claim if succeeds { readings.gives_gray_no_hue(result, tinctures) }
 
-  // An area that isn't a drawn line is given a tincture exactly when that's a clear match. The one
-  // exception is an odd shade beside a lookalike, which is unmatched.
-  claim if succeeds {
-    every i, area in result.areas {
-      every row in 0..tinctures.size {
-        if matches.is_odd_one_out(result, i, row, tinctures, options) {
-          area.treatment is :unmatched(named) and named == row
-        } else {
-          area.treatment == :linework
-            or (rules.tincture_of(area.treatment) == row)
-              == matches.is_clear_match(area.color, row, tinctures, result.aging, options)
-        }
-      }
-    }
-  }
+  // A drawn line is thin, and is only plainly of a hue if it lies on a lighter area of that hue.
+  claim if succeeds { readings.has_only_thin_lines(result, options) }
+  claim if succeeds { readings.takes_no_hue_for_ink(result, tinctures, options) }
 
-  claim if succeeds {
-    every area in result.areas { rules.suits_its_pattern(area, patterns) }
-  }
-
-  // A drawn line is nowhere wider than two pens and a fringe, and without a pen there are none.
-  claim if succeeds {
-    every i, area in result.areas {
-      if area.treatment == :linework {
-        options.pen_width > 0
-          and not rules.grid_of(result).fits(i, 2 * options.pen_width + options.fringe_width + 1)
-      }
-    }
-  }
-
-  // An area that's plainly of a hue is a drawn line only if it lies on a lighter area of that hue.
-  claim if succeeds {
-    every i, area in result.areas {
-      every row, tincture in tinctures {
-        if area.treatment == :linework
-            and has_hue(tincture.color)
-            and matches.is_clear_match(area.color, row, tinctures, result.aging, options)
-            and matches.aged_gap(area.color, tincture, result.aging) <= 30 * 30 {
-          rules.lies_on(rules.grid_of(result), result.areas, i, row)
-        }
-      }
-    }
-  }
-
+  // No age is allowed for if the caller turns that off.
   claim if succeeds and not options.allow_for_age { result.aging == Aging {} }
+
+  // --- The work ---
 
   frame = Frame { width, height }
   if rgb.size != 3 * frame.size() { fail :wrong_size(3 * frame.size(), rgb.size) }
@@ -240,6 +207,7 @@ export fn hatch(
   spec pixels = regions.pixels(smooth(picture))
   spec paints = regions.paints
   proof matches.exceptions_agree(plate, palette, tinctures, options)
+  proof readings.limits_on_ink_agree(plate, palette, tinctures, options)
   prove every i, area in plate.areas { pixels.has_mean(i, area.color) } by {
     sums_give_mean(pixels, i, paints[i], area.color)
   }

@@ -84,7 +84,7 @@ pub spec fn aged_gap(color: Rgb, tincture: Tincture, aging: Aging) -> Int {
   min(min(unfaded, half_faded), squared_distance(color, aging.apply(tincture.color)))
 }
 
-spec fn is_made_from(palette: Palette, tinctures: [Tincture], options: Options) -> Bool {
+pub spec fn is_made_from(palette: Palette, tinctures: [Tincture], options: Options) -> Bool {
   palette.doubt_margin == options.doubt_margin
     and palette.tolerance == options.tolerance
     and palette.swatches.size == tinctures.size
