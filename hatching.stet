@@ -203,15 +203,18 @@ export fn hatch(
 
   var regions = find_areas(picture, palette, options.flaws())
   plate = engrave_with_open_stripes(edit regions, picture, palette, options.tools(tinctures))
+  proof matches.exceptions_agree(plate, palette, tinctures, options)
+  proof readings.limits_on_ink_agree(plate, palette, tinctures, options)
+
+  // An area's color is the mean of its paint, which adds up the pixels that count.
   spec uncounted = regions.is_uncounted
   spec pixels = regions.pixels(smooth(picture))
   spec paints = regions.paints
-  proof matches.exceptions_agree(plate, palette, tinctures, options)
-  proof readings.limits_on_ink_agree(plate, palette, tinctures, options)
   prove every i, area in plate.areas { pixels.has_mean(i, area.color) } by {
     sums_give_mean(pixels, i, paints[i], area.color)
   }
 
+  // So the colors are true, and each area has a pixel that can be its point.
   prove rules.has_true_colors(plate, smooth(picture).colors, uncounted)
   prove every i in 0..plate.areas.size { rules.grid_of(plate).has_pixel(i) }
   plate
