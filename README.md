@@ -98,7 +98,7 @@ A side can be up to 65,535 pixels. A shield of 600 by 720 takes 0.2 s, and one o
 
 An *is* or an *ink* may end with `all`. It then also covers every area whose color is within 20 of that area's, and that's of the same sort on the first plate: listed, a drawn line, or neither. A ruling that points at an area beats any that reach it only by `all`. The order of rulings doesn't matter, and those that agree are harmless. They're compared as they're written, so two *is* rulings agree only if they name the same row, and either the same spacing or none.
 
-A spacing comes just after the name, as in `20 50 is gules at 4 all`, and has to be one of those in the options, which in the tool are 8, 6 and 4. It's part of the ruling: it goes wherever `all` reaches, is beaten along with the rest, and applies to whatever is joined to the area. **An area that can't hold the spacing that you name is left blank, and listed as too small,** even if a closer one would fit. So to even out two sides that came out at 6 and at 8, name 6.
+A spacing comes just after the name, as in `20 50 is gules at 4 all`, and has to be one of those in the options, which in the tool are 8, 6 and 4. It's part of the ruling: it goes wherever `all` reaches, is beaten along with the rest, and applies to whatever is joined to the area. **An area that can't hold the spacing that you name is left blank, and listed as too small,** even if a closer one would fit. The list doesn't say that your ruling is the cause. To even out two sides that came out at 6 and at 8, name 6.
 
 Outlines, rooms, spacings, bounds, pixel counts and the list are worked out afresh. So an area that isn't ruled keeps its shape, color and reading, but can get another spacing, or become too small. An area's `is_ruled` says whether a ruling covers it or something joined to it. Its `point` is the middle of its largest square on the first plate, ignoring outlines. Of equal squares that's the topmost and then the leftmost, and halves are rounded down.
 
@@ -109,7 +109,7 @@ The call fails with a `Refusal`, which gives the reason and the position of a ru
 - joins form a circle
 - two rulings disagree about an area, and neither is beaten. That names both, and the area's point.
 
-In the tool's file, blank lines and lines that start with `#` are skipped, as is a UTF-8 byte order mark at the start of it or of the table. A name means the first row that has it. On a refusal, an unknown name or a malformed line, the tool gives the line's number, exits with 1 and writes no plate.
+In the tool's file, blank lines and lines that start with `#` are skipped, as is a UTF-8 byte order mark at the start of it or of the table. Lines have to end in LF or CR LF. With bare CRs the file is all one line, and if that starts with `#`, every ruling is silently skipped. A name means the first row that has it. On a refusal, an unknown name or a malformed line, the tool gives the line's number, exits with 1 and writes no plate.
 
 Printing again adds about 15% to a shield's time. Each ruling with `all` is compared with every area, so 10,000 of them on 160,000 areas add about 11 s.
 
@@ -127,15 +127,16 @@ That's the limit for a stroke that's too thin and blurred to tell. In practice, 
 - A scrap of a blurred line may be listed where two meet at a sharp point, or, mostly if it's blurred twice, where it runs between two colors.
 - Ink may be as pale as your table's black, up to 404040. If that's paler than 232323, a blurred line on a dark field can have gaps or be listed.
 - A colored charge that's 3 pixels wide is never ink in any test, though with the worst wear, one of 3 by 3 can turn gray and be printed as a dot. So can blurred checks of 3 or 4 pixels, such as blue and gold, and red and blue ones can be hatched as purple. A blurred one of 1 or 2 pixels may be taken for ink, or for its ground.
+- Even a sharp stripe of 2 pixels can vanish, unlisted, on a black field. A gold one does if it runs within 4 pixels of a wider gold charge.
 - Where the painter has drawn around a charge or along it, blur can merge up to some 5 pixels of paint with the line. An outlined stripe of 6 is paint in every test. A narrower one can fall to pieces, so a worn red ring of 3 pixels between pen lines may be listed as many scraps.
 - A blurred gray or black stroke can count as ink when it's up to 2 pixels wider than `pen_width`.
 
 The thin parts of a black field or charge may be printed as lines.
 
 ## Small charges and dust
-In the tests, a sharp charge of 3 by 3 pixels or more keeps its exact shape, on any field. A blurred one keeps it to within a pixel for each pass of blur, which can take the tips off a star. There are limits:
+In the tests, a sharp charge of 3 by 3 pixels or more keeps its exact shape, on any single field. A blurred one keeps it to within a pixel for each pass of blur, which can take the tips off a star. There are limits:
 - A charge of just 3 by 3 that's blurred twice can be lost, if neither it nor its field is white or gold.
-- Across the border between two fields, a charge can be lost if it's under 5 pixels and blurred once, or under 6 and blurred twice. For a blurred purple between red and blue, that's under 8.
+- Across the border between two fields, a charge can be lost if it's under 5 pixels and blurred once, or under 6 and blurred twice. For a blurred purple between red and blue, that's under 8. On an aged scan, a long purple stripe of up to 4 pixels between those two can be absorbed even if it's sharp.
 - Blur mixes a small charge with its field, and it may then be listed as doubtful. One of under 6 pixels may be listed in pieces, and one of under 5 as the mixture, such as purple for blue on red.
 - With heavy fading or grain, any blurred charge of 3 by 3 can be lost, about once in 2,500 scans.
 
@@ -144,7 +145,9 @@ A charge that's doubtful or unmatched on a sharp scan is still an area of its ow
 - A charge that's listed only as an odd shade has the limits under "Two paints of one tincture".
 - Across the border between two fields, one that's like their blur may need more than 8 pixels.
 
-Sharp dust of up to `speck_size` pixels is absorbed. So is dust of up to 2 by 2 that's blurred once or twice, if it's 250 or more from its field in color, and the grain is 3 levels or less. That covers black on fresh white or gold, and white on fresh red, blue, green or purple. With grain of 8, about one such speck in 70 is kept. Blurred dust that's fainter or larger can look just like a tiny charge, and then the charge wins: it's outlined and listed, or printed as a dot.
+Sharp dust of up to `speck_size` pixels is absorbed. But on a black field, white dust that's within 4 pixels of the edge or of another speck can leave a solid black blot, which isn't listed.
+
+Dust of up to 2 by 2 that's blurred once or twice is absorbed too, if it's 250 or more from its field in color, and the grain is 3 levels or less. That covers black on fresh white or gold, and white on fresh red, blue, green or purple. With grain of 8, about one such speck in 70 is kept. Blurred dust that's fainter or larger can look just like a tiny charge, and then the charge wins: it's outlined and listed, or printed as a dot.
 
 ## Thin stripes
 An outline lies in the roomier of two areas, so it could cover a thin stripe that runs into a larger part. If a stripe is at least 3 pixels wide, and would be black for 12 pixels or more of its length, it's made an area of its own. Its outlines then lie in its neighbors, and it's left open and listed as too small. If a neighbor is as thin, it may stay covered, and is listed. A white one is only listed if it's covered. The larger part keeps its tincture, and gets an outline across the stripe's end.
@@ -152,26 +155,40 @@ An outline lies in the roomier of two areas, so it could cover a thin stripe tha
 - A somewhat shorter stripe or tip may be split off too, and with outlines of 4 pixels or more, so may a sharp corner. Blur can shorten a stripe by a pixel or two.
 - The neighbors lose some room to the outlines, so they can get a closer spacing, or become too small. Two parts that a stripe links are each measured alone.
 - A stripe of 1 or 2 pixels that runs into a larger part may still be black, and isn't listed.
+- A wider limb stays part of its area, which only has to hold its spacing somewhere. So a bar of 11 pixels can fall between two lines of its pattern and look white, and it isn't listed.
 - **Rulings don't split areas, so check the stripes near what you rule on.** One is black and unlisted if you join it to its larger part, or give a tincture to a doubtful area that it's part of. So is one between drawn lines, if you rule those to be paint.
 
 ## Two paints of one tincture
-A flesh-colored or orange charge can be near enough to gold to be read as gold, and on a gold field a scan can't say whether it's a charge or shading. **Give any such color a row of its own in your table.** Otherwise, two paints that touch stay two areas, with an outline between them, only if all of this is so:
+A flesh-colored or orange charge can be near enough to gold to be read as gold, and on a gold field a scan can't say whether it's a charge or shading. **Give any such color a row of its own in your table,** though that has a cost, which is under "Rows that compete". Without such a row, two paints that touch stay two areas, with an outline between them, only if all of this is so:
 - Both would be read as the same row.
 - They meet at an edge, sharp or blurred, and are more than 40 apart on the scan.
 - Each holds a square that's wider than two pens and a fringe, so 12 pixels by default.
 - At least one is more than 40 from that row, measured as for `tolerance`, and isn't gray.
 
-Each that's more than 40 from the row, and isn't gray, is then left blank and listed as unmatched, naming that row. So light blue on white and dark red on black are listed, and so is a large colored stain, which you can join to its field by a ruling. Gradual shading, a smaller patch and a gray or faint stain are one area with the paint that they lie on, and aren't listed. An unusual shade with no such neighbor gets its tincture, even if there's only a drawn line between the two.
+Each that's more than 40 from the row, and isn't gray, is then left blank and listed as unmatched, naming that row. So light blue on white and dark red on black are listed, and so is a large colored stain, which you can join to its field by a ruling. Gradual shading, a smaller patch and a gray or faint stain of any size are one area with the paint that they lie on, and aren't listed. An unusual shade with no such neighbor gets its tincture, even if there's only a drawn line between the two.
 
-An edge may be as soft as `fringe_width`, which by default covers a scan that's blurred twice. With the default, a color that changes evenly by 3 or less in each pixel is shading, and what's in between may be taken for either. A wider fringe lowers that rate. There are other limits:
+An edge may be as soft as `fringe_width`, which by default covers a scan that's blurred twice. With the default, a color that changes evenly by 3 or less in each pixel is shading, and what's in between may be taken for either. A wider fringe lowers that rate. Even if all four conditions are met, two paints can be one area, with nothing listed:
 - The paper has to hold that square too. **Leave a margin of 12 pixels or more,** or a pale field is one area with it.
 - A white lid isn't parted from the paper inside it. So neither is a paint that's within 10 of yellowed paper, if the white around it reaches the edge of the scan and is less than about eight times as large.
 - The edge has to go all along the border. A charge that shades into its field anywhere is one paint with it, and so, rarely, is one that's blurred twice and barely 40 from its field.
 - A paint is judged by its mean color, which blur and grain can move by a few levels. If that's close to being doubtful, the charge may be listed as doubtful, or only in scraps.
+- Quarters that are only 41 to 43 apart can be merged by one pass of blur, however large they are.
+- A square in the corner of its field may need 14 pixels, even on a sharp scan.
 - Wear rounds corners, so with grain or a second pass of blur, a square charge may need 16 pixels. So may one that's blurred once and barely 40 from its field. A blurred one needs some 5 more than `fringe_width`, however thin the pen.
+
+## Rows that compete
+- A pale row competes with the faded paint of a stronger one. With a row for flesh color, red that has faded by 30% is doubtful. A sky blue row does the same to blue, and a gray one to black. Blue that has faded by 40% can be hatched as the sky blue, unlisted.
+- Two rows for one tincture compete too, so a red between two rows for gules is listed as "doubtful, between gules and gules". Two rows with the same color make that color doubtful, whatever their patterns.
+- Two doubtful or unmatched paints that touch can be listed as one area if they're blurred and less than about 30 apart. No ruling can part them.
 
 ## Age
 The yellowing is judged from the bare paper, so leave some in the scan. Without any, blue on very yellow paper can be hatched as black. A white lid or background may show around the paper, if it's less than about eight times as large, but it's safer to crop it off. The fading is judged from most of the paint, so a charge that has faded much more than the rest may not be known. A large patch of that kind, with an edge against fresher paint of its own tincture, is listed until you rule on it.
+
+Paint can be misread even with paper in the scan:
+- A black backing around the paper hides the fading. Faded red or blue is then listed as doubtful, or may be hatched as a paler row of your table, unlisted.
+- Ink that hasn't faded can outweigh the paint, so a black edge of 3 pixels around a white field can make a faded red charge doubtful.
+- Rarely, a fresh but dull green or purple is taken for faded black, unlisted. A field of (60, 105, 75) with a black charge is hatched as all sable, and no ruling can bring the charge back.
+- Yellowing can settle a doubt. A pink of (227, 142, 147) on red is doubtful on white paper, but on fully yellowed paper it's dotted as gold, unlisted.
 
 Paper may be anything from white to a full yellowing of (230, 209, 163), and up to a tenth darker than any of those in each of red, green and blue. So the darkest is (207, 188, 147), and the darkest gray is (230, 230, 230). The plate's `aging` gives the yellowing, and the `darkening` of each level in percent. On paper that's darker still, blue can be hatched as black, and the paper as gold, with nothing listed.
 
@@ -183,7 +200,7 @@ A scan can't say what a gray once was, so a gray area is never given a tincture 
 An area is gray if its red, green and blue are within 20 of each other once the paper's yellowing and darkening are taken out. A row of the table has a hue if its red, green and blue span 40 or more, so an off-white or a blue-black has none.
 
 ## What's proved
-The proofs start from the areas that the library found and the age that it estimated. **Finding those is only tested.** A charge that's merged with its field, or misread because the age is wrong, can be printed wrongly and not be listed. REVIEWS.md has such cases.
+The proofs start from the areas that the library found and the age that it estimated. **Finding those is only tested.** A charge that's merged with its field, or misread because the age is wrong, can be printed wrongly and not be listed. The limits in this file give the cases that are known.
 
 ### Printing
 On every plate that `hatch` returns:
