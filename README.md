@@ -1,8 +1,31 @@
 # Hatching
-A library for Rust programs that turns a color scan of a coat of arms into a black-and-white plate, with dots for gold, upright lines for red, and so on. You give it the pixels and your own table of colors and patterns. It allows for faded paint and yellowed paper, absorbs blurred fringes, outlines the areas, and hatches each at the widest spacing that it can hold. It lists those that are too small or doubtful, and you can rule on any area and print again. It never touches a file.
+Printed heraldry shows colors as patterns, with dots for gold, upright lines for red, and so on. This is a library for Rust programs that turns a color scan of a coat of arms into such a picture, in black and white.
+
+You give it the pixels and your own table of colors and patterns. It allows for faded paint and old paper, finds each painted area, outlines it and fills it with its pattern. It leaves an area blank and lists it if it's too small for its pattern, or if its color is in doubt. You can then say what that area is, and print again. The library is written in Stet and never touches a file. A small command-line tool comes with it.
+
+## Words used here
+A *tincture* is one of heraldry's colors. The *field* is the background of a shield, and a *charge* is a figure that's painted on it, such as a star or a *roundel*, which is a disc. These are the usual tinctures, and the patterns that the tool's table gives them:
+
+| Tincture | Color | Pattern |
+|-|-|-|
+| argent | white or silver | blank |
+| or | gold or yellow | dots |
+| gules | red | upright lines |
+| azure | blue | level lines |
+| vert | green | lines that fall from the top left, called `bend` |
+| purpure | purple | lines that fall from the top right, called `bend-sinister` |
+| sable | black | upright and level lines, crossed |
+
+The library has a few words of its own:
+- The *plate* is the black-and-white picture that it makes.
+- An *area* is one connected patch of a paint, or of the paper. To *hatch* it is to fill it with a pattern, and the *spacing* is the step in pixels from one line or dot to the next.
+- An area is *doubtful* if it's about equally close to two colors, and *unmatched* if it's like none. Those areas, and the ones that are too small, are *listed*, or *flagged*, for you to look at.
+- A *ruling* is your decision about an area.
+- A *drawn line*, or *ink*, is a thin black line that the painter drew. A *fringe* is the band of mixed color that blur leaves between two paints.
+- A color such as (200, 30, 40) gives its *levels* of red, green and blue, from 0 to 255. The distance between two colors is the straight one between those points, so black is 441 from white.
 
 ## Try it
-hosts/rust is a small catalog tool, which reads a PPM scan and a table, and writes a PBM plate. The second command paints a worn shield for it to work on.
+The catalog tool in hosts/rust reads a scan and a table, and writes a plate. You need `stet` and Rust's `cargo`. Run these commands from the top of this project. The first builds the library, the second paints a worn shield to work on, and the third hatches it.
 
 ```sh
 stet build --lib rust hatching.stet -o dist/rust
@@ -16,7 +39,7 @@ cargo run -q --manifest-path hosts/rust/Cargo.toml -- dist/scan.ppm hosts/rust/t
 (459, 257) to (469, 267): too small to hatch as or, at 464 262
 ```
 
-Each line ends with a pixel to rule on. Write your rulings in a file, name it as a fourth argument, and print again.
+The plate is now in dist/plate.pbm, which is a PBM picture. Each line of the list gives the corners of a box around an area, what's wrong with it, and a pixel in it to rule on. Write your rulings in a file, name it as a fourth argument, and print again.
 
 ```sh
 cat > dist/rulings.txt <<END
@@ -36,7 +59,24 @@ cargo run -q --manifest-path hosts/rust/Cargo.toml -- dist/scan.ppm hosts/rust/t
 
 The tool only overwrites an earlier plate or an empty file. If the plate's name is that of the table, or of any ordinary file that isn't empty and doesn't begin with `P4`, it names the file, exits with 1 and changes nothing.
 
-## Call it
+## The table
+Each line of the table is a *row*, with a name, the color of the fresh paint in hexadecimal, and a pattern. This is the row for red in hosts/rust/tinctures.txt:
+
+```
+gules    c81e28  upright
+```
+
+A pattern is `blank`, `solid`, `dots`, or lines in one or two of the directions `upright`, `level`, `bend` and `bend-sinister`. The paper around the shield is an area like any other, so the table should have a white. If a shield has another color, such as flesh or orange, give it a row too. But leave out rows that you don't need, since a pale one can be mistaken for faded paint.
+
+## How to scan
+- **Leave a margin of bare paper,** at least 12 pixels wide. The library judges the age of the paper from it.
+- **Crop off whatever is around the paper,** such as the scanner's white lid. Don't use a black backing, which hides the fading.
+- Make the shield some 300 to 1,000 pixels wide, which suits the default options. For a finer scan, call the library with its lengths scaled up.
+- Scan as sharply as you can, since blur is what loses thin lines and tiny charges.
+- For the tool, save the scan as a binary PPM file (P6), with levels from 0 to 255.
+- **Compare each plate with its painting.** Some mistakes aren't listed, and "Limits", at the end of this file, gives the known ones.
+
+## Call it from Rust
 Build the crate as above, or with `stet release` in place of `stet build` to ship it. Add `stet_hatching = { path = "dist/rust" }` to your dependencies.
 
 ```rust
@@ -68,9 +108,7 @@ fn main() -> Result<(), Box<dyn std::error::Error>> {
 }
 ```
 
-The paper around the shield is an area like any other, so the table should have a white. A pattern is blank, solid, dots, or lines in one or two of four directions.
-
-Lengths are in pixels, and the defaults suit a shield that's some 300 to 1,000 pixels wide. Scale them up for a finer scan.
+Lengths in the options are in pixels. The tool always uses the defaults.
 
 | Option | Default | Meaning |
 |-|-|-|
@@ -81,10 +119,8 @@ Lengths are in pixels, and the defaults suit a shield that's some 300 to 1,000 p
 | `pen_width` | 4 | A black line up to this wide is printed as a line, and not hatched. |
 | `speck_size` | 8 | An area of at most this many pixels is absorbed as dust. |
 | `doubt_margin` | 25 | An area is doubtful if a second color is at most this many percent farther than the nearest. |
-| `tolerance` | 100 | An area is unmatched if every color is farther than this. Black is 441 from white. |
-| `allow_for_age` | true | Whether to estimate the scan's fading and yellowing, and age the table to match. |
-
-A side can be up to 65,535 pixels. A shield of 600 by 720 takes 0.2 s, and one of 32 megapixels about 17 s and 750 MB. One that's covered in odd shades of a tincture takes about twice as much of each, and pure noise four or five times.
+| `tolerance` | 100 | An area is unmatched if every color is farther than this. |
+| `allow_for_age` | true | Whether to estimate the scan's fading, yellowing and darkening, and age the table to match. |
 
 ## Rulings
 `hatch` makes the *first plate*. `hatch_ruled` makes that too, and then prints it again as you've ruled. A ruling points at a pixel, by its column and then its row, counted from 0, and covers the area that holds it on the first plate.
@@ -111,11 +147,73 @@ The call fails with a `Refusal`, which gives the reason and the position of a ru
 
 In the tool's file, blank lines and lines that start with `#` are skipped, as is a UTF-8 byte order mark at the start of it or of the table. Lines have to end in LF or CR LF. With bare CRs the file is all one line, and if that starts with `#`, every ruling is silently skipped. A name means the first row that has it. On a refusal, an unknown name or a malformed line, the tool gives the line's number, exits with 1 and writes no plate.
 
-Printing again adds about 15% to a shield's time. Each ruling with `all` is compared with every area, so 10,000 of them on 160,000 areas add about 11 s.
+## What's proved
+Stet's prover has shown that the rules in this section hold for every input.
 
-The next six sections say what the library decides by itself. A ruled area is the only exception to them.
+The proofs start from the areas that the library found and the age that it estimated. **Finding those is only tested.** A charge that's merged with its field, or misread because the age is wrong, can be printed wrongly and not be listed. "Limits" gives the cases that are known.
 
-## Paint or ink
+### Printing
+On every plate that `hatch` returns:
+- The plate is as large as the scan, and every pixel is pure black or pure white.
+- No pattern spills: a pixel is black exactly when it's on an outline or its own area has ink there.
+- Areas of the same tincture and spacing line up, and each pattern repeats evenly.
+- Wherever two areas share a side, at least one of the two pixels is black.
+- The outlines are exactly what a round pen covers along each border, `outline_width` deep into the roomier area. There's none if the other area is solid black.
+- An area's `room` is the side of the largest square that fits in it, clear of the outlines.
+- Dots and lines get the widest spacing that fits in the room three times. If none does, the area is too small.
+- A solid tincture is never too small, and a blank one is exactly when it has no room at all.
+- A doubtful, unmatched or too small area is listed once and has no ink but outlines, and nothing else is listed.
+- An area that outlines cover completely is listed, unless it's a drawn line or its pattern is solid.
+- An area's `point` is one of its own pixels, and is the one that "Rulings" describes. No area is marked as ruled.
+
+### Reading colors
+An area's color is a *clear match* for a row of the table if all of this is so:
+- The row is within `tolerance`, and every other row is farther by more than `doubt_margin`. Each row is measured at the nearest of three stages: unfaded, half as faded as the scan, and as faded as the scan. All three are yellowed and darkened as the scan is.
+- If the color lies between this row and another, with both unfaded or both as faded as the scan, the other is farther by that margin there too.
+- If the color is gray, the row has no hue. Both words are defined under "Gray".
+
+On every plate that `hatch` returns:
+- An area's `color` is the mean of one or more of its own pixels, after a smoothing that moves no level by more than 40.
+- An area is read as a tincture only if it's a clear match. So one that's about equally close to two gets neither, and a gray one never gets a hue.
+- A clear match is read as its tincture, unless it's a drawn line or an *odd shade*, which is listed as unmatched, naming the row. An odd shade isn't gray, is more than 40 from the row, and shares a side with another clear match for that row. The two are more than 40 apart, and each holds a square that's wider than two pens and a fringe, which is 11 pixels by default.
+- No drawn line holds such a square, and with a `pen_width` of 0 there are none.
+- An area that's a clear match for a hue, and within 30 of it, is a drawn line only if it touches a lighter area of that tincture, as a faint line on a field does.
+- With `allow_for_age` off, no fading, yellowing or darkening is allowed for.
+
+If a scan has aged by the library's own formula, and its yellowing and darkening are estimated exactly, a neutral gray always counts as gray, and a color with a hue that has faded by up to 40% never does.
+
+### Ruled plates
+On every plate that `hatch_ruled` returns, compared with the first plate:
+- Every ruling is obeyed wherever it isn't beaten. If it names a spacing, the area is hatched at that one if it fits three times, and is too small otherwise.
+- The age is the same, no area is split, and areas become one only by joins. The whole has the color and point of the area that its chain ends at, and that area's ruling or reading.
+- An area is marked as ruled exactly when a ruling covers some part of it.
+- An area that isn't ruled keeps its shape, color and reading. Its outlines and spacing can still change, and it can become too small.
+- The rules under "Printing" hold, apart from the last, and a named spacing takes the place of the widest. No spacing is too tight for the line weight.
+- Naming a spacing changes no shape or outline, and no pixel outside the areas that it applies to.
+
+### Refusals
+Both calls report a `Problem` exactly when the number of bytes is wrong, the table is empty, or the spacings are missing or too tight. Otherwise `hatch_ruled` refuses exactly when the rulings have one of the faults under "Rulings", and the rulings that it names have the fault that it gives.
+
+## What's only tested
+These things are tested on many scans, but aren't proved:
+- The right areas are found. Charges keep their shapes, a doubtful paint gets an area of its own, two paints of one tincture are parted at an edge, and fringes, grain and specks are absorbed. The proofs would allow a plate that's all one area.
+- A thin stripe of a larger area is split off. What's proved of outlines that cover an area is only about whole areas.
+- The right pixels, such as blur and dust, are left out of an area's color.
+- Paint is told from drawn lines, beyond the two rules on those above. The proofs don't say that any line is found, or that it's even.
+- The age is estimated well, and the formula that ages the table is right, so that faded paint is read as its own color.
+- The library is right about which colors have a hue, which are gray, and when one lies between two others.
+- An area with no clear match is rightly called doubtful or unmatched, and the right rows are named.
+- An area's bounds and pixel count are right, and each pattern looks as it should at each line weight.
+- Rulings give an identical plate in any order, and a ruled plate's areas keep their order.
+- No input makes the library panic. Indexes and sums are checked at run time, and a panic reaches Rust as an error.
+- The catalog tool reads, writes and reports as this file says.
+
+The test scans are painted by a program. It fades them by up to 40%, yellows them, darkens some by up to a tenth, blurs them up to twice over 3 by 3 pixels, and adds grain of up to 12 levels. It ages them with its own code, but by the same idea of aging as the library's. No real scan has been tried.
+
+## Limits
+These sections say what the library decides by itself, and where it goes wrong. A ruled area is the only exception to them. *Blurred once* means one pass of blur over 3 by 3 pixels, and *grain* is the most that noise adds to a level or takes from it.
+
+### Paint or ink
 A stroke that's up to `pen_width` wide, and darker than what's on both sides of it, may be one of the painter's lines. It's taken for ink only if its color is within 25 of a mixture of black and the ground that it lies on. Even then it's paint if one of the table's hues on that ground is a closer match, unless the stroke is gray, or so faint that it would be read as its ground.
 
 Blurred ink hardly darkens a red, blue, green or purple. So a faint stroke counts too, if it's duller than its ground and at least three times `pen_width` long. Where lines run together into a patch that's wider than two pens and a fringe, as a fine mesh does, that patch is read as paint, by its mean color.
@@ -133,7 +231,7 @@ That's the limit for a stroke that's too thin and blurred to tell. In practice, 
 
 The thin parts of a black field or charge may be printed as lines.
 
-## Small charges and dust
+### Small charges and dust
 In the tests, a sharp charge of 3 by 3 pixels or more keeps its exact shape, on any single field. A blurred one keeps it to within a pixel for each pass of blur, which can take the tips off a star. There are limits:
 - A charge of just 3 by 3 that's blurred twice can be lost, if neither it nor its field is white or gold.
 - Across the border between two fields, a charge can be lost if it's under 5 pixels and blurred once, or under 6 and blurred twice. For a blurred purple between red and blue, that's under 8. On an aged scan, a long purple stripe of up to 4 pixels between those two can be absorbed even if it's sharp.
@@ -149,7 +247,7 @@ Sharp dust of up to `speck_size` pixels is absorbed. But on a black field, white
 
 Dust of up to 2 by 2 that's blurred once or twice is absorbed too, if it's 250 or more from its field in color, and the grain is 3 levels or less. That covers black on fresh white or gold, and white on fresh red, blue, green or purple. With grain of 8, about one such speck in 70 is kept. Blurred dust that's fainter or larger can look just like a tiny charge, and then the charge wins: it's outlined and listed, or printed as a dot.
 
-## Thin stripes
+### Thin stripes
 An outline lies in the roomier of two areas, so it could cover a thin stripe that runs into a larger part. If a stripe is at least 3 pixels wide, and would be black for 12 pixels or more of its length, it's made an area of its own. Its outlines then lie in its neighbors, and it's left open and listed as too small. If a neighbor is as thin, it may stay covered, and is listed. A white one is only listed if it's covered. The larger part keeps its tincture, and gets an outline across the stripe's end.
 - That also goes for a stripe whose outlines leave room only for a line of its pattern. It doesn't go for a black stripe, or for one of a doubtful or unmatched area, which is listed as a whole.
 - A somewhat shorter stripe or tip may be split off too, and with outlines of 4 pixels or more, so may a sharp corner. Blur can shorten a stripe by a pixel or two.
@@ -158,7 +256,7 @@ An outline lies in the roomier of two areas, so it could cover a thin stripe tha
 - A wider limb stays part of its area, which only has to hold its spacing somewhere. So a bar of 11 pixels can fall between two lines of its pattern and look white, and it isn't listed.
 - **Rulings don't split areas, so check the stripes near what you rule on.** One is black and unlisted if you join it to its larger part, or give a tincture to a doubtful area that it's part of. So is one between drawn lines, if you rule those to be paint.
 
-## Two paints of one tincture
+### Two paints of one tincture
 A flesh-colored or orange charge can be near enough to gold to be read as gold, and on a gold field a scan can't say whether it's a charge or shading. **Give any such color a row of its own in your table,** though that has a cost, which is under "Rows that compete". Without such a row, two paints that touch stay two areas, with an outline between them, only if all of this is so:
 - Both would be read as the same row.
 - They meet at an edge, sharp or blurred, and are more than 40 apart on the scan.
@@ -176,12 +274,12 @@ An edge may be as soft as `fringe_width`, which by default covers a scan that's 
 - A square in the corner of its field may need 14 pixels, even on a sharp scan.
 - Wear rounds corners, so with grain or a second pass of blur, a square charge may need 16 pixels. So may one that's blurred once and barely 40 from its field. A blurred one needs some 5 more than `fringe_width`, however thin the pen.
 
-## Rows that compete
+### Rows that compete
 - A pale row competes with the faded paint of a stronger one. With a row for flesh color, red that has faded by 30% is doubtful. A sky blue row does the same to blue, and a gray one to black. Blue that has faded by 40% can be hatched as the sky blue, unlisted.
 - Two rows for one tincture compete too, so a red between two rows for gules is listed as "doubtful, between gules and gules". Two rows with the same color make that color doubtful, whatever their patterns.
 - Two doubtful or unmatched paints that touch can be listed as one area if they're blurred and less than about 30 apart. No ruling can part them.
 
-## Age
+### Age
 The yellowing is judged from the bare paper, so leave some in the scan. Without any, blue on very yellow paper can be hatched as black. A white lid or background may show around the paper, if it's less than about eight times as large, but it's safer to crop it off. The fading is judged from most of the paint, so a charge that has faded much more than the rest may not be known. A large patch of that kind, with an edge against fresher paint of its own tincture, is listed until you rule on it.
 
 Paint can be misread even with paper in the scan:
@@ -194,65 +292,12 @@ Paper may be anything from white to a full yellowing of (230, 209, 163), and up 
 
 Darkened paper inside a white lid looks just like a pale field on white paper. It's taken for paper if the paints on it have darkened to match, or if it's more than eight times as large as the white. So a sheet that has only black on it, or nothing, may be read as paint unless you crop off the lid. And a pale field that has the color of such paper can be taken for it, unlisted, if its charges happen to be darker than the table's.
 
-## Gray
+### Gray
 A scan can't say what a gray once was, so a gray area is never given a tincture that has a hue. If such a tincture is the nearest, the area is left blank and listed, as unmatched or doubtful. It can still be read as white, black or a gray row of your table. But a gray that's alone on white can be explained as faded black, so even with a row of (128, 128, 128), a gray of (138, 138, 138) there is listed as doubtful.
 
 An area is gray if its red, green and blue are within 20 of each other once the paper's yellowing and darkening are taken out. A row of the table has a hue if its red, green and blue span 40 or more, so an off-white or a blue-black has none.
 
-## What's proved
-The proofs start from the areas that the library found and the age that it estimated. **Finding those is only tested.** A charge that's merged with its field, or misread because the age is wrong, can be printed wrongly and not be listed. The limits in this file give the cases that are known.
+### Size and speed
+A side can be up to 65,535 pixels. A shield of 600 by 720 takes 0.2 s, and one of 32 megapixels about 17 s and 750 MB. One that's covered in odd shades of a tincture takes about twice as much of each, and pure noise four or five times.
 
-### Printing
-On every plate that `hatch` returns:
-- Every pixel is pure black or pure white.
-- No pattern spills: a pixel is black exactly when it's on an outline or its own area has ink there.
-- Areas of the same tincture and spacing line up, and each pattern repeats evenly.
-- Wherever two areas share a side, at least one of the two pixels is black.
-- The outlines are exactly what a round pen covers along each border, `outline_width` deep into the roomier area. There's none if the other area is solid black.
-- An area's `room` is the side of the largest square that fits in it, clear of the outlines.
-- Dots and lines get the widest spacing that fits in the room three times. If none does, the area is too small.
-- A solid tincture is never too small, and a blank one is exactly when it has no room at all.
-- A doubtful, unmatched or too small area is listed once and has no ink but outlines, and nothing else is listed.
-- An area that outlines cover completely is listed, unless it's a drawn line or its pattern is solid.
-- An area's `point` is one of its own pixels, and is the one that "Rulings" describes. No area is marked as ruled.
-
-### Reading colors
-An area's color is a *clear match* for a row of the table if all of this is so:
-- The row is within `tolerance`, and every other row is farther by more than `doubt_margin`. Each row is measured at the nearest of three stages: unfaded, half as faded as the scan, and as faded as the scan. All three are yellowed and darkened as the scan is.
-- If the color lies between this row and another, with both unfaded or both as faded as the scan, the other is farther by that margin there too.
-- If the color is gray, the row has no hue.
-
-On every plate that `hatch` returns:
-- An area's `color` is the mean of one or more of its own pixels, after a smoothing that moves no level by more than 40.
-- An area is read as a tincture only if it's a clear match. So one that's about equally close to two gets neither, and a gray one never gets a hue.
-- A clear match is read as its tincture, unless it's a drawn line or an *odd shade*, which is listed as unmatched, naming the row. An odd shade isn't gray, is more than 40 from the row, and shares a side with another clear match for that row. The two are more than 40 apart, and each holds a square that's wider than two pens and a fringe, which is 11 pixels by default.
-- No drawn line holds such a square, and with a `pen_width` of 0 there are none.
-- An area that's a clear match for a hue, and within 30 of it, is a drawn line only if it touches a lighter area of that tincture, as a faint line on a field does.
-
-If a scan has aged by the library's own formula, and its yellowing and darkening are estimated exactly, a neutral gray always counts as gray, and a color with a hue that has faded by up to 40% never does.
-
-### Ruled plates
-On every plate that `hatch_ruled` returns, compared with the first plate:
-- Every ruling is obeyed wherever it isn't beaten. If it names a spacing, the area is hatched at that one if it fits three times, and is too small otherwise.
-- The age is the same, no area is split, and areas become one only by joins. The whole has the color and point of the area that its chain ends at, and that area's ruling or reading.
-- An area is marked as ruled exactly when a ruling covers some part of it.
-- An area that isn't ruled keeps its shape, color and reading. Its outlines and spacing can still change, and it can become too small.
-- The rules under "Printing" hold, apart from the last, and a named spacing takes the place of the widest. No spacing is too tight for the line weight.
-- Naming a spacing changes no shape or outline, and no pixel outside the areas that it applies to.
-
-### Refusals
-Both calls report a `Problem` exactly when the number of bytes is wrong, the table is empty, or the spacings are missing or too tight. Otherwise `hatch_ruled` refuses exactly when the rulings have one of the faults under "Rulings", and the rulings that it names have the fault that it gives.
-
-## What's only tested
-- Finding the areas: that charges keep their shapes, that a doubtful paint gets an area of its own, that two paints of one tincture are parted at an edge, and that fringes, grain and specks are absorbed. The proofs would allow a plate that's all one area.
-- That a thin stripe of a larger area is split off. What's proved of outlines that cover an area is only about whole areas.
-- Which of an area's pixels are left out of its color, as blur or dust.
-- Telling paint from drawn lines, within the two limits above. The proofs don't say that any line is found, or that it's even.
-- Estimating the age, the formula that ages the table, and so that faded paint is read as its own color.
-- Which colors have a hue, the exact limit for gray, when a color lies between two others, and whether an area with no clear match is called doubtful or unmatched, with which rows.
-- An area's bounds and pixel count, and what each pattern looks like at each line weight.
-- That rulings give an identical plate in any order, and the order of a ruled plate's areas.
-- That no input makes the library panic. Indexes and sums are checked at run time, and a panic reaches Rust as an error.
-- The catalog tool.
-
-The test scans are painted by a program. It fades them by up to 40%, yellows them, darkens some by up to a tenth, blurs them up to twice over 3 by 3 pixels, and adds grain of up to 12 levels. It ages them with its own code, but by the same idea of aging as the library's. No real scan has been tried.
+Printing again adds about 15% to a shield's time. Each ruling with `all` is compared with every area, so 10,000 of them on 160,000 areas add about 11 s.

@@ -1,4 +1,4 @@
-// Compares ruled plates with a slow model, which follows the ticket's words and shares no code with
+// Compares ruled plates with a slow model, which follows README.md's words and shares no code with
 // the library's rulings.
 
 import random
