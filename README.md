@@ -265,7 +265,7 @@ A flesh-colored or orange charge can be near enough to gold to be read as gold, 
 
 Each that's more than 40 from the row, and isn't gray, is then left blank and listed as unmatched, naming that row. So light blue on white and dark red on black are listed, and so is a large colored stain, which you can join to its field by a ruling. Gradual shading, a smaller patch and a gray or faint stain of any size are one area with the paint that they lie on, and aren't listed. An unusual shade with no such neighbor gets its tincture, even if there's only a drawn line between the two.
 
-An edge may be as soft as `fringe_width`, which by default covers a scan that's blurred twice. With the default, a color that changes evenly by 3 or less in each pixel is shading, and what's in between may be taken for either. A wider fringe lowers that rate. Even if all four conditions are met, two paints can be one area, with nothing listed:
+An edge may be as soft as `fringe_width`, which by default covers a scan that's blurred twice. With the default, a color that changes evenly by 3 or less in each pixel is shading, and what's in between may be taken for either. A wider fringe lowers that rate. There are other limits, and some of them merge two paints that meet all four conditions, with nothing listed:
 - The paper has to hold that square too. **Leave a margin of 12 pixels or more,** or a pale field is one area with it.
 - A white lid isn't parted from the paper inside it. So neither is a paint that's within 10 of yellowed paper, if the white around it reaches the edge of the scan and is less than about eight times as large.
 - The edge has to go all along the border. A charge that shades into its field anywhere is one paint with it, and so, rarely, is one that's blurred twice and barely 40 from its field.
